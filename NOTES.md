@@ -1,0 +1,40 @@
+# Notes
+
+## Open questions
+- **May a host confirm their own win?** The brief says that the loser or the host can. We assume not: in their own games a host is just a player. A host who plays should have a second host for those.
+- **Does a game that a host throws out use up the pair's one game?** We assume not, since the usual reason is that it was never played. The two may play again, and still produce at most one point.
+- **Who counts as a resident?** Anyone who makes an account and gives a house number, and they then see their neighbors' names and house numbers. Nothing checks an address, or that one person has only one account. Hosts can correct or remove a player, and joining can be made invitation-only.
+
+## Rules that must always hold
+1. A player's side is that of their house number: odd or even.
+2. Two neighbors produce at most one point between them, even if both report at once or they try another game.
+3. Games within one side never count. So nobody changes sides, or leaves the roster, while they have a game or a challenge.
+4. Only the loser or a host can confirm a win, and nobody confirms their own.
+5. Only the first game counts. A reported game can't be replaced by another, or erased by the player that it says lost.
+6. Only a host who didn't play in it can change a confirmed result.
+7. Nobody but its two players and the hosts can touch a game, and nobody claims a win in someone else's name.
+8. A side's score is the number of confirmed games that it has won.
+9. Nobody is suggested an opponent from their own side, or one whom they've already met.
+10. After the final whistle, no new game is reported.
+11. Only you and the hosts can change your details, or read what you told the hosts about a dispute.
+
+Who may see and do what:
+
+| Person | Sees | Does |
+|-|-|-|
+| A visitor | The party's name and the score, with no people's names | Makes an account, and signs in |
+| A resident | The roster, everyone's confirmed results, and their own open games | Joins a side, challenges, reports, confirms or disputes their own games, and takes a break |
+| A host | Also every open game, the notes on disputes, and email addresses | Also confirms, overturns, throws out and records others' games, keeps the roster, names the party, blows the whistle, and invites or disables residents |
+| An admin | What a host sees | Also makes people hosts or admins |
+
+## Other rules
+- A challenge is optional, and either player can call it off. Two people can just play, and then report it.
+- "I lost" is the loser's confirmation, so it scores at once. "I won" waits for the loser.
+- If both say that they won, or one says that they haven't played, the game is disputed. It scores nothing until one of them concedes or a host rules.
+- A player can take back their own report, unless the other has claimed the win too.
+- There are no draws. Play on until someone wins.
+- Suggestions put those with the fewest games first, and then the nearest house numbers.
+- Someone who's taking a break isn't suggested and can't be challenged, but a game with them can be reported.
+- A host can add a neighbor who has no phone. They can't be challenged in the app, and a host confirms their losses.
+- The final whistle calls off the open challenges. Games that were already reported can still be confirmed, disputed and settled, and a host can resume play.
+- A house number is a whole number from 1 to 999,999, so 12B joins as 12.
