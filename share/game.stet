@@ -1,0 +1,35 @@
+// The one game between two neighbors, and how far it has got.
+import ./street { Side }
+
+// What they played, such as cornhole.
+pub type LawnGame = Text
+  where not it.is_blank() and it.char_count() <= 40, "Name the game, in up to 40 characters."
+
+// What the other player has said against a reported win.
+pub type Objection = also_won(lawn_game: LawnGame) | not_played
+
+pub type Confirmer = loser | host
+
+// The two players are on opposite sides, so a Side is enough to say which of them is meant.
+pub type Stage =
+  | challenged(by: Side)
+  | reported(by: Side)  // That side says that it won.
+  | disputed(reporter: Side, objection: Objection)
+  | won(by: Side, confirmer: Confirmer)
+
+pub data Game { lawn_game: LawnGame, stage: Stage, changed_at: Moment }
+
+// The side that gets this game's point, if it has been confirmed.
+pub fn Game.winner(self) -> Side? {
+  if @stage is :won(side, _) { side } else { none }
+}
+
+pub fn Game.is_challenge(self) -> Bool { @stage is :challenged(_) }
+
+// When both claim the win, they may be talking about different games.
+pub fn Game.lawn_game_won_by(self, side: Side) -> LawnGame {
+  match @stage {
+    :disputed(reporter, :also_won(theirs)) if side != reporter => theirs
+    else => @lawn_game
+  }
+}
