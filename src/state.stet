@@ -3,7 +3,10 @@
 import server/members
 import server/saved_state
 import server/store
-import ../share/street { HouseNumber }
+import ../share/game { Game }
+import ../share/street { HouseNumber, Side, side_of }
+import ./game_rules { Change, part_in }
+import ./pair { Pair }
 import ./roles { Role }
 
 // A form shows the message that follows each `where`.
@@ -18,10 +21,20 @@ pub data Player {
   look_for: LookFor = "",  // how a neighbor who has never met them can pick them out
 }
 
+pub data GameIndexes { odd: store.Index<Text>, even: store.Index<Text> }
+
+pub GameIndexes is store.Indexes<Pair, Game> {
+  fn add_keys(edit self, pair: Pair, _game: Game) {
+    @odd.add(pair.odd)
+    @even.add(pair.even)
+  }
+}
+
 pub type State {
   // By user id. Show these to others, and not email addresses.
   pub names: store.Table<Text, UserName> = store.Table(),
   pub players: store.Table<Text, Player> = store.Table(),  // by user id
+  pub games: store.Table<Pair, Game, store.InMemory, GameIndexes> = store.Table(),
 }
 
 pub State is store.Tables
@@ -45,13 +58,113 @@ pub State is saved_state.Stored {
   staff_role = Role.host.rank()  // The lowest rank for an export that takes `Staff`.
 
   // This runs after every change, whichever mutation made it. If a rule is broken, nothing is
-  // saved.
+  // saved. Each `proved require` also has `stet prove` show that no mutation can break its rule.
   fn rules(before: State, after: State, edit tx: saved_state.Tx) {
-    State { names, players } = after
+    State { names, players, games } = after
     is_host = tx.role >= Role.host.rank()
 
     only_own_details = names.all_changes(before.names, (id, _, _) => id == tx.user_id)
       and players.all_changes(before.players, (id, _, _) => id == tx.user_id)
     tx.guard_rule("only you and the hosts can change your details", only_own_details or is_host)
+
+    to_own_games = games.all_changes(before.games, (pair, old_game, new_game) => {
+      change_by(tx, pair, old_game, new_game).is_by_player_or_host()
+    })
+
+    kept_to_own_games =
+      tx.keeps_rule("only its players and the hosts can touch a game", to_own_games)
+    proved require kept_to_own_games
+
+    loser_confirms = games.all_changes(before.games, (pair, old_game, new_game) => {
+      change_by(tx, pair, old_game, new_game).is_confirmed_by_loser_or_host()
+    })
+
+    kept_loser_confirms = tx.keeps_rule("only the loser or a host confirms a win", loser_confirms)
+    proved require kept_loser_confirms
+
+    results = games.all_changes(before.games, (pair, old_game, new_game) => {
+      change_by(tx, pair, old_game, new_game).keeps_confirmed_result()
+    })
+
+    kept_results = tx.keeps_rule("only a host can change a confirmed result", results)
+    proved require kept_results
+
+    own_words = games.all_changes(before.games, (pair, old_game, new_game) => {
+      change_by(tx, pair, old_game, new_game).speaks_only_for_self()
+    })
+
+    kept_own_words = tx.keeps_rule("nobody reports or disputes in another's name", own_words)
+    proved require kept_own_words
+
+    first_games = games.all_changes(before.games, (pair, old_game, new_game) => {
+      change_by(tx, pair, old_game, new_game).keeps_first_game()
+    })
+
+    kept_first_games = tx.keeps_rule("only the first game counts", first_games)
+    proved require kept_first_games
   }
+
+  // These hold for all of the rows, so a new release also tests them on the data that it starts
+  // with.
+  fn invariants(before: State, after: State, edit checks: saved_state.Checks) {
+    State { players, games, .. } = after
+
+    is_across = games.all_changes(before.games, (pair, _, game) => {
+      game is none or after.is_across_street(pair)
+    })
+
+    checks.guard_rule("a game is between an odd house and an even one", is_across)
+
+    sides_stay = players.all_changes(before.players, (id, _, _) => {
+      side = after.side_of(id)
+      (side == :odd or games.count_by(it => it.odd, id) == 0)
+        and (side == :even or games.count_by(it => it.even, id) == 0)
+    })
+
+    checks.guard_rule("a player who has a game stays on their side", sides_stay)
+
+    proved require if before.is_valid() and checks.have_passed() { after.is_valid() }
+  }
+}
+
+fn change_by(tx: saved_state.Tx, pair: Pair, before: Game?, after: Game?) -> Change {
+  Change { by: part_in(pair, tx.user_id, is_host: tx.role >= Role.host.rank()), before, after }
+}
+
+// Returns none for someone who isn't on the roster.
+pub fn State.side_of(self, id: Str) -> Side? {
+  @players.get(id).map(player => side_of(player.house))
+}
+
+fn State.is_across_street(self, pair: Pair) -> Bool {
+  @side_of(pair.odd) == :odd and @side_of(pair.even) == :even
+}
+
+pub spec fn State.is_valid(self) -> Bool {
+  every pair: Pair {
+    if @games.row(pair) is not none {
+      @players.row(pair.odd) is some(odd)
+        and odd.house % 2 == 1
+        and @players.row(pair.even) is some(even)
+        and even.house % 2 == 0
+    }
+  }
+}
+
+pub proof fn new_state_is_valid() { claim State {}.is_valid() }
+
+// The points that two people have made between them, looking under both orders of their ids.
+spec fn State.points_between(self, first: Text, second: Text) -> Int {
+  points_from(@games.row(Pair { odd: first, even: second }))
+    + points_from(@games.row(Pair { odd: second, even: first }))
+}
+
+spec fn points_from(game: Game?) -> Int {
+  if game?.stage is some(:won(_, _)) { 1 } else { 0 }
+}
+
+pub proof fn two_neighbors_make_at_most_one_point(db: State, first: Text, second: Text) {
+  require db.is_valid()
+  claim db.points_between(first, second) <= 1
+  claim if db.side_of(first) == db.side_of(second) { db.points_between(first, second) == 0 }
 }

@@ -1,5 +1,6 @@
 // These tests break each rule on purpose. The mutations never do, so nothing else would notice if a
 // rule were weakened or removed.
+import ../share/game { LawnGame, Stage }
 
 // Ann and Cy live on the odd side, and Bo and Di on the even one.
 fn sample_street() -> State {
@@ -24,4 +25,98 @@ test "only you and the hosts can change your details" {
   before = sample_street()
   expect is_allowed(before, user_id, role, db => db.names.put("ann", "Annie")) == may
   expect is_allowed(before, user_id, role, db => db.players.put("ann", Player { house: 5 })) == may
+}
+
+const ann_and_bo = Pair { odd: "ann", even: "bo" }
+
+fn game_at(stage: Stage, lawn_game: LawnGame = "Cornhole") -> Game {
+  Game { lawn_game, stage, changed_at: Moment.epoch() }
+}
+
+fn street_with(game: Game?) -> State {
+  var sample = sample_street()
+  set_game(edit sample, game)
+  sample
+}
+
+fn set_game(edit db: State, game: Game?) {
+  if game is some(saved) { db.games.put(ann_and_bo, saved) } else { db.games.remove(ann_and_bo) }
+}
+
+// Lists who may make this change to the game between Ann and Bo. The two of them are tried as hosts
+// too, which must make no difference.
+fn who_may(before: Game?, after: Game?) -> Text {
+  sample = street_with(before)
+  var allowed = List<Text>()
+  for id in ["ann", "bo"] {
+    may = is_allowed(sample, id, :resident, db => set_game(edit db, after))
+    expect is_allowed(sample, id, :host, db => set_game(edit db, after)) == may
+    if may { allowed.push(id) }
+  }
+
+  for role in [Role.resident, Role.host] {
+    if is_allowed(sample, "cy", role, db => set_game(edit db, after)) { allowed.push(role.name) }
+  }
+
+  allowed.join(" ")
+}
+
+test "only its players and the hosts can touch a game" {
+  expect who_may(game_at(:challenged(:odd)), none) == "ann bo host"
+}
+
+test "only the loser or a host confirms a win" {
+  before: Game? =
+    each(none, some(game_at(:reported(:odd))), some(game_at(:disputed(:odd, :not_played))))
+  expect who_may(before, game_at(:won(:odd, :loser))) == "bo"
+  expect who_may(before, game_at(:won(:odd, :host))) == "host"
+}
+
+test "only a host can change a confirmed result" {
+  confirmed = game_at(:won(:odd, :loser))
+  expect who_may(confirmed, none) == "host"
+  expect who_may(confirmed, game_at(:won(:even, :host))) == "host"
+  expect who_may(confirmed, game_at(:won(:even, :loser))) == ""
+}
+
+test "nobody reports or disputes in another's name" {
+  expect who_may(none, game_at(:challenged(:even))) == "bo"
+  expect who_may(none, game_at(:reported(:odd))) == "ann"
+  expect who_may(game_at(:reported(:odd)), game_at(:disputed(:odd, :not_played))) == "bo"
+  expect who_may(none, game_at(:disputed(:odd, :not_played))) == ""
+}
+
+test "only the first game counts" {
+  reported = game_at(:reported(:odd))
+  expect who_may(reported, none) == "ann host"
+  expect who_may(reported, game_at(:reported(:even))) == ""
+  expect who_may(reported, game_at(:challenged(:even))) == ""
+  expect who_may(reported, game_at(:won(:even, :loser), lawn_game: "Bocce")) == ""
+  expect who_may(reported, game_at(:disputed(:odd, :not_played), lawn_game: "Bocce")) == ""
+
+  contested = game_at(:disputed(:odd, :also_won("Bocce")))
+  expect who_may(contested, none) == "host"
+  expect who_may(contested, game_at(:disputed(:even, :not_played))) == ""
+}
+
+test "a game is between an odd house and an even one" {
+  lost = game_at(:won(:odd, :host))
+  expect is_allowed(sample_street(), "host", :host, db => db.games.put(ann_and_bo, lost))
+
+  (odd, even) = each(("ann", "cy"), ("bo", "di"), ("bo", "ann"), ("ann", "ann"), ("ann", "nobody"))
+  expect not is_allowed(
+    sample_street(),
+    "host",
+    :host,
+    db => db.games.put(Pair { odd, even }, lost),
+  )
+}
+
+test "a player who has a game stays on their side" {
+  before = street_with(game_at(:won(:odd, :loser)))
+  expect is_allowed(before, "ann", :resident, db => db.players.put("ann", Player { house: 9 }))
+  expect is_allowed(before, "cy", :resident, db => db.players.put("cy", Player { house: 8 }))
+  expect not is_allowed(before, "ann", :resident, db => db.players.put("ann", Player { house: 8 }))
+  expect not is_allowed(before, "bo", :resident, db => db.players.put("bo", Player { house: 9 }))
+  expect not is_allowed(before, "host", :host, db => db.players.remove(each("ann", "bo")))
 }
