@@ -1,4 +1,5 @@
 // The one game between two neighbors, and how far it has got.
+import json { Json }
 import ./street { Side }
 
 // What they played, such as cornhole.
@@ -18,6 +19,9 @@ pub type Stage =
   | won(by: Side, confirmer: Confirmer)
 
 pub data Game { lawn_game: LawnGame, stage: Stage, changed_at: Moment }
+
+// Whoever may see a game is sent all of it, so keep anything private in another table.
+pub Game is Json
 
 // The side that gets this game's point, if it has been confirmed.
 pub fn Game.winner(self) -> Side? {

@@ -1,6 +1,10 @@
 // Who may see and do what. Queries and mutations get their rows from these functions, and don't
 // test the user themselves.
+import calls
 import server/backend { User }
+import ../share/game { Game }
+import ../share/street { Side, side_of }
+import ./pair { Pair }
 import ./roles { Role }
 import ./state { Player, State }
 
@@ -8,3 +12,26 @@ pub fn is_host(user: User) -> Bool { user.role >= Role.host.rank() }
 
 // Everyone who's signed in may see who is playing.
 pub fn player(db: State, _user: User, id: Str) -> Player? { db.players.get(id) }
+
+pub fn existing_player(db: State, id: Str) -> Player {
+  db.players.get(id) else fail calls.not_found("That neighbor isn't on the roster.")
+}
+
+// The caller and someone from across the street. `side` is the caller's.
+pub data Meeting { pair: Pair, side: Side, game: Game? }
+
+// This is a player's only way to an open game, so they can only reach their own.
+pub fn meeting(db: State, user_id: Str, opponent_id: Str) -> Meeting {
+  // Any two players from opposite sides may meet, and no others.
+  claim succeeds
+    == (db.side_of(user_id) is some(mine) and db.side_of(opponent_id) == some(mine.other()))
+  claim if succeeds { result.pair.player(result.side) == user_id }
+
+  side = db.side_of(user_id) else fail calls.forbidden("Join a side first, with your house number.")
+  if side_of(existing_player(db, opponent_id).house) == side {
+    fail calls.invalid("You're on the same side. Only games across the street count.")
+  }
+
+  pair = Pair(side, user_id, opponent_id)
+  Meeting { pair, side, game: db.games.get(pair) }
+}

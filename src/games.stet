@@ -1,0 +1,73 @@
+// A player's own games: challenging a neighbor, reporting a result, and answering a report.
+import calls { Seen }
+import server/backend { Tx, User }
+import ../share/game { Game, LawnGame }
+import ./access
+import ./moves
+import ./players { Neighbor }
+import ./state { State }
+
+pub type Answer = moves.Answer
+pub type Outcome = moves.Outcome
+
+// Someone from across the street, and how the caller stands with them.
+pub data Opponent { neighbor: Neighbor, game: Game?, answers: List<Answer> }
+
+pub fn Opponent.new(db: State, user: User, id: Str) -> Opponent {
+  meeting = access.meeting(db, user.id, id)
+  Opponent {
+    neighbor: Neighbor(db, id, access.existing_player(db, id)),
+    game: meeting.game,
+    answers: if meeting.game is some(game) { moves.open_answers(game, meeting.side) } else { [] },
+  }
+}
+
+export query opponent(user: User, db: State, id: Text) -> Opponent { Opponent(db, user, id) }
+
+export mutation challenge(edit db: State, edit tx: Tx, opponent_id: Text, lawn_game: LawnGame) {
+  meeting = access.meeting(db, tx.user_id, opponent_id)
+  game = moves.challenge(meeting.game, meeting.side, lawn_game, tx.now) catch refusal {
+    fail calls.invalid(refusal.reason)
+  }
+
+  db.games.put(meeting.pair, game)
+}
+
+// This takes no `Seen`, since both players often report at the same moment. Whichever report comes
+// second answers the first.
+export mutation report(
+  edit db: State,
+  edit tx: Tx,
+  opponent_id: Text,
+  lawn_game: LawnGame,
+  outcome: Outcome,
+) {
+  meeting = access.meeting(db, tx.user_id, opponent_id)
+  game = moves.report(meeting.game, meeting.side, lawn_game, outcome, tx.now) catch refusal {
+    fail calls.invalid(refusal.reason)
+  }
+
+  db.games.put(meeting.pair, game)
+}
+
+// allow(mass-assignment): `seen` is only compared with the saved game.
+export mutation answer(
+  edit db: State,
+  edit tx: Tx,
+  opponent_id: Text,
+  seen: Seen<Game>,
+  choice: Answer,
+) {
+  meeting = access.meeting(db, tx.user_id, opponent_id)
+  game = meeting.game else fail calls.invalid("That game has been called off.")
+  seen.check_unchanged(game, message: "That game has changed since you saw it. Have another look.")
+  answered = moves.answer(game, meeting.side, choice, tx.now) catch refusal {
+    fail calls.forbidden(refusal.reason)
+  }
+
+  if answered is some(next) {
+    db.games.put(meeting.pair, next)
+  } else {
+    db.games.remove(meeting.pair)
+  }
+}
