@@ -16,7 +16,7 @@
 .even { --team: var(--even); --team-text: light-dark(#1858ab, #8dbdff) }
 .odd, .even { --team-tint: color-mix(in srgb, var(--team) 11%, var(--card)) }
 
-h1, h2 { font-weight: 800 }
+h1, h2 { font-weight: 800; overflow-wrap: anywhere }
 button.team { background: var(--team); border-color: var(--team); color: white }
 
 .wordmark { font-family: var(--font-heading); font-weight: 800; font-size: 1.15em; white-space: nowrap }
@@ -31,7 +31,11 @@ button.team { background: var(--team); border-color: var(--team); color: white }
   mask: conic-gradient(from -28deg at 50% 100%, black 56deg, transparent 0) 0 0 / 1.6rem 100%;
 }
 
-.join-side { width: 100%; max-width: 30rem; margin-inline: auto }
+/* A screen that's about one thing. */
+.single { width: 100%; max-width: 32rem; margin-inline: auto }
+
+/* These are pressed outdoors, with one thumb. */
+.choices > :is(button, .button) { flex: 1 1 auto; min-height: 2.75rem; white-space: normal; height: auto }
 
 /* Signing in */
 .sign-in { width: 100%; max-width: 24rem; margin-inline: auto }

@@ -7,7 +7,7 @@ pub view JoinSideForm() {
   var typed_house = ""
   live side = side_for(@typed_house)
 
-  <form class="card join-side" on.submit={await Server.players.join(form)}>
+  <form class="card single" on.submit={await Server.players.join(form)}>
     <hgroup>
       <h1>"Which house is yours?"</h1>
       <p>"Your number picks your team. Leave off any letter, so 12B is 12."</p>

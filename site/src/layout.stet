@@ -1,6 +1,7 @@
 // What the screens share.
 import icons { Icon }
 import router
+import widgets/dialog
 import ../../src/players
 import ./sign_in { SignInAgain }
 
@@ -41,6 +42,7 @@ pub view Shell(children: view()) in Layout {
     </header>
     <main class="flow">children()</main>
   </div>
+  <dialog.ConfirmDialog/>
 }
 
 fn current_if(section: Str) -> Literal? {

@@ -1,0 +1,2 @@
+.game { display: grid; gap: 0.85rem; align-content: start }
+.story { overflow-wrap: anywhere }

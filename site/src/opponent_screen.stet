@@ -1,0 +1,50 @@
+// One neighbor from across the street: a form to start a game with them, and then that game.
+import icons { Icon }
+import ../../share/game { LawnGame }
+import ../../src/games
+import ../../src/players { Neighbor }
+import ./game_card { GameCard, send_report }
+import ./lawn_game_field { LawnGameField }
+import ./layout { Shell }
+import ./neighbor_tag { NeighborTag }
+
+view OpponentScreen(id: Text) at "/street/{id}" in Shell {
+  live opponent = await Server.games.opponent(id)
+
+  <title>"You against {@opponent.neighbor.name}"</title>
+  <div class="stack single">
+    <h1>"You against {@opponent.neighbor.name}"</h1>
+    if @opponent.game is some(game) {
+      <GameCard opponent={@opponent} game={game}/>
+    } else {
+      <NewGameForm them={@opponent.neighbor}/>
+    }
+    <a class="button ghost" href="/"><Icon name={icons.arrow_left}/>"Find another opponent"</a>
+  </div>
+}
+
+type Step = challenge | won | lost
+
+view NewGameForm(them: Neighbor) {
+  fn start(lawn_game: LawnGame, step: Step) {
+    match step {
+      :challenge => await Server.games.challenge(them.id, lawn_game)
+      :won => await send_report(them, lawn_game, :won)
+      :lost => await send_report(them, lawn_game, :lost)
+    }
+  }
+
+  <form class="card" on.submit={await start(form)}>
+    <NeighborTag neighbor={them}/>
+    <LawnGameField/>
+    <button class="primary" name="step" value="challenge">
+      <Icon name={icons.swords}/>
+      "Send a challenge"
+    </button>
+    <p class="muted">"Already played? Only your first game together counts."</p>
+    <div class="row choices">
+      <button name="step" value="won">"I won"</button>
+      <button name="step" value="lost">"I lost"</button>
+    </div>
+  </form>
+}

@@ -1,0 +1,93 @@
+// Two neighbors play a game, each on their own phone.
+import test_tabs { BrowserTab, css }
+import server/scenarios { becomes_true, wait }
+import ./games { report_game, stage_between }
+import ./main { play }
+import ./players { Resident, resident }
+
+with scenarios, test_tabs
+
+pub fn facing(player: Resident, opponent: Resident) -> BrowserTab {
+  player.client.open_tab("/street/{opponent.id}")
+}
+
+// Another person's change takes a moment to reach a screen.
+pub fn soon_shows(tab: BrowserTab, text: Str) -> Bool {
+  becomes_true(15s, () => tab.is_visible(text))
+}
+
+test "a challenge is played, reported by the winner and confirmed by the loser" {
+  play(() => {
+    (ann, bo) = (resident("Ann", 1), resident("Bo", 2))
+    (hers, his) = (facing(ann, bo), facing(bo, ann))
+    hers.click("Bocce")
+    hers.click("Send a challenge")
+    expect hers.is_visible("You challenged Bo to Bocce. Go and find them!")
+    expect soon_shows(his, "Ann challenges you to Bocce!")
+
+    hers.click("I won")
+    expect hers.texts(css("article button")) == ["Take it back"]
+    expect soon_shows(his, "Ann says they beat you at Bocce. Is that right?")
+    his.click("Yes, Ann won")
+    expect his.is_visible("Ann beat you at Bocce. Point to the Odds.")
+    expect soon_shows(hers, "You beat Bo at Bocce. Point to the Odds!")
+    expect hers.count(css("article button")) == 0
+  })
+}
+
+test "a report needs a game's name, and a loser is asked before the point is given" {
+  play(() => {
+    (ann, bo) = (resident("Ann", 1), resident("Bo", 2))
+    tab = facing(ann, bo)
+    tab.click("I lost")
+    expect tab.is_visible("Name the game, in up to 40 characters.")
+    tab.type("Which game?", "Egg toss")
+    tab.click("I lost")
+    tab.click("Cancel")
+    expect stage_between(ann, bo) is none
+    tab.click("I lost")
+    tab.click("Give them the point")
+    expect tab.is_visible("Bo beat you at Egg toss. Point to the Evens.")
+  })
+}
+
+test "two claims that cross on the way become a dispute, which either player can concede" {
+  play(() => {
+    (ann, bo) = (resident("Ann", 1), resident("Bo", 2))
+    tab = facing(ann, bo)
+    tab.click("Kubb")
+    tab.set_network(:late_request(2s))
+    tab.click("I won")
+    report_game(bo, ann, :won)
+    expect soon_shows(tab, "You both say you won. A host will settle it.")
+    tab.set_network(:ok)
+    tab.click("Concede")
+    tab.click("Give them the point")
+    expect soon_shows(tab, "Bo beat you at Cornhole. Point to the Evens.")
+  })
+}
+
+test "a report against the wrong neighbor is denied, and taken back" {
+  play(() => {
+    (ann, bo) = (resident("Ann", 1), resident("Bo", 2))
+    report_game(ann, bo, :won)
+    facing(bo, ann).click("We haven't played")
+    tab = facing(ann, bo)
+    expect tab.is_visible("Bo says you two haven't played. A host will settle it.")
+    tab.click("Take it back")
+    expect tab.is_visible("Send a challenge")
+  })
+}
+
+test "a win is reported once, whatever the network does" {
+  play(() => {
+    (ann, bo) = (resident("Ann", 1), resident("Bo", 2))
+    tab = facing(ann, bo)
+    tab.click("Bocce")
+    tab.set_network(each(:lost_request(1), :lost_reply(1), :repeat(5s)))
+    tab.click("I won")
+    wait(45s)
+    expect tab.is_visible("You reported a win at Bocce. It counts once Bo or a host confirms it.")
+    expect not tab.screen().contains("already reported")
+  })
+}
