@@ -4,6 +4,7 @@
 @palette { color: #2f7d32; gray: warm }
 
 :root {
+  --font-size: 1rem;
   --radius: 0.85rem;
   --font-heading: ui-rounded, "Arial Rounded MT Bold", "Nunito", var(--font-sans);
   --odd: #cf4318;
@@ -21,7 +22,7 @@ button.team { background: var(--team); border-color: var(--team); color: white }
 
 .wordmark { font-family: var(--font-heading); font-weight: 800; font-size: 1.15em; white-space: nowrap }
 .wordmark > span { color: var(--team-text) }
-.wordmark > small { font-weight: 500; font-style: italic; color: var(--muted-foreground) }
+.wordmark > small { font-size: 0.7em; letter-spacing: 0; font-weight: 500; font-style: italic; color: var(--muted-foreground) }
 .account-link { margin-inline-start: auto }
 
 /* A string of pennants in three colors. */

@@ -35,3 +35,8 @@ pub fn meeting(db: State, user_id: Str, opponent_id: Str) -> Meeting {
   pair = Pair(side, user_id, opponent_id)
   Meeting { pair, side, game: db.games.get(pair) }
 }
+
+// Even a visitor may count the confirmed games, which don't say who played.
+pub fn results(db: State) -> List<Game> {
+  db.games.all().values().filter(game => game.winner() is not none)
+}
