@@ -11,6 +11,8 @@ import ./state { Player, State }
 pub fn is_host(user: User) -> Bool { user.role >= Role.host.rank() }
 
 // Everyone who's signed in may see who is playing.
+pub fn roster(db: State, _user: User) -> List<(Text, Player)> { db.players.all().to_list() }
+
 pub fn player(db: State, _user: User, id: Str) -> Player? { db.players.get(id) }
 
 pub fn existing_player(db: State, id: Str) -> Player {

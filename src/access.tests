@@ -14,6 +14,8 @@ test "each route keeps users apart" with scenarios {
   set_time_limit(5m)
   access_test.run(play, set_up_users, [
     :shared("/_calls/account/join"),
+    :shared("/_calls/afternoon/mine"),
+    :shared("/_calls/players/roster"),
     :shared("/_calls/reset/*"),
     :shared("/_calls/scores/*"),
     // Anyone may play anyone from across the street. state.tests has who may change a game.

@@ -32,6 +32,13 @@ export query me(user: User, db: State) -> Me {
   }
 }
 
+// Everyone who is playing, in the order of their houses.
+export query roster(user: User, db: State) -> List<Neighbor> {
+  access.roster(db, user)
+    .map(((id, player)) => Neighbor(db, id, player))
+    .sorted_by(neighbor => (neighbor.house, neighbor.name[..]))
+}
+
 export mutation join(user: User, edit db: State, house: HouseNumber, look_for: LookFor) {
   if access.player(db, user, user.id) is some(player) {
     fail calls.invalid("You've already joined, from number {player.house}.")

@@ -136,6 +136,11 @@ pub fn State.side_of(self, id: Str) -> Side? {
   @players.get(id).map(player => side_of(player.house))
 }
 
+// This counts challenges and unconfirmed games too.
+pub fn State.game_count(self, id: Str) -> Size {
+  @games.count_by(it => it.odd, id) + @games.count_by(it => it.even, id)
+}
+
 fn State.is_across_street(self, pair: Pair) -> Bool {
   @side_of(pair.odd) == :odd and @side_of(pair.even) == :even
 }

@@ -1,18 +1,129 @@
 // The screen that a player keeps coming back to.
-import ../../src/players
+import icons { Icon }
+import ../../share/game { Game }
+import ../../share/street { Side }
+import ../../src/afternoon { Afternoon, Suggestion }
+import ../../src/games { Opponent }
+import ../../src/players { Neighbor }
 import ../../src/scores
+import ./game_card { GameCard }
 import ./join_side { JoinSideForm }
 import ./layout { Shell }
+import ./neighbor_tag { NeighborTag }
 import ./tug_of_war { TugOfWar }
 
 view HomeScreen() at "/" in Shell {
   live me = await Server.players.me()
   live score = await Server.scores.score()
+  live mine = await Server.afternoon.mine()
 
   <TugOfWar score={@score}/>
   if @me.player is some(player) {
-    <h1>"{player.name}, you're pulling for the {player.side.team}"</h1>
+    <Greeting player={player} opponents={@mine.opponents}/>
+    <OpenGames opponents={@mine.opponents}/>
+    <Suggestions player={player} mine={@mine}/>
+    <Results opponents={@mine.opponents}/>
   } else {
     <JoinSideForm/>
+  }
+}
+
+view Greeting(player: Neighbor, opponents: List<Opponent>) {
+  live played = opponents.count(opponent => winner(opponent) is not none)
+  live wins = opponents.count(opponent => winner(opponent) == player.side)
+
+  <hgroup class={player.side.name}>
+    <h1>
+      "{player.name}, you're pulling for the " <span class="team-name">{player.side.team}</span>
+    </h1>
+    if not opponents.is_empty() {
+      everyone = opponents.size.with_noun("neighbor", "neighbors")
+      <p>"You've played {@played} of {everyone} across the street, and won {@wins}."</p>
+    }
+  </hgroup>
+}
+
+fn winner(opponent: Opponent) -> Side? { (try opponent.game).winner() }
+
+// The oldest come first, so that a new one doesn't move a button from under someone's thumb.
+view OpenGames(opponents: List<Opponent>) {
+  live open = games_in(opponents).filter(((_, game)) => game.winner() is none)
+
+  if not @open.is_empty() {
+    <section>
+      <h2>"Your open games"</h2>
+      <div class="cards">
+        for (opponent, game) in @open key opponent.neighbor.id {
+          <GameCard opponent={opponent} game={game}/>
+        }
+      </div>
+    </section>
+  }
+}
+
+// Each game with its opponent, oldest first.
+fn games_in(opponents: [Opponent]) -> List<(Opponent, Game)> {
+  opponents
+    .filter_map(opponent => some((copy opponent, try copy opponent.game)))
+    .sorted_by(((_, game)) => game.changed_at)
+}
+
+view Suggestions(player: Neighbor, mine: Afternoon) {
+  <section>
+    <h2>"Who to play next"</h2>
+    if mine.opponents.is_empty() {
+      <p class="empty">
+        "Nobody has joined the {player.side.other().team} yet. Go and knock on a door!"
+      </p>
+    } else if mine.suggestions.is_empty() {
+      <p class="empty">"You've met everyone who's out to play. Look again when more arrive."</p>
+    } else {
+      <ul class="cards">
+        for suggestion in mine.suggestions key suggestion.neighbor.id {
+          <SuggestionCard suggestion={suggestion}/>
+        }
+      </ul>
+    }
+  </section>
+}
+
+view SuggestionCard(suggestion: Suggestion) {
+  live them = suggestion.neighbor
+
+  <li class="card suggestion {@them.side.name}">
+    <NeighborTag neighbor={@them}/>
+    <div class="row">
+      if suggestion.game_count == 0 {
+        <span class="badge warning">"Hasn't played yet"</span>
+      } else {
+        <span class="badge">"{suggestion.game_count.with_noun("game", "games")} so far"</span>
+      }
+      <a class="button primary end" href="/street/{@them.id}" aria-label="Play {@them.name}">
+        "Play"
+        <Icon name={icons.arrow_right}/>
+      </a>
+    </div>
+  </li>
+}
+
+view Results(opponents: List<Opponent>) {
+  live finished = games_in(opponents).filter(((_, game)) => game.winner() is not none).reversed()
+
+  if not @finished.is_empty() {
+    <section>
+      <h2>"Your results"</h2>
+      <ul class="list results">
+        for (opponent, game) in @finished key opponent.neighbor.id {
+          <li>
+            <NeighborTag neighbor={opponent.neighbor} detail={game.lawn_game}/>
+            if game.winner() == opponent.neighbor.side {
+              <span class="badge">"You lost"</span>
+            } else {
+              <span class="badge success">"You won"</span>
+            }
+          </li>
+        }
+      </ul>
+    </section>
   }
 }

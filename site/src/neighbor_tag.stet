@@ -7,12 +7,15 @@ pub view HousePlate(house: HouseNumber) {
   <span class="plate {side_of(house).name}" role="img" aria-label="Number {house}">"{house}"</span>
 }
 
-pub view NeighborTag(neighbor: Neighbor) {
+// `detail` goes under their name, in place of how to spot them.
+pub view NeighborTag(neighbor: Neighbor, detail: Text? = none) {
+  live small_print = detail else neighbor.look_for
+
   <div class="tag">
     <HousePlate house={neighbor.house}/>
     <div>
       <strong>{neighbor.name}</strong>
-      if not neighbor.look_for.is_blank() { <small>{neighbor.look_for}</small> }
+      if not @small_print.is_blank() { <small>{@small_print}</small> }
     </div>
   </div>
 }

@@ -1,0 +1,33 @@
+// One player's afternoon: how they stand with everyone across the street, and whom to play next.
+import server/backend { User }
+import ../share/street { side_of }
+import ./access
+import ./games { Opponent }
+import ./players { Neighbor }
+import ./state { State }
+import ./suggestions { Candidate }
+
+pub data Suggestion { neighbor: Neighbor, game_count: Size }
+
+// Both lists are empty for someone who hasn't joined a side.
+pub data Afternoon { opponents: List<Opponent> = [], suggestions: List<Suggestion> = [] }
+
+export query mine(user: User, db: State) -> Afternoon {
+  me = access.player(db, user, user.id) else return Afternoon {}
+  opponents = players.roster(user, db)
+    .filter(neighbor => neighbor.side != side_of(me.house))
+    .map(neighbor => Opponent(db, user, neighbor.id))
+
+  picks = suggestions.choose(me.house, opponents.map(opponent => candidate(db, opponent)))
+  Afternoon { opponents, suggestions: picks.map(pick => suggestion(db, pick)) }
+}
+
+fn candidate(db: State, opponent: Opponent) -> Candidate {
+  Neighbor { id, house, .. } = opponent.neighbor
+  Candidate { id, house, game_count: db.game_count(id), has_met: opponent.game is not none }
+}
+
+fn suggestion(db: State, pick: Candidate) -> Suggestion {
+  neighbor = Neighbor(db, pick.id, access.existing_player(db, pick.id))
+  Suggestion { neighbor, game_count: pick.game_count }
+}

@@ -1,0 +1,65 @@
+import test_tabs { BrowserTab, css }
+import server/scenarios
+import ./game_screens { soon_shows }
+import ./games { answer_game, beat, report_game }
+import ./main { play }
+import ./players { resident }
+
+with scenarios, test_tabs
+
+pub fn suggested(tab: BrowserTab) -> List<Text> { tab.texts(css(".suggestion strong")) }
+
+test "suggestions are unmet neighbors across the street: the least busy, and then the nearest" {
+  play(() => {
+    (ann, cy) = (resident("Ann", 21), resident("Cy", 23))
+    (bo, di) = (resident("Bo", 2), resident("Di", 20))
+    (ed, flo, gus) = (resident("Ed", 24), resident("Flo", 30), resident("Gus", 60))
+    tab = ann.client.open_tab("/")
+    expect suggested(tab) == ["Di", "Ed", "Flo"]
+
+    beat(cy, di)
+    beat(ann, ed)
+    report_game(flo, ann, :won)
+    tab.reload()
+    expect suggested(tab) == ["Bo", "Gus", "Di"]
+    expect tab.texts(css(".suggestion .badge"))
+      == ["Hasn't played yet", "Hasn't played yet", "1 game so far"]
+
+    for neighbor in [bo, di, gus] { ann.client.send(Server.games.challenge(neighbor.id, "Kubb")) }
+    expect soon_shows(tab, "You've met everyone who's out to play. Look again when more arrive.")
+  })
+}
+
+test "the first player to join is told so, until someone joins the other side" {
+  play(() => {
+    tab = resident("Ann", 1).client.open_tab("/")
+    expect tab.is_visible("Nobody has joined the Evens yet. Go and knock on a door!")
+    _ = resident("Bo", 2)
+    expect soon_shows(tab, "You've played 0 of 1 neighbor across the street, and won 0.")
+    tab.click("Play Bo")
+    expect tab.texts(css("h1")) == ["You against Bo"]
+  })
+}
+
+test "a player's screen lists their open games and their results, and nobody else's" {
+  play(() => {
+    (ann, cy) = (resident("Ann", 1), resident("Cy", 3))
+    (bo, di) = (resident("Bo", 2), resident("Di", 4))
+    (ed, flo) = (resident("Ed", 6), resident("Flo", 8))
+    beat(di, ann)
+    beat(ann, bo)
+    beat(cy, ed)
+    report_game(flo, ann, :won)
+    report_game(ann, ed, :won)
+    tab = ann.client.open_tab("/")
+    expect tab.is_visible("You've played 2 of 4 neighbors across the street, and won 1.")
+    expect tab.texts(css("article strong")) == ["Flo", "Ed"]
+    expect tab.texts(css(".results :is(strong, .badge)")) == ["Bo", "You won", "Di", "You lost"]
+
+    tab.click("Yes, Flo won")
+    expect tab.is_visible("You've played 3 of 4 neighbors across the street, and won 1.")
+    answer_game(ed, ann, :concede)
+    expect soon_shows(tab, "You've played 4 of 4 neighbors across the street, and won 2.")
+    expect tab.count(css("article")) == 0
+  })
+}
