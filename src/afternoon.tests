@@ -63,3 +63,32 @@ test "a player's screen lists their open games and their results, and nobody els
     expect tab.count(css("article")) == 0
   })
 }
+
+test "the street lists each side by house, with how you stand with each opponent" {
+  play(() => {
+    (ann, _, _) = (resident("Ann", 11), resident("Cy", 3), resident("Abe", 11))
+    (bo, di, ed) = (resident("Bo", 10), resident("Di", 4), resident("Ed", 6))
+    (flo, gus, _) = (resident("Flo", 8), resident("Gus", 12), resident("Hal", 14))
+    beat(ann, bo)
+    beat(di, ann)
+    report_game(ed, ann, :won)
+    report_game(ann, flo, :won)
+    gus.client.send(Server.games.challenge(ann.id, "Kubb"))
+
+    tab = ann.client.open_tab("/")
+    tab.click("Street")
+    expect tab.texts(css("h2")) == ["Odds 3 players", "Evens 6 players"]
+    expect tab.texts(css(".sidewalk.odd :is(.plate, .person)")) == ["3", "Cy", "11", "Abe", "Ann"]
+    expect tab.texts(css(".sidewalk.even strong")) == ["Di", "Ed", "Flo", "Bo", "Gus", "Hal"]
+    expect tab.texts(css(".sidewalk .badge"))
+      == ["You lost", "Please confirm", "Unconfirmed", "You won", "Game on", "Not met yet"]
+
+    tab.type("Search", "12")
+    expect tab.texts(css(".sidewalk strong")) == ["Gus"]
+    tab.type("Search", "zed")
+    expect tab.is_visible("Nobody on the street matches that.")
+    tab.type("Search", "hal")
+    tab.click("Hal: Not met yet")
+    expect tab.texts(css("h1")) == ["You against Hal"]
+  })
+}

@@ -70,7 +70,10 @@ fn games_in(opponents: [Opponent]) -> List<(Opponent, Game)> {
 
 view Suggestions(player: Neighbor, mine: Afternoon) {
   <section>
-    <h2>"Who to play next"</h2>
+    <header>
+      <h2>"Who to play next"</h2>
+      <a href="/street">"Played someone else?"</a>
+    </header>
     if mine.opponents.is_empty() {
       <p class="empty">
         "Nobody has joined the {player.side.other().team} yet. Go and knock on a door!"

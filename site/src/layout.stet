@@ -34,6 +34,7 @@ pub view Shell(children: view()) in Layout {
       <a class="brand" href="/"><Wordmark/></a>
       <nav>
         <a href="/" aria-current={current_if("")}><Icon name={icons.swords}/>"Play"</a>
+        <a href="/street" aria-current={current_if("street")}><Icon name={icons.house}/>"Street"</a>
       </nav>
       <a class="button ghost account-link" href="/account" aria-label="Your account">
         <Icon name={icons.circle_user}/>
