@@ -25,6 +25,14 @@ button.team { background: var(--team); border-color: var(--team); color: white }
 .wordmark > small { font-size: 0.7em; letter-spacing: 0; font-weight: 500; font-style: italic; color: var(--muted-foreground) }
 .account-link { margin-inline-start: auto }
 
+.shell nav a { position: relative }
+.waiting-count { min-width: 1.3rem; padding-inline: 0.3rem; border-radius: 1rem; background: var(--sun); color: #3d2b00; font-size: 0.8rem; font-weight: 800; line-height: 1.3rem; text-align: center }
+
+/* On a phone, the bar's icons are above their words. */
+@media (width < 48rem) {
+  .waiting-count { position: absolute; top: 0.15rem; inset-inline-start: calc(50% + 0.6rem) }
+}
+
 /* A string of pennants in three colors. */
 .bunting {
   height: 1.4rem;

@@ -38,6 +38,11 @@ pub fn meeting(db: State, user_id: Str, opponent_id: Str) -> Meeting {
   Meeting { pair, side, game: db.games.get(pair) }
 }
 
+pub fn own_games(db: State, user: User) -> List<Game> {
+  db.games.all_with_key(it => it.odd, user.id).values()
+    + db.games.all_with_key(it => it.even, user.id).values()
+}
+
 // Even a visitor may count the confirmed games, which don't say who played.
 pub fn results(db: State) -> List<Game> {
   db.games.all().values().filter(game => game.winner() is not none)

@@ -22,6 +22,13 @@ export query mine(user: User, db: State) -> Afternoon {
   Afternoon { opponents, suggestions: picks.map(pick => suggestion(db, pick)) }
 }
 
+// How many challenges and reports are waiting on this player.
+export query waiting_count(user: User, db: State) -> Size {
+  side = db.side_of(user.id) else return 0
+  access.own_games(db, user)
+    .count(game => game.stage is :challenged(by) | :reported(by) and by != side)
+}
+
 fn candidate(db: State, opponent: Opponent) -> Candidate {
   Neighbor { id, house, .. } = opponent.neighbor
   Candidate { id, house, game_count: db.game_count(id), has_met: opponent.game is not none }

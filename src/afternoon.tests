@@ -1,5 +1,5 @@
 import test_tabs { BrowserTab, css }
-import server/scenarios
+import server/scenarios { becomes_true }
 import ./game_screens { soon_shows }
 import ./games { answer_game, beat, report_game }
 import ./main { play }
@@ -90,5 +90,21 @@ test "the street lists each side by house, with how you stand with each opponent
     tab.type("Search", "hal")
     tab.click("Hal: Not met yet")
     expect tab.texts(css("h1")) == ["You against Hal"]
+  })
+}
+
+test "every screen counts the challenges and reports that are waiting for the player" {
+  play(() => {
+    (bo, ann, cy) = (resident("Bo", 2), resident("Ann", 1), resident("Cy", 3))
+    (ed, gus) = (resident("Ed", 5), resident("Gus", 7))
+    tab = bo.client.open_tab("/account")
+    expect tab.count(css(".waiting-count")) == 0
+    report_game(bo, ed, :won)
+    beat(gus, bo)
+    report_game(ann, bo, :won)
+    cy.client.send(Server.games.challenge(bo.id, "Kubb"))
+    expect becomes_true(15s, () => tab.texts(css(".waiting-count")) == ["2 waiting for you"])
+    answer_game(bo, ann, :deny)
+    expect becomes_true(15s, () => tab.texts(css(".waiting-count")) == ["1 waiting for you"])
   })
 }

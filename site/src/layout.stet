@@ -2,6 +2,7 @@
 import icons { Icon }
 import router
 import widgets/dialog
+import ../../src/afternoon
 import ../../src/players
 import ./sign_in { SignInAgain }
 
@@ -26,6 +27,7 @@ pub view Narrow(children: view()) in Layout {
 // Goes around the screens that need an account.
 pub view Shell(children: view()) in Layout {
   live me = await Server.players.me()
+  live waiting_count = await Server.afternoon.waiting_count()
 
   task live { await Server.follow_changes() }
 
@@ -33,7 +35,11 @@ pub view Shell(children: view()) in Layout {
     <header>
       <a class="brand" href="/"><Wordmark/></a>
       <nav>
-        <a href="/" aria-current={current_if("")}><Icon name={icons.swords}/>"Play"</a>
+        <a href="/" aria-current={current_if("")}>
+          <Icon name={icons.swords}/>
+          "Play"
+          <WaitingCount count={@waiting_count}/>
+        </a>
         <a href="/street" aria-current={current_if("street")}><Icon name={icons.house}/>"Street"</a>
       </nav>
       <a class="button ghost account-link" href="/account" aria-label="Your account">
@@ -44,6 +50,12 @@ pub view Shell(children: view()) in Layout {
     <main class="flow">children()</main>
   </div>
   <dialog.ConfirmDialog/>
+}
+
+view WaitingCount(count: Int) {
+  if count > 0 {
+    <span class="waiting-count">"{count}" <span class="sr-only">" waiting for you"</span></span>
+  }
 }
 
 fn current_if(section: Str) -> Literal? {
