@@ -43,7 +43,8 @@ button.team { background: var(--team); border-color: var(--team); color: white }
 /* A screen that's about one thing. */
 .single { width: 100%; max-width: 32rem; margin-inline: auto }
 
-.cards { display: grid; grid-template-columns: repeat(auto-fill, minmax(min(19rem, 100%), 1fr)); gap: 0.85rem; padding: 0; list-style: none }
+.cards { display: grid; grid-template-columns: repeat(auto-fill, minmax(min(var(--card-width, 19rem), 100%), 1fr)); gap: 0.85rem; padding: 0; list-style: none }
+.cards.roomy { --card-width: 30rem }
 
 /* These are pressed outdoors, with one thumb. */
 .choices > :is(button, .button) { flex: 1 1 auto; min-height: 2.75rem; white-space: normal; height: auto }

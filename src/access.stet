@@ -1,7 +1,7 @@
 // Who may see and do what. Queries and mutations get their rows from these functions, and don't
 // test the user themselves.
 import calls
-import server/backend { User }
+import server/backend { Staff, Tx, User }
 import ../share/game { Game }
 import ../share/street { Side, side_of }
 import ./pair { Pair }
@@ -46,4 +46,16 @@ pub fn own_games(db: State, user: User) -> List<Game> {
 // Even a visitor may count the confirmed games, which don't say who played.
 pub fn results(db: State) -> List<Game> {
   db.games.all().values().filter(game => game.winner() is not none)
+}
+
+pub fn every_game(db: State, _host: Staff) -> List<(Pair, Game)> { db.games.all().to_list() }
+
+pub fn may_rule(host_id: Str, pair: Pair) -> Bool { pair.side_of(host_id) is none }
+
+pub fn game_to_rule(db: State, _host: Staff, tx: Tx, pair: Pair) -> Game? {
+  if not may_rule(tx.user_id, pair) {
+    fail calls.forbidden("You can't rule on your own game. Ask another host.")
+  }
+
+  db.games.get(pair)
 }

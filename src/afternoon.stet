@@ -35,6 +35,5 @@ fn candidate(db: State, opponent: Opponent) -> Candidate {
 }
 
 fn suggestion(db: State, pick: Candidate) -> Suggestion {
-  neighbor = Neighbor(db, pick.id, access.existing_player(db, pick.id))
-  Suggestion { neighbor, game_count: pick.game_count }
+  Suggestion { neighbor: players.neighbor(db, pick.id), game_count: pick.game_count }
 }

@@ -16,7 +16,7 @@ pub data Opponent { neighbor: Neighbor, game: Game?, answers: List<Answer> }
 pub fn Opponent.new(db: State, user: User, id: Str) -> Opponent {
   meeting = access.meeting(db, user.id, id)
   Opponent {
-    neighbor: Neighbor(db, id, access.existing_player(db, id)),
+    neighbor: players.neighbor(db, id),
     game: meeting.game,
     answers: if meeting.game is some(game) { moves.open_answers(game, meeting.side) } else { [] },
   }

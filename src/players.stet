@@ -24,6 +24,8 @@ pub fn Neighbor.new(db: State, id: Str, player: Player) -> Neighbor {
   }
 }
 
+pub fn neighbor(db: State, id: Str) -> Neighbor { Neighbor(db, id, access.existing_player(db, id)) }
+
 export query me(user: User, db: State) -> Me {
   Me {
     name: account.name_of(db, user.id),
@@ -36,7 +38,7 @@ export query me(user: User, db: State) -> Me {
 export query roster(user: User, db: State) -> List<Neighbor> {
   access.roster(db, user)
     .map(((id, player)) => Neighbor(db, id, player))
-    .sorted_by(neighbor => (neighbor.house, neighbor.name[..]))
+    .sorted_by(listed => (listed.house, listed.name[..]))
 }
 
 export mutation join(user: User, edit db: State, house: HouseNumber, look_for: LookFor) {

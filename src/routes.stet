@@ -7,6 +7,7 @@ import ./afternoon
 import ./games
 import ./people
 import ./players
+import ./referee
 import ./reset
 import ./scores
 import ./state { database }
@@ -25,6 +26,7 @@ pub fn add(edit router: backend.Router) {
   games.add_routes(edit router)
   people.add_routes(edit router)
   players.add_routes(edit router)
+  referee.add_routes(edit router)
   reset.add_routes(edit router)
   scores.add_routes(edit router)
   backend.add_sign_out(edit router, database)

@@ -23,6 +23,7 @@ pub view GameCard(opponent: Opponent, game: Game) {
   <article class="card game" aria-label="Your game with {@them.name}">
     <NeighborTag neighbor={@them}/>
     <p class="story" role="status">{story(@them, game)}</p>
+    if game.stage is :won(_, :host) { <p class="muted">"Confirmed by a host"</p> }
     if game.winner() is none {
       <div class="row choices">
         if game.is_challenge() {

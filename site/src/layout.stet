@@ -2,6 +2,7 @@
 import icons { Icon }
 import router
 import widgets/dialog
+import widgets/toasts
 import ../../src/afternoon
 import ../../src/players
 import ./sign_in { SignInAgain }
@@ -41,6 +42,9 @@ pub view Shell(children: view()) in Layout {
           <WaitingCount count={@waiting_count}/>
         </a>
         <a href="/street" aria-current={current_if("street")}><Icon name={icons.house}/>"Street"</a>
+        if @me.is_host {
+          <a href="/host" aria-current={current_if("host")}><Icon name={icons.gavel}/>"Host"</a>
+        }
       </nav>
       <a class="button ghost account-link" href="/account" aria-label="Your account">
         <Icon name={icons.circle_user}/>
@@ -50,6 +54,7 @@ pub view Shell(children: view()) in Layout {
     <main class="flow">children()</main>
   </div>
   <dialog.ConfirmDialog/>
+  <toasts.ToastList/>
 }
 
 view WaitingCount(count: Int) {

@@ -1,0 +1,90 @@
+// A game as a host sees it, with the buttons that settle it.
+import calls
+import widgets/dialog
+import widgets/relative_time { RelativeTime }
+import widgets/toasts
+import ../../share/game { Game }
+import ../../share/street { Side }
+import ../../src/players { Neighbor }
+import ../../src/referee { Match, Verdict }
+import ./neighbor_tag { NeighborTag }
+
+pub view MatchCard(listed: Match) {
+  live decision = calls.deciding_on(listed.game)
+
+  fn rule(verdict: Verdict) {
+    // The question takes time, so what was on the screen is noted before it's asked.
+    seen = copy @decision.seen
+    if verdict is :throw_out and not await confirm_throwing_out() { return }
+    await Server.referee.rule(listed.odd.id, listed.even.id, seen, verdict)
+    toasts.show(announcement(verdict), kind: :success)
+  }
+
+  <article class="card match" aria-label="{listed.odd.name} against {listed.even.name}">
+    <div class="row">
+      <StageBadge game={listed.game}/>
+      <RelativeTime class="muted end" at={listed.game.changed_at} is_past={true}/>
+    </div>
+    <div class="corners">
+      for side in Side.all key side {
+        player = player_on(listed, side)
+        <div class="corner {side.name}">
+          <NeighborTag neighbor={player}/>
+          <p class="says">{what_they_say(listed.game, side)}</p>
+          if listed.may_rule and listed.game.winner() != side {
+            <button class="team" on.click={await rule(:point_to(side))}>
+              "Point to {player.name}"
+            </button>
+          }
+        </div>
+      }
+    </div>
+    if listed.may_rule {
+      <button class="ghost" on.click={await rule(:throw_out)}>"Throw it out"</button>
+    } else {
+      <p class="muted">"This is your own game, so only another host can rule on it."</p>
+    }
+  </article>
+}
+
+fn player_on(listed: Match, side: Side) -> Neighbor {
+  if side is :odd { listed.odd } else { listed.even }
+}
+
+fn what_they_say(game: Game, side: Side) -> Text {
+  played = game.lawn_game_won_by(side)
+  match game.stage {
+    :challenged(by) => if by == side { "Sent a challenge at {played}" } else { "Was challenged" }
+    :reported(by) | :disputed(by, _) if by == side => "Says they won at {played}"
+    :reported(_) => "Hasn't answered"
+    :disputed(_, :also_won(_)) => "Says they won at {played}, in reply"
+    :disputed(_, :not_played) => "Says they haven't played"
+    :won(by, _) => if by == side { "Won at {played}" } else { "Lost" }
+  }
+}
+
+view StageBadge(game: Game) {
+  match game.stage {
+    :challenged(_) => <span class="badge">"Challenge"</span>
+    :reported(_) => <span class="badge warning">"Unconfirmed"</span>
+    :disputed(_, _) => <span class="badge danger">"Disputed"</span>
+    :won(_, :loser) => <span class="badge success">"Confirmed"</span>
+    :won(_, :host) => <span class="badge success">"Host's ruling"</span>
+  }
+}
+
+fn confirm_throwing_out() -> Bool {
+  await dialog.confirm(
+    "Throw this game out?",
+    detail: "Neither side gets a point from it, and the two are free to play again.",
+    accept: "Yes, throw it out",
+    is_destructive: true,
+  )
+}
+
+fn announcement(verdict: Verdict) -> Text {
+  match verdict {
+    :point_to(side) => "The point goes to the {side.team}."
+    :throw_out => "The game has been thrown out."
+  }
+}

@@ -1,0 +1,47 @@
+// What hosts do to other people's games.
+import calls { Seen }
+import server/backend { Staff, Tx }
+import ../share/game { Game }
+import ../share/street { Side }
+import ./access
+import ./moves
+import ./pair { Pair }
+import ./players { Neighbor }
+import ./state { State }
+
+// A game with its two players. `may_rule` is false for the host's own.
+pub data Match { odd: Neighbor, even: Neighbor, game: Game, may_rule: Bool }
+
+pub type Verdict = point_to(Side) | throw_out
+
+// Lists every game, oldest first.
+export query matches(host: Staff, db: State) -> List<Match> {
+  access.every_game(db, host)
+    .map(((pair, game)) => Match {
+      odd: players.neighbor(db, pair.odd),
+      even: players.neighbor(db, pair.even),
+      game,
+      may_rule: access.may_rule(host.id, pair),
+    })
+    .sorted_by(listed => listed.game.changed_at)
+}
+
+// allow(mass-assignment): `seen` is only compared with the saved game.
+export mutation rule(
+  host: Staff,
+  edit db: State,
+  edit tx: Tx,
+  odd_id: Text,
+  even_id: Text,
+  seen: Seen<Game>,
+  verdict: Verdict,
+) {
+  pair = Pair { odd: odd_id, even: even_id }
+  game = access.game_to_rule(db, host, tx, pair)
+    else fail calls.invalid("That game has been called off.")
+  seen.check_unchanged(game, message: "That game has changed since you saw it. Have another look.")
+  match verdict {
+    :point_to(side) => db.games.put(pair, moves.award(game, side, :host, tx.now))
+    :throw_out => db.games.remove(pair)
+  }
+}

@@ -1,0 +1,119 @@
+import calls { ExportCall }
+import tasks
+import test_tabs { css }
+import server/scenarios { anonymous }
+import ./account { signed_in }
+import ./game_screens { facing, soon_shows }
+import ./games { answer_game, beat, game_between, report_game, stage_between }
+import ./main { play }
+import ./people { invited }
+import ./players { Resident, move_in, resident }
+import ./scores { Score }
+
+with scenarios
+
+// Returns the call that rules on their game as it stands now.
+pub fn ruling(odd: Resident, even: Resident, verdict: Verdict) -> ExportCall<()> {
+  seen = game_between(odd, even) else panic("they have no game")
+  Server.referee.rule(odd.id, even.id, Seen.of(seen), verdict)
+}
+
+pub fn start_dispute(reporter: Resident, objector: Resident) {
+  report_game(reporter, objector, :won)
+  objector.client.send(Server.games.report(reporter.id, "Bocce", :won))
+}
+
+pub fn score() -> (Int, Int) {
+  Score { odds, evens } = anonymous().send(Server.scores.score())
+  (odds, evens)
+}
+
+test "a host hears both sides of a dispute, and gives the point" with test_tabs {
+  play(() => {
+    (ann, bo) = (resident("Ann", 1), resident("Bo", 2))
+    start_dispute(ann, bo)
+    (desk, hers) = (signed_in("admin").open_tab("/"), facing(ann, bo))
+    desk.click("Host")
+    expect desk.texts(css("h2")) == ["Disputes (1)", "Waiting for the loser (0)"]
+    expect desk.texts(css(".says"))
+      == ["Says they won at Cornhole", "Says they won at Bocce, in reply"]
+    desk.click("Point to Bo")
+    expect desk.is_visible("No disputes. Peace reigns on the street.") and score() == (0, 1)
+    expect soon_shows(hers, "Bo beat you at Bocce. Point to the Evens.")
+    expect hers.is_visible("Confirmed by a host")
+  })
+}
+
+test "a host throws out a game that nobody confirms, and the two can play again" with test_tabs {
+  play(() => {
+    (ann, bo) = (resident("Ann", 1), resident("Bo", 2))
+    report_game(bo, ann, :won)
+    desk = signed_in("admin").open_tab("/host")
+    expect desk.texts(css(".says")) == ["Hasn't answered", "Says they won at Cornhole"]
+    desk.click("Throw it out")
+    desk.click("Yes, throw it out")
+    expect stage_between(ann, bo) is none
+    beat(ann, bo)
+    expect score() == (1, 0)
+  })
+}
+
+test "overturning a result moves its point, and throwing it out takes the point away" {
+  play(() => {
+    (host, ann, bo) = (signed_in("admin"), resident("Ann", 1), resident("Bo", 2))
+    beat(ann, bo)
+    host.send(ruling(ann, bo, :point_to(:even)))
+    expect score() == (0, 1)
+    host.send(ruling(ann, bo, :throw_out))
+    expect score() == (0, 0)
+  })
+}
+
+test "only a host who isn't playing in a game can rule on it" with test_tabs {
+  verdict = each(Verdict.point_to(:odd), Verdict.throw_out)
+  play(() => {
+    (hal, bo, cy) = (move_in(invited("hal", :host).0, 1), resident("Bo", 2), resident("Cy", 3))
+    start_dispute(hal, bo)
+    call = ruling(hal, bo, verdict)
+    expect hal.client.send(call) fails e
+      and e.message == "You can't rule on your own game. Ask another host."
+    expect hal.client.open_tab("/host").count(css("article button")) == 0
+    for player in [copy bo, cy] {
+      expect player.client.send(call) fails e and e.kind is :forbidden
+      expect player.client.send(Server.referee.matches()) fails e and e.kind is :forbidden
+    }
+
+    expect not bo.client.open_tab("/", browser: "Bo's").is_visible("Host")
+    signed_in("admin").send(call)
+  })
+}
+
+test "a ruling from an old screen doesn't undo what the players have since agreed" {
+  play(() => {
+    (ann, bo) = (resident("Ann", 1), resident("Bo", 2))
+    start_dispute(ann, bo)
+    late_ruling = ruling(ann, bo, each(Verdict.point_to(:even), Verdict.throw_out))
+    answer_game(bo, ann, :concede)
+    expect signed_in("admin").send(late_ruling) fails e and e.message.contains("changed since")
+    expect score() == (1, 0)
+  })
+}
+
+test "when two hosts rule and a player concedes all at once, just one of them decides it" {
+  play(() => {
+    (ann, bo) = (resident("Ann", 1), resident("Bo", 2))
+    start_dispute(ann, bo)
+    seen = Seen.of(game_between(ann, bo) else panic("it's in dispute"))
+    attempts = [
+      (signed_in("admin"), ruling(ann, bo, :point_to(:odd))),
+      (invited("hal", :host).0, ruling(ann, bo, :point_to(:even))),
+      (copy bo.client, Server.games.answer(ann.id, seen, :concede)),
+    ]
+
+    simulate(only: [], () => {
+      statuses = tasks.map_index(3, i => attempts[i].0.post_call(attempts[i].1).status())
+      expect statuses.count(status => status == 200) == 1
+      expect score() == if statuses[1] == 200 { (0, 1) } else { (1, 0) }
+    })
+  })
+}
