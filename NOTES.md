@@ -16,14 +16,14 @@
 8. A side's score is the number of confirmed games that it has won.
 9. Nobody is suggested an opponent from their own side, or one whom they've already met.
 10. After the final whistle, no new game is reported.
-11. Only you and the hosts can change your details, or read what you told the hosts about a dispute.
+11. Only you and the hosts can change your details, or read what you told the hosts about a dispute. Your opponent never can, even if they're a host.
 
 Who may see and do what:
 
 | Person | Sees | Does |
 |-|-|-|
 | A visitor | The party's name and the score, with no people's names | Makes an account, and signs in |
-| A resident | The roster, everyone's confirmed results, and their own open games | Joins a side, challenges, reports, confirms or disputes their own games, and takes a break |
+| A resident | The roster, everyone's confirmed results, how many games others have begun, and their own open games | Joins a side, challenges, reports, confirms or disputes their own games, and takes a break |
 | A host | Also every open game, the notes on disputes, and email addresses | Also confirms, overturns, throws out and records others' games, keeps the roster, names the party, blows the whistle, and invites or disables residents |
 | An admin | What a host sees | Also makes people hosts or admins |
 
@@ -32,6 +32,7 @@ Who may see and do what:
 - "I lost" is the loser's confirmation, so it scores at once. "I won" waits for the loser.
 - If both say that they won, or one says that they haven't played, the game is disputed. It scores nothing until one of them concedes or a host rules.
 - A player can take back their own report, unless the other has claimed the win too.
+- The notes on a dispute are deleted when it ends.
 - There are no draws. Play on until someone wins.
 - Suggestions put those with the fewest games first, and then the nearest house numbers.
 - Someone who's taking a break isn't suggested and can't be challenged, but a game with them can be reported.

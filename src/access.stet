@@ -2,11 +2,12 @@
 // test the user themselves.
 import calls
 import server/backend { Staff, Tx, User }
+import server/private_rows
 import ../share/game { Game }
 import ../share/street { Side, side_of }
 import ./pair { Pair }
 import ./roles { Role }
-import ./state { Player, State }
+import ./state { NoteText, Player, State }
 
 pub fn is_host(user: User) -> Bool { user.role >= Role.host.rank() }
 
@@ -58,4 +59,21 @@ pub fn game_to_rule(db: State, _host: Staff, tx: Tx, pair: Pair) -> Game? {
   }
 
   db.games.get(pair)
+}
+
+// What the user has told the hosts about their dispute with this opponent, or "".
+pub fn own_note(db: State, user: User, opponent_id: Str) -> NoteText {
+  claim if result != "" { db.notes.row((user.id, opponent_id))?.owner == user.id }
+
+  stored = db.notes.get((user.id, opponent_id)) else return ""
+  stored.read(private_rows.read_as(user.id))?.text else ""
+}
+
+// What the player on `side` has told the hosts, or "". A host who is the other player gets nothing.
+pub fn note_for_host(db: State, host: Staff, pair: Pair, side: Side) -> NoteText {
+  claim if result != "" { host.id != pair.odd and host.id != pair.even }
+
+  if not may_rule(host.id, pair) { return "" }
+  stored = db.notes.get((pair.player(side), pair.player(side.other()))) else return ""
+  stored.read(private_rows.read_as(stored.owner))?.text else ""
 }

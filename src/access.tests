@@ -1,3 +1,4 @@
+import calls { Edit }
 import server/access_test { Customer }
 import server/scenarios { anonymous }
 import server/two_worlds
@@ -5,7 +6,8 @@ import ./account { joined, signed_in }
 import ./games { answer_game, report_game }
 import ./main { play }
 import ./people { invited }
-import ./players { Resident, resident }
+import ./players { Resident, move_in, resident }
+import ./referee { start_dispute }
 
 // This fails if a user can see or change what's another's, or use what's only for staff. It finds
 // each export by itself, so keep it when you replace the example. If the app is meant to share
@@ -39,6 +41,21 @@ test "only staff can tell what a member's email address is" with scenarios {
   })
 }
 
+test "nobody else can tell what you told the hosts, even an opponent who is a host" with scenarios {
+  set_time_limit(5m)
+  two_worlds.run(play, worlds => {
+    (ann, hal, cy) = (resident("Ann", 1), move_in(invited("hal", :host).0, 2), resident("Cy", 4))
+    start_dispute(ann, hal)
+    _ = worlds.secretly(
+      owner: ann.client,
+      outsiders: [hal.client, cy.client, anonymous()],
+      () => ann.client.post_call(
+        Server.games.tell_hosts(hal.id, Edit.of("", "He moved the line."))
+      ),
+    )
+  })
+}
+
 // List what a lower role may use after `except`, so that a route that's added later is refused too.
 const only_for_admins = """
   /_calls/people/* except /_calls/people/list /_calls/people/invite /_calls/people/withdraw
@@ -68,4 +85,5 @@ fn start_games(user: Resident, name: Str) {
   user.client.send(Server.games.challenge(rival.id, "Bocce"))
   report_game(rival, user, :won)
   answer_game(user, rival, :contest)
+  _ = user.client.send(Server.games.tell_hosts(rival.id, Edit.of("", "A note from {name}")))
 }

@@ -1,6 +1,7 @@
 // A player's own games: challenging a neighbor, reporting a result, and answering a report.
-import calls { Seen }
+import calls { Edit, Seen }
 import server/backend { Tx, User }
+import server/private_rows { Private }
 import ../share/game { Game, LawnGame }
 import ./access
 import ./moves
@@ -8,10 +9,11 @@ import ./players { Neighbor }
 import ./state { State }
 
 pub type Answer = moves.Answer
+pub type NoteText = state.NoteText
 pub type Outcome = moves.Outcome
 
 // Someone from across the street, and how the caller stands with them.
-pub data Opponent { neighbor: Neighbor, game: Game?, answers: List<Answer> }
+pub data Opponent { neighbor: Neighbor, game: Game?, answers: List<Answer>, my_note: NoteText }
 
 pub fn Opponent.new(db: State, user: User, id: Str) -> Opponent {
   meeting = access.meeting(db, user.id, id)
@@ -19,6 +21,7 @@ pub fn Opponent.new(db: State, user: User, id: Str) -> Opponent {
     neighbor: players.neighbor(db, id),
     game: meeting.game,
     answers: if meeting.game is some(game) { moves.open_answers(game, meeting.side) } else { [] },
+    my_note: access.own_note(db, user, id),
   }
 }
 
@@ -30,7 +33,7 @@ export mutation challenge(edit db: State, edit tx: Tx, opponent_id: Text, lawn_g
     fail calls.invalid(refusal.reason)
   }
 
-  db.games.put(meeting.pair, game)
+  db.set_game(meeting.pair, game)
 }
 
 // This takes no `Seen`, since both players often report at the same moment. Whichever report comes
@@ -47,7 +50,7 @@ export mutation report(
     fail calls.invalid(refusal.reason)
   }
 
-  db.games.put(meeting.pair, game)
+  db.set_game(meeting.pair, game)
 }
 
 // allow(mass-assignment): `seen` is only compared with the saved game.
@@ -65,9 +68,20 @@ export mutation answer(
     fail calls.forbidden(refusal.reason)
   }
 
-  if answered is some(next) {
-    db.games.put(meeting.pair, next)
-  } else {
-    db.games.remove(meeting.pair)
+  db.set_game(meeting.pair, answered)
+}
+
+export mutation tell_hosts(
+  user: User,
+  edit db: State,
+  opponent_id: Text,
+  text: Edit<NoteText>,
+) -> NoteText {
+  if access.meeting(db, user.id, opponent_id).game?.stage is not some(:disputed(_, _)) {
+    fail calls.invalid("That game isn't in dispute.")
   }
+
+  new_text = text.over(access.own_note(db, user, opponent_id))
+  db.notes.put((user.id, opponent_id), Private(user.id, state.Note { text: new_text }))
+  new_text
 }

@@ -10,7 +10,14 @@ import ./players { Neighbor }
 import ./state { State }
 
 // A game with its two players. `may_rule` is false for the host's own.
-pub data Match { odd: Neighbor, even: Neighbor, game: Game, may_rule: Bool }
+pub data Match {
+  odd: Neighbor,
+  even: Neighbor,
+  game: Game,
+  may_rule: Bool,
+  odd_note: Text,
+  even_note: Text,
+}
 
 pub type Verdict = point_to(Side) | throw_out
 
@@ -22,6 +29,8 @@ export query matches(host: Staff, db: State) -> List<Match> {
       even: players.neighbor(db, pair.even),
       game,
       may_rule: access.may_rule(host.id, pair),
+      odd_note: access.note_for_host(db, host, pair, :odd),
+      even_note: access.note_for_host(db, host, pair, :even),
     })
     .sorted_by(listed => listed.game.changed_at)
 }
@@ -41,7 +50,7 @@ export mutation rule(
     else fail calls.invalid("That game has been called off.")
   seen.check_unchanged(game, message: "That game has changed since you saw it. Have another look.")
   match verdict {
-    :point_to(side) => db.games.put(pair, moves.award(game, side, :host, tx.now))
-    :throw_out => db.games.remove(pair)
+    :point_to(side) => db.set_game(pair, moves.award(game, side, :host, tx.now))
+    :throw_out => db.set_game(pair, none)
   }
 }

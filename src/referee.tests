@@ -1,4 +1,4 @@
-import calls { ExportCall }
+import calls { Edit, ExportCall }
 import tasks
 import test_tabs { css }
 import server/scenarios { anonymous }
@@ -115,5 +115,23 @@ test "when two hosts rule and a player concedes all at once, just one of them de
       expect statuses.count(status => status == 200) == 1
       expect score() == if statuses[1] == 200 { (0, 1) } else { (1, 0) }
     })
+  })
+}
+
+test "a player's note reaches the hosts, and goes when the dispute ends" with test_tabs {
+  play(() => {
+    (host, ann, bo) = (signed_in("admin"), resident("Ann", 1), resident("Bo", 2))
+    start_dispute(ann, bo)
+    tab = facing(bo, ann)
+    tab.type("Tell the hosts what happened", "Her last bag bounced.")
+    tab.click("Send note")
+    desk = host.open_tab("/host")
+    expect desk.texts(css(".even .note")) == ["“Her last bag bounced.”"]
+    expect desk.count(css(".odd .note")) == 0
+
+    host.send(ruling(ann, bo, :throw_out))
+    expect bo.client.send(Server.games.opponent(ann.id)).my_note == ""
+    expect bo.client.send(Server.games.tell_hosts(ann.id, Edit.of("", "One more thing"))) fails e
+      and e.message == "That game isn't in dispute."
   })
 }

@@ -1,6 +1,7 @@
 // What the server saves, and the rules that it follows. Rows are held in memory, and each change is
 // synced to a log on disk before the reply is sent.
 import server/members
+import server/private_rows { Private }
 import server/saved_state
 import server/store
 import ../share/game { Game }
@@ -21,6 +22,12 @@ pub data Player {
   look_for: LookFor = "",  // how a neighbor who has never met them can pick them out
 }
 
+pub type NoteText = Text where it.char_count() <= 500, "Keep it to 500 characters."
+
+// What one player has told the hosts about a dispute. Neighbors have to go on living opposite each
+// other, so the other player never sees it.
+pub data Note { text: NoteText }
+
 pub data GameIndexes { odd: store.Index<Text>, even: store.Index<Text> }
 
 pub GameIndexes is store.Indexes<Pair, Game> {
@@ -35,6 +42,9 @@ pub type State {
   pub names: store.Table<Text, UserName> = store.Table(),
   pub players: store.Table<Text, Player> = store.Table(),  // by user id
   pub games: store.Table<Pair, Game, store.InMemory, GameIndexes> = store.Table(),
+
+  // By the ids of the note's author and their opponent.
+  pub notes: store.Table<(Text, Text), Private<Note>> = store.Table(),
 }
 
 pub State is store.Tables
@@ -60,12 +70,18 @@ pub State is saved_state.Stored {
   // This runs after every change, whichever mutation made it. If a rule is broken, nothing is
   // saved. Each `proved require` also has `stet prove` show that no mutation can break its rule.
   fn rules(before: State, after: State, edit tx: saved_state.Tx) {
-    State { names, players, games } = after
+    State { names, players, games, notes } = after
     is_host = tx.role >= Role.host.rank()
 
     only_own_details = names.all_changes(before.names, (id, _, _) => id == tx.user_id)
       and players.all_changes(before.players, (id, _, _) => id == tx.user_id)
     tx.guard_rule("only you and the hosts can change your details", only_own_details or is_host)
+
+    own_notes = notes.all_changes(before.notes, (key, _, note) => {
+      note is none or (key.0 == tx.user_id and note?.owner == tx.user_id)
+    })
+
+    tx.guard_rule("nobody writes a note in another's name", own_notes)
 
     to_own_games = games.all_changes(before.games, (pair, old_game, new_game) => {
       change_by(tx, pair, old_game, new_game).is_by_player_or_host()
@@ -129,6 +145,15 @@ pub State is saved_state.Stored {
 
 fn change_by(tx: saved_state.Tx, pair: Pair, before: Game?, after: Game?) -> Change {
   Change { by: part_in(pair, tx.user_id, is_host: tx.role >= Role.host.rank()), before, after }
+}
+
+// Saves a pair's game, or removes it if it's none. The notes on a dispute go when it ends.
+pub fn State.set_game(edit self, pair: Pair, game: Game?) {
+  if game is some(saved) { @games.put(pair, saved) } else { @games.remove(pair) }
+  if game?.stage is not some(:disputed(_, _)) {
+    @notes.remove((pair.odd, pair.even))
+    @notes.remove((pair.even, pair.odd))
+  }
 }
 
 // Returns none for someone who isn't on the roster.

@@ -35,12 +35,8 @@ fn game_at(stage: Stage, lawn_game: LawnGame = "Cornhole") -> Game {
 
 fn street_with(game: Game?) -> State {
   var sample = sample_street()
-  set_game(edit sample, game)
+  sample.set_game(ann_and_bo, game)
   sample
-}
-
-fn set_game(edit db: State, game: Game?) {
-  if game is some(saved) { db.games.put(ann_and_bo, saved) } else { db.games.remove(ann_and_bo) }
 }
 
 // Lists who may make this change to the game between Ann and Bo. The two of them are tried as hosts
@@ -49,13 +45,15 @@ fn who_may(before: Game?, after: Game?) -> Text {
   sample = street_with(before)
   var allowed = List<Text>()
   for id in ["ann", "bo"] {
-    may = is_allowed(sample, id, :resident, db => set_game(edit db, after))
-    expect is_allowed(sample, id, :host, db => set_game(edit db, after)) == may
+    may = is_allowed(sample, id, :resident, db => db.set_game(ann_and_bo, after))
+    expect is_allowed(sample, id, :host, db => db.set_game(ann_and_bo, after)) == may
     if may { allowed.push(id) }
   }
 
   for role in [Role.resident, Role.host] {
-    if is_allowed(sample, "cy", role, db => set_game(edit db, after)) { allowed.push(role.name) }
+    if is_allowed(sample, "cy", role, db => db.set_game(ann_and_bo, after)) {
+      allowed.push(role.name)
+    }
   }
 
   allowed.join(" ")
@@ -119,4 +117,11 @@ test "a player who has a game stays on their side" {
   expect not is_allowed(before, "ann", :resident, db => db.players.put("ann", Player { house: 8 }))
   expect not is_allowed(before, "bo", :resident, db => db.players.put("bo", Player { house: 9 }))
   expect not is_allowed(before, "host", :host, db => db.players.remove(each("ann", "bo")))
+}
+
+test "nobody writes a note in another's name" {
+  (user_id, owner) = (each("ann", "bo"), each("ann", "bo"))
+  note = Private(owner, Note { text: "It bounced first." })
+  expect is_allowed(sample_street(), user_id, :host, db => db.notes.put(("ann", "bo"), note))
+    == (user_id == "ann" and owner == "ann")
 }

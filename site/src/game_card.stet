@@ -1,6 +1,8 @@
 // One of the player's own games: where it stands, and what they can do about it.
 import calls
+import editing { Draft }
 import widgets/dialog
+import widgets/toasts
 import ../../share/game { Game, LawnGame }
 import ../../src/games { Answer, Opponent, Outcome }
 import ../../src/players { Neighbor }
@@ -41,7 +43,30 @@ pub view GameCard(opponent: Opponent, game: Game) {
         }
       </div>
     }
+    if game.stage is :disputed(_, _) { <NoteForm opponent={opponent}/> }
   </article>
+}
+
+view NoteForm(opponent: Opponent) {
+  var draft = Draft.of(opponent.my_note)
+
+  <form
+    edits={edit @draft}
+    key={opponent.neighbor.id}
+    on.submit={
+      await Server.games.tell_hosts(opponent.neighbor.id, form)
+      toasts.show("The hosts have your note.", kind: :success)
+    }
+  >
+    <label>
+      "Tell the hosts what happened"
+      <textarea value={edit @draft}></textarea>
+    </label>
+    <div class="row">
+      <small class="muted">"{opponent.neighbor.name} can't read this."</small>
+      <button class="end">"Send note"</button>
+    </div>
+  </form>
 }
 
 pub fn send_report(opponent: Neighbor, lawn_game: LawnGame, outcome: Outcome) {

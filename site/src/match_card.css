@@ -3,3 +3,4 @@
 .corner { display: flex; flex-direction: column; gap: 0.6rem; padding: 0.85rem; border-radius: var(--radius); background: var(--team-tint); overflow-wrap: anywhere }
 .corner button { height: auto; min-height: 2.75rem; margin-top: auto; white-space: normal }
 .says { font-weight: 600; color: var(--team-text) }
+.note { font-style: italic; white-space: pre-line }

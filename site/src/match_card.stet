@@ -31,6 +31,8 @@ pub view MatchCard(listed: Match) {
         <div class="corner {side.name}">
           <NeighborTag neighbor={player}/>
           <p class="says">{what_they_say(listed.game, side)}</p>
+          note = if side is :odd { listed.odd_note } else { listed.even_note }
+          if not note.is_blank() { <p class="note">"“{note}”"</p> }
           if listed.may_rule and listed.game.winner() != side {
             <button class="team" on.click={await rule(:point_to(side))}>
               "Point to {player.name}"
