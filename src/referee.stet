@@ -1,8 +1,8 @@
 // What hosts do to other people's games.
 import calls { Seen }
 import server/backend { Staff, Tx }
-import ../share/game { Game }
-import ../share/street { Side }
+import ../share/game { Game, LawnGame }
+import ../share/street { Side, side_of }
 import ./access
 import ./moves
 import ./pair { Pair }
@@ -53,4 +53,28 @@ export mutation rule(
     :point_to(side) => db.set_game(pair, moves.award(game, side, :host, tx.now))
     :throw_out => db.set_game(pair, none)
   }
+}
+
+// For two people who tell the host their result, and don't use their phones.
+export mutation record(
+  host: Staff,
+  edit db: State,
+  edit tx: Tx,
+  winner_id: Text,
+  loser_id: Text,
+  lawn_game: LawnGame,
+) {
+  side = side_of(access.existing_player(db, winner_id).house)
+  if side_of(access.existing_player(db, loser_id).house) == side {
+    fail calls.invalid("Those two are on the same side. Only games across the street count.")
+  }
+
+  pair = Pair(side, winner_id, loser_id)
+  if access.game_to_rule(db, host, tx, pair) is some(first) and not first.is_challenge() {
+    fail calls.invalid(
+      "Those two already have a game, and only the first counts. It's under All games."
+    )
+  }
+
+  db.set_game(pair, Game { lawn_game, stage: :won(side, :host), changed_at: tx.now })
 }

@@ -1,7 +1,7 @@
 import calls { Edit, ExportCall }
 import tasks
 import test_tabs { css }
-import server/scenarios { anonymous }
+import server/scenarios { anonymous, wait }
 import ./account { signed_in }
 import ./game_screens { facing, soon_shows }
 import ./games { answer_game, beat, game_between, report_game, stage_between }
@@ -133,5 +133,55 @@ test "a player's note reaches the hosts, and goes when the dispute ends" with te
     expect bo.client.send(Server.games.opponent(ann.id)).my_note == ""
     expect bo.client.send(Server.games.tell_hosts(ann.id, Edit.of("", "One more thing"))) fails e
       and e.message == "That game isn't in dispute."
+  })
+}
+
+test "a host finds a result in the table of games, and overturns it" with test_tabs {
+  play(() => {
+    (ann, bo, di) = (resident("Ann", 1), resident("Bo", 2), resident("Di", 4))
+    beat(bo, ann)
+    wait(5m)
+    report_game(ann, di, :won)
+    desk = signed_in("admin").open_tab("/host")
+    desk.click("All games")
+    expect desk.texts(css("tbody td:nth-child(1)")) == ["Ann (1) and Di (4)", "Ann (1) and Bo (2)"]
+    expect desk.texts(css("tbody td:nth-child(3)")) == ["", "Bo"]
+    expect desk.texts(css("tbody .badge")) == ["Unconfirmed", "Confirmed"]
+
+    desk.click("Review Ann (1) and Bo (2)")
+    desk.click("Point to Ann")
+    expect desk.texts(css("tbody .badge")) == ["Host's ruling", "Unconfirmed"]
+    expect score() == (1, 0) and desk.count(css("dialog")) == 0
+  })
+}
+
+test "a host records a game that two people have told them about" with test_tabs {
+  play(() => {
+    (ann, bo) = (resident("Ann", 1), resident("Bo", 2))
+    desk = signed_in("admin").open_tab("/host")
+    desk.click("Record a game")
+    desk.type("Winner", "bo")
+    desk.click("Bo (2)")
+    desk.type("Loser", "1")
+    desk.click("Ann (1)")
+    desk.click("Croquet")
+    desk.click("Give the point")
+    expect facing(ann, bo).is_visible("Bo beat you at Croquet. Point to the Evens.")
+  })
+}
+
+test "a host can't record a second game, a game within one side, or their own" {
+  play(() => {
+    (hal, ann) = (move_in(invited("hal", :host).0, 4), resident("Ann", 1))
+    (bo, cy) = (resident("Bo", 2), resident("Cy", 3))
+    report_game(ann, bo, each(:won, :lost))
+    expect hal.client.send(Server.referee.record(bo.id, ann.id, "Kubb")) fails e
+      and e.message.contains("already have a game")
+    expect hal.client.send(Server.referee.record(cy.id, ann.id, "Kubb")) fails e
+      and e.message.contains("on the same side")
+    expect hal.client.send(Server.referee.record(hal.id, ann.id, "Kubb")) fails e
+      and e.message.contains("your own game")
+    expect ann.client.send(Server.referee.record(cy.id, bo.id, "Kubb")) fails e
+      and e.kind is :forbidden
   })
 }

@@ -1,14 +1,46 @@
 // The hosts' desk. For anyone else its query is refused, and they get the error page.
+import icons { Icon }
+import widgets/tabs
+import ../../src/players
 import ../../src/referee { Match }
+import ./all_games { AllGames }
 import ./layout { Shell }
-import ./match_card { MatchCard }
+import ./match_card { MatchCard, key_of }
+import ./record_game { RecordGameDialog }
 
-view HostScreen() at "/host" in Shell {
+table Tab | label: Str {
+  settle  | "To settle"
+  games   | "All games"
+}
+
+view HostScreen(edit tab: Tab = :settle) at "/host" in Shell {
   live matches = await Server.referee.matches()
+  live roster = await Server.players.roster()
+  var is_recording = false
 
   <title>"Host's desk"</title>
-  <h1>"Host's desk"</h1>
-  <ToSettle matches={@matches}/>
+  <header>
+    <h1>"Host's desk"</h1>
+    <button on.click={@is_recording = true}><Icon name={icons.plus}/>"Record a game"</button>
+  </header>
+  <tabs.Tabs
+    id="desk"
+    aria-label="Host's desk"
+    items={Tab.all}
+    selected={@tab}
+    on.select={@tab = value}
+  >
+    view label(shown) { {shown.label} }
+  </tabs.Tabs>
+  <tabs.Panel id="desk" class="stack">
+    match @tab {
+      :settle => <ToSettle matches={@matches}/>
+      :games => <AllGames matches={@matches}/>
+    }
+  </tabs.Panel>
+  if @is_recording {
+    <RecordGameDialog roster={@roster} on.close={@is_recording = false}/>
+  }
 }
 
 view ToSettle(matches: List<Match>) {
@@ -29,7 +61,7 @@ view MatchList(title: Str, matches: List<Match>, empty: Str) {
     <h2>"{title} ({matches.size})"</h2>
     if matches.is_empty() { <p class="empty">{empty}</p> }
     <div class="cards roomy">
-      for listed in matches key "{listed.odd.id} {listed.even.id}" { <MatchCard listed={listed}/> }
+      for listed in matches key key_of(listed) { <MatchCard listed={listed}/> }
     </div>
   </div>
 }

@@ -9,7 +9,7 @@ import ../../src/players { Neighbor }
 import ../../src/referee { Match, Verdict }
 import ./neighbor_tag { NeighborTag }
 
-pub view MatchCard(listed: Match) {
+pub view MatchCard(listed: Match, on.ruled) {
   live decision = calls.deciding_on(listed.game)
 
   fn rule(verdict: Verdict) {
@@ -18,11 +18,12 @@ pub view MatchCard(listed: Match) {
     if verdict is :throw_out and not await confirm_throwing_out() { return }
     await Server.referee.rule(listed.odd.id, listed.even.id, seen, verdict)
     toasts.show(announcement(verdict), kind: :success)
+    await on.ruled()
   }
 
   <article class="card match" aria-label="{listed.odd.name} against {listed.even.name}">
     <div class="row">
-      <StageBadge game={listed.game}/>
+      <StatusBadge status={status_of(listed.game)}/>
       <RelativeTime class="muted end" at={listed.game.changed_at} is_past={true}/>
     </div>
     <div class="corners">
@@ -49,9 +50,11 @@ pub view MatchCard(listed: Match) {
   </article>
 }
 
-fn player_on(listed: Match, side: Side) -> Neighbor {
+pub fn player_on(listed: Match, side: Side) -> Neighbor {
   if side is :odd { listed.odd } else { listed.even }
 }
+
+pub fn key_of(listed: Match) -> Text { "{listed.odd.id} {listed.even.id}" }
 
 fn what_they_say(game: Game, side: Side) -> Text {
   played = game.lawn_game_won_by(side)
@@ -65,15 +68,25 @@ fn what_they_say(game: Game, side: Side) -> Text {
   }
 }
 
-view StageBadge(game: Game) {
+pub table Status | label: Str      | tone: Literal {
+  challenge      | "Challenge"     | ""
+  unconfirmed    | "Unconfirmed"   | "warning"
+  disputed       | "Disputed"      | "danger"
+  confirmed      | "Confirmed"     | "success"
+  ruled          | "Host's ruling" | "success"
+}
+
+pub fn status_of(game: Game) -> Status {
   match game.stage {
-    :challenged(_) => <span class="badge">"Challenge"</span>
-    :reported(_) => <span class="badge warning">"Unconfirmed"</span>
-    :disputed(_, _) => <span class="badge danger">"Disputed"</span>
-    :won(_, :loser) => <span class="badge success">"Confirmed"</span>
-    :won(_, :host) => <span class="badge success">"Host's ruling"</span>
+    :challenged(_) => :challenge
+    :reported(_) => :unconfirmed
+    :disputed(_, _) => :disputed
+    :won(_, :loser) => :confirmed
+    :won(_, :host) => :ruled
   }
 }
+
+pub view StatusBadge(status: Status) { <span class="badge {status.tone}">{status.label}</span> }
 
 fn confirm_throwing_out() -> Bool {
   await dialog.confirm(

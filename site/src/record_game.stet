@@ -1,0 +1,49 @@
+// A host's form for a result that two people have told them.
+import text_search
+import widgets/combobox { Option, SearchableSelect }
+import widgets/dialog
+import widgets/toasts
+import ../../src/players { Neighbor }
+import ../../src/referee
+import ./lawn_game_field { LawnGameField }
+
+pub view RecordGameDialog(roster: List<Neighbor>, on.close) {
+  <dialog.Dialog aria-label="Record a game" on.close={on.close()}>
+    <form
+      on.submit={
+        await Server.referee.record(form)
+        toasts.show("The game has been recorded.", kind: :success)
+        await on.close()
+      }
+    >
+      <h2>"Record a game"</h2>
+      <PlayerField label="Winner" name="winner_id" roster={roster}/>
+      <PlayerField label="Loser" name="loser_id" roster={roster}/>
+      <LawnGameField/>
+      <footer>
+        <button class="primary">"Give the point"</button>
+        <button type="button" on.click={on.close()}>"Cancel"</button>
+      </footer>
+    </form>
+  </dialog.Dialog>
+}
+
+view PlayerField(label: Str, name: HtmlName, roster: List<Neighbor>) {
+  var search = ""
+  live options = roster
+    .map(player => Option { value: player.id, label: "{player.name} ({player.house})" })
+    .filter(option => text_search.contains(option.label, @search))
+
+  <div>
+    <label>
+      {label}
+      <SearchableSelect
+        name={name}
+        options={@options}
+        on.search={@search = value}
+        placeholder="Name or house number"
+        required
+      />
+    </label>
+  </div>
+}
