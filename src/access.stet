@@ -20,6 +20,14 @@ pub fn existing_player(db: State, id: Str) -> Player {
   db.players.get(id) else fail calls.not_found("That neighbor isn't on the roster.")
 }
 
+pub fn player_to_change(db: State, user: User, id: Str) -> Player {
+  if id != user.id and not is_host(user) {
+    fail calls.forbidden("Only a host can change someone else's details.")
+  }
+
+  existing_player(db, id)
+}
+
 // The caller and someone from across the street. `side` is the caller's.
 pub data Meeting { pair: Pair, side: Side, game: Game? }
 

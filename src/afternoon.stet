@@ -18,7 +18,8 @@ export query mine(user: User, db: State) -> Afternoon {
     .filter(neighbor => neighbor.side != side_of(me.house))
     .map(neighbor => Opponent(db, user, neighbor.id))
 
-  picks = suggestions.choose(me.house, opponents.map(opponent => candidate(db, opponent)))
+  available = opponents.filter(opponent => not opponent.neighbor.is_on_break)
+  picks = suggestions.choose(me.house, available.map(opponent => candidate(db, opponent)))
   Afternoon { opponents, suggestions: picks.map(pick => suggestion(db, pick)) }
 }
 

@@ -1,15 +1,25 @@
 // The roster: who is playing, and where they live.
-import calls
+import calls { Edit }
 import server/backend { User }
 import ../share/street { HouseNumber, Side, side_of }
 import ./access
-import ./account
+import ./account { UserName }
 import ./state { Player, State }
 
 pub type LookFor = state.LookFor
 
 // A player, as their neighbors see them.
-pub data Neighbor { key id: Text, name: Text, house: HouseNumber, side: Side, look_for: Text }
+pub data Neighbor {
+  key id: Text,
+  name: Text,
+  house: HouseNumber,
+  side: Side,
+  look_for: Text,
+  is_on_break: Bool,
+}
+
+// What a player says about themselves.
+pub data Details { name: UserName, house: HouseNumber, look_for: LookFor }
 
 // `player` is none until they've given their house number, which a host needn't do.
 pub data Me { name: Text, is_host: Bool, player: Neighbor? }
@@ -21,6 +31,7 @@ pub fn Neighbor.new(db: State, id: Str, player: Player) -> Neighbor {
     house: player.house,
     side: side_of(player.house),
     look_for: player.look_for,
+    is_on_break: player.is_on_break,
   }
 }
 
@@ -41,10 +52,39 @@ export query roster(user: User, db: State) -> List<Neighbor> {
     .sorted_by(listed => (listed.house, listed.name[..]))
 }
 
-export mutation join(user: User, edit db: State, house: HouseNumber, look_for: LookFor) {
+export mutation join(user: User, edit db: State, details: Details) {
   if access.player(db, user, user.id) is some(player) {
     fail calls.invalid("You've already joined, from number {player.house}.")
   }
 
-  db.players.insert(user.id, Player { house, look_for })
+  db.names.put(user.id, details.name)
+  db.players.insert(user.id, Player { house: details.house, look_for: details.look_for })
+}
+
+export query details(user: User, db: State, id: Text) -> Details {
+  saved_details(db, id, access.player_to_change(db, user, id))
+}
+
+fn saved_details(db: State, id: Str, player: Player) -> Details {
+  name = db.names.get(id) else panic("a name is saved with each player")
+  Details { name, house: player.house, look_for: player.look_for }
+}
+
+export mutation update(user: User, edit db: State, id: Text, change: Edit<Details>) -> Details {
+  player = access.player_to_change(db, user, id)
+  edited = change.over(saved_details(db, id, player))
+  if side_of(edited.house) != side_of(player.house) and db.game_count(id) > 0 {
+    fail calls.invalid(
+      "That's across the street, and nobody changes sides once they have a game or a challenge.",
+      field: "house",
+    )
+  }
+
+  db.names.put(id, edited.name)
+  db.players.put(id, Player { ..player, house: edited.house, look_for: edited.look_for })
+  edited
+}
+
+export mutation set_on_break(user: User, edit db: State, id: Text, is_on_break: Bool) {
+  db.players.put(id, Player { ..access.player_to_change(db, user, id), is_on_break })
 }

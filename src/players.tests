@@ -1,7 +1,11 @@
 import test_tabs { css, open_tab }
 import server/scenarios { TestClient, anonymous }
-import ./account { join_by_form, joined }
+import ./account { join_by_form, joined, signed_in }
+import ./afternoon { suggested }
+import ./game_screens { facing }
+import ./games { beat }
 import ./main { play }
+import ./people
 
 // Someone in a scene who has joined a side.
 pub data Resident { id: Text, client: TestClient }
@@ -9,7 +13,8 @@ pub data Resident { id: Text, client: TestClient }
 pub fn resident(name: Str, house: HouseNumber) -> Resident { move_in(joined(name), house) }
 
 pub fn move_in(client: TestClient, house: HouseNumber) -> Resident {
-  client.send(Server.players.join(house, ""))
+  name = UserName.of(client.send(Server.players.me()).name) else panic("an account has a name")
+  client.send(Server.players.join(Details { name, house, look_for: "" }))
   player = client.send(Server.players.me()).player else panic("they've just joined")
   Resident { id: player.id, client }
 }
@@ -39,8 +44,67 @@ test "a house number has to be a number that a house could have" with scenarios,
 test "nobody joins twice, or without an account" with scenarios {
   play(() => {
     ann = resident("Ann", 1)
-    expect ann.client.send(Server.players.join(2, "")) fails e
-      and e.message == "You've already joined, from number 1."
-    expect anonymous().send(Server.players.join(2, "")) fails e and e.kind is :signed_out
+    joining = Server.players.join(Details { name: "Ann", house: 2, look_for: "" })
+    expect ann.client.send(joining) fails e and e.message == "You've already joined, from number 1."
+    expect anonymous().send(joining) fails e and e.kind is :signed_out
+  })
+}
+
+test "a player can correct their house number, but not change sides once they've played"
+    with scenarios, test_tabs {
+  play(() => {
+    (ann, bo) = (resident("Ann", 12), resident("Bo", 2))
+    tab = ann.client.open_tab("/account")
+    tab.type("House number", "21")
+    tab.type("What to look for", "Yellow hat")
+    tab.click("Save")
+    expect tab.is_visible("Playing for the Odds")
+    expect facing(bo, ann).is_visible("Yellow hat")
+
+    beat(ann, bo)
+    tab.type("House number", "12")
+    tab.click("Save")
+    expect tab.screen().contains("nobody changes sides once they have a game")
+    tab.type("House number", "23")
+    tab.click("Save")
+    expect ann.client.send(Server.players.details(ann.id)).house == 23
+  })
+}
+
+test "only a host can change someone else's details" with scenarios {
+  play(() => {
+    (ann, bo) = (resident("Ann", 1), resident("Bo", 2))
+    saved = ann.client.send(Server.players.details(ann.id))
+    renaming = Server.players.update(ann.id, Edit.of(saved, Details { ..saved, name: "Annie" }))
+    expect bo.client.send(renaming) fails e and e.kind is :forbidden
+    expect bo.client.send(Server.players.set_on_break(ann.id, true)) fails e
+      and e.kind is :forbidden
+    expect signed_in("admin").send(renaming).name == "Annie"
+  })
+}
+
+test "someone on a break isn't suggested or challenged until they're back"
+    with scenarios, test_tabs {
+  play(() => {
+    (ann, bo, _) = (resident("Ann", 1), resident("Bo", 2), resident("Di", 4))
+    his = bo.client.open_tab("/account")
+    his.click("Taking a break")
+    hers = ann.client.open_tab("/")
+    expect suggested(hers) == ["Di"] and not facing(ann, bo).is_visible("Send a challenge")
+    expect ann.client.send(Server.games.challenge(bo.id, "Kubb")) fails e
+      and e.message.contains("taking a break")
+
+    his.click("Play")
+    his.click("I'm back")
+    hers.reload()
+    expect suggested(hers) == ["Bo", "Di"]
+  })
+}
+
+test "someone whose account is disabled is no longer suggested" with scenarios {
+  play(() => {
+    (ann, bo) = (resident("Ann", 1), resident("Bo", 2))
+    signed_in("admin").send(Server.people.set_disabled(bo.id, true))
+    expect ann.client.send(Server.afternoon.mine()).suggestions.is_empty()
   })
 }

@@ -20,6 +20,7 @@ pub type LookFor = Text where it.char_count() <= 80, "Keep it to 80 characters."
 pub data Player {
   house: HouseNumber,
   look_for: LookFor = "",  // how a neighbor who has never met them can pick them out
+  is_on_break: Bool = false,
 }
 
 pub type NoteText = Text where it.char_count() <= 500, "Keep it to 500 characters."

@@ -1,11 +1,11 @@
 // A user's own account.
 import ../../src/account
 import ../../src/players
+import ./details_form { PlayerSettings }
 import ./layout { Field, Shell }
 
 view AccountScreen() at "/account" in Shell {
   live me = await Server.players.me()
-  var is_changed = false
 
   <title>"Your account"</title>
   <header>
@@ -13,6 +13,17 @@ view AccountScreen() at "/account" in Shell {
     if @me.is_host { <a class="button" href="/people">"People"</a> }
     <button on.click={Server.sign_out("/")}>"Sign out"</button>
   </header>
+  <div class="columns">
+    if @me.player is some(player) {
+      <div class="card stack"><PlayerSettings player={player}/></div>
+    }
+    <PasswordForm/>
+  </div>
+}
+
+view PasswordForm() {
+  var is_changed = false
+
   <form
     class="card"
     on.submit={
@@ -22,6 +33,7 @@ view AccountScreen() at "/account" in Shell {
       @is_changed = true
     }
   >
+    <h2>"Password"</h2>
     <Field
       label="Current password"
       name="old_password"
@@ -36,7 +48,7 @@ view AccountScreen() at "/account" in Shell {
       required
       autocomplete="new-password"
     />
-    <button class="primary">"Change password"</button>
+    <button>"Change password"</button>
     <p role="status">
       if @is_changed { "Your password has been changed." }
     </p>

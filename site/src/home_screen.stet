@@ -20,11 +20,19 @@ view HomeScreen() at "/" in Shell {
   <TugOfWar score={@score}/>
   if @me.player is some(player) {
     <Greeting player={player} opponents={@mine.opponents}/>
+    if player.is_on_break {
+      <p class="alert row">
+        "You're taking a break, so nobody is being sent your way."
+        <button class="end" on.click={await Server.players.set_on_break(player.id, false)}>
+          "I'm back"
+        </button>
+      </p>
+    }
     <OpenGames opponents={@mine.opponents}/>
     <Suggestions player={player} mine={@mine}/>
     <Results opponents={@mine.opponents}/>
   } else {
-    <JoinSideForm/>
+    <JoinSideForm name={@me.name}/>
   }
 }
 

@@ -3,7 +3,7 @@ import ../../share/street { HouseNumber, Side, side_of }
 import ../../src/players
 import ./layout { Field }
 
-pub view JoinSideForm() {
+pub view JoinSideForm(name: Str) {
   var typed_house = ""
   live side = side_for(@typed_house)
 
@@ -19,6 +19,7 @@ pub view JoinSideForm() {
       required
       on.input={@typed_house = value}
     />
+    <Field label="Your name" name="name" value={name} required/>
     <Field
       label="How can people spot you? (optional)"
       name="look_for"

@@ -37,10 +37,14 @@ view NewGameForm(them: Neighbor) {
   <form class="card" on.submit={await start(form)}>
     <NeighborTag neighbor={them}/>
     <LawnGameField/>
-    <button class="primary" name="step" value="challenge">
-      <Icon name={icons.swords}/>
-      "Send a challenge"
-    </button>
+    if them.is_on_break {
+      <p class="alert">"{them.name} is taking a break, so save your challenge for later."</p>
+    } else {
+      <button class="primary" name="step" value="challenge">
+        <Icon name={icons.swords}/>
+        "Send a challenge"
+      </button>
+    }
     <p class="muted">"Already played? Only your first game together counts."</p>
     <div class="row choices">
       <button name="step" value="won">"I won"</button>

@@ -97,6 +97,7 @@ view OpponentLink(opponent: Opponent) {
 fn standing(opponent: Opponent) -> (Literal, Literal) {
   their_side = opponent.neighbor.side
   match opponent.game?.stage {
+    none if opponent.neighbor.is_on_break => ("On a break", "")
     none => ("Not met yet", "unmet")
     some(:challenged(_)) => ("Game on", "warning")
     some(:reported(by)) if by == their_side => ("Please confirm", "warning")
