@@ -29,8 +29,13 @@ export query opponent(user: User, db: State, id: Text) -> Opponent { Opponent(db
 
 export mutation challenge(edit db: State, edit tx: Tx, opponent_id: Text, lawn_game: LawnGame) {
   meeting = access.meeting(db, tx.user_id, opponent_id)
-  if access.existing_player(db, opponent_id).is_on_break {
+  them = access.existing_player(db, opponent_id)
+  if them.is_on_break {
     fail calls.invalid("They're taking a break. Try them again later.")
+  }
+
+  if not them.has_phone {
+    fail calls.invalid("They have no phone, so challenge them in person.")
   }
 
   game = moves.challenge(meeting.game, meeting.side, lawn_game, tx.now) catch refusal {

@@ -16,6 +16,7 @@ pub data Neighbor {
   side: Side,
   look_for: Text,
   is_on_break: Bool,
+  has_phone: Bool,
 }
 
 // What a player says about themselves.
@@ -32,6 +33,7 @@ pub fn Neighbor.new(db: State, id: Str, player: Player) -> Neighbor {
     side: side_of(player.house),
     look_for: player.look_for,
     is_on_break: player.is_on_break,
+    has_phone: player.has_phone,
   }
 }
 

@@ -9,6 +9,7 @@ import ./people
 import ./players
 import ./referee
 import ./reset
+import ./roster
 import ./scores
 import ./state { database }
 
@@ -28,6 +29,7 @@ pub fn add(edit router: backend.Router) {
   players.add_routes(edit router)
   referee.add_routes(edit router)
   reset.add_routes(edit router)
+  roster.add_routes(edit router)
   scores.add_routes(edit router)
   backend.add_sign_out(edit router, database)
   router.background(() => account_mail.send_codes(database))

@@ -21,6 +21,7 @@ pub data Player {
   house: HouseNumber,
   look_for: LookFor = "",  // how a neighbor who has never met them can pick them out
   is_on_break: Bool = false,
+  has_phone: Bool = true,  // If not, a host has added them, and they have no account.
 }
 
 pub type NoteText = Text where it.char_count() <= 500, "Keep it to 500 characters."
@@ -41,7 +42,7 @@ pub GameIndexes is store.Indexes<Pair, Game> {
 pub type State {
   // By user id. Show these to others, and not email addresses.
   pub names: store.Table<Text, UserName> = store.Table(),
-  pub players: store.Table<Text, Player> = store.Table(),  // by user id
+  pub players: store.Table<Text, Player> = store.Table(),  // by the same ids
   pub games: store.Table<Pair, Game, store.InMemory, GameIndexes> = store.Table(),
 
   // By the ids of the note's author and their opponent.

@@ -89,6 +89,8 @@ pub fn story(them: Neighbor, game: Game) -> Text {
     :challenged(by) if by == them.side => "{name} challenges you to {played}!"
     :challenged(_) => "You challenged {name} to {played}. Go and find them!"
     :reported(by) if by == them.side => "{name} says they beat you at {played}. Is that right?"
+    :reported(_) if not them.has_phone =>
+      "You reported a win at {played}. It counts once a host confirms it."
     :reported(_) => "You reported a win at {played}. It counts once {name} or a host confirms it."
     :disputed(_, :also_won(_)) => "You both say you won. A host will settle it."
     :disputed(by, :not_played) if by == them.side =>

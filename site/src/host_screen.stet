@@ -7,10 +7,12 @@ import ./all_games { AllGames }
 import ./layout { Shell }
 import ./match_card { MatchCard, key_of }
 import ./record_game { RecordGameDialog }
+import ./roster_table { RosterTable }
 
 table Tab | label: Str {
   settle  | "To settle"
   games   | "All games"
+  roster  | "Roster"
 }
 
 view HostScreen(edit tab: Tab = :settle) at "/host" in Shell {
@@ -36,6 +38,7 @@ view HostScreen(edit tab: Tab = :settle) at "/host" in Shell {
     match @tab {
       :settle => <ToSettle matches={@matches}/>
       :games => <AllGames matches={@matches}/>
+      :roster => <RosterTable everyone={@roster}/>
     }
   </tabs.Panel>
   if @is_recording {

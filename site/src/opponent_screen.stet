@@ -39,6 +39,8 @@ view NewGameForm(them: Neighbor) {
     <LawnGameField/>
     if them.is_on_break {
       <p class="alert">"{them.name} is taking a break, so save your challenge for later."</p>
+    } else if not them.has_phone {
+      <p class="alert">"{them.name} has no phone, so challenge them in person."</p>
     } else {
       <button class="primary" name="step" value="challenge">
         <Icon name={icons.swords}/>

@@ -1,0 +1,28 @@
+// What only hosts do to the roster. They edit a player's details with the calls in players.stet.
+import calls
+import server/backend { Staff, Tx }
+import ./access
+import ./players { Details }
+import ./state { Player, State }
+
+// Adds someone who has no account, such as a child. Hosts confirm their losses for them.
+export mutation add(_: Staff, edit db: State, edit tx: Tx, details: Details) {
+  id = tx.new_id()
+  db.names.put(id, details.name)
+  db.players.insert(id, Player {
+    house: details.house,
+    look_for: details.look_for,
+    has_phone: false,
+  })
+}
+
+// Someone who has an account keeps it, and can join again unless it's disabled.
+export mutation remove(_: Staff, edit db: State, id: Text) {
+  player = access.existing_player(db, id)
+  if db.game_count(id) > 0 {
+    fail calls.invalid("They have a game or a challenge. Throw that out first, under All games.")
+  }
+
+  db.players.remove(id)
+  if not player.has_phone { db.names.remove(id) }
+}
