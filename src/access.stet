@@ -47,15 +47,20 @@ pub fn meeting(db: State, user_id: Str, opponent_id: Str) -> Meeting {
   Meeting { pair, side, game: db.games.get(pair) }
 }
 
+// After the final whistle, only a game that has already been reported can move on.
+pub fn check_in_time(db: State, current: Game?) {
+  if db.is_over and current?.stage is none | some(:challenged(_)) {
+    fail calls.invalid("The final whistle has gone, so it's too late for a new game.")
+  }
+}
+
 pub fn own_games(db: State, user: User) -> List<Game> {
   db.games.all_with_key(it => it.odd, user.id).values()
     + db.games.all_with_key(it => it.even, user.id).values()
 }
 
-// Even a visitor may count the confirmed games, which don't say who played.
-pub fn results(db: State) -> List<Game> {
-  db.games.all().values().filter(game => game.winner() is not none)
-}
+// Even a visitor may count these, since a Game doesn't say who played it.
+pub fn games_to_count(db: State) -> List<Game> { db.games.all().values() }
 
 pub fn every_game(db: State, _host: Staff) -> List<(Pair, Game)> { db.games.all().to_list() }
 

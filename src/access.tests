@@ -73,7 +73,7 @@ fn set_up_users(name: Str) -> Customer {
   Customer {
     people: [user.client],
     staff: [copy admin, copy clerk],  // They may see every user's data.
-    staff_only: ["/_calls/people/*", "/_calls/referee/*", "/_calls/roster/*"],
+    staff_only: ["/_calls/party/*", "/_calls/people/*", "/_calls/referee/*", "/_calls/roster/*"],
     refused: [(signed_out, "/_calls/players/me"), (clerk, only_for_admins)],
     leavers: [(leaver, admin.new_call(Server.people.set_disabled(leaver_id, true)))],
   }

@@ -44,6 +44,10 @@ pub fn Change.speaks_only_for_self(self) -> Bool {
   }
 }
 
+pub fn Change.adds_game(self) -> Bool {
+  @after is not none and @after != @before and @before?.stage is none | some(:challenged(_))
+}
+
 // A player's report of a win stays until it's decided, or until they take it back themselves.
 pub fn Change.keeps_first_game(self) -> Bool {
   first = @before else return true

@@ -29,6 +29,7 @@ export query opponent(user: User, db: State, id: Text) -> Opponent { Opponent(db
 
 export mutation challenge(edit db: State, edit tx: Tx, opponent_id: Text, lawn_game: LawnGame) {
   meeting = access.meeting(db, tx.user_id, opponent_id)
+  access.check_in_time(db, meeting.game)
   them = access.existing_player(db, opponent_id)
   if them.is_on_break {
     fail calls.invalid("They're taking a break. Try them again later.")
@@ -55,6 +56,7 @@ export mutation report(
   outcome: Outcome,
 ) {
   meeting = access.meeting(db, tx.user_id, opponent_id)
+  access.check_in_time(db, meeting.game)
   game = moves.report(meeting.game, meeting.side, lawn_game, outcome, tx.now) catch refusal {
     fail calls.invalid(refusal.reason)
   }

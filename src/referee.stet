@@ -70,7 +70,9 @@ export mutation record(
   }
 
   pair = Pair(side, winner_id, loser_id)
-  if access.game_to_rule(db, host, tx, pair) is some(first) and not first.is_challenge() {
+  current = access.game_to_rule(db, host, tx, pair)
+  access.check_in_time(db, current)
+  if current is some(first) and not first.is_challenge() {
     fail calls.invalid(
       "Those two already have a game, and only the first counts. It's under All games."
     )

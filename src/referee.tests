@@ -24,7 +24,7 @@ pub fn start_dispute(reporter: Resident, objector: Resident) {
 }
 
 pub fn score() -> (Int, Int) {
-  Score { odds, evens } = anonymous().send(Server.scores.score())
+  Score { odds, evens } = anonymous().send(Server.scores.board()).score
   (odds, evens)
 }
 

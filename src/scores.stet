@@ -6,15 +6,18 @@ import ./state { State }
 
 pub data Score { odds: Size, evens: Size }
 
-pub fn tally(results: [Game]) -> Score {
-  claim result.odds == results.count(game => game.stage is :won(:odd, _))
-  claim result.evens == results.count(game => game.stage is :won(:even, _))
+// `unsettled` counts the games that have been reported, and not yet confirmed.
+pub data Scoreboard { party_name: state.PartyName, is_over: Bool, score: Score, unsettled: Size }
+
+pub fn tally(games: [Game]) -> Score {
+  claim result.odds == games.count(game => game.stage is :won(:odd, _))
+  claim result.evens == games.count(game => game.stage is :won(:even, _))
 
   // No game is worth more than a point.
-  claim result.odds + result.evens <= results.size
+  claim result.odds + result.evens <= games.size
 
   var odds: Size = 0, evens: Size = 0
-  for game in results {
+  for game in games {
     match game.winner() {
       some(:odd) => odds += 1
       some(:even) => evens += 1
@@ -25,4 +28,12 @@ pub fn tally(results: [Game]) -> Score {
   Score { odds, evens }
 }
 
-export query score(_user: User?, db: State) -> Score by anyone { tally(access.results(db)) }
+export query board(_user: User?, db: State) -> Scoreboard by anyone {
+  games = access.games_to_count(db)
+  Scoreboard {
+    party_name: db.party_name,
+    is_over: db.is_over,
+    score: tally(games),
+    unsettled: games.count(game => game.stage is :reported(_) | :disputed(_, _)),
+  }
+}

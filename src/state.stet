@@ -14,6 +14,9 @@ import ./roles { Role }
 pub type UserName = Text
   where not it.is_blank() and it.char_count() <= 100, "Enter a name of up to 100 characters."
 
+pub type PartyName = Text
+  where not it.is_blank() and it.char_count() <= 60, "Enter a name of up to 60 characters."
+
 pub type LookFor = Text where it.char_count() <= 80, "Keep it to 80 characters."
 
 // A player's side isn't saved, since it follows from their house number.
@@ -40,6 +43,9 @@ pub GameIndexes is store.Indexes<Pair, Game> {
 }
 
 pub type State {
+  pub party_name: PartyName = "Our block party",
+  pub is_over: Bool = false,  // whether the final whistle has gone
+
   // By user id. Show these to others, and not email addresses.
   pub names: store.Table<Text, UserName> = store.Table(),
   pub players: store.Table<Text, Player> = store.Table(),  // by the same ids
@@ -72,8 +78,11 @@ pub State is saved_state.Stored {
   // This runs after every change, whichever mutation made it. If a rule is broken, nothing is
   // saved. Each `proved require` also has `stet prove` show that no mutation can break its rule.
   fn rules(before: State, after: State, edit tx: saved_state.Tx) {
-    State { names, players, games, notes } = after
+    State { party_name, is_over, names, players, games, notes } = after
     is_host = tx.role >= Role.host.rank()
+
+    is_same_party = party_name == before.party_name and is_over == before.is_over
+    tx.guard_rule("only a host names the party or blows the whistle", is_same_party or is_host)
 
     only_own_details = names.all_changes(before.names, (id, _, _) => id == tx.user_id)
       and players.all_changes(before.players, (id, _, _) => id == tx.user_id)
@@ -120,6 +129,13 @@ pub State is saved_state.Stored {
 
     kept_first_games = tx.keeps_rule("only the first game counts", first_games)
     proved require kept_first_games
+
+    in_time = games.all_changes(before.games, (pair, old_game, new_game) => {
+      not before.is_over or not change_by(tx, pair, old_game, new_game).adds_game()
+    })
+
+    kept_in_time = tx.keeps_rule("no new game is reported after the final whistle", in_time)
+    proved require kept_in_time
   }
 
   // These hold for all of the rows, so a new release also tests them on the data that it starts

@@ -125,3 +125,22 @@ test "nobody writes a note in another's name" {
   expect is_allowed(sample_street(), user_id, :host, db => db.notes.put(("ann", "bo"), note))
     == (user_id == "ann" and owner == "ann")
 }
+
+test "only a host names the party or blows the whistle" {
+  role = each(Role.resident, Role.host)
+  expect is_allowed(sample_street(), "ann", role, db => { db.is_over = true }) == (role is :host)
+  expect is_allowed(sample_street(), "ann", role, db => { db.party_name = "Ours" })
+    == (role is :host)
+}
+
+test "no new game is reported after the final whistle" {
+  (first, may) = each<(Game?, Bool)>(
+    (none, false),
+    (some(game_at(:challenged(:odd))), false),
+    (some(game_at(:reported(:odd))), true),
+  )
+  var before = street_with(first)
+  before.is_over = true
+  lost = game_at(:won(:odd, :loser))
+  expect is_allowed(before, "bo", :resident, db => db.set_game(ann_and_bo, lost)) == may
+}

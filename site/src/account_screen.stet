@@ -10,7 +10,6 @@ view AccountScreen() at "/account" in Shell {
   <title>"Your account"</title>
   <header>
     <h1>{@me.name}</h1>
-    if @me.is_host { <a class="button" href="/people">"People"</a> }
     <button on.click={Server.sign_out("/")}>"Sign out"</button>
   </header>
   <div class="columns">

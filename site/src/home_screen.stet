@@ -14,10 +14,10 @@ import ./tug_of_war { TugOfWar }
 
 view HomeScreen() at "/" in Shell {
   live me = await Server.players.me()
-  live score = await Server.scores.score()
+  live board = await Server.scores.board()
   live mine = await Server.afternoon.mine()
 
-  <TugOfWar score={@score}/>
+  <TugOfWar board={@board}/>
   if @me.player is some(player) {
     <Greeting player={player} opponents={@mine.opponents}/>
     if player.is_on_break {
@@ -29,7 +29,7 @@ view HomeScreen() at "/" in Shell {
       </p>
     }
     <OpenGames opponents={@mine.opponents}/>
-    <Suggestions player={player} mine={@mine}/>
+    if not @board.is_over { <Suggestions player={player} mine={@mine}/> }
     <Results opponents={@mine.opponents}/>
   } else {
     <JoinSideForm name={@me.name}/>

@@ -3,9 +3,11 @@ import icons { Icon }
 import widgets/tabs
 import ../../src/players
 import ../../src/referee { Match }
+import ../../src/scores
 import ./all_games { AllGames }
 import ./layout { Shell }
 import ./match_card { MatchCard, key_of }
+import ./party_controls { PartyControls }
 import ./record_game { RecordGameDialog }
 import ./roster_table { RosterTable }
 
@@ -13,17 +15,21 @@ table Tab | label: Str {
   settle  | "To settle"
   games   | "All games"
   roster  | "Roster"
+  party   | "Party"
 }
 
 view HostScreen(edit tab: Tab = :settle) at "/host" in Shell {
   live matches = await Server.referee.matches()
   live roster = await Server.players.roster()
+  live board = await Server.scores.board()
   var is_recording = false
 
   <title>"Host's desk"</title>
   <header>
     <h1>"Host's desk"</h1>
-    <button on.click={@is_recording = true}><Icon name={icons.plus}/>"Record a game"</button>
+    if not @board.is_over {
+      <button on.click={@is_recording = true}><Icon name={icons.plus}/>"Record a game"</button>
+    }
   </header>
   <tabs.Tabs
     id="desk"
@@ -39,6 +45,7 @@ view HostScreen(edit tab: Tab = :settle) at "/host" in Shell {
       :settle => <ToSettle matches={@matches}/>
       :games => <AllGames matches={@matches}/>
       :roster => <RosterTable everyone={@roster}/>
+      :party => <PartyControls board={@board}/>
     }
   </tabs.Panel>
   if @is_recording {

@@ -3,6 +3,7 @@ import icons { Icon }
 import ../../share/game { LawnGame }
 import ../../src/games
 import ../../src/players { Neighbor }
+import ../../src/scores
 import ./game_card { GameCard, send_report }
 import ./lawn_game_field { LawnGameField }
 import ./layout { Shell }
@@ -10,12 +11,15 @@ import ./neighbor_tag { NeighborTag }
 
 view OpponentScreen(id: Text) at "/street/{id}" in Shell {
   live opponent = await Server.games.opponent(id)
+  live board = await Server.scores.board()
 
   <title>"You against {@opponent.neighbor.name}"</title>
   <div class="stack single">
     <h1>"You against {@opponent.neighbor.name}"</h1>
     if @opponent.game is some(game) {
       <GameCard opponent={@opponent} game={game}/>
+    } else if @board.is_over {
+      <p class="empty">"The final whistle has gone. Play for fun, and say hello anyway!"</p>
     } else {
       <NewGameForm them={@opponent.neighbor}/>
     }

@@ -11,6 +11,7 @@
 figcaption {
   display: grid;
   grid-template-columns: 1fr auto 1fr;
+  gap: 0.75rem;
   align-items: center;
   padding: max(0.75rem, 1.5cqw) 5cqw 0;
   font-family: var(--font-heading);
@@ -29,6 +30,7 @@ figcaption {
   color: var(--foreground);
   font-size: max(0.9rem, 1.9cqw);
   font-weight: 700;
+  text-align: center;
 }
 
 svg { display: block; width: 100%; height: max(6rem, 21cqw); direction: ltr }

@@ -1,18 +1,20 @@
 // The score, drawn as a tug of war. The Odds pull to the left, and the Evens to the right.
 import ../../share/rope { flag_offset }
 import ../../share/street { Side }
-import ../../src/scores { Score }
+import ../../src/scores { Score, Scoreboard }
 
-pub view TugOfWar(score: Score) {
+pub view TugOfWar(board: Scoreboard) {
+  live score = board.score
+
   <figure class="tug">
     <figcaption>
-      <TeamScore side={:odd} points={score.odds}/>
-      <p class="lead" role="status">{lead_text(score)}</p>
-      <TeamScore side={:even} points={score.evens}/>
+      <TeamScore side={:odd} points={@score.odds}/>
+      <p class="lead" role="status">{headline(board)}</p>
+      <TeamScore side={:even} points={@score.evens}/>
     </figcaption>
     <svg viewBox="-400 0 800 190" preserveAspectRatio="xMidYMax slice" aria-hidden="true">
       <Scenery/>
-      <g class="contest" transform="translate({flag_offset(score.odds, score.evens)})">
+      <g class="contest" transform="translate({flag_offset(@score.odds, @score.evens)})">
         <path class="rope" d="M-300 168 Q-285 118 -255 118 H255 Q285 118 300 168"/>
         <path class="flag" d="M-13 114 H13 L0 152 Z"/>
         <g class="odd"><Team/></g>
@@ -22,10 +24,19 @@ pub view TugOfWar(score: Score) {
   </figure>
 }
 
-fn lead_text(score: Score) -> Text {
-  if score.odds > score.evens { return "Odds lead by {score.odds - score.evens}" }
-  if score.evens > score.odds { return "Evens lead by {score.evens - score.odds}" }
-  if score.odds == 0 { "Take the strain!" } else { "Dead even" }
+fn headline(board: Scoreboard) -> Text {
+  Score { odds, evens } = board.score
+  (leader, gap) = (if odds > evens { Side.odd } else { Side.even }, (odds - evens).abs())
+  if board.is_over {
+    if board.unsettled > 0 {
+      return "Time's up! {board.unsettled.with_noun("game", "games")} to settle"
+    }
+
+    return if gap == 0 { "It's a tie!" } else { "{leader.team} win by {gap}!" }
+  }
+
+  if gap > 0 { return "{leader.team} lead by {gap}" }
+  if odds == 0 { "Take the strain!" } else { "Dead even" }
 }
 
 view TeamScore(side: Side, points: Int) {

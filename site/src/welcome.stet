@@ -5,12 +5,15 @@ import ./sign_in { SignInForm }
 import ./tug_of_war { TugOfWar }
 
 pub view Welcome() {
-  live score = Server.scores.score()
+  live board = Server.scores.board()
 
   <div class="bunting"></div>
   <main class="flow welcome">
-    <h1 class="masthead"><Wordmark/></h1>
-    if @score is some(score) { <TugOfWar score={score}/> }
+    <hgroup class="masthead">
+      <h1><Wordmark/></h1>
+      <p>{@board?.party_name else ""}</p>
+    </hgroup>
+    if @board is some(board) { <TugOfWar board={board}/> }
     <div class="columns">
       <HowToPlay/>
       <SignInForm/>
