@@ -59,6 +59,16 @@ pub fn own_games(db: State, user: User) -> List<Game> {
     + db.games.all_with_key(it => it.even, user.id).values()
 }
 
+pub data Result { winner_id: Text, loser_id: Text, game: Game }
+
+// Everyone who's signed in may see the games that have been confirmed.
+pub fn results(db: State, _user: User) -> List<Result> {
+  db.games.all().to_list().filter_map(((pair, game)) => {
+    side = try game.winner()
+    Result { winner_id: pair.player(side), loser_id: pair.player(side.other()), game }
+  })
+}
+
 // Even a visitor may count these, since a Game doesn't say who played it.
 pub fn games_to_count(db: State) -> List<Game> { db.games.all().values() }
 

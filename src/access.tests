@@ -20,6 +20,7 @@ test "each route keeps users apart" with scenarios {
     :shared("/_calls/players/roster"),
     :shared("/_calls/reset/*"),
     :shared("/_calls/scores/*"),
+    :shared("/_calls/standings/*"),
     // Anyone may play anyone from across the street. state.tests has who may change a game.
     :shared("/_calls/games/*"),
   ])

@@ -4,11 +4,13 @@ import calls { CallError }
 import site
 import ./layout { Layout }
 import ./account_screen
+import ./big_screen
 import ./home_screen
 import ./host_screen
 import ./opponent_screen
 import ./people_screen
 import ./reset_screens
+import ./scores_screen
 import ./street_screen
 import ./welcome { Welcome }
 

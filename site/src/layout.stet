@@ -42,6 +42,9 @@ pub view Shell(children: view()) in Layout {
           <WaitingCount count={@waiting_count}/>
         </a>
         <a href="/street" aria-current={current_if("street")}><Icon name={icons.house}/>"Street"</a>
+        <a href="/scores" aria-current={current_if("scores")}>
+          <Icon name={icons.trophy}/>"Scores"
+        </a>
         if @me.is_host {
           <a href="/host" aria-current={current_if("host")}><Icon name={icons.gavel}/>"Host"</a>
         }

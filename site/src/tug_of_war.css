@@ -17,7 +17,7 @@ figcaption {
   font-family: var(--font-heading);
 }
 
-.team-score { display: grid; margin: 0; color: var(--team-text); line-height: 1; font-weight: 800 }
+.team-score { display: grid; margin: 0; text-align: left; color: var(--team-text); line-height: 1; font-weight: 800 }
 .team-score.even { text-align: right }
 .team-score span { font-size: max(0.85rem, 1.8cqw); letter-spacing: 0.08em; text-transform: uppercase }
 .team-score strong { font-size: max(2.75rem, 6.5cqw); font-weight: 800 }

@@ -1,0 +1,56 @@
+import test_tabs { css, open_tab }
+import server/scenarios { anonymous, wait }
+import ./game_screens { soon_shows }
+import ./games { beat, report_game }
+import ./main { play }
+import ./players { resident }
+
+with scenarios, test_tabs
+
+test "the standings rank games played above games won, and leave out what isn't confirmed" {
+  play(() => {
+    (ann, cy) = (resident("Ann", 1), resident("Cy", 3))
+    (bo, di, ed, _) = (resident("Bo", 2), resident("Di", 4), resident("Ed", 6), resident("Flo", 8))
+    for (winner, loser) in [
+      (copy di, copy cy),
+      (copy cy, copy bo),
+      (copy ed, copy cy),
+      (copy di, copy ann),
+    ] {
+      beat(winner, loser)
+      wait(1m)
+    }
+
+    report_game(ann, bo, :won)
+    tab = ed.client.open_tab("/")
+    tab.click("Scores")
+    expect tab.texts(css("dd")) == ["6", "4", "4"]
+    expect tab.texts(css("tbody strong")) == ["Cy", "Di", "Ed", "Ann", "Bo"]
+    expect tab.texts(css("tbody td:nth-child(2)")) == ["3", "2", "1", "1", "1"]
+    expect tab.texts(css("tbody td:nth-child(3)")) == ["1", "2", "1", "0", "0"]
+    expect tab.texts(css(".latest p")) == [
+      "Di beat Ann at Cornhole",
+      "Ed beat Cy at Cornhole",
+      "Cy beat Bo at Cornhole",
+      "Di beat Cy at Cornhole",
+    ]
+    expect anonymous().send(Server.standings.all()) fails e and e.kind is :signed_out
+  })
+}
+
+test "the standings say so when there are no results" {
+  play(() => {
+    tab = resident("Ann", 1).client.open_tab("/scores")
+    expect tab.texts(css("dd")) == ["1", "0", "0"]
+    expect tab.is_visible("Results appear here as they're confirmed.")
+  })
+}
+
+test "the big screen follows the score with nobody signed in" {
+  play(() => {
+    television = open_tab("/big-screen")
+    expect television.is_visible("Take the strain!")
+    beat(resident("Bo", 2), resident("Ann", 1))
+    expect soon_shows(television, "Evens lead by 1")
+  })
+}
