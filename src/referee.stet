@@ -50,7 +50,10 @@ export mutation rule(
     else fail calls.invalid("That game has been called off.")
   seen.check_unchanged(game, message: "That game has changed since you saw it. Have another look.")
   match verdict {
-    :point_to(side) => db.set_game(pair, moves.award(game, side, :host, tx.now))
+    :point_to(side) => {
+      access.check_in_time(db, game)
+      db.set_game(pair, moves.award(game, side, :host, tx.now))
+    }
     :throw_out => db.set_game(pair, none)
   }
 }

@@ -143,11 +143,14 @@ pub State is saved_state.Stored {
   fn invariants(before: State, after: State, edit checks: saved_state.Checks) {
     State { players, games, .. } = after
 
-    is_across = games.all_changes(before.games, (pair, _, game) => {
-      game is none or after.is_across_street(pair)
+    // It takes two rules to keep a game across the street, since a player can change houses.
+    is_across = games.all_changes(before.games, (pair, old_game, new_game) => {
+      is_new = old_game is none and new_game is not none
+      not is_new or after.is_across_street(pair)
     })
 
-    checks.guard_rule("a game is between an odd house and an even one", is_across)
+    kept_across = checks.keeps_rule("a game is between an odd house and an even one", is_across)
+    proved require kept_across
 
     sides_stay = players.all_changes(before.players, (id, _, _) => {
       side = after.side_of(id)

@@ -7,6 +7,7 @@ pub view JoinSideForm(name: Str) {
   var typed_house = ""
   live side = side_for(@typed_house)
 
+  // allow(unchecked-edit): The name is only suggested, and this form can be sent just once.
   <form class="card single" on.submit={await Server.players.join(form)}>
     <hgroup>
       <h1>"Which house is yours?"</h1>

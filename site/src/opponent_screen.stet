@@ -38,6 +38,7 @@ view NewGameForm(them: Neighbor) {
     }
   }
 
+  // allow(unchecked-edit): This starts a game, and its field never holds a saved value.
   <form class="card" on.submit={await start(form)}>
     <NeighborTag neighbor={them}/>
     <LawnGameField/>

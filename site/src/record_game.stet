@@ -9,6 +9,7 @@ import ./lawn_game_field { LawnGameField }
 
 pub view RecordGameDialog(roster: List<Neighbor>, on.close) {
   <dialog.Dialog aria-label="Record a game" on.close={on.close()}>
+    // allow(unchecked-edit): This adds a game, and its fields never hold saved values.
     <form
       on.submit={
         await Server.referee.record(form)
