@@ -18,6 +18,10 @@
 .odd, .even { --team-tint: color-mix(in srgb, var(--team) 11%, var(--card)) }
 
 h1, h2 { font-weight: 800; overflow-wrap: anywhere }
+main.flow section { border-top-color: transparent; padding-top: 0 }
+main.flow section h2 { font-size: 1.3rem }
+.columns { align-items: start }
+label input[role=combobox] { width: 100% }
 button.team { background: var(--team); border-color: var(--team); color: white }
 
 .wordmark { font-family: var(--font-heading); font-weight: 800; font-size: 1.15em; white-space: nowrap }
@@ -47,7 +51,7 @@ button.team { background: var(--team); border-color: var(--team); color: white }
 .cards.roomy { --card-width: 30rem }
 
 /* These are pressed outdoors, with one thumb. */
-.choices > :is(button, .button) { flex: 1 1 auto; min-height: 2.75rem; white-space: normal; height: auto }
+.choices > :is(button, .button) { flex: 1 1 auto; height: auto; min-height: 2.75rem; padding-block: 0.4rem; line-height: 1.25; white-space: normal }
 
 /* Signing in */
 .sign-in { width: 100%; max-width: 24rem; margin-inline: auto }

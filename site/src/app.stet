@@ -24,7 +24,6 @@ view ErrorPage(error: CallError) at else in Layout {
   if error.kind is :signed_out and not Server.session_ended {
     <Welcome/>
   } else {
-    <div class="bunting"></div>
     <main class="flow narrow">
       <h1>{error.message}</h1>
       <a href="/">"Back to the party"</a>

@@ -10,7 +10,6 @@ view BigScreen() at "/big-screen" in Layout {
   task live { await Server.follow_changes() }
 
   <title>{@board.party_name}</title>
-  <div class="bunting"></div>
   <main class="big-screen">
     <hgroup>
       <h1><a href="/"><Wordmark/></a></h1>

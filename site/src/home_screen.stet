@@ -32,6 +32,15 @@ view HomeScreen() at "/" in Shell {
     if not @board.is_over { <Suggestions player={player} mine={@mine}/> }
     <Results opponents={@mine.opponents}/>
   } else {
+    if @me.is_host {
+      <p class="alert single">
+        <span>
+          "You can run things from "
+          <a href="/host">"the host's desk"</a>
+          " without joining a side."
+        </span>
+      </p>
+    }
     <JoinSideForm name={@me.name}/>
   }
 }

@@ -13,7 +13,10 @@ pub view Layout(children: view()) {
   if Server.session_ended { <SignInAgain/> }
 
   // An invisible screen keeps its typing and its scroll position.
-  <div class.signed-out={Server.session_ended}>children()</div>
+  <div class.signed-out={Server.session_ended}>
+    <div class="bunting"></div>
+    children()
+  </div>
 
   // The last title wins, and the screen's may be private.
   if Server.session_ended { <title>"Sign in again"</title> }
@@ -21,7 +24,6 @@ pub view Layout(children: view()) {
 
 // Goes around the screens that need no account.
 pub view Narrow(children: view()) in Layout {
-  <div class="bunting"></div>
   <main class="flow narrow">children()</main>
 }
 

@@ -47,10 +47,12 @@ view NewGameForm(them: Neighbor) {
     } else if not them.has_phone {
       <p class="alert">"{them.name} has no phone, so challenge them in person."</p>
     } else {
-      <button class="primary" name="step" value="challenge">
-        <Icon name={icons.swords}/>
-        "Send a challenge"
-      </button>
+      <div class="row choices">
+        <button class="primary" name="step" value="challenge">
+          <Icon name={icons.swords}/>
+          "Send a challenge"
+        </button>
+      </div>
     }
     <p class="muted">"Already played? Only your first game together counts."</p>
     <div class="row choices">

@@ -14,7 +14,7 @@ pub view PartyControls(board: Scoreboard) {
     <div class="card stack">
       <h2>"Accounts"</h2>
       <p>"Invite a neighbor, or turn off an account. An admin can also name more hosts."</p>
-      <a class="button" href="/people">"People"</a>
+      <div class="row"><a class="button" href="/people">"People"</a></div>
     </div>
   </div>
 }

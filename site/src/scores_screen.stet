@@ -18,13 +18,18 @@ view ScoresScreen() at "/scores" in Shell {
   <title>"Scores"</title>
   <header>
     <h1>{@board.party_name}</h1>
-    <a class="button" href="/big-screen"><Icon name={icons.tv}/>"Big screen"</a>
+    <a class="button wide-only" href="/big-screen"><Icon name={icons.tv}/>"Big screen"</a>
   </header>
   <TugOfWar board={@board}/>
   <dl class="stats">
     <div><dt>"Players"</dt><dd>"{@all.ranking.size}"</dd></div>
     <div><dt>"Points scored"</dt><dd>"{@points}"</dd></div>
-    <div><dt>"Still to play for"</dt><dd>"{@all.pair_count - @points}"</dd></div>
+    <div>
+      <dt>
+        if @board.is_over { "Left unscored" } else { "Up for grabs" }
+      </dt>
+      <dd>"{@all.pair_count - @points}"</dd>
+    </div>
   </dl>
   <div class="columns">
     <section>

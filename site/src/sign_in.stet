@@ -9,8 +9,15 @@ pub view SignInForm() {
 
   <div class="card stack sign-in">
     <h2>"Grab the rope"</h2>
+    if anyone_may_join and not @is_joining {
+      <div class="row choices">
+        <button class="primary" on.click={@is_joining = true}>"Create an account"</button>
+      </div>
+      <p class="muted">"Or, if you have one already:"</p>
+    }
     if @is_joining {
       <JoinForm/>
+      <button on.click={@is_joining = false}>"Back"</button>
     } else {
       <form on.submit={await Server.account.sign_in(form)}>
         <Field label="Email" name="email" type="email" required autocomplete="username"/>
@@ -21,15 +28,10 @@ pub view SignInForm() {
           required
           autocomplete="current-password"
         />
-        <button class="primary">"Sign in"</button>
+        <button class.primary={not anyone_may_join}>"Sign in"</button>
         // This loads a new page, so that SignInAgain doesn't stay over it.
         <a href="/forgot-password" rel="external">"Forgot your password?"</a>
       </form>
-    }
-    if anyone_may_join {
-      <button on.click={@is_joining = not @is_joining}>
-        if @is_joining { "Back" } else { "Create an account" }
-      </button>
     }
   </div>
 }

@@ -2,7 +2,7 @@
 .tug {
   container-type: inline-size;
   width: 100%;
-  margin: 0;
+  margin-inline: 0;
   overflow: hidden;
   border-radius: calc(var(--radius) * 1.5);
   background: linear-gradient(light-dark(#d6ecff, #16243a), light-dark(#fff8e6, #2b3142) 85%);
@@ -33,7 +33,7 @@ figcaption {
   text-align: center;
 }
 
-svg { display: block; width: 100%; height: max(6rem, 21cqw); direction: ltr }
+svg { display: block; width: 100%; height: clamp(21cqw, 6rem, 24cqw); direction: ltr }
 .house { fill: var(--team); opacity: 0.17 }
 .windows { fill: light-dark(white, #f4b72866) }
 .lawn { fill: light-dark(#86c55f, #2f5d2c) }

@@ -1,6 +1,7 @@
 .welcome { max-width: 56rem }
 .welcome > .columns { align-items: center }
 .masthead { text-align: center }
+.masthead p { max-width: none }
 .masthead h1 { font-size: clamp(1.4rem, 6.5vw, 2.4rem) }
 
 .how-to-play { display: grid; gap: 0.85rem; max-width: 24rem; margin-inline: auto; padding: 0; list-style: none; counter-reset: step }

@@ -7,7 +7,6 @@ import ./tug_of_war { TugOfWar }
 pub view Welcome() {
   live board = Server.scores.board()
 
-  <div class="bunting"></div>
   <main class="flow welcome">
     <hgroup class="masthead">
       <h1><Wordmark/></h1>
