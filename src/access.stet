@@ -76,6 +76,14 @@ pub fn every_game(db: State, _host: Staff) -> List<(Pair, Game)> { db.games.all(
 
 pub fn may_rule(host_id: Str, pair: Pair) -> Bool { pair.side_of(host_id) is none }
 
+pub fn games_to_referee(db: State, user: User) -> List<Game> {
+  if not is_host(user) { return [] }
+  db.games.all()
+    .to_list()
+    .filter(((pair, _)) => may_rule(user.id, pair))
+    .map(((_, game)) => copy game)
+}
+
 pub fn game_to_rule(db: State, _host: Staff, tx: Tx, pair: Pair) -> Game? {
   if not may_rule(tx.user_id, pair) {
     fail calls.forbidden("You can't rule on your own game. Ask another host.")

@@ -16,7 +16,7 @@ test "each route keeps users apart" with scenarios {
   set_time_limit(5m)
   access_test.run(play, set_up_users, [
     :shared("/_calls/account/join"),
-    :shared("/_calls/afternoon/mine"),
+    :shared("/_calls/afternoon/*"),
     :shared("/_calls/players/roster"),
     :shared("/_calls/reset/*"),
     :shared("/_calls/scores/*"),

@@ -30,6 +30,11 @@ export query waiting_count(user: User, db: State) -> Size {
     .count(game => game.stage is :challenged(by) | :reported(by) and by != side)
 }
 
+// How many disputes this user could settle, which is none unless they're a host.
+export query dispute_count(user: User, db: State) -> Size {
+  access.games_to_referee(db, user).count(game => game.stage is :disputed(_, _))
+}
+
 fn candidate(db: State, opponent: Opponent) -> Candidate {
   Neighbor { id, house, .. } = opponent.neighbor
   Candidate { id, house, game_count: db.game_count(id), has_met: opponent.game is not none }

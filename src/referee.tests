@@ -33,7 +33,8 @@ test "a host hears both sides of a dispute, and gives the point" with test_tabs 
     (ann, bo) = (resident("Ann", 1), resident("Bo", 2))
     start_dispute(ann, bo)
     (desk, hers) = (signed_in("admin").open_tab("/"), facing(ann, bo))
-    desk.click("Host")
+    expect hers.count(css(".waiting-count")) == 0
+    desk.click("Host 1 waiting for you")
     expect desk.texts(css("h2")) == ["Disputes (1)", "Waiting for the loser (0)"]
     expect desk.texts(css(".says"))
       == ["Says they won at Cornhole", "Says they won at Bocce, in reply"]
@@ -77,7 +78,7 @@ test "only a host who isn't playing in a game can rule on it" with test_tabs {
     call = ruling(hal, bo, verdict)
     expect hal.client.send(call) fails e
       and e.message == "You can't rule on your own game. Ask another host."
-    expect hal.client.open_tab("/host").count(css("article button")) == 0
+    expect hal.client.open_tab("/host").count(css("article button, .waiting-count")) == 0
     for player in [copy bo, cy] {
       expect player.client.send(call) fails e and e.kind is :forbidden
       expect player.client.send(Server.referee.matches()) fails e and e.kind is :forbidden

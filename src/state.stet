@@ -46,7 +46,8 @@ pub type State {
   pub party_name: PartyName = "Our block party",
   pub is_over: Bool = false,  // whether the final whistle has gone
 
-  // By user id. Show these to others, and not email addresses.
+  // By user id, or by an id of its own for a player who has no account. Show these to others, and
+  // not email addresses.
   pub names: store.Table<Text, UserName> = store.Table(),
   pub players: store.Table<Text, Player> = store.Table(),  // by the same ids
   pub games: store.Table<Pair, Game, store.InMemory, GameIndexes> = store.Table(),
@@ -65,7 +66,7 @@ pub const store_options: saved_state.Options = saved_state.Options {
     token_transport: :cookie,
     names: :confirmed_emails,
     // So that an admin who leaves can be removed by another. Any admin can then demote or disable
-    // the rest, so say that in your README.
+    // the rest.
     top_role: Role.admin.rank(),
   },
 }

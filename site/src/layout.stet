@@ -31,6 +31,7 @@ pub view Narrow(children: view()) in Layout {
 pub view Shell(children: view()) in Layout {
   live me = await Server.players.me()
   live waiting_count = await Server.afternoon.waiting_count()
+  live dispute_count = await Server.afternoon.dispute_count()
 
   task live { await Server.follow_changes() }
 
@@ -48,7 +49,11 @@ pub view Shell(children: view()) in Layout {
           <Icon name={icons.trophy}/>"Scores"
         </a>
         if @me.is_host {
-          <a href="/host" aria-current={current_if("host")}><Icon name={icons.gavel}/>"Host"</a>
+          <a href="/host" aria-current={current_if("host")}>
+            <Icon name={icons.gavel}/>
+            "Host"
+            <WaitingCount count={@dispute_count}/>
+          </a>
         }
       </nav>
       <a class="button ghost account-link" href="/account" aria-label="Your account">
