@@ -8,6 +8,7 @@ import ./main { play }
 import ./people { invited }
 import ./players { Resident, move_in, resident }
 import ./referee { start_dispute }
+import ./party
 
 // This fails if a user can see or change what's another's, or use what's only for staff. It finds
 // each export by itself, so keep it when you replace the example. If the app is meant to share
@@ -49,11 +50,14 @@ test "nobody else can tell what you told the hosts, even an opponent who is a ho
     start_dispute(ann, hal)
     _ = worlds.secretly(
       owner: ann.client,
-      outsiders: [hal.client, cy.client, anonymous()],
+      outsiders: [copy hal.client, copy cy.client, anonymous()],
       () => ann.client.post_call(
         Server.games.tell_hosts(hal.id, Edit.of("", "He moved the line."))
       ),
     )
+
+    cy.client.send(Server.games.challenge(ann.id, "Kubb"))
+    _ = hal.client.send(Server.party.rename(Edit.of("Our block party", "Hal's party")))
   })
 }
 
