@@ -15,6 +15,11 @@ pub fn choose(my_house: HouseNumber, roster: [Candidate]) -> List<Candidate> {
   // The list is only short if there's nobody else to meet.
   claim result.size == min(3, roster.count(candidate => is_fresh_opponent(my_house, candidate)))
 
+  // Nobody is suggested twice.
+  claim every pick in result {
+    result.count(it => it == pick) <= roster.count(it => it == pick)
+  }
+
   var picks = roster.filter(candidate => is_fresh_opponent(my_house, candidate))
   picks.sort_by(pick => (pick.game_count, (pick.house - my_house).abs()))
   picks.truncate(max_suggestions)
