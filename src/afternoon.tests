@@ -83,6 +83,9 @@ test "the street lists each side by house, with how you stand with each opponent
     expect tab.texts(css(".sidewalk .badge"))
       == ["You lost", "Please confirm", "Unconfirmed", "You won", "Game on", "Not met yet"]
 
+    answer_game(flo, ann, :contest)
+    expect soon_shows(tab, "Flo: Disputed")
+
     tab.type("Search", "12")
     expect tab.texts(css(".sidewalk strong")) == ["Gus"]
     tab.type("Search", "zed")

@@ -67,6 +67,17 @@ test "two claims that cross on the way become a dispute, which either player can
   })
 }
 
+test "a player who disagrees with a report says that they won" {
+  play(() => {
+    (ann, bo) = (resident("Ann", 1), resident("Bo", 2))
+    report_game(ann, bo, :won)
+    tab = facing(bo, ann)
+    expect tab.texts(css("article button")) == ["Yes, Ann won", "No, I won", "We haven't played"]
+    tab.click("No, I won")
+    expect stage_between(ann, bo) == :disputed(:odd, :also_won("Cornhole"))
+  })
+}
+
 test "a report against the wrong neighbor is denied, and taken back" {
   play(() => {
     (ann, bo) = (resident("Ann", 1), resident("Bo", 2))

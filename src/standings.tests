@@ -38,6 +38,19 @@ test "the standings rank games played above games won, and leave out what isn't 
   })
 }
 
+test "only the eight newest results are listed" {
+  play(() => {
+    odds = [resident("Ann", 1), resident("Cy", 3), resident("Ed", 5)]
+    evens = [resident("Bo", 2), resident("Di", 4), resident("Flo", 6)]
+    for winner in odds {
+      for loser in evens { beat(winner, loser) }
+    }
+
+    listed = odds[0].client.open_tab("/scores").texts(css(".latest p"))
+    expect listed.size == 8 and listed[7] == "Ann beat Di at Cornhole"
+  })
+}
+
 test "the standings say so when there are no results" {
   play(() => {
     tab = resident("Ann", 1).client.open_tab("/scores")
