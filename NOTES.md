@@ -22,7 +22,7 @@ Who may see and do what:
 
 | Person | Sees | Does |
 |-|-|-|
-| A visitor | The party's name and the score, with no people's names | Makes an account, and signs in |
+| A visitor | The party's name, the score and how many games are unsettled, with no people's names | Makes an account, and signs in |
 | A resident | The roster, everyone's confirmed results, how many games others have begun, and their own open games | Joins a side, challenges, reports, confirms or disputes their own games, and takes a break |
 | A host | Also every open game, the notes on disputes, and email addresses | Also confirms, overturns, throws out and records others' games, keeps the roster, names the party, blows the whistle, and invites or disables residents |
 | An admin | What a host sees | Also makes people hosts or admins |
@@ -35,7 +35,8 @@ Who may see and do what:
 - The notes on a dispute are deleted when it ends.
 - There are no draws. Play on until someone wins.
 - Suggestions put those with the fewest games first, and then the nearest house numbers.
-- Someone who's taking a break isn't suggested and can't be challenged, but a game with them can be reported.
+- Someone who's taking a break isn't suggested and can't be challenged, but a game with them can be reported. Disabling an account puts its player on a break, and their games stay.
 - A host can add a neighbor who has no phone. They can't be challenged in the app, and a host confirms their losses.
-- The final whistle calls off the open challenges. Games that were already reported can still be confirmed, disputed and settled, and a host can resume play.
+- The final whistle calls off the open challenges. Games that were already reported can still be confirmed, disputed and settled, and a host can resume play. The winning side is only declared once those are all settled.
+- The standings count confirmed games, and rank games played above games won.
 - A house number is a whole number from 1 to 999,999, so 12B joins as 12.
