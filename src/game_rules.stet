@@ -1,6 +1,6 @@
 // The rules about how a saved game may change, which `State.rules` applies to every change. They
 // don't use moves.stet, so that a mistake there is caught here.
-import ../share/game { Game }
+import ../share/game { Game, LawnGame }
 import ../share/street { Side }
 import ./pair { Pair }
 
@@ -38,7 +38,9 @@ pub fn Change.speaks_only_for_self(self) -> Bool {
   match @after?.stage {
     some(:challenged(side)) | some(:reported(side)) => @by == :player(side)
     some(:disputed(reporter, _)) => {
-      @by == :player(reporter.other()) and @before is some(first) and claims_win(first, reporter)
+      @by == :player(reporter.other())
+        and @before?.stage is some(:reported(first)) | some(:disputed(first, _))
+        and first == reporter
     }
     else => true
   }
@@ -48,33 +50,77 @@ pub fn Change.adds_game(self) -> Bool {
   @after is not none and @after != @before and @before?.stage is none | some(:challenged(_))
 }
 
-// A player's report of a win stays until it's decided, or until they take it back themselves.
+// A player's report of a win stays until it's decided, until they take it back themselves, or until
+// a host throws it out. Not even a host can put another game in its place.
 pub fn Change.keeps_first_game(self) -> Bool {
   first = @before else return true
-  if first.is_challenge() or @after == @before or @by is :referee { return true }
+  if first.is_challenge() or @after == @before { return true }
   if @after is some(next) { return carries_on(first, next) }
-  (@by == :player(:odd) and not claims_win(first, :even))
-    or (@by == :player(:even) and not claims_win(first, :odd))
+  match @by {
+    :player(side) => claimed_by(first, side.other()) is none
+    :referee => true
+    :bystander => false
+  }
 }
 
 // Whether `next` is a later stage of the same game, and not a rematch.
 fn carries_on(first: Game, next: Game) -> Bool {
   match next.stage {
     :challenged(_) | :reported(_) => false
-    :disputed(_, _) => next.lawn_game == first.lawn_game and keeps_claims(first, next)
-    :won(winner, _) => next.lawn_game == first.lawn_game_won_by(winner)
+    :disputed(_, _) => keeps_claim(first, next, :odd) and keeps_claim(first, next, :even)
+    :won(winner, _) => next.lawn_game == (claimed_by(first, winner) else first.lawn_game)
   }
 }
 
-fn keeps_claims(first: Game, next: Game) -> Bool {
-  (claims_win(next, :odd) or not claims_win(first, :odd))
-    and (claims_win(next, :even) or not claims_win(first, :even))
+fn keeps_claim(first: Game, next: Game, side: Side) -> Bool {
+  claimed_by(first, side) is none or claimed_by(next, side) == claimed_by(first, side)
 }
 
-fn claims_win(game: Game, side: Side) -> Bool {
+// What this side says that it won at, if anything. moves.stet works that out with
+// `Game.lawn_game_won_by`, so this doesn't.
+fn claimed_by(game: Game, side: Side) -> LawnGame? {
+  match game.stage {
+    :reported(by) | :disputed(by, _) | :won(by, _) if by == side => game.lawn_game
+    :disputed(_, :also_won(theirs)) => theirs
+    else => none
+  }
+}
+
+// Whether all of the rules above allow the change.
+spec fn Change.is_allowed(self) -> Bool {
+  @is_by_player_or_host()
+    and @is_confirmed_by_loser_or_host()
+    and @keeps_confirmed_result()
+    and @speaks_only_for_self()
+    and @keeps_first_game()
+}
+
+// A rule that allows too much is proved just as easily, so this looks at the rules from the side of
+// someone who has said "I won at Bocce", first or in reply. Whatever their opponent does, either
+// they still say that, or they have the point for it.
+pub proof fn opponent_cannot_take_away_a_win(change: Change, side: Side, lawn_game: LawnGame) {
+  require change.is_allowed() and change.by == :player(side.other())
+  require says_won(change.before, side, lawn_game)
+  claim says_won(change.after, side, lawn_game)
+}
+
+// Whoever makes the change, a player's claim to one game never becomes a claim to another.
+pub proof fn nobody_swaps_their_claim(change: Change, side: Side, first: LawnGame, next: LawnGame) {
+  require change.is_allowed()
+  require says_won(change.before, side, first) and says_won(change.after, side, next)
+  claim next == first
+}
+
+spec fn says_won(saved: Game?, side: Side, lawn_game: LawnGame) -> Bool {
+  game = saved else return false
   match game.stage {
     :challenged(_) => false
-    :disputed(_, :also_won(_)) => true
-    :reported(by) | :disputed(by, :not_played) | :won(by, _) => by == side
+    :reported(by) | :disputed(by, :not_played) | :won(by, _) =>
+      by == side and game.lawn_game == lawn_game
+    :disputed(by, :also_won(theirs)) => if by == side {
+      game.lawn_game == lawn_game
+    } else {
+      theirs == lawn_game
+    }
   }
 }

@@ -97,6 +97,75 @@ test "only the first game counts" {
   expect who_may(contested, game_at(:disputed(:even, :not_played))) == ""
 }
 
+test "when both claim the win, neither can swap their claim for another game" {
+  contested = game_at(:disputed(:odd, :also_won("Bocce")))
+  expect who_may(contested, game_at(:disputed(:odd, :also_won("Darts")))) == ""
+  expect who_may(contested, game_at(:disputed(:even, :also_won("Darts")))) == ""
+}
+
+const lawn_games: List<LawnGame> = ["Cornhole", "Bocce", "Darts"]
+
+// Every stage of each of those lawn games, and no game at all.
+fn all_games() -> List<Game?> {
+  var stages = List<Stage>()
+  for side in Side.all {
+    stages.extend([:challenged(side), :reported(side), :disputed(side, :not_played)])
+    stages.extend([:won(side, :loser), :won(side, :host)])
+    for theirs in lawn_games { stages.push(:disputed(side, :also_won(theirs))) }
+  }
+
+  var games: List<Game?> = [none]
+  for stage in stages {
+    for lawn_game in lawn_games { games.push(game_at(stage, lawn_game: lawn_game)) }
+  }
+
+  games
+}
+
+// Fails unless `allowed` lists each thing that this game of cornhole may become, with who may make
+// it so.
+fn expect_only(stage: Stage, allowed: [(Game?, Text)]) {
+  before = game_at(stage)
+  for after in all_games() {
+    if after == before { continue }
+    expected = allowed.first_where(it => it.0 == after)?.1 else ""
+    expect (copy after, who_may(before, after)) == (copy after, Text(expected))
+  }
+}
+
+test "once a game is reported, the rules allow these changes to it and no others" {
+  (side, reporter, objector) = each<(Side, Text, Text)>((:odd, "ann", "bo"), (:even, "bo", "ann"))
+  other = side.other()
+  endings: List<(Game?, Text)> = [
+    (none, "{reporter} host"),
+    (game_at(:won(side, :loser)), objector),
+    (game_at(:won(other, :loser)), reporter),
+    (game_at(:won(side, :host)), "host"),
+    (game_at(:won(other, :host)), "host"),
+  ]
+
+  contests: List<(Game?, Text)> =
+    lawn_games.map(theirs => (some(game_at(:disputed(side, :also_won(theirs)))), copy objector))
+  denial: (Game?, Text) = (game_at(:disputed(side, :not_played)), objector)
+  expect_only(:reported(side), endings + contests + [denial])
+  expect_only(:disputed(side, :not_played), endings + contests)
+  expect_only(:disputed(side, :also_won("Cornhole")), [(none, "host")] + endings[1..])
+
+  expect_only(:disputed(side, :also_won("Bocce")), [
+    (none, "host"),
+    (game_at(:won(side, :loser)), objector),
+    (game_at(:won(other, :loser), lawn_game: "Bocce"), reporter),
+    (game_at(:won(side, :host)), "host"),
+    (game_at(:won(other, :host), lawn_game: "Bocce"), "host"),
+  ])
+
+  expect_only(:won(side, each(:loser, :host)), [
+    (none, "host"),
+    (game_at(:won(side, :host)), "host"),
+    (game_at(:won(other, :host)), "host"),
+  ])
+}
+
 test "a game is between an odd house and an even one" {
   lost = game_at(:won(:odd, :host))
   expect is_allowed(sample_street(), "host", :host, db => db.games.put(ann_and_bo, lost))
