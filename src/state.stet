@@ -93,7 +93,18 @@ pub State is saved_state.Stored {
       note is none or (key.0 == tx.user_id and note?.owner == tx.user_id)
     })
 
-    tx.guard_rule("nobody writes a note in another's name", own_notes)
+    kept_own_notes = tx.keeps_rule("nobody writes a note in another's name", own_notes)
+    proved require kept_own_notes
+
+    notes_stay = notes.all_changes(before.notes, (key, _, note) => {
+      note is not none or key.0 == tx.user_id or not after.are_in_dispute(key.0, key.1)
+    })
+
+    // Its proof needs to know that two people's game is only ever saved one way round.
+    tx.guard_rule("while a dispute is open, only a note's author can remove it", notes_stay)
+    if not tx.skips_proof {
+      proved require if before.is_valid() { notes_stay }
+    }
 
     to_own_games = games.all_changes(before.games, (pair, old_game, new_game) => {
       change_by(tx, pair, old_game, new_game).is_by_player_or_host()
@@ -142,7 +153,7 @@ pub State is saved_state.Stored {
   // These hold for all of the rows, so a new release also tests them on the data that it starts
   // with.
   fn invariants(before: State, after: State, edit checks: saved_state.Checks) {
-    State { players, games, .. } = after
+    State { players, games, notes, .. } = after
 
     // It takes two rules to keep a game across the street, since a player can change houses.
     is_across = games.all_changes(before.games, (pair, old_game, new_game) => {
@@ -160,6 +171,22 @@ pub State is saved_state.Stored {
     })
 
     checks.guard_rule("a player who has a game stays on their side", sides_stay)
+
+    // This takes two rules as well, since a note can be added, or its dispute can end.
+    is_on_dispute = notes.all_changes(before.notes, (key, _, note) => {
+      note is none or after.are_in_dispute(key.0, key.1)
+    })
+
+    kept_on_dispute = checks.keeps_rule("a note can only be added to a dispute", is_on_dispute)
+    proved require kept_on_dispute
+
+    none_left = games.all_changes(before.games, (pair, old_game, new_game) => {
+      has_ended = is_disputed(old_game) and not is_disputed(new_game)
+      not has_ended or not (notes.has((pair.odd, pair.even)) or notes.has((pair.even, pair.odd)))
+    })
+
+    kept_none_left = checks.keeps_rule("a dispute can't end and leave a note behind", none_left)
+    proved require kept_none_left
 
     proved require if before.is_valid() and checks.have_passed() { after.is_valid() }
   }
@@ -192,7 +219,22 @@ fn State.is_across_street(self, pair: Pair) -> Bool {
   @side_of(pair.odd) == :odd and @side_of(pair.even) == :even
 }
 
-pub spec fn State.is_valid(self) -> Bool {
+fn is_disputed(game: Game?) -> Bool { game?.stage is some(:disputed(_, _)) }
+
+fn State.are_in_dispute(self, first: Str, second: Str) -> Bool {
+  is_disputed(@games.get(Pair { odd: first, even: second }))
+    or is_disputed(@games.get(Pair { odd: second, even: first }))
+}
+
+pub spec fn State.is_valid(self) -> Bool { @games_cross_street() and @notes_have_disputes() }
+
+spec fn State.notes_have_disputes(self) -> Bool {
+  every key: (Text, Text) {
+    if @notes.row(key) is not none { @are_in_dispute(key.0, key.1) }
+  }
+}
+
+spec fn State.games_cross_street(self) -> Bool {
   every pair: Pair {
     if @games.row(pair) is not none {
       @players.row(pair.odd) is some(odd)

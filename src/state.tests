@@ -188,11 +188,50 @@ test "a player who has a game stays on their side" {
   expect not is_allowed(before, "host", :host, db => db.players.remove(each("ann", "bo")))
 }
 
+fn note_by(id: Str) -> Private<Note> { Private(id, Note { text: "It bounced first." }) }
+
+fn street_in_dispute() -> State { street_with(game_at(:disputed(:odd, :not_played))) }
+
+// Returns the street with a note from one of the two players in its dispute, and that note's key.
+fn street_with_note(side: Side) -> (State, (Text, Text)) {
+  key: (Text, Text) = (ann_and_bo.player(side), ann_and_bo.player(side.other()))
+  var sample = street_in_dispute()
+  sample.notes.put(key, note_by(key.0))
+  (sample, key)
+}
+
 test "nobody writes a note in another's name" {
   (user_id, owner) = (each("ann", "bo"), each("ann", "bo"))
-  note = Private(owner, Note { text: "It bounced first." })
-  expect is_allowed(sample_street(), user_id, :host, db => db.notes.put(("ann", "bo"), note))
+  note = note_by(owner)
+  expect is_allowed(street_in_dispute(), user_id, :host, db => db.notes.put(("ann", "bo"), note))
     == (user_id == "ann" and owner == "ann")
+}
+
+test "while a dispute is open, only a note's author can remove it" {
+  (before, key) = street_with_note(each(:odd, :even))
+  (user_id, role) = (each("ann", "bo", "cy"), each(Role.resident, Role.host))
+  expect is_allowed(before, user_id, role, db => db.notes.remove(key)) == (user_id == key.0)
+}
+
+test "a dispute can't end and leave a note behind" {
+  (before, _) = street_with_note(each(:odd, :even))
+  (user_id, role, ending) = each<(Text, Role, Game?)>(
+    ("ann", :resident, none),
+    ("bo", :resident, some(game_at(:won(:odd, :loser)))),
+    ("cy", :host, some(game_at(:won(:even, :host)))),
+    ("cy", :host, none),
+  )
+  expect is_allowed(before, user_id, role, db => db.set_game(ann_and_bo, ending))
+  expect not is_allowed(before, user_id, role, db => {
+    if ending is some(game) { db.games.put(ann_and_bo, game) } else { db.games.remove(ann_and_bo) }
+  })
+}
+
+test "a note can only be added to a dispute" {
+  game: Game? = each(none, some(game_at(:reported(:odd))), some(game_at(:won(:odd, :loser))))
+  note = note_by("ann")
+  expect not is_allowed(street_with(game), "ann", :host, db => db.notes.put(("ann", "bo"), note))
+  expect not is_allowed(street_in_dispute(), "ann", :host, db => db.notes.put(("ann", "di"), note))
 }
 
 test "only a host names the party or blows the whistle" {
