@@ -83,11 +83,15 @@ pub State is saved_state.Stored {
     is_host = tx.role >= Role.host.rank()
 
     is_same_party = party_name == before.party_name and is_over == before.is_over
-    tx.guard_rule("only a host names the party or blows the whistle", is_same_party or is_host)
+    kept_party =
+      tx.keeps_rule("only a host names the party or blows the whistle", is_same_party or is_host)
+    proved require kept_party
 
     only_own_details = names.all_changes(before.names, (id, _, _) => id == tx.user_id)
       and players.all_changes(before.players, (id, _, _) => id == tx.user_id)
-    tx.guard_rule("only you and the hosts can change your details", only_own_details or is_host)
+    kept_details =
+      tx.keeps_rule("only you and the hosts can change your details", only_own_details or is_host)
+    proved require kept_details
 
     own_notes = notes.all_changes(before.notes, (key, _, note) => {
       note is none or (key.0 == tx.user_id and note?.owner == tx.user_id)
@@ -164,13 +168,14 @@ pub State is saved_state.Stored {
     kept_across = checks.keeps_rule("a game is between an odd house and an even one", is_across)
     proved require kept_across
 
-    sides_stay = players.all_changes(before.players, (id, _, _) => {
-      side = after.side_of(id)
-      (side == :odd or games.count_by(it => it.odd, id) == 0)
-        and (side == :even or games.count_by(it => it.even, id) == 0)
+    sides_stay = players.all_changes(before.players, (id, old_player, new_player) => {
+      old_side = old_player.map(player => side_of(player.house))
+      new_side = new_player.map(player => side_of(player.house))
+      old_side is none or new_side == old_side or after.game_count(id) == 0
     })
 
-    checks.guard_rule("a player who has a game stays on their side", sides_stay)
+    kept_sides = checks.keeps_rule("a player who has a game stays on their side", sides_stay)
+    proved require kept_sides
 
     // This takes two rules as well, since a note can be added, or its dispute can end.
     is_on_dispute = notes.all_changes(before.notes, (key, _, note) => {

@@ -180,12 +180,13 @@ test "a game is between an odd house and an even one" {
 }
 
 test "a player who has a game stays on their side" {
-  before = street_with(game_at(:won(:odd, :loser)))
+  before = street_with(game_at(each(:challenged(:even), :reported(:odd), :won(:odd, :loser))))
   expect is_allowed(before, "ann", :resident, db => db.players.put("ann", Player { house: 9 }))
   expect is_allowed(before, "cy", :resident, db => db.players.put("cy", Player { house: 8 }))
   expect not is_allowed(before, "ann", :resident, db => db.players.put("ann", Player { house: 8 }))
   expect not is_allowed(before, "bo", :resident, db => db.players.put("bo", Player { house: 9 }))
   expect not is_allowed(before, "host", :host, db => db.players.remove(each("ann", "bo")))
+  expect is_allowed(before, "host", :host, db => db.players.remove("cy"))
 }
 
 fn note_by(id: Str) -> Private<Note> { Private(id, Note { text: "It bounced first." }) }
