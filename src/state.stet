@@ -171,7 +171,9 @@ pub State is saved_state.Stored {
     sides_stay = players.all_changes(before.players, (id, old_player, new_player) => {
       old_side = old_player.map(player => side_of(player.house))
       new_side = new_player.map(player => side_of(player.house))
-      old_side is none or new_side == old_side or after.game_count(id) == 0
+      old_side is none
+        or new_side == old_side
+        or (games.count_by(it => it.odd, id) == 0 and games.count_by(it => it.even, id) == 0)
     })
 
     kept_sides = checks.keeps_rule("a player who has a game stays on their side", sides_stay)
