@@ -1,8 +1,9 @@
 // One player's afternoon: how they stand with everyone across the street, and whom to play next.
 import server/backend { User }
-import ../share/street { side_of }
+import ../share/street { HouseNumber, Side, side_of }
 import ./access
 import ./games { Opponent }
+import ./pair { Pair }
 import ./players { Neighbor }
 import ./state { State }
 import ./suggestions { Candidate }
@@ -13,14 +14,102 @@ pub data Suggestion { neighbor: Neighbor, game_count: Size }
 pub data Afternoon { opponents: List<Opponent> = [], suggestions: List<Suggestion> = [] }
 
 export query mine(user: User, db: State) -> Afternoon {
+  claim succeeds and every it in result.opponents { is_up_to_date(db, user.id, it) }
+  claim succeeds and every it in result.suggestions { is_free_to_meet(db, user.id, it.neighbor.id) }
+
+  // The list is only short if there's nobody else to meet.
+  claim succeeds
+    and result.suggestions.size
+      == min(3, db.players.entries().count(((id, _)) => is_free_to_meet(db, user.id, id)))
+
+  // Nobody is suggested twice.
+  claim succeeds and every id: Text { result.suggestions.count(it => it.neighbor.id == id) <= 1 }
+
   me = access.player(db, user, user.id) else return Afternoon {}
-  opponents = players.roster(user, db)
-    .filter(neighbor => neighbor.side != side_of(me.house))
-    .map(neighbor => Opponent(db, user, neighbor.id))
+  opponents = opponents_of(db, user, side_of(me.house))
+  Afternoon { opponents, suggestions: suggest(db, user.id, me.house, opponents) }
+}
+
+fn opponents_of(db: State, user: User, side: Side) -> List<Opponent> {
+  proved require db.side_of(user.id) == side
+  claim succeeds and every it in result { is_up_to_date(db, user.id, it) }
+  claim succeeds
+    and result.count(it => is_free_to_meet(db, user.id, it.neighbor.id))
+      == db.players.entries().count(((id, _)) => is_free_to_meet(db, user.id, id))
+  claim succeeds and every id: Text { result.count(it => it.neighbor.id == id) <= 1 }
+
+  everyone = players.roster(user, db)
+  across = everyone.filter(neighbor => neighbor.side != side)
+  opponents = across.map(neighbor => Opponent(db, user, neighbor.id))
+
+  // The counts in the claims are followed from one list to the next.
+  spec free_count = db.players.entries().count(((id, _)) => is_free_to_meet(db, user.id, id))
+  prove everyone.count(it => is_free_to_meet(db, user.id, it.id)) == free_count
+  prove across.count(it => is_free_to_meet(db, user.id, it.id)) == free_count
+  prove opponents.map(it => it.neighbor) == across
+  prove every id: Text {
+    across.count(it => it.id == id) <= everyone.count(it => it.id == id)
+  }
+
+  prove every id: Text {
+    opponents.count(it => it.neighbor.id == id) == across.count(it => it.id == id)
+  }
+
+  opponents
+}
+
+// Whether this is a player from across the street, with the game that's saved between them and me.
+spec fn is_up_to_date(db: State, my_id: Text, opponent: Opponent) -> Bool {
+  me = db.players.row(my_id) else return false
+  other = db.players.row(opponent.neighbor.id) else return false
+  opponent.neighbor == Neighbor(db, opponent.neighbor.id, other)
+    and me.house % 2 != other.house % 2
+    and opponent.game == db.games.row(Pair(side_of(me.house), my_id, opponent.neighbor.id))
+}
+
+fn suggest(
+  db: State,
+  my_id: Text,
+  my_house: HouseNumber,
+  opponents: [Opponent],
+) -> List<Suggestion> {
+  proved require db.players.row(my_id)?.house == my_house
+  proved require every it in opponents { is_up_to_date(db, my_id, it) }
+  claim succeeds and every it in result { is_free_to_meet(db, my_id, it.neighbor.id) }
+  claim succeeds
+    and result.size == min(3, opponents.count(it => is_free_to_meet(db, my_id, it.neighbor.id)))
+  claim succeeds and every id: Text {
+    result.count(it => it.neighbor.id == id) <= opponents.count(it => it.neighbor.id == id)
+  }
 
   available = opponents.filter(opponent => not opponent.neighbor.is_on_break)
-  picks = suggestions.choose(me.house, available.map(opponent => candidate(db, opponent)))
-  Afternoon { opponents, suggestions: picks.map(pick => suggestion(db, pick)) }
+  candidates = available.map(opponent => candidate(db, opponent))
+  picks = suggestions.choose(my_house, candidates)
+  suggested = picks.map(pick => suggestion(db, pick))
+
+  // Each count is carried from one list to the next.
+  prove available.count(it => it.game is none)
+    == opponents.count(it => is_free_to_meet(db, my_id, it.neighbor.id))
+  prove picks.size == min(3, candidates.count(it => not it.has_met))
+  prove suggested.map(it => it.neighbor.id) == picks.map(it => it.id)
+  prove every id: Text {
+    candidates.count(it => it.id == id) == available.count(it => it.neighbor.id == id)
+  }
+
+  suggested
+}
+
+// Whether the other is across the street, isn't on a break, and has no game or challenge with me.
+spec fn is_free_to_meet(db: State, my_id: Text, other_id: Text) -> Bool {
+  me = db.players.row(my_id) else return false
+  other = db.players.row(other_id) else return false
+  pair = if me.house % 2 == 1 {
+    Pair { odd: my_id, even: other_id }
+  } else {
+    Pair { odd: other_id, even: my_id }
+  }
+
+  me.house % 2 != other.house % 2 and not other.is_on_break and db.games.row(pair) is none
 }
 
 // How many challenges and reports are waiting on this player.

@@ -49,6 +49,10 @@ export query me(user: User, db: State) -> Me {
 
 // Everyone who is playing, in the order of their houses.
 export query roster(user: User, db: State) -> List<Neighbor> {
+  claim succeeds
+    and is_permutation(result, db.players.entries().map(((id, player)) => Neighbor(db, id, player)))
+  claim succeeds and every id: Text { result.count(it => it.id == id) <= 1 }
+
   access.roster(db, user)
     .map(((id, player)) => Neighbor(db, id, player))
     .sorted_by(listed => (listed.house, listed.name[..]))

@@ -29,6 +29,16 @@ pub fn tally(games: [Game]) -> Score {
 }
 
 export query board(_user: User?, db: State) -> Scoreboard by anyone {
+  // Each saved game is counted once, whoever is asking.
+  spec saved = db.games.entries().map(((_, game)) => game.stage)
+  claim succeeds and result.score.odds == saved.count(stage => stage is :won(:odd, _))
+  claim succeeds and result.score.evens == saved.count(stage => stage is :won(:even, _))
+
+  // The page declares a winner once the party is over and nothing is unsettled.
+  claim succeeds
+    and result.unsettled == saved.count(stage => stage is not :challenged(_) | :won(_, _))
+  claim succeeds and result.is_over == db.is_over
+
   games = access.games_to_count(db)
   Scoreboard {
     party_name: db.party_name,

@@ -16,8 +16,17 @@ pub fn choose(my_house: HouseNumber, roster: [Candidate]) -> List<Candidate> {
   claim result.size == min(3, roster.count(candidate => is_fresh_opponent(my_house, candidate)))
 
   // Nobody is suggested twice.
+  claim every id: Text {
+    result.count(it => it.id == id) <= roster.count(it => it.id == id)
+  }
+
+  // Nobody is passed over for someone who has had more games.
   claim every pick in result {
-    result.count(it => it == pick) <= roster.count(it => it == pick)
+    every other in roster {
+      if is_fresh_opponent(my_house, other) and other.game_count < pick.game_count {
+        result.has(other)
+      }
+    }
   }
 
   var picks = roster.filter(candidate => is_fresh_opponent(my_house, candidate))
