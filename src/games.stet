@@ -55,6 +55,21 @@ export mutation report(
   lawn_game: LawnGame,
   outcome: Outcome,
 ) {
+  // The rules would also be kept by a server that took no games, or saved the wrong winner.
+  spec was = old db.game_between(tx.user_id, opponent_id)
+  claim if old db.are_opposite(tx.user_id, opponent_id)
+      and not old db.is_over
+      and was?.stage is none | some(:challenged(_)) {
+    succeeds
+  }
+
+  claim if succeeds {
+    db.winner_between(tx.user_id, opponent_id)
+      == if outcome is :lost { some(opponent_id) } else { none }
+  }
+
+  claim if succeeds { db.game_between(tx.user_id, opponent_id) is not none }
+
   meeting = access.meeting(db, tx.user_id, opponent_id)
   access.check_in_time(db, meeting.game)
   game = moves.report(meeting.game, meeting.side, lawn_game, outcome, tx.now) catch refusal {
@@ -72,6 +87,20 @@ export mutation answer(
   seen: Seen<Game>,
   choice: Answer,
 ) {
+  // The loser can always confirm the win that they've been shown, even after the final whistle.
+  claim if old db.are_opposite(tx.user_id, opponent_id)
+      and old db.game_between(tx.user_id, opponent_id) == seen.value
+      and seen.value.stage is :reported(by)
+      and old db.side_of(opponent_id) == by
+      and choice is :concede {
+    succeeds
+  }
+
+  claim if succeeds {
+    db.winner_between(tx.user_id, opponent_id)
+      == if choice is :concede { some(opponent_id) } else { none }
+  }
+
   meeting = access.meeting(db, tx.user_id, opponent_id)
   game = meeting.game else fail calls.invalid("That game has been called off.")
   seen.check_unchanged(game, message: "That game has changed since you saw it. Have another look.")

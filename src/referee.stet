@@ -45,6 +45,22 @@ export mutation rule(
   seen: Seen<Game>,
   verdict: Verdict,
 ) {
+  // A host who isn't playing can always settle the game that they've been shown.
+  spec saved_as = Pair { odd: odd_id, even: even_id }
+  claim if old db.games.row(saved_as) == seen.value
+      and not seen.value.is_challenge()
+      and tx.user_id != odd_id
+      and tx.user_id != even_id {
+    succeeds
+  }
+
+  claim if succeeds {
+    match verdict {
+      :point_to(side) => db.games.row(saved_as)?.stage == :won(side, :host)
+      :throw_out => db.games.row(saved_as) is none
+    }
+  }
+
   pair = Pair { odd: odd_id, even: even_id }
   game = access.game_to_rule(db, host, tx, pair)
     else fail calls.invalid("That game has been called off.")
@@ -67,6 +83,8 @@ export mutation record(
   loser_id: Text,
   lawn_game: LawnGame,
 ) {
+  claim if succeeds { db.winner_between(winner_id, loser_id) == winner_id }
+
   side = side_of(access.existing_player(db, winner_id).house)
   if side_of(access.existing_player(db, loser_id).house) == side {
     fail calls.invalid("Those two are on the same side. Only games across the street count.")

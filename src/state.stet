@@ -254,6 +254,27 @@ spec fn State.games_cross_street(self) -> Bool {
 
 pub proof fn new_state_is_valid() { claim State {}.is_valid() }
 
+pub spec fn State.are_opposite(self, first: Text, second: Text) -> Bool {
+  @players.row(first) is some(one)
+    and @players.row(second) is some(other)
+    and one.house % 2 != other.house % 2
+}
+
+// The game between two people from opposite sides.
+pub spec fn State.game_between(self, first: Text, second: Text) -> Game? {
+  if @side_of(first) == :odd {
+    @games.row(Pair { odd: first, even: second })
+  } else {
+    @games.row(Pair { odd: second, even: first })
+  }
+}
+
+// Which of those two has the point, if either does.
+pub spec fn State.winner_between(self, first: Text, second: Text) -> Text? {
+  some(:won(side, _)) = @game_between(first, second)?.stage else return none
+  if @side_of(first) == side { first } else { second }
+}
+
 // The points that two people have made between them, looking under both orders of their ids.
 spec fn State.points_between(self, first: Text, second: Text) -> Int {
   points_from(@games.row(Pair { odd: first, even: second }))
