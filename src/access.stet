@@ -55,6 +55,12 @@ pub fn check_in_time(db: State, current: Game?) {
 }
 
 pub fn own_games(db: State, user: User) -> List<Game> {
+  claim every game in result {
+    any pair: Pair {
+      db.games.row(pair) == game and (pair.odd == user.id or pair.even == user.id)
+    }
+  }
+
   db.games.all_with_key(it => it.odd, user.id).values()
     + db.games.all_with_key(it => it.even, user.id).values()
 }

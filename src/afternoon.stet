@@ -30,7 +30,7 @@ export query mine(user: User, db: State) -> Afternoon {
   Afternoon { opponents, suggestions: suggest(db, user.id, me.house, opponents) }
 }
 
-fn opponents_of(db: State, user: User, side: Side) -> List<Opponent> {
+pub fn opponents_of(db: State, user: User, side: Side) -> List<Opponent> {
   proved require db.side_of(user.id) == side
   claim succeeds and every it in result { is_up_to_date(db, user.id, it) }
   claim succeeds
@@ -67,7 +67,7 @@ spec fn is_up_to_date(db: State, my_id: Text, opponent: Opponent) -> Bool {
     and opponent.game == db.games.row(Pair(side_of(me.house), my_id, opponent.neighbor.id))
 }
 
-fn suggest(
+pub fn suggest(
   db: State,
   my_id: Text,
   my_house: HouseNumber,

@@ -39,6 +39,9 @@ export query board(_user: User?, db: State) -> Scoreboard by anyone {
     and result.unsettled == saved.count(stage => stage is not :challenged(_) | :won(_, _))
   claim succeeds and result.is_over == db.is_over
 
+  // That leaves only the name, so a visitor learns nothing else.
+  claim succeeds and result.party_name == db.party_name
+
   games = access.games_to_count(db)
   Scoreboard {
     party_name: db.party_name,

@@ -1,0 +1,129 @@
+// Proves what a resident can't learn about other people's open games. Each function here runs some
+// queries, changes such a game, and runs them again. Nothing calls them. Add each new query that a
+// resident can use to one of them.
+import server/backend { User }
+import ../share/game { Game }
+import ../share/street { Side, side_of }
+import ./access
+import ./afternoon
+import ./games { Opponent }
+import ./pair { Pair }
+import ./players
+import ./roles { Role }
+import ./standings
+import ./state { State }
+
+// A refusal could give something away too.
+type Reply<T, E> = sent(T) | refused(E)
+
+fn reply<T, E>(query: fn() -> T fails E) -> Reply<T, E> {
+  :sent(query() catch refusal { return :refused(refusal) })
+}
+
+// This doesn't use access.stet, so that a mistake there can't change what's proved.
+fn is_hidden_from(user: User, pair: Pair, game: Game?) -> Bool {
+  user.role < Role.host.rank()
+    and user.id != pair.odd
+    and user.id != pair.even
+    and game?.stage is not some(:won(_, _))
+}
+
+// Starts, changes or removes an open game. Returns false, and does nothing, if the user may know.
+fn change_secretly(edit db: State, user: User, pair: Pair, other: Game?) -> Bool {
+  if not is_hidden_from(user, pair, db.games.get(pair)) or not is_hidden_from(user, pair, other) {
+    return false
+  }
+
+  if other is some(game) { db.games.put(pair, game) } else { db.games.remove(pair) }
+  true
+}
+
+// These don't even show whether two other people have an open game.
+pub fn lookups_hide_open_games(
+  edit db: State,
+  user: User,
+  id: Text,
+  pair: Pair,
+  other: Game?,
+) -> ProofOnly<Bool> fails nothing {
+  claim result
+
+  was = copy db
+  if not change_secretly(edit db, user, pair, other) { return proof_only(true) }
+  before = (
+    reply(() => games.opponent(user, was, id)),
+    reply(() => players.details(user, was, id)),
+    reply(() => players.me(user, was)),
+    reply(() => players.roster(user, was)),
+    reply(() => afternoon.dispute_count(user, was)),
+  )
+
+  after = (
+    reply(() => games.opponent(user, db, id)),
+    reply(() => players.details(user, db, id)),
+    reply(() => players.me(user, db)),
+    reply(() => players.roster(user, db)),
+    reply(() => afternoon.dispute_count(user, db)),
+  )
+
+  proof_only(identical(before, after))
+}
+
+// Nor do the standings.
+pub fn standings_hide_open_games(
+  edit db: State,
+  user: User,
+  pair: Pair,
+  other: Game?,
+) -> ProofOnly<Bool> fails nothing {
+  claim result
+
+  before = reply(() => standings.all(user, db))
+  spec was = db
+  if not change_secretly(edit db, user, pair, other) { return proof_only(true) }
+  prove identical(
+    db.games.entries().filter(((_, game)) => game.winner() is not none),
+    was.games.entries().filter(((_, game)) => game.winner() is not none),
+  )
+  prove identical(access.results(db, user), access.results(was, user))
+  after = reply(() => standings.all(user, db))
+  proof_only(identical(before, after))
+}
+
+// Suggestions say how many games each neighbor has begun, so here the game is there both times.
+// They don't show what's being played, who says that they won, or whether it's in dispute.
+pub fn suggestions_hide_how_games_stand(
+  edit db: State,
+  user: User,
+  pair: Pair,
+  other: Game,
+) -> ProofOnly<Bool> fails nothing {
+  claim result
+
+  if not db.games.has(pair) { return proof_only(true) }
+  before = reply(() => afternoon.mine(user, db))
+  spec was = db
+  if not change_secretly(edit db, user, pair, other) { return proof_only(true) }
+  prove every id: Text { db.game_count(id) == was.game_count(id) }
+  prove every id: Text {
+    if db.are_opposite(user.id, id) { identical(Opponent(db, user, id), Opponent(was, user, id)) }
+  }
+
+  prove identical(players.roster(user, db), players.roster(user, was))
+  prove every side: Side {
+    if db.side_of(user.id) == side {
+      identical(afternoon.opponents_of(db, user, side), afternoon.opponents_of(was, user, side))
+    }
+  }
+
+  prove if db.players.row(user.id) is some(me) {
+    opponents = afternoon.opponents_of(db, user, side_of(me.house))
+    identical(
+      afternoon.suggest(db, user.id, me.house, opponents),
+      afternoon.suggest(was, user.id, me.house, opponents),
+    )
+  }
+
+  after = reply(() => afternoon.mine(user, db))
+  proof_only(identical(before, after))
+}
