@@ -3,12 +3,13 @@ import server/access_test { Customer }
 import server/scenarios { anonymous }
 import server/two_worlds
 import ./account { joined, signed_in }
-import ./games { answer_game, report_game }
+import ./games { answer_game, beat, report_game }
 import ./main { play }
 import ./people { invited }
-import ./players { Resident, move_in, resident }
+import ./players { Details, Resident, move_in, resident }
 import ./referee { start_dispute }
 import ./party
+import ./roster
 
 // This fails if a user can see or change what's another's, or use what's only for staff. It finds
 // each export by itself, so keep it when you replace the example. If the app is meant to share
@@ -17,13 +18,16 @@ test "each route keeps users apart" with scenarios {
   set_time_limit(5m)
   access_test.run(play, set_up_users, [
     :shared("/_calls/account/join"),
-    :shared("/_calls/afternoon/*"),
-    :shared("/_calls/players/roster"),
+    :shared_reply("/_calls/afternoon/*"),
+    :shared_reply("/_calls/players/roster"),
     :shared("/_calls/reset/*"),
-    :shared("/_calls/scores/*"),
-    :shared("/_calls/standings/*"),
-    // Anyone may play anyone from across the street. state.tests has who may change a game.
-    :shared("/_calls/games/*"),
+    :shared_reply("/_calls/scores/board"),
+    :shared_reply("/_calls/standings/all"),
+    // Anyone may play anyone from across the street. state.tests has who may change a game, and the
+    // tests below have who may see one.
+    :shared_input("/_calls/games/opponent", "id"),
+    :shared("/_calls/games/challenge"),
+    :shared("/_calls/games/report"),
   ])
 }
 
@@ -58,6 +62,67 @@ test "nobody else can tell what you told the hosts, even an opponent who is a ho
 
     cy.client.send(Server.games.challenge(ann.id, "Kubb"))
     _ = hal.client.send(Server.party.rename(Edit.of("Our block party", "Hal's party")))
+    for outsider in [hal.client, cy.client, anonymous()] {
+      _ = outsider.post_call(Server.people.withdraw(ann.id))
+    }
+  })
+}
+
+// Everyone has begun as many games in both worlds, and as many are unsettled, since those numbers
+// aren't secret.
+test "a resident can't tell who is in others' open games, or how those stand" with scenarios {
+  set_time_limit(5m)
+  two_worlds.run(play, worlds => {
+    (ann, bo, cy, di) =
+      (resident("Ann", 1), resident("Bo", 2), resident("Cy", 3), resident("Di", 4))
+    (ed, flo, gus) = (resident("Ed", 5), resident("Flo", 6), invited("gus").0)
+    _ = worlds.secretly_either(
+      owner: ann.client,
+      outsiders: [copy ed.client, copy flo.client, gus, anonymous()],
+      () => {
+        start_dispute(ann, bo)
+        cy.client.post_call(Server.games.challenge(di.id, "Kubb"))
+      },
+      () => {
+        di.client.send(Server.games.report(ann.id, "Darts", :won))
+        bo.client.post_call(Server.games.challenge(cy.id, "Croquet"))
+      },
+    )
+
+    // The outsiders have games of their own with those four, to answer and write notes about.
+    start_dispute(ed, bo)
+    report_game(ann, flo, :won)
+    answer_game(flo, ann, :deny)
+    flo.client.send(Server.games.challenge(cy.id, "Kubb"))
+    _ = ed.client.send(Server.games.tell_hosts(bo.id, Edit.of("", "I was here first.")))
+  })
+}
+
+// The Odds have one point in both worlds, and one game is unsettled.
+test "a visitor can't tell who is playing, who has won, or at what" with scenarios {
+  set_time_limit(5m)
+  two_worlds.run(play, worlds => {
+    (ann, bo, cy, di) =
+      (resident("Ann", 1), resident("Bo", 2), resident("Cy", 3), resident("Di", 4))
+    (host, _) = invited("hal", :host)
+    _ = worlds.secretly_either(
+      owner: ann.client,
+      outsiders: [anonymous()],
+      () => {
+        beat(ann, bo)
+        start_dispute(cy, di)
+        host.post_call(Server.roster.add(Details { name: "Gran", house: 7, look_for: "Sun hat" }))
+      },
+      () => {
+        host.send(Server.referee.record(cy.id, bo.id, "Darts"))
+        di.client.send(Server.games.report(ann.id, "Croquet", :won))
+        saved = Details { name: "Cy", house: 3, look_for: "" }
+        cy.client.post_call(Server.players.update(cy.id, Edit.of(saved, Details {
+          ..saved,
+          name: "Cyril",
+        })))
+      },
+    )
   })
 }
 
@@ -71,10 +136,10 @@ const only_for_admins = """
 // prints a line to add here, and a release waits for that.
 fn set_up_users(name: Str) -> Customer {
   (user, signed_out, admin) = (resident(name, 1), joined("old-{name}"), signed_in("admin"))
-  start_games(user, name)
   expect signed_out.post("/_calls/sign_out", "").status() == 204
   ((clerk, _), (leaver, leaver_id)) =
     (invited("clerk-{name}", :host), invited("left-{name}", :host))
+  start_games(user, name)
   Customer {
     people: [user.client],
     staff: [copy admin, copy clerk],  // They may see every user's data.
@@ -84,11 +149,13 @@ fn set_up_users(name: Str) -> Customer {
   }
 }
 
-// Takes a game from a challenge to a dispute.
+// Takes a game from a challenge to a dispute, by way of each answer that leaves it open.
 fn start_games(user: Resident, name: Str) {
   rival = resident("rival-{name}", 2)
   user.client.send(Server.games.challenge(rival.id, "Bocce"))
+  answer_game(user, rival, :withdraw)
   report_game(rival, user, :won)
+  answer_game(user, rival, :deny)
   answer_game(user, rival, :contest)
   _ = user.client.send(Server.games.tell_hosts(rival.id, Edit.of("", "A note from {name}")))
 }
