@@ -1,9 +1,9 @@
-import calls { Edit }
+import calls { Edit, Seen }
 import server/access_test { Customer }
 import server/scenarios { anonymous }
 import server/two_worlds
 import ./account { joined, signed_in }
-import ./games { answer_game, beat, report_game }
+import ./games { Answer, answer_game, beat, game_between, report_game }
 import ./main { play }
 import ./people { invited }
 import ./players { Details, Resident, move_in, resident }
@@ -89,13 +89,30 @@ test "a resident can't tell who is in others' open games, or how those stand" wi
       },
     )
 
-    // The outsiders have games of their own with those four, to answer and write notes about.
-    start_dispute(ed, bo)
-    report_game(ann, flo, :won)
-    answer_game(flo, ann, :deny)
-    flo.client.send(Server.games.challenge(cy.id, "Kubb"))
-    _ = ed.client.send(Server.games.tell_hosts(bo.id, Edit.of("", "I was here first.")))
+    // The outsiders try each move on those four, and leave no game that could cover up a secret
+    // one.
+    for insider in [bo, di] { try_each_move(ed, insider) }
+    for insider in [copy ann, cy] { try_each_move(flo, insider) }
+    start_dispute(ed, flo)
+    _ = ed.client.send(Server.games.tell_hosts(flo.id, Edit.of("", "I was here first.")))
   })
+}
+
+// Some of these are refused, and a refusal could give something away too.
+fn try_each_move(player: Resident, opponent: Resident) {
+  for _ in 0..2 {
+    _ = player.client.post_call(Server.games.challenge(opponent.id, "Kubb"))
+  }
+
+  for _ in 0..2 {
+    _ = player.client.post_call(Server.games.report(opponent.id, "Kubb", :won))
+  }
+
+  _ = player.client.post_call(Server.games.tell_hosts(opponent.id, Edit.of("", "Who won?")))
+  seen = game_between(player, opponent) else return
+  for choice in [Answer.concede, Answer.withdraw] {
+    _ = player.client.post_call(Server.games.answer(opponent.id, Seen.of(seen), choice))
+  }
 }
 
 // The Odds have one point in both worlds, and one game is unsettled.
