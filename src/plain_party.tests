@@ -1,0 +1,172 @@
+// A party as a scorekeeper with a pencil would run it from NOTES.md, for whole_party.tests to
+// compare the server with. It uses none of the server's code, and knows nothing of stages.
+
+// Hal is a host who plays, the admin is one who starts off the roster, and Gran has no phone.
+pub type Who = ann | bo | cy | di | hal | admin | gran
+
+pub fn Who.is_host(self) -> Bool { self is :hal | :admin }
+
+// Someone does each of these to the person that it names.
+pub type Deed =
+  | challenge(Who, lawn_game: Text)
+  | say_won(Who, lawn_game: Text)
+  | say_lost(Who, lawn_game: Text)
+  | concede(Who)
+  | contest(Who)
+  | deny(Who)
+  | withdraw(Who)
+  | tell_hosts(Who, note: Text)
+  | award(winner: Who, loser: Who)
+  | throw_out(Who, Who)
+  | record(winner: Who, loser: Who, lawn_game: Text)
+  | blow_whistle
+  | resume
+  | join(house: Int)
+  | add_gran(house: Int)
+  | remove(Who)
+  | move_house(Who, house: Int)
+  | set_on_break(Who, Bool)
+
+// All that has been said about one pair's game. With no claims and no winner, it's a challenge.
+pub data Card {
+  players: (Who, Who),  // Whoever spoke first is first.
+  lawn_game: Text,
+  claims: Map<Who, Text> = Map(),  // what each says that they won at
+  is_denied: Bool = false,
+  winner: Who? = none,
+  is_ruling: Bool = false,
+  notes: Map<Who, Text> = Map(),
+}
+
+pub fn Card.has(self, who: Who) -> Bool { @players.0 == who or @players.1 == who }
+pub fn Card.is_challenge(self) -> Bool { @winner is none and @claims.size == 0 }
+pub fn Card.is_disputed(self) -> Bool { @claims.size == 2 or @is_denied }
+
+fn Card.won_by(self, winner: Who, is_ruling: Bool) -> Card {
+  Card { players: @players, lawn_game: @claims.get(winner) else @lawn_game, winner, is_ruling }
+}
+
+pub data PlainParty {
+  houses: Map<Who, Int>,  // the roster
+  on_break: Set<Who> = Set(),
+  cards: List<Card> = [],
+  is_over: Bool = false,
+}
+
+pub fn PlainParty.is_odd(self, who: Who) -> Bool { (@houses.get(who) else 0) % 2 == 1 }
+
+pub fn PlainParty.are_opposite(self, first: Who, second: Who) -> Bool {
+  @houses.has(first) and @houses.has(second) and @is_odd(first) != @is_odd(second)
+}
+
+pub fn PlainParty.card(self, first: Who, second: Who) -> Card? {
+  @cards.first_where(card => card.players == (first, second) or card.players == (second, first))
+}
+
+pub fn PlainParty.games_begun(self, who: Who) -> Int { @cards.count(card => card.has(who)) }
+
+// Does the deed if it's allowed, and returns whether it was.
+pub fn PlainParty.attempt(edit self, me: Who, deed: Deed) -> Bool {
+  if not @allows(me, deed) { return false }
+  @carry_out(me, deed)
+  true
+}
+
+fn PlainParty.allows(self, me: Who, deed: Deed) -> Bool {
+  match deed {
+    :challenge(them, _) =>
+      @may_start(me, them) and @card(me, them) is none and them != :gran and not @on_break.has(them)
+    :say_won(them, _) | :say_lost(them, _) => @may_start(me, them) or @awaits_answer(me, them)
+    :concede(them) => @has_claimed(them, me)
+    :contest(them) => @has_claimed(them, me) and not @has_claimed(me, them)
+    :deny(them) => @awaits_answer(me, them)
+    :withdraw(them) =>
+      @card(me, them) is some(card) and card.winner is none and not card.claims.has(them)
+    :tell_hosts(them, _) => @card(me, them) is some(card) and card.is_disputed()
+    :award(first, second) | :throw_out(first, second) =>
+      me.is_host() and @card(first, second) is some(card) and not card.has(me)
+    :record(winner, loser, _) =>
+      me.is_host() and me != winner and me != loser and @may_start(winner, loser)
+    :blow_whistle | :resume | :add_gran(_) => me.is_host()
+    :join(_) => not @houses.has(me)
+    :remove(who) => me.is_host() and @houses.has(who) and @games_begun(who) == 0
+    :move_house(who, house) =>
+      @may_edit(me, who) and (@is_odd(who) == (house % 2 == 1) or @games_begun(who) == 0)
+    :set_on_break(who, _) => @may_edit(me, who)
+  }
+}
+
+fn PlainParty.may_start(self, first: Who, second: Who) -> Bool {
+  is_first_game = @card(first, second).map(card => card.is_challenge()) else true
+  @are_opposite(first, second) and is_first_game and not @is_over
+}
+
+fn PlainParty.has_claimed(self, winner: Who, loser: Who) -> Bool {
+  @card(winner, loser) is some(card) and card.claims.has(winner)
+}
+
+fn PlainParty.awaits_answer(self, me: Who, them: Who) -> Bool {
+  @card(me, them) is some(card) and card.claims.has(them) and not card.is_disputed()
+}
+
+fn PlainParty.may_edit(self, me: Who, who: Who) -> Bool {
+  @houses.has(who) and (me == who or me.is_host())
+}
+
+fn PlainParty.carry_out(edit self, me: Who, deed: Deed) {
+  match deed {
+    :challenge(them, lawn_game) => @cards.push(Card { players: (me, them), lawn_game })
+    :say_won(them, lawn_game) => {
+      var card = @take_first_game(me, them, lawn_game)
+      card.claims[me] = lawn_game
+      @cards.push(card)
+    }
+    :say_lost(them, lawn_game) =>
+      @cards.push(@take_first_game(me, them, lawn_game).won_by(them, false))
+    :concede(them) => @cards.push(@take_card(me, them).won_by(them, false))
+    :contest(them) => {
+      var card = @take_card(me, them)
+      card.claims[me] = copy card.lawn_game
+      @cards.push(Card { ..card, is_denied: false })
+    }
+    :deny(them) => @cards.push(Card { ..@take_card(me, them), is_denied: true })
+    :withdraw(them) => _ = @take_card(me, them)
+    :tell_hosts(them, note) => {
+      var card = @take_card(me, them)
+      card.notes[me] = note
+      @cards.push(card)
+    }
+    :award(winner, loser) => @cards.push(@take_card(winner, loser).won_by(winner, true))
+    :throw_out(first, second) => _ = @take_card(first, second)
+    :record(winner, loser, lawn_game) =>
+      @cards.push(@take_first_game(winner, loser, lawn_game).won_by(winner, true))
+    :blow_whistle => {
+      @is_over = true
+      @cards.retain(card => not card.is_challenge())
+    }
+    :resume => @is_over = false
+    :join(house) => @houses[me] = house
+    :add_gran(house) => @houses[:gran] = house
+    :remove(who) => {
+      _ = @houses.swap_remove(who)
+      _ = @on_break.swap_remove(who)
+    }
+    :move_house(who, house) => @houses[who] = house
+    :set_on_break(who, true) => _ = @on_break.add(who)
+    :set_on_break(who, false) => _ = @on_break.swap_remove(who)
+  }
+}
+
+// Takes the pair's card out of the pile, to be put back once it has been filled in.
+fn PlainParty.take_card(edit self, first: Who, second: Who) -> Card {
+  at = @cards.find_where(card => card.has(first) and card.has(second))
+    else panic("they have no card")
+  @cards.remove(at)
+}
+
+// The same, but they get a new card unless one of them has already claimed a win.
+fn PlainParty.take_first_game(edit self, first: Who, second: Who, lawn_game: Text) -> Card {
+  @cards.retain(card => not (card.has(first) and card.has(second) and card.is_challenge()))
+  if @card(first, second) is none { return Card { players: (first, second), lawn_game } }
+  @take_card(first, second)
+}
