@@ -72,7 +72,7 @@ pub fn PlainParty.attempt(edit self, me: Who, deed: Deed) -> Bool {
   true
 }
 
-fn PlainParty.allows(self, me: Who, deed: Deed) -> Bool {
+pub fn PlainParty.allows(self, me: Who, deed: Deed) -> Bool {
   match deed {
     :challenge(them, _) =>
       @may_start(me, them) and @card(me, them) is none and them != :gran and not @on_break.has(them)

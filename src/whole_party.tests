@@ -1,18 +1,23 @@
 // Whole afternoons of made-up play, against the real server and a plain model of it.
 import calls { Edit, Seen }
 import random
-import server/scenarios { TestClient }
-import ../share/game { Game, LawnGame }
-import ../share/street { HouseNumber, Side }
+import server/scenarios { TestClient, anonymous }
+import ../share/game { Game, Stage }
+import ../share/street { Side }
 import ./account { joined, signed_in }
-import ./games { Answer, NoteText }
+import ./afternoon { Suggestion }
+import ./games { Answer, NoteText, Opponent }
 import ./main { play }
 import ./party
 import ./people { invited }
-import ./plain_party { Deed, PlainParty, Who }
-import ./players { Details }
-import ./referee { Verdict, score }
+import ./plain_party { Card, Deed, PlainParty, Who }
+import ./players { Details, Neighbor }
+import ./referee { Verdict }
 import ./roster
+import ./scores
+import ./standings { Standing }
+
+const with_phones: List<Who> = Who.all.filter(who => who != :gran)
 
 fn opening_party() -> PlainParty {
   PlainParty { houses: Map.of([(Who.ann, 1), (:bo, 2), (:cy, 5), (:hal, 4), (:gran, 3)], it => it) }
@@ -27,7 +32,7 @@ const deed_count = 250
 fn make_up_afternoon(seed: u32) -> List<(Who, Deed)> {
   var dice = random.new(seed), model = opening_party(), deeds = List<(Who, Deed)>()
   while deeds.size < deed_count {
-    me = one_of(edit dice, Who.all.filter(who => who != :gran))
+    me = one_of(edit dice, with_phones)
     deed = draw_deed(edit dice, model)
     if model.attempt(me, deed) or dice.below(12) == 0 { deeds.push((me, deed)) }
   }
@@ -106,7 +111,7 @@ fn Street.id(self, who: Who) -> Text { @ids.get(who) else "nobody" }
 
 fn Street.learn_ids(edit self) {
   for neighbor in @client(:admin).send(Server.players.roster()) {
-    @ids[Who.from_name(neighbor.name) else panic("that isn't a name that was given")] = neighbor.id
+    @ids[who_is(neighbor)] = neighbor.id
   }
 }
 
@@ -136,7 +141,7 @@ fn Street.send(edit self, me: Who, deed: Deed, model: PlainParty) {
       _ = client.send(Server.games.tell_hosts(@id(them), Edit.of<NoteText>(earlier, note)))
     }
     :award(winner, loser) => {
-      @rule(me, winner, loser, :point_to(if model.is_odd(winner) { :odd } else { :even }), model)
+      @rule(me, winner, loser, :point_to(side_in(model, winner)), model)
     }
     :throw_out(first, second) => @rule(me, first, second, :throw_out, model)
     :record(winner, loser, lawn_game) =>
@@ -178,20 +183,131 @@ fn Street.attempt(edit self, me: Who, deed: Deed, model: PlainParty) -> Bool {
 
 // ## Comparing them
 
-test "the server takes just the deeds that a scorekeeper would, and has their score" (seed: u32)
+// A game's lawn game and stage, without its time.
+type Shown = (Text, Stage)
+
+fn shown(game: Game) -> Shown { (game.lawn_game, game.stage) }
+
+fn side_in(model: PlainParty, who: Who) -> Side {
+  if model.is_odd(who) { :odd } else { :even }
+}
+
+fn as_shown(model: PlainParty, card: Card) -> Shown {
+  starter = side_in(model, card.players.0)
+  stage: Stage = if card.winner is some(winner) {
+    :won(side_in(model, winner), if card.is_ruling { :host } else { :loser })
+  } else if card.claims.get(card.players.1) is some(theirs) {
+    :disputed(starter, :also_won(theirs))
+  } else if card.is_denied {
+    :disputed(starter, :not_played)
+  } else if card.is_challenge() {
+    :challenged(starter)
+  } else {
+    :reported(starter)
+  }
+
+  (card.lawn_game, stage)
+}
+
+fn who_is(neighbor: Neighbor) -> Who {
+  Who.from_name(neighbor.name) else panic("that isn't a name that was given")
+}
+
+fn expect_same_score(model: PlainParty) {
+  board = anonymous().send(Server.scores.board())
+  winners = model.cards.filter_map(card => card.winner)
+  odds = winners.count(winner => model.is_odd(winner))
+  expect (board.score.odds, board.score.evens) == (odds, winners.size - odds)
+  expect board.unsettled == model.cards.count(card => card.claims.size > 0)
+  expect board.is_over == model.is_over
+}
+
+fn expect_same_desk(client: TestClient, host: Who, model: PlainParty) {
+  matches = client.send(Server.referee.matches())
+  expect matches.size == model.cards.size
+  for listed in matches {
+    (odd, even) = (who_is(listed.odd), who_is(listed.even))
+    card = model.card(odd, even) else panic("the model has no such game")
+    expect model.is_odd(odd) and shown(listed.game) == as_shown(model, card)
+    expect listed.may_rule == not card.has(host)
+    notes = if card.has(host) { Map<Who, Text>() } else { copy card.notes }
+    expect listed.odd_note == (notes.get(odd) else "")
+    expect listed.even_note == (notes.get(even) else "")
+  }
+}
+
+fn expect_same_opponents(opponents: [Opponent], me: Who, model: PlainParty) {
+  across = Who.all.filter(them => model.are_opposite(me, them))
+  expect opponents.map(it => who_is(it.neighbor)).sorted_by(who => Int(who)) == across
+  for opponent in opponents {
+    them = who_is(opponent.neighbor)
+    card = model.card(me, them)
+    expect opponent.game.map(game => shown(game)) == card.map(it => as_shown(model, it))
+    expect opponent.my_note == (card?.notes.get(me) else "")
+    expect opponent.answers.has(:concede) == model.allows(me, :concede(them))
+    expect opponent.answers.has(:contest) == model.allows(me, :contest(them))
+    expect opponent.answers.has(:deny) == model.allows(me, :deny(them))
+    expect opponent.answers.has(:withdraw) == model.allows(me, :withdraw(them))
+  }
+}
+
+// Two people may tie, so this compares what they're ranked by.
+fn expect_same_suggestions(suggestions: [Suggestion], me: Who, model: PlainParty) {
+  home = model.houses.get(me) else 0
+  free = Who.all.filter(them => {
+    model.are_opposite(me, them) and model.card(me, them) is none and not model.on_break.has(them)
+  })
+
+  var best = free
+    .map(them => (model.games_begun(them), ((model.houses.get(them) else 0) - home).abs()))
+    .sorted()
+  best.truncate(3)
+  expect suggestions.all(it => free.has(who_is(it.neighbor)))
+  expect suggestions.map(it => (Int(it.game_count), (it.neighbor.house - home).abs())) == best
+}
+
+fn expect_same_standings(ranking: [Standing], model: PlainParty) {
+  expect ranking.size == model.houses.size
+  for standing in ranking {
+    who = who_is(standing.neighbor)
+    expect standing.neighbor.house == model.houses.get(who)
+    expect standing.played == model.cards.count(card => card.has(who) and card.winner is not none)
+    expect standing.won == model.cards.count(card => card.winner == who)
+  }
+
+  ranks = ranking.map(it => (-it.played, -it.won))
+  expect ranks == ranks.sorted()
+}
+
+fn expect_same_screens(client: TestClient, me: Who, model: PlainParty) {
+  mine = client.send(Server.afternoon.mine())
+  expect_same_opponents(mine.opponents, me, model)
+  expect_same_suggestions(mine.suggestions, me, model)
+  expect_same_standings(client.send(Server.standings.all()).ranking, model)
+  if me.is_host() { expect_same_desk(client, me, model) }
+
+  expect client.send(Server.afternoon.waiting_count()) == model.cards.count(
+    card => card.players.1 == me and card.winner is none and not card.is_disputed()
+  )
+  expect client.send(Server.afternoon.dispute_count())
+    == model.cards.count(card => me.is_host() and not card.has(me) and card.is_disputed())
+}
+
+test "the server allows and shows just what a scorekeeper with a pencil would" (seed: u32)
     with scenarios {
-  set_time_limit(2m)
+  set_time_limit(5m)
   play(() => {
     var model = opening_party()
     var street = open_street(model)
-    for (me, deed) in make_up_afternoon(seed) {
+    for turn, (me, deed) in make_up_afternoon(seed) {
       was_taken = street.attempt(me, deed, model)
       was_allowed = model.attempt(me, deed)
       expect (me, copy deed, was_taken) == (me, copy deed, was_allowed)
+      expect_same_score(model)
 
-      winners = model.cards.filter_map(card => card.winner)
-      odds = winners.count(winner => model.is_odd(winner))
-      expect score() == (odds, winners.size - odds)
+      // Everyone takes turns to look at their phone.
+      viewer = with_phones[turn % with_phones.size]
+      expect_same_screens(street.client(viewer), viewer, model)
     }
   })
 }
