@@ -1,3 +1,4 @@
+import tasks
 import test_tabs { css, open_tab }
 import server/scenarios { TestClient, anonymous }
 import ./account { join_by_form, joined, signed_in }
@@ -6,6 +7,7 @@ import ./game_screens { facing }
 import ./games { beat }
 import ./main { play }
 import ./people
+import ./referee { score }
 
 // Someone in a scene who has joined a side.
 pub data Resident { id: Text, client: TestClient }
@@ -68,6 +70,24 @@ test "a player can correct their house number, but not change sides once they've
     tab.type("House number", "23")
     tab.click("Save")
     expect ann.client.send(Server.players.details(ann.id)).house == 23
+  })
+}
+
+test "a player can't slip across the street just as a game with them is reported" with scenarios {
+  play(() => {
+    (ann, bo) = (resident("Ann", 1), resident("Bo", 2))
+    saved = Details { name: "Ann", house: 1, look_for: "" }
+    moving = Server.players.update(ann.id, Edit.of(saved, Details { ..saved, house: 4 }))
+    losing = Server.games.report(ann.id, "Bocce", :lost)
+    simulate(only: [], () => {
+      replies = tasks.map_index(2, i => {
+        if i == 0 { ann.client.post_call(moving) } else { bo.client.post_call(losing) }
+      })
+
+      has_moved = ann.client.send(Server.players.details(ann.id)).house == 4
+      expect replies.map(reply => reply.status()) == if has_moved { [200, 400] } else { [400, 200] }
+      expect score() == if has_moved { (0, 0) } else { (1, 0) }
+    })
   })
 }
 

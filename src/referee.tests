@@ -137,6 +137,24 @@ test "a player's note reaches the hosts, and goes when the dispute ends" with te
   })
 }
 
+test "a note that's sent just as the dispute is settled isn't left behind" {
+  play(() => {
+    (host, ann, bo) = (signed_in("admin"), resident("Ann", 1), resident("Bo", 2))
+    start_dispute(ann, bo)
+    settling = ruling(ann, bo, :point_to(:odd))
+    telling = Server.games.tell_hosts(ann.id, Edit.of("", "Her last bag bounced."))
+    simulate(only: [], () => {
+      replies = tasks.map_index(2, i => {
+        if i == 0 { host.post_call(settling) } else { bo.client.post_call(telling) }
+      })
+
+      expect replies[0].status() == 200
+      expect replies[1].status() == 200 or replies[1].contains("That game isn't in dispute.")
+      expect bo.client.send(Server.games.opponent(ann.id)).my_note == ""
+    })
+  })
+}
+
 test "a host finds a result in the table of games, and overturns it" with test_tabs {
   play(() => {
     (ann, bo, di) = (resident("Ann", 1), resident("Bo", 2), resident("Di", 4))
