@@ -25,6 +25,11 @@ test "only you and the hosts can change your details" {
   before = sample_street()
   expect is_allowed(before, user_id, role, db => db.names.put("ann", "Annie")) == may
   expect is_allowed(before, user_id, role, db => db.players.put("ann", Player { house: 5 })) == may
+  expect is_allowed(before, user_id, role, db => db.players.remove("ann")) == may
+
+  var named = sample_street()
+  named.names.put("ann", "Ann")
+  expect is_allowed(named, user_id, role, db => db.names.remove("ann")) == may
 }
 
 const ann_and_bo = Pair { odd: "ann", even: "bo" }
@@ -123,14 +128,29 @@ fn all_games() -> List<Game?> {
 }
 
 // Fails unless `allowed` lists each thing that this game of cornhole may become, with who may make
-// it so.
-fn expect_only(stage: Stage, allowed: [(Game?, Text)]) {
-  before = game_at(stage)
+// it so. `stage` is none if they have no game.
+fn expect_only(stage: Stage?, allowed: [(Game?, Text)]) {
+  before = stage.map(it => game_at(it))
   for after in all_games() {
     if after == before { continue }
     expected = allowed.first_where(it => it.0 == after)?.1 else ""
     expect (copy after, who_may(before, after)) == (copy after, Text(expected))
   }
+}
+
+test "until a game is reported, the rules allow these changes and no others" {
+  var allowed: List<(Game?, Text)> = [(none, "ann bo host")]
+  for side in Side.all {
+    (player, opponent) = (ann_and_bo.player(side), ann_and_bo.player(side.other()))
+    for lawn_game in lawn_games {
+      allowed.push((game_at(:challenged(side), lawn_game: lawn_game), player))
+      allowed.push((game_at(:reported(side), lawn_game: lawn_game), player))
+      allowed.push((game_at(:won(side, :loser), lawn_game: lawn_game), opponent))
+      allowed.push((game_at(:won(side, :host), lawn_game: lawn_game), "host"))
+    }
+  }
+
+  expect_only(each<Stage?>(none, some(:challenged(:odd)), some(:challenged(:even))), allowed)
 }
 
 test "once a game is reported, the rules allow these changes to it and no others" {
@@ -240,6 +260,10 @@ test "only a host names the party or blows the whistle" {
   expect is_allowed(sample_street(), "ann", role, db => { db.is_over = true }) == (role is :host)
   expect is_allowed(sample_street(), "ann", role, db => { db.party_name = "Ours" })
     == (role is :host)
+
+  var ended = sample_street()
+  ended.is_over = true
+  expect is_allowed(ended, "ann", role, db => { db.is_over = false }) == (role is :host)
 }
 
 test "no new game is reported after the final whistle" {
@@ -252,4 +276,15 @@ test "no new game is reported after the final whistle" {
   before.is_over = true
   lost = game_at(:won(:odd, :loser))
   expect is_allowed(before, "bo", :resident, db => db.set_game(ann_and_bo, lost)) == may
+}
+
+test "after the final whistle, not even a host can start a game, and nobody can send a challenge" {
+  first: Game? = each(none, some(game_at(:challenged(:odd))))
+  (user_id, role) = (each("ann", "bo", "cy"), each(Role.resident, Role.host))
+  var before = street_with(first)
+  before.is_over = true
+  for game in all_games() {
+    if game is none or game == first { continue }
+    expect not is_allowed(before, user_id, role, db => db.set_game(ann_and_bo, game))
+  }
 }
