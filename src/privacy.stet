@@ -1,7 +1,8 @@
 // Proves what a resident can't learn about other people's open games. Each function here runs some
 // queries, changes such a game, and runs them again. Nothing calls them. Add each new query that a
 // resident can use to one of them.
-import server/backend { User }
+import server/backend { Staff, User }
+import server/private_rows { Private }
 import ../share/game { Game }
 import ../share/street { Side, side_of }
 import ./access
@@ -9,9 +10,10 @@ import ./afternoon
 import ./games { Opponent }
 import ./pair { Pair }
 import ./players
+import ./referee
 import ./roles { Role }
 import ./standings
-import ./state { State }
+import ./state { Note, State }
 
 // A refusal could give something away too.
 type Reply<T, E> = sent(T) | refused(E)
@@ -125,5 +127,73 @@ pub fn suggestions_hide_how_games_stand(
   }
 
   after = reply(() => afternoon.mine(user, db))
+  proof_only(identical(before, after))
+}
+
+// What one player tells the hosts makes no difference to anyone else's own screens.
+pub fn players_see_only_own_notes(
+  edit db: State,
+  user: User,
+  id: Text,
+  key: (Text, Text),
+  note: Private<Note>,
+) -> ProofOnly<Bool> fails nothing {
+  claim result
+
+  if key.0 == user.id { return proof_only(true) }
+  before = (reply(() => games.opponent(user, db, id)), reply(() => afternoon.mine(user, db)))
+  spec was = db
+  db.notes.put(key, note)
+  prove every other: Text {
+    identical(access.own_note(db, user, other), access.own_note(was, user, other))
+  }
+
+  prove every other: Text {
+    if db.are_opposite(user.id, other) {
+      identical(Opponent(db, user, other), Opponent(was, user, other))
+    }
+  }
+
+  prove identical(players.roster(user, db), players.roster(user, was))
+  prove every side: Side {
+    if db.side_of(user.id) == side {
+      identical(afternoon.opponents_of(db, user, side), afternoon.opponents_of(was, user, side))
+    }
+  }
+
+  prove if db.players.row(user.id) is some(me) {
+    opponents = afternoon.opponents_of(db, user, side_of(me.house))
+    identical(
+      afternoon.suggest(db, user.id, me.house, opponents),
+      afternoon.suggest(was, user.id, me.house, opponents),
+    )
+  }
+
+  after = (reply(() => games.opponent(user, db, id)), reply(() => afternoon.mine(user, db)))
+  proof_only(identical(before, after))
+}
+
+// Nor does it to the desk of a host who is their opponent.
+pub fn desk_hides_opponents_note(
+  edit db: State,
+  host: Staff,
+  author_id: Text,
+  note: Private<Note>,
+) -> ProofOnly<Bool> fails nothing {
+  claim result
+
+  before = reply(() => referee.matches(host, db))
+  spec was = db
+  db.notes.put((author_id, host.id), note)
+  prove every pair: Pair {
+    every side: Side {
+      identical(
+        access.note_for_host(db, host, pair, side),
+        access.note_for_host(was, host, pair, side),
+      )
+    }
+  }
+
+  after = reply(() => referee.matches(host, db))
   proof_only(identical(before, after))
 }
