@@ -37,10 +37,15 @@ export query board(_user: User?, db: State) -> Scoreboard by anyone {
   // The page declares a winner once the party is over and nothing is unsettled.
   claim succeeds
     and result.unsettled == saved.count(stage => stage is not :challenged(_) | :won(_, _))
-  claim succeeds and result.is_over == db.is_over
 
-  // That leaves only the name, so a visitor learns nothing else.
-  claim succeeds and result.party_name == db.party_name
+  // A visitor can call this, so it has nothing else in it.
+  claim succeeds
+    and result == Scoreboard {
+      party_name: db.party_name,
+      is_over: db.is_over,
+      score: result.score,
+      unsettled: result.unsettled,
+    }
 
   games = access.games_to_count(db)
   Scoreboard {
