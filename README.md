@@ -20,23 +20,40 @@ The admin is the first host, and names others under Host, Party, People. Admins 
 Start reading at share/game.stet and src/moves.stet, which say how a game goes. src/state.stet has the saved data and its rules, and src/access.stet says who may see and do what. The other files in src/ export what the screens in site/src/ call.
 
 ## What's proved, and what's tested
-Proved for every mutation, and also checked on every change:
+The proofs are about the server's own code. They take Stet's word for the store, for signing in, and for who is calling. They don't cover a call that panics, or how the page shows a reply.
+
+**Proved for every mutation,** including any that's added later, and also checked on every change (src/state.stet):
+- **Any two neighbors have at most one confirmed game between them, and two from the same side have none.** A game is between an odd house and an even one, and neither player changes sides or leaves the roster while it's there.
 - Only the loser, or a host who isn't playing in the game, confirms a win. Only such a host changes a confirmed result.
 - Nobody but its two players and the hosts can touch a game, and nobody reports or disputes in another's name.
-- A player can't replace a reported game with a rematch, or erase their opponent's claim to it.
-- No new game is reported after the final whistle.
-- A new game is between an odd house and an even one.
+- Nobody can swap a reported game, or either claim in a dispute, for a rematch. A player can't erase their opponent's claim. If a game is taken back or thrown out, the two can start again.
+- While the final whistle stands, no new game is started. Only a host blows it, resumes play or names the party.
+- Only you and the hosts change your details.
+- Only its author writes a note, or removes it while its dispute is open. No note is kept without a dispute.
 
-Checked on every change: a player who has a game stays on their side, only you and the hosts change your details, nobody writes a note in another's name, and only a host names the party or blows the whistle. With the first of those checks in place, it's proved that **any two neighbors have at most one confirmed game between them, and two from the same side have none.**
+**Proved of the calls that the page makes:**
+- Each side's score is the number of saved games that it has won and had confirmed, and the unsettled games are counted correctly too.
+- Suggestions are neighbors from across the street who aren't on a break, and have no game or challenge with you. There are three different ones, unless fewer are left.
+- Before the whistle, a first report between two players from opposite sides is always taken. The loser can always confirm a report that's still as they saw it, and a host who isn't playing can always rule on one.
+- "I lost" and conceding give the point to the opponent, and no other report or answer scores. A host's ruling or record gives it to the player that they named.
 
-Proved of one function each. Fetching their rows and showing their answers is only tested:
-- Given the games, each side's score is the number that it has won and had confirmed.
+**Proved to stay hidden,** in refusals as well as replies (src/privacy.stet):
+- The roster, a player's details, your game with an opponent and the standings don't show a resident whether two others have an open game. Suggestions show how many games each neighbor has begun, but not what's being played, who claims the win, or whether it's in dispute.
+- The scoreboard holds only the party's name, the score, the number of unsettled games and whether it's over.
+- Only two functions can read a note. Someone else's note makes no difference to your games or suggestions, or to your desk if you're a host and it's from your opponent.
+
+Those cover the queries that they name, and not a new one, a mutation's reply, or how long a call takes.
+
+**Proved of one function each.** What's passed to them is only tested:
 - The rope's flag is on the leaders' side of the line, and on the line in a tie.
-- Given who has met whom, and who isn't on a break, suggestions are unmet neighbors from across the street. There are three, unless fewer are left. Their order is only tested.
-- A player's moves, in src/moves.stet, always allow a first report, and the loser's confirmation of it.
-- Only two functions can read a note on a dispute. One gives it just to its owner, and the other just to a host who isn't playing in that game.
+- Given how many games each neighbor has begun, nobody is passed over as a suggestion for someone who has had more.
+- The games that are searched for what's waiting for you are all your own.
 
-Everything else is only tested: the screens and their figures, the standings, the wording of refusals, out-of-date screens, people acting at once, lost replies, crashes, and that no reply gives away a note or an email address. Signing in comes from Stet's libraries.
+**Only tested:**
+- Which other deeds are allowed, the rest of the suggestions' order, the standings, the counts of what's waiting, and the hosts' desk. src/whole_party.tests compares these with a plain model over random afternoons.
+- That the rules refuse what they should. src/state.tests breaks each one, and tries every change to a game's stage.
+- That no route, even by refusing, shows a resident more of others' open games than those counts do, shows a visitor a name, or gives away a note or an email address. src/access.tests plays a scene for each, with and without the secret.
+- The screens, the wording of refusals, out-of-date screens, people acting at once, lost replies and crashes.
 
 ## Ready-made parts
 The page uses Stet's look, data tables, tabs, dialogs, toasts, combobox and icons. Three parts were left out in places where they might have fitted:
