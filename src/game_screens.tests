@@ -51,6 +51,20 @@ test "a report needs a game's name, and a loser is asked before the point is giv
   })
 }
 
+test "Enter doesn't report a win against someone who is on a break" {
+  play(() => {
+    (ann, bo) = (resident("Ann", 1), resident("Bo", 2))
+    bo.client.send(Server.players.set_on_break(bo.id, true))
+    tab = facing(ann, bo)
+    tab.type("Which game?", "Egg toss")
+    tab.press("enter")
+    expect stage_between(ann, bo) is none
+    tab.click("I lost")
+    tab.click("Give them the point")
+    expect tab.is_visible("Bo beat you at Egg toss. Point to the Evens.")
+  })
+}
+
 test "two claims that cross on the way become a dispute, which either player can concede" {
   play(() => {
     (ann, bo) = (resident("Ann", 1), resident("Bo", 2))
