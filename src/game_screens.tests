@@ -1,9 +1,11 @@
 // Two neighbors play a game, each on their own phone.
 import test_tabs { BrowserTab, css }
 import server/scenarios { becomes_true, wait }
+import ./account { signed_in }
 import ./games { report_game, stage_between }
 import ./main { play }
-import ./players { Resident, resident }
+import ./players { Details, Resident, resident }
+import ./roster
 
 with scenarios, test_tabs
 
@@ -62,6 +64,35 @@ test "Enter doesn't report a win against someone who is on a break" {
     tab.click("I lost")
     tab.click("Give them the point")
     expect tab.is_visible("Bo beat you at Egg toss. Point to the Evens.")
+  })
+}
+
+type Availability = playing | on_break | no_phone
+
+// Adds Bo to the even side, and returns his id.
+fn add_bo(availability: Availability) -> Text {
+  host = signed_in("admin")
+  if availability is :no_phone {
+    host.send(Server.roster.add(Details { name: "Bo", house: 2, look_for: "" }))
+  } else {
+    bo = resident("Bo", 2)
+    bo.client.send(Server.players.set_on_break(bo.id, availability is :on_break))
+  }
+
+  roster = host.send(Server.players.roster())
+  copy (roster.first_where(it => it.name == "Bo") else panic("he was just added")).id
+}
+
+test "only a button that says so gives a result, and Enter at most sends a challenge" {
+  availability = each(Availability.all)
+  play(() => {
+    (ann, bo_id) = (resident("Ann", 1), add_bo(availability))
+    tab = ann.client.open_tab("/street/{bo_id}")
+    if each(true, false) { tab.click("Kubb") } else { tab.type("Which game?", "Egg toss") }
+    tab.press_in("Which game?", "enter")
+    expect tab.count(css("dialog")) == 0
+    expect ann.client.send(Server.games.opponent(bo_id)).game?.stage
+      == if availability is :playing { some(:challenged(:odd)) } else { none }
   })
 }
 
