@@ -110,7 +110,7 @@ test "someone on a break isn't suggested or challenged until they're back"
     his = bo.client.open_tab("/account")
     his.click("Taking a break")
     hers = ann.client.open_tab("/")
-    expect suggested(hers) == ["Di"] and not facing(ann, bo).is_visible("Send a challenge")
+    expect suggested(hers) == ["Di"] and facing(ann, bo).is_disabled("Send a challenge")
     expect ann.client.send(Server.games.challenge(bo.id, "Kubb")) fails e
       and e.message.contains("taking a break")
 

@@ -22,7 +22,7 @@ test "someone with no phone is added by a host, who confirms their loss" {
     hers = ann.client.open_tab("/")
     hers.click("Play Gran")
     gran_id = ann.client.send(Server.afternoon.mine()).opponents[0].neighbor.id
-    expect not hers.is_visible("Send a challenge")
+    expect hers.is_disabled("Send a challenge")
     expect ann.client.send(Server.games.challenge(gran_id, "Bocce")) fails e
       and e.message.contains("no phone")
     hers.click("Bocce")

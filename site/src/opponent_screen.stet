@@ -46,14 +46,19 @@ view NewGameForm(them: Neighbor) {
       <p class="alert">"{them.name} is taking a break, so save your challenge for later."</p>
     } else if not them.has_phone {
       <p class="alert">"{them.name} has no phone, so challenge them in person."</p>
-    } else {
-      <div class="row choices">
-        <button class="primary" name="step" value="challenge">
-          <Icon name={icons.swords}/>
-          "Send a challenge"
-        </button>
-      </div>
     }
+    // Enter presses a form's first button. So this one is always drawn, or that would be "I won".
+    <div class="row choices">
+      <button
+        class="primary"
+        name="step"
+        value="challenge"
+        disabled={them.is_on_break or not them.has_phone}
+      >
+        <Icon name={icons.swords}/>
+        "Send a challenge"
+      </button>
+    </div>
     <p class="muted">"Already played? Only your first game together counts."</p>
     <div class="row choices">
       <button name="step" value="won">"I won"</button>
