@@ -174,6 +174,19 @@ test "a host finds a result in the table of games, and overturns it" with test_t
   })
 }
 
+test "a review closes for good when its game is taken back" with test_tabs {
+  play(() => {
+    (ann, bo) = (resident("Ann", 1), resident("Bo", 2))
+    report_game(ann, bo, :won)
+    desk = signed_in("admin").open_tab("/host?tab=games")
+    desk.click("Review Ann (1) and Bo (2)")
+    answer_game(ann, bo, :withdraw)
+    expect soon_shows(desk, "Nobody has played yet.") and desk.count(css("dialog")) == 0
+    report_game(bo, ann, :won)
+    expect soon_shows(desk, "Unconfirmed") and desk.count(css("dialog")) == 0
+  })
+}
+
 test "a host records a game that two people have told them about" with test_tabs {
   play(() => {
     (ann, bo) = (resident("Ann", 1), resident("Bo", 2))
