@@ -31,6 +31,7 @@ fn GameRow.new(listed: Match) -> GameRow {
 
 pub view AllGames(matches: List<Match>) {
   var open_id = ""
+  live opened = matches.first_where(listed => key_of(listed) == @open_id)
   live statuses = Status.all.map(status => FilterOption { value: status.name, label: status.label })
   live columns = [
     column("players", "Players", cell_class: "wrap"),
@@ -42,6 +43,13 @@ pub view AllGames(matches: List<Match>) {
   ]
   live rows = matches.map(listed => GameRow(listed))
   live table = data_table.table(@rows, row => row.id, @columns, default_sort: "-changed_at")
+
+  // Otherwise the dialog would open again by itself when those two start another game.
+  task forget_removed_game {
+    run while @opened is none
+
+    @open_id = ""
+  }
 
   <DataTable table={@table} label="All games" empty="Nobody has played yet.">
     view cell(row, field) {
@@ -59,7 +67,7 @@ pub view AllGames(matches: List<Match>) {
       }
     }
   </DataTable>
-  if matches.first_where(listed => key_of(listed) == @open_id) is some(listed) {
+  if @opened is some(listed) {
     <dialog.Dialog aria-label="Review a game" on.close={@open_id = ""}>
       <div class="stack">
         <MatchCard listed={listed} on.ruled={@open_id = ""}/>

@@ -33,6 +33,7 @@ fn RosterRow.new(player: Neighbor) -> RosterRow {
 pub view RosterTable(everyone: List<Neighbor>) {
   var open_id = ""
   var is_adding = false
+  live opened = everyone.first_where(player => player.id == @open_id)
   live columns = [
     column("name", "Name", cell_class: "wrap"),
     column("house", "House"),
@@ -42,6 +43,13 @@ pub view RosterTable(everyone: List<Neighbor>) {
   ]
   live rows = everyone.map(player => RosterRow(player))
   live table = data_table.table(@rows, row => row.id, @columns, default_sort: "house")
+
+  // Otherwise the dialog would open again by itself if they rejoin.
+  task forget_removed_player {
+    run while @opened is none
+
+    @open_id = ""
+  }
 
   <DataTable table={@table} label="Roster" empty="Nobody has joined yet.">
     view buttons() {
@@ -64,7 +72,7 @@ pub view RosterTable(everyone: List<Neighbor>) {
     }
   </DataTable>
   if @is_adding { <AddDialog on.close={@is_adding = false}/> }
-  if everyone.first_where(player => player.id == @open_id) is some(player) {
+  if @opened is some(player) {
     <EditDialog player={player} on.close={@open_id = ""}/>
   }
 }
