@@ -1,26 +1,102 @@
 // The screens, with the longest text that people may enter. These need a layout, so they run in
 // Chromium.
 import calls { Edit }
-import test_tabs { css }
+import test_tabs { BrowserTab, css, open_tab }
 import server/scenarios
-import ./games { report_game }
+import ../share/street { HouseNumber }
+import ./account { signed_in }
+import ./games { answer_game, report_game }
 import ./main { play }
-import ./players { Details, resident }
+import ./party
+import ./players { Details, Resident, resident }
 
 with scenarios, test_tabs
 
 const phone_width = 360
 
+// W is about the widest letter, and a word of them has nowhere to break.
+fn longest(size: Int) -> Text { "W".repeat(size) }
+
 test "a long name doesn't push the answers to a report off a phone" {
   play(() => {
     (ann, bo) = (resident("Ann", 1), resident("Bo", 2))
     saved = Details { name: "Ann", house: 1, look_for: "" }
-    renaming = Edit.of(saved, Details { ..saved, name: "W".repeat(100) })
+    renaming = Edit.of(saved, Details { ..saved, name: longest(100) })
     _ = ann.client.send(Server.players.update(ann.id, renaming))
     report_game(ann, bo, :won)
     tab = bo.client.open_tab("/")
     tab.resize(phone_width, 800)
     buttons = tab.bounding_boxes(css("article button"))
     expect buttons.size == 3 and buttons.all(box => box.x + box.width <= F64(phone_width))
+  })
+}
+
+fn wordy_resident(name: Str, house: HouseNumber) -> Resident {
+  player = resident(name, house)
+  saved = player.client.send(Server.players.details(player.id))
+  wordy = Details { name: longest(100), house, look_for: longest(80) }
+  _ = player.client.send(Server.players.update(player.id, Edit.of(saved, wordy)))
+  player
+}
+
+// A table may scroll sideways, inside its own box.
+fn is_spilling(tab: BrowserTab) -> Bool {
+  boxes = [css("html"), css(".card"), css("dialog")]
+  boxes.any(box => tab.count(box) > 0 and tab.overflows_horizontally(box))
+}
+
+test "every screen fits its window, with the longest names, games and notes" {
+  set_time_limit(3m)
+  play(() => {
+    (host, me) = (signed_in("admin"), wordy_resident("Me", 999_999))
+    rivals = List.filled_by(7, i => wordy_resident("Rival{i}", 999_998 - 2 * i))
+    [challenger, reporter, doubter, denied, loser, resting, stranger] =
+      rivals else panic("there are seven")
+    challenger.client.send(Server.games.challenge(me.id, longest(40)))
+    reporter.client.send(Server.games.report(me.id, longest(40), :won))
+    me.client.send(Server.games.report(doubter.id, longest(40), :won))
+    answer_game(doubter, me, :contest)
+    denied.client.send(Server.games.report(me.id, longest(40), :won))
+    answer_game(me, denied, :deny)
+    _ = me.client.send(Server.games.tell_hosts(denied.id, Edit.of("", longest(500))))
+    loser.client.send(Server.games.report(me.id, longest(40), :lost))
+    resting.client.send(Server.players.set_on_break(resting.id, true))
+    _ = host.send(Server.party.rename(Edit.of("Our block party", longest(60))))
+
+    (mine, desk) = (me.client.open_tab("/"), host.open_tab("/"))
+    visitor = open_tab("/", browser: "visitor")
+    for width in [phone_width, 1100] {
+      var spills = List<Text>()
+      for tab in [mine, desk, visitor] { tab.resize(width, 800) }
+      if is_spilling(visitor) { spills.push("welcome") }
+      for address in ["/", "/street", "/scores", "/account", "/big-screen"] {
+        mine.visit(address)
+        if is_spilling(mine) { spills.push(address) }
+      }
+
+      for rival in [copy reporter, copy resting, copy stranger] {
+        mine.visit("/street/{rival.id}")
+        if is_spilling(mine) { spills.push("an opponent") }
+      }
+
+      mine.click("Kubb")
+      mine.click("I lost")
+      if is_spilling(mine) { spills.push("the question about a loss") }
+      mine.click("Cancel")
+
+      for address in ["/host", "/host?tab=party", "/people"] {
+        desk.visit(address)
+        if is_spilling(desk) { spills.push(address) }
+      }
+
+      for address in ["/host?tab=games", "/host?tab=roster"] {
+        desk.visit(address)
+        if is_spilling(desk) { spills.push(address) }
+        desk.click(css("tbody tr:first-child button"))
+        if is_spilling(desk) { spills.push("the dialog at {address}") }
+      }
+
+      expect (width, spills) == (width, [])
+    }
   })
 }
