@@ -17,7 +17,10 @@
 .even { --team: var(--even); --team-text: light-dark(#1858ab, #8dbdff) }
 .odd, .even { --team-tint: color-mix(in srgb, var(--team) 11%, var(--card)) }
 
-h1, h2 { font-weight: 800; overflow-wrap: anywhere }
+/* These hold what people have typed, which may be one long word. */
+h1, h2, hgroup, .card { overflow-wrap: anywhere }
+
+h1, h2 { font-weight: 800 }
 main.flow section { border-top-color: transparent; padding-top: 0 }
 main.flow section h2 { font-size: 1.3rem }
 .columns { align-items: start }
@@ -28,6 +31,7 @@ button.team { background: var(--team); border-color: var(--team); color: white }
 .wordmark > span { color: var(--team-text) }
 .wordmark > small { font-size: 0.7em; letter-spacing: 0; font-weight: 500; font-style: italic; color: var(--muted-foreground) }
 .account-link { margin-inline-start: auto }
+.account-link span { max-width: 9rem; overflow: hidden; text-overflow: ellipsis }
 
 .shell nav a { position: relative }
 .waiting-count { min-width: 1.3rem; padding-inline: 0.3rem; border-radius: 1rem; background: var(--sun); color: #3d2b00; font-size: 0.8rem; font-weight: 800; line-height: 1.3rem; text-align: center }

@@ -1,3 +1,2 @@
 .game { display: grid; gap: 0.85rem; align-content: start }
 .game > * { margin-block: 0 }
-.story { overflow-wrap: anywhere }
