@@ -70,6 +70,11 @@ export mutation report(
 
   claim if succeeds { db.game_between(tx.user_id, opponent_id) is not none }
 
+  // The rules know a game only by its name, so they can't tell every rematch from the first game.
+  claim if succeeds and was is some(first) and not first.is_challenge() {
+    first.stage is :reported(by) and old db.side_of(opponent_id) == by
+  }
+
   meeting = access.meeting(db, tx.user_id, opponent_id)
   access.check_in_time(db, meeting.game)
   game = moves.report(meeting.game, meeting.side, lawn_game, outcome, tx.now) catch refusal {

@@ -83,6 +83,13 @@ export mutation record(
   loser_id: Text,
   lawn_game: LawnGame,
 ) {
+  // A first game is always taken from a host who isn't in it, and a rematch never is.
+  claim succeeds
+    == (old db.are_opposite(winner_id, loser_id)
+      and (old db.game_between(winner_id, loser_id))?.stage is none | some(:challenged(_))
+      and not old db.is_over
+      and tx.user_id != winner_id
+      and tx.user_id != loser_id)
   claim if succeeds { db.winner_between(winner_id, loser_id) == winner_id }
 
   side = side_of(access.existing_player(db, winner_id).house)
