@@ -111,7 +111,7 @@ pub proof fn nobody_swaps_their_claim(change: Change, side: Side, first: LawnGam
   claim next == first
 }
 
-spec fn says_won(saved: Game?, side: Side, lawn_game: LawnGame) -> Bool {
+pub spec fn says_won(saved: Game?, side: Side, lawn_game: LawnGame) -> Bool {
   game = saved else return false
   match game.stage {
     :challenged(_) => false

@@ -4,6 +4,7 @@ import server/backend { Tx, User }
 import server/private_rows { Private }
 import ../share/game { Game, LawnGame }
 import ./access
+import ./game_rules
 import ./moves
 import ./players { Neighbor }
 import ./state { State }
@@ -68,7 +69,10 @@ export mutation report(
       == if outcome is :lost { some(opponent_id) } else { none }
   }
 
-  claim if succeeds { db.game_between(tx.user_id, opponent_id) is not none }
+  claim if succeeds and outcome is :won {
+    db.side_of(tx.user_id) is some(mine)
+      and game_rules.says_won(db.game_between(tx.user_id, opponent_id), mine, lawn_game)
+  }
 
   // The rules know a game only by its name, so they can't tell every rematch from the first game.
   claim if succeeds and was is some(first) and not first.is_challenge() {
@@ -92,13 +96,20 @@ export mutation answer(
   seen: Seen<Game>,
   choice: Answer,
 ) {
-  // The loser can always confirm the win that they've been shown, even after the final whistle.
+  // The loser can always confirm or dispute the win that they've been shown, even after the final
+  // whistle.
   claim if old db.are_opposite(tx.user_id, opponent_id)
       and old db.game_between(tx.user_id, opponent_id) == seen.value
       and seen.value.stage is :reported(by)
       and old db.side_of(opponent_id) == by
-      and choice is :concede {
+      and choice is :concede | :contest | :deny {
     succeeds
+  }
+
+  // Nobody answers a game that they haven't seen, and an objection reaches the hosts.
+  claim if succeeds { old db.game_between(tx.user_id, opponent_id) == seen.value }
+  claim if succeeds and choice is :contest | :deny {
+    db.game_between(tx.user_id, opponent_id)?.stage is some(:disputed(_, _))
   }
 
   claim if succeeds {

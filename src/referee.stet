@@ -54,6 +54,7 @@ export mutation rule(
     succeeds
   }
 
+  claim if succeeds { old db.games.row(saved_as) == seen.value }
   claim if succeeds {
     match verdict {
       :point_to(side) => db.games.row(saved_as)?.stage == :won(side, :host)
