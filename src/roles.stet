@@ -11,6 +11,10 @@ pub table Role.rank(self) -> Int {
   :admin    => 5
 }
 
+// A new account's rank is 0. The rules and the privacy proofs ask `rank` who is a host, so they
+// would all still pass if everyone were one.
+claim Role.resident.rank() == 0 and 0 < Role.host.rank() < Role.admin.rank()
+
 pub fn with_rank(rank: Int) -> Role {
   Role.all.filter(role => role.rank() <= rank).max_by(role => role.rank()) else :resident
 }
