@@ -61,8 +61,30 @@ pub fn own_games(db: State, user: User) -> List<Game> {
     }
   }
 
-  db.games.all_with_key(it => it.odd, user.id).values()
-    + db.games.all_with_key(it => it.even, user.id).values()
+  // None is left out or listed twice.
+  spec own = db.rows_of(user.id, :odd) + db.rows_of(user.id, :even)
+  claim is_permutation(result, own.map(((_, game)) => game))
+
+  rows = rows_by_index(db, user.id, :odd) + rows_by_index(db, user.id, :even)
+  rows.map(((_, game)) => copy game)
+}
+
+fn rows_by_index(db: State, id: Text, side: Side) -> List<(Pair, Game)> {
+  claim is_permutation(result, db.rows_of(id, side))
+
+  rows = match side {
+    :odd => db.games.all_with_key(it => it.odd, id).to_list()
+    :even => db.games.all_with_key(it => it.even, id).to_list()
+  }
+
+  // The two lists have the same rows, and each has them once.
+  spec saved = db.rows_of(id, side)
+  prove every row in rows { saved.has(row) }
+  prove every row in saved { rows.map(it => it.0).has(row.0) }
+  prove every row in saved { rows.has(row) }
+  prove every row: (Pair, Game) { rows.count_of(row) <= 1 }
+  prove every row: (Pair, Game) { saved.count_of(row) <= 1 }
+  rows
 }
 
 pub data Result { winner_id: Text, loser_id: Text, game: Game }

@@ -92,6 +92,24 @@ pub fn standings_hide_open_games(
   proof_only(identical(before, after))
 }
 
+// Nor does the count of what's waiting for the user.
+pub fn waiting_count_hides_open_games(
+  edit db: State,
+  user: User,
+  pair: Pair,
+  other: Game?,
+) -> ProofOnly<Bool> fails nothing {
+  claim result
+
+  before = reply(() => afternoon.waiting_count(user, db))
+  spec was = db
+  if not change_secretly(edit db, user, pair, other) { return proof_only(true) }
+  prove identical(db.rows_of(user.id, :odd), was.rows_of(user.id, :odd))
+  prove identical(db.rows_of(user.id, :even), was.rows_of(user.id, :even))
+  after = reply(() => afternoon.waiting_count(user, db))
+  proof_only(identical(before, after))
+}
+
 // Suggestions say how many games each neighbor has begun, so here the game is there both times.
 // They don't show what's being played, who says that they won, or whether it's in dispute.
 pub fn suggestions_hide_how_games_stand(

@@ -260,6 +260,11 @@ pub spec fn State.are_opposite(self, first: Text, second: Text) -> Bool {
     and one.house % 2 != other.house % 2
 }
 
+// The saved games that have this player on that side.
+pub spec fn State.rows_of(self, id: Text, side: Side) -> [(Pair, Game)] {
+  @games.entries().filter(((pair, _)) => pair.player(side) == id)
+}
+
 // The game between two people from opposite sides.
 pub spec fn State.game_between(self, first: Text, second: Text) -> Game? {
   if @side_of(first) == :odd {
