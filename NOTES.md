@@ -1,24 +1,27 @@
 # Notes
 
 ## Open questions
-- **May a host confirm their own win?** The brief says that the loser or the host can. We assume not: in their own games a host is just a player. A host who plays should have a second host for those.
-- **Does a game that a host throws out use up the pair's one game?** We assume not, since the usual reason is that it was never played. The two may play again, and still produce at most one point.
+The first two let someone gain a point that they shouldn't, so answer them before a release.
+- **May a reporter take back a win that has been denied?** We assume so, since the usual reason is that they picked the wrong neighbor. But that ends the dispute and deletes the other player's note, and they can report again at once. The hosts' desk then says that the other "Hasn't answered", so a host may confirm a win that was denied. The alternative is that only a host ends such a dispute, which costs them a ruling for each honest slip.
+- **What should happen when one person is on the roster twice?** We assume that hosts notice, throw out the extra games and remove one entry. Until then both entries can score against the same neighbor. It takes no cheating: if a host adds Gran and she later makes an account, she's suggested again to those who have played her. The alternatives are to refuse a second player with the same name and house, or to let a host hand her entry over to her account.
+- **May a host confirm their own win?** The brief says that the loser or the host can. We assume not: in their own games a host is just a player. A host who plays should have a second host for those. Without one, their dispute, or their win over someone with no phone, holds up the final result until a player gives way. A host who plays can still rule on their side's other games, blow the whistle, and disable their own opponent.
+- **Does a game that a host throws out use up the pair's one game?** We assume not, since the usual reason is that it was never played. The two may play again, and still produce at most one point. That goes for a confirmed game too, so its point can end up with the other side.
 - **Who counts as a resident?** Anyone who makes an account and gives a house number, and they then see their neighbors' names and house numbers. Nothing checks an address, or that one person has only one account. Hosts can correct or remove a player, and joining can be made invitation-only.
-- **May residents see how many games a neighbor has begun?** We assume so, since suggestions show that number and are ranked by it. But it counts open games, so someone who watches two neighbors' numbers go up together can guess that they're playing. It never shows what they played, or that they're in dispute. Counting only confirmed games would close that, but would send everyone to the same neighbor until their first result was in.
+- **May residents see how many games a neighbor has begun?** We assume so, since suggestions show that number and are ranked by it. But it counts open games, so someone who watches two neighbors' numbers go up together can guess that they're playing. Taking away the standings' count leaves just the open ones, so if only two people have one, it's certain. It never shows what they played, or that they're in dispute. Counting only confirmed games would close that, but would send everyone to the same neighbor until their first result was in.
 
 ## Rules that must always hold
 1. A player's side is that of their house number: odd or even.
 2. Two neighbors produce at most one point between them, even if both report at once or they try another game.
 3. Games within one side never count. So nobody changes sides, or leaves the roster, while they have a game or a challenge.
 4. Only the loser or a host can confirm a win, and nobody confirms their own.
-5. Only the first game counts. Nobody can replace a reported game, or either claim in a dispute, with another. Nor can the player that it says lost erase it.
+5. Only the first game counts. Nobody can replace a reported game, or either claim in a dispute, with another. Nor can the player that it says lost erase it. The two only start again if its reporter takes it back, or a host throws it out.
 6. Only a host who didn't play in it can change a confirmed result.
 7. Nobody but its two players and the hosts can touch a game, and nobody claims a win in someone else's name.
 8. A side's score is the number of confirmed games that it has won.
 9. Nobody is suggested an opponent from their own side, or one whom they've already met.
 10. After the final whistle, no new game is reported.
 11. Only you and the hosts can change your details, or read what you told the hosts about a dispute. Your opponent never can, even if they're a host.
-12. A note lasts as long as its dispute. Only its author can change or remove it while that's open, and it's deleted when that ends.
+12. A note lasts as long as its dispute. Only its author can change or remove it while that's open, and nobody is shown it once that ends.
 13. A resident sees only their own open games, and a visitor sees nobody's name.
 
 Who may see and do what:
@@ -35,6 +38,8 @@ Who may see and do what:
 - "I lost" is the loser's confirmation, so it scores at once. "I won" waits for the loser.
 - If both say that they won, or one says that they haven't played, the game is disputed. It scores nothing until one of them concedes or a host rules.
 - A player can take back their own report, unless the other has claimed the win too.
+- The app only knows the first game that's reported. If two neighbors play twice before either reports, it's up to them to report and confirm the first.
+- A note is deleted when its dispute ends, but its text can stay in the data folder and its backups. Delete those after the party.
 - There are no draws. Play on until someone wins.
 - Suggestions put those with the fewest games first, and then the nearest house numbers.
 - Someone who's taking a break isn't suggested and can't be challenged, but a game with them can be reported. Disabling an account puts its player on a break, and their games stay.

@@ -9,7 +9,7 @@ A block party contest between the two sides of a street. Your house number picks
 NOTES.md has the rules, and the questions that the brief left open.
 
 ## Running it
-It's written in Stet, and needs Node 22.15 or later for its tests and for `--watch`.
+It's written in Stet, and needs Node 22.15 or later for its tests and for `--watch`. The tests of its layout need Chromium too.
 
     ADMIN_EMAIL=you@example.com ADMIN_PASSWORD=… stet run --watch    # serves http://127.0.0.1:8081
     stet test
@@ -20,25 +20,27 @@ The admin is the first host, and names others under Host, Party, People. Admins 
 Start reading at share/game.stet and src/moves.stet, which say how a game goes. src/state.stet has the saved data and its rules, and src/access.stet says who may see and do what. The other files in src/ export what the screens in site/src/ call.
 
 ## What's proved, and what's tested
-The proofs are about the server's own code. They take Stet's word for the store, for signing in, and for who is calling. They don't cover a call that panics, or how the page shows a reply.
+The proofs are about the server's own code. They take Stet's word for the store, for signing in, and for who is calling. They don't cover a call that panics, or how the page shows a reply. A neighbor here is an entry on the roster, and nothing stops one person from having two.
 
 **Proved for every mutation,** including any that's added later, and also checked on every change (src/state.stet):
 - **Any two neighbors have at most one confirmed game between them, and two from the same side have none.** A game is between an odd house and an even one, and neither player changes sides or leaves the roster while it's there.
 - Only the loser, or a host who isn't playing in the game, confirms a win. Only such a host changes a confirmed result.
 - Nobody but its two players and the hosts can touch a game, and nobody reports or disputes in another's name.
-- Nobody can swap a reported game, or either claim in a dispute, for a rematch. A player can't erase their opponent's claim. If a game is taken back or thrown out, the two can start again.
+- Nobody can swap a reported game, or either claim in a dispute, for a different lawn game. A player can't erase their opponent's claim to a win. If a game is taken back or thrown out, the two can start again, even if it had been denied.
 - While the final whistle stands, no new game is started. Only a host blows it, resumes play or names the party.
 - Only you and the hosts change your details.
-- Only its author writes a note, or removes it while its dispute is open. No note is kept without a dispute.
+- Only its author writes a note, or removes it while its dispute is open. The table of notes has none without a dispute, though a deleted note's text can stay on the disk.
 
 **Proved of the calls that the page makes:**
 - Each side's score is the number of saved games that it has won and had confirmed, and the unsettled games are counted correctly too.
 - Suggestions are neighbors from across the street who aren't on a break, and have no game or challenge with you. There are three different ones, unless fewer are left.
-- Before the whistle, a first report between two players from opposite sides is always taken. The loser can always confirm a report that's still as they saw it, and a host who isn't playing can always rule on one.
+- Before the whistle, a first report between two players from opposite sides is always taken, and so is a record of it by a host who isn't playing. The loser can always confirm or dispute a report that's still as they saw it, and such a host can always rule on one.
+- Once a game has been reported, the only report that's taken is the other player's reply, and a host can't record another. That covers a rematch at the same lawn game.
+- "I won" is saved as that player's claim, and an objection puts the game in dispute. An answer or a ruling is refused if the game isn't as it was shown.
 - "I lost" and conceding give the point to the opponent, and no other report or answer scores. A host's ruling or record gives it to the player that they named.
 
 **Proved to stay hidden,** in refusals as well as replies (src/privacy.stet):
-- The roster, a player's details, your game with an opponent and the standings don't show a resident whether two others have an open game. Suggestions show how many games each neighbor has begun, but not what's being played, who claims the win, or whether it's in dispute.
+- The roster, a player's details, your game with an opponent, the counts of what's waiting and the standings don't show a resident whether two others have an open game. Suggestions show how many games each neighbor has begun, but not what's being played, who claims the win, or whether it's in dispute.
 - The scoreboard holds only the party's name, the score, the number of unsettled games and whether it's over.
 - Only two functions can read a note. Someone else's note makes no difference to your games or suggestions, or to your desk if you're a host and it's from your opponent.
 
@@ -47,13 +49,14 @@ Those cover the queries that they name, and not a new one, a mutation's reply, o
 **Proved of one function each.** What's passed to them is only tested:
 - The rope's flag is on the leaders' side of the line, and on the line in a tie.
 - Given how many games each neighbor has begun, nobody is passed over as a suggestion for someone who has had more.
-- The games that are searched for what's waiting for you are all your own.
+- The games that are searched for what's waiting for you are your own, each of them once.
 
 **Only tested:**
 - Which other deeds are allowed, the rest of the suggestions' order, the standings, the counts of what's waiting, and the hosts' desk. src/whole_party.tests compares these with a plain model over random afternoons.
+- Who can make someone a host, invite them or disable them. It's only proved that the rank of a resident is below a host's.
 - That the rules refuse what they should. src/state.tests breaks each one, and tries every change to a game's stage.
 - That no route, even by refusing, shows a resident more of others' open games than those counts do, shows a visitor a name, or gives away a note or an email address. src/access.tests plays a scene for each, with and without the secret.
-- The screens, the wording of refusals, out-of-date screens, people acting at once, lost replies and crashes.
+- The screens, including with the longest text allowed, the wording of refusals, out-of-date forms, people acting at once, lost replies and crashes.
 
 ## Ready-made parts
 The page uses Stet's look, data tables, tabs, dialogs, toasts, combobox and icons. Three parts were left out in places where they might have fitted:
