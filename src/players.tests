@@ -21,6 +21,10 @@ pub fn move_in(client: TestClient, house: HouseNumber) -> Resident {
   Resident { id: player.id, client }
 }
 
+pub fn four_neighbors() -> (Resident, Resident, Resident, Resident) {
+  (resident("Ann", 1), resident("Bo", 2), resident("Cy", 3), resident("Di", 4))
+}
+
 test "a newcomer's house number decides their side" with scenarios, test_tabs {
   (house, team) = each(("17", "Odds"), ("240", "Evens"))
   play(() => {

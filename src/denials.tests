@@ -1,0 +1,109 @@
+// What the hosts are shown of a report, when its loser has denied an earlier one.
+import calls { Edit }
+import test_tabs { css }
+import server/scenarios { anonymous, kill, start }
+import ./account { signed_in }
+import ./afternoon
+import ./games { answer_game, report_game }
+import ./main { play }
+import ./players { Resident, four_neighbors }
+import ./referee { ruling, score }
+import ./scores
+import ./standings
+
+with scenarios, test_tabs
+
+pub const denied_before = "Hasn't answered, but denied an earlier report"
+
+pub fn deny_and_take_back(reporter: Resident, denier: Resident) {
+  report_game(reporter, denier, :won)
+  answer_game(denier, reporter, :deny)
+  answer_game(reporter, denier, :withdraw)
+}
+
+fn unsettled() -> Int { anonymous().send(Server.scores.board()).unsettled }
+
+test "a denied win that's taken back and reported again doesn't look undenied" {
+  play(() => {
+    (ann, bo, _, _) = four_neighbors()
+    ann.client.send(Server.games.report(bo.id, "Kubb", :won))
+    answer_game(bo, ann, :deny)
+    _ = bo.client.send(Server.games.tell_hosts(ann.id, Edit.of("", "I was at the grill")))
+    answer_game(ann, bo, :withdraw)
+    ann.client.send(Server.games.report(bo.id, "Bocce", :won))
+    kill()
+    start([])
+
+    desk = signed_in("admin").open_tab("/host")
+    for is_third_report in [false, true] {
+      if is_third_report {
+        answer_game(ann, bo, :withdraw)
+        ann.client.send(Server.games.report(bo.id, "Bocce", :won))
+        desk.reload()
+      }
+
+      expect desk.texts(css(".says")) == ["Says they won at Bocce", denied_before]
+      expect desk.texts(css(".match .badge")) == ["Unconfirmed"] and desk.count(css(".note")) == 0
+      expect desk.texts(css("h2")) == ["Disputes (0)", "Waiting for the loser (1)"]
+      expect score() == (0, 0) and unsettled() == 1
+    }
+
+    answer_game(bo, ann, :concede)
+    expect score() == (1, 0)
+  })
+}
+
+test "a denial outlasts a host's throwing the game out, and shows wherever a host can rule" {
+  play(() => {
+    (ann, bo, _, _) = four_neighbors()
+    host = signed_in("admin")
+    report_game(ann, bo, :won)
+    answer_game(bo, ann, :deny)
+    host.send(ruling(ann, bo, :throw_out))
+    report_game(ann, bo, :won)
+
+    desk = host.open_tab("/host")
+    expect desk.texts(css(".even .says")) == [denied_before]
+    desk.click("All games")
+    desk.click("Review Ann (1) and Bo (2)")
+    expect desk.texts(css("dialog .even .says")) == [denied_before]
+    desk.click("Point to Ann")
+    expect score() == (1, 0)
+  })
+}
+
+fn screens_of(player: Resident) -> List<Text> {
+  tab = player.client.open_tab("/")
+  ["/", "/street", "/scores"].map(address => {
+    tab.visit(address)
+    tab.screen()
+  })
+}
+
+test "a past denial isn't a game, and says nothing of anyone's other reports" {
+  play(() => {
+    (ann, bo, cy, di) = four_neighbors()
+    at_first = screens_of(cy)
+    deny_and_take_back(ann, bo)
+    expect unsettled() == 0 and screens_of(cy) == at_first
+
+    report_game(ann, di, :won)
+    report_game(bo, ann, :won)
+    expect signed_in("admin").open_tab("/host").texts(css(".says")) == [
+      "Says they won at Cornhole",
+      "Hasn't answered",
+      "Hasn't answered",
+      "Says they won at Cornhole",
+    ]
+  })
+}
+
+test "a report that's taken back before it's answered leaves no mark" {
+  play(() => {
+    (ann, bo, _, _) = four_neighbors()
+    report_game(ann, bo, :won)
+    answer_game(ann, bo, :withdraw)
+    report_game(ann, bo, :won)
+    expect signed_in("admin").open_tab("/host").texts(css(".even .says")) == ["Hasn't answered"]
+  })
+}
