@@ -41,6 +41,7 @@ pub data Card {
 pub fn Card.has(self, who: Who) -> Bool { @players.0 == who or @players.1 == who }
 pub fn Card.is_challenge(self) -> Bool { @winner is none and @claims.size == 0 }
 pub fn Card.is_disputed(self) -> Bool { @claims.size == 2 or @is_denied }
+pub fn Card.is_unanswered(self) -> Bool { @claims.size == 1 and not @is_denied }
 
 fn Card.won_by(self, winner: Who, is_ruling: Bool) -> Card {
   Card { players: @players, lawn_game: @claims.get(winner) else @lawn_game, winner, is_ruling }
@@ -50,6 +51,7 @@ pub data PlainParty {
   houses: Map<Who, Int>,  // the roster
   on_break: Set<Who> = Set(),
   cards: List<Card> = [],
+  denials: Set<(Who, Who)> = Set(),  // who has ever denied a report, and whose
   is_over: Bool = false,
 }
 
@@ -64,6 +66,11 @@ pub fn PlainParty.card(self, first: Who, second: Who) -> Card? {
 }
 
 pub fn PlainParty.games_begun(self, who: Who) -> Int { @cards.count(card => card.has(who)) }
+
+// Whether the hosts should be told that this report's loser has denied an earlier one.
+pub fn PlainParty.was_denied_before(self, card: Card) -> Bool {
+  card.is_unanswered() and @denials.has((card.players.1, card.players.0))
+}
 
 // Does the deed if it's allowed, and returns whether it was.
 pub fn PlainParty.attempt(edit self, me: Who, deed: Deed) -> Bool {
@@ -129,7 +136,10 @@ fn PlainParty.carry_out(edit self, me: Who, deed: Deed) {
       card.claims[me] = copy card.lawn_game
       @cards.push(Card { ..card, is_denied: false })
     }
-    :deny(them) => @cards.push(Card { ..@take_card(me, them), is_denied: true })
+    :deny(them) => {
+      @cards.push(Card { ..@take_card(me, them), is_denied: true })
+      _ = @denials.add((me, them))
+    }
     :withdraw(them) => _ = @take_card(me, them)
     :tell_hosts(them, note) => {
       var card = @take_card(me, them)

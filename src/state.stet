@@ -33,6 +33,9 @@ pub type NoteText = Text where it.char_count() <= 500, "Keep it to 500 character
 // other, so the other player never sees it.
 pub data Note { text: NoteText }
 
+// One player has answered another's report with "We haven't played". Its key says who they are.
+pub data Denial {}
+
 pub data GameIndexes { odd: store.Index<Text>, even: store.Index<Text> }
 
 pub GameIndexes is store.Indexes<Pair, Game> {
@@ -54,6 +57,10 @@ pub type State {
 
   // By the ids of the note's author and their opponent.
   pub notes: store.Table<(Text, Text), Private<Note>> = store.Table(),
+
+  // The denials that no game shows any more, by the ids of the reporter and of the player who
+  // denied it. That's not a Pair, since the two may change sides once their game has gone.
+  past_denials: store.Table<(Text, Text), Denial> = store.Table(),
 }
 
 pub State is store.Tables
@@ -79,7 +86,7 @@ pub State is saved_state.Stored {
   // This runs after every change, whichever mutation made it. If a rule is broken, nothing is
   // saved. Each `proved require` also has `stet prove` show that no mutation can break its rule.
   fn rules(before: State, after: State, edit tx: saved_state.Tx) {
-    State { party_name, is_over, names, players, games, notes } = after
+    State { party_name, is_over, names, players, games, notes, past_denials } = after
     is_host = tx.role >= Role.host.rank()
 
     is_same_party = party_name == before.party_name and is_over == before.is_over
@@ -152,6 +159,21 @@ pub State is saved_state.Stored {
 
     kept_in_time = tx.keeps_rule("no new game is reported after the final whistle", in_time)
     proved require kept_in_time
+
+    denials_last = games.all_changes(before.games, (pair, old_game, new_game) => {
+      key = denial_in(pair, old_game) else return true
+      denial_in(pair, new_game) == key or past_denials.has(key)
+    }) and past_denials.all_changes(before.past_denials, (_, _, denial) => denial is not none)
+
+    kept_denials = tx.keeps_rule("a denial is never forgotten", denials_last)
+    proved require kept_denials
+
+    real_denials = past_denials.all_changes(before.past_denials, (key, old_denial, _) => {
+      old_denial is not none or before.is_denying(key.0, key.1)
+    })
+
+    kept_real_denials = tx.keeps_rule("nobody makes up a denial", real_denials)
+    proved require kept_real_denials
   }
 
   // These hold for all of the rows, so a new release also tests them on the data that it starts
@@ -231,6 +253,20 @@ fn is_disputed(game: Game?) -> Bool { game?.stage is some(:disputed(_, _)) }
 fn State.are_in_dispute(self, first: Str, second: Str) -> Bool {
   is_disputed(@games.get(Pair { odd: first, even: second }))
     or is_disputed(@games.get(Pair { odd: second, even: first }))
+}
+
+// If this game stands denied, the ids of its reporter and of the player who denies it.
+fn denial_in(pair: Pair, game: Game?) -> (Text, Text)? {
+  match game?.stage {
+    some(:disputed(:odd, :not_played)) => (pair.odd, pair.even)
+    some(:disputed(:even, :not_played)) => (pair.even, pair.odd)
+    else => none
+  }
+}
+
+fn State.is_denying(self, reporter: Str, denier: Str) -> Bool {
+  @games.get(Pair { odd: reporter, even: denier })?.stage == :disputed(:odd, :not_played)
+    or @games.get(Pair { odd: denier, even: reporter })?.stage == :disputed(:even, :not_played)
 }
 
 pub spec fn State.is_valid(self) -> Bool { @games_cross_street() and @notes_have_disputes() }

@@ -255,6 +255,44 @@ test "a note can only be added to a dispute" {
   expect not is_allowed(street_in_dispute(), "ann", :host, db => db.notes.put(("ann", "di"), note))
 }
 
+// Returns the street with a report by this side that stands denied, and that denial's key.
+fn street_with_denial(reporter: Side) -> (State, (Text, Text)) {
+  key: (Text, Text) = (ann_and_bo.player(reporter), ann_and_bo.player(reporter.other()))
+  (street_with(game_at(:disputed(reporter, :not_played))), key)
+}
+
+test "a denial is never forgotten" {
+  side = each(Side.all)
+  (before, (reporter, denier)) = street_with_denial(side)
+  (user_id, role, ending) = each<(Text, Role, Game?)>(
+    (reporter, :resident, none),
+    (denier, :resident, some(game_at(:disputed(side, :also_won("Cornhole"))))),
+    (denier, :resident, some(game_at(:won(side, :loser)))),
+    ("cy", :host, some(game_at(:won(side.other(), :host)))),
+    ("cy", :host, none),
+  )
+  expect is_allowed(before, user_id, role, db => db.set_game(ann_and_bo, ending))
+  expect not is_allowed(before, user_id, role, db => {
+    db.set_game(ann_and_bo, ending)
+    db.past_denials.remove((reporter, denier))
+  })
+
+  var later = sample_street()
+  later.past_denials.put((reporter, denier), Denial {})
+  expect not is_allowed(later, user_id, role, db => db.past_denials.remove((reporter, denier)))
+}
+
+test "nobody makes up a denial" {
+  (denied, key) = street_with_denial(each(Side.all))
+  expect is_allowed(denied, "cy", :host, db => db.past_denials.put(key, Denial {}))
+  expect not is_allowed(denied, "cy", :host, db => db.past_denials.put((key.1, key.0), Denial {}))
+  expect not is_allowed(denied, "cy", :host, db => db.past_denials.put(("ann", "di"), Denial {}))
+  for game in all_games() {
+    if game?.stage is some(:disputed(_, :not_played)) { continue }
+    expect not is_allowed(street_with(game), "cy", :host, db => db.past_denials.put(key, Denial {}))
+  }
+}
+
 test "only a host names the party or blows the whistle" {
   role = each(Role.resident, Role.host)
   expect is_allowed(sample_street(), "ann", role, db => { db.is_over = true }) == (role is :host)

@@ -1,11 +1,13 @@
 // Whole afternoons of made-up play, against the real server and a plain model of it.
 import calls { Edit, Seen }
 import random
+import test_tabs { css }
 import server/scenarios { TestClient, anonymous }
 import ../share/game { Game, Stage }
 import ../share/street { Side }
 import ./account { joined, signed_in }
 import ./afternoon { Suggestion }
+import ./denials { denied_before }
 import ./games { Answer, NoteText, Opponent }
 import ./main { play }
 import ./party
@@ -25,19 +27,24 @@ fn opening_party() -> PlainParty {
 
 // ## Making up an afternoon
 
-const deed_count = 250
-
 // Lists who tries what. Most deeds are drawn again if the model would refuse them, or the afternoon
 // would seldom get far.
-fn make_up_afternoon(seed: u32) -> List<(Who, Deed)> {
+fn make_up(
+  seed: u32,
+  deed_count: Int,
+  draw: fn(edit random.Rng, PlainParty) -> (Who, Deed),
+) -> List<(Who, Deed)> {
   var dice = random.new(seed), model = opening_party(), deeds = List<(Who, Deed)>()
   while deeds.size < deed_count {
-    me = one_of(edit dice, with_phones)
-    deed = draw_deed(edit dice, model)
+    (me, deed) = draw(edit dice, model)
     if model.attempt(me, deed) or dice.below(12) == 0 { deeds.push((me, deed)) }
   }
 
   deeds
+}
+
+fn make_up_afternoon(seed: u32) -> List<(Who, Deed)> {
+  make_up(seed, 250, (dice, model) => (one_of(edit dice, with_phones), draw_deed(edit dice, model)))
 }
 
 fn one_of<T: Copy>(edit dice: random.Rng, choices: [T]) -> T {
@@ -80,6 +87,42 @@ test "made-up afternoons have every kind of deed, both allowed and refused" {
   }
 
   expect tried.size == 2 * 18
+}
+
+// Ann and Bo report and deny over and over, and between games they leave, rejoin and change sides.
+fn make_up_feud(seed: u32) -> List<(Who, Deed)> {
+  make_up(seed, 40, (dice, _) => {
+    (me, them) = one_of(edit dice, [(Who.ann, Who.bo), (Who.bo, Who.ann)])
+    house = 1 + dice.below(2)
+    match dice.below(24) {
+      0..=6 => (me, :say_won(them, "Kubb"))
+      7..=11 => (me, :deny(them))
+      12..=14 => (me, :withdraw(them))
+      15 => (me, :challenge(them, "Kubb"))
+      16 => (me, :contest(them))
+      17 => (me, :concede(them))
+      18 => (:admin, :award(me, them))
+      19 => (:admin, :throw_out(me, them))
+      20 => (:admin, :remove(me))
+      21 => (me, :join(house))
+      else => (me, :move_house(me, house))
+    }
+  })
+}
+
+test "made-up feuds have Ann report from each side, with and without an earlier denial" {
+  var tried = Set<(Bool, Bool)>()
+  for seed in 0..8 {
+    var model = opening_party()
+    for (me, deed) in make_up_feud(u32(seed)) {
+      _ = model.attempt(me, deed)
+      if model.card(:ann, :bo) is some(card) and card.claims.has(:ann) and card.is_unanswered() {
+        _ = tried.add((model.is_odd(:ann), model.was_denied_before(card)))
+      }
+    }
+  }
+
+  expect tried.size == 4
 }
 
 // ## Doing it on the server
@@ -308,6 +351,25 @@ test "the server allows and shows just what a scorekeeper with a pencil would" (
       // Everyone takes turns to look at their phone.
       viewer = with_phones[turn % with_phones.size]
       expect_same_screens(street.client(viewer), viewer, model)
+    }
+  })
+}
+
+test "however a feud goes, the page tells a host of an earlier denial just if there was one" (
+  seed: u32,
+) with scenarios, test_tabs {
+  set_time_limit(5m)
+  play(() => {
+    var model = opening_party()
+    var street = open_street(model)
+    for (me, deed) in make_up_feud(seed) {
+      expect street.attempt(me, deed, model) == model.attempt(me, deed)
+      card = model.card(:ann, :bo) else continue
+      if not card.is_unanswered() { continue }
+      desk = street.client(:hal).open_tab("/host")
+      expect desk.texts(css(".{side_in(model, card.players.1).name} .says"))
+        == [if model.was_denied_before(card) { denied_before } else { "Hasn't answered" }]
+      desk.close()
     }
   })
 }
