@@ -1,8 +1,7 @@
 # Notes
 
 ## Open questions
-The first two let someone gain a point that they shouldn't, so answer them before a release.
-- **May a reporter take back a win that has been denied?** We assume so, since the usual reason is that they picked the wrong neighbor. But that ends the dispute and deletes the other player's note, and they can report again at once. The hosts' desk then says that the other "Hasn't answered", so a host may confirm a win that was denied. The alternative is that only a host ends such a dispute, which costs them a ruling for each honest slip.
+The first lets someone gain a point that they shouldn't, so answer it before a release.
 - **What should happen when one person is on the roster twice?** We assume that hosts notice, throw out the extra games and remove one entry. Until then both entries can score against the same neighbor. It takes no cheating: if a host adds Gran and she later makes an account, she's suggested again to those who have played her. The alternatives are to refuse a second player with the same name and house, or to let a host hand her entry over to her account.
 - **May a host confirm their own win?** The brief says that the loser or the host can. We assume not: in their own games a host is just a player. A host who plays should have a second host for those. Without one, their dispute, or their win over someone with no phone, holds up the final result until a player gives way. A host who plays can still rule on their side's other games, blow the whistle, and disable their own opponent.
 - **Does a game that a host throws out use up the pair's one game?** We assume not, since the usual reason is that it was never played. The two may play again, and still produce at most one point. That goes for a confirmed game too, so its point can end up with the other side.
@@ -23,6 +22,8 @@ The first two let someone gain a point that they shouldn't, so answer them befor
 11. Only you and the hosts can change your details, or read what you told the hosts about a dispute. Your opponent never can, even if they're a host.
 12. A note lasts as long as its dispute. Only its author can change or remove it while that's open, and nobody is shown it once that ends.
 13. A resident sees only their own open games, and a visitor sees nobody's name.
+14. Nothing that a player does makes a win that their opponent denied look to a host as if it had never been denied.
+15. Nobody but those two players and the hosts can learn of a denial.
 
 Who may see and do what:
 
@@ -30,14 +31,16 @@ Who may see and do what:
 |-|-|-|
 | A visitor | The party's name, the score and how many games are unsettled, with no people's names | Makes an account, and signs in |
 | A resident | The roster, everyone's confirmed results, how many games others have begun, and their own open games | Joins a side, challenges, reports, confirms or disputes their own games, and takes a break |
-| A host | Also every open game, the notes on disputes, and email addresses | Also confirms, overturns, throws out and records others' games, keeps the roster, names the party, blows the whistle, and invites or disables residents |
+| A host | Also every open game, the notes on disputes, which reports follow a denial, and email addresses | Also confirms, overturns, throws out and records others' games, keeps the roster, names the party, blows the whistle, and invites or disables residents |
 | An admin | What a host sees | Also makes people hosts or admins |
 
 ## Other rules
 - A challenge is optional, and either player can call it off. Two people can just play, and then report it.
 - "I lost" is the loser's confirmation, so it scores at once. "I won" waits for the loser.
 - If both say that they won, or one says that they haven't played, the game is disputed. It scores nothing until one of them concedes or a host rules.
-- A player can take back their own report, unless the other has claimed the win too.
+- A player can take back their own report, unless the other has claimed the win too. They can do so even if it has been denied, and the dispute's notes go with it.
+- A denial is the answer "We haven't played". Once Bo has denied a report of Ann's, any later report of hers that's waiting for his answer shows hosts "Hasn't answered, but denied an earlier report". That holds however the dispute ended, and for the rest of the party, even if they change sides, or leave the roster and rejoin. It doesn't apply to his reports against her, or to hers against others.
+- A past denial isn't a game or a dispute. It's in no count or suggestion, and stops nobody from changing sides or being removed.
 - The app only knows the first game that's reported. If two neighbors play twice before either reports, it's up to them to report and confirm the first.
 - A note is deleted when its dispute ends, but its text can stay in the data folder and its backups. Delete those after the party.
 - There are no draws. Play on until someone wins.

@@ -102,6 +102,12 @@ pub fn games_to_count(db: State) -> List<Game> { db.games.all().values() }
 
 pub fn every_game(db: State, _host: Staff) -> List<(Pair, Game)> { db.games.all().to_list() }
 
+// Whether this game is a report that's waiting for someone who denied an earlier one by the same
+// player. Only hosts are told.
+pub fn was_denied_before(db: State, _host: Staff, pair: Pair, game: Game) -> Bool {
+  game.stage is :reported(by) and db.has_past_denial(pair.player(by), pair.player(by.other()))
+}
+
 pub fn may_rule(host_id: Str, pair: Pair) -> Bool { pair.side_of(host_id) is none }
 
 pub fn games_to_referee(db: State, user: User) -> List<Game> {

@@ -3,13 +3,11 @@ import calls { Edit }
 import test_tabs { css }
 import server/scenarios { anonymous, kill, start }
 import ./account { signed_in }
-import ./afternoon
 import ./games { answer_game, report_game }
 import ./main { play }
 import ./players { Resident, four_neighbors }
 import ./referee { ruling, score }
 import ./scores
-import ./standings
 
 with scenarios, test_tabs
 

@@ -15,6 +15,7 @@ pub data Match {
   even: Neighbor,
   game: Game,
   may_rule: Bool,
+  was_denied_before: Bool,
   odd_note: Text,
   even_note: Text,
 }
@@ -23,12 +24,24 @@ pub type Verdict = point_to(Side) | throw_out
 
 // Lists every game, oldest first.
 export query matches(host: Staff, db: State) -> List<Match> {
+  // Each report says whether its loser has denied an earlier one, and no other game says so.
+  claim if succeeds {
+    every it in result {
+      it.was_denied_before == match it.game.stage {
+        :reported(:odd) => db.has_past_denial(it.odd.id, it.even.id)
+        :reported(:even) => db.has_past_denial(it.even.id, it.odd.id)
+        else => false
+      }
+    }
+  }
+
   access.every_game(db, host)
     .map(((pair, game)) => Match {
       odd: players.neighbor(db, pair.odd),
       even: players.neighbor(db, pair.even),
       game,
       may_rule: access.may_rule(host.id, pair),
+      was_denied_before: access.was_denied_before(db, host, pair, game),
       odd_note: access.note_for_host(db, host, pair, :odd),
       even_note: access.note_for_host(db, host, pair, :even),
     })

@@ -225,13 +225,22 @@ fn change_by(tx: saved_state.Tx, pair: Pair, before: Game?, after: Game?) -> Cha
   Change { by: part_in(pair, tx.user_id, is_host: tx.role >= Role.host.rank()), before, after }
 }
 
-// Saves a pair's game, or removes it if it's none. The notes on a dispute go when it ends.
+// Saves a pair's game, or removes it if it's none. The notes on a dispute go when it ends, but a
+// denial is kept.
 pub fn State.set_game(edit self, pair: Pair, game: Game?) {
+  if @games.get(pair)?.stage is some(:disputed(reporter, :not_played)) {
+    @past_denials.put((pair.player(reporter), pair.player(reporter.other())), Denial {})
+  }
+
   if game is some(saved) { @games.put(pair, saved) } else { @games.remove(pair) }
   if game?.stage is not some(:disputed(_, _)) {
     @notes.remove((pair.odd, pair.even))
     @notes.remove((pair.even, pair.odd))
   }
+}
+
+pub fn State.has_past_denial(self, reporter: Str, denier: Str) -> Bool {
+  @past_denials.has((reporter, denier))
 }
 
 // Returns none for someone who isn't on the roster.

@@ -273,6 +273,7 @@ fn expect_same_desk(client: TestClient, host: Who, model: PlainParty) {
     card = model.card(odd, even) else panic("the model has no such game")
     expect model.is_odd(odd) and shown(listed.game) == as_shown(model, card)
     expect listed.may_rule == not card.has(host)
+    expect listed.was_denied_before == model.was_denied_before(card)
     notes = if card.has(host) { Map<Who, Text>() } else { copy card.notes }
     expect listed.odd_note == (notes.get(odd) else "")
     expect listed.even_note == (notes.get(even) else "")

@@ -31,7 +31,7 @@ pub view MatchCard(listed: Match, on.ruled) {
         player = player_on(listed, side)
         <div class="corner {side.name}">
           <NeighborTag neighbor={player}/>
-          <p class="says">{what_they_say(listed.game, player)}</p>
+          <p class="says">{what_they_say(listed, player)}</p>
           note = if side is :odd { listed.odd_note } else { listed.even_note }
           if not note.is_blank() { <p class="note">"“{note}”"</p> }
           if listed.may_rule and listed.game.winner() != side {
@@ -56,12 +56,13 @@ pub fn player_on(listed: Match, side: Side) -> Neighbor {
 
 pub fn key_of(listed: Match) -> Text { "{listed.odd.id} {listed.even.id}" }
 
-fn what_they_say(game: Game, player: Neighbor) -> Text {
-  side = player.side
+fn what_they_say(listed: Match, player: Neighbor) -> Text {
+  (game, side) = (listed.game, player.side)
   played = game.lawn_game_won_by(side)
   match game.stage {
     :challenged(by) => if by == side { "Sent a challenge at {played}" } else { "Was challenged" }
     :reported(by) | :disputed(by, _) if by == side => "Says they won at {played}"
+    :reported(_) if listed.was_denied_before => "Hasn't answered, but denied an earlier report"
     :reported(_) => if player.has_phone { "Hasn't answered" } else { "Has no phone, so ask them" }
     :disputed(_, :also_won(_)) => "Says they won at {played}, in reply"
     :disputed(_, :not_played) => "Says they haven't played"
