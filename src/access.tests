@@ -3,10 +3,11 @@ import server/access_test { Customer }
 import server/scenarios { anonymous }
 import server/two_worlds
 import ./account { joined, signed_in }
+import ./denials { deny_and_take_back }
 import ./games { Answer, answer_game, beat, game_between, report_game }
 import ./main { play }
 import ./people { invited }
-import ./players { Details, Resident, move_in, resident }
+import ./players { Details, Resident, four_neighbors, move_in, resident }
 import ./referee { start_dispute }
 import ./party
 import ./roster
@@ -113,6 +114,28 @@ fn try_each_move(player: Resident, opponent: Resident) {
   for choice in [Answer.concede, Answer.withdraw] {
     _ = player.client.post_call(Server.games.answer(opponent.id, Seen.of(seen), choice))
   }
+}
+
+// Ann has a report waiting for Bo in both worlds, and only the host is shown a difference.
+test "other residents can't tell that a report was denied" with scenarios {
+  set_time_limit(5m)
+  two_worlds.run(play, worlds => {
+    (host, (ann, bo, cy, di)) = (signed_in("admin"), four_neighbors())
+    outsiders = [copy cy.client, copy di.client, invited("gus").0, anonymous()]
+    _ = worlds.secretly(owner: host, outsiders: outsiders, () => {
+      deny_and_take_back(ann, bo)
+      host.post_call(Server.referee.matches())
+    })
+
+    report_game(ann, bo, :won)
+    try_each_move(cy, bo)
+    try_each_move(di, ann)
+    start_dispute(cy, di)
+    _ = cy.client.send(Server.games.tell_hosts(di.id, Edit.of("", "I was here first.")))
+    for outsider in outsiders {
+      _ = outsider.post_call(Server.party.rename(Edit.of("Our block party", "Ours")))
+    }
+  })
 }
 
 // The Odds have one point in both worlds, and one game is unsettled.

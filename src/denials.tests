@@ -1,9 +1,10 @@
 // What the hosts are shown of a report, when its loser has denied an earlier one.
-import calls { Edit }
+import calls { Edit, Seen }
+import tasks
 import test_tabs { css }
 import server/scenarios { anonymous, kill, start }
 import ./account { signed_in }
-import ./games { answer_game, report_game }
+import ./games { answer_game, game_between, report_game }
 import ./main { play }
 import ./players { Resident, four_neighbors }
 import ./referee { ruling, score }
@@ -103,5 +104,39 @@ test "a report that's taken back before it's answered leaves no mark" {
     answer_game(ann, bo, :withdraw)
     report_game(ann, bo, :won)
     expect signed_in("admin").open_tab("/host").texts(css(".even .says")) == ["Hasn't answered"]
+  })
+}
+
+test "a host can't give the point from a screen that was drawn before the denial" {
+  play(() => {
+    (ann, bo, _, _) = four_neighbors()
+    report_game(ann, bo, :won)
+    late_ruling = ruling(ann, bo, :point_to(:odd))
+    answer_game(bo, ann, :deny)
+    answer_game(ann, bo, :withdraw)
+    report_game(ann, bo, :won)
+    expect signed_in("admin").send(late_ruling) fails e and e.message.contains("changed since")
+    expect score() == (0, 0)
+  })
+}
+
+test "a denial that's sent just as the report is taken back is either refused or remembered" {
+  play(() => {
+    (host, (ann, bo, _, _)) = (signed_in("admin"), four_neighbors())
+    report_game(ann, bo, :won)
+    seen = Seen.of(game_between(ann, bo) else panic("she has just reported it"))
+    attempts = [
+      (copy bo.client, Server.games.answer(ann.id, seen, :deny)),
+      (copy ann.client, Server.games.answer(bo.id, seen, :withdraw)),
+    ]
+
+    simulate(only: [], () => {
+      statuses = tasks.map_index(2, i => attempts[i].0.post_call(attempts[i].1).status())
+      expect statuses.count(status => status == 200) == 1
+      is_denied = statuses[0] == 200
+      if is_denied { answer_game(ann, bo, :withdraw) }
+      report_game(ann, bo, :won)
+      expect host.send(Server.referee.matches()).map(it => it.was_denied_before) == [is_denied]
+    })
   })
 }
