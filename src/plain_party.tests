@@ -21,10 +21,10 @@ pub type Deed =
   | record(winner: Who, loser: Who, lawn_game: Text)
   | blow_whistle
   | resume
-  | join(house: Int)
-  | add_gran(house: Int)
+  | join(name: Text, house: Int)
+  | add_gran(name: Text, house: Int)
   | remove(Who)
-  | move_house(Who, house: Int)
+  | edit_details(Who, name: Text, house: Int)
   | set_on_break(Who, Bool)
 
 // All that has been said about one pair's game. With no claims and no winner, it's a challenge.
@@ -49,6 +49,7 @@ fn Card.won_by(self, winner: Who, is_ruling: Bool) -> Card {
 
 pub data PlainParty {
   houses: Map<Who, Int>,  // the roster
+  names: Map<Who, Text> = Map(),
   on_break: Set<Who> = Set(),
   cards: List<Card> = [],
   denials: Set<(Who, Who)> = Set(),  // who has ever denied a report, and whose
@@ -94,11 +95,12 @@ pub fn PlainParty.allows(self, me: Who, deed: Deed) -> Bool {
       me.is_host() and @card(first, second) is some(card) and not card.has(me)
     :record(winner, loser, _) =>
       me.is_host() and me != winner and me != loser and @may_start(winner, loser)
-    :blow_whistle | :resume | :add_gran(_) => me.is_host()
-    :join(_) => not @houses.has(me)
+    :blow_whistle | :resume => me.is_host()
+    :join(name, house) => not @houses.has(me) and not @is_taken(me, name, house)
+    :add_gran(name, house) => me.is_host() and not @is_taken(:gran, name, house)
     :remove(who) => me.is_host() and @houses.has(who) and @games_begun(who) == 0
-    :move_house(who, house) =>
-      @may_edit(me, who) and (@is_odd(who) == (house % 2 == 1) or @games_begun(who) == 0)
+    :edit_details(who, name, house) =>
+      @may_edit(me, who) and (@is_odd(who) == (house % 2 == 1) or @games_begun(who) == 0) and not @is_taken(who, name, house)
     :set_on_break(who, _) => @may_edit(me, who)
   }
 }
@@ -118,6 +120,24 @@ fn PlainParty.awaits_answer(self, me: Who, them: Who) -> Bool {
 
 fn PlainParty.may_edit(self, me: Who, who: Who) -> Bool {
   @houses.has(who) and (me == who or me.is_host())
+}
+
+// Whether someone else on the roster has this name at this house.
+pub fn PlainParty.is_taken(self, who: Who, name: Str, house: Int) -> Bool {
+  @houses.any((other, theirs) => other != who and theirs == house and tidied(@name_of(other)) == tidied(name))
+}
+
+pub fn PlainParty.name_of(self, who: Who) -> Text { @names.get(who) else who.name }
+
+fn tidied(name: Str) -> Text {
+  var tidy = name.trim().lower_ascii()
+  while tidy.contains("  ") { tidy = tidy.replace("  ", " ") }
+  tidy
+}
+
+fn PlainParty.write_down(edit self, who: Who, name: Str, house: Int) {
+  @names[who] = name
+  @houses[who] = house
 }
 
 fn PlainParty.carry_out(edit self, me: Who, deed: Deed) {
@@ -155,13 +175,13 @@ fn PlainParty.carry_out(edit self, me: Who, deed: Deed) {
       @cards.retain(card => not card.is_challenge())
     }
     :resume => @is_over = false
-    :join(house) => @houses[me] = house
-    :add_gran(house) => @houses[:gran] = house
+    :join(name, house) => @write_down(me, name, house)
+    :add_gran(name, house) => @write_down(:gran, name, house)
     :remove(who) => {
       _ = @houses.swap_remove(who)
       _ = @on_break.swap_remove(who)
     }
-    :move_house(who, house) => @houses[who] = house
+    :edit_details(who, name, house) => @write_down(who, name, house)
     :set_on_break(who, true) => _ = @on_break.add(who)
     :set_on_break(who, false) => _ = @on_break.swap_remove(who)
   }

@@ -1,5 +1,6 @@
 // What the server saves, and the rules that it follows. Rows are held in memory, and each change is
 // synced to a log on disk before the reply is sent.
+import unicode
 import server/members
 import server/private_rows { Private }
 import server/saved_state
@@ -99,6 +100,18 @@ pub State is saved_state.Stored {
     kept_details =
       tx.keeps_rule("only you and the hosts can change your details", only_own_details or is_host)
     proved require kept_details
+
+    // This isn't an invariant, since an earlier release may have saved two such players.
+    no_namesakes = names.all_changes(before.names, (id, old_name, new_name) => {
+      new_name == old_name or not after.has_namesake(id)
+    })
+      and players.all_changes(before.players, (id, old_player, new_player) => {
+        new_player?.house == old_player?.house or not after.has_namesake(id)
+      })
+
+    kept_no_namesakes =
+      tx.keeps_rule("no change gives two players one name at one house", no_namesakes)
+    proved require kept_no_namesakes
 
     own_notes = notes.all_changes(before.notes, (key, _, note) => {
       note is none or (key.0 == tx.user_id and note?.owner == tx.user_id)
@@ -251,6 +264,34 @@ pub fn State.side_of(self, id: Str) -> Side? {
 // This counts challenges and unconfirmed games too.
 pub fn State.game_count(self, id: Str) -> Size {
   @games.count_by(it => it.odd, id) + @games.count_by(it => it.even, id)
+}
+
+// If any player but `id` has this name at this house, returns it as it's spelled on the roster.
+pub fn State.namesake(self, id: Str, name: Str, house: HouseNumber) -> UserName? {
+  claim (result is none)
+    == every other: Text { other == id or not @is_listed_as(other, name, house) }
+
+  for (other, player) in @players.all().to_list() {
+    if other == id or player.house != house { continue }
+    if @names.get(other) is some(theirs) and name_key(theirs) == name_key(name) { return theirs }
+  }
+
+  none
+}
+
+// Names are the same if they differ only in capitals, spaces at either end, or repeated spaces.
+fn name_key(name: Str) -> Text { unicode.name_key(unicode.words(name).join(" ")) }
+
+pub spec fn State.is_listed_as(self, id: Text, name: Str, house: HouseNumber) -> Bool {
+  @players.row(id)?.house == house
+    and @names.row(id) is some(saved)
+    and name_key(saved) == name_key(name)
+}
+
+fn State.has_namesake(self, id: Str) -> Bool {
+  @players.get(id) is some(player)
+    and @names.get(id) is some(name)
+    and @namesake(id, name, player.house) is not none
 }
 
 fn State.is_across_street(self, pair: Pair) -> Bool {

@@ -32,6 +32,32 @@ test "only you and the hosts can change your details" {
   expect is_allowed(named, user_id, role, db => db.names.remove("ann")) == may
 }
 
+fn list_as(edit db: State, id: Str, name: UserName, house: HouseNumber) {
+  db.names.put(id, name)
+  db.players.put(id, Player { house })
+}
+
+test "no change gives two players one name at one house" {
+  (name, house, may) = each<(UserName, HouseNumber, Bool)>(
+    ("José Lee", 12, false),
+    (" josé  LEE ", 12, false),
+    ("JOSE\u{301}\u{a0}Lee\t", 12, false),
+    ("José Lee", 14, true),
+    ("José Lee Jr", 12, true),
+    ("JoséLee", 12, true),
+    ("Jose Lee", 12, true),
+  )
+  var before = State {}
+  list_as(edit before, "first", "José Lee", 12)
+  list_as(edit before, "mover", name, 20)
+  list_as(edit before, "housemate", "Kim", house)
+  expect is_allowed(before, "host", :host, db => list_as(edit db, "new", name, house)) == may
+  expect is_allowed(before, "host", :host, db => db.players.put("mover", Player { house })) == may
+  expect is_allowed(before, "host", :host, db => db.names.put("housemate", name)) == may
+  expect is_allowed(before, "host", :host, db => db.names.put("not playing", name))
+  expect is_allowed(before, "host", :host, db => list_as(edit db, "first", name, 12))
+}
+
 const ann_and_bo = Pair { odd: "ann", even: "bo" }
 
 fn game_at(stage: Stage, lawn_game: LawnGame = "Cornhole") -> Game {

@@ -44,17 +44,23 @@ fn make_up(
 }
 
 fn make_up_afternoon(seed: u32) -> List<(Who, Deed)> {
-  make_up(seed, 250, (dice, model) => (one_of(edit dice, with_phones), draw_deed(edit dice, model)))
+  make_up(seed, 250, (dice, model) => {
+    me = one_of(edit dice, with_phones)
+    (me, draw_deed(edit dice, me, model))
+  })
 }
 
 fn one_of<T: Copy>(edit dice: random.Rng, choices: [T]) -> T {
   copy choices[dice.below(choices.size)]
 }
 
-fn draw_deed(edit dice: random.Rng, model: PlainParty) -> Deed {
+// The first three are one name.
+const spellings: List<Text> = ["Jo Lee", " jo  LEE ", "JO LEE", "JoLee", "Jo Lee Jr"]
+
+fn draw_deed(edit dice: random.Rng, me: Who, model: PlainParty) -> Deed {
   (them, other) = (one_of(edit dice, Who.all), one_of(edit dice, Who.all))
   lawn_game = one_of<Text>(edit dice, ["Bocce", "Darts", "Kubb"])
-  house = 1 + dice.below(8)
+  (name, house) = (one_of(edit dice, spellings), 1 + dice.below(8))
   match dice.below(100) {
     0..=7 => :challenge(them, lawn_game)
     8..=23 => :say_won(them, lawn_game)
@@ -69,9 +75,10 @@ fn draw_deed(edit dice: random.Rng, model: PlainParty) -> Deed {
     84..=86 => :record(them, other, lawn_game)
     87 => :blow_whistle
     88..=89 => :resume
-    90..=91 => if model.houses.has(:gran) { :join(house) } else { :add_gran(house) }
+    90 if not me.is_host() => :add_gran(name, house)  // She's seldom off the roster for long.
+    90..=91 => if model.houses.has(:gran) { :join(name, house) } else { :add_gran(name, house) }
     92..=94 => :remove(them)
-    95..=97 => :move_house(them, house)
+    95..=97 => :edit_details(them, name, house)
     else => :set_on_break(them, dice.below(2) == 0)
   }
 }
@@ -104,8 +111,8 @@ fn make_up_feud(seed: u32) -> List<(Who, Deed)> {
       18 => (:admin, :award(me, them))
       19 => (:admin, :throw_out(me, them))
       20 => (:admin, :remove(me))
-      21 => (me, :join(house))
-      else => (me, :move_house(me, house))
+      21 => (me, :join(me.name, house))
+      else => (me, :edit_details(me, me.name, house))
     }
   })
 }
@@ -125,6 +132,39 @@ test "made-up feuds have Ann report from each side, with and without an earlier 
   expect tried.size == 4
 }
 
+// People come and go, and change their details, with few names and houses to choose from.
+fn make_up_roster_changes(seed: u32) -> List<(Who, Deed)> {
+  var dice = random.new(seed), model = opening_party()
+  List.filled_by(60, _ => {
+    who = one_of(edit dice, Who.all)
+    (name, house) = (one_of(edit dice, spellings), 1 + dice.below(2))
+    me = if who is :gran or dice.below(2) == 0 { Who.admin } else { who }
+    turn: (Who, Deed) = if not model.houses.has(who) {
+      if who is :gran { (me, :add_gran(name, house)) } else { (who, :join(name, house)) }
+    } else if dice.below(3) == 0 {
+      (:admin, :remove(who))
+    } else {
+      (me, :edit_details(who, name, house))
+    }
+
+    _ = model.attempt(turn.0, turn.1)
+    turn
+  })
+}
+
+test "made-up changes to the roster have a join, an addition and an edit, both allowed and refused" {
+  var tried = Set<(Text, Bool)>()
+  for seed in 0..8 {
+    var model = opening_party()
+    for (me, deed) in make_up_roster_changes(u32(seed)) {
+      was_allowed = model.attempt(me, deed)
+      if deed is not :remove(_) { _ = tried.add((Text("{deed}".cut('(').0), was_allowed)) }
+    }
+  }
+
+  expect tried.size == 2 * 3
+}
+
 // ## Doing it on the server
 
 // Someone's id is only known once they've been on the roster.
@@ -137,9 +177,9 @@ fn open_street(model: PlainParty) -> Street {
   street.clients[:admin] = signed_in("admin")
   for who, house in model.houses {
     if who is :gran {
-      street.send(:admin, :add_gran(house), model)
+      street.send(:admin, :add_gran(who.name, house), model)
     } else {
-      street.send(who, :join(house), model)
+      street.send(who, :join(who.name, house), model)
     }
   }
 
@@ -166,7 +206,10 @@ fn Street.seen(self, first: Who, second: Who) -> Seen<Game> {
     else Game { lawn_game: "Kubb", stage: :reported(:odd), changed_at: Moment.epoch() })
 }
 
-fn details_of(who: Who, house: Int) -> Details { Details { name: who.name, house, look_for: "" } }
+// Names change, so `look_for` says who each player is.
+fn details_of(who: Who, name: Text, house: Int) -> Details {
+  Details { name, house, look_for: who.name }
+}
 
 // `model` is the party before this deed.
 fn Street.send(edit self, me: Who, deed: Deed, model: PlainParty) {
@@ -191,18 +234,19 @@ fn Street.send(edit self, me: Who, deed: Deed, model: PlainParty) {
       client.send(Server.referee.record(@id(winner), @id(loser), lawn_game))
     :blow_whistle => client.send(Server.party.blow_whistle())
     :resume => client.send(Server.party.resume())
-    :join(house) => client.send(Server.players.join(details_of(me, house)))
-    :add_gran(house) => client.send(Server.roster.add(details_of(:gran, house)))
+    :join(name, house) => client.send(Server.players.join(details_of(me, name, house)))
+    :add_gran(name, house) => client.send(Server.roster.add(details_of(:gran, name, house)))
     :remove(who) => client.send(Server.roster.remove(@id(who)))
-    :move_house(who, house) => {
-      change = Edit.of(details_of(who, model.houses.get(who) else house), details_of(who, house))
+    :edit_details(who, name, house) => {
+      saved = details_of(who, model.name_of(who), model.houses.get(who) else house)
+      change = Edit.of(saved, details_of(who, name, house))
       _ = client.send(Server.players.update(@id(who), change))
     }
     :set_on_break(who, is_on_break) =>
       client.send(Server.players.set_on_break(@id(who), is_on_break))
   }
 
-  if deed is :join(_) | :add_gran(_) { @learn_ids() }
+  if deed is :join(_, _) | :add_gran(_, _) { @learn_ids() }
 }
 
 fn Street.answer(self, me: Who, them: Who, choice: Answer) {
@@ -253,7 +297,7 @@ fn as_shown(model: PlainParty, card: Card) -> Shown {
 }
 
 fn who_is(neighbor: Neighbor) -> Who {
-  Who.from_name(neighbor.name) else panic("that isn't a name that was given")
+  Who.from_name(neighbor.look_for) else panic("that isn't a description that was given")
 }
 
 fn expect_same_score(model: PlainParty) {
@@ -314,6 +358,7 @@ fn expect_same_standings(ranking: [Standing], model: PlainParty) {
   expect ranking.size == model.houses.size
   for standing in ranking {
     who = who_is(standing.neighbor)
+    expect standing.neighbor.name == model.name_of(who)
     expect standing.neighbor.house == model.houses.get(who)
     expect standing.played == model.cards.count(card => card.has(who) and card.winner is not none)
     expect standing.won == model.cards.count(card => card.winner == who)
@@ -371,6 +416,20 @@ test "however a feud goes, the page tells a host of an earlier denial just if th
       expect desk.texts(css(".{side_in(model, card.players.1).name} .says"))
         == [if model.was_denied_before(card) { denied_before } else { "Hasn't answered" }]
       desk.close()
+    }
+  })
+}
+
+test "however the roster changes, a name is refused just if it's taken at that house" (seed: u32)
+    with scenarios {
+  set_time_limit(5m)
+  play(() => {
+    var model = opening_party()
+    var street = open_street(model)
+    for (me, deed) in make_up_roster_changes(seed) {
+      was_taken = street.attempt(me, deed, model)
+      expect (me, copy deed, was_taken) == (me, copy deed, model.attempt(me, deed))
+      expect_same_standings(street.client(:admin).send(Server.standings.all()).ranking, model)
     }
   })
 }
