@@ -1,8 +1,6 @@
 # Notes
 
 ## Open questions
-The first lets someone gain a point that they shouldn't, so answer it before a release.
-- **What should happen when one person is on the roster twice?** We assume that hosts notice, throw out the extra games and remove one entry. Until then both entries can score against the same neighbor. It takes no cheating: if a host adds Gran and she later makes an account, she's suggested again to those who have played her. The alternatives are to refuse a second player with the same name and house, or to let a host hand her entry over to her account.
 - **May a host confirm their own win?** The brief says that the loser or the host can. We assume not: in their own games a host is just a player. A host who plays should have a second host for those. Without one, their dispute, or their win over someone with no phone, holds up the final result until a player gives way. A host who plays can still rule on their side's other games, blow the whistle, and disable their own opponent.
 - **Does a game that a host throws out use up the pair's one game?** We assume not, since the usual reason is that it was never played. The two may play again, and still produce at most one point. That goes for a confirmed game too, so its point can end up with the other side.
 - **Who counts as a resident?** Anyone who makes an account and gives a house number, and they then see their neighbors' names and house numbers. Nothing checks an address, or that one person has only one account. Hosts can correct or remove a player, and joining can be made invitation-only.
@@ -24,6 +22,7 @@ The first lets someone gain a point that they shouldn't, so answer it before a r
 13. A resident sees only their own open games, and a visitor sees nobody's name.
 14. Nothing that a player does makes a win that their opponent denied look to a host as if it had never been denied.
 15. Nobody but those two players and the hosts can learn of a denial.
+16. No change gives two players the same name at the same house.
 
 Who may see and do what:
 
@@ -49,4 +48,6 @@ Who may see and do what:
 - A host can add a neighbor who has no phone. They can't be challenged in the app, and a host confirms their losses.
 - The final whistle calls off the open challenges. Games that were already reported can still be confirmed, disputed and settled, and a host can resume play. The winning side is only declared once those are all settled.
 - The standings count confirmed games, and rank games played above games won.
+- Joining, a host's adding, and any edit of a name or house number are refused if another player on the roster has that name and house. Capitals, spaces at either end and repeated spaces are ignored, but accents count. The refusal gives the name as it's on the roster, and says what to do.
+- A party that was saved with two such players still opens. Both can play, take a break, change how to pick them out, and be renamed or moved apart. A new spelling of the same name is refused.
 - A house number is a whole number from 1 to 999,999, so 12B joins as 12.

@@ -60,6 +60,7 @@ test "every screen fits its window, with the longest names, games and notes" {
     answer_game(me, denied, :deny)
     _ = me.client.send(Server.games.tell_hosts(denied.id, Edit.of("", longest(500))))
     loser.client.send(Server.games.report(me.id, longest(40), :lost))
+    _ = wordy_resident("Namesake", 1)
     resting.client.send(Server.players.set_on_break(resting.id, true))
     _ = host.send(Server.party.rename(Edit.of("Our block party", longest(60))))
 
@@ -83,6 +84,12 @@ test "every screen fits its window, with the longest names, games and notes" {
       mine.click("I lost")
       if is_spilling(mine) { spills.push("the question about a loss") }
       mine.click("Cancel")
+
+      mine.visit("/account")
+      mine.type("House number", "1")
+      mine.click("Save")
+      expect mine.screen().contains("There's already a {longest(100)} at number 1.")
+      if is_spilling(mine) { spills.push("the refusal of a namesake") }
 
       for address in ["/host", "/host?tab=party", "/people"] {
         desk.visit(address)

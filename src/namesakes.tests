@@ -5,7 +5,8 @@ import test_tabs { BrowserTab, css }
 import server/scenarios { TestClient }
 import ./account { joined, signed_in }
 import ./main { play }
-import ./players { Details, four_neighbors }
+import ./people { invited }
+import ./players { Details, four_neighbors, move_in }
 import ./referee { score }
 import ./roster
 import ./state { UserName }
@@ -104,5 +105,17 @@ test "when someone joins just as a host adds them, only one is taken" {
       expect replies.any(reply => reply.contains("already a Eve at number 7."))
       expect roster_of(host) == ["Ann 1", "Bo 2", "Cy 3", "Di 4", "Eve 7"]
     })
+  })
+}
+
+test "inviting a player again doesn't rename them" {
+  was_invited = each(false, true)
+  play(() => {
+    host = signed_in("admin")
+    _ = move_in(if was_invited { invited("ann").0 } else { joined("ann") }, 1)
+    host.send(Server.roster.add(details("Gran", 1)))
+    expect host.post_call(Server.people.invite("Gran", "ann@example.com", :resident)).status()
+      == 409
+    expect roster_of(host) == ["Gran 1", "ann 1"]
   })
 }

@@ -71,6 +71,7 @@ test "a party with two players called Bo at 2 still opens, and they can carry on
 
     change_details(bo, details => { details.look_for = "Red hat" })
     bo.client.send(Server.players.set_on_break(bo.id, true))
+    expect change_details(bo, details => { details.name = "BO" }) fails e and e.kind is :invalid
     change_details(bo, details => { details.name = "Bo Jr" })
     expect change_details(bo, details => { details.name = "Bo" }) fails e
       and e.message.starts_with("There's already a Bo at number 2.")

@@ -99,8 +99,9 @@ pub fn PlainParty.allows(self, me: Who, deed: Deed) -> Bool {
     :join(name, house) => not @houses.has(me) and not @is_taken(me, name, house)
     :add_gran(name, house) => me.is_host() and not @is_taken(:gran, name, house)
     :remove(who) => me.is_host() and @houses.has(who) and @games_begun(who) == 0
-    :edit_details(who, name, house) =>
-      @may_edit(me, who) and (@is_odd(who) == (house % 2 == 1) or @games_begun(who) == 0) and not @is_taken(who, name, house)
+    :edit_details(who, name, house) => @may_edit(me, who)
+      and (@is_odd(who) == (house % 2 == 1) or @games_begun(who) == 0)
+      and not @is_taken(who, name, house)
     :set_on_break(who, _) => @may_edit(me, who)
   }
 }
@@ -124,7 +125,9 @@ fn PlainParty.may_edit(self, me: Who, who: Who) -> Bool {
 
 // Whether someone else on the roster has this name at this house.
 pub fn PlainParty.is_taken(self, who: Who, name: Str, house: Int) -> Bool {
-  @houses.any((other, theirs) => other != who and theirs == house and tidied(@name_of(other)) == tidied(name))
+  @houses.any(
+    (other, theirs) => other != who and theirs == house and tidied(@name_of(other)) == tidied(name)
+  )
 }
 
 pub fn PlainParty.name_of(self, who: Who) -> Text { @names.get(who) else who.name }

@@ -58,11 +58,29 @@ export query roster(user: User, db: State) -> List<Neighbor> {
     .sorted_by(listed => (listed.house, listed.name[..]))
 }
 
+// Refuses details whose name and house are those of any player but `id`.
+pub fn check_no_namesake(db: State, id: Str, details: Details) {
+  if db.namesake(id, details.name, details.house) is some(name) {
+    fail calls.invalid(
+      "There's already a {name} at number {details.house}. If that's the same person, they should "
+        + "carry on under that entry, and can ask a host about it. If it's someone else, add "
+        + "something to the name, such as \"Jr\".",
+      field: "name",
+    )
+  }
+}
+
 export mutation join(user: User, edit db: State, details: Details) {
+  // A server that let nobody join would keep the rule about names too.
+  claim succeeds
+    == (old db.players.row(user.id) is none
+      and every id: Text { not (old db).is_listed_as(id, details.name, details.house) })
+
   if access.player(db, user, user.id) is some(player) {
     fail calls.invalid("You've already joined, from number {player.house}.")
   }
 
+  check_no_namesake(db, user.id, details)
   db.names.put(user.id, details.name)
   db.players.insert(user.id, Player { house: details.house, look_for: details.look_for })
 }
@@ -78,7 +96,8 @@ fn saved_details(db: State, id: Str, player: Player) -> Details {
 
 export mutation update(user: User, edit db: State, id: Text, change: Edit<Details>) -> Details {
   player = access.player_to_change(db, user, id)
-  edited = change.over(saved_details(db, id, player))
+  saved = saved_details(db, id, player)
+  edited = change.over(saved)
   if side_of(edited.house) != side_of(player.house) and db.game_count(id) > 0 {
     fail calls.invalid(
       "That's across the street, and nobody changes sides once they have a game or a challenge.",
@@ -86,6 +105,8 @@ export mutation update(user: User, edit db: State, id: Text, change: Edit<Detail
     )
   }
 
+  // An earlier release may have saved two namesakes, who can still change their other details.
+  if edited.name != saved.name or edited.house != saved.house { check_no_namesake(db, id, edited) }
   db.names.put(id, edited.name)
   db.players.put(id, Player { ..player, house: edited.house, look_for: edited.look_for })
   edited

@@ -8,6 +8,7 @@ import ./state { Player, State }
 // Adds someone who has no account, such as a child. Hosts confirm their losses for them.
 export mutation add(_: Staff, edit db: State, edit tx: Tx, details: Details) {
   id = tx.new_id()
+  players.check_no_namesake(db, id, details)
   db.names.put(id, details.name)
   db.players.insert(id, Player {
     house: details.house,

@@ -252,6 +252,13 @@ pub fn State.set_game(edit self, pair: Pair, game: Game?) {
   }
 }
 
+// Names an account that's new, or still only invited. A player's name has to be checked first.
+pub fn State.name_newcomer(edit self, id: Str, name: UserName) {
+  require not @players.has(id)
+
+  @names.put(id, name)
+}
+
 pub fn State.has_past_denial(self, reporter: Str, denier: Str) -> Bool {
   @past_denials.has((reporter, denier))
 }
