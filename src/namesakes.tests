@@ -91,6 +91,18 @@ test "nobody is added, moved or renamed to be the same as another player" {
   })
 }
 
+test "a refused form is taken once just its house number is put right" {
+  play(() => {
+    (host, _) = (signed_in("admin"), four_neighbors())
+    desk = host.open_tab("/host?tab=roster")
+    desk.click("Add someone with no phone")
+    add_by_form(desk, "Bo", "2")
+    desk.type("House number", "6")
+    desk.click("Add")
+    expect roster_of(host)[4..] == ["Bo 6"]
+  })
+}
+
 test "when someone joins just as a host adds them, only one is taken" {
   play(() => {
     (host, eve, _) = (signed_in("admin"), joined("Eve"), four_neighbors())
