@@ -260,6 +260,9 @@ pub fn State.name_newcomer(edit self, id: Str, name: UserName) {
 }
 
 pub fn State.has_past_denial(self, reporter: Str, denier: Str) -> Bool {
+  // This ties the claim about the hosts' desk to the rules above.
+  claim result == (@past_denials.row((reporter, denier)) is not none)
+
   @past_denials.has((reporter, denier))
 }
 
@@ -278,9 +281,10 @@ pub fn State.namesake(self, id: Str, name: Str, house: HouseNumber) -> UserName?
   claim (result is none)
     == every other: Text { other == id or not @is_listed_as(other, name, house) }
 
+  key = name_key(name)
   for (other, player) in @players.all().to_list() {
     if other == id or player.house != house { continue }
-    if @names.get(other) is some(theirs) and name_key(theirs) == name_key(name) { return theirs }
+    if @names.get(other) is some(theirs) and name_key(theirs) == key { return theirs }
   }
 
   none
