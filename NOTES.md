@@ -1,10 +1,7 @@
 # Notes
 
 ## Open questions
-- **May a host confirm their own win?** The brief says that the loser or the host can. We assume not: in their own games a host is just a player. A host who plays should have a second host for those. Without one, their dispute, or their win over someone with no phone, holds up the final result until a player gives way. A host who plays can still rule on their side's other games, blow the whistle, and disable their own opponent.
-- **Does a game that a host throws out use up the pair's one game?** We assume not, since the usual reason is that it was never played. The two may play again, and still produce at most one point. That goes for a confirmed game too, so its point can end up with the other side.
-- **Who counts as a resident?** Anyone who makes an account and gives a house number, and they then see their neighbors' names and house numbers. Nothing checks an address, or that one person has only one account. Hosts can correct or remove a player, and joining can be made invitation-only.
-- **May residents see how many games a neighbor has begun?** We assume so, since suggestions show that number and are ranked by it. But it counts open games, so someone who watches two neighbors' numbers go up together can guess that they're playing. Taking away the standings' count leaves just the open ones, so if only two people have one, it's certain. It never shows what they played, or that they're in dispute. Counting only confirmed games would close that, but would send everyone to the same neighbor until their first result was in.
+- **Should a host be told of a past denial when no report is waiting?** We assume not, since the warning was asked for on a report that's waiting for an answer. So a host sees none under Record a game, or when they give the point on a mere challenge. If Ann takes back a denied win and then tells a host in person, the host should ask Bo.
 
 ## Rules that must always hold
 1. A player's side is that of their house number: odd or even.
@@ -34,12 +31,16 @@ Who may see and do what:
 | An admin | What a host sees | Also makes people hosts or admins |
 
 ## Other rules
+- Anyone with an account who gives a house number is a resident. Nothing checks an address, or that one person has only one account.
+- A host is just a player in their own games. With no second host, their dispute, or their win over someone with no phone, holds up the final result until a player gives way. Hosts are trusted with their other powers, such as ruling on their side's other games, blowing the whistle, and disabling an opponent.
+- A game that's thrown out frees the pair, even if it had been confirmed. They may play again, and still produce at most one point.
+- Residents may see how many games a neighbor has begun, open ones included. On a quiet street that can show who has an open game, but never what they played, or that it's in dispute.
 - A challenge is optional, and either player can call it off. Two people can just play, and then report it.
 - "I lost" is the loser's confirmation, so it scores at once. "I won" waits for the loser.
 - If both say that they won, or one says that they haven't played, the game is disputed. It scores nothing until one of them concedes or a host rules.
 - A player can take back their own report, unless the other has claimed the win too. They can do so even if it has been denied, and the dispute's notes go with it.
 - A denial is the answer "We haven't played". Once Bo has denied a report of Ann's, any later report of hers that's waiting for his answer shows hosts "Hasn't answered, but denied an earlier report". That holds however the dispute ended, and for the rest of the party, even if they change sides, or leave the roster and rejoin. It doesn't apply to his reports against her, or to hers against others.
-- A past denial isn't a game or a dispute. It's in no count or suggestion, and stops nobody from changing sides or being removed.
+- A past denial isn't a game or a dispute. It's in no count or suggestion, and stops nobody from changing sides or being removed. In a party that an earlier release saved, only the denials that still stood at the upgrade are known.
 - The app only knows the first game that's reported. If two neighbors play twice before either reports, it's up to them to report and confirm the first.
 - A note is deleted when its dispute ends, but its text can stay in the data folder and its backups. Delete those after the party.
 - There are no draws. Play on until someone wins.
