@@ -25,7 +25,21 @@ pub data Player {
   house: HouseNumber,
   look_for: LookFor = "",  // how a neighbor who has never met them can pick them out
   is_on_break: Bool = false,
-  has_phone: Bool = true,  // If not, a host has added them, and they have no account.
+  has_phone: Bool = true,  // If not, someone else has added them, and they have no account.
+
+  // The player who looks after them, whose ward they are. A guardian and their wards are a
+  // household.
+  guardian_id: Text? = none,
+}
+
+pub const max_wards = 8
+
+pub data PlayerIndexes { guardian: store.Index<Text> }
+
+pub PlayerIndexes is store.Indexes<Text, Player> {
+  fn add_keys(edit self, _id: Text, player: Player) {
+    if player.guardian_id is some(id) { @guardian.add(id) }
+  }
 }
 
 pub type NoteText = Text where it.char_count() <= 500, "Keep it to 500 characters."
@@ -53,7 +67,9 @@ pub type State {
   // By user id, or by an id of its own for a player who has no account. Show these to others, and
   // not email addresses.
   pub names: store.Table<Text, UserName> = store.Table(),
-  pub players: store.Table<Text, Player> = store.Table(),  // by the same ids
+
+  // By the same ids.
+  pub players: store.Table<Text, Player, store.InMemory, PlayerIndexes> = store.Table(),
   pub games: store.Table<Pair, Game, store.InMemory, GameIndexes> = store.Table(),
 
   // By the ids of the note's author and their opponent.
@@ -95,11 +111,42 @@ pub State is saved_state.Stored {
       tx.keeps_rule("only a host names the party or blows the whistle", is_same_party or is_host)
     proved require kept_party
 
-    only_own_details = names.all_changes(before.names, (id, _, _) => id == tx.user_id)
-      and players.all_changes(before.players, (id, _, _) => id == tx.user_id)
-    kept_details =
-      tx.keeps_rule("only you and the hosts can change your details", only_own_details or is_host)
+    only_own_details = names.all_changes(
+      before.names,
+      (id, _, _) => is_own_entry(before, after, tx.user_id, id),
+    )
+      and players.all_changes(
+        before.players,
+        (id, _, _) => is_own_entry(before, after, tx.user_id, id),
+      )
+    kept_details = tx.keeps_rule(
+      "only you, your guardian and the hosts can change your details",
+      only_own_details or is_host,
+    )
     proved require kept_details
+
+    hosts_choose = players.all_changes(before.players, (_, old_player, new_player) => {
+      player = new_player else return true
+      if player.guardian_id == old_player?.guardian_id { return true }
+      if old_player is none and player.guardian_id == tx.user_id { return true }
+      is_host and old_player?.guardian_id != tx.user_id
+    })
+
+    kept_hosts_choose =
+      tx.keeps_rule("only a host who isn't their guardian hands a player on", hosts_choose)
+    proved require kept_hosts_choose
+
+    few_wards = players.all_new_values(
+      before.players,
+      player => player.guardian_id,
+      guardian_id => {
+        id = guardian_id else return true
+        after.ward_count(id) <= 8
+      },
+    )
+
+    kept_few_wards = tx.keeps_rule("nobody looks after more than eight players", few_wards)
+    proved require kept_few_wards
 
     // This isn't an invariant, since an earlier release may have saved two such players.
     no_namesakes = names.all_changes(before.names, (id, old_name, new_name) => {
@@ -214,6 +261,14 @@ pub State is saved_state.Stored {
     kept_sides = checks.keeps_rule("a player who has a game stays on their side", sides_stay)
     proved require kept_sides
 
+    // A household can be broken by a change to a ward, or to their guardian.
+    one_house = players.all_changes(before.players, (id, _, _) => {
+      after.lives_with_guardian(id)
+        and after.wards_of(id).all(ward => after.lives_with_guardian(ward))
+    })
+
+    checks.guard_rule("a household has one house, and just its guardian has an account", one_house)
+
     // This takes two rules as well, since a note can be added, or its dispute can end.
     is_on_dispute = notes.all_changes(before.notes, (key, _, note) => {
       note is none or after.are_in_dispute(key.0, key.1)
@@ -232,6 +287,12 @@ pub State is saved_state.Stored {
 
     proved require if before.is_valid() and checks.have_passed() { after.is_valid() }
   }
+}
+
+// Whether this is the user, one of their wards, or a newcomer whom they're adding as one.
+fn is_own_entry(before: State, after: State, user_id: Str, id: Str) -> Bool {
+  is_new = not before.names.has(id) and not before.players.has(id)
+  before.acts_for(user_id, id) or (is_new and after.guardian_of(id) == user_id)
 }
 
 fn change_by(tx: saved_state.Tx, pair: Pair, before: Game?, after: Game?) -> Change {
@@ -269,6 +330,32 @@ pub fn State.has_past_denial(self, reporter: Str, denier: Str) -> Bool {
 // Returns none for someone who isn't on the roster.
 pub fn State.side_of(self, id: Str) -> Side? {
   @players.get(id).map(player => side_of(player.house))
+}
+
+pub fn State.guardian_of(self, id: Str) -> Text? { @players.get(id)?.guardian_id }
+
+// Whether the user is this player, or looks after them.
+pub fn State.acts_for(self, user_id: Str, id: Str) -> Bool {
+  claim result == (id == user_id or @players.row(id)?.guardian_id == user_id)
+
+  id == user_id or @guardian_of(id) == user_id
+}
+
+pub fn State.wards_of(self, id: Str) -> List<Text> {
+  claim every other: Text {
+    result.has(other) == (@players.row(other)?.guardian_id == id)
+  }
+
+  @players.all_with_key(it => it.guardian, id).keys()
+}
+
+pub fn State.ward_count(self, id: Str) -> Size { @players.count_by(it => it.guardian, id) }
+
+// This is true of anyone who has no guardian.
+fn State.lives_with_guardian(self, id: Str) -> Bool {
+  ward = @players.get(id) else return true
+  guardian = @players.get(ward.guardian_id else return true) else return false
+  guardian.house == ward.house and guardian.has_phone and not ward.has_phone
 }
 
 // This counts challenges and unconfirmed games too.
@@ -330,7 +417,9 @@ fn State.is_denying(self, reporter: Str, denier: Str) -> Bool {
     or @games.get(Pair { odd: denier, even: reporter })?.stage == :disputed(:even, :not_played)
 }
 
-pub spec fn State.is_valid(self) -> Bool { @games_cross_street() and @notes_have_disputes() }
+pub spec fn State.is_valid(self) -> Bool {
+  @games_cross_street() and @notes_have_disputes() and every id: Text { @lives_with_guardian(id) }
+}
 
 spec fn State.notes_have_disputes(self) -> Bool {
   every key: (Text, Text) {
@@ -391,4 +480,10 @@ pub proof fn two_neighbors_make_at_most_one_point(db: State, first: Text, second
   require db.is_valid()
   claim db.points_between(first, second) <= 1
   claim if db.side_of(first) == db.side_of(second) { db.points_between(first, second) == 0 }
+}
+
+pub proof fn nobody_plays_for_both_sides(db: State, user_id: Text, first: Text, second: Text) {
+  require db.is_valid() and db.acts_for(user_id, first) and db.acts_for(user_id, second)
+  claim db.players.row(first)?.house == db.players.row(second)?.house
+  claim db.side_of(first) == db.side_of(second)
 }

@@ -352,3 +352,80 @@ test "after the final whistle, not even a host can start a game, and nobody can 
     expect not is_allowed(before, user_id, role, db => db.set_game(ann_and_bo, game))
   }
 }
+
+fn ward_at(house: HouseNumber, guardian_id: Text?) -> Player {
+  Player { house, has_phone: false, guardian_id }
+}
+
+// Ann looks after Kit, and Bo after Max. Al and Gran live with Ann, and nobody looks after Gran.
+fn street_of_households() -> State {
+  var sample = sample_street()
+  sample.players.insert("al", Player { house: 1 })
+  sample.players.insert("gran", ward_at(1, none))
+  sample.players.insert("kit", ward_at(1, "ann"))
+  sample.players.insert("max", ward_at(2, "bo"))
+  sample
+}
+
+test "a guardian can change a ward's details, and no other resident can" {
+  (user_id, before) = (each("ann", "al", "bo"), street_of_households())
+  may = user_id == "ann"
+  resting = Player { ..ward_at(1, "ann"), is_on_break: true }
+  expect is_allowed(before, user_id, :resident, db => db.names.put("kit", "Kitty")) == may
+  expect is_allowed(before, user_id, :resident, db => db.players.put("kit", resting)) == may
+  expect is_allowed(before, user_id, :resident, db => db.players.remove("kit")) == may
+  expect is_allowed(before, user_id, :resident, db => db.players.put("lu", ward_at(1, "ann")))
+    == may
+}
+
+test "a resident can't make a ward of an account, even their own" {
+  var before = street_of_households()
+  before.names.put("eve", "Eve")
+  expect not is_allowed(
+    before,
+    each("ann", "eve"),
+    :resident,
+    db => db.players.put("eve", ward_at(1, "ann")),
+  )
+}
+
+test "only a host who isn't their guardian hands a player on" {
+  (user_id, role) = (each("ann", "al", "cy"), each(Role.resident, Role.host))
+  (before, next) = (street_of_households(), each<Text?>(none, some("al")))
+  expect is_allowed(before, user_id, role, db => db.players.put("kit", ward_at(1, next)))
+    == (role is :host and user_id != "ann")
+  expect is_allowed(before, user_id, role, db => db.players.put("gran", ward_at(1, "ann")))
+    == (role is :host)
+}
+
+test "nobody looks after more than eight players" {
+  others = each(6, 7)
+  var before = street_of_households()
+  for i in 0..others { before.players.put("child {i}", ward_at(1, "ann")) }
+  expect is_allowed(
+    before,
+    "cy",
+    :host,
+    db => db.players.put(each("lu", "gran"), ward_at(1, "ann")),
+  ) == (others == 6)
+}
+
+test "a household has one house, and just its guardian has an account" {
+  before = street_of_households()
+  (id, player) = each<(Text, Player)>(
+    ("kit", ward_at(5, "ann")),
+    ("ann", Player { house: 5 }),
+    ("ann", ward_at(1, none)),
+    ("gran", ward_at(1, "cy")),
+    ("gran", ward_at(1, "kit")),
+    ("gran", ward_at(1, "gran")),
+    ("gran", ward_at(1, "nobody")),
+    ("al", Player { house: 1, guardian_id: "ann" }),
+  )
+  expect not is_allowed(before, "cy", :host, db => db.players.put(id, player))
+  expect not is_allowed(before, "cy", :host, db => db.players.remove("ann"))
+  expect is_allowed(before, "ann", :resident, db => {
+    db.players.put("ann", Player { house: 6 })
+    db.players.put("kit", ward_at(6, "ann"))
+  })
+}
