@@ -20,9 +20,19 @@ pub fn existing_player(db: State, id: Str) -> Player {
   db.players.get(id) else fail calls.not_found("That neighbor isn't on the roster.")
 }
 
+pub fn own_player(db: State, id: Str) -> Player {
+  db.players.get(id) else fail calls.forbidden("Join a side first, with your house number.")
+}
+
+pub fn check_looks_after(db: State, user_id: Str, id: Str) {
+  if db.guardian_of(id) != user_id { fail calls.forbidden("You don't look after that player.") }
+}
+
 pub fn player_to_change(db: State, user: User, id: Str) -> Player {
-  if id != user.id and not is_host(user) {
-    fail calls.forbidden("Only a host can change someone else's details.")
+  if not db.acts_for(user.id, id) and not is_host(user) {
+    fail calls.forbidden(
+      "Only a host, or whoever looks after them, can change someone else's details."
+    )
   }
 
   existing_player(db, id)
@@ -38,7 +48,7 @@ pub fn meeting(db: State, user_id: Str, opponent_id: Str) -> Meeting {
     == (db.side_of(user_id) is some(mine) and db.side_of(opponent_id) == some(mine.other()))
   claim if succeeds { result.pair.player(result.side) == user_id }
 
-  side = db.side_of(user_id) else fail calls.forbidden("Join a side first, with your house number.")
+  side = side_of(own_player(db, user_id).house)
   if side_of(existing_player(db, opponent_id).house) == side {
     fail calls.invalid("You're on the same side. Only games across the street count.")
   }

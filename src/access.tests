@@ -5,6 +5,7 @@ import server/two_worlds
 import ./account { joined, signed_in }
 import ./denials { deny_and_take_back }
 import ./games { Answer, answer_game, beat, game_between, report_game }
+import ./household { add_ward }
 import ./main { play }
 import ./people { invited }
 import ./players { Details, Resident, four_neighbors, move_in, resident }
@@ -180,6 +181,7 @@ fn set_up_users(name: Str) -> Customer {
   ((clerk, _), (leaver, leaver_id)) =
     (invited("clerk-{name}", :host), invited("left-{name}", :host))
   start_games(user, name)
+  user.client.send(Server.household.remove(add_ward(user, "Guest").id))
   Customer {
     people: [user.client],
     staff: [copy admin, copy clerk],  // They may see every user's data.

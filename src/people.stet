@@ -80,7 +80,7 @@ export mutation set_role(staff: Staff, edit _db: State, edit tx: Tx, id: Text, r
 }
 
 // For someone who has left. They're signed out and can't sign in. Their games stay, but
-// they're no longer suggested as an opponent.
+// their household is no longer suggested as opponents.
 export mutation set_disabled(
   staff: Staff,
   edit db: State,
@@ -90,7 +90,9 @@ export mutation set_disabled(
 ) {
   if is_disabled {
     members.disable(edit tx, id, members.as_staff(staff), database)
-    _ = db.players.update(id, player => { player.is_on_break = true })
+    for member in db.household_of(id) {
+      _ = db.players.update(member, player => { player.is_on_break = true })
+    }
   } else {
     members.enable(edit tx, id, members.as_staff(staff), database)
   }

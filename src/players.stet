@@ -98,18 +98,48 @@ export mutation update(user: User, edit db: State, id: Text, change: Edit<Detail
   player = access.player_to_change(db, user, id)
   saved = saved_details(db, id, player)
   edited = change.over(saved)
-  if side_of(edited.house) != side_of(player.house) and db.game_count(id) > 0 {
+  if edited.house != saved.house and player.guardian_id is some(guardian_id) {
     fail calls.invalid(
-      "That's across the street, and nobody changes sides once they have a game or a challenge.",
+      "{saved.name} lives with {account.name_of(db, guardian_id)}, and can't be moved alone.",
       field: "house",
     )
   }
+
+  check_may_cross(db, id, player, edited.house)
 
   // An earlier release may have saved two namesakes, who can still change their other details.
   if edited.name != saved.name or edited.house != saved.house { check_no_namesake(db, id, edited) }
   db.names.put(id, edited.name)
   db.players.put(id, Player { ..player, house: edited.house, look_for: edited.look_for })
+  if edited.house != saved.house { move_wards(edit db, id, edited.house) }
   edited
+}
+
+fn check_may_cross(db: State, id: Str, player: Player, house: HouseNumber) {
+  if side_of(house) == side_of(player.house) or db.game_count(id) == 0 { return }
+  var reason =
+    "That's across the street, and nobody changes sides once they have a game or a challenge."
+  is_in_household = player.guardian_id is not none or db.ward_count(id) > 0
+  if is_in_household { reason.add(" {account.name_of(db, id)} has one.") }
+  fail calls.invalid(reason, field: "house")
+}
+
+// A refusal undoes the whole mutation, so either all of a household moves or none of it does.
+fn move_wards(edit db: State, guardian_id: Str, house: HouseNumber) {
+  for id in db.wards_of(guardian_id) {
+    ward = access.existing_player(db, id)
+    name = saved_details(db, id, ward).name
+    check_may_cross(db, id, ward, house)
+    if db.namesake(id, name, house) is some(theirs) {
+      fail calls.invalid(
+        "There's already a {theirs} at number {house}. A household moves together, so first add "
+          + "something to {name}'s name, such as \"Jr\".",
+        field: "house",
+      )
+    }
+
+    db.players.put(id, Player { ..ward, house })
+  }
 }
 
 export mutation set_on_break(user: User, edit db: State, id: Text, is_on_break: Bool) {

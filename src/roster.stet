@@ -20,6 +20,10 @@ export mutation add(_: Staff, edit db: State, edit tx: Tx, details: Details) {
 // Someone who has an account keeps it, and can join again unless it's disabled.
 export mutation remove(_: Staff, edit db: State, id: Text) {
   player = access.existing_player(db, id)
+  if db.ward_count(id) > 0 {
+    fail calls.invalid("They look after another player. Choose someone else for that first, or nobody.")
+  }
+
   if db.game_count(id) > 0 {
     fail calls.invalid("They have a game or a challenge. Throw that out first, under All games.")
   }

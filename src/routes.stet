@@ -5,6 +5,7 @@ import ./account
 import ./account_mail
 import ./afternoon
 import ./games
+import ./household
 import ./party
 import ./people
 import ./players
@@ -27,6 +28,7 @@ pub fn add(edit router: backend.Router) {
   account.add_routes(edit router)
   afternoon.add_routes(edit router)
   games.add_routes(edit router)
+  household.add_routes(edit router)
   party.add_routes(edit router)
   people.add_routes(edit router)
   players.add_routes(edit router)

@@ -349,6 +349,13 @@ pub fn State.wards_of(self, id: Str) -> List<Text> {
   @players.all_with_key(it => it.guardian, id).keys()
 }
 
+// This user, and then their wards.
+pub fn State.household_of(self, user_id: Str) -> List<Text> {
+  claim every id: Text { result.has(id) == @acts_for(user_id, id) }
+
+  [Text(user_id)] + @wards_of(user_id)
+}
+
 pub fn State.ward_count(self, id: Str) -> Size { @players.count_by(it => it.guardian, id) }
 
 // This is true of anyone who has no guardian.

@@ -1,0 +1,32 @@
+// The players whom the caller looks after. Their details are edited with the calls in players.stet.
+import calls
+import server/backend { Tx }
+import ./access
+import ./account { UserName }
+import ./players { Details, LookFor }
+import ./state { Player, State }
+
+export mutation add(edit db: State, edit tx: Tx, name: UserName, look_for: LookFor) {
+  house = access.own_player(db, tx.user_id).house
+  id = tx.new_id()
+  players.check_no_namesake(db, id, Details { name, house, look_for })
+  check_has_room(db, tx.user_id)
+  db.names.insert(id, name)
+  db.players.insert(id, Player { house, look_for, has_phone: false, guardian_id: tx.user_id })
+}
+
+pub fn check_has_room(db: State, guardian_id: Str) {
+  if db.ward_count(guardian_id) >= state.max_wards {
+    fail calls.invalid("One player can look after eight others at most.")
+  }
+}
+
+export mutation remove(edit db: State, edit tx: Tx, id: Text) {
+  access.check_looks_after(db, tx.user_id, id)
+  if db.game_count(id) > 0 {
+    fail calls.invalid("{account.name_of(db, id)} has a game or a challenge, so can't be removed.")
+  }
+
+  db.players.remove(id)
+  db.names.remove(id)
+}
