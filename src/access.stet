@@ -28,6 +28,16 @@ pub fn check_looks_after(db: State, user_id: Str, id: Str) {
   if db.guardian_of(id) != user_id { fail calls.forbidden("You don't look after that player.") }
 }
 
+// The id of the player that a call is for. That's the user, unless they name one of their wards.
+pub fn playing_as(db: State, user_id: Str, ward_id: Text?) -> Text {
+  claim succeeds == db.may_play_as(user_id, ward_id)
+  claim if succeeds { result == (ward_id else user_id) }
+
+  id = ward_id else return user_id
+  check_looks_after(db, user_id, id)
+  id
+}
+
 pub fn player_to_change(db: State, user: User, id: Str) -> Player {
   if not db.acts_for(user.id, id) and not is_host(user) {
     fail calls.forbidden(
@@ -38,23 +48,29 @@ pub fn player_to_change(db: State, user: User, id: Str) -> Player {
   existing_player(db, id)
 }
 
-// The caller and someone from across the street. `side` is the caller's.
-pub data Meeting { pair: Pair, side: Side, game: Game? }
+// The player that a call is for, and someone from across the street. `side` is the player's.
+pub data Meeting { player_id: Text, pair: Pair, side: Side, game: Game? }
 
-// This is a player's only way to an open game, so they can only reach their own.
-pub fn meeting(db: State, user_id: Str, opponent_id: Str) -> Meeting {
+// This is a player's only way to an open game, so they can only reach their household's.
+pub fn meeting(db: State, user_id: Str, ward_id: Text?, opponent_id: Str) -> Meeting {
   // Any two players from opposite sides may meet, and no others.
+  spec me = ward_id else user_id
   claim succeeds
-    == (db.side_of(user_id) is some(mine) and db.side_of(opponent_id) == some(mine.other()))
-  claim if succeeds { result.pair.player(result.side) == user_id }
+    == (db.may_play_as(user_id, ward_id)
+      and db.side_of(me) is some(mine)
+      and db.side_of(opponent_id) == some(mine.other()))
+  claim if succeeds {
+    result.player_id == me and result.pair.player(result.side) == me
+  }
 
-  side = side_of(own_player(db, user_id).house)
+  player_id = playing_as(db, user_id, ward_id)
+  side = side_of(own_player(db, player_id).house)
   if side_of(existing_player(db, opponent_id).house) == side {
     fail calls.invalid("You're on the same side. Only games across the street count.")
   }
 
-  pair = Pair(side, user_id, opponent_id)
-  Meeting { pair, side, game: db.games.get(pair) }
+  pair = Pair(side, player_id, opponent_id)
+  Meeting { player_id, pair, side, game: db.games.get(pair) }
 }
 
 // After the final whistle, only a game that has already been reported can move on.
@@ -118,37 +134,46 @@ pub fn was_denied_before(db: State, _host: Staff, pair: Pair, game: Game) -> Boo
   game.stage is :reported(by) and db.has_past_denial(pair.player(by), pair.player(by.other()))
 }
 
-pub fn may_rule(host_id: Str, pair: Pair) -> Bool { pair.side_of(host_id) is none }
+pub fn may_rule(db: State, host_id: Str, pair: Pair) -> Bool {
+  not db.acts_for(host_id, pair.odd) and not db.acts_for(host_id, pair.even)
+}
 
 pub fn games_to_referee(db: State, user: User) -> List<Game> {
   if not is_host(user) { return [] }
   db.games.all()
     .to_list()
-    .filter(((pair, _)) => may_rule(user.id, pair))
+    .filter(((pair, _)) => may_rule(db, user.id, pair))
     .map(((_, game)) => copy game)
 }
 
 pub fn game_to_rule(db: State, _host: Staff, tx: Tx, pair: Pair) -> Game? {
-  if not may_rule(tx.user_id, pair) {
-    fail calls.forbidden("You can't rule on your own game. Ask another host.")
+  if not may_rule(db, tx.user_id, pair) {
+    whose = if tx.user_id == pair.odd or tx.user_id == pair.even { "own" } else { "household's" }
+    fail calls.forbidden("You can't rule on your {whose} game. Ask another host.")
   }
 
   db.games.get(pair)
 }
 
-// What the user has told the hosts about their dispute with this opponent, or "".
-pub fn own_note(db: State, user: User, opponent_id: Str) -> NoteText {
-  claim if result != "" { db.notes.row((user.id, opponent_id))?.owner == user.id }
+// What the user or their ward has told the hosts about a dispute with this opponent, or "".
+pub fn own_note(db: State, user: User, player_id: Str, opponent_id: Str) -> NoteText {
+  claim if result != "" {
+    db.acts_for(user.id, player_id) and db.notes.row((player_id, opponent_id))?.owner == player_id
+  }
 
-  stored = db.notes.get((user.id, opponent_id)) else return ""
-  stored.read(private_rows.read_as(user.id))?.text else ""
+  if not db.acts_for(user.id, player_id) { return "" }
+  stored = db.notes.get((player_id, opponent_id)) else return ""
+  stored.read(private_rows.read_as(player_id))?.text else ""
 }
 
-// What the player on `side` has told the hosts, or "". A host who is the other player gets nothing.
+// What the player on `side` has told the hosts, or "". A host gets nothing from their own
+// household's games.
 pub fn note_for_host(db: State, host: Staff, pair: Pair, side: Side) -> NoteText {
-  claim if result != "" { host.id != pair.odd and host.id != pair.even }
+  claim if result != "" {
+    not db.acts_for(host.id, pair.odd) and not db.acts_for(host.id, pair.even)
+  }
 
-  if not may_rule(host.id, pair) { return "" }
+  if not may_rule(db, host.id, pair) { return "" }
   stored = db.notes.get((pair.player(side), pair.player(side.other()))) else return ""
   stored.read(private_rows.read_as(stored.owner))?.text else ""
 }

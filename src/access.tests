@@ -12,6 +12,7 @@ import ./players { Details, Resident, four_neighbors, move_in, resident }
 import ./referee { start_dispute }
 import ./party
 import ./roster
+import ./afternoon
 
 // This fails if a user can see or change what's another's, or use what's only for staff. It finds
 // each export by itself, so keep it when you replace the example. If the app is meant to share
@@ -181,7 +182,8 @@ fn set_up_users(name: Str) -> Customer {
   ((clerk, _), (leaver, leaver_id)) =
     (invited("clerk-{name}", :host), invited("left-{name}", :host))
   start_games(user, name)
-  user.client.send(Server.household.remove(add_ward(user, "Guest").id))
+  start_games(add_ward(user, "child-{name}"), "child-{name}")
+  user.client.send(Server.household.remove(add_ward(user, "guest-{name}").id))
   Customer {
     people: [user.client],
     staff: [copy admin, copy clerk],  // They may see every user's data.
@@ -194,10 +196,13 @@ fn set_up_users(name: Str) -> Customer {
 // Takes a game from a challenge to a dispute, by way of each answer that leaves it open.
 fn start_games(user: Resident, name: Str) {
   rival = resident("rival-{name}", 2)
-  user.client.send(Server.games.challenge(rival.id, "Bocce"))
+  user.client.send(Server.games.challenge(rival.id, "Bocce", user.ward_id))
   answer_game(user, rival, :withdraw)
   report_game(rival, user, :won)
   answer_game(user, rival, :deny)
   answer_game(user, rival, :contest)
-  _ = user.client.send(Server.games.tell_hosts(rival.id, Edit.of("", "A note from {name}")))
+  _ = user.client.send(
+    Server.games.tell_hosts(rival.id, Edit.of("", "A note from {name}"), user.ward_id)
+  )
+  _ = user.client.send(Server.afternoon.mine(user.ward_id))
 }

@@ -10,42 +10,55 @@ import ./suggestions { Candidate }
 
 pub data Suggestion { neighbor: Neighbor, game_count: Size }
 
-// Both lists are empty for someone who hasn't joined a side.
-pub data Afternoon { opponents: List<Opponent> = [], suggestions: List<Suggestion> = [] }
-
-export query mine(user: User, db: State) -> Afternoon {
-  claim succeeds and every it in result.opponents { is_up_to_date(db, user.id, it) }
-  claim succeeds and every it in result.suggestions { is_free_to_meet(db, user.id, it.neighbor.id) }
-
-  // The list is only short if there's nobody else to meet.
-  claim succeeds
-    and result.suggestions.size
-      == min(3, db.players.entries().count(((id, _)) => is_free_to_meet(db, user.id, id)))
-
-  // Nobody is suggested twice.
-  claim succeeds and every id: Text { result.suggestions.count(it => it.neighbor.id == id) <= 1 }
-
-  me = access.player(db, user, user.id) else return Afternoon {}
-  opponents = opponents_of(db, user, side_of(me.house))
-  Afternoon { opponents, suggestions: suggest(db, user.id, me.house, opponents) }
+// This is empty for someone who hasn't joined a side.
+pub data Afternoon {
+  player: Neighbor? = none,
+  opponents: List<Opponent> = [],
+  suggestions: List<Suggestion> = [],
 }
 
-pub fn opponents_of(db: State, user: User, side: Side) -> List<Opponent> {
-  proved require db.side_of(user.id) == side
-  claim succeeds and every it in result { is_up_to_date(db, user.id, it) }
+// The user's afternoon, or that of someone whom they look after.
+export query mine(user: User, db: State, ward_id: Text? = none) -> Afternoon {
+  spec my_id = ward_id else user.id
+  claim succeeds == db.may_play_as(user.id, ward_id)
+  claim fails or every it in result.opponents { is_up_to_date(db, my_id, it) }
+  claim fails or every it in result.suggestions { is_free_to_meet(db, my_id, it.neighbor.id) }
+
+  // The list is only short if there's nobody else to meet.
+  claim fails
+    or result.suggestions.size
+      == min(3, db.players.entries().count(((id, _)) => is_free_to_meet(db, my_id, id)))
+
+  // Nobody is suggested twice.
+  claim fails or every id: Text { result.suggestions.count(it => it.neighbor.id == id) <= 1 }
+
+  player_id = access.playing_as(db, user.id, ward_id)
+  me = access.player(db, user, player_id) else return Afternoon {}
+  opponents = opponents_of(db, user, ward_id, side_of(me.house))
+  Afternoon {
+    player: Neighbor(db, player_id, me),
+    opponents,
+    suggestions: suggest(db, player_id, me.house, opponents),
+  }
+}
+
+pub fn opponents_of(db: State, user: User, ward_id: Text?, side: Side) -> List<Opponent> {
+  spec my_id = ward_id else user.id
+  proved require db.may_play_as(user.id, ward_id) and db.side_of(my_id) == side
+  claim succeeds and every it in result { is_up_to_date(db, my_id, it) }
   claim succeeds
-    and result.count(it => is_free_to_meet(db, user.id, it.neighbor.id))
-      == db.players.entries().count(((id, _)) => is_free_to_meet(db, user.id, id))
+    and result.count(it => is_free_to_meet(db, my_id, it.neighbor.id))
+      == db.players.entries().count(((id, _)) => is_free_to_meet(db, my_id, id))
   claim succeeds and every id: Text { result.count(it => it.neighbor.id == id) <= 1 }
 
   everyone = players.roster(user, db)
   across = everyone.filter(neighbor => neighbor.side != side)
-  opponents = across.map(neighbor => Opponent(db, user, neighbor.id))
+  opponents = across.map(neighbor => Opponent(db, user, ward_id, neighbor.id))
 
   // The counts in the claims are followed from one list to the next.
-  spec free_count = db.players.entries().count(((id, _)) => is_free_to_meet(db, user.id, id))
-  prove everyone.count(it => is_free_to_meet(db, user.id, it.id)) == free_count
-  prove across.count(it => is_free_to_meet(db, user.id, it.id)) == free_count
+  spec free_count = db.players.entries().count(((id, _)) => is_free_to_meet(db, my_id, id))
+  prove everyone.count(it => is_free_to_meet(db, my_id, it.id)) == free_count
+  prove across.count(it => is_free_to_meet(db, my_id, it.id)) == free_count
   prove opponents.map(it => it.neighbor) == across
   prove every id: Text {
     across.count(it => it.id == id) <= everyone.count(it => it.id == id)

@@ -3,15 +3,19 @@
 import ../share/game { Game, LawnGame }
 import ../share/street { Side }
 import ./pair { Pair }
+import ./state { State }
 
-// What someone is to one game. A host is only the referee of games that they aren't playing in.
+// What someone is to one game. A guardian is the player in their wards' games, and a host is only
+// the referee of other households'.
 pub type Part = player(Side) | referee | bystander
 
-pub fn part_in(pair: Pair, user_id: Str, is_host: Bool) -> Part {
-  claim (result is :referee) == (is_host and user_id != pair.odd and user_id != pair.even)
-  claim if result is :player(side) { pair.player(side) == user_id }
+pub fn part_in(db: State, pair: Pair, user_id: Str, is_host: Bool) -> Part {
+  claim (result is :referee)
+    == (is_host and not db.acts_for(user_id, pair.odd) and not db.acts_for(user_id, pair.even))
+  claim if result is :player(side) { db.acts_for(user_id, pair.player(side)) }
 
-  if pair.side_of(user_id) is some(side) { return :player(side) }
+  if db.acts_for(user_id, pair.odd) { return :player(:odd) }
+  if db.acts_for(user_id, pair.even) { return :player(:even) }
   if is_host { :referee } else { :bystander }
 }
 

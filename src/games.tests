@@ -9,14 +9,14 @@ import ./players { Resident, resident }
 with scenarios
 
 pub fn report_game(player: Resident, opponent: Resident, outcome: Outcome) {
-  player.client.send(Server.games.report(opponent.id, "Cornhole", outcome))
+  player.client.send(Server.games.report(opponent.id, "Cornhole", outcome, player.ward_id))
 }
 
 // Scores a point for the winner's side.
 pub fn beat(winner: Resident, loser: Resident) { report_game(loser, winner, :lost) }
 
 pub fn game_between(player: Resident, opponent: Resident) -> Game? {
-  player.client.send(Server.games.opponent(opponent.id)).game
+  player.client.send(Server.games.opponent(opponent.id, player.ward_id)).game
 }
 
 pub fn stage_between(player: Resident, opponent: Resident) -> Stage? {
@@ -25,7 +25,7 @@ pub fn stage_between(player: Resident, opponent: Resident) -> Stage? {
 
 pub fn answer_game(player: Resident, opponent: Resident, choice: Answer) {
   seen = game_between(player, opponent) else panic("they have no game")
-  player.client.send(Server.games.answer(opponent.id, Seen.of(seen), choice))
+  player.client.send(Server.games.answer(opponent.id, Seen.of(seen), choice, player.ward_id))
 }
 
 test "a win counts once the loser confirms it, and the winner can't do that for them" {

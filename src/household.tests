@@ -5,7 +5,7 @@ import server/scenarios { TestClient }
 import ../share/street { HouseNumber }
 import ./account { joined, signed_in }
 import ./afternoon
-import ./games { beat }
+import ./games { beat, stage_between }
 import ./main { play }
 import ./people
 import ./players { Resident, four_neighbors }
@@ -13,8 +13,7 @@ import ./roster
 
 with scenarios
 
-// Ann is at 1 and looks after Kit, and Bo is at 2 and looks after Max. Cy is at 3, and Di at 4. A
-// ward's client is their guardian's.
+// Ann is at 1 and looks after Kit, and Bo is at 2 and looks after Max. Cy is at 3, and Di at 4.
 pub data Families {
   admin: TestClient,
   ann: Resident,
@@ -33,7 +32,8 @@ pub fn families() -> Families {
 
 pub fn add_ward(guardian: Resident, name: UserName) -> Resident {
   guardian.client.send(Server.household.add(name, ""))
-  Resident { id: id_of(guardian.client, name), client: guardian.client }
+  id = id_of(guardian.client, name)
+  Resident { id, client: guardian.client, ward_id: id }
 }
 
 pub fn id_of(client: TestClient, name: Str) -> Text {
@@ -81,7 +81,7 @@ test "a household moves together or not at all" {
     expect move(mover, kit.id, 5) fails e
       and e.message == "Kit lives with Ann, and can't be moved alone."
 
-    beat(kit, di)
+    ann.client.send(Server.games.challenge(di.id, "Kubb", kit.id))
     expect move(mover, ann.id, 6) fails e and e.message.ends_with("or a challenge. Kit has one.")
     admin.send(Server.roster.add(Details { name: "Kit", house: 7, look_for: "" }))
     expect move(mover, ann.id, 7) fails e
@@ -91,6 +91,7 @@ test "a household moves together or not at all" {
 
     move(mover, ann.id, 5)
     expect houses(admin) == "Bo 2, Max 2, Cy 3, Di 4, Ann 5, Kit 5, Kit 7"
+    expect stage_between(kit, di) == :challenged(:odd)
     beat(ann, bo)
     expect move(mover, ann.id, 6) fails e and e.message.ends_with("Ann has one.")
   })

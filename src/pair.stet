@@ -19,11 +19,3 @@ pub fn Pair.new(side: Side, player_id: Str, opponent_id: Str) -> Pair {
 pub fn Pair.player(self, side: Side) -> Str {
   if side is :odd { @odd } else { @even }
 }
-
-// Returns none for anyone but these two.
-pub fn Pair.side_of(self, id: Str) -> Side? {
-  claim (result is none) == (id != @odd and id != @even)
-  claim if result is some(side) { @player(side) == id }
-
-  if id == @odd { :odd } else if id == @even { :even } else { none }
-}

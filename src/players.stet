@@ -17,7 +17,12 @@ pub data Neighbor {
   look_for: Text,
   is_on_break: Bool,
   has_phone: Bool,
+  guardian: Named?,
 }
+
+pub data Named { id: Text, name: Text }
+
+pub fn Named.new(db: State, id: Str) -> Named { Named { id, name: account.name_of(db, id) } }
 
 // What a player says about themselves.
 pub data Details { name: UserName, house: HouseNumber, look_for: LookFor }
@@ -34,6 +39,7 @@ pub fn Neighbor.new(db: State, id: Str, player: Player) -> Neighbor {
     look_for: player.look_for,
     is_on_break: player.is_on_break,
     has_phone: player.has_phone,
+    guardian: player.guardian_id.map(guardian_id => Named(db, guardian_id)),
   }
 }
 

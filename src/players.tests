@@ -9,8 +9,8 @@ import ./main { play }
 import ./people
 import ./referee { score }
 
-// Someone in a scene who has joined a side.
-pub data Resident { id: Text, client: TestClient }
+// Someone in a scene who has joined a side. A ward has their guardian's client, and a `ward_id`.
+pub data Resident { id: Text, client: TestClient, ward_id: Text? = none }
 
 pub fn resident(name: Str, house: HouseNumber) -> Resident { move_in(joined(name), house) }
 

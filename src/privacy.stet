@@ -1,6 +1,6 @@
-// Proves what a resident can't learn about other people's open games. Each function here runs some
-// queries, changes such a game, and runs them again. Nothing calls them. Add each new query that a
-// resident can use to one of them.
+// Proves what a resident can't learn about other households' open games. Each function here runs
+// some queries, changes such a game, and runs them again. Nothing calls them. Add each new query
+// that a resident can use to one of them.
 import server/backend { Staff, User }
 import server/private_rows { Private }
 import ../share/game { Game }
@@ -22,17 +22,23 @@ fn reply<T, E>(query: fn() -> T fails E) -> Reply<T, E> {
   :sent(query() catch refusal { return :refused(refusal) })
 }
 
-// This doesn't use access.stet, so that a mistake there can't change what's proved.
-fn is_hidden_from(user: User, pair: Pair, game: Game?) -> Bool {
+// These two don't use access.stet or `acts_for`, so that a mistake there can't change what's
+// proved.
+fn is_in_household(db: State, user_id: Str, id: Str) -> Bool {
+  id == user_id or db.players.get(id)?.guardian_id == user_id
+}
+
+fn is_hidden_from(db: State, user: User, pair: Pair, game: Game?) -> Bool {
   user.role < Role.host.rank()
-    and user.id != pair.odd
-    and user.id != pair.even
+    and not is_in_household(db, user.id, pair.odd)
+    and not is_in_household(db, user.id, pair.even)
     and game?.stage is not some(:won(_, _))
 }
 
 // Starts, changes or removes an open game. Returns false, and does nothing, if the user may know.
 fn change_secretly(edit db: State, user: User, pair: Pair, other: Game?) -> Bool {
-  if not is_hidden_from(user, pair, db.games.get(pair)) or not is_hidden_from(user, pair, other) {
+  if not is_hidden_from(db, user, pair, db.games.get(pair))
+      or not is_hidden_from(db, user, pair, other) {
     return false
   }
 
@@ -44,6 +50,7 @@ fn change_secretly(edit db: State, user: User, pair: Pair, other: Game?) -> Bool
 pub fn lookups_hide_open_games(
   edit db: State,
   user: User,
+  ward_id: Text?,
   id: Text,
   pair: Pair,
   other: Game?,
@@ -53,7 +60,7 @@ pub fn lookups_hide_open_games(
   was = copy db
   if not change_secretly(edit db, user, pair, other) { return proof_only(true) }
   before = (
-    reply(() => games.opponent(user, was, id)),
+    reply(() => games.opponent(user, was, id, ward_id)),
     reply(() => players.details(user, was, id)),
     reply(() => players.me(user, was)),
     reply(() => players.roster(user, was)),
@@ -61,7 +68,7 @@ pub fn lookups_hide_open_games(
   )
 
   after = (
-    reply(() => games.opponent(user, db, id)),
+    reply(() => games.opponent(user, db, id, ward_id)),
     reply(() => players.details(user, db, id)),
     reply(() => players.me(user, db)),
     reply(() => players.roster(user, db)),
@@ -115,94 +122,116 @@ pub fn waiting_count_hides_open_games(
 pub fn suggestions_hide_how_games_stand(
   edit db: State,
   user: User,
+  ward_id: Text?,
   pair: Pair,
   other: Game,
 ) -> ProofOnly<Bool> fails nothing {
   claim result
 
   if not db.games.has(pair) { return proof_only(true) }
-  before = reply(() => afternoon.mine(user, db))
+  before = reply(() => afternoon.mine(user, db, ward_id))
   spec was = db
   if not change_secretly(edit db, user, pair, other) { return proof_only(true) }
+  spec my_id = ward_id else user.id
+  spec may_play = db.may_play_as(user.id, ward_id)
   prove every id: Text { db.game_count(id) == was.game_count(id) }
   prove every id: Text {
-    if db.are_opposite(user.id, id) { identical(Opponent(db, user, id), Opponent(was, user, id)) }
+    if may_play and db.are_opposite(my_id, id) {
+      identical(Opponent(db, user, ward_id, id), Opponent(was, user, ward_id, id))
+    }
   }
 
   prove identical(players.roster(user, db), players.roster(user, was))
   prove every side: Side {
-    if db.side_of(user.id) == side {
-      identical(afternoon.opponents_of(db, user, side), afternoon.opponents_of(was, user, side))
+    if may_play and db.side_of(my_id) == side {
+      identical(
+        afternoon.opponents_of(db, user, ward_id, side),
+        afternoon.opponents_of(was, user, ward_id, side),
+      )
     }
   }
 
-  prove if db.players.row(user.id) is some(me) {
-    opponents = afternoon.opponents_of(db, user, side_of(me.house))
+  prove if may_play and db.players.row(my_id) is some(me) {
+    opponents = afternoon.opponents_of(db, user, ward_id, side_of(me.house))
     identical(
-      afternoon.suggest(db, user.id, me.house, opponents),
-      afternoon.suggest(was, user.id, me.house, opponents),
+      afternoon.suggest(db, my_id, me.house, opponents),
+      afternoon.suggest(was, my_id, me.house, opponents),
     )
   }
 
-  after = reply(() => afternoon.mine(user, db))
+  after = reply(() => afternoon.mine(user, db, ward_id))
   proof_only(identical(before, after))
 }
 
-// What one player tells the hosts makes no difference to anyone else's own screens.
+// What one player tells the hosts makes no difference to another household's own screens.
 pub fn players_see_only_own_notes(
   edit db: State,
   user: User,
+  ward_id: Text?,
   id: Text,
   key: (Text, Text),
   note: Private<Note>,
 ) -> ProofOnly<Bool> fails nothing {
   claim result
 
-  if key.0 == user.id { return proof_only(true) }
-  before = (reply(() => games.opponent(user, db, id)), reply(() => afternoon.mine(user, db)))
+  if is_in_household(db, user.id, key.0) { return proof_only(true) }
+  before = (
+    reply(() => games.opponent(user, db, id, ward_id)),
+    reply(() => afternoon.mine(user, db, ward_id)),
+  )
   spec was = db
   db.notes.put(key, note)
+  spec my_id = ward_id else user.id
+  spec may_play = db.may_play_as(user.id, ward_id)
   prove every other: Text {
-    identical(access.own_note(db, user, other), access.own_note(was, user, other))
+    identical(access.own_note(db, user, my_id, other), access.own_note(was, user, my_id, other))
   }
 
   prove every other: Text {
-    if db.are_opposite(user.id, other) {
-      identical(Opponent(db, user, other), Opponent(was, user, other))
+    if may_play and db.are_opposite(my_id, other) {
+      identical(Opponent(db, user, ward_id, other), Opponent(was, user, ward_id, other))
     }
   }
 
   prove identical(players.roster(user, db), players.roster(user, was))
   prove every side: Side {
-    if db.side_of(user.id) == side {
-      identical(afternoon.opponents_of(db, user, side), afternoon.opponents_of(was, user, side))
+    if may_play and db.side_of(my_id) == side {
+      identical(
+        afternoon.opponents_of(db, user, ward_id, side),
+        afternoon.opponents_of(was, user, ward_id, side),
+      )
     }
   }
 
-  prove if db.players.row(user.id) is some(me) {
-    opponents = afternoon.opponents_of(db, user, side_of(me.house))
+  prove if may_play and db.players.row(my_id) is some(me) {
+    opponents = afternoon.opponents_of(db, user, ward_id, side_of(me.house))
     identical(
-      afternoon.suggest(db, user.id, me.house, opponents),
-      afternoon.suggest(was, user.id, me.house, opponents),
+      afternoon.suggest(db, my_id, me.house, opponents),
+      afternoon.suggest(was, my_id, me.house, opponents),
     )
   }
 
-  after = (reply(() => games.opponent(user, db, id)), reply(() => afternoon.mine(user, db)))
+  after = (
+    reply(() => games.opponent(user, db, id, ward_id)),
+    reply(() => afternoon.mine(user, db, ward_id)),
+  )
   proof_only(identical(before, after))
 }
 
-// Nor does it to the desk of a host who is their opponent.
+// Nor does it to the desk of a host who is their opponent, or looks after their opponent.
 pub fn desk_hides_opponents_note(
   edit db: State,
   host: Staff,
   author_id: Text,
+  opponent_id: Text,
   note: Private<Note>,
 ) -> ProofOnly<Bool> fails nothing {
   claim result
 
+  if not is_in_household(db, host.id, opponent_id) { return proof_only(true) }
   before = reply(() => referee.matches(host, db))
   spec was = db
-  db.notes.put((author_id, host.id), note)
+  db.notes.put((author_id, opponent_id), note)
   prove every pair: Pair {
     every side: Side {
       identical(

@@ -9,7 +9,7 @@ import ./pair { Pair }
 import ./players { Neighbor }
 import ./state { State }
 
-// A game with its two players. `may_rule` is false for the host's own.
+// A game with its two players. `may_rule` is false for those of the host's household.
 pub data Match {
   odd: Neighbor,
   even: Neighbor,
@@ -40,7 +40,7 @@ export query matches(host: Staff, db: State) -> List<Match> {
       odd: players.neighbor(db, pair.odd),
       even: players.neighbor(db, pair.even),
       game,
-      may_rule: access.may_rule(host.id, pair),
+      may_rule: access.may_rule(db, host.id, pair),
       was_denied_before: access.was_denied_before(db, host, pair, game),
       odd_note: access.note_for_host(db, host, pair, :odd),
       even_note: access.note_for_host(db, host, pair, :even),
@@ -58,12 +58,12 @@ export mutation rule(
   seen: Seen<Game>,
   verdict: Verdict,
 ) {
-  // A host who isn't playing can always settle the game that they've been shown.
+  // A host whose household isn't playing can always settle the game that they've been shown.
   spec saved_as = Pair { odd: odd_id, even: even_id }
   claim if old db.games.row(saved_as) == seen.value
       and not seen.value.is_challenge()
-      and tx.user_id != odd_id
-      and tx.user_id != even_id {
+      and not old db.acts_for(tx.user_id, odd_id)
+      and not old db.acts_for(tx.user_id, even_id) {
     succeeds
   }
 
@@ -97,13 +97,13 @@ export mutation record(
   loser_id: Text,
   lawn_game: LawnGame,
 ) {
-  // A first game is always taken from a host who isn't in it, and a rematch never is.
+  // A first game is always taken from a host whose household isn't in it. A rematch never is.
   claim succeeds
     == (old db.are_opposite(winner_id, loser_id)
       and (old db.game_between(winner_id, loser_id))?.stage is none | some(:challenged(_))
       and not old db.is_over
-      and tx.user_id != winner_id
-      and tx.user_id != loser_id)
+      and not old db.acts_for(tx.user_id, winner_id)
+      and not old db.acts_for(tx.user_id, loser_id))
   claim if succeeds { db.winner_between(winner_id, loser_id) == winner_id }
 
   side = side_of(access.existing_player(db, winner_id).house)

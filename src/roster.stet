@@ -21,7 +21,9 @@ export mutation add(_: Staff, edit db: State, edit tx: Tx, details: Details) {
 export mutation remove(_: Staff, edit db: State, id: Text) {
   player = access.existing_player(db, id)
   if db.ward_count(id) > 0 {
-    fail calls.invalid("They look after another player. Choose someone else for that first, or nobody.")
+    fail calls.invalid(
+      "They look after another player. Choose someone else for that first, or nobody."
+    )
   }
 
   if db.game_count(id) > 0 {

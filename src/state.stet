@@ -72,7 +72,8 @@ pub type State {
   pub players: store.Table<Text, Player, store.InMemory, PlayerIndexes> = store.Table(),
   pub games: store.Table<Pair, Game, store.InMemory, GameIndexes> = store.Table(),
 
-  // By the ids of the note's author and their opponent.
+  // By the ids of the note's author and their opponent. A guardian writes one in their ward's name,
+  // so it stays with the ward.
   pub notes: store.Table<(Text, Text), Private<Note>> = store.Table(),
 
   // The denials that no game shows any more, by the ids of the reporter and of the player who
@@ -161,14 +162,16 @@ pub State is saved_state.Stored {
     proved require kept_no_namesakes
 
     own_notes = notes.all_changes(before.notes, (key, _, note) => {
-      note is none or (key.0 == tx.user_id and note?.owner == tx.user_id)
+      note is none or (before.acts_for(tx.user_id, key.0) and note?.owner == key.0)
     })
 
     kept_own_notes = tx.keeps_rule("nobody writes a note in another's name", own_notes)
     proved require kept_own_notes
 
     notes_stay = notes.all_changes(before.notes, (key, _, note) => {
-      note is not none or key.0 == tx.user_id or not after.are_in_dispute(key.0, key.1)
+      note is not none
+        or before.acts_for(tx.user_id, key.0)
+        or not after.are_in_dispute(key.0, key.1)
     })
 
     // Its proof needs to know that two people's game is only ever saved one way round.
@@ -178,7 +181,7 @@ pub State is saved_state.Stored {
     }
 
     to_own_games = games.all_changes(before.games, (pair, old_game, new_game) => {
-      change_by(tx, pair, old_game, new_game).is_by_player_or_host()
+      change_by(tx, before, pair, old_game, new_game).is_by_player_or_host()
     })
 
     kept_to_own_games =
@@ -186,35 +189,48 @@ pub State is saved_state.Stored {
     proved require kept_to_own_games
 
     loser_confirms = games.all_changes(before.games, (pair, old_game, new_game) => {
-      change_by(tx, pair, old_game, new_game).is_confirmed_by_loser_or_host()
+      change_by(tx, before, pair, old_game, new_game).is_confirmed_by_loser_or_host()
     })
 
     kept_loser_confirms = tx.keeps_rule("only the loser or a host confirms a win", loser_confirms)
     proved require kept_loser_confirms
 
+    // This is the harm that the rule above is for, so it doesn't ask who is playing which part.
+    no_own_wins = games.all_changes(before.games, (pair, old_game, new_game) => {
+      some(:won(side, _)) = new_game?.stage else return true
+      winner = pair.player(side)
+      new_game == old_game
+        or not (before.acts_for(tx.user_id, winner) or after.acts_for(tx.user_id, winner))
+    })
+
+    tx.guard_rule("nobody confirms a win for their own household", no_own_wins)
+    if not tx.skips_proof {
+      proved require if before.is_valid() { no_own_wins }
+    }
+
     results = games.all_changes(before.games, (pair, old_game, new_game) => {
-      change_by(tx, pair, old_game, new_game).keeps_confirmed_result()
+      change_by(tx, before, pair, old_game, new_game).keeps_confirmed_result()
     })
 
     kept_results = tx.keeps_rule("only a host can change a confirmed result", results)
     proved require kept_results
 
     own_words = games.all_changes(before.games, (pair, old_game, new_game) => {
-      change_by(tx, pair, old_game, new_game).speaks_only_for_self()
+      change_by(tx, before, pair, old_game, new_game).speaks_only_for_self()
     })
 
     kept_own_words = tx.keeps_rule("nobody reports or disputes in another's name", own_words)
     proved require kept_own_words
 
     first_games = games.all_changes(before.games, (pair, old_game, new_game) => {
-      change_by(tx, pair, old_game, new_game).keeps_first_game()
+      change_by(tx, before, pair, old_game, new_game).keeps_first_game()
     })
 
     kept_first_games = tx.keeps_rule("only the first game counts", first_games)
     proved require kept_first_games
 
     in_time = games.all_changes(before.games, (pair, old_game, new_game) => {
-      not before.is_over or not change_by(tx, pair, old_game, new_game).adds_game()
+      not before.is_over or not change_by(tx, before, pair, old_game, new_game).adds_game()
     })
 
     kept_in_time = tx.keeps_rule("no new game is reported after the final whistle", in_time)
@@ -295,8 +311,9 @@ fn is_own_entry(before: State, after: State, user_id: Str, id: Str) -> Bool {
   before.acts_for(user_id, id) or (is_new and after.guardian_of(id) == user_id)
 }
 
-fn change_by(tx: saved_state.Tx, pair: Pair, before: Game?, after: Game?) -> Change {
-  Change { by: part_in(pair, tx.user_id, is_host: tx.role >= Role.host.rank()), before, after }
+// `db` is the state before the change, which says whom the user looks after.
+fn change_by(tx: saved_state.Tx, db: State, pair: Pair, before: Game?, after: Game?) -> Change {
+  Change { by: part_in(db, pair, tx.user_id, is_host: tx.role >= Role.host.rank()), before, after }
 }
 
 // Saves a pair's game, or removes it if it's none. The notes on a dispute go when it ends, but a
@@ -446,6 +463,12 @@ spec fn State.games_cross_street(self) -> Bool {
 }
 
 pub proof fn new_state_is_valid() { claim State {}.is_valid() }
+
+// Whether a call names no ward, or one of the user's.
+pub spec fn State.may_play_as(self, user_id: Text, ward_id: Text?) -> Bool {
+  id = ward_id else return true
+  @players.row(id)?.guardian_id == user_id
+}
 
 pub spec fn State.are_opposite(self, first: Text, second: Text) -> Bool {
   @players.row(first) is some(one)

@@ -378,6 +378,39 @@ test "a guardian can change a ward's details, and no other resident can" {
     == may
 }
 
+test "a guardian may make just the changes to a ward's game that a player could, even as a host" {
+  (before, role) = (each(all_games()), each(Role.resident, Role.host))
+  kit_and_max = Pair { odd: "kit", even: "max" }
+  var sample = street_of_households()
+  sample.set_game(ann_and_bo, before)
+  sample.set_game(kit_and_max, before)
+  for after in all_games() {
+    for id in ["ann", "bo", "al"] {
+      expect is_allowed(sample, id, role, db => db.set_game(kit_and_max, after))
+        == is_allowed(sample, id, role, db => db.set_game(ann_and_bo, after))
+    }
+  }
+}
+
+test "only their guardian writes or removes a ward's note, which is in the ward's name" {
+  (user_id, owner) = (each("ann", "al", "bo"), each("ann", "kit"))
+  var before = street_of_households()
+  before.set_game(Pair { odd: "kit", even: "bo" }, game_at(:disputed(:odd, :not_played)))
+  expect is_allowed(before, user_id, :host, db => db.notes.put(("kit", "bo"), note_by(owner)))
+    == (user_id == "ann" and owner == "kit")
+  before.notes.put(("kit", "bo"), note_by("kit"))
+  expect is_allowed(before, user_id, :host, db => db.notes.remove(("kit", "bo")))
+    == (user_id == "ann")
+}
+
+test "a host can't confirm a win for a ward whom they take on in the same change" {
+  (user_id, ward) = (each("ann", "cy"), each("gran", "lu"))
+  expect is_allowed(street_of_households(), user_id, :host, db => {
+    db.players.put(ward, ward_at(1, "ann"))
+    db.set_game(Pair { odd: ward, even: "bo" }, game_at(:won(:odd, :host)))
+  }) == (user_id == "cy")
+}
+
 test "a resident can't make a ward of an account, even their own" {
   var before = street_of_households()
   before.names.put("eve", "Eve")
