@@ -5,10 +5,12 @@ import test_tabs { css }
 import server/scenarios { anonymous, kill, start }
 import ./account { signed_in }
 import ./games { answer_game, game_between, report_game }
+import ./household { Families, add_ward, families }
 import ./main { play }
 import ./players { Resident, four_neighbors }
 import ./referee { ruling, score }
 import ./scores
+import ./roster
 
 with scenarios, test_tabs
 
@@ -138,5 +140,43 @@ test "a denial that's sent just as the report is taken back is either refused or
       report_game(ann, bo, :won)
       expect host.send(Server.referee.matches()).map(it => it.was_denied_before) == [is_denied]
     })
+  })
+}
+
+// What the desk says of the even player in each game that's to be settled.
+pub fn evens_corners() -> List<Text> {
+  signed_in("admin").open_tab("/host").texts(css(".even .says"))
+}
+
+test "a denial counts for the whole household, even once its reporter is removed" {
+  is_by_host = each(false, true)
+  play(() => {
+    Families { admin, ann, bo, cy, di, kit, max } = families()
+    deny_and_take_back(kit, bo)
+    if is_by_host {
+      admin.send(Server.roster.remove(kit.id))
+    } else {
+      ann.client.send(Server.household.remove(kit.id))
+    }
+
+    new_kit = add_ward(ann, "Kit")
+    report_game(new_kit, bo, :won)
+    report_game(ann, bo, :won)
+    report_game(new_kit, di, :won)
+    report_game(new_kit, max, :won)
+    report_game(cy, bo, :won)
+    expect evens_corners()
+      == [denied_before, denied_before, "Hasn't answered", "Hasn't answered", "Hasn't answered"]
+  })
+}
+
+test "a denial counts for the household while its dispute is open, whichever report came first" {
+  play(() => {
+    Families { ann, bo, kit, .. } = families()
+    report_game(ann, bo, :won)
+    report_game(kit, bo, :won)
+    answer_game(bo, kit, :deny)
+    report_game(add_ward(ann, "Lu"), bo, :won)
+    expect evens_corners() == ["Says they haven't played", denied_before, denied_before]
   })
 }

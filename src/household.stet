@@ -27,6 +27,5 @@ export mutation remove(edit db: State, edit tx: Tx, id: Text) {
     fail calls.invalid("{account.name_of(db, id)} has a game or a challenge, so can't be removed.")
   }
 
-  db.players.remove(id)
-  db.names.remove(id)
+  db.remove_player(id)
 }

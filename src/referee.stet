@@ -24,7 +24,8 @@ pub type Verdict = point_to(Side) | throw_out
 
 // Lists every game, oldest first.
 export query matches(host: Staff, db: State) -> List<Match> {
-  // Each report says whether its loser has denied an earlier one, and no other game says so.
+  // Each report says whether its loser has denied another from that household, and no other game
+  // says so.
   claim if succeeds {
     every it in result {
       it.was_denied_before == match it.game.stage {

@@ -19,7 +19,7 @@ export mutation add(_: Staff, edit db: State, edit tx: Tx, details: Details) {
 
 // Someone who has an account keeps it, and can join again unless it's disabled.
 export mutation remove(_: Staff, edit db: State, id: Text) {
-  player = access.existing_player(db, id)
+  _ = access.existing_player(db, id)
   if db.ward_count(id) > 0 {
     fail calls.invalid(
       "They look after another player. Choose someone else for that first, or nobody."
@@ -30,6 +30,5 @@ export mutation remove(_: Staff, edit db: State, id: Text) {
     fail calls.invalid("They have a game or a challenge. Throw that out first, under All games.")
   }
 
-  db.players.remove(id)
-  if not player.has_phone { db.names.remove(id) }
+  db.remove_player(id)
 }

@@ -77,7 +77,8 @@ pub type State {
   pub notes: store.Table<(Text, Text), Private<Note>> = store.Table(),
 
   // The denials that no game shows any more, by the ids of the reporter and of the player who
-  // denied it. That's not a Pair, since the two may change sides once their game has gone.
+  // denied it. That's not a Pair, since the two may change sides once their game has gone. When a
+  // ward leaves a household, theirs are copied to their guardian's id.
   past_denials: store.Table<(Text, Text), Denial> = store.Table(),
 }
 
@@ -244,8 +245,18 @@ pub State is saved_state.Stored {
     kept_denials = tx.keeps_rule("a denial is never forgotten", denials_last)
     proved require kept_denials
 
+    denials_stay = players.all_changes(before.players, (id, old_player, new_player) => {
+      guardian_id = old_player?.guardian_id else return true
+      new_player?.guardian_id == guardian_id
+        or before.deniers_of(id).all(denier => past_denials.has((guardian_id, denier)))
+    })
+
+    kept_denials_stay =
+      tx.keeps_rule("a household keeps the denials of a ward who leaves", denials_stay)
+    proved require kept_denials_stay
+
     real_denials = past_denials.all_changes(before.past_denials, (key, old_denial, _) => {
-      old_denial is not none or before.is_denying(key.0, key.1)
+      old_denial is not none or before.household_of(key.0).any(id => before.was_denied(id, key.1))
     })
 
     kept_real_denials = tx.keeps_rule("nobody makes up a denial", real_denials)
@@ -330,6 +341,18 @@ pub fn State.set_game(edit self, pair: Pair, game: Game?) {
   }
 }
 
+// Someone who has an account keeps their name.
+pub fn State.remove_player(edit self, id: Str) {
+  @leave_denials_with_guardian(id)
+  if @players.get(id)?.has_phone == false { @names.remove(id) }
+  @players.remove(id)
+}
+
+fn State.leave_denials_with_guardian(edit self, id: Str) {
+  guardian_id = @guardian_of(id) else return
+  for denier in @deniers_of(id) { @past_denials.put((guardian_id, denier), Denial {}) }
+}
+
 // Names an account that's new, or still only invited. A player's name has to be checked first.
 pub fn State.name_newcomer(edit self, id: Str, name: UserName) {
   require not @players.has(id)
@@ -337,11 +360,28 @@ pub fn State.name_newcomer(edit self, id: Str, name: UserName) {
   @names.put(id, name)
 }
 
+// Whether `denier` has denied a report from the reporter's household, even one that's still open.
 pub fn State.has_past_denial(self, reporter: Str, denier: Str) -> Bool {
   // This ties the claim about the hosts' desk to the rules above.
-  claim result == (@past_denials.row((reporter, denier)) is not none)
+  spec head = @players.row(reporter)?.guardian_id else Text(reporter)
+  claim result == any id: Text {
+    @acts_for(head, id) and (@past_denials.row((id, denier)) is not none or @is_denying(id, denier))
+  }
 
-  @past_denials.has((reporter, denier))
+  @household_of(@guardian_of(reporter) else reporter).any(id => @was_denied(id, denier))
+}
+
+fn State.was_denied(self, reporter: Str, denier: Str) -> Bool {
+  @past_denials.has((reporter, denier)) or @is_denying(reporter, denier)
+}
+
+fn State.deniers_of(self, id: Str) -> List<Text> {
+  claim every other: Text { result.has(other) == @was_denied(id, other) }
+
+  past = @past_denials.all().under(id).keys().map(key => copy key.1)
+  evens = @games.all_with_key(it => it.odd, id).keys().map(pair => copy pair.even)
+  odds = @games.all_with_key(it => it.even, id).keys().map(pair => copy pair.odd)
+  past + (evens + odds).filter(other => @is_denying(id, other))
 }
 
 // Returns none for someone who isn't on the roster.

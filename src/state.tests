@@ -411,6 +411,30 @@ test "a host can't confirm a win for a ward whom they take on in the same change
   }) == (user_id == "cy")
 }
 
+// Bo has denied a report of Kit's, which may still be in dispute.
+fn households_with_denial(is_open: Bool) -> State {
+  var sample = street_of_households()
+  pair = Pair { odd: "kit", even: "bo" }
+  sample.set_game(pair, game_at(:disputed(:odd, :not_played)))
+  if not is_open { sample.set_game(pair, none) }
+  sample
+}
+
+test "a household keeps the denials of a ward who leaves" {
+  (is_open, is_kept) = (each(false, true), each(false, true))
+  is_removed = not is_open and each(false, true)
+  expect is_kept == is_allowed(households_with_denial(is_open), "cy", :host, db => {
+    if is_kept { db.past_denials.put(("ann", "bo"), Denial {}) }
+    if is_removed { db.players.remove("kit") } else { db.players.put("kit", ward_at(1, "al")) }
+  })
+}
+
+test "nobody passes a denial to another household, or to the denier's wards" {
+  key = each<(Text, Text)>(("al", "bo"), ("gran", "bo"), ("ann", "max"), ("bo", "ann"))
+  before = households_with_denial(each(false, true))
+  expect not is_allowed(before, "cy", :host, db => db.past_denials.put(key, Denial {}))
+}
+
 test "a resident can't make a ward of an account, even their own" {
   var before = street_of_households()
   before.names.put("eve", "Eve")

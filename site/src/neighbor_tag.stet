@@ -19,3 +19,6 @@ pub view NeighborTag(neighbor: Neighbor, detail: Text? = none) {
     </div>
   </div>
 }
+
+// Whether anyone answers for them in the app.
+pub fn is_reachable(neighbor: Neighbor) -> Bool { neighbor.has_phone or neighbor.guardian is not none }
