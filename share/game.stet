@@ -37,3 +37,6 @@ pub fn Game.lawn_game_won_by(self, side: Side) -> LawnGame {
     else => @lawn_game
   }
 }
+
+// The code of the refusal that a host gets before they give a point that follows a denial.
+pub const denied_before_code = "denied_before"

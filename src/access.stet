@@ -128,10 +128,9 @@ pub fn games_to_count(db: State) -> List<Game> { db.games.all().values() }
 
 pub fn every_game(db: State, _host: Staff) -> List<(Pair, Game)> { db.games.all().to_list() }
 
-// Whether this game is a report that's waiting for someone who denied an earlier one by the same
-// player. Only hosts are told.
-pub fn was_denied_before(db: State, _host: Staff, pair: Pair, game: Game) -> Bool {
-  game.stage is :reported(by) and db.has_past_denial(pair.player(by), pair.player(by.other()))
+// Whether the loser has denied a report from the winner's household. Only hosts are told.
+pub fn was_denied_before(db: State, _host: Staff, pair: Pair, winner: Side) -> Bool {
+  db.has_past_denial(pair.player(winner), pair.player(winner.other()))
 }
 
 pub fn may_rule(db: State, host_id: Str, pair: Pair) -> Bool {

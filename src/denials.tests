@@ -1,7 +1,7 @@
 // What the hosts are shown of a report, when its loser has denied an earlier one.
 import calls { Edit, Seen }
 import tasks
-import test_tabs { css }
+import test_tabs { BrowserTab, css }
 import server/scenarios { anonymous, kill, start }
 import ./account { signed_in }
 import ./games { answer_game, game_between, report_game }
@@ -69,6 +69,7 @@ test "a denial outlasts a host's throwing the game out, and shows wherever a hos
     desk.click("Review Ann (1) and Bo (2)")
     expect desk.texts(css("dialog .even .says")) == [denied_before]
     desk.click("Point to Ann")
+    desk.click("Give it anyway")
     expect score() == (1, 0)
   })
 }
@@ -178,5 +179,92 @@ test "a denial counts for the household while its dispute is open, whichever rep
     answer_game(bo, kit, :deny)
     report_game(add_ward(ann, "Lu"), bo, :won)
     expect evens_corners() == ["Says they haven't played", denied_before, denied_before]
+  })
+}
+
+fn expect_question_and_cancel(desk: BrowserTab, denier: Str) {
+  expect desk.is_visible("{denier} denied an earlier report")
+  desk.click(css("dialog.confirm button", text: "Cancel"))
+  expect score() == (0, 0)
+}
+
+test "a host is asked before they give the point on a report that follows a denial" {
+  play(() => {
+    Families { admin, ann, bo, kit, .. } = families()
+    deny_and_take_back(ann, bo)
+    report_game(kit, bo, :won)
+    desk = admin.open_tab("/host")
+    desk.click("Point to Kit")
+    expect_question_and_cancel(desk, "Bo")
+    desk.click("Point to Kit")
+    desk.click("Give it anyway")
+    expect score() == (1, 0)
+  })
+}
+
+fn record_by_form(desk: BrowserTab, winner: Str, loser: Str) {
+  for (field, label) in [("Winner", winner), ("Loser", loser)] {
+    desk.type(field, label.first_bytes(2))
+    desk.click(label)
+  }
+
+  desk.click(css("dialog button", text: "Kubb"))
+  desk.click("Give the point")
+}
+
+test "a host is asked before they record such a win, or give it on a challenge" {
+  (is_cys_challenge, is_cys_point) = (each(true, false), each(true, false))
+  play(() => {
+    Families { admin, cy, di, .. } = families()
+    deny_and_take_back(cy, di)
+    desk = admin.open_tab("/host?tab=games")
+    desk.click("Record a game")
+    record_by_form(desk, "Cy (3)", "Di (4)")
+    expect_question_and_cancel(desk, "Di")
+    expect desk.value("Which game?") == "Kubb" and desk.value("Winner") == "Cy (3)"
+    desk.click("Cancel")
+
+    (challenger, other) = if is_cys_challenge { (cy, di) } else { (di, cy) }
+    challenger.client.send(Server.games.challenge(other.id, "Bocce"))
+    desk.reload()
+    desk.click("Review Cy (3) and Di (4)")
+    desk.click("Point to Cy")
+    expect_question_and_cancel(desk, "Di")
+    desk.click("Close")
+
+    desk.click("Record a game")
+    if is_cys_point {
+      record_by_form(desk, "Cy (3)", "Di (4)")
+      desk.click("Give it anyway")
+    } else {
+      record_by_form(desk, "Di (4)", "Cy (3)")
+    }
+
+    expect desk.count(css("dialog")) == 0
+    expect score() == if is_cys_point { (1, 0) } else { (0, 1) }
+  })
+}
+
+test "a host is asked even if the household was denied after their screen was drawn" {
+  play(() => {
+    Families { admin, ann, bo, kit, .. } = families()
+    report_game(ann, bo, :won)
+    late_ruling = ruling(ann, bo, :point_to(:odd))
+    deny_and_take_back(kit, bo)
+    expect admin.send(late_ruling) fails e and e.message == "Bo denied an earlier report"
+    expect score() == (0, 0)
+  })
+}
+
+test "a host's yes doesn't decide a game that changed while they were being asked" {
+  play(() => {
+    (ann, bo, _, _) = four_neighbors()
+    deny_and_take_back(ann, bo)
+    report_game(ann, bo, :won)
+    desk = signed_in("admin").open_tab("/host")
+    desk.click("Point to Ann")
+    answer_game(bo, ann, :deny)
+    desk.click("Give it anyway")
+    expect score() == (0, 0)
   })
 }

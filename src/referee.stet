@@ -1,9 +1,10 @@
 // What hosts do to other people's games.
 import calls { Seen }
 import server/backend { Staff, Tx }
-import ../share/game { Game, LawnGame }
+import ../share/game { Game, LawnGame, denied_before_code }
 import ../share/street { Side, side_of }
 import ./access
+import ./account
 import ./moves
 import ./pair { Pair }
 import ./players { Neighbor }
@@ -42,11 +43,21 @@ export query matches(host: Staff, db: State) -> List<Match> {
       even: players.neighbor(db, pair.even),
       game,
       may_rule: access.may_rule(db, host.id, pair),
-      was_denied_before: access.was_denied_before(db, host, pair, game),
+      was_denied_before: game.stage is :reported(by)
+        and access.was_denied_before(db, host, pair, by),
       odd_note: access.note_for_host(db, host, pair, :odd),
       even_note: access.note_for_host(db, host, pair, :even),
     })
     .sorted_by(listed => listed.game.changed_at)
+}
+
+// The page puts this refusal to the host as a question, and calls again with `is_warned`. It can't
+// go by its own screen, which may have been drawn before the denial.
+fn check_warned(db: State, host: Staff, pair: Pair, winner: Side, is_warned: Bool) {
+  if not is_warned and access.was_denied_before(db, host, pair, winner) {
+    denier = account.name_of(db, pair.player(winner.other()))
+    fail calls.invalid("{denier} denied an earlier report").with_code(denied_before_code)
+  }
 }
 
 // allow(mass-assignment): `seen` is only compared with the saved game.
@@ -58,11 +69,23 @@ export mutation rule(
   even_id: Text,
   seen: Seen<Game>,
   verdict: Verdict,
+  is_warned: Bool = false,
 ) {
+  spec needs_warning = not is_warned
+    and seen.value.stage is :challenged(_) | :reported(_)
+    and match verdict {
+      :point_to(:odd) => old db.has_past_denial(odd_id, even_id)
+      :point_to(:even) => old db.has_past_denial(even_id, odd_id)
+      :throw_out => false
+    }
+
+  claim if needs_warning { fails }
+
   // A host whose household isn't playing can always settle the game that they've been shown.
   spec saved_as = Pair { odd: odd_id, even: even_id }
   claim if old db.games.row(saved_as) == seen.value
       and not seen.value.is_challenge()
+      and not needs_warning
       and not old db.acts_for(tx.user_id, odd_id)
       and not old db.acts_for(tx.user_id, even_id) {
     succeeds
@@ -83,6 +106,10 @@ export mutation rule(
   match verdict {
     :point_to(side) => {
       access.check_in_time(db, game)
+      if game.stage is :challenged(_) | :reported(_) {
+        check_warned(db, host, pair, side, is_warned)
+      }
+
       db.set_game(pair, moves.award(game, side, :host, tx.now))
     }
     :throw_out => db.set_game(pair, none)
@@ -97,12 +124,14 @@ export mutation record(
   winner_id: Text,
   loser_id: Text,
   lawn_game: LawnGame,
+  is_warned: Bool = false,
 ) {
   // A first game is always taken from a host whose household isn't in it. A rematch never is.
   claim succeeds
     == (old db.are_opposite(winner_id, loser_id)
       and (old db.game_between(winner_id, loser_id))?.stage is none | some(:challenged(_))
       and not old db.is_over
+      and (is_warned or not old db.has_past_denial(winner_id, loser_id))
       and not old db.acts_for(tx.user_id, winner_id)
       and not old db.acts_for(tx.user_id, loser_id))
   claim if succeeds { db.winner_between(winner_id, loser_id) == winner_id }
@@ -121,5 +150,6 @@ export mutation record(
     )
   }
 
+  check_warned(db, host, pair, side, is_warned)
   db.set_game(pair, Game { lawn_game, stage: :won(side, :host), changed_at: tx.now })
 }

@@ -231,7 +231,7 @@ fn Street.send(edit self, me: Who, deed: Deed, model: PlainParty) {
     }
     :throw_out(first, second) => @rule(me, first, second, :throw_out, model)
     :record(winner, loser, lawn_game) =>
-      client.send(Server.referee.record(@id(winner), @id(loser), lawn_game))
+      client.send(Server.referee.record(@id(winner), @id(loser), lawn_game, is_warned: true))
     :blow_whistle => client.send(Server.party.blow_whistle())
     :resume => client.send(Server.party.resume())
     :join(name, house) => client.send(Server.players.join(details_of(me, name, house)))
@@ -255,7 +255,8 @@ fn Street.answer(self, me: Who, them: Who, choice: Answer) {
 
 fn Street.rule(self, me: Who, first: Who, second: Who, verdict: Verdict, model: PlainParty) {
   (odd, even) = if model.is_odd(first) { (first, second) } else { (second, first) }
-  @client(me).send(Server.referee.rule(@id(odd), @id(even), @seen(odd, even), verdict))
+  @client(me)
+    .send(Server.referee.rule(@id(odd), @id(even), @seen(odd, even), verdict, is_warned: true))
 }
 
 // Returns whether the server took it. A broken rule or a panic isn't a refusal, and fails the test.

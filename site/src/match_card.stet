@@ -1,9 +1,9 @@
 // A game as a host sees it, with the buttons that settle it.
-import calls
+import calls { CallError }
 import widgets/dialog
 import widgets/relative_time { RelativeTime }
 import widgets/toasts
-import ../../share/game { Game }
+import ../../share/game { Game, denied_before_code }
 import ../../share/street { Side }
 import ../../src/players { Neighbor }
 import ../../src/referee { Match, Verdict }
@@ -14,9 +14,13 @@ pub view MatchCard(listed: Match, on.ruled) {
 
   fn rule(verdict: Verdict) {
     // The question takes time, so what was on the screen is noted before it's asked.
-    seen = copy @decision.seen
+    (odd_id, even_id, seen) = (copy listed.odd.id, copy listed.even.id, copy @decision.seen)
     if verdict is :throw_out and not await confirm_throwing_out() { return }
-    await Server.referee.rule(listed.odd.id, listed.even.id, seen, verdict)
+    await Server.referee.rule(odd_id, even_id, seen, verdict) catch refusal {
+      if not await confirm_despite_denial(refusal) { return }
+      await Server.referee.rule(odd_id, even_id, seen, verdict, is_warned: true)
+    }
+
     toasts.show(announcement(verdict), kind: :success)
     await on.ruled()
   }
@@ -89,6 +93,17 @@ pub fn status_of(game: Game) -> Status {
 }
 
 pub view StatusBadge(status: Status) { <span class="badge {status.tone}">{status.label}</span> }
+
+// If a point was refused for an earlier denial, asks whether to give it anyway. Any other refusal
+// is passed on.
+pub fn confirm_despite_denial(refusal: CallError) -> Bool {
+  if refusal.code != denied_before_code { fail refusal }
+  await dialog.confirm(
+    refusal.message,
+    detail: "Ask them whether this game was played, before you give the point.",
+    accept: "Give it anyway",
+  )
+}
 
 fn confirm_throwing_out() -> Bool {
   await dialog.confirm(
