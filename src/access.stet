@@ -48,6 +48,13 @@ pub fn player_to_change(db: State, user: User, id: Str) -> Player {
   existing_player(db, id)
 }
 
+// A host who gave up their own ward could then rule on that ward's games.
+pub fn check_may_hand_on(_host: Staff, tx: Tx, player: Player) {
+  if player.guardian_id == tx.user_id {
+    fail calls.forbidden("You can't give up someone you look after. Ask another host.")
+  }
+}
+
 // The player that a call is for, and someone from across the street. `side` is the player's.
 pub data Meeting { player_id: Text, pair: Pair, side: Side, game: Game? }
 

@@ -1,11 +1,13 @@
 // What only hosts do to the roster. They edit a player's details with the calls in players.stet.
-import calls
+import calls { Edit }
 import server/backend { Staff, Tx }
 import ./access
+import ./household
 import ./players { Details }
 import ./state { Player, State }
 
-// Adds someone who has no account, such as a child. Hosts confirm their losses for them.
+// Adds someone who has no account, such as a child. Until they have a guardian, hosts confirm their
+// losses for them.
 export mutation add(_: Staff, edit db: State, edit tx: Tx, details: Details) {
   id = tx.new_id()
   players.check_no_namesake(db, id, details)
@@ -15,6 +17,39 @@ export mutation add(_: Staff, edit db: State, edit tx: Tx, details: Details) {
     look_for: details.look_for,
     has_phone: false,
   })
+}
+
+pub data Care { guardian_id: Text? }
+
+export mutation set_guardian(
+  host: Staff,
+  edit db: State,
+  edit tx: Tx,
+  id: Text,
+  change: Edit<Care>,
+) -> Care {
+  // Their games and notes stay with them.
+  claim identical(db.games, old db.games) and identical(db.notes, old db.notes)
+
+  player = access.existing_player(db, id)
+  care = change.over(Care { guardian_id: player.guardian_id })
+  if care.guardian_id == player.guardian_id { return care }
+  access.check_may_hand_on(host, tx, player)
+  if care.guardian_id is some(guardian_id) {
+    if player.has_phone {
+      fail calls.invalid("They have an account, so they play for themselves.")
+    }
+
+    guardian = access.existing_player(db, guardian_id)
+    if not guardian.has_phone or guardian.house != player.house {
+      fail calls.invalid("Choose a player at number {player.house} who has an account.")
+    }
+
+    household.check_has_room(db, guardian_id)
+  }
+
+  db.set_guardian(id, care.guardian_id)
+  care
 }
 
 // Someone who has an account keeps it, and can join again unless it's disabled.

@@ -348,6 +348,11 @@ pub fn State.remove_player(edit self, id: Str) {
   @players.remove(id)
 }
 
+pub fn State.set_guardian(edit self, id: Str, guardian_id: Text?) {
+  @leave_denials_with_guardian(id)
+  _ = @players.update(id, player => { player.guardian_id = guardian_id })
+}
+
 fn State.leave_denials_with_guardian(edit self, id: Str) {
   guardian_id = @guardian_of(id) else return
   for denier in @deniers_of(id) { @past_denials.put((guardian_id, denier), Denial {}) }

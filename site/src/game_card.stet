@@ -6,7 +6,7 @@ import widgets/toasts
 import ../../share/game { Game, LawnGame }
 import ../../src/games { Answer, Opponent, Outcome }
 import ../../src/players { Neighbor }
-import ./neighbor_tag { NeighborTag }
+import ./neighbor_tag { NeighborTag, is_reachable }
 
 pub view GameCard(opponent: Opponent, game: Game) {
   live them = opponent.neighbor
@@ -89,7 +89,7 @@ pub fn story(them: Neighbor, game: Game) -> Text {
     :challenged(by) if by == them.side => "{name} challenges you to {played}!"
     :challenged(_) => "You challenged {name} to {played}. Go and find them!"
     :reported(by) if by == them.side => "{name} says they beat you at {played}. Is that right?"
-    :reported(_) if not them.has_phone =>
+    :reported(_) if not is_reachable(them) =>
       "You reported a win at {played}. It counts once a host confirms it."
     :reported(_) => "You reported a win at {played}. It counts once {name} or a host confirms it."
     :disputed(_, :also_won(_)) => "You both say you won. A host will settle it."

@@ -18,3 +18,4 @@
 .tag > div { display: grid; min-width: 0; overflow-wrap: anywhere; line-height: 1.3 }
 .tag strong { font-size: 1.05em }
 .tag small { color: var(--muted-foreground) }
+.guardian { display: block; color: var(--muted-foreground); font-weight: 600 }

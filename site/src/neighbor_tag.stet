@@ -15,9 +15,15 @@ pub view NeighborTag(neighbor: Neighbor, detail: Text? = none) {
     <HousePlate house={neighbor.house}/>
     <div>
       <strong>{neighbor.name}</strong>
+      <WithGuardian name={neighbor.guardian?.name}/>
       if not @small_print.is_blank() { <small>{@small_print}</small> }
     </div>
   </div>
+}
+
+// Says whom to find, for a player who is looked after.
+pub view WithGuardian(name: Text?) {
+  if name is some(guardian) { <small class="guardian">"With {guardian}"</small> }
 }
 
 // Whether anyone answers for them in the app.

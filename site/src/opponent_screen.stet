@@ -7,7 +7,7 @@ import ../../src/scores
 import ./game_card { GameCard, send_report }
 import ./lawn_game_field { LawnGameField }
 import ./layout { Shell }
-import ./neighbor_tag { NeighborTag }
+import ./neighbor_tag { NeighborTag, is_reachable }
 
 view OpponentScreen(id: Text) at "/street/{id}" in Shell {
   live opponent = await Server.games.opponent(id)
@@ -44,7 +44,7 @@ view NewGameForm(them: Neighbor) {
     <LawnGameField/>
     if them.is_on_break {
       <p class="alert">"{them.name} is taking a break, so save your challenge for later."</p>
-    } else if not them.has_phone {
+    } else if not is_reachable(them) {
       <p class="alert">"{them.name} has no phone, so challenge them in person."</p>
     }
     // Enter presses a form's first button. So this one is always drawn, or that would be "I won".
@@ -53,7 +53,7 @@ view NewGameForm(them: Neighbor) {
         class="primary"
         name="step"
         value="challenge"
-        disabled={them.is_on_break or not them.has_phone}
+        disabled={them.is_on_break or not is_reachable(them)}
       >
         <Icon name={icons.swords}/>
         "Send a challenge"

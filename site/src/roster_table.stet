@@ -1,21 +1,24 @@
 // The hosts' list of players, where they add, correct and remove people.
+import editing { Draft }
 import fields
 import icons { Icon }
 import extra/data_table { DataTable, column }
 import widgets/dialog
+import widgets/toasts
 import ../../src/players { Neighbor }
-import ../../src/roster
+import ../../src/roster { Care }
 import ./details_form { PlayerSettings }
 import ./layout { Field }
+import ./neighbor_tag { WithGuardian, is_reachable }
 
-pub data RosterRow { id: Text, name: Text, house: Int, team: Text, remark: Text }
+pub data RosterRow { id: Text, name: Text, guardian: Text?, house: Int, team: Text, remark: Text }
 
 pub RosterRow is fields.Fields
 
 fn RosterRow.new(player: Neighbor) -> RosterRow {
   remark = if player.is_on_break {
     "On a break"
-  } else if player.has_phone {
+  } else if is_reachable(player) {
     ""
   } else {
     "No phone"
@@ -24,6 +27,7 @@ fn RosterRow.new(player: Neighbor) -> RosterRow {
   RosterRow {
     id: player.id,
     name: player.name,
+    guardian: player.guardian?.name,
     house: player.house,
     team: player.side.team,
     remark,
@@ -59,6 +63,7 @@ pub view RosterTable(everyone: List<Neighbor>) {
     }
     view cell(row, field) {
       match field {
+        "name" => <div>{row.name} <WithGuardian name={row.guardian}/></div>
         "house" => "{row.house}"
         "actions" => <button
           class="small"
@@ -73,7 +78,7 @@ pub view RosterTable(everyone: List<Neighbor>) {
   </DataTable>
   if @is_adding { <AddDialog on.close={@is_adding = false}/> }
   if @opened is some(player) {
-    <EditDialog player={player} on.close={@open_id = ""}/>
+    <EditDialog player={player} everyone={everyone} on.close={@open_id = ""}/>
   }
 }
 
@@ -87,7 +92,7 @@ view AddDialog(on.close) {
     >
       <h2>"Add someone with no phone"</h2>
       <p class="muted">
-        "They play like anyone else. When they lose, a host confirms it for them."
+        "They play like anyone else. When they lose, a host confirms it for them, unless you choose someone to look after them, under Edit."
       </p>
       <Field label="Name" name="name" required autocomplete="off"/>
       <Field label="House number" name="house" inputmode="numeric" required/>
@@ -100,7 +105,7 @@ view AddDialog(on.close) {
   </dialog.Dialog>
 }
 
-view EditDialog(player: Neighbor, on.close) {
+view EditDialog(player: Neighbor, everyone: List<Neighbor>, on.close) {
   fn remove() {
     question = "Take {player.name} off the roster?"
     if await dialog.confirm(question, accept: "Yes, remove", is_destructive: true) {
@@ -112,10 +117,35 @@ view EditDialog(player: Neighbor, on.close) {
   <dialog.Dialog aria-label="Edit {player.name}" on.close={on.close()}>
     <div class="stack">
       <PlayerSettings player={player}/>
+      if not player.has_phone { <GuardianForm player={player} everyone={everyone}/> }
       <div class="row">
         <button class="ghost danger" on.click={await remove()}>"Remove from the roster"</button>
         <button class="end" on.click={on.close()}>"Close"</button>
       </div>
     </div>
   </dialog.Dialog>
+}
+
+view GuardianForm(player: Neighbor, everyone: List<Neighbor>) {
+  var draft = Draft.of(Care { guardian_id: player.guardian?.id })
+
+  <form
+    edits={edit @draft}
+    key={player.id}
+    on.submit={
+      await Server.roster.set_guardian(player.id, form)
+      toasts.show("Saved.", kind: :success)
+    }
+  >
+    <label>
+      "Looked after by"
+      <select value={edit @draft.guardian_id}>
+        <option value="">"Nobody"</option>
+        for other in everyone if other.has_phone and other.house == player.house {
+          <option value={other.id}>{other.name}</option>
+        }
+      </select>
+    </label>
+    <button>"Save this choice"</button>
+  </form>
 }

@@ -7,7 +7,7 @@ import ../../share/street { HouseNumber }
 import ../../src/scores
 import ../../src/standings { LatestResult, Standing }
 import ./layout { Shell }
-import ./neighbor_tag { HousePlate }
+import ./neighbor_tag { HousePlate, WithGuardian }
 import ./tug_of_war { TugOfWar }
 
 view ScoresScreen() at "/scores" in Shell {
@@ -43,13 +43,13 @@ view ScoresScreen() at "/scores" in Shell {
   </div>
 }
 
-pub data RankingRow { id: Text, name: Text, house: HouseNumber, played: Int, won: Int }
+pub data RankingRow { id: Text, name: Text, guardian: Text?, house: HouseNumber, played: Int, won: Int }
 
 pub RankingRow is fields.Fields
 
 fn RankingRow.new(standing: Standing) -> RankingRow {
   Standing { neighbor, played, won } = standing
-  RankingRow { id: neighbor.id, name: neighbor.name, house: neighbor.house, played, won }
+  RankingRow { id: neighbor.id, name: neighbor.name, guardian: neighbor.guardian?.name, house: neighbor.house, played, won }
 }
 
 view Ranking(ranking: List<Standing>) {
@@ -70,7 +70,8 @@ view Ranking(ranking: List<Standing>) {
     view cell(row, field) {
       match field {
         "name" => <span class="ranked">
-          <HousePlate house={row.house}/><strong>{row.name}</strong>
+          <HousePlate house={row.house}/>
+          <span><strong>{row.name}</strong><WithGuardian name={row.guardian}/></span>
         </span>
         else => "{@table.cell_text(row, field)}"
       }

@@ -5,7 +5,7 @@ import ../../src/afternoon
 import ../../src/games { Opponent }
 import ../../src/players { Neighbor }
 import ./layout { Shell }
-import ./neighbor_tag { HousePlate }
+import ./neighbor_tag { HousePlate, WithGuardian }
 
 view StreetScreen(edit search: Text = "") at "/street" in Shell {
   live roster = await Server.players.roster()
@@ -60,7 +60,7 @@ view Sidewalk(side: Side, neighbors: List<Neighbor>, opponents: List<Opponent>) 
               if opponents.first_where(it => it.neighbor.id == neighbor.id) is some(opponent) {
                 <OpponentLink opponent={opponent}/>
               } else {
-                <span class="person">{neighbor.name}</span>
+                <span class="person"><span>{neighbor.name} <WithGuardian name={neighbor.guardian?.name}/></span></span>
               }
             </li>
           }
@@ -82,13 +82,14 @@ fn houses_of(neighbors: [Neighbor]) -> List<HouseNumber> {
 
 view OpponentLink(opponent: Opponent) {
   live (label, tone) = standing(opponent)
+  live with_whom = opponent.neighbor.guardian.map(it => ", with {it.name}") else ""
 
   <a
     class="person"
     href="/street/{opponent.neighbor.id}"
-    aria-label="{opponent.neighbor.name}: {@label}"
+    aria-label="{opponent.neighbor.name}{@with_whom}: {@label}"
   >
-    <strong>{opponent.neighbor.name}</strong>
+    <span><strong>{opponent.neighbor.name}</strong><WithGuardian name={opponent.neighbor.guardian?.name}/></span>
     <span class="badge {@tone}">{@label}</span>
   </a>
 }

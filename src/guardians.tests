@@ -1,0 +1,133 @@
+// A host chooses who looks after a player, and everyone is shown who does.
+import calls { Edit, ExportCall }
+import tasks
+import test_tabs { css }
+import server/scenarios { TestClient }
+import ./denials { deny_and_take_back }
+import ./games { answer_game, report_game }
+import ./household { Families, add_ward, families, id_of }
+import ./main { play }
+import ./people
+import ./players { Details, Resident, resident }
+import ./referee
+import ./roster { Care }
+
+with scenarios, test_tabs
+
+pub fn handing_on(id: Text, from: Text?, to: Text?) -> ExportCall<Care> {
+  Server.roster.set_guardian(id, Edit.of(Care { guardian_id: from }, Care { guardian_id: to }))
+}
+
+// Returns her id.
+pub fn add_gran(host: TestClient) -> Text {
+  host.send(Server.roster.add(Details { name: "Gran", house: 1, look_for: "" }))
+  id_of(host, "Gran")
+}
+
+test "neighbors and hosts see whom to find, and can challenge a ward" {
+  play(() => {
+    Families { admin, di, kit, .. } = families()
+    tab = di.client.open_tab("/")
+    expect tab.texts(css(".suggestion .guardian")) == ["With Ann"]
+    tab.click("Street")
+    expect tab.texts(css(".guardian")) == ["With Ann", "With Bo"]
+    tab.click("Kit, with Ann: Not met yet")
+    tab.click("Kubb")
+    tab.click("Send a challenge")
+    expect tab.is_visible("You challenged Kit to Kubb. Go and find them!")
+      and tab.is_visible("With Ann")
+    tab.click("I won")
+    expect tab.is_visible("You reported a win at Kubb. It counts once Kit or a host confirms it.")
+
+    expect admin.open_tab("/host").texts(css(".odd .guardian")) == ["With Ann"]
+    expect admin.open_tab("/host?tab=roster").texts(css(".guardian")) == ["With Ann", "With Bo"]
+    answer_game(kit, di, :concede)
+    tab.click("Scores")
+    expect tab.texts(css("tbody .guardian")) == ["With Ann"]
+  })
+}
+
+test "a host chooses a player with an account at the same house, or nobody" {
+  play(() => {
+    Families { admin, ann, bo, cy, di, kit, .. } = families()
+    (gran_id, al) = (add_gran(admin), resident("Al", 1))
+    challenging = Server.games.challenge(gran_id, "Kubb")
+    expect di.client.send(challenging) fails e and e.message.contains("no phone")
+    for id in [copy cy.id, copy bo.id, copy kit.id, copy gran_id] {
+      expect admin.send(handing_on(gran_id, none, id)) fails e
+        and e.message == "Choose a player at number 1 who has an account."
+    }
+
+    expect admin.send(handing_on(al.id, none, ann.id)) fails e and e.kind is :invalid
+    expect ann.client.send(handing_on(gran_id, none, ann.id)) fails e and e.kind is :forbidden
+
+    desk = admin.open_tab("/host?tab=roster")
+    desk.click("Edit Gran")
+    expect desk.texts(css("dialog option")) == ["Nobody", "Al", "Ann"]
+    desk.type("Looked after by", "Ann")
+    desk.click("Save this choice")
+    di.client.send(challenging)
+    expect admin.send(handing_on(gran_id, none, al.id)) fails _
+
+    desk.type("Looked after by", "Nobody")
+    desk.click("Save this choice")
+    expect bo.client.send(challenging) fails e and e.message.contains("no phone")
+  })
+}
+
+test "a host can take someone on, but only another host can undo that" {
+  play(() => {
+    Families { admin, ann, kit, .. } = families()
+    admin.send(Server.people.set_role(ann.id, :host))
+    _ = ann.client.send(handing_on(add_gran(admin), none, ann.id))
+    giving_up =
+      handing_on(kit.id, ann.id, if each(false, true) { some(resident("Al", 1).id) } else { none })
+    expect ann.client.send(giving_up) fails e
+      and e.message == "You can't give up someone you look after. Ask another host."
+    _ = admin.send(giving_up)
+  })
+}
+
+test "when a guardian and a host both fill a household's last place, only one is taken" {
+  play(() => {
+    Families { admin, ann, .. } = families()
+    for i in 0..6 { _ = add_ward(ann, "Child {i}") }
+    choosing = handing_on(add_gran(admin), none, ann.id)
+    simulate(only: [], () => {
+      replies = tasks.map_index(2, i => {
+        if i == 0 {
+          admin.post_call(choosing)
+        } else {
+          ann.client.post_call(Server.household.add("Lu", ""))
+        }
+      })
+
+      expect replies.map(reply => reply.status()).sorted() == [200, 400]
+      expect admin.send(Server.players.roster()).count(it => it.guardian?.id == ann.id) == 8
+    })
+  })
+}
+
+test "a ward's denial goes with them, and stays with each household that they leave" {
+  is_open = each(false, true)
+  play(() => {
+    Families { admin, ann, bo, kit, .. } = families()
+    al = resident("Al", 1)
+    report_game(kit, bo, :won)
+    answer_game(bo, kit, :deny)
+    if not is_open { answer_game(kit, bo, :withdraw) }
+    _ = admin.send(handing_on(kit.id, ann.id, al.id))
+    report_game(ann, bo, :won)
+    report_game(al, bo, :won)
+    expect admin.send(Server.referee.matches()).count(it => it.was_denied_before) == 2
+
+    if is_open {
+      answer_game(Resident { ..kit, client: al.client }, bo, :withdraw)
+    }
+
+    _ = admin.send(handing_on(kit.id, al.id, none))
+    expect admin.send(Server.referee.matches()).count(it => it.was_denied_before) == 2
+    expect admin.send(Server.referee.record(kit.id, bo.id, "Kubb")) fails e
+      and e.message == "Bo denied an earlier report"
+  })
+}
