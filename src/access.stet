@@ -87,18 +87,19 @@ pub fn check_in_time(db: State, current: Game?) {
   }
 }
 
-pub fn own_games(db: State, user: User) -> List<Game> {
+pub fn own_games(db: State, user: User, id: Text) -> List<Game> {
+  proved require db.acts_for(user.id, id)
   claim every game in result {
     any pair: Pair {
-      db.games.row(pair) == game and (pair.odd == user.id or pair.even == user.id)
+      db.games.row(pair) == game and (pair.odd == id or pair.even == id)
     }
   }
 
   // None is left out or listed twice.
-  spec own = db.rows_of(user.id, :odd) + db.rows_of(user.id, :even)
+  spec own = db.rows_of(id, :odd) + db.rows_of(id, :even)
   claim is_permutation(result, own.map(((_, game)) => game))
 
-  rows = rows_by_index(db, user.id, :odd) + rows_by_index(db, user.id, :even)
+  rows = rows_by_index(db, id, :odd) + rows_by_index(db, id, :even)
   rows.map(((_, game)) => copy game)
 }
 

@@ -125,10 +125,16 @@ spec fn is_free_to_meet(db: State, my_id: Text, other_id: Text) -> Bool {
   me.house % 2 != other.house % 2 and not other.is_on_break and db.games.row(pair) is none
 }
 
-// How many challenges and reports are waiting on this player.
-export query waiting_count(user: User, db: State) -> Size {
-  side = db.side_of(user.id) else return 0
-  access.own_games(db, user)
+// How many challenges and reports are waiting on the user's whole household.
+export query waiting_count(user: User, db: State) -> Int {
+  db.household_of(user.id).sum(id => waiting_on(db, user, id))
+}
+
+pub fn waiting_on(db: State, user: User, id: Text) -> Int {
+  proved require db.acts_for(user.id, id)
+
+  side = db.side_of(id) else return 0
+  access.own_games(db, user, id)
     .count(game => game.stage is :challenged(by) | :reported(by) and by != side)
 }
 

@@ -1,10 +1,21 @@
 // The players whom the caller looks after. Their details are edited with the calls in players.stet.
 import calls
-import server/backend { Tx }
+import server/backend { Tx, User }
 import ./access
 import ./account { UserName }
-import ./players { Details, LookFor }
+import ./afternoon
+import ./players { Details, LookFor, Neighbor }
 import ./state { Player, State }
+
+pub data Member { player: Neighbor, waiting_count: Int }
+
+// The user and then their wards, or nobody if they haven't joined a side.
+export query members(user: User, db: State) -> List<Member> {
+  db.household_of(user.id).filter_map(id => {
+    player = try access.player(db, user, id)
+    Member { player: Neighbor(db, id, player), waiting_count: afternoon.waiting_on(db, user, id) }
+  })
+}
 
 export mutation add(edit db: State, edit tx: Tx, name: UserName, look_for: LookFor) {
   house = access.own_player(db, tx.user_id).house

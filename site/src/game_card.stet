@@ -1,36 +1,37 @@
-// One of the player's own games: where it stands, and what they can do about it.
+// One of the player's own games: where it stands, and what they can do about it. Its words and its
+// calls both take the ward from its Opponent, so a button acts for the player that it names.
 import calls
 import editing { Draft }
 import widgets/dialog
 import widgets/toasts
 import ../../share/game { Game, LawnGame }
 import ../../src/games { Answer, Opponent, Outcome }
-import ../../src/players { Neighbor }
 import ./neighbor_tag { NeighborTag, is_reachable }
 
 pub view GameCard(opponent: Opponent, game: Game) {
   live them = opponent.neighbor
+  live whose = opponent.ward.map(ward => "{ward.name}'s") else "Your"
   live decision = calls.deciding_on(game)
 
   fn answer(choice: Answer) {
     // The question takes time, so what was on the screen is noted before it's asked.
-    seen = copy @decision.seen
-    if choice is :concede and game.stage is :disputed(_, _) and not await confirm_loss(@them) {
+    (id, ward_id, seen) = (copy @them.id, copy opponent.ward?.id, copy @decision.seen)
+    if choice is :concede and game.stage is :disputed(_, _) and not await confirm_loss(opponent) {
       return
     }
 
-    await Server.games.answer(@them.id, seen, choice)
+    await Server.games.answer(id, seen, choice, ward_id)
   }
 
-  <article class="card game" aria-label="Your game with {@them.name}">
+  <article class="card game" aria-label="{@whose} game with {@them.name}">
     <NeighborTag neighbor={@them}/>
-    <p class="story" role="status">{story(@them, game)}</p>
+    <p class="story" role="status">{story(opponent, game)}</p>
     if game.stage is :won(_, :host) { <p class="muted">"Confirmed by a host"</p> }
     if game.winner() is none {
       <div class="row choices">
         if game.is_challenge() {
-          <button on.click={await send_report(@them, game.lawn_game, :won)}>"I won"</button>
-          <button on.click={await send_report(@them, game.lawn_game, :lost)}>"I lost"</button>
+          <button on.click={await send_report(opponent, game.lawn_game, :won)}>"{opponent.ward?.name else "I"} won"</button>
+          <button on.click={await send_report(opponent, game.lawn_game, :lost)}>"{opponent.ward?.name else "I"} lost"</button>
         }
         for choice in opponent.answers key choice {
           <button
@@ -38,7 +39,7 @@ pub view GameCard(opponent: Opponent, game: Game) {
             class.ghost={choice is :withdraw}
             on.click={await answer(choice)}
           >
-            {answer_label(choice, @them, game)}
+            {answer_label(choice, opponent, game)}
           </button>
         }
       </div>
@@ -52,9 +53,9 @@ view NoteForm(opponent: Opponent) {
 
   <form
     edits={edit @draft}
-    key={opponent.neighbor.id}
+    key={meeting_key(opponent)}
     on.submit={
-      await Server.games.tell_hosts(opponent.neighbor.id, form)
+      await Server.games.tell_hosts(opponent.neighbor.id, form, ward_id: opponent.ward?.id)
       toasts.show("The hosts have your note.", kind: :success)
     }
   >
@@ -69,45 +70,59 @@ view NoteForm(opponent: Opponent) {
   </form>
 }
 
-pub fn send_report(opponent: Neighbor, lawn_game: LawnGame, outcome: Outcome) {
+pub fn send_report(opponent: Opponent, lawn_game: LawnGame, outcome: Outcome) {
+  (id, ward_id) = (copy opponent.neighbor.id, copy opponent.ward?.id)
   if outcome is :lost and not await confirm_loss(opponent) { return }
-  await Server.games.report(opponent.id, lawn_game, outcome)
+  await Server.games.report(id, lawn_game, outcome, ward_id)
 }
 
 // A loss scores at once, and only a host can undo it.
-fn confirm_loss(winner: Neighbor) -> Bool {
+fn confirm_loss(opponent: Opponent) -> Bool {
+  winner = opponent.neighbor
+  (first_game, pair) = match opponent.ward {
+    some(ward) => ("their first game with {ward.name}", "those two")
+    none => ("your first game", "you two")
+  }
+
   await dialog.confirm(
-    "Did {winner.name} win your first game?",
-    detail: "That gives the {winner.side.team} a point, and it's the only one between you two.",
+    "Did {winner.name} win {first_game}?",
+    detail: "That gives the {winner.side.team} a point, and it's the only one between {pair}.",
     accept: "Give them the point",
   )
 }
 
-pub fn story(them: Neighbor, game: Game) -> Text {
+fn story(opponent: Opponent, game: Game) -> Text {
+  Opponent { neighbor: them, ward, .. } = opponent
   (name, played) = (them.name, game.lawn_game)
+  (subject, object) = (ward?.name else "You", ward?.name else "you")
+  (pair, say) = if ward is none { ("you two", "you say you") } else { ("they and {object}", "{object} says they") }
   match game.stage {
-    :challenged(by) if by == them.side => "{name} challenges you to {played}!"
-    :challenged(_) => "You challenged {name} to {played}. Go and find them!"
-    :reported(by) if by == them.side => "{name} says they beat you at {played}. Is that right?"
+    :challenged(by) if by == them.side => "{name} challenges {object} to {played}!"
+    :challenged(_) => "{subject} challenged {name} to {played}. Go and find them!"
+    :reported(by) if by == them.side => "{name} says they beat {object} at {played}. Is that right?"
     :reported(_) if not is_reachable(them) =>
-      "You reported a win at {played}. It counts once a host confirms it."
-    :reported(_) => "You reported a win at {played}. It counts once {name} or a host confirms it."
-    :disputed(_, :also_won(_)) => "You both say you won. A host will settle it."
+      "{subject} reported a win at {played}. It counts once a host confirms it."
+    :reported(_) => "{subject} reported a win at {played}. It counts once {name} or a host confirms it."
+    :disputed(_, :also_won(_)) if ward is none => "You both say you won. A host will settle it."
+    :disputed(_, :also_won(_)) => "{subject} and {name} both say they won. A host will settle it."
     :disputed(by, :not_played) if by == them.side =>
-      "{name} reported a win at {played}, but you say you haven't played. A host will settle it."
-    :disputed(_, :not_played) => "{name} says you two haven't played. A host will settle it."
-    :won(by, _) if by == them.side => "{name} beat you at {played}. Point to the {by.team}."
-    :won(by, _) => "You beat {name} at {played}. Point to the {by.team}!"
+      "{name} reported a win at {played}, but {say} haven't played. A host will settle it."
+    :disputed(_, :not_played) => "{name} says {pair} haven't played. A host will settle it."
+    :won(by, _) if by == them.side => "{name} beat {object} at {played}. Point to the {by.team}."
+    :won(by, _) => "{subject} beat {name} at {played}. Point to the {by.team}!"
   }
 }
 
-fn answer_label(choice: Answer, them: Neighbor, game: Game) -> Text {
+fn answer_label(choice: Answer, opponent: Opponent, game: Game) -> Text {
   match choice {
-    :concede if game.stage is :reported(_) => "Yes, {them.name} won"
+    :concede if game.stage is :reported(_) => "Yes, {opponent.neighbor.name} won"
     :concede => "Concede"
-    :contest => "No, I won"
-    :deny => "We haven't played"
+    :contest => "No, {opponent.ward?.name else "I"} won"
+    :deny => if opponent.ward is none { "We haven't played" } else { "They haven't played" }
     :withdraw if game.is_challenge() => "Call it off"
     :withdraw => "Take it back"
   }
 }
+
+// A card or a form has this key, so that it starts over when the user switches to another player.
+pub fn meeting_key(opponent: Opponent) -> Text { "{opponent.neighbor.id} {opponent.ward?.id else ""}" }

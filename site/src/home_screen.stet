@@ -4,33 +4,32 @@ import ../../share/game { Game }
 import ../../share/street { Side }
 import ../../src/afternoon { Afternoon, Suggestion }
 import ../../src/games { Opponent }
+import ../../src/household
 import ../../src/players { Neighbor }
 import ../../src/scores
-import ./game_card { GameCard }
+import ./game_card { GameCard, meeting_key }
 import ./join_side { JoinSideForm }
 import ./layout { Shell }
 import ./neighbor_tag { NeighborTag }
+import ./playing_as { PlayingAs, as_ward, link_for }
 import ./tug_of_war { TugOfWar }
 
-view HomeScreen() at "/" in Shell {
+view HomeScreen(edit ward: Text?) at "/" in Shell {
   live me = await Server.players.me()
   live board = await Server.scores.board()
-  live mine = await Server.afternoon.mine()
+  live mine = await Server.afternoon.mine(@ward)
+  live members = await Server.household.members()
+  live whose = as_ward(@mine.player).map(it => "{it.name}'s") else "Your"
 
   <TugOfWar board={@board}/>
-  if @me.player is some(player) {
-    <Greeting player={player} opponents={@mine.opponents}/>
-    if player.is_on_break {
-      <p class="alert row">
-        "You're taking a break, so nobody is being sent your way."
-        <button class="end" on.click={await Server.players.set_on_break(player.id, false)}>
-          "I'm back"
-        </button>
-      </p>
-    }
-    <OpenGames opponents={@mine.opponents}/>
-    if not @board.is_over { <Suggestions player={player} mine={@mine}/> }
-    <Results opponents={@mine.opponents}/>
+  if @mine.player is some(player) {
+    <PlayingAs members={@members} ward={as_ward(player)} on.switch={@ward = value}>
+      <Greeting player={player} opponents={@mine.opponents}/>
+      if player.is_on_break { <BreakNotice player={player}/> }
+      <OpenGames whose={@whose} opponents={@mine.opponents}/>
+      if not @board.is_over { <Suggestions player={player} mine={@mine}/> }
+      <Results whose={@whose} opponents={@mine.opponents}/>
+    </PlayingAs>
   } else {
     if @me.is_host {
       <p class="alert single">
@@ -45,17 +44,35 @@ view HomeScreen() at "/" in Shell {
   }
 }
 
+view BreakNotice(player: Neighbor) {
+  <p class="alert row">
+    if player.guardian is none {
+      "You're taking a break, so nobody is being sent your way."
+    } else {
+      "{player.name} is taking a break, so nobody is being sent their way."
+    }
+    <button class="end" on.click={await Server.players.set_on_break(player.id, false)}>
+      if player.guardian is none { "I'm back" } else { "They're back" }
+    </button>
+  </p>
+}
+
 view Greeting(player: Neighbor, opponents: List<Opponent>) {
   live played = opponents.count(opponent => winner(opponent) is not none)
   live wins = opponents.count(opponent => winner(opponent) == player.side)
+  live (is_pulling, has_played) = if player.guardian is none {
+    ("{player.name}, you're pulling", "You've played")
+  } else {
+    ("{player.name} is pulling", "{player.name} has played")
+  }
 
   <hgroup class={player.side.name}>
     <h1>
-      "{player.name}, you're pulling for the " <span class="team-name">{player.side.team}</span>
+      "{@is_pulling} for the " <span class="team-name">{player.side.team}</span>
     </h1>
     if not opponents.is_empty() {
       everyone = opponents.size.with_noun("neighbor", "neighbors")
-      <p>"You've played {@played} of {everyone} across the street, and won {@wins}."</p>
+      <p>"{@has_played} {@played} of {everyone} across the street, and won {@wins}."</p>
     }
   </hgroup>
 }
@@ -63,14 +80,14 @@ view Greeting(player: Neighbor, opponents: List<Opponent>) {
 fn winner(opponent: Opponent) -> Side? { (try opponent.game).winner() }
 
 // The oldest come first, so that a new one doesn't move a button from under someone's thumb.
-view OpenGames(opponents: List<Opponent>) {
+view OpenGames(whose: Str, opponents: List<Opponent>) {
   live open = games_in(opponents).filter(((_, game)) => game.winner() is none)
 
   if not @open.is_empty() {
     <section>
-      <h2>"Your open games"</h2>
+      <h2>"{whose} open games"</h2>
       <div class="cards">
-        for (opponent, game) in @open key opponent.neighbor.id {
+        for (opponent, game) in @open key meeting_key(opponent) {
           <GameCard opponent={opponent} game={game}/>
         }
       </div>
@@ -96,18 +113,19 @@ view Suggestions(player: Neighbor, mine: Afternoon) {
         "Nobody has joined the {player.side.other().team} yet. Go and knock on a door!"
       </p>
     } else if mine.suggestions.is_empty() {
-      <p class="empty">"You've met everyone who's out to play. Look again when more arrive."</p>
+      has_met = if player.guardian is none { "You've met" } else { "{player.name} has met" }
+      <p class="empty">"{has_met} everyone who's out to play. Look again when more arrive."</p>
     } else {
       <ul class="cards">
         for suggestion in mine.suggestions key suggestion.neighbor.id {
-          <SuggestionCard suggestion={suggestion}/>
+          <SuggestionCard suggestion={suggestion} ward_id={as_ward(player)?.id}/>
         }
       </ul>
     }
   </section>
 }
 
-view SuggestionCard(suggestion: Suggestion) {
+view SuggestionCard(suggestion: Suggestion, ward_id: Text?) {
   live them = suggestion.neighbor
 
   <li class="card suggestion {@them.side.name}">
@@ -118,7 +136,7 @@ view SuggestionCard(suggestion: Suggestion) {
       } else {
         <span class="badge">"{suggestion.game_count.with_noun("game", "games")} so far"</span>
       }
-      <a class="button primary end" href="/street/{@them.id}" aria-label="Play {@them.name}">
+      <a class="button primary end" href={link_for(ward_id, "/street/{@them.id}")} aria-label="Play {@them.name}">
         "Play"
         <Icon name={icons.arrow_right}/>
       </a>
@@ -126,20 +144,20 @@ view SuggestionCard(suggestion: Suggestion) {
   </li>
 }
 
-view Results(opponents: List<Opponent>) {
+view Results(whose: Str, opponents: List<Opponent>) {
   live finished = games_in(opponents).filter(((_, game)) => game.winner() is not none).reversed()
 
   if not @finished.is_empty() {
     <section>
-      <h2>"Your results"</h2>
+      <h2>"{whose} results"</h2>
       <ul class="list results">
         for (opponent, game) in @finished key opponent.neighbor.id {
           <li>
             <NeighborTag neighbor={opponent.neighbor} detail={game.lawn_game}/>
             if game.winner() == opponent.neighbor.side {
-              <span class="badge">"You lost"</span>
+              <span class="badge">"{opponent.ward?.name else "You"} lost"</span>
             } else {
-              <span class="badge success">"You won"</span>
+              <span class="badge success">"{opponent.ward?.name else "You"} won"</span>
             }
           </li>
         }

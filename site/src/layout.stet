@@ -5,6 +5,7 @@ import widgets/dialog
 import widgets/toasts
 import ../../src/afternoon
 import ../../src/players
+import ./playing_as { link_for }
 import ./sign_in { SignInAgain }
 
 // Goes around every screen.
@@ -32,6 +33,7 @@ pub view Shell(children: view()) in Layout {
   live me = await Server.players.me()
   live waiting_count = await Server.afternoon.waiting_count()
   live dispute_count = await Server.afternoon.dispute_count()
+  live ward_id = router.query("ward")
 
   task live { await Server.follow_changes() }
 
@@ -39,13 +41,13 @@ pub view Shell(children: view()) in Layout {
     <header>
       <a class="brand" href="/"><Wordmark/></a>
       <nav>
-        <a href="/" aria-current={current_if("")}>
+        <a href={link_for(@ward_id, "/")} aria-current={current_if("")}>
           <Icon name={icons.swords}/>
           "Play"
           <WaitingCount count={@waiting_count}/>
         </a>
-        <a href="/street" aria-current={current_if("street")}><Icon name={icons.house}/>"Street"</a>
-        <a href="/scores" aria-current={current_if("scores")}>
+        <a href={link_for(@ward_id, "/street")} aria-current={current_if("street")}><Icon name={icons.house}/>"Street"</a>
+        <a href={link_for(@ward_id, "/scores")} aria-current={current_if("scores")}>
           <Icon name={icons.trophy}/>"Scores"
         </a>
         if @me.is_host {
@@ -67,7 +69,7 @@ pub view Shell(children: view()) in Layout {
   <toasts.ToastList/>
 }
 
-view WaitingCount(count: Int) {
+pub view WaitingCount(count: Int) {
   if count > 0 {
     <span class="waiting-count">"{count}" <span class="sr-only">" waiting for you"</span></span>
   }

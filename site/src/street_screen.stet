@@ -3,13 +3,16 @@ import text_search
 import ../../share/street { HouseNumber, Side }
 import ../../src/afternoon
 import ../../src/games { Opponent }
+import ../../src/household
 import ../../src/players { Neighbor }
 import ./layout { Shell }
 import ./neighbor_tag { HousePlate, WithGuardian }
+import ./playing_as { PlayingAs, as_ward, link_for }
 
-view StreetScreen(edit search: Text = "") at "/street" in Shell {
+view StreetScreen(edit ward: Text?, edit search: Text = "") at "/street" in Shell {
   live roster = await Server.players.roster()
-  live mine = await Server.afternoon.mine()
+  live mine = await Server.afternoon.mine(@ward)
+  live members = await Server.household.members()
   live found = @roster.filter(neighbor => is_match(neighbor, @search.trim()))
 
   <title>"The street"</title>
@@ -25,21 +28,23 @@ view StreetScreen(edit search: Text = "") at "/street" in Shell {
       value={edit @search}
     />
   </header>
-  if @found.is_empty() {
-    <p class="empty">
-      if @roster.is_empty() {
-        "Nobody has joined yet."
-      } else {
-        "Nobody on the street matches that."
-      }
-    </p>
-  } else {
-    <div class="street">
-      <Sidewalk side={:odd} neighbors={@found} opponents={@mine.opponents}/>
-      <div class="road"></div>
-      <Sidewalk side={:even} neighbors={@found} opponents={@mine.opponents}/>
-    </div>
-  }
+  <PlayingAs members={@members} ward={as_ward(@mine.player)} on.switch={@ward = value}>
+    if @found.is_empty() {
+      <p class="empty">
+        if @roster.is_empty() {
+          "Nobody has joined yet."
+        } else {
+          "Nobody on the street matches that."
+        }
+      </p>
+    } else {
+      <div class="street">
+        <Sidewalk side={:odd} neighbors={@found} opponents={@mine.opponents}/>
+        <div class="road"></div>
+        <Sidewalk side={:even} neighbors={@found} opponents={@mine.opponents}/>
+      </div>
+    }
+  </PlayingAs>
 }
 
 fn is_match(neighbor: Neighbor, search: Str) -> Bool {
@@ -86,7 +91,7 @@ view OpponentLink(opponent: Opponent) {
 
   <a
     class="person"
-    href="/street/{opponent.neighbor.id}"
+    href={link_for(opponent.ward?.id, "/street/{opponent.neighbor.id}")}
     aria-label="{opponent.neighbor.name}{@with_whom}: {@label}"
   >
     <span><strong>{opponent.neighbor.name}</strong><WithGuardian name={opponent.neighbor.guardian?.name}/></span>
@@ -95,7 +100,8 @@ view OpponentLink(opponent: Opponent) {
 }
 
 // Returns a badge's words and its class.
-fn standing(opponent: Opponent) -> (Literal, Literal) {
+fn standing(opponent: Opponent) -> (Text, Literal) {
+  who = opponent.ward?.name else "You"
   their_side = opponent.neighbor.side
   match opponent.game?.stage {
     none if opponent.neighbor.is_on_break => ("On a break", "")
@@ -104,7 +110,7 @@ fn standing(opponent: Opponent) -> (Literal, Literal) {
     some(:reported(by)) if by == their_side => ("Please confirm", "warning")
     some(:reported(_)) => ("Unconfirmed", "warning")
     some(:disputed(_, _)) => ("Disputed", "danger")
-    some(:won(by, _)) if by == their_side => ("You lost", "")
-    some(:won(_, _)) => ("You won", "success")
+    some(:won(by, _)) if by == their_side => ("{who} lost", "")
+    some(:won(_, _)) => ("{who} won", "success")
   }
 }

@@ -1,0 +1,21 @@
+.household { flex-wrap: wrap; height: auto }
+.household :global([role=tab]) { min-height: 2.75rem }
+.household :global(.waiting-count) { position: static }
+.name { max-width: 9rem; overflow: hidden; text-overflow: ellipsis }
+.panel { gap: 1.5rem }
+
+/* This stays in view, however far the screen is scrolled. */
+.playing-as {
+  position: sticky;
+  top: 0;
+  z-index: 1;
+  max-width: none;
+  padding: 0.35rem 0.85rem;
+  overflow: hidden;
+  border-radius: var(--radius);
+  background: var(--team);
+  color: white;
+  font-weight: 700;
+  text-overflow: ellipsis;
+  white-space: nowrap;
+}

@@ -1,0 +1,162 @@
+// A household plays from one phone.
+import test_tabs { BrowserTab, css }
+import server/scenarios { anonymous, becomes_true, kill, start }
+import ./afternoon { suggested }
+import ./game_screens { facing, soon_shows }
+import ./games { answer_game, report_game, stage_between }
+import ./guardians { add_gran, handing_on }
+import ./household { Families, families }
+import ./main { play }
+import ./players { resident }
+import ./referee { score, start_dispute }
+import ./scores
+import ./standings
+
+with scenarios, test_tabs
+
+fn play_as(tab: BrowserTab, name: Str) {
+  tab.click(css("[role=tab] .name", text: name))
+  expect tab.is_visible("Playing as {name}")
+}
+
+fn count_on_play(tab: BrowserTab) -> List<Text> { tab.texts(css("nav .waiting-count")) }
+
+test "two households play their games, and no host does anything" {
+  play(() => {
+    Families { ann, bo, cy, di, kit, max, .. } = families()
+    hers = ann.client.open_tab("/")
+    play_as(hers, "Kit")
+    hers.click("Play Max")
+    hers.click("Kubb")
+    hers.click("Send a challenge")
+    expect hers.is_visible("Kit challenged Max to Kubb. Go and find them!")
+    di.client.send(Server.games.report(ann.id, "Bocce", :won))
+    di.client.send(Server.games.report(kit.id, "Darts", :won))
+    his = bo.client.open_tab("/")
+    expect count_on_play(his) == ["1 waiting for you"]
+    expect his.texts(css("[role=tab]")) == ["Bo", "Max 1 waiting for you"]
+
+    hers.click("Find another opponent")
+    expect becomes_true(15s, () => count_on_play(hers) == ["2 waiting for you"])
+    expect hers.texts(css("[role=tab]")) == ["Ann 1 waiting for you", "Kit 1 waiting for you"]
+    expect hers.is_visible("Di says they beat Kit at Darts. Is that right?")
+    hers.click("Yes, Di won")
+    hers.click("Kit won")
+    play_as(his, "Max")
+    his.click("Yes, Kit won")
+
+    for is_restarted in [false, true] {
+      if is_restarted {
+        kill()
+        start([])
+      }
+
+      expect score() == (1, 1) and anonymous().send(Server.scores.board()).unsettled == 1
+      ranking = ann.client.send(Server.standings.all()).ranking.filter(it => it.neighbor.house == 1)
+      expect ranking.map(it => "{it.neighbor.name} {it.played} {it.won}") == ["Kit 2 1", "Ann 0 0"]
+      hers.reload()
+      expect hers.is_visible("Kit has played 2 of 3 neighbors across the street, and won 1.")
+      expect suggested(hers) == ["Bo"]
+        and hers.texts(css(".results .badge")) == ["Kit won", "Kit lost"]
+      expect report_game(kit, max, :won) fails e and e.message.contains("already scored")
+      expect report_game(kit, cy, :won) fails e and e.message.contains("same side")
+    }
+  })
+}
+
+test "each of two tabs acts for the player that it names, from screen to screen" {
+  play(() => {
+    Families { ann, di, kit, .. } = families()
+    (first, second) = (ann.client.open_tab("/street"), ann.client.open_tab("/street"))
+    play_as(second, "Kit")
+    for link in ["Scores", "Play", "Street"] { second.click(css("nav a", text: link)) }
+    for tab in [first, second] {
+      tab.click("Di: Not met yet")
+      tab.click("Kubb")
+    }
+
+    expect first.is_visible("Playing as Ann") and second.is_visible("Kit against Di")
+    first.click("I won")
+    second.click("Kit lost")
+    expect second.is_visible("Did Di win their first game with Kit?")
+    second.click("Give them the point")
+    expect stage_between(ann, di) == :reported(:odd)
+      and stage_between(kit, di) == :won(:even, :loser)
+
+    second.click("Street")
+    second.type("Search", "Di")
+    expect second.texts(css(".sidewalk .badge")) == ["Kit lost"]
+    play_as(second, "Ann")
+    expect second.texts(css(".sidewalk .badge")) == ["Unconfirmed"]
+  })
+}
+
+test "a note that's begun for one player isn't sent for another" {
+  play(() => {
+    Families { ann, di, kit, .. } = families()
+    for player in [copy ann, copy kit] { start_dispute(player, di) }
+    tab = if each(true, false) { ann.client.open_tab("/") } else { facing(ann, di) }
+    tab.type("Tell the hosts what happened", "About my own game")
+    play_as(tab, "Kit")
+    expect tab.is_visible("Kit and Di both say they won. A host will settle it.")
+    expect tab.value("Tell the hosts what happened") == ""
+    tab.type("Tell the hosts what happened", "About his")
+    tab.click("Send note")
+    expect ann.client.send(Server.games.opponent(di.id, kit.id)).my_note == "About his"
+    expect ann.client.send(Server.games.opponent(di.id)).my_note == ""
+  })
+}
+
+test "a ward's card names them at each stage" {
+  play(() => {
+    Families { ann, di, kit, .. } = families()
+    tab = ann.client.open_tab("/street/{di.id}?ward={kit.id}")
+    di.client.send(Server.games.challenge(kit.id, "Kubb"))
+    expect soon_shows(tab, "Di challenges Kit to Kubb!")
+    tab.click("Kit won")
+    expect tab.is_visible("Kit reported a win at Kubb. It counts once Di or a host confirms it.")
+    answer_game(di, kit, :deny)
+    expect soon_shows(tab, "Di says they and Kit haven't played. A host will settle it.")
+    answer_game(di, kit, :concede)
+    expect soon_shows(tab, "Kit beat Di at Kubb. Point to the Odds!")
+  })
+}
+
+test "a ward's dispute and note go to their new guardian, and an old screen can't concede" {
+  play(() => {
+    Families { admin, ann, di, .. } = families()
+    gran_id = add_gran(admin)
+    di.client.send(Server.games.report(gran_id, "Darts", :won))
+    _ = admin.send(handing_on(gran_id, none, ann.id))
+    hers = ann.client.open_tab("/")
+    expect count_on_play(hers) == ["1 waiting for you"]
+    play_as(hers, "Gran")
+    expect hers.texts(css("article button"))
+      == ["Yes, Di won", "No, Gran won", "They haven't played"]
+    hers.click("They haven't played")
+    hers.type("Tell the hosts what happened", "She was asleep")
+    hers.click("Send note")
+
+    // Her concession is still on its way when Al takes over.
+    al = resident("Al", 1)
+    hers.click("Concede")
+    hers.set_network(:late_request(5s))
+    hers.click("Give them the point")
+    _ = admin.send(handing_on(gran_id, ann.id, al.id))
+    scenarios.wait(20s)
+    expect hers.texts(css("h1")) == ["You don't look after that player."] and score() == (0, 0)
+    hers.set_network(:ok)
+    hers.click("Back to the party")
+    expect soon_shows(hers, "Playing as Ann") and hers.count(css("article")) == 0
+
+    his = al.client.open_tab("/")
+    play_as(his, "Gran")
+    expect his.is_visible(
+      "Di reported a win at Darts, but Gran says they haven't played. A host will settle it."
+    )
+    expect his.value("Tell the hosts what happened") == "She was asleep"
+    his.click("Concede")
+    his.click("Give them the point")
+    expect score() == (0, 1)
+  })
+}
