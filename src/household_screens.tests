@@ -5,7 +5,7 @@ import ./afternoon { suggested }
 import ./game_screens { facing, soon_shows }
 import ./games { answer_game, report_game, stage_between }
 import ./guardians { add_gran, handing_on }
-import ./household { Families, families }
+import ./household { Families, add_ward, families }
 import ./main { play }
 import ./players { resident }
 import ./referee { score, start_dispute }
@@ -158,5 +158,68 @@ test "a ward's dispute and note go to their new guardian, and an old screen can'
     his.click("Concede")
     his.click("Give them the point")
     expect score() == (0, 1)
+  })
+}
+
+test "from Play, a player adds someone, keeps their details, and removes them" {
+  play(() => {
+    (ann, bo) = (resident("Ann", 1), resident("Bo", 2))
+    tab = ann.client.open_tab("/")
+    expect tab.count(css("[role=tab]")) == 0
+    tab.click("Add someone from your house")
+    tab.type("Name", " ann ")
+    tab.type("How can people spot them? (optional)", "Red cap")
+    tab.click("Add")
+    expect tab.screen().contains("There's already a Ann at number 1.")
+      and tab.value("Name") == " ann "
+    tab.type("Name", "Kit")
+    tab.click("Add")
+    expect bo.client.open_tab("/").texts(css(".suggestion small")) == ["With Ann", "Red cap"]
+
+    play_as(tab, "Kit")
+    tab.click("Edit Kit")
+    tab.click("Taking a break")
+    tab.type("Name", "Kitty")
+    tab.type("House number", "5")
+    tab.click("Save")
+    expect tab.is_visible("Kit lives with Ann, and can't be moved alone.")
+      and tab.value("House number") == "5"
+    tab.type("House number", "1")
+    tab.click("Save")
+    tab.click("Close")
+    expect tab.texts(css("h1")) == ["Kitty is pulling for the Odds"]
+    expect tab.is_visible("Kitty is taking a break, so nobody is being sent their way.")
+    expect suggested(bo.client.open_tab("/")) == ["Ann"]
+    tab.click("They're back")
+    expect suggested(bo.client.open_tab("/")) == ["Ann", "Kitty"]
+
+    tab.click("Edit Kitty")
+    tab.click("Remove from the roster")
+    tab.click("Yes, remove")
+    expect tab.texts(css("h1")) == ["Ann, you're pulling for the Odds"]
+      and tab.count(css("[role=tab], dialog")) == 0
+  })
+}
+
+test "a ninth ward, or the removal of one who has a game, is refused with the reason" {
+  play(() => {
+    Families { ann, di, kit, .. } = families()
+    for i in 0..7 { _ = add_ward(ann, "Child {i}") }
+    report_game(di, kit, :won)
+    tab = ann.client.open_tab("/")
+    tab.click("Add someone from your house")
+    tab.type("Name", "Lu")
+    tab.click("Add")
+    expect tab.is_visible("One player can look after eight others at most.")
+      and tab.value("Name") == "Lu"
+    tab.click("Cancel")
+
+    play_as(tab, "Kit")
+    tab.click("Edit Kit")
+    tab.click("Remove from the roster")
+    tab.click("Yes, remove")
+    expect tab.screen().contains("Kit has a game or a challenge, so can't be removed.")
+    tab.click("Close")
+    expect tab.is_visible("Playing as Kit")
   })
 }

@@ -8,6 +8,7 @@ import ../../src/household
 import ../../src/players { Neighbor }
 import ../../src/scores
 import ./game_card { GameCard, meeting_key }
+import ./household_list { HouseholdList }
 import ./join_side { JoinSideForm }
 import ./layout { Shell }
 import ./neighbor_tag { NeighborTag }
@@ -30,6 +31,7 @@ view HomeScreen(edit ward: Text?) at "/" in Shell {
       if not @board.is_over { <Suggestions player={player} mine={@mine}/> }
       <Results whose={@whose} opponents={@mine.opponents}/>
     </PlayingAs>
+    <HouseholdList members={@members}/>
   } else {
     if @me.is_host {
       <p class="alert single">
