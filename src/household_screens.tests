@@ -69,7 +69,8 @@ test "each of two tabs acts for the player that it names, from screen to screen"
     Families { ann, di, kit, .. } = families()
     (first, second) = (ann.client.open_tab("/street"), ann.client.open_tab("/street"))
     play_as(second, "Kit")
-    for link in ["Scores", "Play", "Street"] { second.click(css("nav a", text: link)) }
+    for link in ["Scores", "Street", "Play"] { second.click(css("nav a", text: link)) }
+    second.click("Played someone else?")
     for tab in [first, second] {
       tab.click("Di: Not met yet")
       tab.click("Kubb")

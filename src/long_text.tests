@@ -6,6 +6,7 @@ import server/scenarios
 import ../share/street { HouseNumber }
 import ./account { signed_in }
 import ./games { answer_game, report_game }
+import ./household { add_ward }
 import ./main { play }
 import ./party
 import ./players { Details, Resident, resident }
@@ -103,6 +104,48 @@ test "every screen fits its window, with the longest names, games and notes" {
         if is_spilling(desk) { spills.push("the dialog at {address}") }
       }
 
+      expect (width, spills) == (width, [])
+    }
+  })
+}
+
+test "a full household's screens fit, and say who is playing however far they're scrolled" {
+  set_time_limit(3m)
+  play(() => {
+    (me, rival) = (wordy_resident("Me", 999_999), wordy_resident("Rival", 999_998))
+    wards = List.filled_by(8, i => add_ward(me, "{longest(99)}{i}"))
+    theirs = add_ward(rival, "{longest(99)}X")
+    for ward in wards { report_game(theirs, ward, :won) }
+    answer_game(wards[7], theirs, :concede)
+    report_game(wards[7], rival, :won)
+    answer_game(rival, wards[7], :deny)
+    report_game(me, rival, :won)
+
+    (mine, desk) = (me.client.open_tab("/"), signed_in("admin").open_tab("/"))
+    for width in [phone_width, 1100] {
+      var spills = List<Text>()
+      for tab in [mine, desk] { tab.resize(width, 800) }
+      for address in ["/street", "/street/{theirs.id}", "/"] {
+        mine.visit("{address}?ward={wards[7].id}")
+        if is_spilling(mine) { spills.push(address) }
+      }
+
+      expect mine.bounding_boxes(css("[role=tab]")).count(box => box.x + box.width <= F64(width))
+        == 9
+      mine.hover("Send note")
+      (bar, banner) =
+        (mine.bounding_box(css(".shell > header")), mine.bounding_box(css(".playing-as")))
+      expect mine.bounding_box(css("[role=tablist]")).y < 0.0 and banner.y >= bar.y + bar.height
+
+      mine.click("Edit {longest(99)}7")
+      if is_spilling(mine) { spills.push("a ward's details") }
+      desk.visit("/host")
+      desk.click(css("article[aria-label='{longest(100)} against {longest(100)}'] .odd button"))
+      expect desk.is_visible("Give it anyway")
+      if is_spilling(desk) { spills.push("the question about a denial") }
+      desk.visit("/host?tab=roster")
+      desk.click("Edit {longest(99)}7")
+      if is_spilling(desk) { spills.push("the choice of a guardian") }
       expect (width, spills) == (width, [])
     }
   })

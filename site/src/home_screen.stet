@@ -108,7 +108,7 @@ view Suggestions(player: Neighbor, mine: Afternoon) {
   <section>
     <header>
       <h2>"Who to play next"</h2>
-      <a href="/street">"Played someone else?"</a>
+      <a href={link_for(as_ward(player)?.id, "/street")}>"Played someone else?"</a>
     </header>
     if mine.opponents.is_empty() {
       <p class="empty">

@@ -4,10 +4,10 @@
 .name { max-width: 9rem; overflow: hidden; text-overflow: ellipsis }
 .panel { gap: 1.5rem }
 
-/* This stays in view, however far the screen is scrolled. */
+/* This stays in view under the top bar, however far the screen is scrolled. */
 .playing-as {
   position: sticky;
-  top: 0;
+  top: 3.5rem;
   z-index: 1;
   max-width: none;
   padding: 0.35rem 0.85rem;

@@ -20,4 +20,5 @@ input[type=search] { flex: 1 1 14rem; max-width: 24rem }
 .person { display: flex; flex-wrap: wrap; align-items: center; justify-content: space-between; gap: 0.2rem 0.5rem; min-height: 2.6rem; padding: 0.4rem 0.6rem; overflow-wrap: anywhere }
 a.person { border: 1px solid var(--border); border-radius: calc(var(--radius) * 0.7); background: var(--card); color: inherit; text-decoration: none }
 a.person:hover { border-color: var(--team) }
+.person .badge { max-width: 100%; height: auto; white-space: normal }
 .unmet { background: var(--team); color: white }
