@@ -127,11 +127,20 @@ spec fn is_free_to_meet(db: State, my_id: Text, other_id: Text) -> Bool {
 
 // How many challenges and reports are waiting on the user's whole household.
 export query waiting_count(user: User, db: State) -> Int {
+  claim succeeds and result == db.household_of(user.id).sum(id => saved_waiting_count(db, id))
+
   db.household_of(user.id).sum(id => waiting_on(db, user, id))
+}
+
+pub spec fn saved_waiting_count(db: State, id: Text) -> Int {
+  (db.rows_of(id, :odd) + db.rows_of(id, :even)).count(((_, game)) => {
+    game.stage is :challenged(by) | :reported(by) and db.side_of(id) == by.other()
+  })
 }
 
 pub fn waiting_on(db: State, user: User, id: Text) -> Int {
   proved require db.acts_for(user.id, id)
+  claim result == saved_waiting_count(db, id)
 
   side = db.side_of(id) else return 0
   access.own_games(db, user, id)

@@ -3,7 +3,6 @@ import calls { Edit, ExportCall }
 import tasks
 import test_tabs { css }
 import server/scenarios { TestClient }
-import ./denials { deny_and_take_back }
 import ./games { answer_game, report_game }
 import ./household { Families, add_ward, families, id_of }
 import ./main { play }

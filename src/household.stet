@@ -11,14 +11,24 @@ pub data Member { player: Neighbor, waiting_count: Int }
 
 // The user and then their wards, or nobody if they haven't joined a side.
 export query members(user: User, db: State) -> List<Member> {
-  db.household_of(user.id).filter_map(id => {
-    player = try access.player(db, user, id)
-    Member { player: Neighbor(db, id, player), waiting_count: afternoon.waiting_on(db, user, id) }
+  spec ids = db.household_of(user.id)
+  claim succeeds and result.size == if db.players.has(user.id) { ids.size } else { 0 }
+  claim succeeds and every i in 0..result.size {
+    db.players.row(ids[i]) is some(player)
+      and result[i].player == Neighbor(db, ids[i], player)
+      and result[i].waiting_count == afternoon.saved_waiting_count(db, ids[i])
+  }
+
+  if access.player(db, user, user.id) is none { return [] }
+  db.household_of(user.id).map(id => Member {
+    player: players.neighbor(db, id),
+    waiting_count: afternoon.waiting_on(db, user, id),
   })
 }
 
 export mutation add(edit db: State, edit tx: Tx, name: UserName, look_for: LookFor) {
-  house = access.own_player(db, tx.user_id).house
+  Player { house, has_phone, .. } = access.own_player(db, tx.user_id)
+  if not has_phone { panic("whoever is signed in has an account") }
   id = tx.new_id()
   players.check_no_namesake(db, id, Details { name, house, look_for })
   check_has_room(db, tx.user_id)

@@ -90,7 +90,10 @@ export mutation set_disabled(
 ) {
   if is_disabled {
     members.disable(edit tx, id, members.as_staff(staff), database)
+    spec was = db.players
     for member in db.household_of(id) {
+      invariant every other: Text { db.players.row(other)?.house == was.row(other)?.house }
+
       _ = db.players.update(member, player => { player.is_on_break = true })
     }
   } else {

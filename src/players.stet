@@ -132,7 +132,22 @@ fn check_may_cross(db: State, id: Str, player: Player, house: HouseNumber) {
 
 // A refusal undoes the whole mutation, so either all of a household moves or none of it does.
 fn move_wards(edit db: State, guardian_id: Str, house: HouseNumber) {
-  for id in db.wards_of(guardian_id) {
+  wards = db.wards_of(guardian_id)
+  spec was = db.players
+  for done, id in wards {
+    invariant every other: Text {
+      db.players.row(other)
+        == if wards[..done].has(other) {
+          was.row(other).map(it => Player { ..it, house })
+        } else {
+          was.row(other)
+        }
+    }
+
+    invariant if (old db).games_cross_street() { db.games_cross_street() }
+    invariant every other in wards[..done] { db.has_own_name(other) }
+    invariant if (old db).has_own_name(guardian_id) { db.has_own_name(guardian_id) }
+
     ward = access.existing_player(db, id)
     name = saved_details(db, id, ward).name
     check_may_cross(db, id, ward, house)

@@ -6,8 +6,9 @@ import server/private_rows { Private }
 import ../share/game { Game }
 import ../share/street { Side, side_of }
 import ./access
-import ./afternoon
+import ./afternoon { saved_waiting_count }
 import ./games { Opponent }
+import ./household
 import ./pair { Pair }
 import ./players
 import ./referee
@@ -99,7 +100,7 @@ pub fn standings_hide_open_games(
   proof_only(identical(before, after))
 }
 
-// Nor does the count of what's waiting for the user.
+// Nor do the counts of what's waiting for the user's household.
 pub fn waiting_count_hides_open_games(
   edit db: State,
   user: User,
@@ -108,12 +109,25 @@ pub fn waiting_count_hides_open_games(
 ) -> ProofOnly<Bool> fails nothing {
   claim result
 
-  before = reply(() => afternoon.waiting_count(user, db))
+  before =
+    (reply(() => afternoon.waiting_count(user, db)), reply(() => household.members(user, db)))
   spec was = db
   if not change_secretly(edit db, user, pair, other) { return proof_only(true) }
-  prove identical(db.rows_of(user.id, :odd), was.rows_of(user.id, :odd))
-  prove identical(db.rows_of(user.id, :even), was.rows_of(user.id, :even))
-  after = reply(() => afternoon.waiting_count(user, db))
+  prove every id: Text {
+    if db.acts_for(user.id, id) { identical(db.rows_of(id, :odd), was.rows_of(id, :odd)) }
+  }
+
+  prove every id: Text {
+    if db.acts_for(user.id, id) { identical(db.rows_of(id, :even), was.rows_of(id, :even)) }
+  }
+
+  spec ids = db.household_of(user.id)
+  prove identical(ids, was.household_of(user.id))
+  prove every id in ids { saved_waiting_count(db, id) == saved_waiting_count(was, id) }
+  prove ids.sum(id => saved_waiting_count(db, id)) == ids.sum(id => saved_waiting_count(was, id))
+  prove afternoon.waiting_count(user, db) == afternoon.waiting_count(user, was)
+  prove identical(household.members(user, db), household.members(user, was))
+  after = (reply(() => afternoon.waiting_count(user, db)), reply(() => household.members(user, db)))
   proof_only(identical(before, after))
 }
 

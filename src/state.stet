@@ -150,6 +150,11 @@ pub State is saved_state.Stored {
     kept_few_wards = tx.keeps_rule("nobody looks after more than eight players", few_wards)
     proved require kept_few_wards
 
+    // `invariants` guards this. Here it's proved that no mutation would be stopped by that guard.
+    if not tx.skips_proof {
+      proved require if before.is_valid() { after.households_are_whole() }
+    }
+
     // This isn't an invariant, since an earlier release may have saved two such players.
     no_namesakes = names.all_changes(before.names, (id, old_name, new_name) => {
       new_name == old_name or not after.has_namesake(id)
@@ -193,8 +198,7 @@ pub State is saved_state.Stored {
       change_by(tx, before, pair, old_game, new_game).is_confirmed_by_loser_or_host()
     })
 
-    kept_loser_confirms = tx.keeps_rule("only the loser or a host confirms a win", loser_confirms)
-    proved require kept_loser_confirms
+    tx.guard_rule("only the loser or a host confirms a win", loser_confirms)
 
     // This is the harm that the rule above is for, so it doesn't ask who is playing which part.
     no_own_wins = games.all_changes(before.games, (pair, old_game, new_game) => {
@@ -205,9 +209,6 @@ pub State is saved_state.Stored {
     })
 
     tx.guard_rule("nobody confirms a win for their own household", no_own_wins)
-    if not tx.skips_proof {
-      proved require if before.is_valid() { no_own_wins }
-    }
 
     results = games.all_changes(before.games, (pair, old_game, new_game) => {
       change_by(tx, before, pair, old_game, new_game).keeps_confirmed_result()
@@ -220,15 +221,21 @@ pub State is saved_state.Stored {
       change_by(tx, before, pair, old_game, new_game).speaks_only_for_self()
     })
 
-    kept_own_words = tx.keeps_rule("nobody reports or disputes in another's name", own_words)
-    proved require kept_own_words
+    tx.guard_rule("nobody reports or disputes in another's name", own_words)
 
     first_games = games.all_changes(before.games, (pair, old_game, new_game) => {
       change_by(tx, before, pair, old_game, new_game).keeps_first_game()
     })
 
-    kept_first_games = tx.keeps_rule("only the first game counts", first_games)
-    proved require kept_first_games
+    tx.guard_rule("only the first game counts", first_games)
+
+    // Their proofs need to know that no user acts for both players of a game.
+    if not tx.skips_proof {
+      proved require if before.is_valid() { loser_confirms }
+      proved require if before.is_valid() { no_own_wins }
+      proved require if before.is_valid() { own_words }
+      proved require if before.is_valid() { first_games }
+    }
 
     in_time = games.all_changes(before.games, (pair, old_game, new_game) => {
       not before.is_over or not change_by(tx, before, pair, old_game, new_game).adds_game()
@@ -289,12 +296,14 @@ pub State is saved_state.Stored {
     proved require kept_sides
 
     // A household can be broken by a change to a ward, or to their guardian.
-    one_house = players.all_changes(before.players, (id, _, _) => {
-      after.lives_with_guardian(id)
-        and after.wards_of(id).all(ward => after.lives_with_guardian(ward))
+    wards_stay = players.all_changes(before.players, (id, _, _) => after.lives_with_guardian(id))
+    checks.guard_rule("a ward has no account, and lives with a guardian who has one", wards_stay)
+
+    guardians_stay = players.all_changes(before.players, (id, _, _) => {
+      after.wards_of(id).all(ward => after.lives_with_guardian(ward))
     })
 
-    checks.guard_rule("a household has one house, and just its guardian has an account", one_house)
+    checks.guard_rule("a guardian leaves no ward behind", guardians_stay)
 
     // This takes two rules as well, since a note can be added, or its dispute can end.
     is_on_dispute = notes.all_changes(before.notes, (key, _, note) => {
@@ -343,19 +352,32 @@ pub fn State.set_game(edit self, pair: Pair, game: Game?) {
 
 // Someone who has an account keeps their name.
 pub fn State.remove_player(edit self, id: Str) {
+  claim others_keep_warnings(old self, self, id)
+
   @leave_denials_with_guardian(id)
   if @players.get(id)?.has_phone == false { @names.remove(id) }
   @players.remove(id)
 }
 
 pub fn State.set_guardian(edit self, id: Str, guardian_id: Text?) {
+  claim others_keep_warnings(old self, self, id)
+
   @leave_denials_with_guardian(id)
   _ = @players.update(id, player => { player.guardian_id = guardian_id })
 }
 
 fn State.leave_denials_with_guardian(edit self, id: Str) {
   guardian_id = @guardian_of(id) else return
-  for denier in @deniers_of(id) { @past_denials.put((guardian_id, denier), Denial {}) }
+  deniers = @deniers_of(id)
+  spec was = @past_denials
+  for done, denier in deniers {
+    invariant every key: (Text, Text) {
+      (@past_denials.row(key) is not none)
+        == (was.row(key) is not none or (key.0 == guardian_id and deniers[..done].has(key.1)))
+    }
+
+    @past_denials.put((guardian_id, denier), Denial {})
+  }
 }
 
 // Names an account that's new, or still only invited. A player's name has to be checked first.
@@ -368,12 +390,27 @@ pub fn State.name_newcomer(edit self, id: Str, name: UserName) {
 // Whether `denier` has denied a report from the reporter's household, even one that's still open.
 pub fn State.has_past_denial(self, reporter: Str, denier: Str) -> Bool {
   // This ties the claim about the hosts' desk to the rules above.
-  spec head = @players.row(reporter)?.guardian_id else Text(reporter)
-  claim result == any id: Text {
-    @acts_for(head, id) and (@past_denials.row((id, denier)) is not none or @is_denying(id, denier))
-  }
+  claim result == @household_was_denied(reporter, denier)
 
   @household_of(@guardian_of(reporter) else reporter).any(id => @was_denied(id, denier))
+}
+
+spec fn State.household_was_denied(self, reporter: Text, denier: Text) -> Bool {
+  head = @players.row(reporter)?.guardian_id else reporter
+  any id: Text {
+    @acts_for(head, id) and (@past_denials.row((id, denier)) is not none or @is_denying(id, denier))
+  }
+}
+
+// The harm that the rules about denials are for: one player's leaving clears nobody else's warning.
+spec fn others_keep_warnings(before: State, after: State, leaver: Text) -> Bool {
+  every id: Text {
+    every denier: Text {
+      if id != leaver and before.household_was_denied(id, denier) {
+        after.household_was_denied(id, denier)
+      }
+    }
+  }
 }
 
 fn State.was_denied(self, reporter: Str, denier: Str) -> Bool {
@@ -386,6 +423,15 @@ fn State.deniers_of(self, id: Str) -> List<Text> {
   past = @past_denials.all().under(id).keys().map(key => copy key.1)
   evens = @games.all_with_key(it => it.odd, id).keys().map(pair => copy pair.even)
   odds = @games.all_with_key(it => it.even, id).keys().map(pair => copy pair.odd)
+  prove every other: Text { past.has(other) == @past_denials.has((id, other)) }
+  prove every other: Text {
+    if @games.has(Pair { odd: id, even: other }) { evens.has(other) }
+  }
+
+  prove every other: Text {
+    if @games.has(Pair { odd: other, even: id }) { odds.has(other) }
+  }
+
   past + (evens + odds).filter(other => @is_denying(id, other))
 }
 
@@ -423,7 +469,8 @@ pub fn State.ward_count(self, id: Str) -> Size { @players.count_by(it => it.guar
 // This is true of anyone who has no guardian.
 fn State.lives_with_guardian(self, id: Str) -> Bool {
   ward = @players.get(id) else return true
-  guardian = @players.get(ward.guardian_id else return true) else return false
+  guardian_id = ward.guardian_id else return true
+  guardian = @players.get(guardian_id) else return false
   guardian.house == ward.house and guardian.has_phone and not ward.has_phone
 }
 
@@ -453,6 +500,12 @@ pub spec fn State.is_listed_as(self, id: Text, name: Str, house: HouseNumber) ->
   @players.row(id)?.house == house
     and @names.row(id) is some(saved)
     and name_key(saved) == name_key(name)
+}
+
+pub spec fn State.has_own_name(self, id: Text) -> Bool {
+  player = @players.row(id) else return true
+  name = @names.row(id) else return true
+  every other: Text { other == id or not @is_listed_as(other, name, player.house) }
 }
 
 fn State.has_namesake(self, id: Str) -> Bool {
@@ -487,7 +540,18 @@ fn State.is_denying(self, reporter: Str, denier: Str) -> Bool {
 }
 
 pub spec fn State.is_valid(self) -> Bool {
-  @games_cross_street() and @notes_have_disputes() and every id: Text { @lives_with_guardian(id) }
+  @games_cross_street() and @notes_have_disputes() and @households_are_whole()
+}
+
+spec fn State.households_are_whole(self) -> Bool {
+  every id: Text {
+    if @players.row(id) is some(ward) and ward.guardian_id is some(guardian_id) {
+      @players.row(guardian_id) is some(guardian)
+        and guardian.house == ward.house
+        and guardian.has_phone
+        and not ward.has_phone
+    }
+  }
 }
 
 spec fn State.notes_have_disputes(self) -> Bool {
@@ -496,7 +560,7 @@ spec fn State.notes_have_disputes(self) -> Bool {
   }
 }
 
-spec fn State.games_cross_street(self) -> Bool {
+pub spec fn State.games_cross_street(self) -> Bool {
   every pair: Pair {
     if @games.row(pair) is not none {
       @players.row(pair.odd) is some(odd)

@@ -30,8 +30,12 @@ pub view GameCard(opponent: Opponent, game: Game) {
     if game.winner() is none {
       <div class="row choices">
         if game.is_challenge() {
-          <button on.click={await send_report(opponent, game.lawn_game, :won)}>"{opponent.ward?.name else "I"} won"</button>
-          <button on.click={await send_report(opponent, game.lawn_game, :lost)}>"{opponent.ward?.name else "I"} lost"</button>
+          <button on.click={await send_report(opponent, game.lawn_game, :won)}>
+            "{opponent.ward?.name else "I"} won"
+          </button>
+          <button on.click={await send_report(opponent, game.lawn_game, :lost)}>
+            "{opponent.ward?.name else "I"} lost"
+          </button>
         }
         for choice in opponent.answers key choice {
           <button
@@ -95,14 +99,20 @@ fn story(opponent: Opponent, game: Game) -> Text {
   Opponent { neighbor: them, ward, .. } = opponent
   (name, played) = (them.name, game.lawn_game)
   (subject, object) = (ward?.name else "You", ward?.name else "you")
-  (pair, say) = if ward is none { ("you two", "you say you") } else { ("they and {object}", "{object} says they") }
+  (pair, say) = if ward is none {
+    ("you two", "you say you")
+  } else {
+    ("they and {object}", "{object} says they")
+  }
+
   match game.stage {
     :challenged(by) if by == them.side => "{name} challenges {object} to {played}!"
     :challenged(_) => "{subject} challenged {name} to {played}. Go and find them!"
     :reported(by) if by == them.side => "{name} says they beat {object} at {played}. Is that right?"
     :reported(_) if not is_reachable(them) =>
       "{subject} reported a win at {played}. It counts once a host confirms it."
-    :reported(_) => "{subject} reported a win at {played}. It counts once {name} or a host confirms it."
+    :reported(_) =>
+      "{subject} reported a win at {played}. It counts once {name} or a host confirms it."
     :disputed(_, :also_won(_)) if ward is none => "You both say you won. A host will settle it."
     :disputed(_, :also_won(_)) => "{subject} and {name} both say they won. A host will settle it."
     :disputed(by, :not_played) if by == them.side =>
@@ -125,4 +135,6 @@ fn answer_label(choice: Answer, opponent: Opponent, game: Game) -> Text {
 }
 
 // A card or a form has this key, so that it starts over when the user switches to another player.
-pub fn meeting_key(opponent: Opponent) -> Text { "{opponent.neighbor.id} {opponent.ward?.id else ""}" }
+pub fn meeting_key(opponent: Opponent) -> Text {
+  "{opponent.neighbor.id} {opponent.ward?.id else ""}"
+}

@@ -138,7 +138,11 @@ view SuggestionCard(suggestion: Suggestion, ward_id: Text?) {
       } else {
         <span class="badge">"{suggestion.game_count.with_noun("game", "games")} so far"</span>
       }
-      <a class="button primary end" href={link_for(ward_id, "/street/{@them.id}")} aria-label="Play {@them.name}">
+      <a
+        class="button primary end"
+        href={link_for(ward_id, "/street/{@them.id}")}
+        aria-label="Play {@them.name}"
+      >
         "Play"
         <Icon name={icons.arrow_right}/>
       </a>

@@ -46,7 +46,9 @@ pub view Shell(children: view()) in Layout {
           "Play"
           <WaitingCount count={@waiting_count}/>
         </a>
-        <a href={link_for(@ward_id, "/street")} aria-current={current_if("street")}><Icon name={icons.house}/>"Street"</a>
+        <a href={link_for(@ward_id, "/street")} aria-current={current_if("street")}>
+          <Icon name={icons.house}/>"Street"
+        </a>
         <a href={link_for(@ward_id, "/scores")} aria-current={current_if("scores")}>
           <Icon name={icons.trophy}/>"Scores"
         </a>

@@ -67,7 +67,11 @@ fn what_they_say(listed: Match, player: Neighbor) -> Text {
     :challenged(by) => if by == side { "Sent a challenge at {played}" } else { "Was challenged" }
     :reported(by) | :disputed(by, _) if by == side => "Says they won at {played}"
     :reported(_) if listed.was_denied_before => "Hasn't answered, but denied an earlier report"
-    :reported(_) => if is_reachable(player) { "Hasn't answered" } else { "Has no phone, so ask them" }
+    :reported(_) => if is_reachable(player) {
+      "Hasn't answered"
+    } else {
+      "Has no phone, so ask them"
+    }
     :disputed(_, :also_won(_)) => "Says they won at {played}, in reply"
     :disputed(_, :not_played) => "Says they haven't played"
     :won(by, _) => if by == side { "Won at {played}" } else { "Lost" }

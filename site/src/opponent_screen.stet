@@ -27,7 +27,9 @@ view OpponentScreen(id: Text, edit ward: Text?) at "/street/{id}" in Shell {
       } else {
         <NewGameForm opponent={@opponent}/>
       }
-      <a class="button ghost" href={link_for(@opponent.ward?.id, "/")}><Icon name={icons.arrow_left}/>"Find another opponent"</a>
+      <a class="button ghost" href={link_for(@opponent.ward?.id, "/")}>
+        <Icon name={icons.arrow_left}/>"Find another opponent"
+      </a>
     </div>
   </PlayingAs>
 }

@@ -26,7 +26,9 @@ pub view PlayingAs(members: List<Member>, ward: Named?, on.switch: Text?, childr
       }
     </tabs.Tabs>
     <tabs.Panel id="household" class="stack panel">
-      <p class="playing-as {members[0].player.side.name}">"Playing as {ward?.name else members[0].player.name}"</p>
+      <p class="playing-as {members[0].player.side.name}">
+        "Playing as {ward?.name else members[0].player.name}"
+      </p>
       children()
     </tabs.Panel>
   } else {

@@ -43,13 +43,27 @@ view ScoresScreen() at "/scores" in Shell {
   </div>
 }
 
-pub data RankingRow { id: Text, name: Text, guardian: Text?, house: HouseNumber, played: Int, won: Int }
+pub data RankingRow {
+  id: Text,
+  name: Text,
+  guardian: Text?,
+  house: HouseNumber,
+  played: Int,
+  won: Int,
+}
 
 pub RankingRow is fields.Fields
 
 fn RankingRow.new(standing: Standing) -> RankingRow {
   Standing { neighbor, played, won } = standing
-  RankingRow { id: neighbor.id, name: neighbor.name, guardian: neighbor.guardian?.name, house: neighbor.house, played, won }
+  RankingRow {
+    id: neighbor.id,
+    name: neighbor.name,
+    guardian: neighbor.guardian?.name,
+    house: neighbor.house,
+    played,
+    won,
+  }
 }
 
 view Ranking(ranking: List<Standing>) {

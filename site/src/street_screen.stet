@@ -65,7 +65,9 @@ view Sidewalk(side: Side, neighbors: List<Neighbor>, opponents: List<Opponent>) 
               if opponents.first_where(it => it.neighbor.id == neighbor.id) is some(opponent) {
                 <OpponentLink opponent={opponent}/>
               } else {
-                <span class="person"><span>{neighbor.name} <WithGuardian name={neighbor.guardian?.name}/></span></span>
+                <span class="person">
+                  <span>{neighbor.name} <WithGuardian name={neighbor.guardian?.name}/></span>
+                </span>
               }
             </li>
           }
@@ -94,7 +96,10 @@ view OpponentLink(opponent: Opponent) {
     href={link_for(opponent.ward?.id, "/street/{opponent.neighbor.id}")}
     aria-label="{opponent.neighbor.name}{@with_whom}: {@label}"
   >
-    <span><strong>{opponent.neighbor.name}</strong><WithGuardian name={opponent.neighbor.guardian?.name}/></span>
+    <span>
+      <strong>{opponent.neighbor.name}</strong>
+      <WithGuardian name={opponent.neighbor.guardian?.name}/>
+    </span>
     <span class="badge {@tone}">{@label}</span>
   </a>
 }
