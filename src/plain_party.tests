@@ -1,8 +1,10 @@
 // A party as a scorekeeper with a pencil would run it from NOTES.md, for whole_party.tests to
 // compare the server with. It uses none of the server's code, and knows nothing of stages.
 
-// Hal is a host who plays, the admin is one who starts off the roster, and Gran has no phone.
-pub type Who = ann | bo | cy | di | hal | admin | gran
+// Hal is a host who plays, and the admin is one who starts off the roster.
+pub type Who = ann | bo | cy | di | hal | admin | gran | kit | max
+
+pub fn Who.has_phone(self) -> Bool { self is not :gran | :kit | :max }
 
 pub fn Who.is_host(self) -> Bool { self is :hal | :admin }
 
@@ -16,9 +18,9 @@ pub type Deed =
   | deny(Who)
   | withdraw(Who)
   | tell_hosts(Who, note: Text)
-  | award(winner: Who, loser: Who)
+  | award(winner: Who, loser: Who, is_warned: Bool)
   | throw_out(Who, Who)
-  | record(winner: Who, loser: Who, lawn_game: Text)
+  | record(winner: Who, loser: Who, lawn_game: Text, is_warned: Bool)
   | blow_whistle
   | resume
   | join(name: Text, house: Int)
@@ -26,6 +28,10 @@ pub type Deed =
   | remove(Who)
   | edit_details(Who, name: Text, house: Int)
   | set_on_break(Who, Bool)
+  | add_ward(Who, name: Text)
+  | remove_ward(Who)
+  | hand_on(Who, to: Who?)
+  | play_as(Who, Deed)
 
 // All that has been said about one pair's game. With no claims and no winner, it's a challenge.
 pub data Card {
@@ -50,9 +56,11 @@ fn Card.won_by(self, winner: Who, is_ruling: Bool) -> Card {
 pub data PlainParty {
   houses: Map<Who, Int>,  // the roster
   names: Map<Who, Text> = Map(),
+  guardians: Map<Who, Who> = Map(),  // by ward
   on_break: Set<Who> = Set(),
   cards: List<Card> = [],
   denials: Set<(Who, Who)> = Set(),  // who has ever denied a report, and whose
+  household_denials: Set<(Who, Who)> = Set(),  // the same, by anyone who has been their guardian since
   is_over: Bool = false,
 }
 
@@ -70,7 +78,20 @@ pub fn PlainParty.games_begun(self, who: Who) -> Int { @cards.count(card => card
 
 // Whether the hosts should be told that this report's loser has denied an earlier one.
 pub fn PlainParty.was_denied_before(self, card: Card) -> Bool {
-  card.is_unanswered() and @denials.has((card.players.1, card.players.0))
+  card.is_unanswered() and @needs_warning(card.players.0, card.players.1)
+}
+
+fn PlainParty.needs_warning(self, winner: Who, loser: Who) -> Bool {
+  head = @head_of(winner)
+  @denials.has((loser, head)) or @household_denials.has((loser, head))
+}
+
+pub fn PlainParty.head_of(self, who: Who) -> Who { @guardians.get(who) else who }
+
+pub fn PlainParty.wards_of(self, me: Who) -> List<Who> { Who.all.filter(who => @guardians.get(who) == me) }
+
+pub fn PlainParty.may_rule(self, me: Who, players: (Who, Who)) -> Bool {
+  me.is_host() and @head_of(players.0) != me and @head_of(players.1) != me
 }
 
 // Does the deed if it's allowed, and returns whether it was.
@@ -83,7 +104,7 @@ pub fn PlainParty.attempt(edit self, me: Who, deed: Deed) -> Bool {
 pub fn PlainParty.allows(self, me: Who, deed: Deed) -> Bool {
   match deed {
     :challenge(them, _) =>
-      @may_start(me, them) and @card(me, them) is none and them != :gran and not @on_break.has(them)
+      @may_start(me, them) and @card(me, them) is none and @head_of(them).has_phone() and not @on_break.has(them)
     :say_won(them, _) | :say_lost(them, _) => @may_start(me, them) or @awaits_answer(me, them)
     :concede(them) => @has_claimed(them, me)
     :contest(them) => @has_claimed(them, me) and not @has_claimed(me, them)
@@ -91,19 +112,38 @@ pub fn PlainParty.allows(self, me: Who, deed: Deed) -> Bool {
     :withdraw(them) =>
       @card(me, them) is some(card) and card.winner is none and not card.claims.has(them)
     :tell_hosts(them, _) => @card(me, them) is some(card) and card.is_disputed()
-    :award(first, second) | :throw_out(first, second) =>
-      me.is_host() and @card(first, second) is some(card) and not card.has(me)
-    :record(winner, loser, _) =>
-      me.is_host() and me != winner and me != loser and @may_start(winner, loser)
+    :award(winner, loser, is_warned) => @may_rule(me, (winner, loser))
+      and @card(winner, loser) is some(card)
+      and (is_warned or card.is_disputed() or card.winner is not none or not @needs_warning(winner, loser))
+    :throw_out(first, second) => @may_rule(me, (first, second)) and @card(first, second) is not none
+    :record(winner, loser, _, is_warned) => @may_rule(me, (winner, loser))
+      and @may_start(winner, loser)
+      and (is_warned or not @needs_warning(winner, loser))
     :blow_whistle | :resume => me.is_host()
     :join(name, house) => not @houses.has(me) and not @is_taken(me, name, house)
     :add_gran(name, house) => me.is_host() and not @is_taken(:gran, name, house)
-    :remove(who) => me.is_host() and @houses.has(who) and @games_begun(who) == 0
+    :remove(who) => me.is_host() and @houses.has(who) and @games_begun(who) == 0 and @wards_of(who).is_empty()
     :edit_details(who, name, house) => @may_edit(me, who)
-      and (@is_odd(who) == (house % 2 == 1) or @games_begun(who) == 0)
-      and not @is_taken(who, name, house)
+      and (@houses.get(who) == house or not @guardians.has(who))
+      and @may_live_at(who, name, house)
+      and @wards_of(who).all(ward => @may_live_at(ward, @name_of(ward), house) and tidied(@name_of(ward)) != tidied(name))
     :set_on_break(who, _) => @may_edit(me, who)
+    :add_ward(who, name) => @houses.get(me) is some(house) and not @is_taken(who, name, house)
+    :remove_ward(who) => @guardians.get(who) == me and @games_begun(who) == 0
+    :hand_on(who, to) => me.is_host() and @houses.has(who) and @may_hand_on(me, who, to)
+    :play_as(who, move) => @guardians.get(who) == me and @allows(who, move)
   }
+}
+
+fn PlainParty.may_live_at(self, who: Who, name: Str, house: Int) -> Bool {
+  (@is_odd(who) == (house % 2 == 1) or @games_begun(who) == 0) and not @is_taken(who, name, house)
+}
+
+fn PlainParty.may_hand_on(self, me: Who, who: Who, to: Who?) -> Bool {
+  if @guardians.get(who) == to { return true }
+  if @guardians.get(who) == me or who.has_phone() { return false }
+  guardian = to else return true
+  guardian.has_phone() and @houses.get(guardian) == @houses.get(who)
 }
 
 fn PlainParty.may_start(self, first: Who, second: Who) -> Bool {
@@ -162,6 +202,7 @@ fn PlainParty.carry_out(edit self, me: Who, deed: Deed) {
     :deny(them) => {
       @cards.push(Card { ..@take_card(me, them), is_denied: true })
       _ = @denials.add((me, them))
+      if @guardians.get(them) is some(guardian) { _ = @household_denials.add((me, guardian)) }
     }
     :withdraw(them) => _ = @take_card(me, them)
     :tell_hosts(them, note) => {
@@ -169,9 +210,9 @@ fn PlainParty.carry_out(edit self, me: Who, deed: Deed) {
       card.notes[me] = note
       @cards.push(card)
     }
-    :award(winner, loser) => @cards.push(@take_card(winner, loser).won_by(winner, true))
+    :award(winner, loser, _) => @cards.push(@take_card(winner, loser).won_by(winner, true))
     :throw_out(first, second) => _ = @take_card(first, second)
-    :record(winner, loser, lawn_game) =>
+    :record(winner, loser, lawn_game, _) =>
       @cards.push(@take_first_game(winner, loser, lawn_game).won_by(winner, true))
     :blow_whistle => {
       @is_over = true
@@ -180,11 +221,33 @@ fn PlainParty.carry_out(edit self, me: Who, deed: Deed) {
     :resume => @is_over = false
     :join(name, house) => @write_down(me, name, house)
     :add_gran(name, house) => @write_down(:gran, name, house)
-    :remove(who) => {
+    :remove(who) | :remove_ward(who) => {
       _ = @houses.swap_remove(who)
       _ = @on_break.swap_remove(who)
+      _ = @guardians.swap_remove(who)
+
+      // With no account, whoever is next added under this name is a new player.
+      if not who.has_phone() {
+        @denials.retain(pair => pair.0 != who and pair.1 != who)
+        @household_denials.retain(pair => pair.0 != who)
+      }
     }
-    :edit_details(who, name, house) => @write_down(who, name, house)
+    :edit_details(who, name, house) => {
+      @write_down(who, name, house)
+      for ward in @wards_of(who) { @houses[ward] = house }
+    }
+    :add_ward(who, name) => {
+      @write_down(who, name, @houses.get(me) else panic("they're on the roster"))
+      @guardians[who] = me
+    }
+    :hand_on(who, none) => _ = @guardians.swap_remove(who)
+    :hand_on(who, some(guardian)) => {
+      @guardians[who] = guardian
+      for (denier, reporter) in @denials {
+        if reporter == who { _ = @household_denials.add((denier, guardian)) }
+      }
+    }
+    :play_as(who, move) => @carry_out(who, move)
     :set_on_break(who, true) => _ = @on_break.add(who)
     :set_on_break(who, false) => _ = @on_break.swap_remove(who)
   }

@@ -9,6 +9,8 @@ import ./account { joined, signed_in }
 import ./afternoon { Suggestion }
 import ./denials { denied_before }
 import ./games { Answer, NoteText, Opponent }
+import ./guardians { handing_on }
+import ./household
 import ./main { play }
 import ./party
 import ./people { invited }
@@ -19,7 +21,8 @@ import ./roster
 import ./scores
 import ./standings { Standing }
 
-const with_phones: List<Who> = Who.all.filter(who => who != :gran)
+const with_phones: List<Who> = Who.all.filter(who => who.has_phone())
+const grown_ups: List<Who> = Who.all.filter(who => who is not :kit | :max)
 
 fn opening_party() -> PlainParty {
   PlainParty { houses: Map.of([(Who.ann, 1), (:bo, 2), (:cy, 5), (:hal, 4), (:gran, 3)], it => it) }
@@ -58,7 +61,7 @@ fn one_of<T: Copy>(edit dice: random.Rng, choices: [T]) -> T {
 const spellings: List<Text> = ["Jo Lee", " jo  LEE ", "JO LEE", "JoLee", "Jo Lee Jr"]
 
 fn draw_deed(edit dice: random.Rng, me: Who, model: PlainParty) -> Deed {
-  (them, other) = (one_of(edit dice, Who.all), one_of(edit dice, Who.all))
+  (them, other) = (one_of(edit dice, grown_ups), one_of(edit dice, grown_ups))
   lawn_game = one_of<Text>(edit dice, ["Bocce", "Darts", "Kubb"])
   (name, house) = (one_of(edit dice, spellings), 1 + dice.below(8))
   match dice.below(100) {
@@ -70,9 +73,9 @@ fn draw_deed(edit dice: random.Rng, me: Who, model: PlainParty) -> Deed {
     41..=50 => :deny(them)
     51..=56 => :withdraw(them)
     57..=66 => :tell_hosts(them, "It was {lawn_game}.")
-    67..=71 => :award(them, other)
+    67..=71 => :award(them, other, dice.below(2) == 0)
     72..=83 => :throw_out(them, other)
-    84..=86 => :record(them, other, lawn_game)
+    84..=86 => :record(them, other, lawn_game, dice.below(2) == 0)
     87 => :blow_whistle
     88..=89 => :resume
     90 if not me.is_host() => :add_gran(name, house)  // She's seldom off the roster for long.
@@ -108,7 +111,7 @@ fn make_up_feud(seed: u32) -> List<(Who, Deed)> {
       15 => (me, :challenge(them, "Kubb"))
       16 => (me, :contest(them))
       17 => (me, :concede(them))
-      18 => (:admin, :award(me, them))
+      18 => (:admin, :award(me, them, true))
       19 => (:admin, :throw_out(me, them))
       20 => (:admin, :remove(me))
       21 => (me, :join(me.name, house))
@@ -136,7 +139,7 @@ test "made-up feuds have Ann report from each side, with and without an earlier 
 fn make_up_roster_changes(seed: u32) -> List<(Who, Deed)> {
   var dice = random.new(seed), model = opening_party()
   List.filled_by(60, _ => {
-    who = one_of(edit dice, Who.all)
+    who = one_of(edit dice, grown_ups)
     (name, house) = (one_of(edit dice, spellings), 1 + dice.below(2))
     me = if who is :gran or dice.below(2) == 0 { Who.admin } else { who }
     turn: (Who, Deed) = if not model.houses.has(who) {
@@ -163,6 +166,66 @@ test "made-up changes to the roster have a join, an addition and an edit, both a
   }
 
   expect tried.size == 2 * 3
+}
+
+// Households form, play, move and hand their wards on, with few houses to choose from.
+fn make_up_households(seed: u32) -> List<(Who, Deed)> {
+  make_up(seed, 200, (dice, model) => {
+    adults: List<Who> = [:ann, :bo, :hal]
+    wards: List<Who> = [:gran, :kit, :max]
+    (me, ward) = (one_of(edit dice, adults), one_of(edit dice, wards))
+    (them, other) = (one_of(edit dice, adults + wards), one_of(edit dice, adults + wards))
+    (host, is_warned) = (one_of(edit dice, [Who.admin, :hal, me]), dice.below(2) == 0)
+    (name, house) = (one_of(edit dice, spellings), 1 + dice.below(3))
+    move = one_of<Deed>(edit dice, [
+      :challenge(them, "Kubb"),
+      :say_won(them, "Kubb"),
+      :say_won(them, "Darts"),
+      :say_lost(them, "Kubb"),
+      :concede(them),
+      :contest(them),
+      :deny(them),
+      :deny(them),
+      :deny(them),
+      :withdraw(them),
+      :withdraw(them),
+      :tell_hosts(them, "Ask {name}."),
+    ])
+
+    match dice.below(40) {
+      0..=19 => (me, :play_as(ward, move))
+      20..=27 => (me, move)
+      28..=29 if not model.houses.has(ward) => (me, :add_ward(ward, name))
+      28 => (me, :remove_ward(ward))
+      29 => (host, :remove(them))
+      30 if not model.houses.has(me) => (me, :join(name, house))
+      30 => (me, :set_on_break(them, dice.below(2) == 0))
+      31 => (host, :edit_details(them, name, house))
+      32..=33 => (host, :hand_on(them, if dice.below(8) == 0 { none } else { some(other) }))
+      34 => (host, :award(them, other, is_warned))
+      35 => (host, :record(them, other, "Kubb", is_warned))
+      else => (host, :throw_out(them, other))
+    }
+  })
+}
+
+test "made-up households try each of their deeds, and share a denial" {
+  var tried = Set<(Text, Bool)>(), shared_denials = 0
+  for seed in 0..8 {
+    var model = opening_party()
+    for (me, deed) in make_up_households(u32(seed)) {
+      _ = tried.add((Text("{deed}".cut('(').0), model.attempt(me, deed)))
+      shared_denials += model.cards.count(card => {
+        model.was_denied_before(card) and not model.denials.has((card.players.1, card.players.0))
+      })
+    }
+  }
+
+  for kind in ["add_ward", "remove_ward", "hand_on", "play_as", "edit_details", "award", "record"] {
+    expect (kind, tried.count(it => it.0.ends_with(kind))) == (kind, 2)
+  }
+
+  expect shared_denials > 0
 }
 
 // ## Doing it on the server
@@ -212,26 +275,29 @@ fn details_of(who: Who, name: Text, house: Int) -> Details {
 }
 
 // `model` is the party before this deed.
-fn Street.send(edit self, me: Who, deed: Deed, model: PlainParty) {
-  client = copy @client(me)
+fn Street.send(edit self, user: Who, deed: Deed, model: PlainParty, ward: Who? = none) {
+  (client, me, ward_id) = (copy @client(user), ward else user, ward.map(who => @id(who)))
   match deed {
-    :challenge(them, lawn_game) => client.send(Server.games.challenge(@id(them), lawn_game))
-    :say_won(them, lawn_game) => client.send(Server.games.report(@id(them), lawn_game, :won))
-    :say_lost(them, lawn_game) => client.send(Server.games.report(@id(them), lawn_game, :lost))
-    :concede(them) => @answer(me, them, :concede)
-    :contest(them) => @answer(me, them, :contest)
-    :deny(them) => @answer(me, them, :deny)
-    :withdraw(them) => @answer(me, them, :withdraw)
+    :challenge(them, lawn_game) =>
+      client.send(Server.games.challenge(@id(them), lawn_game, ward_id))
+    :say_won(them, lawn_game) =>
+      client.send(Server.games.report(@id(them), lawn_game, :won, ward_id))
+    :say_lost(them, lawn_game) =>
+      client.send(Server.games.report(@id(them), lawn_game, :lost, ward_id))
+    :concede(them) => @answer(user, ward, them, :concede)
+    :contest(them) => @answer(user, ward, them, :contest)
+    :deny(them) => @answer(user, ward, them, :deny)
+    :withdraw(them) => @answer(user, ward, them, :withdraw)
     :tell_hosts(them, note) => {
       earlier = model.card(me, them)?.notes.get(me) else ""
-      _ = client.send(Server.games.tell_hosts(@id(them), Edit.of<NoteText>(earlier, note)))
+      _ = client.send(Server.games.tell_hosts(@id(them), Edit.of<NoteText>(earlier, note), ward_id))
     }
-    :award(winner, loser) => {
-      @rule(me, winner, loser, :point_to(side_in(model, winner)), model)
+    :award(winner, loser, is_warned) => {
+      @rule(me, winner, loser, :point_to(side_in(model, winner)), is_warned, model)
     }
-    :throw_out(first, second) => @rule(me, first, second, :throw_out, model)
-    :record(winner, loser, lawn_game) =>
-      client.send(Server.referee.record(@id(winner), @id(loser), lawn_game, is_warned: true))
+    :throw_out(first, second) => @rule(me, first, second, :throw_out, false, model)
+    :record(winner, loser, lawn_game, is_warned) =>
+      client.send(Server.referee.record(@id(winner), @id(loser), lawn_game, is_warned))
     :blow_whistle => client.send(Server.party.blow_whistle())
     :resume => client.send(Server.party.resume())
     :join(name, house) => client.send(Server.players.join(details_of(me, name, house)))
@@ -244,19 +310,34 @@ fn Street.send(edit self, me: Who, deed: Deed, model: PlainParty) {
     }
     :set_on_break(who, is_on_break) =>
       client.send(Server.players.set_on_break(@id(who), is_on_break))
+    :add_ward(who, name) => client.send(Server.household.add(name, who.name))
+    :remove_ward(who) => client.send(Server.household.remove(@id(who)))
+    :hand_on(who, to) => {
+      from = model.guardians.get(who).map(it => @id(it))
+      _ = client.send(handing_on(@id(who), from, to.map(it => @id(it))))
+    }
+    :play_as(who, move) => @send(user, move, model, who)
   }
 
-  if deed is :join(_, _) | :add_gran(_, _) { @learn_ids() }
+  if deed is :join(_, _) | :add_gran(_, _) | :add_ward(_, _) { @learn_ids() }
 }
 
-fn Street.answer(self, me: Who, them: Who, choice: Answer) {
-  @client(me).send(Server.games.answer(@id(them), @seen(me, them), choice))
+fn Street.answer(self, user: Who, ward: Who?, them: Who, choice: Answer) {
+  seen = @seen(ward else user, them)
+  @client(user).send(Server.games.answer(@id(them), seen, choice, ward.map(who => @id(who))))
 }
 
-fn Street.rule(self, me: Who, first: Who, second: Who, verdict: Verdict, model: PlainParty) {
+fn Street.rule(
+  self,
+  me: Who,
+  first: Who,
+  second: Who,
+  verdict: Verdict,
+  is_warned: Bool,
+  model: PlainParty,
+) {
   (odd, even) = if model.is_odd(first) { (first, second) } else { (second, first) }
-  @client(me)
-    .send(Server.referee.rule(@id(odd), @id(even), @seen(odd, even), verdict, is_warned: true))
+  @client(me).send(Server.referee.rule(@id(odd), @id(even), @seen(odd, even), verdict, is_warned))
 }
 
 // Returns whether the server took it. A broken rule or a panic isn't a refusal, and fails the test.
@@ -317,9 +398,9 @@ fn expect_same_desk(client: TestClient, host: Who, model: PlainParty) {
     (odd, even) = (who_is(listed.odd), who_is(listed.even))
     card = model.card(odd, even) else panic("the model has no such game")
     expect model.is_odd(odd) and shown(listed.game) == as_shown(model, card)
-    expect listed.may_rule == not card.has(host)
+    expect listed.may_rule == model.may_rule(host, card.players)
     expect listed.was_denied_before == model.was_denied_before(card)
-    notes = if card.has(host) { Map<Who, Text>() } else { copy card.notes }
+    notes = if model.may_rule(host, card.players) { copy card.notes } else { Map<Who, Text>() }
     expect listed.odd_note == (notes.get(odd) else "")
     expect listed.even_note == (notes.get(even) else "")
   }
@@ -361,6 +442,7 @@ fn expect_same_standings(ranking: [Standing], model: PlainParty) {
     who = who_is(standing.neighbor)
     expect standing.neighbor.name == model.name_of(who)
     expect standing.neighbor.house == model.houses.get(who)
+    expect standing.neighbor.guardian?.name == model.guardians.get(who).map(it => model.name_of(it))
     expect standing.played == model.cards.count(card => card.has(who) and card.winner is not none)
     expect standing.won == model.cards.count(card => card.winner == who)
   }
@@ -376,20 +458,30 @@ fn expect_same_screens(client: TestClient, me: Who, model: PlainParty) {
   expect_same_standings(client.send(Server.standings.all()).ranking, model)
   if me.is_host() { expect_same_desk(client, me, model) }
 
-  expect client.send(Server.afternoon.waiting_count()) == model.cards.count(
-    card => card.players.1 == me and card.winner is none and not card.is_disputed()
-  )
+  waiting = model.cards.filter(card => card.winner is none and not card.is_disputed())
+  members = client.send(Server.household.members())
+  expect members.map(it => who_is(it.player)).sorted_by(who => Int(who))
+    == Who.all.filter(who => model.houses.has(who) and model.head_of(who) == me)
+  for member in members {
+    who = who_is(member.player)
+    expect member.waiting_count == waiting.count(card => card.players.1 == who)
+    if who == me { continue }
+    theirs = client.send(Server.afternoon.mine(member.player.id))
+    expect_same_opponents(theirs.opponents, who, model)
+    expect_same_suggestions(theirs.suggestions, who, model)
+  }
+
+  expect client.send(Server.afternoon.waiting_count())
+    == waiting.count(card => model.head_of(card.players.1) == me)
   expect client.send(Server.afternoon.dispute_count())
-    == model.cards.count(card => me.is_host() and not card.has(me) and card.is_disputed())
+    == model.cards.count(card => model.may_rule(me, card.players) and card.is_disputed())
 }
 
-test "the server allows and shows just what a scorekeeper with a pencil would" (seed: u32)
-    with scenarios {
-  set_time_limit(5m)
+fn expect_same_afternoon(deeds: [(Who, Deed)]) {
   play(() => {
     var model = opening_party()
     var street = open_street(model)
-    for turn, (me, deed) in make_up_afternoon(seed) {
+    for turn, (me, deed) in deeds {
       was_taken = street.attempt(me, deed, model)
       was_allowed = model.attempt(me, deed)
       expect (me, copy deed, was_taken) == (me, copy deed, was_allowed)
@@ -400,6 +492,17 @@ test "the server allows and shows just what a scorekeeper with a pencil would" (
       expect_same_screens(street.client(viewer), viewer, model)
     }
   })
+}
+
+test "the server allows and shows just what a scorekeeper with a pencil would" (seed: u32)
+    with scenarios {
+  set_time_limit(5m)
+  expect_same_afternoon(make_up_afternoon(seed))
+}
+
+test "it does so as households form, play and break up, too" (seed: u32) with scenarios {
+  set_time_limit(5m)
+  expect_same_afternoon(make_up_households(seed))
 }
 
 test "however a feud goes, the page tells a host of an earlier denial just if there was one" (
