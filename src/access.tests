@@ -5,14 +5,16 @@ import server/two_worlds
 import ./account { joined, signed_in }
 import ./denials { deny_and_take_back }
 import ./games { Answer, answer_game, beat, game_between, report_game }
+import ./guardians { handing_on }
 import ./household { add_ward }
 import ./main { play }
 import ./people { invited }
 import ./players { Details, Resident, four_neighbors, move_in, resident }
-import ./referee { start_dispute }
+import ./referee { ruling, start_dispute }
 import ./party
 import ./roster
 import ./afternoon
+import ./reset
 
 // This fails if a user can see or change what's another's, or use what's only for staff. It finds
 // each export by itself, so keep it when you replace the example. If the app is meant to share
@@ -101,6 +103,30 @@ test "a resident can't tell who is in others' open games, or how those stand" wi
   })
 }
 
+test "neither a former guardian nor a housemate can tell how a ward's game stands" with scenarios {
+  set_time_limit(5m)
+  two_worlds.run(play, worlds => {
+    (ann, al, abe, bo) =
+      (resident("Ann", 1), resident("Al", 1), resident("Abe", 1), resident("Bo", 2))
+    kit = Resident { ..add_ward(ann, "Kit"), client: al.client }
+    _ = signed_in("admin").send(handing_on(kit.id, ann.id, al.id))
+    report_game(bo, kit, :won)
+    _ = worlds.secretly(owner: al.client, outsiders: [copy ann.client, copy abe.client], () => {
+      answer_game(kit, bo, :deny)
+      al.client.post_call(Server.games.tell_hosts(bo.id, Edit.of("", "He was asleep."), kit.id))
+    })
+
+    for outsider in [ann.client, abe.client] {
+      _ = outsider.post_call(Server.afternoon.mine(kit.id))
+      _ = outsider.post_call(Server.games.opponent(bo.id, kit.id))
+      _ = outsider.post_call(Server.games.report(bo.id, "Kubb", :won, kit.id))
+      _ = outsider.post_call(Server.games.tell_hosts(bo.id, Edit.of("", "Who won?"), kit.id))
+      _ = outsider.post_call(Server.household.remove(kit.id))
+      _ = outsider.post_call(Server.reset.set_password("a-guess", "a-password"))
+    }
+  })
+}
+
 // Some of these are refused, and a refusal could give something away too.
 fn try_each_move(player: Resident, opponent: Resident) {
   for _ in 0..2 {
@@ -135,6 +161,8 @@ test "other residents can't tell that a report was denied" with scenarios {
     start_dispute(cy, di)
     _ = cy.client.send(Server.games.tell_hosts(di.id, Edit.of("", "I was here first.")))
     for outsider in outsiders {
+      _ = outsider.post_call(ruling(ann, bo, :point_to(:odd)))
+      _ = outsider.post_call(Server.referee.record(ann.id, bo.id, "Kubb"))
       _ = outsider.post_call(Server.party.rename(Edit.of("Our block party", "Ours")))
     }
   })
@@ -183,7 +211,10 @@ fn set_up_users(name: Str) -> Customer {
     (invited("clerk-{name}", :host), invited("left-{name}", :host))
   start_games(user, name)
   start_games(add_ward(user, "child-{name}"), "child-{name}")
-  user.client.send(Server.household.remove(add_ward(user, "guest-{name}").id))
+  guest = add_ward(user, "guest-{name}")
+  _ = admin.send(handing_on(guest.id, user.id, none))
+  _ = admin.send(handing_on(guest.id, none, user.id))
+  user.client.send(Server.household.remove(guest.id))
   Customer {
     people: [user.client],
     staff: [copy admin, copy clerk],  // They may see every user's data.

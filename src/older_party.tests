@@ -1,21 +1,38 @@
-// A party that was saved by the first release, which let two players share a name and a house.
+// Parties that earlier releases saved. The first let two players share a name and a house, and
+// neither had households.
 import calls { Edit }
 import server/members
+import server/private_rows { Private }
 import server/rules
 import server/saved_state
 import server/scenarios
 import server/store
+import ../share/game { Game }
+import ../share/street { HouseNumber }
 import ./account { signed_in }
-import ./games { beat }
+import ./games { beat, report_game }
+import ./household { add_ward }
 import ./main
+import ./pair { Pair }
 import ./players { Details, Resident }
 import ./referee { score }
-import ./state { Player, UserName }
+import ./state { Denial, LookFor, Note, UserName }
 
-// The roster's tables with none of State's rules, to save what today's server wouldn't.
+// A player, from before anyone had a guardian.
+data Player {
+  house: HouseNumber,
+  look_for: LookFor = "",
+  is_on_break: Bool = false,
+  has_phone: Bool = true,
+}
+
+// The tables with none of State's rules, to save what today's server wouldn't.
 type OlderState {
   names: store.Table<Text, UserName> = store.Table(),
   players: store.Table<Text, Player> = store.Table(),
+  games: store.Table<Pair, Game> = store.Table(),
+  notes: store.Table<(Text, Text), Private<Note>> = store.Table(),
+  past_denials: store.Table<(Text, Text), Denial> = store.Table(),
 }
 
 OlderState is store.Tables
@@ -26,7 +43,7 @@ OlderState is saved_state.Stored {
   fn rules(_before: OlderState, _after: OlderState, edit _tx: saved_state.Tx) {}
 }
 
-fn save_older_party() {
+fn save_older_party(has_quarrels: Bool) {
   database = saved_state.Database<OlderState>.new()
   with saved_state.Store = database.open(state.store_options) {
     password = members.hash_password("a-password", database)
@@ -38,12 +55,35 @@ fn save_older_party() {
       })
     }
 
+    if has_quarrels {
+      database.change(rules.no_caller(), (db, _) => add_quarrels(edit db))
+    }
+
     database.close()
   }
 }
 
+// One Bo has denied an earlier report of Ann's, and the other is denying one now.
+fn add_quarrels(edit db: OlderState) {
+  [ann, bo, other_bo] = db.players.all().to_list().sorted_by(it => it.1.house).map(it => copy it.0)
+    else panic("three have joined")
+  db.past_denials.put((ann, other_bo), Denial {})
+  db.games.put(
+    Pair { odd: ann, even: bo },
+    Game { lawn_game: "Kubb", stage: :disputed(:odd, :not_played), changed_at: Moment.epoch() },
+  )
+  db.notes.put((bo, ann), Private(bo, Note { text: "I was at the grill" }))
+  db.names.put("gran", "Gran")
+  db.players.put("gran", Player { house: 1, has_phone: false })
+}
+
+fn serve_quarrels() -> u8 {
+  save_older_party(true) catch e { panic("it couldn't be saved: {e}") }
+  main.main()
+}
+
 fn serve_older_party() -> u8 {
-  save_older_party() catch e { panic("it couldn't be saved: {e}") }
+  save_older_party(false) catch e { panic("it couldn't be saved: {e}") }
   main.main()
 }
 
@@ -77,5 +117,23 @@ test "a party with two players called Bo at 2 still opens, and they can carry on
       and e.message.starts_with("There's already a Bo at number 2.")
     saved = bo.client.send(Server.players.me()).player else panic("he's still on the roster")
     expect saved.name == "Bo Jr" and saved.look_for == "Red hat" and saved.is_on_break
+  })
+}
+
+test "a party from before households keeps its dispute, note and denial, with no guardians"
+    with scenarios {
+  settings: [Str] = ["ADMIN_EMAIL=admin@example.com", "ADMIN_PASSWORD=a-password"]
+  scenarios.run(serve_quarrels, settings: settings, () => {
+    (admin, ann) = (signed_in("admin"), player("ann"))
+    everyone = admin.send(Server.players.roster())
+    expect everyone.filter(it => not it.has_phone).map(it => it.name) == ["Gran"]
+    expect everyone.all(it => it.guardian is none)
+    [dispute] = admin.send(Server.referee.matches()) else panic("one game was saved")
+    expect dispute.game.stage == :disputed(:odd, :not_played)
+      and dispute.even_note == "I was at the grill"
+
+    kit = add_ward(ann, "Kit")
+    for login in ["bo1", "bo2"] { report_game(kit, player(login), :won) }
+    expect admin.send(Server.referee.matches()).count(it => it.was_denied_before) == 2
   })
 }

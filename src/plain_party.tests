@@ -60,7 +60,8 @@ pub data PlainParty {
   on_break: Set<Who> = Set(),
   cards: List<Card> = [],
   denials: Set<(Who, Who)> = Set(),  // who has ever denied a report, and whose
-  household_denials: Set<(Who, Who)> = Set(),  // the same, by anyone who has been their guardian since
+  // the same, by anyone who has been their guardian since
+  household_denials: Set<(Who, Who)> = Set(),
   is_over: Bool = false,
 }
 
@@ -88,7 +89,9 @@ fn PlainParty.needs_warning(self, winner: Who, loser: Who) -> Bool {
 
 pub fn PlainParty.head_of(self, who: Who) -> Who { @guardians.get(who) else who }
 
-pub fn PlainParty.wards_of(self, me: Who) -> List<Who> { Who.all.filter(who => @guardians.get(who) == me) }
+pub fn PlainParty.wards_of(self, me: Who) -> List<Who> {
+  Who.all.filter(who => @guardians.get(who) == me)
+}
 
 pub fn PlainParty.may_rule(self, me: Who, players: (Who, Who)) -> Bool {
   me.is_host() and @head_of(players.0) != me and @head_of(players.1) != me
@@ -103,8 +106,10 @@ pub fn PlainParty.attempt(edit self, me: Who, deed: Deed) -> Bool {
 
 pub fn PlainParty.allows(self, me: Who, deed: Deed) -> Bool {
   match deed {
-    :challenge(them, _) =>
-      @may_start(me, them) and @card(me, them) is none and @head_of(them).has_phone() and not @on_break.has(them)
+    :challenge(them, _) => @may_start(me, them)
+      and @card(me, them) is none
+      and @head_of(them).has_phone()
+      and not @on_break.has(them)
     :say_won(them, _) | :say_lost(them, _) => @may_start(me, them) or @awaits_answer(me, them)
     :concede(them) => @has_claimed(them, me)
     :contest(them) => @has_claimed(them, me) and not @has_claimed(me, them)
@@ -114,7 +119,10 @@ pub fn PlainParty.allows(self, me: Who, deed: Deed) -> Bool {
     :tell_hosts(them, _) => @card(me, them) is some(card) and card.is_disputed()
     :award(winner, loser, is_warned) => @may_rule(me, (winner, loser))
       and @card(winner, loser) is some(card)
-      and (is_warned or card.is_disputed() or card.winner is not none or not @needs_warning(winner, loser))
+      and (is_warned
+        or card.is_disputed()
+        or card.winner is not none
+        or not @needs_warning(winner, loser))
     :throw_out(first, second) => @may_rule(me, (first, second)) and @card(first, second) is not none
     :record(winner, loser, _, is_warned) => @may_rule(me, (winner, loser))
       and @may_start(winner, loser)
@@ -122,11 +130,14 @@ pub fn PlainParty.allows(self, me: Who, deed: Deed) -> Bool {
     :blow_whistle | :resume => me.is_host()
     :join(name, house) => not @houses.has(me) and not @is_taken(me, name, house)
     :add_gran(name, house) => me.is_host() and not @is_taken(:gran, name, house)
-    :remove(who) => me.is_host() and @houses.has(who) and @games_begun(who) == 0 and @wards_of(who).is_empty()
+    :remove(who) =>
+      me.is_host() and @houses.has(who) and @games_begun(who) == 0 and @wards_of(who).is_empty()
     :edit_details(who, name, house) => @may_edit(me, who)
       and (@houses.get(who) == house or not @guardians.has(who))
       and @may_live_at(who, name, house)
-      and @wards_of(who).all(ward => @may_live_at(ward, @name_of(ward), house) and tidied(@name_of(ward)) != tidied(name))
+      and @wards_of(who).all(
+        ward => @may_live_at(ward, @name_of(ward), house) and tidied(@name_of(ward)) != tidied(name)
+      )
     :set_on_break(who, _) => @may_edit(me, who)
     :add_ward(who, name) => @houses.get(me) is some(house) and not @is_taken(who, name, house)
     :remove_ward(who) => @guardians.get(who) == me and @games_begun(who) == 0
