@@ -6,7 +6,7 @@ import ./account { joined, signed_in }
 import ./denials { deny_and_take_back }
 import ./games { Answer, answer_game, beat, game_between, report_game }
 import ./guardians { handing_on }
-import ./household { add_ward }
+import ./household { add_ward, id_of }
 import ./main { play }
 import ./people { invited }
 import ./players { Details, Resident, four_neighbors, move_in, resident }
@@ -14,7 +14,6 @@ import ./referee { ruling, start_dispute }
 import ./party
 import ./roster
 import ./afternoon
-import ./reset
 
 // This fails if a user can see or change what's another's, or use what's only for staff. It finds
 // each export by itself, so keep it when you replace the example. If the app is meant to share
@@ -107,7 +106,7 @@ test "neither a former guardian nor a housemate can tell how a ward's game stand
   set_time_limit(5m)
   two_worlds.run(play, worlds => {
     (ann, al, abe, bo) =
-      (resident("Ann", 1), resident("Al", 1), resident("Abe", 1), resident("Bo", 2))
+      (resident("Ann", 1), resident("Al", 1), move_in(invited("abe").0, 1), resident("Bo", 2))
     kit = Resident { ..add_ward(ann, "Kit"), client: al.client }
     _ = signed_in("admin").send(handing_on(kit.id, ann.id, al.id))
     report_game(bo, kit, :won)
@@ -122,7 +121,6 @@ test "neither a former guardian nor a housemate can tell how a ward's game stand
       _ = outsider.post_call(Server.games.report(bo.id, "Kubb", :won, kit.id))
       _ = outsider.post_call(Server.games.tell_hosts(bo.id, Edit.of("", "Who won?"), kit.id))
       _ = outsider.post_call(Server.household.remove(kit.id))
-      _ = outsider.post_call(Server.reset.set_password("a-guess", "a-password"))
     }
   })
 }
@@ -211,10 +209,9 @@ fn set_up_users(name: Str) -> Customer {
     (invited("clerk-{name}", :host), invited("left-{name}", :host))
   start_games(user, name)
   start_games(add_ward(user, "child-{name}"), "child-{name}")
-  guest = add_ward(user, "guest-{name}")
-  _ = admin.send(handing_on(guest.id, user.id, none))
-  _ = admin.send(handing_on(guest.id, none, user.id))
-  user.client.send(Server.household.remove(guest.id))
+  user.client.send(Server.household.remove(add_ward(user, "guest-{name}").id))
+  admin.send(Server.roster.add(Details { name: "gran-{name}", house: 1, look_for: "" }))
+  _ = admin.send(handing_on(id_of(admin, "gran-{name}"), none, user.id))
   Customer {
     people: [user.client],
     staff: [copy admin, copy clerk],  // They may see every user's data.
