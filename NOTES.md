@@ -55,7 +55,7 @@ Who may see and do what:
 - Someone who's taking a break isn't suggested and can't be challenged, but a game with them can be reported. A break is personal, but disabling an account puts its whole household on one. Their games stay, and enabling it ends no break.
 - A host can add a neighbor who has no phone. While nobody looks after them, they can't be challenged in the app, and a host confirms their losses. That's how they start in a party that an earlier release saved, too.
 - A player can add someone from their own house, and then looks after them. Together they're a household. Its members are players in their own right, with their own standings, and others see "With Ann" beside their names.
-- For a player with no account, a host can choose who looks after them: a player with an account at the same house, or nobody. Their games, notes and denials stay with them.
+- For a player with no account, a host can choose who looks after them: a player with an account at the same house, or nobody. Their games, notes and denials stay with them. Nothing stops a host from choosing an account that's disabled.
 - Each tab plays as one member of the household, and its buttons act for the player that it names. If the user stops looking after that player, the tab says so, and doesn't switch to another. The count on Play covers the whole household.
 - Changing a guardian's house number moves the whole household or none of it. A refusal names the player who would cross the street with a game or a challenge, or match a name at the new house. Someone who is looked after can't be moved alone.
 - A guardian can remove someone whom they look after, unless that player has a game or a challenge. Nobody is removed while they look after anyone.

@@ -3,10 +3,11 @@
 A block party contest between the two sides of a street. Your house number picks your team. You challenge someone from across the street to any lawn game, and the loser confirms the result. Each pair of neighbors can score only once, so the way to win is to meet more people.
 
 - **Players** get the score as a live tug of war, three suggested opponents, a map of the street, and the standings.
-- **Hosts** settle disputes, correct or record results, add neighbors who have no phone, and blow the final whistle.
+- **A household** plays from one phone. A player adds up to eight others from their house, and switches between them with a tap.
+- **Hosts** settle disputes, correct or record results, add neighbors who have no phone, choose who looks after them, and blow the final whistle.
 - **A television** can show /big-screen, which needs no account.
 
-NOTES.md has the rules, and a question that's still open.
+NOTES.md has the rules, and the questions that are still open.
 
 ## Running it
 It's written in Stet, and needs Node 22.15 or later for its tests and for `--watch`. The tests of its layout need Chromium too.
@@ -15,54 +16,58 @@ It's written in Stet, and needs Node 22.15 or later for its tests and for `--wat
     stet test
     stet prove
 
-The admin is the first host, and names others under Host, Party, People. A host who plays should have a second one named, since nobody rules on their own games. Admins can demote or disable each other. The server also starts with no settings, but then nobody can settle a dispute. People join with a code that's mailed to them, which `stet run` prints. To make joining invitation-only, edit share/joining.stet. A data folder holds one contest, so use a new one for the next party.
+The admin is the first host, and names others under Host, Party, People. A host who plays should have a second one named, since nobody rules on their own household's games. Admins can demote or disable each other. The server also starts with no settings, but then nobody can settle a dispute. People join with a code that's mailed to them, which `stet run` prints. To make joining invitation-only, edit share/joining.stet. A data folder holds one contest, so use a new one for the next party.
 
-Two players can't have the same name at the same house, but the app can't know who is who. Under another name or house number, one person can still be entered twice, and a host has to notice. Until then each entry can score against the same neighbor, and a denial stays with the entry whose report was denied.
+Two players can't have the same name at the same house, but the app can't know who is who. Under another name or house number, one person can still be entered twice, and a host has to notice. Until then each entry can score against the same neighbor, and a denial stays with the entries that it was between, and with the reporter's household.
 
-Start reading at share/game.stet and src/moves.stet, which say how a game goes. src/state.stet has the saved data and its rules, and src/access.stet says who may see and do what. The other files in src/ export what the screens in site/src/ call.
+Start reading at share/game.stet and src/moves.stet, which say how a game goes. src/state.stet has the saved data and its rules, and src/access.stet says who may see and do what. The other files in src/ export what the screens in site/src/ call. In the code, a player who looks after others is their *guardian*, and they are that player's *wards*.
 
 ## What's proved, and what's tested
 The proofs are about the server's own code. They take Stet's word for the store, for signing in, and for who is calling. They don't cover a call that panics, or how the page shows a reply. A neighbor here is an entry on the roster, and not a person.
 
 **Proved for every mutation,** including any that's added later, and also checked on every change (src/state.stet):
 - **Any two neighbors have at most one confirmed game between them, and two from the same side have none.** A game is between an odd house and an even one, and neither player changes sides or leaves the roster while it's there.
-- Only the loser, or a host who isn't playing in the game, confirms a win. Only such a host changes a confirmed result.
-- Nobody but its two players and the hosts can touch a game, and nobody reports or disputes in another's name.
+- **Nobody looks after a player at another house, so nobody plays for both sides.** A guardian is marked as having an account and their wards aren't, and no change gives anyone a ninth ward. That a caller who adds one is so marked is checked on every call.
+- Only a host changes who looks after a player, and never the host who does so now.
+- **Nobody confirms a win for themselves or for anyone they look after.** Only the loser, their guardian, or a host whose household isn't in the game confirms one. Only such a host changes a confirmed result.
+- Nobody but its two players, their guardians and the hosts can touch a game. Nobody reports or disputes in the name of anyone but themselves and their wards.
 - Nobody can swap a reported game, or either claim in a dispute, for a different lawn game. A player can't erase their opponent's claim to a win. If a game is taken back or thrown out, the two can start again, even if it had been denied.
-- A denial is never forgotten: once its game stops showing it, it's kept for good. None is kept that wasn't made.
+- A denial is never forgotten: once its game stops showing it, it's kept for good, and a household keeps those of a ward who leaves. None is kept that wasn't made against that player or a ward of theirs.
 - No change gives two players the same name at the same house. Which spellings count as one name is only tested. That a sign-up or an invitation doesn't name someone who's already a player is checked on every call.
 - While the final whistle stands, no new game is started. Only a host blows it, resumes play or names the party.
-- Only you and the hosts change your details.
-- Only its author writes a note, or removes it while its dispute is open. The table of notes has none without a dispute, though a deleted note's text can stay on the disk.
+- Only you, your guardian and the hosts change your details.
+- Only its player or their guardian writes a note, or removes it while its dispute is open. The table of notes has none without a dispute, though a deleted note's text can stay on the disk.
 
 **Proved of the calls that the page makes:**
 - Each side's score is the number of saved games that it has won and had confirmed, and the unsettled games are counted correctly too.
 - Suggestions are neighbors from across the street who aren't on a break, and have no game or challenge with you. There are three different ones, unless fewer are left.
-- Before the whistle, a first report between two players from opposite sides is always taken, and so is a record of it by a host who isn't playing. The loser can always confirm or dispute a report that's still as they saw it, and such a host can always rule on one.
+- Before the whistle, a first report between two players from opposite sides is always taken, and so is a record of it by a host whose household isn't playing. The loser can always confirm or dispute a report that's still as they saw it, and such a host can always rule on one. A guardian can do for a ward what a player can here. After a denial, the host has to confirm.
+- If the loser has denied a report from the winner's household, a host's point on a challenge, a waiting report or a record is refused, unless the call says that they were warned. That the page asks them first is only tested.
 - Once a game has been reported, the only report that's taken is the other player's reply, and a host can't record another. That covers a rematch at the same lawn game.
-- The hosts' desk marks a waiting report just if its loser has a kept denial of that reporter's. The page's wording of that is only tested.
+- The hosts' desk marks a waiting report just if its loser has a denial, kept or still in dispute, against someone in the reporter's household. Removing a player or handing them on clears nobody else's mark. The page's wording is only tested.
+- The counts of what's waiting are of the saved challenges and reports from the other side, for each member of your household and in total. That no member is listed twice is only tested.
 - Someone who isn't on the roster can always join, unless a player has their name and house.
 - "I won" is saved as that player's claim, and an objection puts the game in dispute. An answer or a ruling is refused if the game isn't as it was shown.
 - "I lost" and conceding give the point to the opponent, and no other report or answer scores. A host's ruling or record gives it to the player that they named.
 
 **Proved to stay hidden,** in refusals as well as replies (src/privacy.stet):
-- The roster, a player's details, your game with an opponent, the counts of what's waiting and the standings don't show a resident whether two others have an open game. Suggestions show how many games each neighbor has begun, but not what's being played, who claims the win, or whether it's in dispute.
+- The roster, a player's details, your game with an opponent, the counts of what's waiting and the standings don't show a resident whether two players outside their household have an open game. That holds whoever they ask to play as. Suggestions show how many games each neighbor has begun, but not what's being played, who claims the win, or whether it's in dispute.
 - The scoreboard holds only the party's name, the score, the number of unsettled games and whether it's over.
-- Only two functions can read a note. Someone else's note makes no difference to your games or suggestions, or to your desk if you're a host and it's from your opponent.
+- Only two functions can read a note. A note from outside your household makes no difference to its games or suggestions, or to your desk if you're a host and it's about one of those games.
 
-Those cover the queries that they name, and not a new one, a mutation's reply, or how long a call takes. Past denials are private to src/state.stet, and the compiler checks that its one lookup of them is only used for a host.
+Those cover the queries that they name, and not a new one, a mutation's reply, or how long a call takes. Past denials are private to src/state.stet, and the compiler checks that the one lookup that it offers is only used for a host.
 
 **Proved of one function each.** What's passed to them is only tested:
 - The rope's flag is on the leaders' side of the line, and on the line in a tie.
 - Given how many games each neighbor has begun, nobody is passed over as a suggestion for someone who has had more.
-- The games that are searched for what's waiting for you are your own, each of them once.
 
 **Only tested:**
-- Which other deeds are allowed, the rest of the suggestions' order, the standings, the counts of what's waiting, and the rest of the hosts' desk. src/whole_party.tests compares these with a plain model over random afternoons, feuds and changes to the roster.
+- Which other deeds are allowed, the rest of the suggestions' order, the standings, and the rest of the hosts' desk. src/whole_party.tests compares these with a plain model over random afternoons, feuds, households and changes to the roster. That includes when a ward can be added, removed or handed on, and when a household can move.
+- That a button acts for the player whom its screen names, and that disabling an account puts its household on a break.
 - Who can make someone a host, invite them or disable them. It's only proved that the rank of a resident is below a host's.
 - That the rules refuse what they should. src/state.tests breaks each one, and tries every change to a game's stage.
 - That no route, even by refusing, shows a resident more of others' open games than those counts do, shows a visitor a name, or gives away a note, a denial or an email address. src/access.tests plays a scene for each, with and without the secret.
-- That a party that was saved with two players of one name and house still opens, and both can carry on.
+- That a party that was saved with two players of one name and house still opens, and both can carry on. So does one from before households, with its disputes, notes and denials.
 - The screens, including with the longest text allowed, the wording of refusals, out-of-date forms, people acting at once, lost replies and crashes.
 
 ## Ready-made parts
