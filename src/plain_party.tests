@@ -171,7 +171,7 @@ fn PlainParty.awaits_answer(self, me: Who, them: Who) -> Bool {
 }
 
 fn PlainParty.may_edit(self, me: Who, who: Who) -> Bool {
-  @houses.has(who) and (me == who or me.is_host())
+  @houses.has(who) and (me == who or @guardians.get(who) == me or me.is_host())
 }
 
 // Whether someone else on the roster has this name at this house.
