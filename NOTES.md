@@ -1,9 +1,7 @@
 # Notes
 
 ## Open questions
-- **Should a host also be asked about an earlier denial when they settle a dispute, or overturn a result?** We assume not, since the question was asked for on a challenge, a record and a waiting report. A dispute already shows the host an objection.
-- **Should a player who leaves a household take its denials along, as well as their own?** We assume just their own. If Bo denied Ann, and a host then hands Kit to Al, Kit's reports against Bo carry no warning.
-- **Should a host be able to remove someone whom they look after?** We assume so, as any player can. But a host could then add them again with nobody to look after them, and rule on their games, which comes to giving them up. That only works while they have no game or challenge.
+- **Should Confirm all include a report that follows a denial?** We assume not, so that one stays on the desk, and the question says so. The ticket says "each waiting report", but rule 14 holds, and a host has to be told of a denial before giving such a point. Confirm all could name the denials in its question instead, but a host could then only take all of them or none.
 
 ## Rules that must always hold
 1. A player's side is that of their house number: odd or even.
@@ -25,6 +23,8 @@
 17. Nobody ever looks after a player at another house, so nobody plays for both sides of the street.
 18. Only a player with an account looks after anyone, and only players with no account are looked after. Each has one such guardian at most, and each guardian has eight at most.
 19. A host can't give up someone whom they look after.
+20. Confirm all only confirms reports that the host was asked about, and only as they then stood.
+21. Confirm all never gives a side more points than its question said, even if it's pressed twice or its reply is lost.
 
 Who may see and do what:
 
@@ -45,8 +45,11 @@ Who may see and do what:
 - If both say that they won, or one says that they haven't played, the game is disputed. It scores nothing until one of them concedes or a host rules.
 - A player can take back their own report, unless the other has claimed the win too. They can do so even if it has been denied, and the dispute's notes go with it.
 - A denial is the answer "We haven't played". Once Bo has denied a report from anyone in Ann's household, any report from that household that's waiting for his answer shows hosts "Hasn't answered, but denied an earlier report". That includes one that was already waiting, and one from someone added since. It holds while the dispute is open and however it ends, for the rest of the party, even if they change sides, or leave the roster and rejoin. It doesn't apply to his reports against them, or to theirs against others, even in his household.
-- A household keeps the denials of a player who is removed or handed on. A player who is handed on also keeps their own, which then count for their new household too.
-- A host who would give such a household the point against Bo is first told "Bo denied an earlier report", and has to confirm. That goes for Record a game, and for a challenge or a waiting report, whichever of the two began it.
+- A household keeps the denials of a player who is removed or handed on. A player who is handed on also keeps their own, which then count for their new household too. They don't take along the rest of their old household's.
+- A host who would give such a household the point against Bo is first told "Bo denied an earlier report", and has to confirm. That goes for Record a game, and for a challenge or a waiting report, whichever of the two began it. They aren't asked when they settle a dispute or overturn a result.
+- Confirm all, on the host's desk, gives each waiting report to its reporter as an ordinary host's ruling, before or after the whistle. It first asks one question, with the number of reports and what they'd add to each side, and then says how many it confirmed, even if that's none.
+- Confirm all leaves out the games of the host's own household, and reports that follow a denial. Its question doesn't count those, and says that they'll stay. The button isn't shown if there are no others.
+- A report that arrives, is answered, or is taken back and made again while that question is open is left out, and the rest are still confirmed. So is one that has come to follow a denial, or to be in the host's household.
 - A past denial isn't a game or a dispute. It's in no count or suggestion, and stops nobody from changing sides or being removed. In a party that an earlier release saved, only the denials that still stood at the upgrade are known.
 - The app only knows the first game that's reported. If two neighbors play twice before either reports, it's up to them to report and confirm the first.
 - A note is deleted when its dispute ends, but its text can stay in the data folder and its backups. Delete those after the party.
@@ -58,7 +61,7 @@ Who may see and do what:
 - For a player with no account, a host can choose who looks after them: a player with an account at the same house, or nobody. Their games, notes and denials stay with them. Nothing stops a host from choosing an account that's disabled.
 - Each tab plays as one member of the household, and its buttons act for the player that it names. If the user stops looking after that player, the tab says so, and doesn't switch to another. The count on Play covers the whole household.
 - Changing a guardian's house number moves the whole household or none of it. A refusal names the player who would cross the street with a game or a challenge, or match a name at the new house. Someone who is looked after can't be moved alone.
-- A guardian can remove someone whom they look after, unless that player has a game or a challenge. Nobody is removed while they look after anyone.
+- A guardian can remove someone whom they look after, unless that player has a game or a challenge. That goes for a host too, even though they could then add that player again with nobody to look after them. Nobody is removed while they look after anyone.
 - The final whistle calls off the open challenges. Games that were already reported can still be confirmed, disputed and settled, and a host can resume play. The winning side is only declared once those are all settled.
 - The standings count confirmed games, and rank games played above games won.
 - Joining, a host's adding, and any edit of a name or house number are refused if another player on the roster has that name and house. Capitals, spaces at either end and repeated spaces are ignored, but accents count. The refusal gives the name as it's on the roster, and says what to do.
