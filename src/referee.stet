@@ -116,6 +116,29 @@ export mutation rule(
   }
 }
 
+// A game as it stood when a host was asked whether to confirm it.
+pub data Report { odd_id: Text, even_id: Text, game: Game }
+
+// Gives each of these waiting reports to its reporter, and returns how many it gave. It passes over
+// any that has changed, or that `rule` would refuse, so that one of those doesn't hold up the rest.
+export mutation confirm_all(host: Staff, edit db: State, edit tx: Tx, asked: List<Report>) -> Size {
+  var confirmed: Size = 0
+  for report in asked {
+    :reported(by) = report.game.stage else continue
+    pair = Pair { odd: report.odd_id, even: report.even_id }
+    if not access.may_rule(db, tx.user_id, pair)
+        or access.game_to_rule(db, host, tx, pair) != report.game
+        or access.was_denied_before(db, host, pair, by) {
+      continue
+    }
+
+    db.set_game(pair, moves.award(report.game, by, :host, tx.now))
+    confirmed += 1
+  }
+
+  confirmed
+}
+
 // For two people who tell the host their result, and don't use their phones.
 export mutation record(
   host: Staff,
