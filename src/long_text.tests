@@ -97,6 +97,11 @@ test "every screen fits its window, with the longest names, games and notes" {
         if is_spilling(desk) { spills.push(address) }
       }
 
+      desk.visit("/host")
+      desk.click("Confirm all")
+      if is_spilling(desk) { spills.push("the question about confirming all") }
+      desk.click("Cancel")
+
       for address in ["/host?tab=games", "/host?tab=roster"] {
         desk.visit(address)
         if is_spilling(desk) { spills.push(address) }

@@ -5,6 +5,7 @@ import ../../src/players
 import ../../src/referee { Match }
 import ../../src/scores
 import ./all_games { AllGames }
+import ./confirm_all { ConfirmAll }
 import ./layout { Shell }
 import ./match_card { MatchCard, key_of }
 import ./party_controls { PartyControls }
@@ -54,6 +55,8 @@ view HostScreen(edit tab: Tab = :settle) at "/host" in Shell {
 }
 
 view ToSettle(matches: List<Match>) {
+  live waiting = matches.filter(listed => listed.game.stage is :reported(_))
+
   <MatchList
     title="Disputes"
     matches={matches.filter(listed => listed.game.stage is :disputed(_, _))}
@@ -61,14 +64,20 @@ view ToSettle(matches: List<Match>) {
   />
   <MatchList
     title="Waiting for the loser"
-    matches={matches.filter(listed => listed.game.stage is :reported(_))}
+    matches={@waiting}
     empty="Every reported win has been answered."
-  />
+  >
+    <ConfirmAll waiting={@waiting}/>
+  </MatchList>
 }
 
-view MatchList(title: Str, matches: List<Match>, empty: Str) {
+// Any children go beside the title.
+view MatchList(title: Str, matches: List<Match>, empty: Str, children: view() = view() {}) {
   <div class="stack">
-    <h2>"{title} ({matches.size})"</h2>
+    <div class="row">
+      <h2>"{title} ({matches.size})"</h2>
+      children()
+    </div>
     if matches.is_empty() { <p class="empty">{empty}</p> }
     <div class="cards roomy">
       for listed in matches key key_of(listed) { <MatchCard listed={listed}/> }
