@@ -224,3 +224,21 @@ test "a ninth ward, or the removal of one who has a game, is refused with the re
     expect tab.is_visible("Playing as Kit")
   })
 }
+
+test "a large household's names wrap on a phone with no gap between the rows" {
+  play(() => {
+    ann = families().ann
+    christophers = List.filled_by(7, i => "Christopher {i + 1}")
+    for name in christophers { _ = add_ward(ann, name) }
+    tab = ann.client.open_tab("/")
+    tab.resize(390, 800)
+    boxes = tab.bounding_boxes(css("[role=tab]"))
+    expect boxes.size == 9 and boxes[8].y > boxes[0].y
+    expect boxes.all(box => box.x + box.width <= 390.0 and box.height >= 44.0)
+    for i in 1..9 {
+      expect boxes[i].y == boxes[i - 1].y or boxes[i].y == boxes[i - 1].y + boxes[i - 1].height
+    }
+
+    for name in christophers + ["Kit", "Ann"] { play_as(tab, name) }
+  })
+}

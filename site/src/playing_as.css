@@ -1,4 +1,4 @@
-.household { flex-wrap: wrap; height: auto }
+.household { flex-wrap: wrap; row-gap: 0; height: auto }
 .household :global([role=tab]) { min-height: 2.75rem }
 .household :global(.waiting-count) { position: static }
 .name { max-width: 9rem; overflow: hidden; text-overflow: ellipsis }
