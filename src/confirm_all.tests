@@ -14,7 +14,7 @@ import ./referee { Report, ruling, score, start_dispute }
 with scenarios
 
 // Every game as it stands now. The page would only send the reports that it can confirm.
-fn every_game(host: TestClient) -> List<Report> {
+pub fn every_game(host: TestClient) -> List<Report> {
   host.send(Server.referee.matches())
     .map(it => Report { odd_id: it.odd.id, even_id: it.even.id, game: it.game })
 }

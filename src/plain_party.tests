@@ -21,6 +21,8 @@ pub type Deed =
   | award(winner: Who, loser: Who, is_warned: Bool)
   | throw_out(Who, Who)
   | record(winner: Who, loser: Who, lawn_game: Text, is_warned: Bool)
+  | look_at_reports  // The question about Confirm all then stays open, however often it's accepted.
+  | confirm_all
   | blow_whistle
   | resume
   | join(name: Text, house: Int)
@@ -42,6 +44,7 @@ pub data Card {
   winner: Who? = none,
   is_ruling: Bool = false,
   notes: Map<Who, Text> = Map(),
+  seen_by: Set<Who> = Set(),  // the hosts who have looked at it while it waited for an answer
 }
 
 pub fn Card.has(self, who: Who) -> Bool { @players.0 == who or @players.1 == who }
@@ -97,6 +100,13 @@ pub fn PlainParty.may_rule(self, me: Who, players: (Who, Who)) -> Bool {
   me.is_host() and @head_of(players.0) != me and @head_of(players.1) != me
 }
 
+pub fn PlainParty.would_confirm(self, me: Who, card: Card) -> Bool {
+  card.seen_by.has(me)
+    and card.is_unanswered()
+    and @may_rule(me, card.players)
+    and not @was_denied_before(card)
+}
+
 // Does the deed if it's allowed, and returns whether it was.
 pub fn PlainParty.attempt(edit self, me: Who, deed: Deed) -> Bool {
   if not @allows(me, deed) { return false }
@@ -127,7 +137,7 @@ pub fn PlainParty.allows(self, me: Who, deed: Deed) -> Bool {
     :record(winner, loser, _, is_warned) => @may_rule(me, (winner, loser))
       and @may_start(winner, loser)
       and (is_warned or not @needs_warning(winner, loser))
-    :blow_whistle | :resume => me.is_host()
+    :look_at_reports | :confirm_all | :blow_whistle | :resume => me.is_host()
     :join(name, house) => not @houses.has(me) and not @is_taken(me, name, house)
     :add_gran(name, house) => me.is_host() and not @is_taken(:gran, name, house)
     :remove(who) =>
@@ -225,6 +235,16 @@ fn PlainParty.carry_out(edit self, me: Who, deed: Deed) {
     :throw_out(first, second) => _ = @take_card(first, second)
     :record(winner, loser, lawn_game, _) =>
       @cards.push(@take_first_game(winner, loser, lawn_game).won_by(winner, true))
+    :look_at_reports => {
+      for edit card in @cards {
+        if card.is_unanswered() { _ = card.seen_by.add(me) }
+      }
+    }
+    :confirm_all => {
+      @cards = @cards.map(card => {
+        if @would_confirm(me, card) { card.won_by(card.players.0, true) } else { copy card }
+      })
+    }
     :blow_whistle => {
       @is_over = true
       @cards.retain(card => not card.is_challenge())

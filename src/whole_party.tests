@@ -7,6 +7,7 @@ import ../share/game { Game, Stage }
 import ../share/street { Side }
 import ./account { joined, signed_in }
 import ./afternoon { Suggestion }
+import ./confirm_all { every_game }
 import ./denials { denied_before }
 import ./games { Answer, NoteText, Opponent }
 import ./guardians { handing_on }
@@ -16,7 +17,7 @@ import ./party
 import ./people { invited }
 import ./plain_party { Card, Deed, PlainParty, Who }
 import ./players { Details, Neighbor }
-import ./referee { Verdict }
+import ./referee { Report, Verdict }
 import ./roster
 import ./scores
 import ./standings { Standing }
@@ -64,7 +65,7 @@ fn draw_deed(edit dice: random.Rng, me: Who, model: PlainParty) -> Deed {
   (them, other) = (one_of(edit dice, grown_ups), one_of(edit dice, grown_ups))
   lawn_game = one_of<Text>(edit dice, ["Bocce", "Darts", "Kubb"])
   (name, house) = (one_of(edit dice, spellings), 1 + dice.below(8))
-  match dice.below(100) {
+  match dice.below(104) {
     0..=7 => :challenge(them, lawn_game)
     8..=23 => :say_won(them, lawn_game)
     24..=27 => :say_lost(them, lawn_game)
@@ -82,6 +83,8 @@ fn draw_deed(edit dice: random.Rng, me: Who, model: PlainParty) -> Deed {
     90..=91 => if model.houses.has(:gran) { :join(name, house) } else { :add_gran(name, house) }
     92..=94 => :remove(them)
     95..=97 => :edit_details(them, name, house)
+    98..=99 => :look_at_reports
+    100..=101 => :confirm_all
     else => :set_on_break(them, dice.below(2) == 0)
   }
 }
@@ -96,7 +99,7 @@ test "made-up afternoons have every kind of deed, both allowed and refused" {
     }
   }
 
-  expect tried.size == 2 * 18
+  expect tried.size == 2 * 20
 }
 
 // Ann and Bo report and deny over and over, and between games they leave, rejoin and change sides.
@@ -192,7 +195,7 @@ fn make_up_households(seed: u32) -> List<(Who, Deed)> {
       :tell_hosts(them, "Ask {name}."),
     ])
 
-    match dice.below(40) {
+    match dice.below(43) {
       0..=19 => (me, :play_as(ward, move))
       20..=27 => (me, move)
       28..=29 if not model.houses.has(ward) => (me, :add_ward(ward, name))
@@ -204,6 +207,8 @@ fn make_up_households(seed: u32) -> List<(Who, Deed)> {
       32..=33 => (host, :hand_on(them, if dice.below(8) == 0 { none } else { some(other) }))
       34 => (host, :award(them, other, is_warned))
       35 => (host, :record(them, other, "Kubb", is_warned))
+      36..=37 => (host, :look_at_reports)
+      38 => (host, :confirm_all)
       else => (host, :throw_out(them, other))
     }
   })
@@ -228,10 +233,38 @@ test "made-up households try each of their deeds, and share a denial" {
   expect shared_denials > 0
 }
 
+test "made-up households have Confirm all give a point, and leave a report out for each reason" {
+  var outcomes = Set<Text>()
+  for seed in 0..8 {
+    var model = opening_party()
+    for (me, deed) in make_up_households(u32(seed)) {
+      for card in model.cards {
+        if deed is not :confirm_all or not me.is_host() or not card.is_unanswered() { continue }
+        if model.would_confirm(me, card) { _ = outcomes.add("confirmed") }
+        if not card.seen_by.has(me) {
+          _ = outcomes.add("new")
+          continue
+        }
+
+        if not model.may_rule(me, card.players) { _ = outcomes.add("their own") }
+        if model.was_denied_before(card) { _ = outcomes.add("denied") }
+      }
+
+      _ = model.attempt(me, deed)
+    }
+  }
+
+  expect outcomes.size == 4
+}
+
 // ## Doing it on the server
 
 // Someone's id is only known once they've been on the roster.
-data Street { clients: Map<Who, TestClient>, ids: Map<Who, Text> = Map() }
+data Street {
+  clients: Map<Who, TestClient>,
+  ids: Map<Who, Text> = Map(),
+  looked_at: Map<Who, List<Report>> = Map(),  // by host
+}
 
 fn open_street(model: PlainParty) -> Street {
   var street = Street { clients: Map() }
@@ -298,6 +331,11 @@ fn Street.send(edit self, user: Who, deed: Deed, model: PlainParty, ward: Who? =
     :throw_out(first, second) => @rule(me, first, second, :throw_out, false, model)
     :record(winner, loser, lawn_game, is_warned) =>
       client.send(Server.referee.record(@id(winner), @id(loser), lawn_game, is_warned))
+    :look_at_reports => @looked_at[me] = every_game(client)
+    :confirm_all => {
+      confirmed = client.send(Server.referee.confirm_all(@looked_at.get(me) else []))
+      expect confirmed == model.cards.count(card => model.would_confirm(me, card))
+    }
     :blow_whistle => client.send(Server.party.blow_whistle())
     :resume => client.send(Server.party.resume())
     :join(name, house) => client.send(Server.players.join(details_of(me, name, house)))
