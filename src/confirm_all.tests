@@ -19,7 +19,9 @@ pub fn every_game(host: TestClient) -> List<Report> {
     .map(it => Report { odd_id: it.odd.id, even_id: it.even.id, game: it.game })
 }
 
-pub fn confirming(host: TestClient) -> ExportCall<Size> { Server.referee.confirm_all(every_game(host)) }
+pub fn confirming(host: TestClient) -> ExportCall<Size> {
+  Server.referee.confirm_all(every_game(host))
+}
 
 test "it confirms the waiting reports, and no other game that it's sent" {
   play(() => {

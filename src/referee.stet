@@ -121,23 +121,77 @@ pub data Report { odd_id: Text, even_id: Text, game: Game }
 
 // Gives each of these waiting reports to its reporter, and returns how many it gave. It passes over
 // any that has changed, or that `rule` would refuse, so that one of those doesn't hold up the rest.
+// allow(mass-assignment): each game in `asked` is only compared with the saved one.
 export mutation confirm_all(host: Staff, edit db: State, edit tx: Tx, asked: List<Report>) -> Size {
+  claim succeeds
+  claim every pair: Pair {
+    db.games.row(pair) == once_confirmed(old db, tx.user_id, tx.now, asked, pair)
+  }
+
+  // No side gains more than the question said, or loses a point, and the count is of the points.
+  claim every side: Side {
+    0 <= points(db, side) - points(old db, side) <= wins_in(asked, side)
+  }
+
+  claim if succeeds { result == total_points(db) - total_points(old db) }
+
   var confirmed: Size = 0
-  for report in asked {
-    :reported(by) = report.game.stage else continue
-    pair = Pair { odd: report.odd_id, even: report.even_id }
-    if not access.may_rule(db, tx.user_id, pair)
-        or access.game_to_rule(db, host, tx, pair) != report.game
-        or access.was_denied_before(db, host, pair, by) {
-      continue
+  spec was = db
+  for done, report in asked {
+    invariant identical(db.players, was.players)
+    invariant every reporter: Text {
+      every denier: Text {
+        db.has_past_denial(reporter, denier) == was.has_past_denial(reporter, denier)
+      }
     }
 
-    db.set_game(pair, moves.award(report.game, by, :host, tx.now))
+    invariant every pair: Pair {
+      db.games.row(pair) == once_confirmed(was, tx.user_id, tx.now, asked[..done], pair)
+    }
+
+    invariant 0 <= points(db, :odd) - points(was, :odd) <= wins_in(asked[..done], :odd)
+    invariant 0 <= points(db, :even) - points(was, :even) <= wins_in(asked[..done], :even)
+    invariant confirmed == total_points(db) - total_points(was)
+
+    pair = Pair { odd: report.odd_id, even: report.even_id }
+    if not access.may_rule(db, tx.user_id, pair) { continue }
+    game = access.game_to_rule(db, host, tx, pair) else continue
+    :reported(by) = game.stage else continue
+    if game != report.game or access.was_denied_before(db, host, pair, by) { continue }
+    db.set_game(pair, moves.award(game, by, :host, tx.now))
     confirmed += 1
   }
 
   confirmed
 }
+
+// What a pair's game should be once a host has confirmed all of `asked`.
+spec fn once_confirmed(
+  db: State,
+  host_id: Text,
+  now: Moment,
+  asked: [Report],
+  pair: Pair,
+) -> Game? {
+  game = db.games.row(pair) else return none
+  :reported(by) = game.stage else return game
+  is_left_out = not asked.has(Report { odd_id: pair.odd, even_id: pair.even, game })
+    or db.acts_for(host_id, pair.odd)
+    or db.acts_for(host_id, pair.even)
+    or db.has_past_denial(pair.player(by), pair.player(by.other()))
+  if is_left_out { return game }
+  Game { lawn_game: game.lawn_game, stage: :won(by, :host), changed_at: now }
+}
+
+spec fn wins_in(asked: [Report], side: Side) -> Int {
+  asked.count(report => report.game.stage == :reported(side))
+}
+
+spec fn points(db: State, side: Side) -> Int {
+  db.games.sum(game => if game.stage is :won(by, _) and by == side { 1 } else { 0 })
+}
+
+spec fn total_points(db: State) -> Int { points(db, :odd) + points(db, :even) }
 
 // For two people who tell the host their result, and don't use their phones.
 export mutation record(
