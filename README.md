@@ -4,7 +4,7 @@ A block party contest between the two sides of a street. Your house number picks
 
 - **Players** get the score as a live tug of war, three suggested opponents, a map of the street, and the standings.
 - **A household** plays from one phone. A player adds up to eight others from their house, and switches between them with a tap.
-- **Hosts** settle disputes, correct or record results, add neighbors who have no phone, choose who looks after them, and blow the final whistle.
+- **Hosts** settle disputes, confirm the waiting reports in one go, correct or record results, add neighbors who have no phone, choose who looks after them, and blow the final whistle.
 - **A television** can show /big-screen, which needs no account.
 
 NOTES.md has the rules, and the questions that are still open.
@@ -16,7 +16,7 @@ It's written in Stet, and needs Node 22.15 or later for its tests and for `--wat
     stet test
     stet prove
 
-The admin is the first host, and names others under Host, Party, People. A host who plays should have a second one named, since nobody rules on their own household's games. Admins can demote or disable each other. The server also starts with no settings, but then nobody can settle a dispute. People join with a code that's mailed to them, which `stet run` prints. To make joining invitation-only, edit share/joining.stet. A data folder holds one contest, so use a new one for the next party.
+The admin is the first host, and names others under Host, Party, People. A host who plays should have a second one named, since nobody rules on their own household's games. Admins can demote or disable each other. The server also starts with no settings, but then nobody can settle a dispute. People join with a code that's mailed to them, which `stet run` prints. To make joining invitation-only, edit share/joining.stet. A data folder holds one contest, so use a new one for the next party. The server takes requests of up to 2 MB, so Confirm all is refused if more than about 10,000 reports are waiting, or fewer if their lawn games have long names.
 
 Two players can't have the same name at the same house, but the app can't know who is who. Under another name or house number, one person can still be entered twice, and a host has to notice. Until then each entry can score against the same neighbor, and a denial stays with the entries that it was between, and with the reporter's household.
 
@@ -43,6 +43,7 @@ The proofs are about the server's own code. They take Stet's word for the store,
 - Suggestions are neighbors from across the street who aren't on a break, and have no game or challenge with you. There are three different ones, unless fewer are left.
 - Before the whistle, a first report between two players from opposite sides is always taken, and so is a record of it by a host whose household isn't playing. The loser can always confirm or dispute a report that's still as they saw it, and such a host can always rule on one. A guardian can do for a ward what a player can here. After a denial, the host has to confirm.
 - If the loser has denied a report from the winner's household, a host's point on a challenge, a waiting report or a record is refused, unless the call says that they were warned. That the page asks them first is only tested.
+- **Confirm all only confirms the reports that it's sent, and only if they still stand as sent.** It confirms every such report, as a host's ruling for its reporter at the same lawn game, unless it's from the host's household or follows a denial. It changes no other game. One call gives a side no more points than it was sent reports for, and its count is the number of points given.
 - Once a game has been reported, the only report that's taken is the other player's reply, and a host can't record another. That covers a rematch at the same lawn game.
 - The hosts' desk marks a waiting report just if its loser has a denial, kept or still in dispute, against someone in the reporter's household. Removing a player or handing them on clears nobody else's mark. The page's wording is only tested.
 - The counts of what's waiting are of the saved challenges and reports from the other side, for each member of your household and in total. That no member is listed twice is only tested.
@@ -63,6 +64,7 @@ Those cover the queries that they name, and not a new one, a mutation's reply, o
 
 **Only tested:**
 - Which other deeds are allowed, the rest of the suggestions' order, the standings, and the rest of the hosts' desk. src/whole_party.tests compares these with a plain model over random afternoons, feuds, households and changes to the roster. That includes when a ward can be added, removed or handed on, and when a household can move.
+- That Confirm all sends just the reports that its question counted, and that a second press or a lost reply adds nothing to those. A report that's made again is told from the first by its time, to the millisecond.
 - That a button acts for the player whom its screen names, and that disabling an account puts its household on a break.
 - Who can make someone a host, invite them or disable them. It's only proved that the rank of a resident is below a host's.
 - That the rules refuse what they should. src/state.tests breaks each one, and tries every change to a game's stage.
