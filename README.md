@@ -23,40 +23,42 @@ Two players can't have the same name at the same house, but the app can't know w
 Start reading at share/game.stet and src/moves.stet, which say how a game goes. src/state.stet has the saved data and its rules, and src/access.stet says who may see and do what. The other files in src/ export what the screens in site/src/ call. In the code, a player who looks after others is their *guardian*, and they are that player's *wards*.
 
 ## What's proved, and what's tested
-The proofs are about the server's own code. They take Stet's word for the store, for signing in, and for who is calling. They don't cover a call that panics, or how the page shows a reply. A neighbor here is an entry on the roster, and not a person.
+The proofs are about the server's own code. They take Stet's word for the store, for signing in, and for who is calling. They don't cover a call that panics, or how the page shows a reply. A *denial* is the answer "We haven't played".
+
+**The proofs are about entries on the roster, and not people.** A ward who is removed and then added again, or who makes an account, is a new entry, even with the same name and house. The denials that they made no longer count, and those against them stay with their old household. A host can also remove their own ward, add them again with no guardian, and then rule on their games.
 
 **Proved for every mutation,** including any that's added later, and also checked on every change (src/state.stet):
 - **Any two neighbors have at most one confirmed game between them, and two from the same side have none.** A game is between an odd house and an even one, and neither player changes sides or leaves the roster while it's there.
-- **Nobody looks after a player at another house, so nobody plays for both sides.** A guardian is marked as having an account and their wards aren't, and no change gives anyone a ninth ward. That a caller who adds one is so marked is checked on every call.
+- **Nobody looks after a player at another house, so nobody plays for both sides.** No change gives anyone a ninth ward. The roster lists each guardian as having an account, and each ward as having none. That someone who adds a ward is listed as having an account is checked on every call.
 - Only a host changes who looks after a player, and never the host who does so now.
 - **Nobody confirms a win for themselves or for anyone they look after.** Only the loser, their guardian, or a host whose household isn't in the game confirms one. Only such a host changes a confirmed result.
 - Nobody but its two players, their guardians and the hosts can touch a game. Nobody reports or disputes in the name of anyone but themselves and their wards.
 - Nobody can swap a reported game, or either claim in a dispute, for a different lawn game. A player can't erase their opponent's claim to a win. If a game is taken back or thrown out, the two can start again, even if it had been denied.
-- A denial is never forgotten: once its game stops showing it, it's kept for good, and a household keeps those of a ward who leaves. None is kept that wasn't made against that player or a ward of theirs.
+- A saved denial is never deleted, however its dispute ends. When a ward leaves, their household keeps the denials against them. No denial is kept against a player unless it was made against them or their ward.
 - No change gives two players the same name at the same house. Which spellings count as one name is only tested. That a sign-up or an invitation doesn't name someone who's already a player is checked on every call.
 - While the final whistle stands, no new game is started. Only a host blows it, resumes play or names the party.
 - Only you, your guardian and the hosts change your details.
-- Only its player or their guardian writes a note, or removes it while its dispute is open. The table of notes has none without a dispute, though a deleted note's text can stay on the disk.
+- Only its player or their guardian writes a note, or removes it while its dispute is open. A note is deleted when its dispute ends, though its text can stay on the disk.
 
 **Proved of the calls that the page makes:**
 - Each side's score is the number of saved games that it has won and had confirmed, and the unsettled games are counted correctly too.
 - Suggestions are neighbors from across the street who aren't on a break, and have no game or challenge with you. There are three different ones, unless fewer are left.
-- Before the whistle, a first report between two players from opposite sides is always taken, and so is a record of it by a host whose household isn't playing. The loser can always confirm or dispute a report that's still as they saw it, and such a host can always rule on one. A guardian can do for a ward what a player can here. After a denial, the host has to confirm.
-- If the loser has denied a report from the winner's household, a host's point on a challenge, a waiting report or a record is refused, unless the call says that they were warned. That the page asks them first is only tested.
-- **Confirm all only confirms the reports that it's sent, and only if they still stand as sent.** It confirms every such report, as a host's ruling for its reporter at the same lawn game, unless it's from the host's household or follows a denial. It changes no other game. One call gives a side no more points than it was sent reports for, and its count is the number of points given.
+- Before the whistle, a first report between two players from opposite sides is always taken, and so is a record of it by a host whose household isn't playing. The loser can always confirm or dispute a report that's still as they saw it, and such a host can always rule on one. A guardian can do the same for a ward. The one exception is the warning that comes next.
+- If the loser has denied a report from the winner's household, a host has to accept a warning before giving the point on a challenge, a waiting report or Record a game. That the page shows the warning is only tested.
+- **Confirm all only confirms the reports that the page sends it, and only those that haven't changed since.** It confirms each of those as a host's ruling, for its reporter and at the same lawn game, unless the host's household played or it follows a denial. It changes no other game. One call gives a side at most a point for each of its reports that was sent, and says correctly how many it confirmed.
 - Once a game has been reported, the only report that's taken is the other player's reply, and a host can't record another. That covers a rematch at the same lawn game.
-- The hosts' desk marks a waiting report just if its loser has a denial, kept or still in dispute, against someone in the reporter's household. Removing a player or handing them on clears nobody else's mark. The page's wording is only tested.
-- The counts of what's waiting are of the saved challenges and reports from the other side, for each member of your household and in total. That no member is listed twice is only tested.
+- The hosts' desk marks a waiting report if its loser has denied one from the reporter's household, and marks no other game. Removing a player, or changing their guardian, clears the mark on nobody else's report.
+- The challenges and reports that are waiting for your answer are counted correctly, for each member of your household and in total. That no member is listed twice is only tested.
 - Someone who isn't on the roster can always join, unless a player has their name and house.
-- "I won" is saved as that player's claim, and an objection puts the game in dispute. An answer or a ruling is refused if the game isn't as it was shown.
+- "I won" is saved as that player's claim. "No, I won" and "We haven't played" each put the game in dispute, but it's only tested that the right one is saved, and so that a denial is. An answer or a ruling is refused if the game isn't as it was shown.
 - "I lost" and conceding give the point to the opponent, and no other report or answer scores. A host's ruling or record gives it to the player that they named.
 
 **Proved to stay hidden,** in refusals as well as replies (src/privacy.stet):
-- The roster, a player's details, your game with an opponent, the counts of what's waiting and the standings don't show a resident whether two players outside their household have an open game. That holds whoever they ask to play as. Suggestions show how many games each neighbor has begun, but not what's being played, who claims the win, or whether it's in dispute.
+- The roster, a player's details, your game with an opponent, the counts of what's waiting and the standings don't show a resident whether two players outside their household have an open game. That holds whoever they ask to play as. Suggestions show how many games each neighbor has begun, which can give away who has one open, but not what's being played, who claims the win, or whether it's in dispute.
 - The scoreboard holds only the party's name, the score, the number of unsettled games and whether it's over.
-- Only two functions can read a note. A note from outside your household makes no difference to its games or suggestions, or to your desk if you're a host and it's about one of those games.
+- Your household's games and suggestions show nothing of anyone else's notes. If you're a host, your desk shows nothing of the notes of your household's opponents. The compiler checks that only two functions can read a note.
 
-Those cover the queries that they name, and not a new one, a mutation's reply, or how long a call takes. Past denials are private to src/state.stet, and the compiler checks that the one lookup that it offers is only used for a host.
+Those cover the queries that they name, and not a new one, a mutation's reply, or how long a call takes. The compiler also checks that a past denial is only looked up for a host.
 
 **Proved of one function each.** What's passed to them is only tested:
 - The rope's flag is on the leaders' side of the line, and on the line in a tie.
@@ -64,7 +66,8 @@ Those cover the queries that they name, and not a new one, a mutation's reply, o
 
 **Only tested:**
 - Which other deeds are allowed, the rest of the suggestions' order, the standings, and the rest of the hosts' desk. src/whole_party.tests compares these with a plain model over random afternoons, feuds, households and changes to the roster. That includes when a ward can be added, removed or handed on, and when a household can move.
-- That Confirm all sends just the reports that its question counted, and that a second press or a lost reply adds nothing to those. A report that's made again is told from the first by its time, to the millisecond.
+- That a report, an answer, a ruling or a record changes no other game, and that the whistle calls off only the challenges.
+- That the page sends Confirm all just the reports that its question counted, and that a second press or a lost reply adds nothing to those. A report that's made again is told from the first by its time, to the millisecond.
 - That a button acts for the player whom its screen names, and that disabling an account puts its household on a break.
 - Who can make someone a host, invite them or disable them. It's only proved that the rank of a resident is below a host's.
 - That the rules refuse what they should. src/state.tests breaks each one, and tries every change to a game's stage.
