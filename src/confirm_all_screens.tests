@@ -5,7 +5,7 @@ import server/scenarios { TestClient, anonymous, kill, start, wait }
 import ./confirm_all { confirming }
 import ./denials { denied_before, deny_and_take_back }
 import ./game_screens { soon_shows }
-import ./games { answer_game, beat, game_between, report_game, stage_between }
+import ./games { answer_game, beat, game_between, report_game, say_won, stage_between }
 import ./household { Families, add_ward, families, id_of }
 import ./main { play }
 import ./party
@@ -16,10 +16,6 @@ import ./roster
 import ./scores
 
 with scenarios, test_tabs
-
-fn say_won(winner: Resident, loser: Resident, lawn_game: Text) {
-  winner.client.send(Server.games.report(loser.id, lawn_game, :won, winner.ward_id))
-}
 
 fn unsettled() -> Int { anonymous().send(Server.scores.board()).unsettled }
 

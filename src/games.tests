@@ -12,6 +12,10 @@ pub fn report_game(player: Resident, opponent: Resident, outcome: Outcome) {
   player.client.send(Server.games.report(opponent.id, "Cornhole", outcome, player.ward_id))
 }
 
+pub fn say_won(winner: Resident, loser: Resident, lawn_game: Text) {
+  winner.client.send(Server.games.report(loser.id, lawn_game, :won, winner.ward_id))
+}
+
 // Scores a point for the winner's side.
 pub fn beat(winner: Resident, loser: Resident) { report_game(loser, winner, :lost) }
 

@@ -1,0 +1,142 @@
+// The questions that stand between a tap and a point.
+import calls { Edit }
+import test_tabs { BrowserTab, css, open_tab }
+import server/scenarios { wait }
+import ./game_screens { soon_shows }
+import ./games { answer_game, game_between, say_won, stage_between }
+import ./household { Families, families }
+import ./main { play }
+import ./party
+import ./players { Resident }
+import ./referee { score, start_dispute }
+
+with scenarios, test_tabs
+
+// The open question's title and detail, or "" if there's none.
+pub fn question(tab: BrowserTab) -> Text {
+  tab.texts(css("dialog.confirm h2, dialog.confirm p")).join(" ")
+}
+
+pub fn cancel(tab: BrowserTab) { tab.click(css("dialog.confirm button", text: "Cancel")) }
+
+fn on_phone(player: Resident) -> BrowserTab {
+  tab = player.client.open_tab("/")
+  tab.resize(390, 800)
+  tab
+}
+
+// The second tap lands on whatever has taken the target's place.
+fn tap_twice(tab: BrowserTab, target: Str, gap: Duration) {
+  _ = tab.bounding_box(target)  // This needs a layout, so the test runs in Chromium.
+  tab.hover(target)
+  for _ in 0..2 {
+    tab.pointer_down()
+    tab.pointer_up()
+    wait(gap)
+  }
+}
+
+test "a second tap on an answer doesn't confirm the next neighbor's report" {
+  gap = each(600ms, 1s)
+  play(() => {
+    Families { ann, bo, cy, .. } = families()
+    for winner in [copy ann, copy cy] { say_won(winner, bo, "Kubb") }
+    tap_twice(on_phone(bo), "Yes, Ann won", gap)
+    expect stage_between(cy, bo) == :reported(:odd)
+  })
+}
+
+test "a second tap on a challenge's I won doesn't take the report back" {
+  play(() => {
+    Families { ann, bo, .. } = families()
+    ann.client.send(Server.games.challenge(bo.id, "Kubb"))
+    tap_twice(on_phone(ann), "I won", 1s)
+    expect stage_between(ann, bo) == :reported(:odd)
+  })
+}
+
+test "each answer asks about its own reporter, and is refused if the report has been replaced" {
+  delay = each(0s, 15s)
+  play(() => {
+    Families { admin, ann, bo, cy, .. } = families()
+    for winner in [copy ann, copy cy] { say_won(winner, bo, "Kubb") }
+    tab = on_phone(bo)
+    tab.click("Yes, Ann won")
+    expect question(tab).starts_with("Did Ann win your first game?")
+    cancel(tab)
+    expect score() == (0, 0)
+    tab.click("Yes, Ann won")
+    tab.click("Give them the point")
+    expect score() == (1, 0)
+
+    wait(1s)
+    for (label, title) in [
+      ("Yes, Cy won", "Did Cy win your first game?"),
+      ("No, I won", "Did you beat Cy?"),
+      ("We haven't played", "Tell Cy that they haven't played you?"),
+    ] {
+      tab.click(label)
+      expect question(tab).starts_with(title)
+      cancel(tab)
+    }
+
+    expect admin.open_tab("/host").texts(css(".says"))
+      == ["Says they won at Kubb", "Hasn't answered"]
+
+    tab.click("Yes, Cy won")
+    answer_game(cy, bo, :withdraw)
+    wait(delay)
+    say_won(cy, bo, "Darts")
+    wait(delay)
+    tab.click("Give them the point")
+    expect tab.screen().contains("That game has changed since you saw it.") and score() == (1, 0)
+
+    expect soon_shows(tab, "Cy says they beat you at Darts. Is that right?")
+    tab.click("Yes, Cy won")
+    tab.click("Give them the point")
+    expect score() == (2, 0)
+  })
+}
+
+test "taking a win back asks first, and after the whistle says that it's final" {
+  play(() => {
+    Families { admin, ann, bo, .. } = families()
+    ann.client.send(Server.games.challenge(bo.id, "Kubb"))
+    tab = ann.client.open_tab(each("/", "/street/{bo.id}"))
+    tab.click("I won")
+    expect question(tab) == "" and stage_between(ann, bo) == :reported(:odd)
+    tab.click("Take it back")
+    expect question(tab)
+      == "Take back your win over Bo? It can be reported again until the whistle."
+    cancel(tab)
+    expect stage_between(ann, bo) == :reported(:odd)
+
+    admin.send(Server.party.blow_whistle())
+    wait(15s)
+    tab.click("Take it back")
+    expect question(tab)
+      == "Take back your win over Bo? The final whistle has gone, "
+        + "so this win can't be reported again unless play is resumed."
+    tab.click("Yes, take it back")
+    expect open_tab("/big-screen", browser: "television").is_visible("It's a tie!")
+  })
+}
+
+test "a host is asked about both players before each point" {
+  play(() => {
+    Families { admin, ann, bo, cy, di, .. } = families()
+    start_dispute(ann, bo)
+    start_dispute(cy, di)
+    _ = di.client.send(Server.games.tell_hosts(cy.id, Edit.of("", "It hit the fence")))
+    second = game_between(cy, di)
+    desk = admin.open_tab("/host")
+    desk.click("Point to Ann")
+    expect question(desk) == "Did Ann beat Bo? That gives the Odds the point."
+    desk.click("Yes, give the point")
+    desk.click("Point to Cy")
+    expect question(desk) == "Did Cy beat Di? That gives the Odds the point."
+    cancel(desk)
+    expect score() == (1, 0) and game_between(cy, di) == second
+    expect desk.texts(css(".note")) == ["“It hit the fence”"]
+  })
+}
