@@ -2,6 +2,9 @@
 // import that file here.
 import calls { CallError }
 import site
+import widgets/dialog
+import ../../src/games
+import ../../src/referee
 import ./layout { Layout }
 import ./account_screen
 import ./big_screen
@@ -13,6 +16,19 @@ import ./reset_screens
 import ./scores_screen
 import ./street_screen
 import ./welcome { Welcome }
+
+// A button can move under someone's finger, so no single tap gives a point or takes back a report.
+// Record a game isn't listed, since it takes a form that the host has filled in.
+claim before Server.games.answer(seen: seen) {
+  seen.value.is_challenge() or dialog.confirm returned true
+}
+
+claim before Server.games.report(outcome: outcome) {
+  outcome is :won or dialog.confirm returned true
+}
+
+claim before Server.referee.rule { dialog.confirm returned true }
+claim before Server.referee.confirm_all { dialog.confirm returned true }
 
 // The page's settings, which an ordinary app leaves as they are.
 const config = site.Config {}
