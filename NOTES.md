@@ -25,6 +25,7 @@
 19. A host can't give up someone whom they look after.
 20. Confirm all only confirms reports that the host was asked about, and only as they then stood.
 21. Confirm all never gives a side more points than its question said, even if it's pressed twice or its reply is lost.
+22. No single tap gives a point or takes back a report.
 
 Who may see and do what:
 
@@ -42,11 +43,13 @@ Who may see and do what:
 - Residents may see how many games a neighbor has begun, open ones included. On a quiet street that can show who has an open game, but never what they played, or that it's in dispute.
 - A challenge is optional, and either player can call it off. Two people can just play, and then report it.
 - "I lost" is the loser's confirmation, so it scores at once. "I won" waits for the loser.
+- "I lost", every answer to a report or a dispute, and "Take it back" first ask a question that names the opponent. A host's "Point to" asks one that names both players. Cancelling changes nothing. "I won" and "Call it off" take one tap.
+- Accepting the question about an answer, "Take it back" or "Point to" is refused if the game has changed since it was asked. If a game leaves its list on the desk meanwhile, the host's question goes too, with a notice. One about "Take it back" that's asked after the whistle says that the win can't be reported again.
 - If both say that they won, or one says that they haven't played, the game is disputed. It scores nothing until one of them concedes or a host rules.
 - A player can take back their own report, unless the other has claimed the win too. They can do so even if it has been denied, and the dispute's notes go with it.
 - A denial is the answer "We haven't played". Once Bo has denied a report from anyone in Ann's household, any report from that household that's waiting for his answer shows hosts "Hasn't answered, but denied an earlier report". That includes one that was already waiting, and one from someone added since. It holds while the dispute is open and however it ends, for the rest of the party, even if they change sides, or leave the roster and rejoin. It doesn't apply to his reports against them, or to theirs against others, even in his household.
 - A household keeps the denials of a player who is removed or handed on. A player who is handed on also keeps their own, which then count for their new household too. They don't take along the rest of their old household's.
-- A host who would give such a household the point against Bo is first told "Bo denied an earlier report", and has to confirm. That goes for Record a game, and for a challenge or a waiting report, whichever of the two began it. They aren't asked when they settle a dispute or overturn a result.
+- A host who would give such a household the point against Bo is first told "Bo denied an earlier report", and has to confirm. That goes for Record a game, and for a challenge or a waiting report, whichever of the two began it. On a game's card, that warning takes the place of the usual question. They aren't told when they settle a dispute or overturn a result.
 - Confirm all, on the host's desk, gives each waiting report to its reporter as an ordinary host's ruling, before or after the whistle. It first asks one question, with the number of reports and what they'd add to each side, and then says how many it confirmed, even if that's none.
 - Confirm all leaves out the games of the host's own household, and reports that follow a denial. Its question doesn't count those, and says that they'll stay. The button isn't shown if there are no others.
 - A report that arrives, is answered, or is taken back and made again while that question is open is left out, and the rest are still confirmed. So is one that has come to follow a denial, or to be in the host's household.

@@ -18,7 +18,7 @@
 .odd, .even { --team-tint: color-mix(in srgb, var(--team) 11%, var(--card)) }
 
 /* These hold what people have typed, which may be one long word. */
-h1, h2, hgroup, .card, .empty { overflow-wrap: anywhere }
+h1, h2, hgroup, .card, .empty, dialog.confirm { overflow-wrap: anywhere }
 
 h1, h2 { font-weight: 800 }
 main.flow section { border-top-color: transparent; padding-top: 0 }

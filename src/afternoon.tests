@@ -57,6 +57,7 @@ test "a player's screen lists their open games and their results, and nobody els
     expect tab.texts(css(".results :is(strong, .badge)")) == ["Bo", "You won", "Di", "You lost"]
 
     tab.click("Yes, Flo won")
+    tab.click("Give them the point")
     expect tab.is_visible("You've played 3 of 4 neighbors across the street, and won 1.")
     answer_game(ed, ann, :concede)
     expect soon_shows(tab, "You've played 4 of 4 neighbors across the street, and won 2.")

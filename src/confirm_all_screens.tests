@@ -163,6 +163,7 @@ test "only a host confirms them, even with no phone or on a break, and can then 
     desk.click("All games")
     desk.click("Review Cy (3) and Bo (2)")
     desk.click("Point to Bo")
+    desk.click("Yes, give the point")
     expect score() == (1, 1)
   })
 }

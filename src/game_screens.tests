@@ -31,6 +31,7 @@ test "a challenge is played, reported by the winner and confirmed by the loser" 
     expect hers.texts(css("article button")) == ["Take it back"]
     expect soon_shows(his, "Ann says they beat you at Bocce. Is that right?")
     his.click("Yes, Ann won")
+    his.click("Give them the point")
     expect his.is_visible("Ann beat you at Bocce. Point to the Odds.")
     expect soon_shows(hers, "You beat Bo at Bocce. Point to the Odds!")
     expect hers.count(css("article button")) == 0
@@ -119,6 +120,7 @@ test "a player who disagrees with a report says that they won" {
     tab = facing(bo, ann)
     expect tab.texts(css("article button")) == ["Yes, Ann won", "No, I won", "We haven't played"]
     tab.click("No, I won")
+    tab.click("Claim the win")
     expect stage_between(ann, bo) == :disputed(:odd, :also_won("Cornhole"))
   })
 }
@@ -127,10 +129,13 @@ test "a report against the wrong neighbor is denied, and taken back" {
   play(() => {
     (ann, bo) = (resident("Ann", 1), resident("Bo", 2))
     report_game(ann, bo, :won)
-    facing(bo, ann).click("We haven't played")
+    his = facing(bo, ann)
+    his.click("We haven't played")
+    his.click("Deny the report")
     tab = facing(ann, bo)
     expect tab.is_visible("Bo says you two haven't played. A host will settle it.")
     tab.click("Take it back")
+    tab.click("Yes, take it back")
     expect tab.is_visible("Send a challenge")
   })
 }

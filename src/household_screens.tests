@@ -41,9 +41,11 @@ test "two households play their games, and no host does anything" {
     expect hers.texts(css("[role=tab]")) == ["Ann 1 waiting for you", "Kit 1 waiting for you"]
     expect hers.is_visible("Di says they beat Kit at Darts. Is that right?")
     hers.click("Yes, Di won")
+    hers.click("Give them the point")
     hers.click("Kit won")
     play_as(his, "Max")
     his.click("Yes, Kit won")
+    his.click("Give them the point")
 
     for is_restarted in [false, true] {
       if is_restarted {
@@ -135,6 +137,7 @@ test "a ward's dispute and note go to their new guardian, and an old screen can'
     expect hers.texts(css("article button"))
       == ["Yes, Di won", "No, Gran won", "They haven't played"]
     hers.click("They haven't played")
+    hers.click("Deny the report")
     hers.type("Tell the hosts what happened", "She was asleep")
     hers.click("Send note")
 

@@ -86,6 +86,13 @@ test "every screen fits its window, with the longest names, games and notes" {
       if is_spilling(mine) { spills.push("the question about a loss") }
       mine.click("Cancel")
 
+      mine.visit("/street/{reporter.id}")
+      for label in ["No, I won", "We haven't played"] {
+        mine.click(label)
+        if is_spilling(mine) { spills.push("the question after {label}") }
+        mine.click("Cancel")
+      }
+
       mine.visit("/account")
       mine.type("House number", "1")
       mine.click("Save")
@@ -100,6 +107,9 @@ test "every screen fits its window, with the longest names, games and notes" {
       desk.visit("/host")
       desk.click("Confirm all")
       if is_spilling(desk) { spills.push("the question about confirming all") }
+      desk.click("Cancel")
+      desk.click(css("article:has(.note) .odd button"))
+      if is_spilling(desk) { spills.push("the question about a point") }
       desk.click("Cancel")
 
       for address in ["/host?tab=games", "/host?tab=roster"] {

@@ -25,6 +25,7 @@ test "after the whistle, the winner is only declared once the reported games are
     expect shown_score(hers) == ["Odds 1", "Time's up! 1 game to settle", "Evens 0"]
     expect hers.texts(css("article strong")) == ["Di"] and not hers.is_visible("Who to play next")
     hers.click("We haven't played")
+    hers.click("Deny the report")
     expect shown_score(hers) == ["Odds 1", "Time's up! 1 game to settle", "Evens 0"]
     answer_game(di, ann, :withdraw)
     expect soon_shows(hers, "Odds win by 1!")

@@ -85,6 +85,11 @@ pub fn PlainParty.was_denied_before(self, card: Card) -> Bool {
   card.is_unanswered() and @needs_warning(card.players.0, card.players.1)
 }
 
+// Whether a host who would give this game to `winner` is first told of a denial.
+pub fn PlainParty.is_warned_about(self, card: Card, winner: Who, loser: Who) -> Bool {
+  not card.is_disputed() and card.winner is none and @needs_warning(winner, loser)
+}
+
 fn PlainParty.needs_warning(self, winner: Who, loser: Who) -> Bool {
   head = @head_of(winner)
   @denials.has((loser, head)) or @household_denials.has((loser, head))
@@ -129,10 +134,7 @@ pub fn PlainParty.allows(self, me: Who, deed: Deed) -> Bool {
     :tell_hosts(them, _) => @card(me, them) is some(card) and card.is_disputed()
     :award(winner, loser, is_warned) => @may_rule(me, (winner, loser))
       and @card(winner, loser) is some(card)
-      and (is_warned
-        or card.is_disputed()
-        or card.winner is not none
-        or not @needs_warning(winner, loser))
+      and (is_warned or not @is_warned_about(card, winner, loser))
     :throw_out(first, second) => @may_rule(me, (first, second)) and @card(first, second) is not none
     :record(winner, loser, _, is_warned) => @may_rule(me, (winner, loser))
       and @may_start(winner, loser)

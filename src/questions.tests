@@ -2,6 +2,7 @@
 import calls { Edit }
 import test_tabs { BrowserTab, css, open_tab }
 import server/scenarios { wait }
+import ./denials { deny_and_take_back }
 import ./game_screens { soon_shows }
 import ./games { answer_game, game_between, say_won, stage_between }
 import ./household { Families, families }
@@ -138,5 +139,44 @@ test "a host is asked about both players before each point" {
     cancel(desk)
     expect score() == (1, 0) and game_between(cy, di) == second
     expect desk.texts(css(".note")) == ["“It hit the fence”"]
+  })
+}
+
+test "the first question about a point that follows a denial is its warning" {
+  is_challenge = each(false, true)
+  play(() => {
+    Families { admin, ann, bo, .. } = families()
+    deny_and_take_back(ann, bo)
+    if is_challenge {
+      bo.client.send(Server.games.challenge(ann.id, "Kubb"))
+    } else {
+      say_won(ann, bo, "Kubb")
+    }
+
+    desk = admin.open_tab("/host?tab=games")
+    desk.click("Review Ann (1) and Bo (2)")
+    desk.click("Point to Bo")
+    expect question(desk) == "Did Bo beat Ann? That gives the Evens the point."
+    cancel(desk)
+    desk.click("Point to Ann")
+    expect question(desk)
+      == "Bo denied an earlier report "
+        + "Ask them whether this game was played, before you give Ann the point."
+    desk.click("Give it anyway")
+    expect score() == (1, 0)
+  })
+}
+
+test "a host is still warned of a denial that comes while they're being asked" {
+  play(() => {
+    Families { admin, ann, bo, kit, .. } = families()
+    say_won(ann, bo, "Kubb")
+    desk = admin.open_tab("/host")
+    desk.click("Point to Ann")
+    deny_and_take_back(kit, bo)
+    desk.click("Yes, give the point")
+    expect question(desk).starts_with("Bo denied an earlier report") and score() == (0, 0)
+    desk.click("Give it anyway")
+    expect score() == (1, 0)
   })
 }

@@ -10,13 +10,15 @@ import ./pair { Pair }
 import ./players { Neighbor }
 import ./state { State }
 
-// A game with its two players. `may_rule` is false for those of the host's household.
+// A game with its two players. `may_rule` is false for those of the host's household, and
+// `warn_for` has each side that a host is warned about before they give it the point.
 pub data Match {
   odd: Neighbor,
   even: Neighbor,
   game: Game,
   may_rule: Bool,
   was_denied_before: Bool,
+  warn_for: List<Side>,
   odd_note: Text,
   even_note: Text,
 }
@@ -45,6 +47,10 @@ export query matches(host: Staff, db: State) -> List<Match> {
       may_rule: access.may_rule(db, host.id, pair),
       was_denied_before: game.stage is :reported(by)
         and access.was_denied_before(db, host, pair, by),
+      warn_for: Side.all.filter(side => {
+        game.stage is :challenged(_) | :reported(_)
+          and access.was_denied_before(db, host, pair, side)
+      }),
       odd_note: access.note_for_host(db, host, pair, :odd),
       even_note: access.note_for_host(db, host, pair, :even),
     })
@@ -52,7 +58,7 @@ export query matches(host: Staff, db: State) -> List<Match> {
 }
 
 // The page puts this refusal to the host as a question, and calls again with `is_warned`. It can't
-// go by its own screen, which may have been drawn before the denial.
+// just go by its own screen, which may have been drawn before the denial.
 fn check_warned(db: State, host: Staff, pair: Pair, winner: Side, is_warned: Bool) {
   if not is_warned and access.was_denied_before(db, host, pair, winner) {
     denier = account.name_of(db, pair.player(winner.other()))

@@ -39,6 +39,7 @@ test "a host hears both sides of a dispute, and gives the point" with test_tabs 
     expect desk.texts(css(".says"))
       == ["Says they won at Cornhole", "Says they won at Bocce, in reply"]
     desk.click("Point to Bo")
+    desk.click("Yes, give the point")
     expect desk.is_visible("No disputes. Peace reigns on the street.") and score() == (0, 1)
     expect soon_shows(hers, "Bo beat you at Bocce. Point to the Evens.")
     expect hers.is_visible("Confirmed by a host")
@@ -169,6 +170,7 @@ test "a host finds a result in the table of games, and overturns it" with test_t
 
     desk.click("Review Ann (1) and Bo (2)")
     desk.click("Point to Ann")
+    desk.click("Yes, give the point")
     expect desk.texts(css("tbody .badge")) == ["Host's ruling", "Unconfirmed"]
     expect score() == (1, 0) and desk.count(css("dialog")) == 0
   })

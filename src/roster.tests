@@ -32,6 +32,7 @@ test "someone with no phone is added by a host, who confirms their loss" {
     desk.visit("/host")
     expect desk.is_visible("Has no phone, so ask them") and score() == (0, 0)
     desk.click("Point to Ann")
+    desk.click("Yes, give the point")
     expect score() == (1, 0)
   })
 }

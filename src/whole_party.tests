@@ -438,6 +438,8 @@ fn expect_same_desk(client: TestClient, host: Who, model: PlainParty) {
     expect model.is_odd(odd) and shown(listed.game) == as_shown(model, card)
     expect listed.may_rule == model.may_rule(host, card.players)
     expect listed.was_denied_before == model.was_denied_before(card)
+    expect listed.warn_for.has(:odd) == model.is_warned_about(card, odd, even)
+    expect listed.warn_for.has(:even) == model.is_warned_about(card, even, odd)
     notes = if model.may_rule(host, card.players) { copy card.notes } else { Map<Who, Text>() }
     expect listed.odd_note == (notes.get(odd) else "")
     expect listed.even_note == (notes.get(even) else "")

@@ -27,7 +27,7 @@ view HomeScreen(edit ward: Text?) at "/" in Shell {
     <PlayingAs members={@members} ward={as_ward(player)} on.switch={@ward = value}>
       <Greeting player={player} opponents={@mine.opponents}/>
       if player.is_on_break { <BreakNotice player={player}/> }
-      <OpenGames whose={@whose} opponents={@mine.opponents}/>
+      <OpenGames whose={@whose} opponents={@mine.opponents} is_over={@board.is_over}/>
       if not @board.is_over { <Suggestions player={player} mine={@mine}/> }
       <Results whose={@whose} opponents={@mine.opponents}/>
     </PlayingAs>
@@ -82,7 +82,7 @@ view Greeting(player: Neighbor, opponents: List<Opponent>) {
 fn winner(opponent: Opponent) -> Side? { (try opponent.game).winner() }
 
 // The oldest come first, so that a new one doesn't move a button from under someone's thumb.
-view OpenGames(whose: Str, opponents: List<Opponent>) {
+view OpenGames(whose: Str, opponents: List<Opponent>, is_over: Bool) {
   live open = games_in(opponents).filter(((_, game)) => game.winner() is none)
 
   if not @open.is_empty() {
@@ -90,7 +90,7 @@ view OpenGames(whose: Str, opponents: List<Opponent>) {
       <h2>"{whose} open games"</h2>
       <div class="cards">
         for (opponent, game) in @open key meeting_key(opponent) {
-          <GameCard opponent={opponent} game={game}/>
+          <GameCard opponent={opponent} game={game} is_over={is_over}/>
         }
       </div>
     </section>

@@ -15,8 +15,9 @@ pub view MatchCard(listed: Match, on.ruled) {
   fn rule(verdict: Verdict) {
     // The question takes time, so what was on the screen is noted before it's asked.
     (odd_id, even_id, seen) = (copy listed.odd.id, copy listed.even.id, copy @decision.seen)
-    if verdict is :throw_out and not await confirm_throwing_out() { return }
-    await Server.referee.rule(odd_id, even_id, seen, verdict) catch refusal {
+    is_warned = verdict is :point_to(side) and listed.warn_for.has(side)
+    if not await confirm_verdict(verdict, listed, is_warned) { return }
+    await Server.referee.rule(odd_id, even_id, seen, verdict, is_warned) catch refusal {
       if not await confirm_despite_denial(refusal) { return }
       await Server.referee.rule(odd_id, even_id, seen, verdict, is_warned: true)
     }
@@ -106,6 +107,25 @@ pub fn confirm_despite_denial(refusal: CallError) -> Bool {
     refusal.message,
     detail: "Ask them whether this game was played, before you give the point.",
     accept: "Give it anyway",
+  )
+}
+
+// A warning replaces the usual question. If it came next, a second tap on that could accept it.
+fn confirm_verdict(verdict: Verdict, listed: Match, is_warning: Bool) -> Bool {
+  :point_to(side) = verdict else return await confirm_throwing_out()
+  (winner, loser) = (player_on(listed, side).name, player_on(listed, side.other()).name)
+  if is_warning {
+    return await dialog.confirm(
+      "{loser} denied an earlier report",
+      detail: "Ask them whether this game was played, before you give {winner} the point.",
+      accept: "Give it anyway",
+    )
+  }
+
+  await dialog.confirm(
+    "Did {winner} beat {loser}?",
+    detail: "That gives the {side.team} the point.",
+    accept: "Yes, give the point",
   )
 }
 

@@ -21,7 +21,7 @@ view OpponentScreen(id: Text, edit ward: Text?) at "/street/{id}" in Shell {
     <div class="stack single" key={meeting_key(@opponent)}>
       <h1>{@heading}</h1>
       if @opponent.game is some(game) {
-        <GameCard opponent={@opponent} game={game}/>
+        <GameCard opponent={@opponent} game={game} is_over={@board.is_over}/>
       } else if @board.is_over {
         <p class="empty">"The final whistle has gone. Play for fun, and say hello anyway!"</p>
       } else {
