@@ -166,16 +166,19 @@ test "other residents can't tell that a report was denied" with scenarios {
   })
 }
 
-// The Odds have one point in both worlds, and one game is unsettled.
-test "a visitor can't tell who is playing, who has won, or at what" with scenarios {
+// The Odds have one point in both worlds, and one game is unsettled. Joining is left out, since it
+// puts the caller on the roster, or else says that their name is taken.
+test "neither a visitor nor an account off the roster can tell who is playing, or who won at what"
+    with scenarios {
   set_time_limit(5m)
-  two_worlds.run(play, worlds => {
+  two_worlds.run(play, except: ["POST /_calls/players/join"], worlds => {
     (ann, bo, cy, di) =
       (resident("Ann", 1), resident("Bo", 2), resident("Cy", 3), resident("Di", 4))
-    (host, _) = invited("hal", :host)
+    ((host, _), (gus, _), removed) = (invited("hal", :host), invited("gus"), resident("Ed", 5))
+    host.send(Server.roster.remove(removed.id))
     _ = worlds.secretly_either(
       owner: ann.client,
-      outsiders: [anonymous()],
+      outsiders: [anonymous(), gus, removed.client],
       () => {
         beat(ann, bo)
         start_dispute(cy, di)

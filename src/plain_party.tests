@@ -101,6 +101,8 @@ pub fn PlainParty.wards_of(self, me: Who) -> List<Who> {
   Who.all.filter(who => @guardians.get(who) == me)
 }
 
+pub fn PlainParty.may_see_roster(self, me: Who) -> Bool { @houses.has(me) or me.is_host() }
+
 pub fn PlainParty.may_rule(self, me: Who, players: (Who, Who)) -> Bool {
   me.is_host() and @head_of(players.0) != me and @head_of(players.1) != me
 }

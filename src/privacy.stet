@@ -1,6 +1,6 @@
-// Proves what a resident can't learn about other households' open games. Each function here runs
-// some queries, changes such a game, and runs them again. Nothing calls them. Add each new query
-// that a resident can use to one of them.
+// Proves what people can't learn, such as other households' open games. Each function here runs
+// some queries, changes the secret, and runs them again. Nothing calls them. Add each new query
+// that a resident can use to `strangers_see_nobody`, and to one of the others.
 import server/backend { Staff, User }
 import server/private_rows { Private }
 import ../share/game { Game }
@@ -45,6 +45,52 @@ fn change_secretly(edit db: State, user: User, pair: Pair, other: Game?) -> Bool
 
   if other is some(game) { db.games.put(pair, game) } else { db.games.remove(pair) }
   true
+}
+
+// Someone who isn't a host or on the roster gets the same replies in any two parties where that's
+// so, as long as they have the same name in both.
+pub fn strangers_see_nobody(
+  db: State,
+  other: State,
+  user: User,
+  ward_id: Text?,
+  id: Text,
+) -> ProofOnly<Bool> fails nothing {
+  proved require db.is_valid() and other.is_valid()
+  claim result
+
+  if user.role >= Role.host.rank()
+      or db.players.has(user.id)
+      or other.players.has(user.id)
+      or db.names.get(user.id) != other.names.get(user.id) {
+    return proof_only(true)
+  }
+
+  here = (
+    reply(() => afternoon.dispute_count(user, db)),
+    reply(() => afternoon.mine(user, db, ward_id)),
+    reply(() => afternoon.waiting_count(user, db)),
+    reply(() => games.opponent(user, db, id, ward_id)),
+    reply(() => household.members(user, db)),
+    reply(() => players.details(user, db, id)),
+    reply(() => players.me(user, db)),
+    reply(() => players.roster(user, db)),
+    reply(() => standings.all(user, db)),
+  )
+
+  there = (
+    reply(() => afternoon.dispute_count(user, other)),
+    reply(() => afternoon.mine(user, other, ward_id)),
+    reply(() => afternoon.waiting_count(user, other)),
+    reply(() => games.opponent(user, other, id, ward_id)),
+    reply(() => household.members(user, other)),
+    reply(() => players.details(user, other, id)),
+    reply(() => players.me(user, other)),
+    reply(() => players.roster(user, other)),
+    reply(() => standings.all(user, other)),
+  )
+
+  proof_only(identical(here, there))
 }
 
 // These don't even show whether two other people have an open game.

@@ -2,13 +2,11 @@
 import test_tabs { BrowserTab, css }
 import server/scenarios { TestClient, becomes_true }
 import ./account { joined, signed_in }
-import ./afternoon
 import ./games { beat }
 import ./household { id_of }
 import ./main { play }
 import ./players { Details, Resident, four_neighbors }
 import ./roster
-import ./standings
 
 with scenarios, test_tabs
 

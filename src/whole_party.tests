@@ -20,7 +20,7 @@ import ./players { Details, Neighbor }
 import ./referee { Report, Verdict }
 import ./roster
 import ./scores
-import ./standings { Standing }
+import ./standings { Standing, Standings }
 
 const with_phones: List<Who> = Who.all.filter(who => who.has_phone())
 const grown_ups: List<Who> = Who.all.filter(who => who is not :kit | :max)
@@ -495,7 +495,15 @@ fn expect_same_screens(client: TestClient, me: Who, model: PlainParty) {
   mine = client.send(Server.afternoon.mine())
   expect_same_opponents(mine.opponents, me, model)
   expect_same_suggestions(mine.suggestions, me, model)
-  expect_same_standings(client.send(Server.standings.all()).ranking, model)
+  standings = client.send(Server.standings.all())
+  if model.may_see_roster(me) {
+    expect_same_standings(standings.ranking, model)
+  } else {
+    expect standings == Standings { ranking: [], latest: [], pair_count: 0 }
+  }
+
+  expect client.send(Server.players.roster()).size
+    == if model.may_see_roster(me) { model.houses.size } else { 0 }
   if me.is_host() { expect_same_desk(client, me, model) }
 
   waiting = model.cards.filter(card => card.winner is none and not card.is_disputed())
