@@ -26,18 +26,21 @@
 20. Confirm all only confirms reports that the host was asked about, and only as they then stood.
 21. Confirm all never gives a side more points than its question said, even if it's pressed twice or its reply is lost.
 22. No single tap gives a point or takes back a report.
+23. Only people on the roster, and hosts, can see who is on it.
 
 Who may see and do what:
 
 | Person | Sees | Does |
 |-|-|-|
 | A visitor | The party's name, the score and how many games are unsettled, with no people's names | Makes an account, and signs in |
-| A resident | The roster, everyone's confirmed results, how many games others have begun, and their household's open games | Joins a side, challenges, reports, confirms or disputes their own games, and takes a break. Adds and removes players to look after, and plays as them |
+| An account that's not on the roster | What a visitor sees, and its own name | Joins a side |
+| A resident | The roster, everyone's confirmed results, how many games others have begun, and their household's open games | Challenges, reports, confirms or disputes their own games, and takes a break. Adds and removes players to look after, and plays as them |
 | A host | Also every open game, the notes on disputes, which reports follow a denial, and email addresses | Also confirms, overturns, throws out and records other households' games, keeps the roster, chooses who looks after whom, names the party, blows the whistle, and invites or disables residents |
 | An admin | What a host sees | Also makes people hosts or admins |
 
 ## Other rules
 - Anyone with an account who gives a house number is a resident. Nothing checks an address, or that one person has only one account.
+- Street and Scores ask an account that's neither on the roster nor a host's to join a side first. That includes someone who has been removed. If they try to join under a name that's taken at that house, the refusal still tells them so.
 - A host is just a player in their household's games, and those disputes aren't in their count. With no second host, such a dispute, or a win over someone who has no phone and whom nobody looks after, holds up the final result until a player gives way. Hosts are trusted with their other powers, such as ruling on their side's other games, blowing the whistle, and disabling an opponent.
 - A game that's thrown out frees the pair, even if it had been confirmed. They may play again, and still produce at most one point.
 - Residents may see how many games a neighbor has begun, open ones included. On a quiet street that can show who has an open game, but never what they played, or that it's in dispute.

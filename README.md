@@ -16,7 +16,7 @@ It's written in Stet, and needs Node 22.15 or later for its tests and for `--wat
     stet test
     stet prove
 
-The admin is the first host, and names others under Host, Party, People. A host who plays should have a second one named, since nobody rules on their own household's games. Admins can demote or disable each other. The server also starts with no settings, but then nobody can settle a dispute. People join with a code that's mailed to them, which `stet run` prints. To make joining invitation-only, edit share/joining.stet. A data folder holds one contest, so use a new one for the next party. The server takes requests of up to 2 MB, so Confirm all is refused if more than about 10,000 reports are waiting, or fewer if their lawn games have long names.
+The admin is the first host, and names others under Host, Party, People. A host who plays should have a second one named, since nobody rules on their own household's games. Admins can demote or disable each other. The server also starts with no settings, but then nobody can settle a dispute. People join with a code that's mailed to them, which `stet run` prints. **Anyone who makes an account and gives a house number then sees the roster,** with the children's names, houses and descriptions, and appears on it too. Nothing checks that they live there. To make joining invitation-only, edit share/joining.stet. A data folder holds one contest, so use a new one for the next party. The server takes requests of up to 2 MB, so Confirm all is refused if more than about 10,000 reports are waiting, or fewer if their lawn games have long names.
 
 Two players can't have the same name at the same house, but the app can't know who is who. Under another name or house number, one person can still be entered twice, and a host has to notice. Until then each entry can score against the same neighbor, and a denial stays with the entries that it was between, and with the reporter's household.
 

@@ -11,8 +11,13 @@ import ./state { NoteText, Player, State }
 
 pub fn is_host(user: User) -> Bool { user.role >= Role.host.rank() }
 
-// Everyone who's signed in may see who is playing.
-pub fn roster(db: State, _user: User) -> List<(Text, Player)> { db.players.all().to_list() }
+// Anyone can make an account, so one isn't enough to see who is playing.
+pub fn may_see_roster(db: State, user: User) -> Bool { db.players.has(user.id) or is_host(user) }
+
+pub fn roster(db: State, user: User) -> List<(Text, Player)> {
+  if not may_see_roster(db, user) { return [] }
+  db.players.all().to_list()
+}
 
 pub fn player(db: State, _user: User, id: Str) -> Player? { db.players.get(id) }
 
@@ -123,8 +128,9 @@ fn rows_by_index(db: State, id: Text, side: Side) -> List<(Pair, Game)> {
 
 pub data Result { winner_id: Text, loser_id: Text, game: Game }
 
-// Everyone who's signed in may see the games that have been confirmed.
-pub fn results(db: State, _user: User) -> List<Result> {
+// Whoever may see the roster may see the games that have been confirmed.
+pub fn results(db: State, user: User) -> List<Result> {
+  if not may_see_roster(db, user) { return [] }
   db.games.all().to_list().filter_map(((pair, game)) => {
     side = try game.winner()
     Result { winner_id: pair.player(side), loser_id: pair.player(side.other()), game }

@@ -2,6 +2,7 @@ import calls { Edit, Seen }
 import server/access_test { Customer }
 import server/scenarios { anonymous }
 import server/two_worlds
+import ../share/game { Game }
 import ./account { joined, signed_in }
 import ./denials { deny_and_take_back }
 import ./games { Answer, answer_game, beat, game_between, report_game }
@@ -178,7 +179,7 @@ test "neither a visitor nor an account off the roster can tell who is playing, o
     host.send(Server.roster.remove(removed.id))
     _ = worlds.secretly_either(
       owner: ann.client,
-      outsiders: [anonymous(), gus, removed.client],
+      outsiders: [anonymous(), copy gus, copy removed.client],
       () => {
         beat(ann, bo)
         start_dispute(cy, di)
@@ -194,6 +195,12 @@ test "neither a visitor nor an account off the roster can tell who is playing, o
         })))
       },
     )
+
+    seen = Seen.of(Game { lawn_game: "Kubb", stage: :reported(:odd), changed_at: Moment.epoch() })
+    for outsider in [gus, removed.client] {
+      _ = outsider.post_call(Server.games.answer(ann.id, seen, :concede))
+      _ = outsider.post_call(Server.games.tell_hosts(ann.id, Edit.of("", "Who won?")))
+    }
   })
 }
 

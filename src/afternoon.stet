@@ -25,14 +25,16 @@ export query mine(user: User, db: State, ward_id: Text? = none) -> Afternoon {
   claim fails or every it in result.suggestions { is_free_to_meet(db, my_id, it.neighbor.id) }
 
   // The list is only short if there's nobody else to meet.
-  claim fails
-    or result.suggestions.size
+  claim if succeeds and db.is_valid() {
+    result.suggestions.size
       == min(3, db.players.entries().count(((id, _)) => is_free_to_meet(db, my_id, id)))
+  }
 
   // Nobody is suggested twice.
   claim fails or every id: Text { result.suggestions.count(it => it.neighbor.id == id) <= 1 }
 
   player_id = access.playing_as(db, user.id, ward_id)
+  if not access.may_see_roster(db, user) { return Afternoon {} }
   me = access.player(db, user, player_id) else return Afternoon {}
   opponents = opponents_of(db, user, ward_id, side_of(me.house))
   Afternoon {
@@ -45,6 +47,7 @@ export query mine(user: User, db: State, ward_id: Text? = none) -> Afternoon {
 pub fn opponents_of(db: State, user: User, ward_id: Text?, side: Side) -> List<Opponent> {
   spec my_id = ward_id else user.id
   proved require db.may_play_as(user.id, ward_id) and db.side_of(my_id) == side
+  proved require access.may_see_roster(db, user)
   claim succeeds and every it in result { is_up_to_date(db, my_id, it) }
   claim succeeds
     and result.count(it => is_free_to_meet(db, my_id, it.neighbor.id))

@@ -28,7 +28,7 @@ pub fn Named.new(db: State, id: Str) -> Named { Named { id, name: account.name_o
 pub data Details { name: UserName, house: HouseNumber, look_for: LookFor }
 
 // `player` is none until they've given their house number, which a host needn't do.
-pub data Me { name: Text, is_host: Bool, player: Neighbor? }
+pub data Me { name: Text, is_host: Bool, may_see_roster: Bool, player: Neighbor? }
 
 pub fn Neighbor.new(db: State, id: Str, player: Player) -> Neighbor {
   Neighbor {
@@ -49,14 +49,18 @@ export query me(user: User, db: State) -> Me {
   Me {
     name: account.name_of(db, user.id),
     is_host: access.is_host(user),
+    may_see_roster: access.may_see_roster(db, user),
     player: access.player(db, user, user.id).map(player => Neighbor(db, user.id, player)),
   }
 }
 
-// Everyone who is playing, in the order of their houses.
+// Everyone who is playing, in the order of their houses. It's empty if the user may not see them.
 export query roster(user: User, db: State) -> List<Neighbor> {
   claim succeeds
-    and is_permutation(result, db.players.entries().map(((id, player)) => Neighbor(db, id, player)))
+    and if db.players.has(user.id) or access.is_host(user) {
+      is_permutation(result, db.players.entries().map(((id, player)) => Neighbor(db, id, player)))
+    }
+
   claim succeeds and every id: Text { result.count(it => it.id == id) <= 1 }
 
   access.roster(db, user)

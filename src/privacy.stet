@@ -193,7 +193,7 @@ pub fn suggestions_hide_how_games_stand(
   spec was = db
   if not change_secretly(edit db, user, pair, other) { return proof_only(true) }
   spec my_id = ward_id else user.id
-  spec may_play = db.may_play_as(user.id, ward_id)
+  spec may_play = db.may_play_as(user.id, ward_id) and access.may_see_roster(db, user)
   prove every id: Text { db.game_count(id) == was.game_count(id) }
   prove every id: Text {
     if may_play and db.are_opposite(my_id, id) {
@@ -242,7 +242,7 @@ pub fn players_see_only_own_notes(
   spec was = db
   db.notes.put(key, note)
   spec my_id = ward_id else user.id
-  spec may_play = db.may_play_as(user.id, ward_id)
+  spec may_play = db.may_play_as(user.id, ward_id) and access.may_see_roster(db, user)
   prove every other: Text {
     identical(access.own_note(db, user, my_id, other), access.own_note(was, user, my_id, other))
   }
@@ -297,6 +297,15 @@ pub fn desk_hides_opponents_note(
       identical(
         access.note_for_host(db, host, pair, side),
         access.note_for_host(was, host, pair, side),
+      )
+    }
+  }
+
+  prove every pair: Pair {
+    every game: Game {
+      identical(
+        referee.sides_to_warn_for(db, host, pair, game),
+        referee.sides_to_warn_for(was, host, pair, game),
       )
     }
   }

@@ -47,14 +47,16 @@ export query matches(host: Staff, db: State) -> List<Match> {
       may_rule: access.may_rule(db, host.id, pair),
       was_denied_before: game.stage is :reported(by)
         and access.was_denied_before(db, host, pair, by),
-      warn_for: Side.all.filter(side => {
-        game.stage is :challenged(_) | :reported(_)
-          and access.was_denied_before(db, host, pair, side)
-      }),
+      warn_for: sides_to_warn_for(db, host, pair, game),
       odd_note: access.note_for_host(db, host, pair, :odd),
       even_note: access.note_for_host(db, host, pair, :even),
     })
     .sorted_by(listed => listed.game.changed_at)
+}
+
+pub fn sides_to_warn_for(db: State, host: Staff, pair: Pair, game: Game) -> List<Side> {
+  if game.stage is not :challenged(_) | :reported(_) { return [] }
+  Side.all.filter(side => access.was_denied_before(db, host, pair, side))
 }
 
 // The page puts this refusal to the host as a question, and calls again with `is_warned`. It can't

@@ -34,4 +34,12 @@ pub view JoinSideForm(name: Str) {
   </form>
 }
 
+// Takes the place of whatever would show who is playing, for someone who may not see that.
+pub view JoinFirst() {
+  <div class="empty stack">
+    <p>"Join a side first, to see who's playing."</p>
+    <a class="button primary" href="/">"Join a side"</a>
+  </div>
+}
+
 fn side_for(typed: Str) -> Side? { side_of(try HouseNumber.of(try typed.trim().to_int())) }

@@ -4,13 +4,16 @@ import icons { Icon }
 import extra/data_table { column }
 import widgets/relative_time { RelativeTime }
 import ../../share/street { HouseNumber }
+import ../../src/players
 import ../../src/scores
 import ../../src/standings { LatestResult, Standing }
+import ./join_side { JoinFirst }
 import ./layout { Shell }
 import ./neighbor_tag { HousePlate, WithGuardian }
 import ./tug_of_war { TugOfWar }
 
 view ScoresScreen() at "/scores" in Shell {
+  live me = await Server.players.me()
   live board = await Server.scores.board()
   live all = await Server.standings.all()
   live points = @board.score.odds + @board.score.evens
@@ -21,6 +24,10 @@ view ScoresScreen() at "/scores" in Shell {
     <a class="button wide-only" href="/big-screen"><Icon name={icons.tv}/>"Big screen"</a>
   </header>
   <TugOfWar board={@board}/>
+  if not @me.may_see_roster {
+    <JoinFirst/>
+    return
+  }
   <dl class="stats">
     <div><dt>"Players"</dt><dd>"{@all.ranking.size}"</dd></div>
     <div><dt>"Points scored"</dt><dd>"{@points}"</dd></div>

@@ -5,17 +5,24 @@ import ../../src/afternoon
 import ../../src/games { Opponent }
 import ../../src/household
 import ../../src/players { Neighbor }
+import ./join_side { JoinFirst }
 import ./layout { Shell }
 import ./neighbor_tag { HousePlate, WithGuardian }
 import ./playing_as { PlayingAs, as_ward, link_for }
 
 view StreetScreen(edit ward: Text?, edit search: Text = "") at "/street" in Shell {
+  live me = await Server.players.me()
   live roster = await Server.players.roster()
   live mine = await Server.afternoon.mine(@ward)
   live members = await Server.household.members()
   live found = @roster.filter(neighbor => is_match(neighbor, @search.trim()))
 
   <title>"The street"</title>
+  if not @me.may_see_roster {
+    <h1>"The street"</h1>
+    <JoinFirst/>
+    return
+  }
   <header>
     <hgroup>
       <h1>"The street"</h1>
