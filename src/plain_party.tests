@@ -56,15 +56,20 @@ fn Card.won_by(self, winner: Who, is_ruling: Bool) -> Card {
   Card { players: @players, lawn_game: @claims.get(winner) else @lawn_game, winner, is_ruling }
 }
 
+// A player, or the name and house that one had when they were removed.
+pub type Bearer = player(Who) | removed(name: Text, house: Int)
+
+// One answer of "We haven't played", with everyone who has come to carry either end of it. A
+// guardian carries whatever is against their wards.
+pub data Slip { first: (Who, Who), by: Set<Bearer>, against: Set<Bearer> }
+
 pub data PlainParty {
   houses: Map<Who, Int>,  // the roster
   names: Map<Who, Text> = Map(),
   guardians: Map<Who, Who> = Map(),  // by ward
   on_break: Set<Who> = Set(),
   cards: List<Card> = [],
-  denials: Set<(Who, Who)> = Set(),  // who has ever denied a report, and whose
-  // the same, by anyone who has been their guardian since
-  household_denials: Set<(Who, Who)> = Set(),
+  denials: List<Slip> = [],
   is_over: Bool = false,
 }
 
@@ -91,8 +96,7 @@ pub fn PlainParty.is_warned_about(self, card: Card, winner: Who, loser: Who) -> 
 }
 
 fn PlainParty.needs_warning(self, winner: Who, loser: Who) -> Bool {
-  head = @head_of(winner)
-  @denials.has((loser, head)) or @household_denials.has((loser, head))
+  @denials.any(slip => slip.by.has(:player(loser)) and slip.against.has(:player(@head_of(winner))))
 }
 
 pub fn PlainParty.head_of(self, who: Who) -> Who { @guardians.get(who) else who }
@@ -206,6 +210,22 @@ fn tidied(name: Str) -> Text {
 fn PlainParty.write_down(edit self, who: Who, name: Str, house: Int) {
   @names[who] = name
   @houses[who] = house
+  @pass_on(:removed(tidied(name), house), :player(who))
+  @share_with_guardian(who)
+}
+
+fn PlainParty.pass_on(edit self, from: Bearer, to: Bearer) {
+  for edit slip in @denials {
+    if slip.by.has(from) { _ = slip.by.add(to) }
+    if slip.against.has(from) { _ = slip.against.add(to) }
+  }
+}
+
+fn PlainParty.share_with_guardian(edit self, who: Who) {
+  head = @head_of(who)
+  for edit slip in @denials {
+    if slip.against.has(:player(who)) { _ = slip.against.add(:player(head)) }
+  }
 }
 
 fn PlainParty.carry_out(edit self, me: Who, deed: Deed) {
@@ -226,8 +246,12 @@ fn PlainParty.carry_out(edit self, me: Who, deed: Deed) {
     }
     :deny(them) => {
       @cards.push(Card { ..@take_card(me, them), is_denied: true })
-      _ = @denials.add((me, them))
-      if @guardians.get(them) is some(guardian) { _ = @household_denials.add((me, guardian)) }
+      @denials.push(Slip {
+        first: (me, them),
+        by: Set.of([Bearer.player(me)]),
+        against: Set.of([Bearer.player(them)]),
+      })
+      @share_with_guardian(them)
     }
     :withdraw(them) => _ = @take_card(me, them)
     :tell_hosts(them, note) => {
@@ -257,30 +281,30 @@ fn PlainParty.carry_out(edit self, me: Who, deed: Deed) {
     :join(name, house) => @write_down(me, name, house)
     :add_gran(name, house) => @write_down(:gran, name, house)
     :remove(who) | :remove_ward(who) => {
-      _ = @houses.swap_remove(who)
+      house = @houses.swap_remove(who) else panic("they're on the roster")
+      @pass_on(:player(who), :removed(tidied(@name_of(who)), house))
       _ = @on_break.swap_remove(who)
       _ = @guardians.swap_remove(who)
 
-      // With no account, whoever is next added under this name is a new player.
-      if not who.has_phone() {
-        @denials.retain(pair => pair.0 != who and pair.1 != who)
-        @household_denials.retain(pair => pair.0 != who)
+      // With no account, they're only known again by that name and house.
+      if who.has_phone() { return }
+      for edit slip in @denials {
+        _ = slip.by.swap_remove(:player(who))
+        _ = slip.against.swap_remove(:player(who))
       }
     }
     :edit_details(who, name, house) => {
       @write_down(who, name, house)
-      for ward in @wards_of(who) { @houses[ward] = house }
+      for ward in @wards_of(who) { @write_down(ward, @name_of(ward), house) }
     }
     :add_ward(who, name) => {
-      @write_down(who, name, @houses.get(me) else panic("they're on the roster"))
       @guardians[who] = me
+      @write_down(who, name, @houses.get(me) else panic("they're on the roster"))
     }
     :hand_on(who, none) => _ = @guardians.swap_remove(who)
     :hand_on(who, some(guardian)) => {
       @guardians[who] = guardian
-      for (denier, reporter) in @denials {
-        if reporter == who { _ = @household_denials.add((denier, guardian)) }
-      }
+      @share_with_guardian(who)
     }
     :play_as(who, move) => @carry_out(who, move)
     :set_on_break(who, true) => _ = @on_break.add(who)

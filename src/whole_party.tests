@@ -221,7 +221,8 @@ test "made-up households try each of their deeds, and share a denial" {
     for (me, deed) in make_up_households(u32(seed)) {
       _ = tried.add((Text("{deed}".cut('(').0), model.attempt(me, deed)))
       shared_denials += model.cards.count(card => {
-        model.was_denied_before(card) and not model.denials.has((card.players.1, card.players.0))
+        (reporter, denier) = card.players
+        model.was_denied_before(card) and model.denials.all(it => it.first != (denier, reporter))
       })
     }
   }
@@ -255,6 +256,65 @@ test "made-up households have Confirm all give a point, and leave a report out f
   }
 
   expect outcomes.size == 4
+}
+
+// A few reports are denied, and many people then come and go under few names and houses. Each game
+// is taken back before the next deed, so that anyone can leave or cross the street.
+fn make_up_comebacks(seed: u32) -> List<(Who, Deed)> {
+  make_up(seed, 120, (dice, model) => {
+    if model.cards.first() is some(card) {
+      (reporter, loser) = card.players
+      if card.is_unanswered() and model.denials.size < 3 and dice.below(2) == 0 {
+        return as_played(model, loser, :deny(reporter))
+      }
+
+      return as_played(model, reporter, :withdraw(loser))
+    }
+
+    (who, other) = (one_of(edit dice, Who.all), one_of(edit dice, Who.all))
+    (name, house) = (one_of(edit dice, spellings), 1 + dice.below(2))
+    if not model.houses.has(who) {
+      if who.has_phone() { return (who, :join(name, house)) }
+      if who is :gran { return (:admin, :add_gran(name, house)) }
+      return (one_of(edit dice, with_phones), :add_ward(who, name))
+    }
+
+    match dice.below(12) {
+      0..=5 => as_played(model, who, :say_won(other, "Kubb"))
+      6..=7 if model.guardians.get(who) is some(guardian) => (guardian, :remove_ward(who))
+      6..=8 => (:admin, :remove(who))
+      9 => (:hal, :hand_on(who, other))
+      else => (:admin, :edit_details(who, name, house))
+    }
+  })
+}
+
+// With no phone and no guardian, a player can't move, and the admin's attempt is refused.
+fn as_played(model: PlainParty, who: Who, move: Deed) -> (Who, Deed) {
+  if who.has_phone() { return (who, move) }
+  (model.guardians.get(who) else :admin, :play_as(who, move))
+}
+
+test "made-up comebacks pass on each end of a denial, by every way of coming to a name and house" {
+  var passed_on = Set<(Text, Text)>()
+  for seed in 0..16 {
+    var model = opening_party()
+    for (me, deed) in make_up_comebacks(u32(seed)) {
+      earlier = copy model.denials
+      _ = model.attempt(me, deed)
+      if deed is not :join(_, _) | :add_gran(_, _) | :add_ward(_, _) | :edit_details(_, _, _) {
+        continue
+      }
+
+      kind = Text("{deed}".cut('(').0)
+      for i, slip in earlier {
+        if model.denials[i].by != slip.by { _ = passed_on.add((copy kind, "by")) }
+        if model.denials[i].against != slip.against { _ = passed_on.add((copy kind, "against")) }
+      }
+    }
+  }
+
+  expect passed_on.size == 4 * 2
 }
 
 // ## Doing it on the server
@@ -551,6 +611,12 @@ test "the server allows and shows just what a scorekeeper with a pencil would" (
 test "it does so as households form, play and break up, too" (seed: u32) with scenarios {
   set_time_limit(5m)
   expect_same_afternoon(make_up_households(seed))
+}
+
+test "it does so as players leave, and others come to have their names and houses" (seed: u32)
+    with scenarios {
+  set_time_limit(5m)
+  expect_same_afternoon(make_up_comebacks(seed))
 }
 
 test "however a feud goes, the page tells a host of an earlier denial just if there was one" (
