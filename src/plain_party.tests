@@ -251,6 +251,7 @@ fn PlainParty.carry_out(edit self, me: Who, deed: Deed) {
         by: Set.of([Bearer.player(me)]),
         against: Set.of([Bearer.player(them)]),
       })
+
       @share_with_guardian(them)
     }
     :withdraw(them) => _ = @take_card(me, them)

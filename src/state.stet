@@ -51,6 +51,12 @@ pub data Note { text: NoteText }
 // One player has answered another's report with "We haven't played". Its key says who they are.
 pub data Denial {}
 
+pub data DenialIndexes { denier: store.Index<Text> }
+
+pub DenialIndexes is store.Indexes<(Text, Text), Denial> {
+  fn add_keys(edit self, key: (Text, Text), _denial: Denial) { @denier.add(key.1) }
+}
+
 pub data GameIndexes { odd: store.Index<Text>, even: store.Index<Text> }
 
 pub GameIndexes is store.Indexes<Pair, Game> {
@@ -78,8 +84,9 @@ pub type State {
 
   // The denials that no game shows any more, by the ids of the reporter and of the player who
   // denied it. That's not a Pair, since the two may change sides once their game has gone. When a
-  // ward leaves a household, theirs are copied to their guardian's id.
-  past_denials: store.Table<(Text, Text), Denial> = store.Table(),
+  // ward leaves a household, theirs are copied to their guardian's id. When anyone leaves the
+  // roster, theirs are copied to their `listing`, and from there to whoever comes to have it.
+  past_denials: store.Table<(Text, Text), Denial, store.InMemory, DenialIndexes> = store.Table(),
 }
 
 pub State is store.Tables
@@ -262,6 +269,22 @@ pub State is saved_state.Stored {
       tx.keeps_rule("a household keeps the denials of a ward who leaves", denials_stay)
     proved require kept_denials_stay
 
+    denials_wait = players.all_changes(before.players, (id, _, new_player) => {
+      new_player is not none or leaves_denials(before, after, id)
+    })
+
+    kept_denials_wait =
+      tx.keeps_rule("a removed player's denials stay with their name and house", denials_wait)
+    proved require kept_denials_wait
+
+    denials_return = names.all_changes(
+      before.names,
+      (id, _, _) => takes_on_denials(before, after, id),
+    ) and players.all_changes(before.players, (id, _, _) => takes_on_denials(before, after, id))
+    kept_denials_return =
+      tx.keeps_rule("whoever comes to have a name and house carries its denials", denials_return)
+    proved require kept_denials_return
+
     real_denials = past_denials.all_changes(before.past_denials, (key, old_denial, _) => {
       old_denial is not none or before.household_of(key.0).any(id => before.was_denied(id, key.1))
     })
@@ -329,6 +352,22 @@ pub State is saved_state.Stored {
 fn is_own_entry(before: State, after: State, user_id: Str, id: Str) -> Bool {
   is_new = not before.names.has(id) and not before.players.has(id)
   before.acts_for(user_id, id) or (is_new and after.guardian_of(id) == user_id)
+}
+
+fn leaves_denials(before: State, after: State, id: Str) -> Bool {
+  listing = before.listing_of(id) else return true
+  has_passed_on(before, after, id, listing)
+}
+
+fn takes_on_denials(before: State, after: State, id: Str) -> Bool {
+  listing = after.listing_of(id) else return true
+  before.listing_of(id) == listing or has_passed_on(before, after, listing, id)
+}
+
+// Whether `to` now has each of the past denials that `from` had, at either end.
+fn has_passed_on(before: State, after: State, from: Str, to: Str) -> Bool {
+  before.past_deniers_of(from).all(denier => after.past_denials.has((to, denier)))
+    and before.past_reporters_to(from).all(reporter => after.past_denials.has((reporter, to)))
 }
 
 // `db` is the state before the change, which says whom the user looks after.
@@ -420,10 +459,8 @@ fn State.was_denied(self, reporter: Str, denier: Str) -> Bool {
 fn State.deniers_of(self, id: Str) -> List<Text> {
   claim every other: Text { result.has(other) == @was_denied(id, other) }
 
-  past = @past_denials.all().under(id).keys().map(key => copy key.1)
   evens = @games.all_with_key(it => it.odd, id).keys().map(pair => copy pair.even)
   odds = @games.all_with_key(it => it.even, id).keys().map(pair => copy pair.odd)
-  prove every other: Text { past.has(other) == @past_denials.has((id, other)) }
   prove every other: Text {
     if @games.has(Pair { odd: id, even: other }) { evens.has(other) }
   }
@@ -432,7 +469,25 @@ fn State.deniers_of(self, id: Str) -> List<Text> {
     if @games.has(Pair { odd: other, even: id }) { odds.has(other) }
   }
 
-  past + (evens + odds).filter(other => @is_denying(id, other))
+  @past_deniers_of(id) + (evens + odds).filter(other => @is_denying(id, other))
+}
+
+fn State.past_deniers_of(self, reporter: Str) -> List<Text> {
+  claim every other: Text { result.has(other) == @past_denials.has((reporter, other)) }
+
+  @past_denials.all().under(reporter).keys().map(key => copy key.1)
+}
+
+fn State.past_reporters_to(self, denier: Str) -> List<Text> {
+  claim every other: Text { result.has(other) == @past_denials.has((other, denier)) }
+
+  @past_denials.all_with_key(it => it.denier, denier).keys().map(key => copy key.0)
+}
+
+// A player's house and name, as in "1 kit". It stands in for their id in `past_denials` once
+// they've been removed. No real id has a space in it.
+fn State.listing_of(self, id: Str) -> Text? {
+  "{(try @players.get(id)).house} {name_key(try @names.get(id))}"
 }
 
 // Returns none for someone who isn't on the roster.
@@ -619,6 +674,31 @@ pub proof fn two_neighbors_make_at_most_one_point(db: State, first: Text, second
   require db.is_valid()
   claim db.points_between(first, second) <= 1
   claim if db.side_of(first) == db.side_of(second) { db.points_between(first, second) == 0 }
+}
+
+// The harm that the two rules about names and houses are for. A player is removed in one change,
+// and in any later one, `heir` comes to be listed with that name and house.
+pub proof fn coming_back_clears_no_denial(
+  present: State,
+  gone: State,
+  later: State,
+  back: State,
+  id: Text,
+  heir: Text,
+  name: Text,
+  house: HouseNumber,
+) {
+  require present.is_listed_as(id, name, house) and leaves_denials(present, gone, id)
+  require every key: (Text, Text) {
+    if gone.past_denials.has(key) { later.past_denials.has(key) }
+  }
+
+  require later.listing_of(heir) != back.listing_of(heir)
+  require back.is_listed_as(heir, name, house) and takes_on_denials(later, back, heir)
+  claim every other: Text {
+    (if present.past_denials.has((id, other)) { back.past_denials.has((heir, other)) })
+      and (if present.past_denials.has((other, id)) { back.past_denials.has((other, heir)) })
+  }
 }
 
 pub proof fn nobody_plays_for_both_sides(db: State, user_id: Text, first: Text, second: Text) {

@@ -486,3 +486,58 @@ test "a household has one house, and just its guardian has an account" {
     db.players.put("kit", ward_at(6, "ann"))
   })
 }
+
+// Bo has denied a report of Kit's, and Kit one of Di's.
+fn street_with_kits_denials() -> State {
+  var sample = sample_street()
+  list_as(edit sample, "kit", "Kit", 1)
+  sample.past_denials.put(("kit", "bo"), Denial {})
+  sample.past_denials.put(("di", "kit"), Denial {})
+  sample
+}
+
+test "a removed player's denials stay with their name and house" {
+  (keeps_against, keeps_own) = (each(false, true), each(false, true))
+  expect (keeps_against and keeps_own)
+    == is_allowed(street_with_kits_denials(), "cy", :host, db => {
+      if keeps_against { db.past_denials.put(("1 kit", "bo"), Denial {}) }
+      if keeps_own { db.past_denials.put(("di", "1 kit"), Denial {}) }
+      db.players.remove("kit")
+    })
+}
+
+fn street_without_kit() -> State {
+  var sample = sample_street()
+  sample.past_denials.put(("1 kit", "bo"), Denial {})
+  sample.past_denials.put(("di", "1 kit"), Denial {})
+  list_as(edit sample, "kat", "Kat", 1)
+  list_as(edit sample, "mover", "KIT", 5)
+  sample
+}
+
+test "whoever comes to have a name and house carries its denials" {
+  (id, takes_against, takes_own) =
+    (each("new", "kat", "mover"), each(false, true), each(false, true))
+  expect (takes_against and takes_own) == is_allowed(street_without_kit(), "cy", :host, db => {
+    if takes_against { db.past_denials.put((id, "bo"), Denial {}) }
+    if takes_own { db.past_denials.put(("di", id), Denial {}) }
+    if id != "mover" { db.names.put(id, " kit") }
+    if id != "kat" { db.players.put(id, Player { house: 1 }) }
+  })
+}
+
+test "nobody passes a denial to another name or house, or turns it round" {
+  key = each<(Text, Text)>(("kat", "bo"), ("mover", "bo"), ("di", "kat"), ("bo", "1 kit"))
+  expect not is_allowed(
+    street_without_kit(),
+    "cy",
+    :host,
+    db => db.past_denials.put(key, Denial {}),
+  )
+
+  left = each<(Text, Text)>(("1 kat", "bo"), ("3 kit", "bo"), ("1 kit", "di"), ("bo", "1 kit"))
+  expect not is_allowed(street_with_kits_denials(), "cy", :host, db => {
+    db.remove_player("kit")
+    db.past_denials.put(left, Denial {})
+  })
+}
