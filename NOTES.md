@@ -1,7 +1,7 @@
 # Notes
 
 ## Open questions
-- **Should Confirm all include a report that follows a denial?** We assume not, so that one stays on the desk, and the question says so. The ticket says "each waiting report", but rule 14 holds, and a host has to be told of a denial before giving such a point. Confirm all could name the denials in its question instead, but a host could then only take all of them or none.
+None.
 
 ## Rules that must always hold
 1. A player's side is that of their house number: odd or even.
@@ -27,6 +27,7 @@
 21. Confirm all never gives a side more points than its question said, even if it's pressed twice or its reply is lost.
 22. No single tap gives a point or takes back a report.
 23. Only people on the roster, and hosts, can see who is on it.
+24. Leaving the roster and coming back under the same name and house never clears a denial.
 
 Who may see and do what:
 
@@ -52,12 +53,14 @@ Who may see and do what:
 - A player can take back their own report, unless the other has claimed the win too. They can do so even if it has been denied, and the dispute's notes go with it.
 - A denial is the answer "We haven't played". Once Bo has denied a report from anyone in Ann's household, any report from that household that's waiting for his answer shows hosts "Hasn't answered, but denied an earlier report". That includes one that was already waiting, and one from someone added since. It holds while the dispute is open and however it ends, for the rest of the party, even if they change sides, or leave the roster and rejoin. It doesn't apply to his reports against them, or to theirs against others, even in his household.
 - A household keeps the denials of a player who is removed or handed on. A player who is handed on also keeps their own, which then count for their new household too. They don't take along the rest of their old household's.
+- Whoever comes to have the name and house that a player had when removed carries that player's denials as if handed on, both those against them and those they made. That goes for joining, being added, and an edit, including a household's move. It's the denials that they had when they were removed, and each later player of that name and house gets them too. Nobody is told.
 - A host who would give such a household the point against Bo is first told "Bo denied an earlier report", and has to confirm. That goes for Record a game, and for a challenge or a waiting report, whichever of the two began it. On a game's card, that warning takes the place of the usual question. They aren't told when they settle a dispute or overturn a result.
 - Confirm all, on the host's desk, gives each waiting report to its reporter as an ordinary host's ruling, before or after the whistle. It first asks one question, with the number of reports and what they'd add to each side, and then says how many it confirmed, even if that's none.
 - Confirm all leaves out the games of the host's own household, and reports that follow a denial. Its question doesn't count those, and says that they'll stay. The button isn't shown if there are no others.
 - A report that arrives, is answered, or is taken back and made again while that question is open is left out, and the rest are still confirmed. So is one that has come to follow a denial, or to be in the host's household.
-- A past denial isn't a game or a dispute. It's in no count or suggestion, and stops nobody from changing sides or being removed. In a party that an earlier release saved, only the denials that still stood at the upgrade are known.
+- A past denial isn't a game or a dispute. It's in no count or suggestion, and stops nobody from changing sides or being removed. In a party that an earlier release saved, only the denials that still stood at the upgrade are known, and those of a player whom it removed aren't passed on.
 - The app only knows the first game that's reported. If two neighbors play twice before either reports, it's up to them to report and confirm the first.
+- The name and house of a removed player stay in the data if they had a denial.
 - A note is deleted when its dispute ends, but its text can stay in the data folder and its backups. Delete those after the party.
 - There are no draws. Play on until someone wins.
 - Suggestions put those with the fewest games first, and then the nearest house numbers.

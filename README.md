@@ -18,14 +18,16 @@ It's written in Stet, and needs Node 22.15 or later for its tests and for `--wat
 
 The admin is the first host, and names others under Host, Party, People. A host who plays should have a second one named, since nobody rules on their own household's games. Admins can demote or disable each other. The server also starts with no settings, but then nobody can settle a dispute. People join with a code that's mailed to them, which `stet run` prints. **Anyone who makes an account and gives a house number then sees the roster,** with the children's names, houses and descriptions, and appears on it too. Nothing checks that they live there. To make joining invitation-only, edit share/joining.stet. A data folder holds one contest, so use a new one for the next party. The server takes requests of up to 2 MB, so Confirm all is refused if more than about 10,000 reports are waiting, or fewer if their lawn games have long names.
 
-Two players can't have the same name at the same house, but the app can't know who is who. Under another name or house number, one person can still be entered twice, and a host has to notice. Until then each entry can score against the same neighbor, and a denial stays with the entries that it was between, and with the reporter's household.
+Two players can't have the same name at the same house, but the app can't know who is who. Under another name or house number, one person can still be entered twice, and a host has to notice. Until then each entry can score against the same neighbor.
+
+A denial, which is the answer "We haven't played", follows a player who is removed to whoever next has their name and house. Another name or house is another person, so someone who comes back as "Kit B", or who was renamed just before their removal, starts with none, though their old household keeps those against them. Removals from before the release that added this aren't known.
 
 Start reading at share/game.stet and src/moves.stet, which say how a game goes. src/state.stet has the saved data and its rules, and src/access.stet says who may see and do what. The other files in src/ export what the screens in site/src/ call. In the code, a player who looks after others is their *guardian*, and they are that player's *wards*.
 
 ## What's proved, and what's tested
-The proofs are about the server's own code. They take Stet's word for the store, for signing in, and for who is calling. They don't cover a call that panics, or how the page shows a reply. A *denial* is the answer "We haven't played".
+The proofs are about the server's own code. They take Stet's word for the store, for signing in, and for who is calling. They don't cover a call that panics, or how the page shows a reply.
 
-**The proofs are about entries on the roster, and not people.** A ward who is removed and then added again, or who makes an account, is a new entry, even with the same name and house. The denials that they made no longer count, and those against them stay with their old household. A host can also remove their own ward, add them again with no guardian, and then rule on their games.
+**The proofs are about entries on the roster, and not people.** A ward who is removed and then added again, or who makes an account, is a new entry, and only their denials carry over. A host can also remove their own ward, add them again with no guardian, and then rule on their games.
 
 **Proved for every mutation,** including any that's added later, and also checked on every change (src/state.stet):
 - **Any two neighbors have at most one confirmed game between them, and two from the same side have none.** A game is between an odd house and an even one, and neither player changes sides or leaves the roster while it's there.
@@ -34,7 +36,7 @@ The proofs are about the server's own code. They take Stet's word for the store,
 - **Nobody confirms a win for themselves or for anyone they look after.** Only the loser, their guardian, or a host whose household isn't in the game confirms one. Only such a host changes a confirmed result.
 - Nobody but its two players, their guardians and the hosts can touch a game. Nobody reports or disputes in the name of anyone but themselves and their wards.
 - Nobody can swap a reported game, or either claim in a dispute, for a different lawn game. A player can't erase their opponent's claim to a win. If a game is taken back or thrown out, the two can start again, even if it had been denied.
-- A saved denial is never deleted, however its dispute ends. When a ward leaves, their household keeps the denials against them. No denial is kept against a player unless it was made against them or their ward.
+- A saved denial is never deleted, however its dispute ends. When a ward leaves, their household keeps the denials against them. A removed player's denials are kept under their name and house, and whoever comes to have those carries them, both the ones against that player and the ones they made. Nobody gets a denial in any other way than these.
 - No change gives two players the same name at the same house. Which spellings count as one name is only tested. That a sign-up or an invitation doesn't name someone who's already a player is checked on every call.
 - While the final whistle stands, no new game is started. Only a host blows it, resumes play or names the party.
 - Only you, your guardian and the hosts change your details.

@@ -34,6 +34,7 @@ export mutation add(edit db: State, edit tx: Tx, name: UserName, look_for: LookF
   check_has_room(db, tx.user_id)
   db.names.insert(id, name)
   db.players.insert(id, Player { house, look_for, has_phone: false, guardian_id: tx.user_id })
+  db.take_on_denials([id])
 }
 
 pub fn check_has_room(db: State, guardian_id: Str) {

@@ -93,6 +93,7 @@ export mutation join(user: User, edit db: State, details: Details) {
   check_no_namesake(db, user.id, details)
   db.names.put(user.id, details.name)
   db.players.insert(user.id, Player { house: details.house, look_for: details.look_for })
+  db.take_on_denials([user.id])
 }
 
 export query details(user: User, db: State, id: Text) -> Details {
@@ -121,7 +122,13 @@ export mutation update(user: User, edit db: State, id: Text, change: Edit<Detail
   if edited.name != saved.name or edited.house != saved.house { check_no_namesake(db, id, edited) }
   db.names.put(id, edited.name)
   db.players.put(id, Player { ..player, house: edited.house, look_for: edited.look_for })
-  if edited.house != saved.house { move_wards(edit db, id, edited.house) }
+  if edited.house != saved.house {
+    move_wards(edit db, id, edited.house)
+    db.take_on_denials(db.household_of(id))
+  } else if edited.name != saved.name {
+    db.take_on_denials([id])
+  }
+
   edited
 }
 

@@ -17,6 +17,8 @@ export mutation add(_: Staff, edit db: State, edit tx: Tx, details: Details) {
     look_for: details.look_for,
     has_phone: false,
   })
+
+  db.take_on_denials([id])
 }
 
 pub data Care { guardian_id: Text? }

@@ -286,7 +286,12 @@ pub State is saved_state.Stored {
     proved require kept_denials_return
 
     real_denials = past_denials.all_changes(before.past_denials, (key, old_denial, _) => {
-      old_denial is not none or before.household_of(key.0).any(id => before.was_denied(id, key.1))
+      old_denial is not none
+        or before.household_of(key.0).any(id => before.was_denied(id, key.1))
+        or is_taken_on(before, after, key)
+        or before.players.all()
+          .keys()
+          .any(id => not players.has(id) and is_left_by(before, id, key))
     })
 
     kept_real_denials = tx.keeps_rule("nobody makes up a denial", real_denials)
@@ -370,6 +375,24 @@ fn has_passed_on(before: State, after: State, from: Str, to: Str) -> Bool {
     and before.past_reporters_to(from).all(reporter => after.past_denials.has((reporter, to)))
 }
 
+// Whether this is a denial that was saved under the listing of one of its players, or of both.
+fn is_taken_on(before: State, after: State, key: (Text, Text)) -> Bool {
+  (reporter, denier) = (after.listing_of(key.0) else key.0, after.listing_of(key.1) else key.1)
+  before.past_denials.has((reporter, key.1))
+    or before.past_denials.has((key.0, denier))
+    or before.past_denials.has((reporter, denier))
+}
+
+// Whether this is a denial of the leaver's, with their listing in place of their id.
+fn is_left_by(before: State, leaver: Str, key: (Text, Text)) -> Bool {
+  listing = before.listing_of(leaver) else return false
+  (key.0 == listing and before.was_denied(leaver, key.1))
+    or (key.1 == listing and before.past_denials.has((key.0, leaver)))
+    or (key.1 == listing
+      and (key.0 == listing or before.guardian_of(leaver) == key.0)
+      and before.was_denied(leaver, leaver))
+}
+
 // `db` is the state before the change, which says whom the user looks after.
 fn change_by(tx: saved_state.Tx, db: State, pair: Pair, before: Game?, after: Game?) -> Change {
   Change { by: part_in(db, pair, tx.user_id, is_host: tx.role >= Role.host.rank()), before, after }
@@ -392,7 +415,15 @@ pub fn State.set_game(edit self, pair: Pair, game: Game?) {
 // Someone who has an account keeps their name.
 pub fn State.remove_player(edit self, id: Str) {
   claim others_keep_warnings(old self, self, id)
+  claim every key: (Text, Text) {
+    if @past_denials.has(key) {
+      (old self).past_denials.has(key)
+        or ((old self).guardian_of(id) == key.0 and (old self).was_denied(id, key.1))
+        or is_left_by(old self, id, key)
+    }
+  }
 
+  if @listing_of(id) is some(listing) { @copy_denials(id, listing) }
   @leave_denials_with_guardian(id)
   if @players.get(id)?.has_phone == false { @names.remove(id) }
   @players.remove(id)
@@ -416,6 +447,52 @@ fn State.leave_denials_with_guardian(edit self, id: Str) {
     }
 
     @past_denials.put((guardian_id, denier), Denial {})
+  }
+}
+
+// Gives each of these players the denials of everyone who was removed with their name and house.
+pub fn State.take_on_denials(edit self, ids: [Text]) {
+  spec was = self
+  for done, id in ids {
+    invariant every key: (Text, Text) {
+      if was.past_denials.has(key) { @past_denials.has(key) }
+    }
+
+    invariant every heir in ids[..done] {
+      @listing_of(heir) is some(listing) and has_passed_on(was, self, listing, heir)
+    }
+
+    invariant every key: (Text, Text) {
+      if @past_denials.has(key) { was.past_denials.has(key) or is_taken_on(was, self, key) }
+    }
+
+    listing = @listing_of(id) else panic("they're on the roster")
+    if @players.has(listing) { panic("no player's id is a listing") }
+    @copy_denials(listing, id)
+  }
+}
+
+fn State.copy_denials(edit self, from: Str, to: Str) {
+  spec was = @past_denials
+  deniers = @past_deniers_of(from)
+  for done, denier in deniers {
+    invariant every key: (Text, Text) {
+      (@past_denials.row(key) is not none)
+        == (was.row(key) is not none or (key.0 == to and deniers[..done].has(key.1)))
+    }
+
+    @past_denials.put((to, denier), Denial {})
+  }
+
+  spec halfway = @past_denials
+  reporters = @past_reporters_to(from)
+  for done, reporter in reporters {
+    invariant every key: (Text, Text) {
+      (@past_denials.row(key) is not none)
+        == (halfway.row(key) is not none or (key.1 == to and reporters[..done].has(key.0)))
+    }
+
+    @past_denials.put((reporter, to), Denial {})
   }
 }
 
