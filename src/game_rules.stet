@@ -72,9 +72,12 @@ fn carries_on(first: Game, next: Game) -> Bool {
   match next.stage {
     :challenged(_) | :reported(_) => false
     :disputed(_, _) => keeps_claim(first, next, :odd) and keeps_claim(first, next, :even)
-    :won(winner, _) => next.lawn_game == (claimed_by(first, winner) else first.lawn_game)
+    // A host can correct a result, so it has to keep its loser's claim too.
+    :won(_, _) => Side.all.all(side => would_win_at(next, side) == would_win_at(first, side))
   }
 }
+
+fn would_win_at(game: Game, side: Side) -> LawnGame { claimed_by(game, side) else game.lawn_game }
 
 fn keeps_claim(first: Game, next: Game, side: Side) -> Bool {
   claimed_by(first, side) is none or claimed_by(next, side) == claimed_by(first, side)
@@ -113,6 +116,19 @@ pub proof fn nobody_swaps_their_claim(change: Change, side: Side, first: LawnGam
   require change.is_allowed()
   require says_won(change.before, side, first) and says_won(change.after, side, next)
   claim next == first
+}
+
+// One change can lose a claim that only the next one needs, so this follows a game through two.
+// Whoever had the point in between, a player who gets it has it for what they claimed.
+pub proof fn a_win_is_at_its_winners_claim(
+  first: Change,
+  next: Change,
+  side: Side,
+  claimed: LawnGame,
+) {
+  require first.is_allowed() and next.is_allowed() and first.after is not none
+  require next.before == first.after and says_won(first.before, side, claimed)
+  claim if next.after is some(game) and game.winner() == side { game.lawn_game == claimed }
 }
 
 pub spec fn says_won(saved: Game?, side: Side, lawn_game: LawnGame) -> Bool {

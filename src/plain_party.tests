@@ -39,7 +39,8 @@ pub type Deed =
 pub data Card {
   players: (Who, Who),  // Whoever spoke first is first.
   lawn_game: Text,
-  claims: Map<Who, Text> = Map(),  // what each says that they won at
+  claims: Map<Who, Text> = Map(),          // what each says that they won at
+  claimed_before: Map<Who, Text> = Map(),  // the same, once there's a winner
   is_denied: Bool = false,
   winner: Who? = none,
   is_ruling: Bool = false,
@@ -53,7 +54,14 @@ pub fn Card.is_disputed(self) -> Bool { @claims.size == 2 or @is_denied }
 pub fn Card.is_unanswered(self) -> Bool { @claims.size == 1 and not @is_denied }
 
 fn Card.won_by(self, winner: Who, is_ruling: Bool) -> Card {
-  Card { players: @players, lawn_game: @claims.get(winner) else @lawn_game, winner, is_ruling }
+  claimed_before = if @winner is none { @claims } else { @claimed_before }
+  Card { players: @players, lawn_game: @lawn_game, claimed_before, winner, is_ruling }
+}
+
+// A win is at what its winner claimed, or else at what was reported.
+pub fn Card.shown_lawn_game(self) -> Text {
+  winner = @winner else return @lawn_game
+  @claimed_before.get(winner) else @lawn_game
 }
 
 // A player, or the name and house that one had when they were removed.

@@ -138,6 +138,23 @@ test "made-up feuds have Ann report from each side, with and without an earlier 
   expect tried.size == 4
 }
 
+// Ann and Bo claim different lawn games, and a host keeps changing the result.
+fn make_up_corrections(seed: u32) -> List<(Who, Deed)> {
+  make_up(seed, 60, (dice, _) => {
+    (me, them) = one_of(edit dice, [(Who.ann, Who.bo), (Who.bo, Who.ann)])
+    lawn_game = one_of<Text>(edit dice, ["Bocce", "Darts", "Kubb"])
+    match dice.below(24) {
+      0..=13 => (me, :say_won(them, lawn_game))
+      14 => (me, :say_lost(them, lawn_game))
+      15 => (me, :deny(them))
+      16 => (me, :contest(them))
+      17..=18 => (me, :concede(them))
+      19..=22 => (:admin, :award(me, them, true))
+      else => (:admin, :throw_out(me, them))
+    }
+  })
+}
+
 // People come and go, and change their details, with few names and houses to choose from.
 fn make_up_roster_changes(seed: u32) -> List<(Who, Deed)> {
   var dice = random.new(seed), model = opening_party()
@@ -473,7 +490,7 @@ fn as_shown(model: PlainParty, card: Card) -> Shown {
     :reported(starter)
   }
 
-  (card.lawn_game, stage)
+  (card.shown_lawn_game(), stage)
 }
 
 fn who_is(neighbor: Neighbor) -> Who {
@@ -617,6 +634,11 @@ test "it does so as players leave, and others come to have their names and house
     with scenarios {
   set_time_limit(5m)
   expect_same_afternoon(make_up_comebacks(seed))
+}
+
+test "it does so however often a result is corrected" (seed: u32) with scenarios {
+  set_time_limit(5m)
+  expect_same_afternoon(make_up_corrections(seed))
 }
 
 test "however a feud goes, the page tells a host of an earlier denial just if there was one" (
