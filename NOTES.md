@@ -50,6 +50,7 @@ Who may see and do what:
 - "I lost", every answer to a report or a dispute, and "Take it back" first ask a question that names the opponent. A host's "Point to" asks one that names both players. Cancelling changes nothing. "I won" and "Call it off" take one tap.
 - Accepting the question about an answer, "Take it back" or "Point to" is refused if the game has changed since it was asked. If a game leaves its list on the desk meanwhile, the host's question goes too, with a notice. One about "Take it back" that's asked after the whistle says that the win can't be reported again.
 - If both say that they won, or one says that they haven't played, the game is disputed. It scores nothing until one of them concedes or a host rules.
+- A win is at the lawn game that its winner claimed, however the dispute ended and however often it's corrected. If they claimed none, it's at the one that was reported. A result that an earlier release saved keeps its lawn game, even if it's corrected. Other residents aren't sent the loser's claim.
 - A player can take back their own report, unless the other has claimed the win too. They can do so even if it has been denied, and the dispute's notes go with it.
 - A denial is the answer "We haven't played". Once Bo has denied a report from anyone in Ann's household, any report from that household that's waiting for his answer shows hosts "Hasn't answered, but denied an earlier report". That includes one that was already waiting, and one from someone added since. It holds while the dispute is open and however it ends, for the rest of the party, even if they change sides, or leave the roster and rejoin. It doesn't apply to his reports against them, or to theirs against others, even in his household.
 - A household keeps the denials of a player who is removed or handed on. A player who is handed on also keeps their own, which then count for their new household too. They don't take along the rest of their old household's.

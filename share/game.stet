@@ -18,7 +18,15 @@ pub type Stage =
   | disputed(reporter: Side, objection: Objection)
   | won(by: Side, confirmer: Confirmer)
 
-pub data Game { lawn_game: LawnGame, stage: Stage, changed_at: Moment }
+pub data Game {
+  lawn_game: LawnGame,
+  stage: Stage,
+  changed_at: Moment,
+
+  // Once there's a winner, what the loser's win would be at if a host corrected the result. It's
+  // none if that's the same lawn game.
+  losers_lawn_game: LawnGame? = none,
+}
 
 // Whoever may see a game is sent all of it, so keep anything private in another table.
 pub Game is Json
@@ -34,6 +42,7 @@ pub fn Game.is_challenge(self) -> Bool { @stage is :challenged(_) }
 pub fn Game.lawn_game_won_by(self, side: Side) -> LawnGame {
   match @stage {
     :disputed(reporter, :also_won(theirs)) if side != reporter => theirs
+    :won(winner, _) if side != winner => @losers_lawn_game else @lawn_game
     else => @lawn_game
   }
 }

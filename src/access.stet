@@ -3,7 +3,7 @@
 import calls
 import server/backend { Staff, Tx, User }
 import server/private_rows
-import ../share/game { Game }
+import ../share/game { Game, LawnGame }
 import ../share/street { Side, side_of }
 import ./pair { Pair }
 import ./roles { Role }
@@ -126,14 +126,15 @@ fn rows_by_index(db: State, id: Text, side: Side) -> List<(Pair, Game)> {
   rows
 }
 
-pub data Result { winner_id: Text, loser_id: Text, game: Game }
+// This doesn't hold the Game, whose loser's claim would show that there was a dispute.
+pub data Result { winner_id: Text, loser_id: Text, lawn_game: LawnGame, at: Moment }
 
 // Whoever may see the roster may see the games that have been confirmed.
 pub fn results(db: State, user: User) -> List<Result> {
   if not may_see_roster(db, user) { return [] }
   db.games.all().to_list().filter_map(((pair, game)) => {
     side = try game.winner()
-    Result { winner_id: pair.player(side), loser_id: pair.player(side.other()), game }
+    Result { winner_id: pair.player(side), loser_id: pair.player(side.other()), lawn_game: game.lawn_game, at: game.changed_at }
   })
 }
 

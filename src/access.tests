@@ -167,6 +167,30 @@ test "other residents can't tell that a report was denied" with scenarios {
   })
 }
 
+// Bo beats Ann at Bocce in both worlds, by a host's ruling.
+test "other residents can't tell that a result was disputed, or what its loser claimed" with scenarios {
+  set_time_limit(5m)
+  two_worlds.run(play, worlds => {
+    (host, (ann, bo, cy, di)) = (signed_in("admin"), four_neighbors())
+    claiming = Server.games.report(ann.id, "Bocce", :won)
+    _ = worlds.secretly_either(
+      owner: ann.client,
+      outsiders: [copy cy.client, copy di.client, invited("gus").0, anonymous()],
+      () => {
+        ann.client.send(Server.games.report(bo.id, "Kubb", :won))
+        bo.client.post_call(claiming)
+      },
+      () => bo.client.post_call(claiming),
+    )
+
+    host.send(ruling(ann, bo, :point_to(:even)))
+    try_each_move(cy, bo)
+    try_each_move(di, ann)
+    start_dispute(cy, di)
+    _ = cy.client.send(Server.games.tell_hosts(di.id, Edit.of("", "I was here first.")))
+  })
+}
+
 // The Odds have one point in both worlds, and one game is unsettled. Joining is left out, since it
 // puts the caller on the roster, or else says that their name is taken.
 test "neither a visitor nor an account off the roster can tell who is playing, or who won at what"

@@ -46,6 +46,7 @@ pub fn Change.speaks_only_for_self(self) -> Bool {
         and @before?.stage is some(:reported(first)) | some(:disputed(first, _))
         and first == reporter
     }
+    some(:won(_, _)) if @adds_game() => @after?.losers_lawn_game is none
     else => true
   }
 }
@@ -89,6 +90,7 @@ fn claimed_by(game: Game, side: Side) -> LawnGame? {
   match game.stage {
     :reported(by) | :disputed(by, _) | :won(by, _) if by == side => game.lawn_game
     :disputed(_, :also_won(theirs)) => theirs
+    :won(_, _) => game.losers_lawn_game
     else => none
   }
 }

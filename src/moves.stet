@@ -105,5 +105,11 @@ fn dispute(game: Game, objector: Side, objection: Objection, now: Moment) -> Gam
 }
 
 pub fn award(game: Game, winner: Side, confirmer: Confirmer, now: Moment) -> Game {
-  Game { lawn_game: game.lawn_game_won_by(winner), stage: :won(winner, confirmer), changed_at: now }
+  (winners, losers) = (game.lawn_game_won_by(winner), game.lawn_game_won_by(winner.other()))
+  Game {
+    lawn_game: winners,
+    stage: :won(winner, confirmer),
+    changed_at: now,
+    losers_lawn_game: if losers != winners { losers } else { none },
+  }
 }

@@ -19,9 +19,10 @@ test "two reports that agree make one result, for the game that was reported fir
 test "two claims of a win make a dispute, and the point goes to its winner's game" {
   disputed = report(cornhole(:reported(:odd)), :even, "Bocce", :won, noon)
   expect disputed == cornhole(:disputed(:odd, :also_won("Bocce")))
-  expect answer(disputed, :even, :concede, noon) == cornhole(:won(:odd, :loser))
+  expect answer(disputed, :even, :concede, noon)
+    == Game { ..cornhole(:won(:odd, :loser)), losers_lawn_game: "Bocce" }
   expect answer(disputed, :odd, :concede, noon)
-    == Game { lawn_game: "Bocce", stage: :won(:even, :loser), changed_at: noon }
+    == Game { ..cornhole(:won(:even, :loser)), lawn_game: "Bocce", losers_lawn_game: "Cornhole" }
 }
 
 test "a second game is refused, whoever won it" {

@@ -7,7 +7,7 @@ import server/rules
 import server/saved_state
 import server/scenarios
 import server/store
-import ../share/game { Game }
+import ../share/game { LawnGame, Stage }
 import ../share/street { HouseNumber }
 import ./account { signed_in }
 import ./games { beat, report_game }
@@ -15,7 +15,7 @@ import ./household { add_ward }
 import ./main
 import ./pair { Pair }
 import ./players { Details, Resident }
-import ./referee { score }
+import ./referee { ruling, score }
 import ./state { Denial, LookFor, Note, UserName }
 
 // A player, from before anyone had a guardian.
@@ -25,6 +25,9 @@ data Player {
   is_on_break: Bool = false,
   has_phone: Bool = true,
 }
+
+// A game, from before a result kept its loser's claim.
+data Game { lawn_game: LawnGame, stage: Stage, changed_at: Moment }
 
 // The tables with none of State's rules, to save what today's server wouldn't.
 type OlderState {
@@ -43,7 +46,9 @@ OlderState is saved_state.Stored {
   fn rules(_before: OlderState, _after: OlderState, edit _tx: saved_state.Tx) {}
 }
 
-fn save_older_party(has_quarrels: Bool) {
+type History = none_yet | quarrels | results
+
+fn save_older_party(history: History) {
   database = saved_state.Database<OlderState>.new()
   with saved_state.Store = database.open(state.store_options) {
     password = members.hash_password("a-password", database)
@@ -55,9 +60,11 @@ fn save_older_party(has_quarrels: Bool) {
       })
     }
 
-    if has_quarrels {
-      database.change(rules.no_caller(), (db, _) => add_quarrels(edit db))
-    }
+    database.change(rules.no_caller(), (db, _) => match history {
+      :none_yet => {}
+      :quarrels => add_quarrels(edit db)
+      :results => add_results(edit db)
+    })
 
     database.close()
   }
@@ -77,15 +84,29 @@ fn add_quarrels(edit db: OlderState) {
   db.players.put("gran", Player { house: 1, has_phone: false })
 }
 
+// Ann has beaten each Bo at Bocce.
+fn add_results(edit db: OlderState) {
+  ids = db.players.all().to_list().sorted_by(it => it.1.house).map(it => copy it.0)
+  won = Game { lawn_game: "Bocce", stage: :won(:odd, :host), changed_at: Moment.epoch() }
+  for bo in ids[1..] { db.games.put(Pair { odd: ids[0], even: bo }, won) }
+}
+
+fn serve_results() -> u8 {
+  save_older_party(:results) catch e { panic("it couldn't be saved: {e}") }
+  main.main()
+}
+
 fn serve_quarrels() -> u8 {
-  save_older_party(true) catch e { panic("it couldn't be saved: {e}") }
+  save_older_party(:quarrels) catch e { panic("it couldn't be saved: {e}") }
   main.main()
 }
 
 fn serve_older_party() -> u8 {
-  save_older_party(false) catch e { panic("it couldn't be saved: {e}") }
+  save_older_party(:none_yet) catch e { panic("it couldn't be saved: {e}") }
   main.main()
 }
+
+const with_admin: [Str] = ["ADMIN_EMAIL=admin@example.com", "ADMIN_PASSWORD=a-password"]
 
 fn player(login: Str) -> Resident {
   client = signed_in(login)
@@ -122,8 +143,7 @@ test "a party with two players called Bo at 2 still opens, and they can carry on
 
 test "a party from before households keeps its dispute, note and denial, with no guardians"
     with scenarios {
-  settings: [Str] = ["ADMIN_EMAIL=admin@example.com", "ADMIN_PASSWORD=a-password"]
-  scenarios.run(serve_quarrels, settings: settings, () => {
+  scenarios.run(serve_quarrels, settings: with_admin, () => {
     (admin, ann) = (signed_in("admin"), player("ann"))
     everyone = admin.send(Server.players.roster())
     expect everyone.filter(it => not it.has_phone).map(it => it.name) == ["Gran"]
@@ -135,5 +155,14 @@ test "a party from before households keeps its dispute, note and denial, with no
     kit = add_ward(ann, "Kit")
     for login in ["bo1", "bo2"] { report_game(kit, player(login), :won) }
     expect admin.send(Server.referee.matches()).count(it => it.was_denied_before) == 2
+  })
+}
+
+test "a result that was saved without its loser's claim keeps its lawn game" with scenarios {
+  scenarios.run(serve_results, settings: with_admin, () => {
+    admin = signed_in("admin")
+    admin.send(ruling(player("ann"), player("bo1"), :point_to(:even)))
+    expect admin.send(Server.referee.matches()).map(it => it.game.lawn_game) == ["Bocce", "Bocce"]
+    expect score() == (1, 1)
   })
 }

@@ -42,12 +42,12 @@ fn rank(everyone: [Neighbor], results: [Result]) -> List<Standing> {
 }
 
 fn latest(db: State, results: [Result]) -> List<LatestResult> {
-  var newest = results.sorted_by(outcome => outcome.game.changed_at).reversed()
+  var newest = results.sorted_by(outcome => outcome.at).reversed()
   newest.truncate(latest_count)
   newest.map(outcome => LatestResult {
     winner: players.neighbor(db, outcome.winner_id),
     loser: players.neighbor(db, outcome.loser_id),
-    lawn_game: outcome.game.lawn_game,
-    at: outcome.game.changed_at,
+    lawn_game: outcome.lawn_game,
+    at: outcome.at,
   })
 }

@@ -136,6 +136,10 @@ test "when both claim the win, neither can swap their claim for another game" {
 
 const lawn_games: List<LawnGame> = ["Cornhole", "Bocce", "Darts"]
 
+fn result_of(stage: Stage, winners: LawnGame, losers: LawnGame) -> Game {
+  Game { ..game_at(stage, lawn_game: winners), losers_lawn_game: losers }
+}
+
 // Every stage of each of those lawn games, and no game at all.
 fn all_games() -> List<Game?> {
   var stages = List<Stage>()
@@ -147,7 +151,14 @@ fn all_games() -> List<Game?> {
 
   var games: List<Game?> = [none]
   for stage in stages {
-    for lawn_game in lawn_games { games.push(game_at(stage, lawn_game: lawn_game)) }
+    for lawn_game in lawn_games {
+      games.push(game_at(stage, lawn_game: lawn_game))
+      for losers in lawn_games {
+        if stage is :won(_, _) and losers != lawn_game {
+          games.push(result_of(stage, lawn_game, losers))
+        }
+      }
+    }
   }
 
   games
@@ -199,10 +210,10 @@ test "once a game is reported, the rules allow these changes to it and no others
 
   expect_only(:disputed(side, :also_won("Bocce")), [
     (none, "host"),
-    (game_at(:won(side, :loser)), objector),
-    (game_at(:won(other, :loser), lawn_game: "Bocce"), reporter),
-    (game_at(:won(side, :host)), "host"),
-    (game_at(:won(other, :host), lawn_game: "Bocce"), "host"),
+    (result_of(:won(side, :loser), "Cornhole", "Bocce"), objector),
+    (result_of(:won(other, :loser), "Bocce", "Cornhole"), reporter),
+    (result_of(:won(side, :host), "Cornhole", "Bocce"), "host"),
+    (result_of(:won(other, :host), "Bocce", "Cornhole"), "host"),
   ])
 
   expect_only(:won(side, each(:loser, :host)), [
@@ -210,6 +221,15 @@ test "once a game is reported, the rules allow these changes to it and no others
     (game_at(:won(side, :host)), "host"),
     (game_at(:won(other, :host)), "host"),
   ])
+}
+
+test "a correction swaps the two claims, and does nothing else to them" {
+  (before, after) = (result_of(:won(:odd, :loser), "Cornhole", "Bocce"), each(all_games()))
+  if after == before { return }
+  is_right = after is none
+    or after == result_of(:won(:odd, :host), "Cornhole", "Bocce")
+    or after == result_of(:won(:even, :host), "Bocce", "Cornhole")
+  expect who_may(before, after) == if is_right { "host" } else { "" }
 }
 
 test "a game is between an odd house and an even one" {
