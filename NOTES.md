@@ -42,8 +42,8 @@ Who may see and do what:
 ## Other rules
 - Anyone with an account who gives a house number is a resident. Nothing checks an address, or that one person has only one account.
 - Street and Scores ask an account that's neither on the roster nor a host's to join a side first. That includes someone who has been removed. If they try to join under a name that's taken at that house, the refusal still tells them so.
-- A host is just a player in their household's games, and those disputes aren't in their count. With no second host, such a dispute, or a win over someone who has no phone and whom nobody looks after, holds up the final result until a player gives way. Hosts are trusted with their other powers, such as ruling on their side's other games, blowing the whistle, and disabling an opponent.
-- A game that's thrown out frees the pair, even if it had been confirmed. They may play again, and still produce at most one point.
+- A host is just a player in their household's games, and those disputes aren't in their count. The desk calls each of them their own game, or their household's. With no second host, such a dispute, or a win over someone who has no phone and whom nobody looks after, holds up the final result until a player gives way. Hosts are trusted with their other powers, such as ruling on their side's other games, blowing the whistle, and disabling an opponent.
+- A game that's thrown out frees the pair, even if it had been confirmed. They may play again, and still produce at most one point. After the whistle, the host's question says that they can't unless play is resumed.
 - Residents may see how many games a neighbor has begun, open ones included. On a quiet street that can show who has an open game, but never what they played, or that it's in dispute.
 - A challenge is optional, and either player can call it off. Two people can just play, and then report it.
 - "I lost" is the loser's confirmation, so it scores at once. "I won" waits for the loser.

@@ -152,6 +152,9 @@ pub fn may_rule(db: State, host_id: Str, pair: Pair) -> Bool {
   not db.acts_for(host_id, pair.odd) and not db.acts_for(host_id, pair.even)
 }
 
+// Whether the host played in this game themselves.
+pub fn is_own_game(host_id: Str, pair: Pair) -> Bool { host_id == pair.odd or host_id == pair.even }
+
 pub fn games_to_referee(db: State, user: User) -> List<Game> {
   if not is_host(user) { return [] }
   db.games.all()
@@ -162,7 +165,7 @@ pub fn games_to_referee(db: State, user: User) -> List<Game> {
 
 pub fn game_to_rule(db: State, _host: Staff, tx: Tx, pair: Pair) -> Game? {
   if not may_rule(db, tx.user_id, pair) {
-    whose = if tx.user_id == pair.odd or tx.user_id == pair.even { "own" } else { "household's" }
+    whose = if is_own_game(tx.user_id, pair) { "own" } else { "household's" }
     fail calls.forbidden("You can't rule on your {whose} game. Ask another host.")
   }
 

@@ -17,6 +17,7 @@ pub data Match {
   even: Neighbor,
   game: Game,
   may_rule: Bool,
+  is_own_game: Bool,
   was_denied_before: Bool,
   warn_for: List<Side>,
   odd_note: Text,
@@ -45,6 +46,7 @@ export query matches(host: Staff, db: State) -> List<Match> {
       even: players.neighbor(db, pair.even),
       game,
       may_rule: access.may_rule(db, host.id, pair),
+      is_own_game: access.is_own_game(host.id, pair),
       was_denied_before: game.stage is :reported(by)
         and access.was_denied_before(db, host, pair, by),
       warn_for: sides_to_warn_for(db, host, pair, game),

@@ -29,7 +29,7 @@ fn GameRow.new(listed: Match) -> GameRow {
   }
 }
 
-pub view AllGames(matches: List<Match>) {
+pub view AllGames(matches: List<Match>, is_over: Bool) {
   var open_id = ""
   live opened = matches.first_where(listed => key_of(listed) == @open_id)
   live statuses = Status.all.map(status => FilterOption { value: status.name, label: status.label })
@@ -70,7 +70,7 @@ pub view AllGames(matches: List<Match>) {
   if @opened is some(listed) {
     <dialog.Dialog aria-label="Review a game" on.close={@open_id = ""}>
       <div class="stack">
-        <MatchCard listed={listed} on.ruled={@open_id = ""}/>
+        <MatchCard listed={listed} is_over={is_over} on.ruled={@open_id = ""}/>
         <button on.click={@open_id = ""}>"Close"</button>
       </div>
     </dialog.Dialog>

@@ -43,8 +43,8 @@ view HostScreen(edit tab: Tab = :settle) at "/host" in Shell {
   </tabs.Tabs>
   <tabs.Panel id="desk" class="stack">
     match @tab {
-      :settle => <ToSettle matches={@matches}/>
-      :games => <AllGames matches={@matches}/>
+      :settle => <ToSettle matches={@matches} is_over={@board.is_over}/>
+      :games => <AllGames matches={@matches} is_over={@board.is_over}/>
       :roster => <RosterTable everyone={@roster}/>
       :party => <PartyControls board={@board}/>
     }
@@ -54,17 +54,19 @@ view HostScreen(edit tab: Tab = :settle) at "/host" in Shell {
   }
 }
 
-view ToSettle(matches: List<Match>) {
+view ToSettle(matches: List<Match>, is_over: Bool) {
   live waiting = matches.filter(listed => listed.game.stage is :reported(_))
 
   <MatchList
     title="Disputes"
     matches={matches.filter(listed => listed.game.stage is :disputed(_, _))}
+    is_over={is_over}
     empty="No disputes. Peace reigns on the street."
   />
   <MatchList
     title="Waiting for the loser"
     matches={@waiting}
+    is_over={is_over}
     empty="Every reported win has been answered."
   >
     <ConfirmAll waiting={@waiting}/>
@@ -72,7 +74,7 @@ view ToSettle(matches: List<Match>) {
 }
 
 // Any children go beside the title.
-view MatchList(title: Str, matches: List<Match>, empty: Str, children: view() = view() {}) {
+view MatchList(title: Str, matches: List<Match>, is_over: Bool, empty: Str, children: view() = view() {}) {
   <div class="stack">
     <div class="row">
       <h2>"{title} ({matches.size})"</h2>
@@ -80,7 +82,7 @@ view MatchList(title: Str, matches: List<Match>, empty: Str, children: view() = 
     </div>
     if matches.is_empty() { <p class="empty">{empty}</p> }
     <div class="cards roomy">
-      for listed in matches key key_of(listed) { <MatchCard listed={listed}/> }
+      for listed in matches key key_of(listed) { <MatchCard listed={listed} is_over={is_over}/> }
     </div>
   </div>
 }

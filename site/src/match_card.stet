@@ -9,14 +9,19 @@ import ../../src/players { Neighbor }
 import ../../src/referee { Match, Verdict }
 import ./neighbor_tag { NeighborTag, is_reachable }
 
-pub view MatchCard(listed: Match, on.ruled) {
+pub view MatchCard(listed: Match, is_over: Bool, on.ruled) {
   live decision = calls.deciding_on(listed.game)
 
   fn rule(verdict: Verdict) {
     // The question takes time, so what was on the screen is noted before it's asked.
     (odd_id, even_id, seen) = (copy listed.odd.id, copy listed.even.id, copy @decision.seen)
     is_warned = verdict is :point_to(side) and listed.warn_for.has(side)
-    if not await confirm_verdict(verdict, listed, is_warned) { return }
+    is_accepted = match verdict {
+      :point_to(side) => await confirm_point(listed, side, is_warned)
+      :throw_out => await confirm_throwing_out(is_over)
+    }
+
+    if not is_accepted { return }
     await Server.referee.rule(odd_id, even_id, seen, verdict, is_warned) catch refusal {
       if not await confirm_despite_denial(refusal) { return }
       await Server.referee.rule(odd_id, even_id, seen, verdict, is_warned: true)
@@ -50,7 +55,8 @@ pub view MatchCard(listed: Match, on.ruled) {
     if listed.may_rule {
       <button class="ghost" on.click={await rule(:throw_out)}>"Throw it out"</button>
     } else {
-      <p class="muted">"This is your own game, so only another host can rule on it."</p>
+      whose = if listed.is_own_game { "own" } else { "household's" }
+      <p class="muted">"This is your {whose} game, so only another host can rule on it."</p>
     }
   </article>
 }
@@ -111,8 +117,7 @@ pub fn confirm_despite_denial(refusal: CallError) -> Bool {
 }
 
 // A warning replaces the usual question. If it came next, a second tap on that could accept it.
-fn confirm_verdict(verdict: Verdict, listed: Match, is_warning: Bool) -> Bool {
-  :point_to(side) = verdict else return await confirm_throwing_out()
+fn confirm_point(listed: Match, side: Side, is_warning: Bool) -> Bool {
   (winner, loser) = (player_on(listed, side).name, player_on(listed, side.other()).name)
   if is_warning {
     return await dialog.confirm(
@@ -129,10 +134,11 @@ fn confirm_verdict(verdict: Verdict, listed: Match, is_warning: Bool) -> Bool {
   )
 }
 
-fn confirm_throwing_out() -> Bool {
+fn confirm_throwing_out(is_over: Bool) -> Bool {
+  rematch = if is_over { "can't play again unless play is resumed" } else { "are free to play again" }
   await dialog.confirm(
     "Throw this game out?",
-    detail: "Neither side gets a point from it, and the two are free to play again.",
+    detail: "Neither side gets a point from it, and the two {rematch}.",
     accept: "Yes, throw it out",
     is_destructive: true,
   )
