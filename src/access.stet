@@ -134,7 +134,12 @@ pub fn results(db: State, user: User) -> List<Result> {
   if not may_see_roster(db, user) { return [] }
   db.games.all().to_list().filter_map(((pair, game)) => {
     side = try game.winner()
-    Result { winner_id: pair.player(side), loser_id: pair.player(side.other()), lawn_game: game.lawn_game, at: game.changed_at }
+    Result {
+      winner_id: pair.player(side),
+      loser_id: pair.player(side.other()),
+      lawn_game: game.lawn_game,
+      at: game.changed_at,
+    }
   })
 }
 

@@ -168,7 +168,8 @@ test "other residents can't tell that a report was denied" with scenarios {
 }
 
 // Bo beats Ann at Bocce in both worlds, by a host's ruling.
-test "other residents can't tell that a result was disputed, or what its loser claimed" with scenarios {
+test "other residents can't tell that a result was disputed, or what its loser claimed"
+    with scenarios {
   set_time_limit(5m)
   two_worlds.run(play, worlds => {
     (host, (ann, bo, cy, di)) = (signed_in("admin"), four_neighbors())

@@ -1,5 +1,6 @@
 // A player leaves the roster, and someone comes to have their name and house.
 import calls { Edit }
+import tasks
 import test_tabs { css }
 import server/scenarios { TestClient, anonymous, kill, start }
 import ../share/street { HouseNumber }
@@ -160,5 +161,25 @@ test "someone who takes a removed player's name doesn't get the denials that cam
     other_cy = add_ward(resident("Al", 3), "CY")
     for loser in [bo, di] { report_game(other_cy, loser, :won) }
     expect evens_corners() == [denied_before, unanswered]
+  })
+}
+
+test "a name that's added just as its player is removed is either refused or carries the denial" {
+  play(() => {
+    Families { admin, ann, bo, kit, .. } = families()
+    deny_and_take_back(kit, bo)
+    al = resident("Al", 1)
+    attempts = [
+      (copy ann.client, Server.household.remove(kit.id)),
+      (copy al.client, Server.household.add("Kit", "")),
+    ]
+
+    simulate(only: [], () => {
+      statuses = tasks.map_index(2, i => attempts[i].0.post_call(attempts[i].1).status())
+      expect statuses[0] == 200 and statuses[1] is 200 | 400
+      report_game(al, bo, :won)
+      expect admin.send(Server.referee.matches()).map(it => it.was_denied_before)
+        == [statuses[1] == 200]
+    })
   })
 }

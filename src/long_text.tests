@@ -4,7 +4,7 @@ import calls { Edit }
 import test_tabs { BrowserTab, css, open_tab }
 import server/scenarios
 import ../share/street { HouseNumber }
-import ./account { signed_in }
+import ./account { joined, signed_in }
 import ./games { answer_game, report_game }
 import ./household { add_ward }
 import ./main { play }
@@ -67,10 +67,12 @@ test "every screen fits its window, with the longest names, games and notes" {
 
     (mine, desk) = (me.client.open_tab("/"), host.open_tab("/"))
     visitor = open_tab("/", browser: "visitor")
+    newcomer = joined("Zed").open_tab("/scores")
     for width in [phone_width, 1100] {
       var spills = List<Text>()
-      for tab in [mine, desk, visitor] { tab.resize(width, 800) }
+      for tab in [mine, desk, visitor, newcomer] { tab.resize(width, 800) }
       if is_spilling(visitor) { spills.push("welcome") }
+      if is_spilling(newcomer) { spills.push("the request to join a side") }
       for address in ["/", "/street", "/scores", "/account", "/big-screen"] {
         mine.visit(address)
         if is_spilling(mine) { spills.push(address) }

@@ -180,3 +180,17 @@ test "a host is still warned of a denial that comes while they're being asked" {
     expect score() == (1, 0)
   })
 }
+
+test "an accepted answer is saved once, whatever the network does" {
+  play(() => {
+    Families { ann, bo, .. } = families()
+    say_won(ann, bo, "Kubb")
+    tab = bo.client.open_tab("/street/{ann.id}")
+    tab.click("Yes, Ann won")
+    tab.set_network(each(:lost_request(1), :lost_reply(1), :late_request(5s)))
+    tab.click("Give them the point")
+    wait(45s)
+    expect tab.is_visible("Ann beat you at Kubb. Point to the Odds.") and score() == (1, 0)
+    expect not tab.screen().contains("changed since")
+  })
+}

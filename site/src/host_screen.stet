@@ -74,7 +74,13 @@ view ToSettle(matches: List<Match>, is_over: Bool) {
 }
 
 // Any children go beside the title.
-view MatchList(title: Str, matches: List<Match>, is_over: Bool, empty: Str, children: view() = view() {}) {
+view MatchList(
+  title: Str,
+  matches: List<Match>,
+  is_over: Bool,
+  empty: Str,
+  children: view() = view() {},
+) {
   <div class="stack">
     <div class="row">
       <h2>"{title} ({matches.size})"</h2>

@@ -36,7 +36,7 @@ pub view JoinSideForm(name: Str) {
 
 // Takes the place of whatever would show who is playing, for someone who may not see that.
 pub view JoinFirst() {
-  <div class="empty stack">
+  <div class="card single stack">
     <p>"Join a side first, to see who's playing."</p>
     <a class="button primary" href="/">"Join a side"</a>
   </div>

@@ -135,7 +135,12 @@ fn confirm_point(listed: Match, side: Side, is_warning: Bool) -> Bool {
 }
 
 fn confirm_throwing_out(is_over: Bool) -> Bool {
-  rematch = if is_over { "can't play again unless play is resumed" } else { "are free to play again" }
+  rematch = if is_over {
+    "can't play again unless play is resumed"
+  } else {
+    "are free to play again"
+  }
+
   await dialog.confirm(
     "Throw this game out?",
     detail: "Neither side gets a point from it, and the two {rematch}.",
