@@ -25,7 +25,7 @@ A denial, which is the answer "We haven't played", follows a player who is remov
 Start reading at share/game.stet and src/moves.stet, which say how a game goes. src/state.stet has the saved data and its rules, and src/access.stet says who may see and do what. The other files in src/ export what the screens in site/src/ call. In the code, a player who looks after others is their *guardian*, and they are that player's *wards*.
 
 ## What's proved, and what's tested
-The proofs are about the server's own code. They take Stet's word for the store, for signing in, and for who is calling. They don't cover a call that panics, or how the page shows a reply.
+The proofs are about the server's own code, apart from one about the page's questions. They take Stet's word for the store, for signing in, and for who is calling. They don't cover a call that panics, or how the page shows a reply.
 
 **The proofs are about entries on the roster, and not people.** A ward who is removed and then added again, or who makes an account, is a new entry, and only their denials carry over. A host can also remove their own ward, add them again with no guardian, and then rule on their games.
 
@@ -35,8 +35,8 @@ The proofs are about the server's own code. They take Stet's word for the store,
 - Only a host changes who looks after a player, and never the host who does so now.
 - **Nobody confirms a win for themselves or for anyone they look after.** Only the loser, their guardian, or a host whose household isn't in the game confirms one. Only such a host changes a confirmed result.
 - Nobody but its two players, their guardians and the hosts can touch a game. Nobody reports or disputes in the name of anyone but themselves and their wards.
-- Nobody can swap a reported game, or either claim in a dispute, for a different lawn game. A player can't erase their opponent's claim to a win. If a game is taken back or thrown out, the two can start again, even if it had been denied.
-- A saved denial is never deleted, however its dispute ends. When a ward leaves, their household keeps the denials against them. A removed player's denials are kept under their name and house, and whoever comes to have those carries them, both the ones against that player and the ones they made. Nobody gets a denial in any other way than these.
+- Nobody can swap a reported game, or either claim in a dispute, for a different lawn game. However often a result is corrected, it's at the lawn game that its winner claimed, or else at the one that was reported. A player can't erase their opponent's claim to a win. If a game is taken back or thrown out, the two can start again, even if it had been denied.
+- A saved denial is never deleted, however its dispute ends. When a ward leaves, their household keeps the denials against them. A removed player's denials are kept under their name and house, and whoever comes to have those carries them, both the ones against that player and the ones they made. No denial is saved unless it was made, or is passed on in one of these ways. That another name or house gets none of them is only tested.
 - No change gives two players the same name at the same house. Which spellings count as one name is only tested. That a sign-up or an invitation doesn't name someone who's already a player is checked on every call.
 - While the final whistle stands, no new game is started. Only a host blows it, resumes play or names the party.
 - Only you, your guardian and the hosts change your details.
@@ -55,7 +55,11 @@ The proofs are about the server's own code. They take Stet's word for the store,
 - "I won" is saved as that player's claim. "No, I won" and "We haven't played" each put the game in dispute, but it's only tested that the right one is saved, and so that a denial is. An answer or a ruling is refused if the game isn't as it was shown.
 - "I lost" and conceding give the point to the opponent, and no other report or answer scores. A host's ruling or record gives it to the player that they named.
 
+**Proved of the page,** for every button, including any that's added later (site/src/app.stet):
+- It only sends an answer to a report or a dispute, "Take it back", "I lost", a ruling or Confirm all after someone has accepted a question. What that question says, and that it's about the same game, are only tested. Record a game is a form, and has no question unless there was a denial.
+
 **Proved to stay hidden,** in refusals as well as replies (src/privacy.stet):
+- An account that's neither on the roster nor a host's gets the same replies whoever is playing, and whatever they've played, apart from the scoreboard. If it tries to join, it's still told when its name is taken at that house.
 - The roster, a player's details, your game with an opponent, the counts of what's waiting and the standings don't show a resident whether two players outside their household have an open game. That holds whoever they ask to play as. Suggestions show how many games each neighbor has begun, which can give away who has one open, but not what's being played, who claims the win, or whether it's in dispute.
 - The scoreboard holds only the party's name, the score, the number of unsettled games and whether it's over.
 - Your household's games and suggestions show nothing of anyone else's notes. If you're a host, your desk shows nothing of the notes of your household's opponents. The compiler checks that only two functions can read a note.
@@ -67,14 +71,14 @@ Those cover the queries that they name, and not a new one, a mutation's reply, o
 - Given how many games each neighbor has begun, nobody is passed over as a suggestion for someone who has had more.
 
 **Only tested:**
-- Which other deeds are allowed, the rest of the suggestions' order, the standings, and the rest of the hosts' desk. src/whole_party.tests compares these with a plain model over random afternoons, feuds, households and changes to the roster. That includes when a ward can be added, removed or handed on, and when a household can move.
+- Which other deeds are allowed, the rest of the suggestions' order, the standings, and the rest of the hosts' desk. src/whole_party.tests compares these with a plain model over random afternoons, feuds, corrections, households, comebacks and changes to the roster. That includes when a ward can be added, removed or handed on, and when a household can move.
 - That a report, an answer, a ruling or a record changes no other game, and that the whistle calls off only the challenges.
 - That the page sends Confirm all just the reports that its question counted, and that a second press or a lost reply adds nothing to those. A report that's made again is told from the first by its time, to the millisecond.
 - That a button acts for the player whom its screen names, and that disabling an account puts its household on a break.
 - Who can make someone a host, invite them or disable them. It's only proved that the rank of a resident is below a host's.
 - That the rules refuse what they should. src/state.tests breaks each one, and tries every change to a game's stage.
-- That no route, even by refusing, shows a resident more of others' open games than those counts do, shows a visitor a name, or gives away a note, a denial or an email address. src/access.tests plays a scene for each, with and without the secret.
-- That a party that was saved with two players of one name and house still opens, and both can carry on. So does one from before households, with its disputes, notes and denials.
+- That no route, even by refusing, shows a resident more of others' open games than those counts do, shows a name to a visitor or to an account that hasn't joined, or gives away a note, a denial, a loser's claim or an email address. src/access.tests plays a scene for each, with and without the secret.
+- That a party that was saved with two players of one name and house still opens, and both can carry on. So does one from before households, with its disputes, notes, denials and results.
 - The screens, including with the longest text allowed, the wording of refusals, out-of-date forms, people acting at once, lost replies and crashes.
 
 ## Ready-made parts
