@@ -48,7 +48,8 @@ Who may see and do what:
 - A challenge is optional, and either player can call it off. Two people can just play, and then report it.
 - "I lost" is the loser's confirmation, so it scores at once. "I won" waits for the loser.
 - "I lost", every answer to a report or a dispute, and "Take it back" first ask a question that names the opponent. A host's "Point to" asks one that names both players. Cancelling changes nothing. "I won" and "Call it off" take one tap.
-- Accepting the question about an answer, "Take it back" or "Point to" is refused if the game has changed since it was asked. If a game leaves its list on the desk meanwhile, the host's question goes too, with a notice. One about "Take it back" that's asked after the whistle says that the win can't be reported again.
+- Accepting the question about an answer, "Take it back" or "Point to" is refused if the game has changed since it was asked. If a game leaves its list on the desk meanwhile, the host's question goes too, with a notice.
+- After the whistle, the question for "Take it back" says that the win can't be reported again. One that was already open keeps its words.
 - If both say that they won, or one says that they haven't played, the game is disputed. It scores nothing until one of them concedes or a host rules.
 - A win is at the lawn game that its winner claimed, however the dispute ended and however often it's corrected. If they claimed none, it's at the one that was reported. A result that an earlier release saved keeps its lawn game, even if it's corrected. Other residents aren't sent the loser's claim.
 - A player can take back their own report, unless the other has claimed the win too. They can do so even if it has been denied, and the dispute's notes go with it.

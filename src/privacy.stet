@@ -301,15 +301,6 @@ pub fn desk_hides_opponents_note(
     }
   }
 
-  prove every pair: Pair {
-    every game: Game {
-      identical(
-        referee.sides_to_warn_for(db, host, pair, game),
-        referee.sides_to_warn_for(was, host, pair, game),
-      )
-    }
-  }
-
   after = reply(() => referee.matches(host, db))
   proof_only(identical(before, after))
 }

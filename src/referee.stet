@@ -56,7 +56,7 @@ export query matches(host: Staff, db: State) -> List<Match> {
     .sorted_by(listed => listed.game.changed_at)
 }
 
-pub fn sides_to_warn_for(db: State, host: Staff, pair: Pair, game: Game) -> List<Side> {
+fn sides_to_warn_for(db: State, host: Staff, pair: Pair, game: Game) -> List<Side> {
   if game.stage is not :challenged(_) | :reported(_) { return [] }
   Side.all.filter(side => access.was_denied_before(db, host, pair, side))
 }
