@@ -3,18 +3,22 @@ import server/access_test { Customer }
 import server/scenarios { anonymous }
 import server/two_worlds
 import ../share/game { Game }
-import ./account { joined, signed_in }
-import ./denials { deny_and_take_back }
-import ./games { Answer, answer_game, beat, game_between, report_game }
-import ./guardians { handing_on }
-import ./household { add_ward, id_of }
-import ./main { play }
-import ./people { invited }
-import ./players { Details, Resident, four_neighbors, move_in, resident }
-import ./referee { ruling, start_dispute }
-import ./party
-import ./roster
 import ./afternoon
+import ./games { Answer }
+import ./helpers/accounts { invited, joined, signed_in }
+import ./helpers/neighbors {
+  Resident, add_ward, four_neighbors, handing_on, move_in, player_id_of, resident,
+}
+import ./helpers/playing {
+  answer_game, beat, deny_and_take_back, game_between, report_game, ruling, start_dispute,
+}
+import ./household
+import ./main { play }
+import ./party
+import ./people
+import ./players { Details }
+import ./referee
+import ./roster
 
 // This fails if a user can see or change what's another's, or use what's only for staff. It finds
 // each export by itself, so keep it when you replace the example. If the app is meant to share
@@ -246,7 +250,7 @@ fn set_up_users(name: Str) -> Customer {
   start_games(add_ward(user, "child-{name}"), "child-{name}")
   user.client.send(Server.household.remove(add_ward(user, "guest-{name}").id))
   admin.send(Server.roster.add(Details { name: "gran-{name}", house: 1, look_for: "" }))
-  _ = admin.send(handing_on(id_of(admin, "gran-{name}"), none, user.id))
+  _ = admin.send(handing_on(player_id_of(admin, "gran-{name}"), none, user.id))
   Customer {
     people: [user.client],
     staff: [copy admin, copy clerk],  // They may see every user's data.

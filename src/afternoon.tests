@@ -1,13 +1,12 @@
-import test_tabs { BrowserTab, css }
+import test_tabs { css }
 import server/scenarios { becomes_true }
-import ./game_screens { soon_shows }
-import ./games { answer_game, beat, report_game }
+import ./games
+import ./helpers/neighbors { resident }
+import ./helpers/playing { answer_game, beat, report_game }
+import ./helpers/screens { soon_shows, suggested }
 import ./main { play }
-import ./players { resident }
 
 with scenarios, test_tabs
-
-pub fn suggested(tab: BrowserTab) -> List<Text> { tab.texts(css(".suggestion strong")) }
 
 test "suggestions are unmet neighbors across the street: the least busy, and then the nearest" {
   play(() => {

@@ -2,22 +2,22 @@
 import calls { Edit }
 import tasks
 import test_tabs { css }
-import server/scenarios { TestClient, anonymous, kill, start }
+import server/scenarios { anonymous, kill, start }
 import ../share/street { HouseNumber }
-import ./account { joined, signed_in }
-import ./denials { denied_before, deny_and_take_back, evens_corners }
-import ./games { report_game }
-import ./guardians { handing_on }
-import ./household { Families, add_ward, families, id_of }
+import ./helpers/accounts { signed_in }
+import ./helpers/neighbors {
+  Families, Resident, add_ward, families, handing_on, player_id_of, resident,
+}
+import ./helpers/playing { deny_and_take_back, report_game, score }
+import ./helpers/screens { denied_before, evens_corners, unanswered }
+import ./household
 import ./main { play }
-import ./players { Details, Resident, resident }
-import ./referee { score }
+import ./players { Details }
+import ./referee
 import ./roster
 import ./scores
 
 with scenarios, test_tabs
-
-const unanswered = "Hasn't answered"
 
 fn remove(ward: Resident) { ward.client.send(Server.household.remove(ward.id)) }
 
@@ -65,7 +65,7 @@ fn Way.bring_kit(self) -> Resident {
     :added_by_host => {
       (admin, al) = (signed_in("admin"), resident("Al", 1))
       admin.send(Server.roster.add(Details { name: " KIT ", house: 1, look_for: "" }))
-      id = id_of(admin, " KIT ")
+      id = player_id_of(admin, " KIT ")
       _ = admin.send(handing_on(id, none, al.id))
       Resident { id, client: al.client, ward_id: id }
     }

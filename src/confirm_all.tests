@@ -1,27 +1,17 @@
 // A host confirms the waiting reports in one go.
-import calls { ExportCall }
 import tasks
-import server/scenarios { TestClient, anonymous, kill, start }
-import ./denials { deny_and_take_back }
-import ./games { answer_game, beat, report_game, stage_between }
-import ./guardians { handing_on }
-import ./household { Families, add_ward, families }
+import server/scenarios { kill, start }
+import ./games
+import ./helpers/accounts { invited }
+import ./helpers/neighbors { Families, add_ward, families, handing_on, move_in }
+import ./helpers/playing {
+  answer_game, beat, confirming, deny_and_take_back, every_game, report_game, ruling, score,
+  stage_between, start_dispute,
+}
 import ./main { play }
-import ./people { invited }
-import ./players { move_in }
-import ./referee { Report, ruling, score, start_dispute }
+import ./referee
 
 with scenarios
-
-// Every game as it stands now. The page would only send the reports that it can confirm.
-pub fn every_game(host: TestClient) -> List<Report> {
-  host.send(Server.referee.matches())
-    .map(it => Report { odd_id: it.odd.id, even_id: it.even.id, game: it.game })
-}
-
-pub fn confirming(host: TestClient) -> ExportCall<Size> {
-  Server.referee.confirm_all(every_game(host))
-}
 
 test "it confirms the waiting reports, and no other game that it's sent" {
   play(() => {

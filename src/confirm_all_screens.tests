@@ -2,22 +2,22 @@
 import calls { Edit }
 import test_tabs { BrowserTab, css, open_tab }
 import server/scenarios { TestClient, anonymous, kill, start, wait }
-import ./confirm_all { confirming }
-import ./denials { denied_before, deny_and_take_back }
-import ./game_screens { soon_shows }
-import ./games { answer_game, beat, game_between, report_game, say_won, stage_between }
-import ./household { Families, add_ward, families, id_of }
+import ./games
+import ./helpers/accounts { invited }
+import ./helpers/neighbors {
+  Families, Resident, add_ward, families, move_in, player_id_of, resident,
+}
+import ./helpers/playing {
+  answer_game, beat, confirming, deny_and_take_back, game_between, report_game, say_won, score,
+  unsettled,
+}
+import ./helpers/screens { denied_before, soon_shows }
 import ./main { play }
 import ./party
-import ./people { invited }
-import ./players { Details, Resident, move_in, resident }
-import ./referee { score }
+import ./players { Details }
 import ./roster
-import ./scores
 
 with scenarios, test_tabs
-
-fn unsettled() -> Int { anonymous().send(Server.scores.board()).unsettled }
 
 // Opens the host's desk, presses the button, and checks what they're asked.
 fn asked(host: TestClient, question: Str, detail: Str) -> BrowserTab {
@@ -151,7 +151,7 @@ test "only a host confirms them, even with no phone or on a break, and can then 
   play(() => {
     Families { admin, ann, bo, cy, .. } = families()
     admin.send(Server.roster.add(Details { name: "Gran", house: 6, look_for: "" }))
-    ann.client.send(Server.games.report(id_of(admin, "Gran"), "Kubb", :won))
+    ann.client.send(Server.games.report(player_id_of(admin, "Gran"), "Kubb", :won))
     report_game(cy, bo, :won)
     bo.client.send(Server.players.set_on_break(bo.id, true))
     expect ann.client.send(confirming(admin)) fails e and e.kind is :forbidden

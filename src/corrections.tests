@@ -1,11 +1,9 @@
 // Which lawn game a win is at, when a host corrects a result.
 import test_tabs { css }
 import server/scenarios { kill, start }
-import ./games { answer_game, say_won }
-import ./household { Families, families }
+import ./helpers/neighbors { Families, Resident, families }
+import ./helpers/playing { answer_game, ruling, say_won }
 import ./main { play }
-import ./players { Resident }
-import ./referee { ruling }
 
 with scenarios, test_tabs
 

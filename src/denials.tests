@@ -2,27 +2,20 @@
 import calls { Edit, Seen }
 import tasks
 import test_tabs { BrowserTab, css }
-import server/scenarios { anonymous, kill, start }
-import ./account { signed_in }
-import ./games { answer_game, game_between, report_game }
-import ./household { Families, add_ward, families }
+import server/scenarios { kill, start }
+import ./games
+import ./helpers/accounts { signed_in }
+import ./helpers/neighbors { Families, Resident, add_ward, families, four_neighbors }
+import ./helpers/playing {
+  answer_game, deny_and_take_back, game_between, report_game, ruling, score, unsettled,
+}
+import ./helpers/screens { denied_before, evens_corners, record_by_form }
+import ./household
 import ./main { play }
-import ./players { Resident, four_neighbors }
-import ./referee { ruling, score }
-import ./scores
+import ./referee
 import ./roster
 
 with scenarios, test_tabs
-
-pub const denied_before = "Hasn't answered, but denied an earlier report"
-
-pub fn deny_and_take_back(reporter: Resident, denier: Resident) {
-  report_game(reporter, denier, :won)
-  answer_game(denier, reporter, :deny)
-  answer_game(reporter, denier, :withdraw)
-}
-
-fn unsettled() -> Int { anonymous().send(Server.scores.board()).unsettled }
 
 test "a denied win that's taken back and reported again doesn't look undenied" {
   play(() => {
@@ -144,11 +137,6 @@ test "a denial that's sent just as the report is taken back is either refused or
   })
 }
 
-// What the desk says of the even player in each game that's to be settled.
-pub fn evens_corners() -> List<Text> {
-  signed_in("admin").open_tab("/host").texts(css(".even .says"))
-}
-
 test "a denial counts for the whole household, even once its reporter is removed" {
   is_by_host = each(false, true)
   play(() => {
@@ -200,16 +188,6 @@ test "a host is asked before they give the point on a report that follows a deni
     desk.click("Give it anyway")
     expect score() == (1, 0)
   })
-}
-
-fn record_by_form(desk: BrowserTab, winner: Str, loser: Str) {
-  for (field, label) in [("Winner", winner), ("Loser", loser)] {
-    desk.type(field, label.first_bytes(2))
-    desk.click(label)
-  }
-
-  desk.click(css("dialog button", text: "Kubb"))
-  desk.click("Give the point")
 }
 
 test "a host is asked before they record such a win, or give it on a challenge" {

@@ -1,14 +1,15 @@
 // The dialogs that a host opens from a row of a table, while other people change those rows.
 import test_tabs { css }
 import server/scenarios { becomes_true }
-import ./account { signed_in }
-import ./games { answer_game, beat, report_game }
+import ../share/street { HouseNumber }
+import ./games
+import ./helpers/accounts { signed_in }
+import ./helpers/neighbors { move_in, resident }
+import ./helpers/playing { answer_game, beat, report_game, ruling }
 import ./main { play }
 import ./party
-import ./players { move_in, resident }
-import ./referee { ruling }
+import ./referee
 import ./roster
-import ../share/street { HouseNumber }
 
 with scenarios, test_tabs
 

@@ -1,14 +1,12 @@
 // What the desk tells a host has to be so.
 import test_tabs { BrowserTab, css }
 import server/scenarios { TestClient, wait }
-import ./games { report_game }
-import ./household { Families, families }
+import ./helpers/neighbors { Families, families }
+import ./helpers/playing { Situation, report_game, ruling }
+import ./helpers/screens { cancel, question }
 import ./main { play }
 import ./party
 import ./people
-import ./questions { cancel, question }
-import ./referee { ruling }
-import ./single_taps { Situation }
 
 with scenarios, test_tabs
 

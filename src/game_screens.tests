@@ -1,22 +1,16 @@
 // Two neighbors play a game, each on their own phone.
-import test_tabs { BrowserTab, css }
-import server/scenarios { becomes_true, wait }
-import ./account { signed_in }
-import ./games { report_game, stage_between }
+import test_tabs { css }
+import server/scenarios { wait }
+import ./games
+import ./helpers/accounts { signed_in }
+import ./helpers/neighbors { resident }
+import ./helpers/playing { report_game, stage_between }
+import ./helpers/screens { facing, soon_shows }
 import ./main { play }
-import ./players { Details, Resident, resident }
+import ./players { Details }
 import ./roster
 
 with scenarios, test_tabs
-
-pub fn facing(player: Resident, opponent: Resident) -> BrowserTab {
-  player.client.open_tab("/street/{opponent.id}")
-}
-
-// Another person's change takes a moment to reach a screen.
-pub fn soon_shows(tab: BrowserTab, text: Str) -> Bool {
-  becomes_true(15s, () => tab.is_visible(text))
-}
 
 test "a challenge is played, reported by the winner and confirmed by the loser" {
   play(() => {

@@ -1,36 +1,12 @@
 // These scenes call the server directly, as anyone could.
 import tasks
 import server/scenarios { anonymous, kill, start }
-import ../share/game { Stage }
-import ./account { joined }
+import ./helpers/accounts { joined }
+import ./helpers/neighbors { resident }
+import ./helpers/playing { answer_game, beat, game_between, report_game, stage_between }
 import ./main { play }
-import ./players { Resident, resident }
 
 with scenarios
-
-pub fn report_game(player: Resident, opponent: Resident, outcome: Outcome) {
-  player.client.send(Server.games.report(opponent.id, "Cornhole", outcome, player.ward_id))
-}
-
-pub fn say_won(winner: Resident, loser: Resident, lawn_game: Text) {
-  winner.client.send(Server.games.report(loser.id, lawn_game, :won, winner.ward_id))
-}
-
-// Scores a point for the winner's side.
-pub fn beat(winner: Resident, loser: Resident) { report_game(loser, winner, :lost) }
-
-pub fn game_between(player: Resident, opponent: Resident) -> Game? {
-  player.client.send(Server.games.opponent(opponent.id, player.ward_id)).game
-}
-
-pub fn stage_between(player: Resident, opponent: Resident) -> Stage? {
-  game_between(player, opponent)?.stage
-}
-
-pub fn answer_game(player: Resident, opponent: Resident, choice: Answer) {
-  seen = game_between(player, opponent) else panic("they have no game")
-  player.client.send(Server.games.answer(opponent.id, Seen.of(seen), choice, player.ward_id))
-}
 
 test "a win counts once the loser confirms it, and the winner can't do that for them" {
   play(() => {

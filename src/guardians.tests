@@ -1,27 +1,19 @@
 // A host chooses who looks after a player, and everyone is shown who does.
-import calls { Edit, ExportCall }
 import tasks
 import test_tabs { css }
-import server/scenarios { TestClient }
-import ./games { answer_game, report_game }
-import ./household { Families, add_ward, families, id_of }
+import server/scenarios
+import ./games
+import ./helpers/neighbors {
+  Families, Resident, add_gran, add_ward, families, handing_on, resident,
+}
+import ./helpers/playing { answer_game, report_game }
+import ./household
 import ./main { play }
 import ./people
-import ./players { Details, Resident, resident }
+import ./players
 import ./referee
-import ./roster { Care }
 
 with scenarios, test_tabs
-
-pub fn handing_on(id: Text, from: Text?, to: Text?) -> ExportCall<Care> {
-  Server.roster.set_guardian(id, Edit.of(Care { guardian_id: from }, Care { guardian_id: to }))
-}
-
-// Returns her id.
-pub fn add_gran(host: TestClient) -> Text {
-  host.send(Server.roster.add(Details { name: "Gran", house: 1, look_for: "" }))
-  id_of(host, "Gran")
-}
 
 test "neighbors and hosts see whom to find, and can challenge a ward" {
   play(() => {

@@ -3,43 +3,17 @@ import calls { Edit }
 import tasks
 import server/scenarios { TestClient }
 import ../share/street { HouseNumber }
-import ./account { joined, signed_in }
 import ./afternoon
-import ./games { beat, stage_between }
+import ./games
+import ./helpers/accounts { joined }
+import ./helpers/neighbors { Families, add_ward, families }
+import ./helpers/playing { beat, stage_between }
 import ./main { play }
 import ./people
-import ./players { Resident, four_neighbors }
+import ./players
 import ./roster
 
 with scenarios
-
-// Ann is at 1 and looks after Kit, and Bo is at 2 and looks after Max. Cy is at 3, and Di at 4.
-pub data Families {
-  admin: TestClient,
-  ann: Resident,
-  bo: Resident,
-  cy: Resident,
-  di: Resident,
-  kit: Resident,
-  max: Resident,
-}
-
-pub fn families() -> Families {
-  (ann, bo, cy, di) = four_neighbors()
-  (kit, max) = (add_ward(ann, "Kit"), add_ward(bo, "Max"))
-  Families { admin: signed_in("admin"), ann, bo, cy, di, kit, max }
-}
-
-pub fn add_ward(guardian: Resident, name: UserName) -> Resident {
-  guardian.client.send(Server.household.add(name, ""))
-  id = id_of(guardian.client, name)
-  Resident { id, client: guardian.client, ward_id: id }
-}
-
-pub fn id_of(client: TestClient, name: Str) -> Text {
-  everyone = client.send(Server.players.roster())
-  copy (everyone.first_where(it => it.name == name) else panic("they aren't listed")).id
-}
 
 fn houses(client: TestClient) -> Text {
   client.send(Server.players.roster()).map(it => "{it.name} {it.house}").join(", ")

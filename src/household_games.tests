@@ -2,13 +2,15 @@
 import calls { Edit, Seen }
 import server/scenarios
 import ./afternoon
-import ./games { answer_game, game_between, report_game, stage_between }
-import ./household { Families, families }
+import ./games
+import ./helpers/neighbors { Families, families }
+import ./helpers/playing { answer_game, game_between, report_game, ruling, score, stage_between }
+import ./household
 import ./main { play }
 import ./party
 import ./people
 import ./players { Details }
-import ./referee { Verdict, ruling, score }
+import ./referee { Verdict }
 
 with scenarios
 

@@ -1,23 +1,15 @@
 // A household plays from one phone.
 import test_tabs { BrowserTab, css }
 import server/scenarios { anonymous, becomes_true, kill, start }
-import ./afternoon { suggested }
-import ./game_screens { facing, soon_shows }
-import ./games { answer_game, report_game, stage_between }
-import ./guardians { add_gran, handing_on }
-import ./household { Families, add_ward, families }
+import ./games
+import ./helpers/neighbors { Families, add_gran, add_ward, families, handing_on, resident }
+import ./helpers/playing { answer_game, report_game, score, stage_between, start_dispute }
+import ./helpers/screens { facing, play_as, soon_shows, suggested }
 import ./main { play }
-import ./players { resident }
-import ./referee { score, start_dispute }
 import ./scores
 import ./standings
 
 with scenarios, test_tabs
-
-fn play_as(tab: BrowserTab, name: Str) {
-  tab.click(css("[role=tab] .name", text: name))
-  expect tab.is_visible("Playing as {name}")
-}
 
 fn count_on_play(tab: BrowserTab) -> List<Text> { tab.texts(css("nav .waiting-count")) }
 

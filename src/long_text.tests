@@ -4,12 +4,13 @@ import calls { Edit }
 import test_tabs { BrowserTab, css, open_tab }
 import server/scenarios
 import ../share/street { HouseNumber }
-import ./account { joined, signed_in }
-import ./games { answer_game, report_game }
-import ./household { add_ward }
+import ./games
+import ./helpers/accounts { joined, signed_in }
+import ./helpers/neighbors { Resident, add_ward, resident }
+import ./helpers/playing { answer_game, report_game }
 import ./main { play }
 import ./party
-import ./players { Details, Resident, resident }
+import ./players { Details }
 
 with scenarios, test_tabs
 

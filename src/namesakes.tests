@@ -3,15 +3,16 @@ import calls { Edit }
 import tasks
 import test_tabs { BrowserTab, css }
 import server/scenarios { TestClient }
-import ./account { joined, signed_in }
-import ./main { play }
-import ./people { invited }
-import ./players { Details, four_neighbors, move_in }
-import ./referee { score }
-import ./roster
-import ./state { UserName }
 import ../share/street { HouseNumber }
 import ./games
+import ./helpers/accounts { invited, joined, signed_in }
+import ./helpers/neighbors { four_neighbors, move_in }
+import ./helpers/playing { score }
+import ./main { play }
+import ./people
+import ./players { Details }
+import ./roster
+import ./state { UserName }
 
 with scenarios, test_tabs
 

@@ -9,13 +9,13 @@ import server/scenarios
 import server/store
 import ../share/game { LawnGame, Stage }
 import ../share/street { HouseNumber }
-import ./account { signed_in }
-import ./games { beat, report_game }
-import ./household { add_ward }
+import ./helpers/accounts { signed_in }
+import ./helpers/neighbors { Resident, add_ward }
+import ./helpers/playing { beat, report_game, ruling, score }
 import ./main
 import ./pair { Pair }
-import ./players { Details, Resident }
-import ./referee { ruling, score }
+import ./players { Details }
+import ./referee
 import ./state { Denial, LookFor, Note, UserName }
 
 // A player, from before anyone had a guardian.

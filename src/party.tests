@@ -1,12 +1,12 @@
 import test_tabs { css, open_tab }
 import server/scenarios
-import ./account { signed_in }
-import ./game_screens { facing, soon_shows }
-import ./games { answer_game, beat, report_game }
+import ./games
+import ./helpers/accounts { signed_in }
+import ./helpers/neighbors { resident }
+import ./helpers/playing { answer_game, beat, report_game, score }
+import ./helpers/screens { facing, shown_score, soon_shows }
 import ./main { play }
-import ./players { resident }
-import ./referee { score }
-import ./scores { shown_score }
+import ./referee
 
 with scenarios, test_tabs
 

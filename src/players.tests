@@ -1,29 +1,14 @@
 import tasks
 import test_tabs { css, open_tab }
-import server/scenarios { TestClient, anonymous }
-import ./account { join_by_form, joined, signed_in }
-import ./afternoon { suggested }
-import ./game_screens { facing }
-import ./games { beat }
+import server/scenarios { anonymous }
+import ./afternoon
+import ./games
+import ./helpers/accounts { join_by_form, joined, signed_in }
+import ./helpers/neighbors { resident }
+import ./helpers/playing { beat, score }
+import ./helpers/screens { facing, suggested }
 import ./main { play }
 import ./people
-import ./referee { score }
-
-// Someone in a scene who has joined a side. A ward has their guardian's client, and a `ward_id`.
-pub data Resident { id: Text, client: TestClient, ward_id: Text? = none }
-
-pub fn resident(name: Str, house: HouseNumber) -> Resident { move_in(joined(name), house) }
-
-pub fn move_in(client: TestClient, house: HouseNumber) -> Resident {
-  name = UserName.of(client.send(Server.players.me()).name) else panic("an account has a name")
-  client.send(Server.players.join(Details { name, house, look_for: "" }))
-  player = client.send(Server.players.me()).player else panic("they've just joined")
-  Resident { id: player.id, client }
-}
-
-pub fn four_neighbors() -> (Resident, Resident, Resident, Resident) {
-  (resident("Ann", 1), resident("Bo", 2), resident("Cy", 3), resident("Di", 4))
-}
 
 test "a newcomer's house number decides their side" with scenarios, test_tabs {
   (house, team) = each(("17", "Odds"), ("240", "Evens"))

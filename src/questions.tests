@@ -2,23 +2,16 @@
 import calls { Edit }
 import test_tabs { BrowserTab, css, open_tab }
 import server/scenarios { wait }
-import ./denials { deny_and_take_back }
-import ./game_screens { soon_shows }
-import ./games { answer_game, game_between, say_won, stage_between }
-import ./household { Families, families }
+import ./games
+import ./helpers/neighbors { Families, Resident, families }
+import ./helpers/playing {
+  answer_game, deny_and_take_back, game_between, say_won, score, stage_between, start_dispute,
+}
+import ./helpers/screens { cancel, question, soon_shows }
 import ./main { play }
 import ./party
-import ./players { Resident }
-import ./referee { score, start_dispute }
 
 with scenarios, test_tabs
-
-// The open question's title and detail, or "" if there's none.
-pub fn question(tab: BrowserTab) -> Text {
-  tab.texts(css("dialog.confirm h2, dialog.confirm p")).join(" ")
-}
-
-pub fn cancel(tab: BrowserTab) { tab.click(css("dialog.confirm button", text: "Cancel")) }
 
 fn on_phone(player: Resident) -> BrowserTab {
   tab = player.client.open_tab("/")

@@ -1,32 +1,17 @@
-import calls { Edit, ExportCall }
+import calls { Edit }
 import tasks
 import test_tabs { css }
-import server/scenarios { anonymous, wait }
-import ./account { signed_in }
-import ./game_screens { facing, soon_shows }
-import ./games { answer_game, beat, game_between, report_game, stage_between }
+import server/scenarios { wait }
+import ./games
+import ./helpers/accounts { invited, signed_in }
+import ./helpers/neighbors { move_in, resident }
+import ./helpers/playing {
+  answer_game, beat, game_between, report_game, ruling, score, stage_between, start_dispute,
+}
+import ./helpers/screens { facing, soon_shows }
 import ./main { play }
-import ./people { invited }
-import ./players { Resident, move_in, resident }
-import ./scores { Score }
 
 with scenarios
-
-// Returns the call that rules on their game as it stands now.
-pub fn ruling(odd: Resident, even: Resident, verdict: Verdict) -> ExportCall<()> {
-  seen = game_between(odd, even) else panic("they have no game")
-  Server.referee.rule(odd.id, even.id, Seen.of(seen), verdict)
-}
-
-pub fn start_dispute(reporter: Resident, objector: Resident) {
-  report_game(reporter, objector, :won)
-  objector.client.send(Server.games.report(reporter.id, "Bocce", :won))
-}
-
-pub fn score() -> (Int, Int) {
-  Score { odds, evens } = anonymous().send(Server.scores.board()).score
-  (odds, evens)
-}
 
 test "a host hears both sides of a dispute, and gives the point" with test_tabs {
   play(() => {

@@ -1,11 +1,11 @@
 import test_tabs { css }
 import server/scenarios
-import ./account { signed_in }
-import ./games { beat }
-import ./main { play }
-import ./players { resident }
-import ./referee { score }
 import ./afternoon
+import ./games
+import ./helpers/accounts { signed_in }
+import ./helpers/neighbors { resident }
+import ./helpers/playing { beat, score }
+import ./main { play }
 
 with scenarios, test_tabs
 

@@ -1,13 +1,12 @@
 import test_tabs { BrowserTab, css, open_tab }
 import server/scenarios
-import ./game_screens { soon_shows }
-import ./games { answer_game, beat, report_game }
+import ./games
+import ./helpers/neighbors { resident }
+import ./helpers/playing { answer_game, beat, report_game }
+import ./helpers/screens { shown_score, soon_shows }
 import ./main { play }
-import ./players { resident }
 
 with scenarios, test_tabs
-
-pub fn shown_score(tab: BrowserTab) -> List<Text> { tab.texts(css("figcaption p")) }
 
 fn flag_is_at(tab: BrowserTab, offset: Int) -> Bool {
   tab.attribute(css(".contest"), "transform") == "translate({offset})"

@@ -2,28 +2,12 @@
 // it.
 import test_tabs { BrowserTab, css }
 import server/scenarios
-import ./games { answer_game, beat, game_between, report_game }
-import ./household { Families, families }
+import ./helpers/neighbors { Families, families }
+import ./helpers/playing { Situation, game_between, ruling }
+import ./helpers/screens { cancel, question }
 import ./main { play }
-import ./players { Resident }
-import ./questions { cancel, question }
-import ./referee { ruling }
 
 with scenarios, test_tabs
-
-pub type Situation = challenged | reported | denied | contested | confirmed
-
-// Brings the game between these two to that point. `first` is whoever speaks first.
-pub fn Situation.arrange(self, first: Resident, second: Resident) {
-  match self {
-    :challenged => first.client.send(Server.games.challenge(second.id, "Kubb", first.ward_id))
-    :confirmed => beat(first, second)
-    else => report_game(first, second, :won)
-  }
-
-  if self is :denied { answer_game(second, first, :deny) }
-  if self is :contested { answer_game(second, first, :contest) }
-}
 
 // Where the game between Kit and Di is shown, and to whom.
 type Screen = kits_play | dis_play | kit_against_di | di_against_kit | desk | review

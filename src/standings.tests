@@ -1,9 +1,9 @@
 import test_tabs { css, open_tab }
 import server/scenarios { anonymous, wait }
-import ./game_screens { soon_shows }
-import ./games { beat, report_game }
+import ./helpers/neighbors { resident }
+import ./helpers/playing { beat, report_game }
+import ./helpers/screens { soon_shows }
 import ./main { play }
-import ./players { resident }
 
 with scenarios, test_tabs
 

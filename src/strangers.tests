@@ -1,11 +1,12 @@
 // What someone is shown who has an account, but isn't on the roster.
 import test_tabs { BrowserTab, css }
 import server/scenarios { TestClient, becomes_true }
-import ./account { joined, signed_in }
-import ./games { beat }
-import ./household { id_of }
+import ./helpers/accounts { joined, signed_in }
+import ./helpers/neighbors { Resident, four_neighbors, player_id_of }
+import ./helpers/playing { beat }
+import ./household
 import ./main { play }
-import ./players { Details, Resident, four_neighbors }
+import ./players
 import ./roster
 
 with scenarios, test_tabs
@@ -39,7 +40,7 @@ test "an account sees who is playing only while it's on the roster, and a host a
   play(() => {
     (admin, (ann, bo, _, _)) = (signed_in("admin"), four_neighbors())
     ann.client.send(Server.household.add("Kit", "Age 6, red hat"))
-    kit_id = id_of(admin, "Kit")
+    kit_id = player_id_of(admin, "Kit")
     beat(Resident { id: kit_id, client: ann.client, ward_id: kit_id }, bo)
     zed = joined("Zed")
     expect_kept_out(zed, "before", kit_id)
@@ -51,7 +52,7 @@ test "an account sees who is playing only while it's on the roster, and a host a
     tab.click("Join the Evens")
     expect_let_in(tab)
 
-    admin.send(Server.roster.remove(id_of(admin, "Zed")))
+    admin.send(Server.roster.remove(player_id_of(admin, "Zed")))
     expect becomes_true(15s, () => tab.is_visible(join_first)) and not tab.screen().contains("Kit")
     expect_kept_out(zed, "after", kit_id)
     expect_let_in(admin.open_tab("/"))

@@ -5,16 +5,15 @@ import test_tabs { css }
 import server/scenarios { TestClient, anonymous }
 import ../share/game { Game, Stage }
 import ../share/street { Side }
-import ./account { joined, signed_in }
 import ./afternoon { Suggestion }
-import ./confirm_all { every_game }
-import ./denials { denied_before }
 import ./games { Answer, NoteText, Opponent }
-import ./guardians { handing_on }
+import ./helpers/accounts { invited, joined, signed_in }
+import ./helpers/neighbors { handing_on }
+import ./helpers/playing { every_game }
+import ./helpers/screens { denied_before }
 import ./household
 import ./main { play }
 import ./party
-import ./people { invited }
 import ./plain_party { Card, Deed, PlainParty, Who }
 import ./players { Details, Neighbor }
 import ./referee { Report, Verdict }
