@@ -93,7 +93,7 @@ test "a resident can't tell who is in others' open games, or how those stand" wi
         cy.client.post_call(Server.games.challenge(di.id, "Kubb"))
       },
       () => {
-        di.client.send(Server.games.report(ann.id, "Darts", :won))
+        report_game(di, ann, :won, at: "Darts")
         bo.client.post_call(Server.games.challenge(cy.id, "Croquet"))
       },
     )
@@ -182,7 +182,7 @@ test "other residents can't tell that a result was disputed, or what its loser c
       owner: ann.client,
       outsiders: [copy cy.client, copy di.client, invited("gus").0, anonymous()],
       () => {
-        ann.client.send(Server.games.report(bo.id, "Kubb", :won))
+        report_game(ann, bo, :won, at: "Kubb")
         bo.client.post_call(claiming)
       },
       () => bo.client.post_call(claiming),
@@ -216,7 +216,7 @@ test "neither a visitor nor an account off the roster can tell who is playing, o
       },
       () => {
         host.send(Server.referee.record(cy.id, bo.id, "Darts"))
-        di.client.send(Server.games.report(ann.id, "Croquet", :won))
+        report_game(di, ann, :won, at: "Croquet")
         saved = Details { name: "Cy", house: 3, look_for: "" }
         cy.client.post_call(Server.players.update(cy.id, Edit.of(saved, Details {
           ..saved,

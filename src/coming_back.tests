@@ -1,12 +1,10 @@
 // A player leaves the roster, and someone comes to have their name and house.
-import calls { Edit }
 import tasks
 import test_tabs { css }
 import server/scenarios { anonymous, kill, start }
-import ../share/street { HouseNumber }
 import ./helpers/accounts { signed_in }
 import ./helpers/neighbors {
-  Families, Resident, add_ward, families, handing_on, player_id_of, resident,
+  Families, Resident, add_ward, edit_details, families, handing_on, player_id_of, resident,
 }
 import ./helpers/playing { deny_and_take_back, report_game, score }
 import ./helpers/screens { denied_before, evens_corners, unanswered }
@@ -20,12 +18,6 @@ import ./scores
 with scenarios, test_tabs
 
 fn remove(ward: Resident) { ward.client.send(Server.household.remove(ward.id)) }
-
-fn edit_details(player: Resident, name: Text, house: HouseNumber) {
-  saved = player.client.send(Server.players.details(player.id))
-  edited = Details { ..saved, name, house }
-  _ = player.client.send(Server.players.update(player.id, Edit.of(saved, edited)))
-}
 
 test "a denied player who is added again by a housemate brings the denial to that household" {
   play(() => {
@@ -71,18 +63,18 @@ fn Way.bring_kit(self) -> Resident {
     }
     :renamed => {
       kat = add_ward(resident("Al", 1), "Kat")
-      edit_details(kat, "Kit", 1)
+      edit_details(kat, name: "Kit", house: 1)
       kat
     }
     :moved => {
       kit = resident("Kit", 6)
-      edit_details(kit, "Kit", 1)
+      edit_details(kit, name: "Kit", house: 1)
       kit
     }
     :moved_with_guardian => {
       al = resident("Al", 6)
       kit = add_ward(al, "Kit")
-      edit_details(al, "Al", 1)
+      edit_details(al, name: "Al", house: 1)
       kit
     }
   }
@@ -145,7 +137,7 @@ test "a denial isn't used up by the first player to take the name" {
     deny_and_take_back(kit, bo)
     remove(kit)
     first = resident("Kit", 1)
-    edit_details(first, "Kat", 3)
+    edit_details(first, name: "Kat", house: 3)
     for winner in [first, add_ward(resident("Al", 1), "Kit")] { report_game(winner, bo, :won) }
     expect evens_corners() == [denied_before, denied_before]
   })

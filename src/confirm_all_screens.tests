@@ -8,8 +8,7 @@ import ./helpers/neighbors {
   Families, Resident, add_ward, families, move_in, player_id_of, resident,
 }
 import ./helpers/playing {
-  answer_game, beat, confirming, deny_and_take_back, game_between, report_game, say_won, score,
-  unsettled,
+  answer_game, beat, confirming, deny_and_take_back, game_between, report_game, score, unsettled,
 }
 import ./helpers/screens { denied_before, soon_shows }
 import ./main { play }
@@ -42,9 +41,9 @@ test "after the whistle, one press settles the waiting reports and the winner is
   play(() => {
     Families { admin, ann, bo, cy, di, kit, .. } = families()
     expect not admin.open_tab("/host").is_visible("Confirm all")
-    say_won(ann, bo, "Kubb")
-    say_won(kit, di, "Darts")
-    say_won(di, cy, "Bocce")
+    report_game(ann, bo, :won, at: "Kubb")
+    report_game(kit, di, :won, at: "Darts")
+    report_game(di, cy, :won, at: "Bocce")
     admin.send(Server.party.blow_whistle())
     television = open_tab("/big-screen", browser: "television")
     expect television.is_visible("Time's up! 3 games to settle")
@@ -102,15 +101,15 @@ test "what changes while the question is open is left out, whether or not the de
   play(() => {
     Families { admin, ann, bo, cy, di, kit, .. } = families()
     for winner in [copy ann, copy cy] {
-      for loser in [copy bo, copy di] { say_won(winner, loser, "Kubb") }
+      for loser in [copy bo, copy di] { report_game(winner, loser, :won, at: "Kubb") }
     }
 
     desk = asked(admin, "Confirm 4 waiting reports?", "Odds +4, Evens +0")
     answer_game(bo, ann, :concede)
     answer_game(di, ann, :contest)
     answer_game(cy, bo, :withdraw)
-    say_won(cy, bo, "Darts")
-    say_won(di, kit, "Kubb")
+    report_game(cy, bo, :won, at: "Darts")
+    report_game(di, kit, :won, at: "Kubb")
     wait(delay)
     accept(desk, "1 report confirmed.")
     expect score() == (2, 0) and unsettled() == 3

@@ -2,7 +2,7 @@
 import test_tabs { css }
 import server/scenarios { kill, start }
 import ./helpers/neighbors { Families, Resident, families }
-import ./helpers/playing { answer_game, ruling, say_won }
+import ./helpers/playing { answer_game, report_game, ruling }
 import ./main { play }
 
 with scenarios, test_tabs
@@ -15,8 +15,8 @@ test "a corrected win is at the lawn game that its winner claimed" {
   does_ann_concede = each(false, true)
   play(() => {
     Families { admin, ann, bo, cy, .. } = families()
-    say_won(ann, bo, "Kubb")
-    say_won(bo, ann, "Bocce")
+    report_game(ann, bo, :won, at: "Kubb")
+    report_game(bo, ann, :won, at: "Bocce")
     if does_ann_concede {
       answer_game(ann, bo, :concede)
     } else {
@@ -40,7 +40,7 @@ test "a corrected win is at the lawn game that its winner claimed" {
 test "a win that its winner never claimed is at the lawn game that was reported" {
   play(() => {
     Families { admin, ann, cy, di, .. } = families()
-    say_won(cy, di, "Darts")
+    report_game(cy, di, :won, at: "Darts")
     answer_game(di, cy, :concede)
     admin.send(ruling(cy, di, :point_to(:even)))
     expect results_for(ann) == ["Di beat Cy at Darts"]

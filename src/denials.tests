@@ -20,11 +20,11 @@ with scenarios, test_tabs
 test "a denied win that's taken back and reported again doesn't look undenied" {
   play(() => {
     (ann, bo, _, _) = four_neighbors()
-    ann.client.send(Server.games.report(bo.id, "Kubb", :won))
+    report_game(ann, bo, :won, at: "Kubb")
     answer_game(bo, ann, :deny)
     _ = bo.client.send(Server.games.tell_hosts(ann.id, Edit.of("", "I was at the grill")))
     answer_game(ann, bo, :withdraw)
-    ann.client.send(Server.games.report(bo.id, "Bocce", :won))
+    report_game(ann, bo, :won, at: "Bocce")
     kill()
     start([])
 
@@ -32,7 +32,7 @@ test "a denied win that's taken back and reported again doesn't look undenied" {
     for is_third_report in [false, true] {
       if is_third_report {
         answer_game(ann, bo, :withdraw)
-        ann.client.send(Server.games.report(bo.id, "Bocce", :won))
+        report_game(ann, bo, :won, at: "Bocce")
         desk.reload()
       }
 

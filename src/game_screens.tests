@@ -3,7 +3,7 @@ import test_tabs { css }
 import server/scenarios { wait }
 import ./games
 import ./helpers/accounts { signed_in }
-import ./helpers/neighbors { resident }
+import ./helpers/neighbors { player_id_of, resident }
 import ./helpers/playing { report_game, stage_between }
 import ./helpers/screens { facing, soon_shows }
 import ./main { play }
@@ -74,8 +74,7 @@ fn add_bo(availability: Availability) -> Text {
     bo.client.send(Server.players.set_on_break(bo.id, availability is :on_break))
   }
 
-  roster = host.send(Server.players.roster())
-  copy (roster.first_where(it => it.name == "Bo") else panic("he was just added")).id
+  player_id_of(host, "Bo")
 }
 
 test "only a button that says so gives a result, and Enter at most sends a challenge" {

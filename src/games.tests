@@ -85,7 +85,7 @@ test "a report that has been taken back or replaced can't be confirmed from an o
     confirming = Server.games.answer(ann.id, Seen.of(seen), :concede)
     answer_game(ann, bo, :withdraw)
     expect bo.client.send(confirming) fails e and e.message == "That game has been called off."
-    ann.client.send(Server.games.report(bo.id, "Bocce", :won))
+    report_game(ann, bo, :won, at: "Bocce")
     expect bo.client.send(confirming) fails e and e.message.contains("changed since you saw it")
     expect stage_between(bo, ann) == :reported(:odd)
   })

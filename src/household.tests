@@ -1,13 +1,13 @@
 // How a household grows, moves and shrinks.
-import calls { Edit }
 import tasks
-import server/scenarios { TestClient }
-import ../share/street { HouseNumber }
+import server/scenarios
 import ./afternoon
 import ./games
 import ./helpers/accounts { joined }
-import ./helpers/neighbors { Families, add_ward, families }
-import ./helpers/playing { beat, stage_between }
+import ./helpers/neighbors {
+  Families, add_ward, edit_details, editing_details, families, roster_of,
+}
+import ./helpers/playing { beat, report_game, stage_between }
 import ./main { play }
 import ./people
 import ./players
@@ -15,17 +15,7 @@ import ./roster
 
 with scenarios
 
-fn houses(client: TestClient) -> Text {
-  client.send(Server.players.roster()).map(it => "{it.name} {it.house}").join(", ")
-}
-
 const at_first = "Ann 1, Kit 1, Bo 2, Max 2, Cy 3, Di 4"
-
-fn move(client: TestClient, id: Text, house: HouseNumber, new_name: UserName? = none) {
-  saved = client.send(Server.players.details(id))
-  edited = Details { ..saved, house, name: new_name else saved.name }
-  _ = client.send(Server.players.update(id, Edit.of(saved, edited)))
-}
 
 test "a player adds up to eight others, under names that are free at their house" {
   play(() => {
@@ -34,7 +24,7 @@ test "a player adds up to eight others, under names that are free at their house
       and e.message.starts_with("There's already a Kit at number 1.")
     expect joined("Eve").send(Server.household.add("Lu", "")) fails e
       and e.message.contains("Join a side first")
-    expect houses(admin) == at_first
+    expect roster_of(admin) == at_first
 
     for i in 0..7 { _ = add_ward(ann, "Child {i}") }
     expect add_ward(ann, "Lu") fails e
@@ -49,33 +39,35 @@ test "a household moves together or not at all" {
   play(() => {
     Families { admin, ann, bo, di, kit, .. } = families()
     mover = if is_by_host { admin } else { ann.client }
-    move(mover, ann.id, 6)
-    expect houses(admin) == "Bo 2, Max 2, Cy 3, Di 4, Ann 6, Kit 6"
-    move(mover, ann.id, 1)
-    expect move(mover, kit.id, 5) fails e
+    edit_details(ann, house: 6, editor: mover)
+    expect roster_of(admin) == "Bo 2, Max 2, Cy 3, Di 4, Ann 6, Kit 6"
+    edit_details(ann, house: 1, editor: mover)
+    expect edit_details(kit, house: 5, editor: mover) fails e
       and e.message == "Kit lives with Ann, and can't be moved alone."
 
     ann.client.send(Server.games.challenge(di.id, "Kubb", kit.id))
-    expect move(mover, ann.id, 6) fails e and e.message.ends_with("or a challenge. Kit has one.")
+    expect edit_details(ann, house: 6, editor: mover) fails e
+      and e.message.ends_with("or a challenge. Kit has one.")
     admin.send(Server.roster.add(Details { name: "Kit", house: 7, look_for: "" }))
-    expect move(mover, ann.id, 7) fails e
+    expect edit_details(ann, house: 7, editor: mover) fails e
       and e.message.starts_with("There's already a Kit at number 7.")
-    expect move(mover, ann.id, 9, new_name: "KIT") fails e and e.message.contains("Kit's name")
-    expect houses(admin) == "{at_first}, Kit 7"
+    expect edit_details(ann, name: "KIT", house: 9, editor: mover) fails e
+      and e.message.contains("Kit's name")
+    expect roster_of(admin) == "{at_first}, Kit 7"
 
-    move(mover, ann.id, 5)
-    expect houses(admin) == "Bo 2, Max 2, Cy 3, Di 4, Ann 5, Kit 5, Kit 7"
+    edit_details(ann, house: 5, editor: mover)
+    expect roster_of(admin) == "Bo 2, Max 2, Cy 3, Di 4, Ann 5, Kit 5, Kit 7"
     expect stage_between(kit, di) == :challenged(:odd)
     beat(ann, bo)
-    expect move(mover, ann.id, 6) fails e and e.message.ends_with("Ann has one.")
+    expect edit_details(ann, house: 6, editor: mover) fails e
+      and e.message.ends_with("Ann has one.")
   })
 }
 
 test "someone who is added just as their household moves ends up at its house" {
   play(() => {
     Families { admin, ann, .. } = families()
-    saved = Details { name: "Ann", house: 1, look_for: "" }
-    moving = Server.players.update(ann.id, Edit.of(saved, Details { ..saved, house: 6 }))
+    moving = editing_details(ann, house: 6)
     simulate(only: [], () => {
       replies = tasks.map_index(2, i => {
         if i == 0 {
@@ -86,7 +78,7 @@ test "someone who is added just as their household moves ends up at its house" {
       })
 
       expect replies.map(reply => reply.status()) == [200, 200]
-      expect houses(admin) == "Bo 2, Max 2, Cy 3, Di 4, Ann 6, Kit 6, Lu 6"
+      expect roster_of(admin) == "Bo 2, Max 2, Cy 3, Di 4, Ann 6, Kit 6, Lu 6"
     })
   })
 }
@@ -95,17 +87,17 @@ test "a guardian removes a ward who has no game, and can't be removed before the
   play(() => {
     Families { admin, ann, bo, di, kit, max, .. } = families()
     expect admin.send(Server.roster.remove(ann.id)) fails e and e.message.contains("look after")
-    di.client.send(Server.games.report(kit.id, "Darts", :won))
+    report_game(di, kit, :won, at: "Darts")
     expect ann.client.send(Server.household.remove(kit.id)) fails e
       and e.message == "Kit has a game or a challenge, so can't be removed."
     for id in [copy max.id, copy ann.id, "nobody"] {
       expect ann.client.send(Server.household.remove(id)) fails e and e.kind is :forbidden
     }
 
-    expect houses(admin) == at_first
+    expect roster_of(admin) == at_first
     bo.client.send(Server.household.remove(max.id))
     admin.send(Server.roster.remove(bo.id))
-    expect houses(admin) == "Ann 1, Kit 1, Cy 3, Di 4"
+    expect roster_of(admin) == "Ann 1, Kit 1, Cy 3, Di 4"
   })
 }
 

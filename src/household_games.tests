@@ -3,13 +3,13 @@ import calls { Edit, Seen }
 import server/scenarios
 import ./afternoon
 import ./games
-import ./helpers/neighbors { Families, families }
+import ./helpers/neighbors { Families, editing_details, families }
 import ./helpers/playing { answer_game, game_between, report_game, ruling, score, stage_between }
 import ./household
 import ./main { play }
 import ./party
 import ./people
-import ./players { Details }
+import ./players
 import ./referee { Verdict }
 
 with scenarios
@@ -50,8 +50,7 @@ test "nobody but their guardian plays as a ward" {
       expect replies.all(reply => reply.status() == 403)
     }
 
-    saved = Details { name: "Kit", house: 1, look_for: "" }
-    renaming = Server.players.update(kit.id, Edit.of(saved, Details { ..saved, name: "Kitty" }))
+    renaming = editing_details(kit, name: "Kitty")
     for other in [copy cy.client, copy bo.client, copy di.client] {
       expect other.post_call(renaming).status() == 403
       expect other.post_call(Server.players.set_on_break(kit.id, true)).status() == 403

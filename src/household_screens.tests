@@ -22,8 +22,8 @@ test "two households play their games, and no host does anything" {
     hers.click("Kubb")
     hers.click("Send a challenge")
     expect hers.is_visible("Kit challenged Max to Kubb. Go and find them!")
-    di.client.send(Server.games.report(ann.id, "Bocce", :won))
-    di.client.send(Server.games.report(kit.id, "Darts", :won))
+    report_game(di, ann, :won, at: "Bocce")
+    report_game(di, kit, :won, at: "Darts")
     his = bo.client.open_tab("/")
     expect count_on_play(his) == ["1 waiting for you"]
     expect his.texts(css("[role=tab]")) == ["Bo", "Max 1 waiting for you"]

@@ -6,11 +6,11 @@ import server/scenarios
 import ../share/street { HouseNumber }
 import ./games
 import ./helpers/accounts { joined, signed_in }
-import ./helpers/neighbors { Resident, add_ward, resident }
+import ./helpers/neighbors { Resident, add_ward, edit_details, resident }
 import ./helpers/playing { answer_game, report_game }
 import ./main { play }
 import ./party
-import ./players { Details }
+import ./players
 
 with scenarios, test_tabs
 
@@ -22,9 +22,7 @@ fn longest(size: Int) -> Text { "W".repeat(size) }
 test "a long name doesn't push the answers to a report off a phone" {
   play(() => {
     (ann, bo) = (resident("Ann", 1), resident("Bo", 2))
-    saved = Details { name: "Ann", house: 1, look_for: "" }
-    renaming = Edit.of(saved, Details { ..saved, name: longest(100) })
-    _ = ann.client.send(Server.players.update(ann.id, renaming))
+    edit_details(ann, name: longest(100))
     report_game(ann, bo, :won)
     tab = bo.client.open_tab("/")
     tab.resize(phone_width, 800)
@@ -35,9 +33,7 @@ test "a long name doesn't push the answers to a report off a phone" {
 
 fn wordy_resident(name: Str, house: HouseNumber) -> Resident {
   player = resident(name, house)
-  saved = player.client.send(Server.players.details(player.id))
-  wordy = Details { name: longest(100), house, look_for: longest(80) }
-  _ = player.client.send(Server.players.update(player.id, Edit.of(saved, wordy)))
+  edit_details(player, name: longest(100), look_for: longest(80))
   player
 }
 
@@ -55,13 +51,13 @@ test "every screen fits its window, with the longest names, games and notes" {
     [challenger, reporter, doubter, denied, loser, resting, stranger] =
       rivals else panic("there are seven")
     challenger.client.send(Server.games.challenge(me.id, longest(40)))
-    reporter.client.send(Server.games.report(me.id, longest(40), :won))
-    me.client.send(Server.games.report(doubter.id, longest(40), :won))
+    report_game(reporter, me, :won, at: longest(40))
+    report_game(me, doubter, :won, at: longest(40))
     answer_game(doubter, me, :contest)
-    denied.client.send(Server.games.report(me.id, longest(40), :won))
+    report_game(denied, me, :won, at: longest(40))
     answer_game(me, denied, :deny)
     _ = me.client.send(Server.games.tell_hosts(denied.id, Edit.of("", longest(500))))
-    loser.client.send(Server.games.report(me.id, longest(40), :lost))
+    report_game(loser, me, :lost, at: longest(40))
     _ = wordy_resident("Namesake", 1)
     resting.client.send(Server.players.set_on_break(resting.id, true))
     _ = host.send(Server.party.rename(Edit.of("Our block party", longest(60))))

@@ -1,12 +1,11 @@
 // Two players can't have the same name at the same house.
-import calls { Edit }
 import tasks
 import test_tabs { BrowserTab, css }
-import server/scenarios { TestClient }
+import server/scenarios
 import ../share/street { HouseNumber }
 import ./games
 import ./helpers/accounts { invited, joined, signed_in }
-import ./helpers/neighbors { four_neighbors, move_in }
+import ./helpers/neighbors { edit_details, four_neighbors, move_in, roster_of }
 import ./helpers/playing { score }
 import ./main { play }
 import ./people
@@ -17,10 +16,6 @@ import ./state { UserName }
 with scenarios, test_tabs
 
 fn details(name: UserName, house: HouseNumber) -> Details { Details { name, house, look_for: "" } }
-
-fn roster_of(host: TestClient) -> List<Text> {
-  host.send(Server.players.roster()).map(player => "{player.name} {player.house}")
-}
 
 fn is_refused(tab: BrowserTab, start: Str) -> Bool {
   tab.is_visible(
@@ -41,7 +36,7 @@ test "someone whom a host has added can't join again, and score twice against on
     tab.type("Your name", " gran  LEE ")
     tab.type("How can people spot you? (optional)", "Sun hat")
     tab.click("Join the Evens")
-    expect roster_of(host) == ["Ann 1", "Bo 2", "Cy 3", "Di 4", "Gran Lee 12"] and score() == (0, 1)
+    expect roster_of(host) == "Ann 1, Bo 2, Cy 3, Di 4, Gran Lee 12" and score() == (0, 1)
     expect is_refused(tab, "There's already a Gran Lee at number 12.")
     expect tab.value("Your name") == " gran  LEE " and tab.value("House number") == "12"
     expect tab.value("How can people spot you? (optional)") == "Sun hat"
@@ -50,7 +45,7 @@ test "someone whom a host has added can't join again, and score twice against on
     tab.type("Your name", "Gran Lee Jr")
     tab.click("Join the Evens")
     joined("Other").send(Server.players.join(details("Gran Lee", 14)))
-    expect roster_of(host)[4..] == ["Gran Lee 12", "Gran Lee Jr 12", "Gran Lee 14"]
+    expect roster_of(host) == "Ann 1, Bo 2, Cy 3, Di 4, Gran Lee 12, Gran Lee Jr 12, Gran Lee 14"
   })
 }
 
@@ -83,12 +78,12 @@ test "nobody is added, moved or renamed to be the same as another player" {
     expect is_refused(hers, already)
     expect hers.value("Name") == "Bo" and hers.value("House number") == "2"
 
-    _ = bo.client.send(Server.players.update(bo.id, Edit.of(details("Bo", 2), details("BO", 2))))
-    expect roster_of(host) == ["Ann 1", "BO 2", "Cy 3", "Di 4", "Bo 6"]
+    edit_details(bo, name: "BO")
+    expect roster_of(host) == "Ann 1, BO 2, Cy 3, Di 4, Bo 6"
 
     host.send(Server.roster.remove(host.send(Server.players.roster())[4].id))
     host.send(Server.roster.add(details("Bo", 6)))
-    expect roster_of(host) == ["Ann 1", "BO 2", "Cy 3", "Di 4", "Bo 6"]
+    expect roster_of(host) == "Ann 1, BO 2, Cy 3, Di 4, Bo 6"
   })
 }
 
@@ -100,7 +95,7 @@ test "a refused form is taken once just its house number is put right" {
     add_by_form(desk, "Bo", "2")
     desk.type("House number", "6")
     desk.click("Add")
-    expect roster_of(host)[4..] == ["Bo 6"]
+    expect roster_of(host) == "Ann 1, Bo 2, Cy 3, Di 4, Bo 6"
   })
 }
 
@@ -116,7 +111,7 @@ test "when someone joins just as a host adds them, only one is taken" {
       replies = tasks.map_index(2, i => attempts[i].0.post_call(attempts[i].1))
       expect replies.map(reply => reply.status()).sorted() == [200, 400]
       expect replies.any(reply => reply.contains("already a Eve at number 7."))
-      expect roster_of(host) == ["Ann 1", "Bo 2", "Cy 3", "Di 4", "Eve 7"]
+      expect roster_of(host) == "Ann 1, Bo 2, Cy 3, Di 4, Eve 7"
     })
   })
 }
@@ -129,6 +124,6 @@ test "inviting a player again doesn't rename them" {
     host.send(Server.roster.add(details("Gran", 1)))
     expect host.post_call(Server.people.invite("Gran", "ann@example.com", :resident)).status()
       == 409
-    expect roster_of(host) == ["Gran 1", "ann 1"]
+    expect roster_of(host) == "Gran 1, ann 1"
   })
 }

@@ -1,6 +1,5 @@
 // Parties that earlier releases saved. The first let two players share a name and a house, and
 // neither had households.
-import calls { Edit }
 import server/members
 import server/private_rows { Private }
 import server/rules
@@ -10,11 +9,11 @@ import server/store
 import ../share/game { LawnGame, Stage }
 import ../share/street { HouseNumber }
 import ./helpers/accounts { signed_in }
-import ./helpers/neighbors { Resident, add_ward }
+import ./helpers/neighbors { Resident, add_ward, edit_details, roster_of }
 import ./helpers/playing { beat, report_game, ruling, score }
 import ./main
 import ./pair { Pair }
-import ./players { Details }
+import ./players
 import ./referee
 import ./state { Denial, LookFor, Note, UserName }
 
@@ -114,27 +113,19 @@ fn player(login: Str) -> Resident {
   Resident { id: listed.id, client }
 }
 
-fn change_details(who: Resident, change: fn(edit Details)) {
-  saved = who.client.send(Server.players.details(who.id))
-  var edited = copy saved
-  change(edit edited)
-  _ = who.client.send(Server.players.update(who.id, Edit.of(saved, edited)))
-}
-
 test "a party with two players called Bo at 2 still opens, and they can carry on" with scenarios {
   login = each("bo1", "bo2")
   scenarios.run(serve_older_party, () => {
     (ann, bo) = (player("ann"), player(login))
-    expect ann.client.send(Server.players.roster()).map(it => "{it.name} {it.house}")
-      == ["Ann 1", "Bo 2", "Bo 2"]
+    expect roster_of(ann.client) == "Ann 1, Bo 2, Bo 2"
     beat(bo, ann)
     expect score() == (0, 1)
 
-    change_details(bo, details => { details.look_for = "Red hat" })
+    edit_details(bo, look_for: "Red hat")
     bo.client.send(Server.players.set_on_break(bo.id, true))
-    expect change_details(bo, details => { details.name = "BO" }) fails e and e.kind is :invalid
-    change_details(bo, details => { details.name = "Bo Jr" })
-    expect change_details(bo, details => { details.name = "Bo" }) fails e
+    expect edit_details(bo, name: "BO") fails e and e.kind is :invalid
+    edit_details(bo, name: "Bo Jr")
+    expect edit_details(bo, name: "Bo") fails e
       and e.message.starts_with("There's already a Bo at number 2.")
     saved = bo.client.send(Server.players.me()).player else panic("he's still on the roster")
     expect saved.name == "Bo Jr" and saved.look_for == "Red hat" and saved.is_on_break

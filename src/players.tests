@@ -4,7 +4,7 @@ import server/scenarios { anonymous }
 import ./afternoon
 import ./games
 import ./helpers/accounts { join_by_form, joined, signed_in }
-import ./helpers/neighbors { resident }
+import ./helpers/neighbors { editing_details, resident }
 import ./helpers/playing { beat, score }
 import ./helpers/screens { facing, suggested }
 import ./main { play }
@@ -65,8 +65,7 @@ test "a player can correct their house number, but not change sides once they've
 test "a player can't slip across the street just as a game with them is reported" with scenarios {
   play(() => {
     (ann, bo) = (resident("Ann", 1), resident("Bo", 2))
-    saved = Details { name: "Ann", house: 1, look_for: "" }
-    moving = Server.players.update(ann.id, Edit.of(saved, Details { ..saved, house: 4 }))
+    moving = editing_details(ann, house: 4)
     losing = Server.games.report(ann.id, "Bocce", :lost)
     simulate(only: [], () => {
       replies = tasks.map_index(2, i => {
@@ -83,8 +82,7 @@ test "a player can't slip across the street just as a game with them is reported
 test "only a host can change someone else's details" with scenarios {
   play(() => {
     (ann, bo) = (resident("Ann", 1), resident("Bo", 2))
-    saved = ann.client.send(Server.players.details(ann.id))
-    renaming = Server.players.update(ann.id, Edit.of(saved, Details { ..saved, name: "Annie" }))
+    renaming = editing_details(ann, name: "Annie")
     expect bo.client.send(renaming) fails e and e.kind is :forbidden
     expect bo.client.send(Server.players.set_on_break(ann.id, true)) fails e
       and e.kind is :forbidden

@@ -5,7 +5,7 @@ import server/scenarios { wait }
 import ./games
 import ./helpers/neighbors { Families, Resident, families }
 import ./helpers/playing {
-  answer_game, deny_and_take_back, game_between, say_won, score, stage_between, start_dispute,
+  answer_game, deny_and_take_back, game_between, report_game, score, stage_between, start_dispute,
 }
 import ./helpers/screens { cancel, question, soon_shows }
 import ./main { play }
@@ -34,7 +34,7 @@ test "a second tap on an answer doesn't confirm the next neighbor's report" {
   gap = each(600ms, 1s)
   play(() => {
     Families { ann, bo, cy, .. } = families()
-    for winner in [copy ann, copy cy] { say_won(winner, bo, "Kubb") }
+    for winner in [copy ann, copy cy] { report_game(winner, bo, :won, at: "Kubb") }
     tap_twice(on_phone(bo), "Yes, Ann won", gap)
     expect stage_between(cy, bo) == :reported(:odd)
   })
@@ -53,7 +53,7 @@ test "each answer asks about its own reporter, and is refused if the report has 
   delay = each(0s, 15s)
   play(() => {
     Families { admin, ann, bo, cy, .. } = families()
-    for winner in [copy ann, copy cy] { say_won(winner, bo, "Kubb") }
+    for winner in [copy ann, copy cy] { report_game(winner, bo, :won, at: "Kubb") }
     tab = on_phone(bo)
     tab.click("Yes, Ann won")
     expect question(tab).starts_with("Did Ann win your first game?")
@@ -80,7 +80,7 @@ test "each answer asks about its own reporter, and is refused if the report has 
     tab.click("Yes, Cy won")
     answer_game(cy, bo, :withdraw)
     wait(delay)
-    say_won(cy, bo, "Darts")
+    report_game(cy, bo, :won, at: "Darts")
     wait(delay)
     tab.click("Give them the point")
     expect tab.screen().contains("That game has changed since you saw it.") and score() == (1, 0)
@@ -143,7 +143,7 @@ test "the first question about a point that follows a denial is its warning" {
     if is_challenge {
       bo.client.send(Server.games.challenge(ann.id, "Kubb"))
     } else {
-      say_won(ann, bo, "Kubb")
+      report_game(ann, bo, :won, at: "Kubb")
     }
 
     desk = admin.open_tab("/host?tab=games")
@@ -163,7 +163,7 @@ test "the first question about a point that follows a denial is its warning" {
 test "a host is still warned of a denial that comes while they're being asked" {
   play(() => {
     Families { admin, ann, bo, kit, .. } = families()
-    say_won(ann, bo, "Kubb")
+    report_game(ann, bo, :won, at: "Kubb")
     desk = admin.open_tab("/host")
     desk.click("Point to Ann")
     deny_and_take_back(kit, bo)
@@ -177,7 +177,7 @@ test "a host is still warned of a denial that comes while they're being asked" {
 test "an accepted answer is saved once, whatever the network does" {
   play(() => {
     Families { ann, bo, .. } = families()
-    say_won(ann, bo, "Kubb")
+    report_game(ann, bo, :won, at: "Kubb")
     tab = bo.client.open_tab("/street/{ann.id}")
     tab.click("Yes, Ann won")
     tab.set_network(each(:lost_request(1), :lost_reply(1), :late_request(5s)))

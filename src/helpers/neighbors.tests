@@ -4,7 +4,7 @@ import server/scenarios { TestClient }
 import ../../share/street { HouseNumber }
 import ../account { UserName }
 import ../household
-import ../players { Details }
+import ../players { Details, LookFor }
 import ../roster { Care }
 import ./accounts { joined, signed_in }
 
@@ -60,4 +60,39 @@ pub fn handing_on(id: Text, from: Text?, to: Text?) -> ExportCall<Care> {
 pub fn player_id_of(client: TestClient, name: Str) -> Text {
   everyone = client.send(Server.players.roster())
   copy (everyone.first_where(it => it.name == name) else panic("they aren't listed")).id
+}
+
+// Each player's name and house, in the roster's order, as in "Ann 1, Bo 2".
+pub fn roster_of(client: TestClient) -> Text {
+  client.send(Server.players.roster()).map(player => "{player.name} {player.house}").join(", ")
+}
+
+// Changes the details that are given. It's done from the player's own phone, unless `editor` says
+// whose.
+pub fn edit_details(
+  player: Resident,
+  name: UserName? = none,
+  house: HouseNumber? = none,
+  look_for: LookFor? = none,
+  editor: TestClient? = none,
+) {
+  client = editor else player.client
+  _ = client.send(editing_details(Resident { ..player, client }, name, house, look_for))
+}
+
+// Returns the call for that, from a form that was opened just now.
+pub fn editing_details(
+  player: Resident,
+  name: UserName? = none,
+  house: HouseNumber? = none,
+  look_for: LookFor? = none,
+) -> ExportCall<Details> {
+  saved = player.client.send(Server.players.details(player.id))
+  edited = Details {
+    name: name else saved.name,
+    house: house else saved.house,
+    look_for: look_for else saved.look_for,
+  }
+
+  Server.players.update(player.id, Edit.of(saved, edited))
 }

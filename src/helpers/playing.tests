@@ -1,18 +1,19 @@
 // Plays and settles a scene's games by calling the server, and reads the score.
 import calls { ExportCall, Seen }
 import server/scenarios { TestClient, anonymous }
-import ../../share/game { Game, Stage }
+import ../../share/game { Game, LawnGame, Stage }
 import ../games { Answer, Outcome }
 import ../referee { Report, Verdict }
 import ../scores { Score }
 import ./neighbors { Resident }
 
-pub fn report_game(player: Resident, opponent: Resident, outcome: Outcome) {
-  player.client.send(Server.games.report(opponent.id, "Cornhole", outcome, player.ward_id))
-}
-
-pub fn say_won(winner: Resident, loser: Resident, lawn_game: Text) {
-  winner.client.send(Server.games.report(loser.id, lawn_game, :won, winner.ward_id))
+pub fn report_game(
+  player: Resident,
+  opponent: Resident,
+  outcome: Outcome,
+  at: LawnGame = "Cornhole",
+) {
+  player.client.send(Server.games.report(opponent.id, at, outcome, player.ward_id))
 }
 
 // Scores a point for the winner's side.
@@ -25,7 +26,7 @@ pub fn answer_game(player: Resident, opponent: Resident, choice: Answer) {
 
 pub fn start_dispute(reporter: Resident, objector: Resident) {
   report_game(reporter, objector, :won)
-  objector.client.send(Server.games.report(reporter.id, "Bocce", :won))
+  report_game(objector, reporter, :won, at: "Bocce")
 }
 
 pub fn deny_and_take_back(reporter: Resident, denier: Resident) {
