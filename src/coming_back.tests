@@ -1,5 +1,4 @@
 // A player leaves the roster, and someone comes to have their name and house.
-import tasks
 import test_tabs { css }
 import server/scenarios { anonymous, kill, start }
 import ./helpers/accounts { signed_in }
@@ -7,6 +6,7 @@ import ./helpers/neighbors {
   Families, Resident, add_ward, edit_details, families, handing_on, player_id_of, resident,
 }
 import ./helpers/playing { deny_and_take_back, report_game, score }
+import ./helpers/races { race, statuses }
 import ./helpers/screens { denied_before, evens_corners, unanswered }
 import ./household
 import ./main { play }
@@ -161,17 +161,13 @@ test "a name that's added just as its player is removed is either refused or car
     Families { admin, ann, bo, kit, .. } = families()
     deny_and_take_back(kit, bo)
     al = resident("Al", 1)
-    attempts = [
-      (copy ann.client, Server.household.remove(kit.id)),
-      (copy al.client, Server.household.add("Kit", "")),
-    ]
-
-    simulate(only: [], () => {
-      statuses = tasks.map_index(2, i => attempts[i].0.post_call(attempts[i].1).status())
-      expect statuses[0] == 200 and statuses[1] is 200 | 400
+    removing = ann.client.new_call(Server.household.remove(kit.id))
+    adding = al.client.new_call(Server.household.add("Kit", ""))
+    race([removing, adding], replies => {
+      expect statuses(replies) is [200, 200 | 400]
       report_game(al, bo, :won)
       expect admin.send(Server.referee.matches()).map(it => it.was_denied_before)
-        == [statuses[1] == 200]
+        == [replies[1].status() == 200]
     })
   })
 }

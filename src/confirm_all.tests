@@ -1,5 +1,4 @@
 // A host confirms the waiting reports in one go.
-import tasks
 import server/scenarios { kill, start }
 import ./games
 import ./helpers/accounts { invited }
@@ -8,6 +7,7 @@ import ./helpers/playing {
   answer_game, beat, confirming, deny_and_take_back, every_game, report_game, ruling, score,
   stage_between, start_dispute,
 }
+import ./helpers/races { race, statuses }
 import ./main { play }
 import ./referee
 
@@ -94,15 +94,12 @@ test "when two hosts confirm all as a loser objects, each report is decided once
     report_game(ann, bo, :won)
     report_game(di, cy, :won)
     (hosts, call) = ([copy admin, invited("hal", :host).0], confirming(admin))
-    simulate(only: [], () => {
-      counts = tasks.map_index(3, i => {
-        if i < 2 { return Int(hosts[i].send(call)) }
-        _ = bo.client.post_call(Server.games.report(ann.id, "Bocce", :won))
-        0
-      })
-
+    objecting = bo.client.new_call(Server.games.report(ann.id, "Bocce", :won))
+    race(hosts.map(host => host.new_call(call)) + [objecting], replies => {
+      expect statuses(replies[..2]) == [200, 200]
+      confirmed = replies[..2].sum(reply => reply.int_at(""))
       is_disputed = stage_between(ann, bo) is some(:disputed(_, _))
-      expect (counts.sum(), score()) == if is_disputed { (1, (0, 1)) } else { (2, (1, 1)) }
+      expect (confirmed, score()) == if is_disputed { (1, (0, 1)) } else { (2, (1, 1)) }
     })
   })
 }

@@ -1,6 +1,5 @@
 // What the hosts are shown of a report, when its loser has denied an earlier one.
 import calls { Edit, Seen }
-import tasks
 import test_tabs { BrowserTab, css }
 import server/scenarios { kill, start }
 import ./games
@@ -9,6 +8,7 @@ import ./helpers/neighbors { Families, Resident, add_ward, families, four_neighb
 import ./helpers/playing {
   answer_game, deny_and_take_back, game_between, report_game, ruling, score, unsettled,
 }
+import ./helpers/races { race, statuses }
 import ./helpers/screens { denied_before, evens_corners, record_by_form }
 import ./household
 import ./main { play }
@@ -121,15 +121,11 @@ test "a denial that's sent just as the report is taken back is either refused or
     (host, (ann, bo, _, _)) = (signed_in("admin"), four_neighbors())
     report_game(ann, bo, :won)
     seen = Seen.of(game_between(ann, bo) else panic("she has just reported it"))
-    attempts = [
-      (copy bo.client, Server.games.answer(ann.id, seen, :deny)),
-      (copy ann.client, Server.games.answer(bo.id, seen, :withdraw)),
-    ]
-
-    simulate(only: [], () => {
-      statuses = tasks.map_index(2, i => attempts[i].0.post_call(attempts[i].1).status())
-      expect statuses.count(status => status == 200) == 1
-      is_denied = statuses[0] == 200
+    denying = bo.client.new_call(Server.games.answer(ann.id, seen, :deny))
+    taking_back = ann.client.new_call(Server.games.answer(bo.id, seen, :withdraw))
+    race([denying, taking_back], replies => {
+      expect statuses(replies).count(status => status == 200) == 1
+      is_denied = replies[0].status() == 200
       if is_denied { answer_game(ann, bo, :withdraw) }
       report_game(ann, bo, :won)
       expect host.send(Server.referee.matches()).map(it => it.was_denied_before) == [is_denied]

@@ -1,9 +1,9 @@
 // These scenes call the server directly, as anyone could.
-import tasks
 import server/scenarios { anonymous, kill, start }
 import ./helpers/accounts { joined }
 import ./helpers/neighbors { resident }
 import ./helpers/playing { answer_game, beat, game_between, report_game, stage_between }
+import ./helpers/races { race, statuses }
 import ./main { play }
 
 with scenarios
@@ -57,20 +57,21 @@ test "when both report at once, they make one result or one dispute" {
   outcomes = [each(Outcome.won, Outcome.lost), each(Outcome.won, Outcome.lost)]
   play(() => {
     pair = [resident("Ann", 1), resident("Bo", 2)]
-    simulate(only: [], () => {
-      statuses = tasks.map_index(2, i => {
-        pair[i].client.post_call(Server.games.report(pair[1 - i].id, "Bocce", outcomes[i])).status()
-      })
-
+    reports = List.filled_by(
+      2,
+      i => pair[i].client.new_call(Server.games.report(pair[1 - i].id, "Bocce", outcomes[i])),
+    )
+    race(reports, replies => {
       stage = stage_between(pair[0], pair[1]) else panic("one report is always taken")
       expect stage_between(pair[1], pair[0]) == stage
       match (outcomes[0], outcomes[1]) {
-        (:won, :won) => expect stage is :disputed(_, :also_won(_)) and statuses == [200, 200]
+        (:won, :won) =>
+          expect stage is :disputed(_, :also_won(_)) and statuses(replies) == [200, 200]
         (:won, :lost) => expect stage == :won(:odd, :loser)
         (:lost, :won) => expect stage == :won(:even, :loser)
         (:lost, :lost) => {
-          expect statuses.count(status => status == 200) == 1
-          expect stage == :won(if statuses[0] == 200 { :even } else { :odd }, :loser)
+          expect statuses(replies).count(status => status == 200) == 1
+          expect stage == :won(if replies[0].status() == 200 { :even } else { :odd }, :loser)
         }
       }
     })

@@ -1,5 +1,4 @@
 // A host chooses who looks after a player, and everyone is shown who does.
-import tasks
 import test_tabs { css }
 import server/scenarios
 import ./games
@@ -7,6 +6,7 @@ import ./helpers/neighbors {
   Families, Resident, add_gran, add_ward, families, handing_on, resident,
 }
 import ./helpers/playing { answer_game, report_game }
+import ./helpers/races { race, statuses }
 import ./household
 import ./main { play }
 import ./people
@@ -83,17 +83,10 @@ test "when a guardian and a host both fill a household's last place, only one is
   play(() => {
     Families { admin, ann, .. } = families()
     for i in 0..6 { _ = add_ward(ann, "Child {i}") }
-    choosing = handing_on(add_gran(admin), none, ann.id)
-    simulate(only: [], () => {
-      replies = tasks.map_index(2, i => {
-        if i == 0 {
-          admin.post_call(choosing)
-        } else {
-          ann.client.post_call(Server.household.add("Lu", ""))
-        }
-      })
-
-      expect replies.map(reply => reply.status()).sorted() == [200, 400]
+    choosing = admin.new_call(handing_on(add_gran(admin), none, ann.id))
+    adding = ann.client.new_call(Server.household.add("Lu", ""))
+    race([choosing, adding], replies => {
+      expect statuses(replies).sorted() == [200, 400]
       expect admin.send(Server.players.roster()).count(it => it.guardian?.id == ann.id) == 8
     })
   })

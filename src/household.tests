@@ -1,5 +1,4 @@
 // How a household grows, moves and shrinks.
-import tasks
 import server/scenarios
 import ./afternoon
 import ./games
@@ -8,6 +7,7 @@ import ./helpers/neighbors {
   Families, add_ward, edit_details, editing_details, families, roster_of,
 }
 import ./helpers/playing { beat, report_game, stage_between }
+import ./helpers/races { race, statuses }
 import ./main { play }
 import ./people
 import ./players
@@ -67,17 +67,10 @@ test "a household moves together or not at all" {
 test "someone who is added just as their household moves ends up at its house" {
   play(() => {
     Families { admin, ann, .. } = families()
-    moving = editing_details(ann, house: 6)
-    simulate(only: [], () => {
-      replies = tasks.map_index(2, i => {
-        if i == 0 {
-          admin.post_call(moving)
-        } else {
-          ann.client.post_call(Server.household.add("Lu", ""))
-        }
-      })
-
-      expect replies.map(reply => reply.status()) == [200, 200]
+    moving = admin.new_call(editing_details(ann, house: 6))
+    adding = ann.client.new_call(Server.household.add("Lu", ""))
+    race([moving, adding], replies => {
+      expect statuses(replies) == [200, 200]
       expect roster_of(admin) == "Bo 2, Max 2, Cy 3, Di 4, Ann 6, Kit 6, Lu 6"
     })
   })

@@ -1,5 +1,4 @@
 // Two players can't have the same name at the same house.
-import tasks
 import test_tabs { BrowserTab, css }
 import server/scenarios
 import ../share/street { HouseNumber }
@@ -7,6 +6,7 @@ import ./games
 import ./helpers/accounts { invited, joined, signed_in }
 import ./helpers/neighbors { edit_details, four_neighbors, move_in, roster_of }
 import ./helpers/playing { score }
+import ./helpers/races { race, statuses }
 import ./main { play }
 import ./people
 import ./players { Details }
@@ -102,14 +102,10 @@ test "a refused form is taken once just its house number is put right" {
 test "when someone joins just as a host adds them, only one is taken" {
   play(() => {
     (host, eve, _) = (signed_in("admin"), joined("Eve"), four_neighbors())
-    attempts = [
-      (eve, Server.players.join(details("Eve", 7))),
-      (copy host, Server.roster.add(details("Eve", 7))),
-    ]
-
-    simulate(only: [], () => {
-      replies = tasks.map_index(2, i => attempts[i].0.post_call(attempts[i].1))
-      expect replies.map(reply => reply.status()).sorted() == [200, 400]
+    joining = eve.new_call(Server.players.join(details("Eve", 7)))
+    adding = host.new_call(Server.roster.add(details("Eve", 7)))
+    race([joining, adding], replies => {
+      expect statuses(replies).sorted() == [200, 400]
       expect replies.any(reply => reply.contains("already a Eve at number 7."))
       expect roster_of(host) == "Ann 1, Bo 2, Cy 3, Di 4, Eve 7"
     })

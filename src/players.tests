@@ -1,4 +1,3 @@
-import tasks
 import test_tabs { css, open_tab }
 import server/scenarios { anonymous }
 import ./afternoon
@@ -6,6 +5,7 @@ import ./games
 import ./helpers/accounts { join_by_form, joined, signed_in }
 import ./helpers/neighbors { editing_details, resident }
 import ./helpers/playing { beat, score }
+import ./helpers/races { race, statuses }
 import ./helpers/screens { facing, suggested }
 import ./main { play }
 import ./people
@@ -65,15 +65,11 @@ test "a player can correct their house number, but not change sides once they've
 test "a player can't slip across the street just as a game with them is reported" with scenarios {
   play(() => {
     (ann, bo) = (resident("Ann", 1), resident("Bo", 2))
-    moving = editing_details(ann, house: 4)
-    losing = Server.games.report(ann.id, "Bocce", :lost)
-    simulate(only: [], () => {
-      replies = tasks.map_index(2, i => {
-        if i == 0 { ann.client.post_call(moving) } else { bo.client.post_call(losing) }
-      })
-
+    moving = ann.client.new_call(editing_details(ann, house: 4))
+    losing = bo.client.new_call(Server.games.report(ann.id, "Bocce", :lost))
+    race([moving, losing], replies => {
       has_moved = ann.client.send(Server.players.details(ann.id)).house == 4
-      expect replies.map(reply => reply.status()) == if has_moved { [200, 400] } else { [400, 200] }
+      expect statuses(replies) == if has_moved { [200, 400] } else { [400, 200] }
       expect score() == if has_moved { (0, 0) } else { (1, 0) }
     })
   })

@@ -1,13 +1,13 @@
 import calls { Edit }
-import tasks
 import test_tabs { css }
 import server/scenarios { wait }
-import ./games
+import ./games { NoteText }
 import ./helpers/accounts { invited, signed_in }
 import ./helpers/neighbors { move_in, resident }
 import ./helpers/playing {
   answer_game, beat, game_between, report_game, ruling, score, stage_between, start_dispute,
 }
+import ./helpers/races { race, statuses }
 import ./helpers/screens { facing, soon_shows }
 import ./main { play }
 
@@ -92,15 +92,14 @@ test "when two hosts rule and a player concedes all at once, just one of them de
     start_dispute(ann, bo)
     seen = Seen.of(game_between(ann, bo) else panic("it's in dispute"))
     attempts = [
-      (signed_in("admin"), ruling(ann, bo, :point_to(:odd))),
-      (invited("hal", :host).0, ruling(ann, bo, :point_to(:even))),
-      (copy bo.client, Server.games.answer(ann.id, seen, :concede)),
+      signed_in("admin").new_call(ruling(ann, bo, :point_to(:odd))),
+      invited("hal", :host).0.new_call(ruling(ann, bo, :point_to(:even))),
+      bo.client.new_call(Server.games.answer(ann.id, seen, :concede)),
     ]
 
-    simulate(only: [], () => {
-      statuses = tasks.map_index(3, i => attempts[i].0.post_call(attempts[i].1).status())
-      expect statuses.count(status => status == 200) == 1
-      expect score() == if statuses[1] == 200 { (0, 1) } else { (1, 0) }
+    race(attempts, replies => {
+      expect statuses(replies).count(status => status == 200) == 1
+      expect score() == if replies[1].status() == 200 { (0, 1) } else { (1, 0) }
     })
   })
 }
@@ -127,13 +126,9 @@ test "a note that's sent just as the dispute is settled isn't left behind" {
   play(() => {
     (host, ann, bo) = (signed_in("admin"), resident("Ann", 1), resident("Bo", 2))
     start_dispute(ann, bo)
-    settling = ruling(ann, bo, :point_to(:odd))
-    telling = Server.games.tell_hosts(ann.id, Edit.of("", "Her last bag bounced."))
-    simulate(only: [], () => {
-      replies = tasks.map_index(2, i => {
-        if i == 0 { host.post_call(settling) } else { bo.client.post_call(telling) }
-      })
-
+    settling = host.new_call(ruling(ann, bo, :point_to(:odd)))
+    note = Edit.of<NoteText>("", "Her last bag bounced.")
+    race([settling, bo.client.new_call(Server.games.tell_hosts(ann.id, note))], replies => {
       expect replies[0].status() == 200
       expect replies[1].status() == 200 or replies[1].contains("That game isn't in dispute.")
       expect bo.client.send(Server.games.opponent(ann.id)).my_note == ""
