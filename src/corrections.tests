@@ -1,11 +1,43 @@
-// Which lawn game a win is at, when a host corrects a result.
+// A host corrects a result.
 import test_tabs { css }
-import server/scenarios { kill, start }
-import ./helpers/neighbors { Families, Resident, families }
-import ./helpers/playing { answer_game, report_game, ruling }
+import server/scenarios { kill, start, wait }
+import ./helpers/accounts { signed_in }
+import ./helpers/neighbors { Families, Resident, families, resident }
+import ./helpers/playing { answer_game, beat, report_game, ruling, score }
 import ./main { play }
 
 with scenarios, test_tabs
+
+test "overturning a result moves its point, and throwing it out takes the point away" {
+  play(() => {
+    (host, ann, bo) = (signed_in("admin"), resident("Ann", 1), resident("Bo", 2))
+    beat(ann, bo)
+    host.send(ruling(ann, bo, :point_to(:even)))
+    expect score() == (0, 1)
+    host.send(ruling(ann, bo, :throw_out))
+    expect score() == (0, 0)
+  })
+}
+
+test "a host finds a result in the table of games, and overturns it" {
+  play(() => {
+    (ann, bo, di) = (resident("Ann", 1), resident("Bo", 2), resident("Di", 4))
+    beat(bo, ann)
+    wait(5m)
+    report_game(ann, di, :won)
+    desk = signed_in("admin").open_tab("/host")
+    desk.click("All games")
+    expect desk.texts(css("tbody td:nth-child(1)")) == ["Ann (1) and Di (4)", "Ann (1) and Bo (2)"]
+    expect desk.texts(css("tbody td:nth-child(3)")) == ["", "Bo"]
+    expect desk.texts(css("tbody .badge")) == ["Unconfirmed", "Confirmed"]
+
+    desk.click("Review Ann (1) and Bo (2)")
+    desk.click("Point to Ann")
+    desk.click("Yes, give the point")
+    expect desk.texts(css("tbody .badge")) == ["Host's ruling", "Unconfirmed"]
+    expect score() == (1, 0) and desk.count(css("dialog")) == 0
+  })
+}
 
 fn results_for(reader: Resident) -> List<Text> {
   reader.client.open_tab("/scores").texts(css(".latest p"))

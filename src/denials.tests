@@ -1,15 +1,18 @@
-// What the hosts are shown of a report, when its loser has denied an earlier one.
+// Which reports the desk marks, because their loser has denied an earlier one. denial_warning.tests
+// has what a host is asked, and coming_back.tests has the denials of players who were removed.
 import calls { Edit, Seen }
-import test_tabs { BrowserTab, css }
+import test_tabs { css }
 import server/scenarios { kill, start }
 import ./games
 import ./helpers/accounts { signed_in }
-import ./helpers/neighbors { Families, Resident, add_ward, families, four_neighbors }
+import ./helpers/neighbors {
+  Families, Resident, add_ward, families, four_neighbors, handing_on, resident,
+}
 import ./helpers/playing {
   answer_game, deny_and_take_back, game_between, report_game, ruling, score, unsettled,
 }
 import ./helpers/races { race, statuses }
-import ./helpers/screens { denied_before, evens_corners, record_by_form }
+import ./helpers/screens { denied_before, evens_corners, unanswered }
 import ./household
 import ./main { play }
 import ./referee
@@ -84,12 +87,8 @@ test "a past denial isn't a game, and says nothing of anyone's other reports" {
 
     report_game(ann, di, :won)
     report_game(bo, ann, :won)
-    expect signed_in("admin").open_tab("/host").texts(css(".says")) == [
-      "Says they won at Cornhole",
-      "Hasn't answered",
-      "Hasn't answered",
-      "Says they won at Cornhole",
-    ]
+    expect signed_in("admin").open_tab("/host").texts(css(".says"))
+      == ["Says they won at Cornhole", unanswered, unanswered, "Says they won at Cornhole"]
   })
 }
 
@@ -99,20 +98,7 @@ test "a report that's taken back before it's answered leaves no mark" {
     report_game(ann, bo, :won)
     answer_game(ann, bo, :withdraw)
     report_game(ann, bo, :won)
-    expect signed_in("admin").open_tab("/host").texts(css(".even .says")) == ["Hasn't answered"]
-  })
-}
-
-test "a host can't give the point from a screen that was drawn before the denial" {
-  play(() => {
-    (ann, bo, _, _) = four_neighbors()
-    report_game(ann, bo, :won)
-    late_ruling = ruling(ann, bo, :point_to(:odd))
-    answer_game(bo, ann, :deny)
-    answer_game(ann, bo, :withdraw)
-    report_game(ann, bo, :won)
-    expect signed_in("admin").send(late_ruling) fails e and e.message.contains("changed since")
-    expect score() == (0, 0)
+    expect signed_in("admin").open_tab("/host").texts(css(".even .says")) == [unanswered]
   })
 }
 
@@ -150,8 +136,7 @@ test "a denial counts for the whole household, even once its reporter is removed
     report_game(new_kit, di, :won)
     report_game(new_kit, max, :won)
     report_game(cy, bo, :won)
-    expect evens_corners()
-      == [denied_before, denied_before, "Hasn't answered", "Hasn't answered", "Hasn't answered"]
+    expect evens_corners() == [denied_before, denied_before, unanswered, unanswered, unanswered]
   })
 }
 
@@ -166,79 +151,26 @@ test "a denial counts for the household while its dispute is open, whichever rep
   })
 }
 
-fn expect_question_and_cancel(desk: BrowserTab, denier: Str) {
-  expect desk.is_visible("{denier} denied an earlier report")
-  desk.click(css("dialog.confirm button", text: "Cancel"))
-  expect score() == (0, 0)
-}
-
-test "a host is asked before they give the point on a report that follows a denial" {
+test "a ward's denial goes with them, and stays with each household that they leave" {
+  is_open = each(false, true)
   play(() => {
     Families { admin, ann, bo, kit, .. } = families()
-    deny_and_take_back(ann, bo)
+    al = resident("Al", 1)
     report_game(kit, bo, :won)
-    desk = admin.open_tab("/host")
-    desk.click("Point to Kit")
-    expect_question_and_cancel(desk, "Bo")
-    desk.click("Point to Kit")
-    desk.click("Give it anyway")
-    expect score() == (1, 0)
-  })
-}
+    answer_game(bo, kit, :deny)
+    if not is_open { answer_game(kit, bo, :withdraw) }
+    _ = admin.send(handing_on(kit.id, ann.id, al.id))
+    report_game(ann, bo, :won)
+    report_game(al, bo, :won)
+    expect admin.send(Server.referee.matches()).count(it => it.was_denied_before) == 2
 
-test "a host is asked before they record such a win, or give it on a challenge" {
-  (is_cys_challenge, is_cys_point) = (each(true, false), each(true, false))
-  play(() => {
-    Families { admin, cy, di, .. } = families()
-    deny_and_take_back(cy, di)
-    desk = admin.open_tab("/host?tab=games")
-    desk.click("Record a game")
-    record_by_form(desk, "Cy (3)", "Di (4)")
-    expect_question_and_cancel(desk, "Di")
-    expect desk.value("Which game?") == "Kubb" and desk.value("Winner") == "Cy (3)"
-    desk.click("Cancel")
-
-    (challenger, other) = if is_cys_challenge { (cy, di) } else { (di, cy) }
-    challenger.client.send(Server.games.challenge(other.id, "Bocce"))
-    desk.reload()
-    desk.click("Review Cy (3) and Di (4)")
-    desk.click("Point to Cy")
-    expect_question_and_cancel(desk, "Di")
-    desk.click("Close")
-
-    desk.click("Record a game")
-    if is_cys_point {
-      record_by_form(desk, "Cy (3)", "Di (4)")
-      desk.click("Give it anyway")
-    } else {
-      record_by_form(desk, "Di (4)", "Cy (3)")
+    if is_open {
+      answer_game(Resident { ..kit, client: al.client }, bo, :withdraw)
     }
 
-    expect desk.count(css("dialog")) == 0
-    expect score() == if is_cys_point { (1, 0) } else { (0, 1) }
-  })
-}
-
-test "a host is asked even if the household was denied after their screen was drawn" {
-  play(() => {
-    Families { admin, ann, bo, kit, .. } = families()
-    report_game(ann, bo, :won)
-    late_ruling = ruling(ann, bo, :point_to(:odd))
-    deny_and_take_back(kit, bo)
-    expect admin.send(late_ruling) fails e and e.message == "Bo denied an earlier report"
-    expect score() == (0, 0)
-  })
-}
-
-test "a host's yes doesn't decide a game that changed while they were being asked" {
-  play(() => {
-    (ann, bo, _, _) = four_neighbors()
-    deny_and_take_back(ann, bo)
-    report_game(ann, bo, :won)
-    desk = signed_in("admin").open_tab("/host")
-    desk.click("Point to Ann")
-    answer_game(bo, ann, :deny)
-    desk.click("Give it anyway")
-    expect score() == (0, 0)
+    _ = admin.send(handing_on(kit.id, al.id, none))
+    expect admin.send(Server.referee.matches()).count(it => it.was_denied_before) == 2
+    expect admin.send(Server.referee.record(kit.id, bo.id, "Kubb")) fails e
+      and e.message == "Bo denied an earlier report"
   })
 }

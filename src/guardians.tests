@@ -2,16 +2,13 @@
 import test_tabs { css }
 import server/scenarios
 import ./games
-import ./helpers/neighbors {
-  Families, Resident, add_gran, add_ward, families, handing_on, resident,
-}
-import ./helpers/playing { answer_game, report_game }
+import ./helpers/neighbors { Families, add_gran, add_ward, families, handing_on, resident }
+import ./helpers/playing { answer_game }
 import ./helpers/races { race, statuses }
 import ./household
 import ./main { play }
 import ./people
 import ./players
-import ./referee
 
 with scenarios, test_tabs
 
@@ -89,29 +86,5 @@ test "when a guardian and a host both fill a household's last place, only one is
       expect statuses(replies).sorted() == [200, 400]
       expect admin.send(Server.players.roster()).count(it => it.guardian?.id == ann.id) == 8
     })
-  })
-}
-
-test "a ward's denial goes with them, and stays with each household that they leave" {
-  is_open = each(false, true)
-  play(() => {
-    Families { admin, ann, bo, kit, .. } = families()
-    al = resident("Al", 1)
-    report_game(kit, bo, :won)
-    answer_game(bo, kit, :deny)
-    if not is_open { answer_game(kit, bo, :withdraw) }
-    _ = admin.send(handing_on(kit.id, ann.id, al.id))
-    report_game(ann, bo, :won)
-    report_game(al, bo, :won)
-    expect admin.send(Server.referee.matches()).count(it => it.was_denied_before) == 2
-
-    if is_open {
-      answer_game(Resident { ..kit, client: al.client }, bo, :withdraw)
-    }
-
-    _ = admin.send(handing_on(kit.id, al.id, none))
-    expect admin.send(Server.referee.matches()).count(it => it.was_denied_before) == 2
-    expect admin.send(Server.referee.record(kit.id, bo.id, "Kubb")) fails e
-      and e.message == "Bo denied an earlier report"
   })
 }

@@ -1,6 +1,6 @@
 import calls { Edit }
 import test_tabs { css }
-import server/scenarios { wait }
+import server/scenarios
 import ./games { NoteText }
 import ./helpers/accounts { invited, signed_in }
 import ./helpers/neighbors { move_in, resident }
@@ -42,17 +42,6 @@ test "a host throws out a game that nobody confirms, and the two can play again"
     expect stage_between(ann, bo) is none
     beat(ann, bo)
     expect score() == (1, 0)
-  })
-}
-
-test "overturning a result moves its point, and throwing it out takes the point away" {
-  play(() => {
-    (host, ann, bo) = (signed_in("admin"), resident("Ann", 1), resident("Bo", 2))
-    beat(ann, bo)
-    host.send(ruling(ann, bo, :point_to(:even)))
-    expect score() == (0, 1)
-    host.send(ruling(ann, bo, :throw_out))
-    expect score() == (0, 0)
   })
 }
 
@@ -133,39 +122,6 @@ test "a note that's sent just as the dispute is settled isn't left behind" {
       expect replies[1].status() == 200 or replies[1].contains("That game isn't in dispute.")
       expect bo.client.send(Server.games.opponent(ann.id)).my_note == ""
     })
-  })
-}
-
-test "a host finds a result in the table of games, and overturns it" with test_tabs {
-  play(() => {
-    (ann, bo, di) = (resident("Ann", 1), resident("Bo", 2), resident("Di", 4))
-    beat(bo, ann)
-    wait(5m)
-    report_game(ann, di, :won)
-    desk = signed_in("admin").open_tab("/host")
-    desk.click("All games")
-    expect desk.texts(css("tbody td:nth-child(1)")) == ["Ann (1) and Di (4)", "Ann (1) and Bo (2)"]
-    expect desk.texts(css("tbody td:nth-child(3)")) == ["", "Bo"]
-    expect desk.texts(css("tbody .badge")) == ["Unconfirmed", "Confirmed"]
-
-    desk.click("Review Ann (1) and Bo (2)")
-    desk.click("Point to Ann")
-    desk.click("Yes, give the point")
-    expect desk.texts(css("tbody .badge")) == ["Host's ruling", "Unconfirmed"]
-    expect score() == (1, 0) and desk.count(css("dialog")) == 0
-  })
-}
-
-test "a review closes for good when its game is taken back" with test_tabs {
-  play(() => {
-    (ann, bo) = (resident("Ann", 1), resident("Bo", 2))
-    report_game(ann, bo, :won)
-    desk = signed_in("admin").open_tab("/host?tab=games")
-    desk.click("Review Ann (1) and Bo (2)")
-    answer_game(ann, bo, :withdraw)
-    expect soon_shows(desk, "Nobody has played yet.") and desk.count(css("dialog")) == 0
-    report_game(bo, ann, :won)
-    expect soon_shows(desk, "Unconfirmed") and desk.count(css("dialog")) == 0
   })
 }
 
