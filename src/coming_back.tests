@@ -3,9 +3,9 @@ import test_tabs { css }
 import server/scenarios { anonymous, kill, start }
 import ./helpers/accounts { signed_in }
 import ./helpers/neighbors {
-  Families, Resident, add_ward, edit_details, families, handing_on, player_id_of, resident,
+  Families, Resident, add_ward, edit_details, families, handing_on, move_in, player_id_of, resident,
 }
-import ./helpers/playing { deny_and_take_back, report_game, score }
+import ./helpers/playing { answer_game, deny_and_take_back, report_game, score }
 import ./helpers/races { race, statuses }
 import ./helpers/screens { denied_before, evens_corners, unanswered }
 import ./household
@@ -153,6 +153,49 @@ test "someone who takes a removed player's name doesn't get the denials that cam
     other_cy = add_ward(resident("Al", 3), "CY")
     for loser in [bo, di] { report_game(other_cy, loser, :won) }
     expect evens_corners() == [denied_before, unanswered]
+  })
+}
+
+test "one player can come to carry both ends of a denial, and leave and come back with them" {
+  play(() => {
+    Families { admin, ann, bo, cy, di, kit, max } = families()
+    deny_and_take_back(kit, max)
+    for ward in [kit, max] { remove(ward) }
+    eve = resident("Kit", 1)
+    edit_details(eve, name: "Max", house: 2)
+    edit_details(eve, name: "Eve", house: 5)
+    admin.send(Server.roster.remove(eve.id))
+    _ = move_in(eve.client, 5)
+
+    new_max = add_ward(bo, "Max")
+    report_game(eve, new_max, :won)
+    report_game(eve, di, :won)
+    report_game(cy, new_max, :won)
+    expect evens_corners() == [denied_before, unanswered, unanswered]
+
+    for loser in [new_max, di] { answer_game(eve, loser, :withdraw) }
+    edit_details(eve, house: 6)
+    for winner in [ann, cy] { report_game(winner, eve, :won) }
+    expect evens_corners() == [unanswered, denied_before, unanswered]
+  })
+}
+
+test "a ward who carries both ends of a denial leaves it with their household" {
+  play(() => {
+    Families { ann, bo, kit, max, .. } = families()
+    deny_and_take_back(kit, max)
+    for ward in [kit, max] { remove(ward) }
+    al = resident("Al", 1)
+    ward = add_ward(al, "Kit")
+    edit_details(al, house: 2)
+    edit_details(ward, name: "Max")
+    edit_details(ward, name: "Eve")
+    remove(ward)
+
+    edit_details(al, house: 1)
+    eve = add_ward(bo, "Eve")
+    for winner in [al, ann, resident("Ed", 5)] { report_game(winner, eve, :won) }
+    expect evens_corners() == [denied_before, denied_before, unanswered]
   })
 }
 

@@ -88,6 +88,26 @@ test "a host is asked before they record such a win, or give it on a challenge" 
   })
 }
 
+test "a card's warning names the winner, and that of Record a game doesn't" {
+  play(() => {
+    Families { admin, ann, bo, kit, .. } = families()
+    deny_and_take_back(ann, bo)
+    report_game(kit, bo, :won)
+    warning = "Bo denied an earlier report Ask them whether this game was played,"
+    desk = admin.open_tab("/host")
+    desk.click("Point to Kit")
+    expect question(desk) == "{warning} before you give Kit the point."
+    desk.click("Give it anyway")
+    expect desk.is_visible("The point goes to the Odds.")
+
+    desk.click("Record a game")
+    record_by_form(desk, "Ann (1)", "Bo (2)")
+    expect question(desk) == "{warning} before you give the point."
+    desk.click("Give it anyway")
+    expect desk.is_visible("The game has been recorded.") and score() == (2, 0)
+  })
+}
+
 test "a host can't give the point from a screen that was drawn before the denial" {
   play(() => {
     (ann, bo, _, _) = four_neighbors()

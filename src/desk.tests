@@ -5,7 +5,7 @@ import ../share/street { HouseNumber }
 import ./games
 import ./helpers/accounts { signed_in }
 import ./helpers/neighbors { Families, families, move_in, resident }
-import ./helpers/playing { Situation, answer_game, beat, report_game, ruling }
+import ./helpers/playing { Situation, answer_game, beat, report_game, ruling, score }
 import ./helpers/screens { cancel, question, soon_shows }
 import ./main { play }
 import ./party
@@ -88,6 +88,25 @@ test "when a player is removed and joins again, only the host opens their detail
 }
 
 // ## What the desk tells a host has to be so
+
+test "a review says how each player stands, from a challenge to a result that's thrown out" {
+  play(() => {
+    Families { admin, di, kit, .. } = families()
+    Situation.challenged.arrange(di, kit)
+    desk = admin.open_tab("/host?tab=games")
+    desk.click("Review Kit (1) and Di (4)")
+    expect desk.texts(css(".says")) == ["Was challenged", "Sent a challenge at Kubb"]
+    desk.click("Point to Kit")
+    desk.click("Yes, give the point")
+
+    desk.click("Review Kit (1) and Di (4)")
+    expect desk.texts(css(".says")) == ["Won at Kubb", "Lost"]
+    expect desk.texts(css("article button")) == ["Point to Di", "Throw it out"]
+    desk.click("Throw it out")
+    desk.click("Yes, throw it out")
+    expect desk.is_visible("The game has been thrown out.") and score() == (0, 0)
+  })
+}
 
 test "a host's desk tells their own game from their household's" {
   play(() => {

@@ -2,10 +2,14 @@
 import test_tabs { BrowserTab, css }
 import server/scenarios { anonymous, becomes_true, kill, start }
 import ./games
+import ./helpers/accounts { signed_in }
 import ./helpers/neighbors { Families, add_gran, add_ward, families, handing_on, resident }
-import ./helpers/playing { answer_game, report_game, score, stage_between, start_dispute }
+import ./helpers/playing {
+  Situation, answer_game, beat, report_game, score, stage_between, start_dispute,
+}
 import ./helpers/screens { facing, play_as, soon_shows, suggested }
 import ./main { play }
+import ./people
 import ./scores
 import ./standings
 
@@ -194,6 +198,49 @@ test "from Play, a player adds someone, keeps their details, and removes them" {
     tab.click("Yes, remove")
     expect tab.texts(css("h1")) == ["Ann, you're pulling for the Odds"]
       and tab.count(css("[role=tab], dialog")) == 0
+  })
+}
+
+test "a household stays on its break when its account is enabled, until each member is back" {
+  play(() => {
+    Families { admin, ann, di, kit, .. } = families()
+    for is_disabled in [true, false] { admin.send(Server.people.set_disabled(ann.id, is_disabled)) }
+    expect admin.open_tab("/host?tab=roster").texts(css("tbody td:nth-child(4)"))[..2]
+      == ["On a break", "On a break"]
+    expect suggested(di.client.open_tab("/")) == ["Cy"]
+    expect facing(di, kit).is_visible("Kit is taking a break, so save your challenge for later.")
+
+    hers = signed_in("Ann").open_tab("/", browser: "Ann's")
+    expect hers.is_visible("You're taking a break, so nobody is being sent your way.")
+    hers.click("I'm back")
+    expect suggested(di.client.open_tab("/")) == ["Cy", "Ann"]
+  })
+}
+
+test "Play's headings and notices name a ward, and call the user you" {
+  play(() => {
+    Families { ann, bo, di, kit, max, .. } = families()
+    for player in [copy ann, copy kit] {
+      beat(player, bo)
+      beat(max, player)
+      Situation.denied.arrange(di, player)
+    }
+
+    tab = ann.client.open_tab("/")
+    for (name, whose, has_met, says) in [
+      ("Ann", "Your", "You've met", "you say you"),
+      ("Kit", "Kit's", "Kit has met", "Kit says they"),
+    ] {
+      play_as(tab, name)
+      expect tab.texts(css("h2"))[..3]
+        == ["{whose} open games", "Who to play next", "{whose} results"]
+      expect tab.attribute(css("article"), "aria-label") == "{whose} game with Di"
+      expect tab.is_visible("{has_met} everyone who's out to play. Look again when more arrive.")
+      expect tab.has_text(
+        css(".story"),
+        "Di reported a win at Cornhole, but {says} haven't played.",
+      )
+    }
   })
 }
 

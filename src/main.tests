@@ -3,7 +3,10 @@ import server/scenarios
 import ./helpers/accounts { joined }  // so that stet eval has it
 
 // Starts the server and runs a scene. What scenes have in common is in helpers/.
-pub fn play(scene: fn()) {
+pub fn play(scene: fn()) { play_on(main, scene) }
+
+// The same, for a scene whose `serve` saves some data before it calls main.
+pub fn play_on(serve: fn() -> u8, scene: fn()) {
   settings: [Str] = [
     "ADMIN_EMAIL=admin@example.com",
     "ADMIN_PASSWORD=a-password",
@@ -12,5 +15,5 @@ pub fn play(scene: fn()) {
     "SITE_URL=https://app.example",
   ]
 
-  scenarios.run(main, settings: settings, scene)
+  scenarios.run(serve, settings: settings, scene)
 }

@@ -9,7 +9,7 @@ import server/store
 import ../share/game { LawnGame, Stage }
 import ../share/street { HouseNumber }
 import ./helpers/accounts { signed_in }
-import ./helpers/neighbors { Resident, add_ward, edit_details, roster_of }
+import ./helpers/neighbors { add_ward, edit_details, returning, roster_of }
 import ./helpers/playing { beat, report_game, ruling, score }
 import ./main
 import ./pair { Pair }
@@ -107,16 +107,10 @@ fn serve_older_party() -> u8 {
 
 const with_admin: [Str] = ["ADMIN_EMAIL=admin@example.com", "ADMIN_PASSWORD=a-password"]
 
-fn player(login: Str) -> Resident {
-  client = signed_in(login)
-  listed = client.send(Server.players.me()).player else panic("they're on the roster")
-  Resident { id: listed.id, client }
-}
-
 test "a party with two players called Bo at 2 still opens, and they can carry on" with scenarios {
   login = each("bo1", "bo2")
   scenarios.run(serve_older_party, () => {
-    (ann, bo) = (player("ann"), player(login))
+    (ann, bo) = (returning("ann"), returning(login))
     expect roster_of(ann.client) == "Ann 1, Bo 2, Bo 2"
     beat(bo, ann)
     expect score() == (0, 1)
@@ -135,7 +129,7 @@ test "a party with two players called Bo at 2 still opens, and they can carry on
 test "a party from before households keeps its dispute, note and denial, with no guardians"
     with scenarios {
   scenarios.run(serve_quarrels, settings: with_admin, () => {
-    (admin, ann) = (signed_in("admin"), player("ann"))
+    (admin, ann) = (signed_in("admin"), returning("ann"))
     everyone = admin.send(Server.players.roster())
     expect everyone.filter(it => not it.has_phone).map(it => it.name) == ["Gran"]
     expect everyone.all(it => it.guardian is none)
@@ -144,7 +138,7 @@ test "a party from before households keeps its dispute, note and denial, with no
       and dispute.even_note == "I was at the grill"
 
     kit = add_ward(ann, "Kit")
-    for login in ["bo1", "bo2"] { report_game(kit, player(login), :won) }
+    for login in ["bo1", "bo2"] { report_game(kit, returning(login), :won) }
     expect admin.send(Server.referee.matches()).count(it => it.was_denied_before) == 2
   })
 }
@@ -152,7 +146,7 @@ test "a party from before households keeps its dispute, note and denial, with no
 test "a result that was saved without its loser's claim keeps its lawn game" with scenarios {
   scenarios.run(serve_results, settings: with_admin, () => {
     admin = signed_in("admin")
-    admin.send(ruling(player("ann"), player("bo1"), :point_to(:even)))
+    admin.send(ruling(returning("ann"), returning("bo1"), :point_to(:even)))
     expect admin.send(Server.referee.matches()).map(it => it.game.lawn_game) == ["Bocce", "Bocce"]
     expect score() == (1, 1)
   })

@@ -1,13 +1,13 @@
 // The questions that stand between a tap and a point.
 import calls { Edit }
 import test_tabs { BrowserTab, css, open_tab }
-import server/scenarios { wait }
+import server/scenarios { becomes_true, wait }
 import ./games
 import ./helpers/neighbors { Families, Resident, families }
 import ./helpers/playing {
   Situation, answer_game, game_between, report_game, ruling, score, stage_between, start_dispute,
 }
-import ./helpers/screens { cancel, question, soon_shows }
+import ./helpers/screens { cancel, play_as, question, soon_shows }
 import ./main { play }
 import ./party
 
@@ -92,6 +92,31 @@ test "each answer asks about its own reporter, and is refused if the report has 
   })
 }
 
+test "a guardian's questions name the ward that they're playing as" {
+  play(() => {
+    Families { ann, bo, di, kit, .. } = families()
+    report_game(di, kit, :won, at: "Kubb")
+    report_game(kit, bo, :won, at: "Darts")
+    tab = ann.client.open_tab("/")
+    play_as(tab, "Kit")
+    dispute = "That puts the game in dispute, and it scores nothing until it's settled."
+    point = "That gives the Evens a point, and it's the only one between those two."
+    again = "It can be reported again until the whistle."
+    for (label, title, detail) in [
+      ("Yes, Di won", "Did Di win their first game with Kit?", point),
+      ("No, Kit won", "Did Kit beat Di?", dispute),
+      ("They haven't played", "Tell Di that they haven't played Kit?", dispute),
+      ("Take it back", "Take back Kit's win over Bo?", again),
+    ] {
+      tab.click(label)
+      expect question(tab) == "{title} {detail}"
+      cancel(tab)
+    }
+
+    expect stage_between(kit, di) == :reported(:even) and stage_between(kit, bo) == :reported(:odd)
+  })
+}
+
 test "taking a win back asks first, and after the whistle says that it's final" {
   play(() => {
     Families { admin, ann, bo, .. } = families()
@@ -132,6 +157,20 @@ test "a host is asked about both players before each point" {
     cancel(desk)
     expect score() == (1, 0) and game_between(cy, di) == second
     expect desk.texts(css(".note")) == ["“It hit the fence”"]
+  })
+}
+
+test "a host's question closes with a notice if the loser confirms the win first" {
+  play(() => {
+    Families { admin, di, kit, .. } = families()
+    report_game(kit, di, :won)
+    desk = admin.open_tab("/host")
+    desk.click("Point to Kit")
+    expect question(desk).starts_with("Did Kit beat Di?")
+    answer_game(di, kit, :concede)
+    expect becomes_true(15s, () => question(desk) == "")
+    expect desk.screen().contains("Did Kit beat Di?")
+    expect score() == (1, 0) and stage_between(kit, di) == :won(:odd, :loser)
   })
 }
 

@@ -1,9 +1,10 @@
 import test_tabs { css, open_tab }
 import server/scenarios { anonymous, wait }
-import ./helpers/neighbors { resident }
+import ./helpers/neighbors { Families, families, resident }
 import ./helpers/playing { beat, report_game }
 import ./helpers/screens { soon_shows }
 import ./main { play }
+import ./party
 
 with scenarios, test_tabs
 
@@ -48,6 +49,19 @@ test "only the eight newest results are listed" {
 
     listed = odds[0].client.open_tab("/scores").texts(css(".latest p"))
     expect listed.size == 8 and listed[7] == "Ann beat Di at Cornhole"
+  })
+}
+
+test "the points that are up for grabs are left unscored after the whistle" {
+  play(() => {
+    Families { admin, ann, bo, cy, di, .. } = families()
+    beat(ann, bo)
+    report_game(cy, di, :won)
+    tab = ann.client.open_tab("/scores")
+    expect tab.texts(css("dt, dd")) == ["Players", "6", "Points scored", "1", "Up for grabs", "8"]
+    admin.send(Server.party.blow_whistle())
+    tab.reload()
+    expect tab.texts(css("dt, dd")) == ["Players", "6", "Points scored", "1", "Left unscored", "8"]
   })
 }
 

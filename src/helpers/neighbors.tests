@@ -20,6 +20,13 @@ pub fn move_in(client: TestClient, house: HouseNumber) -> Resident {
   Resident { id: player.id, client }
 }
 
+// Signs in someone who is already on the roster.
+pub fn returning(name: Str) -> Resident {
+  client = signed_in(name)
+  player = client.send(Server.players.me()).player else panic("they're on the roster")
+  Resident { id: player.id, client }
+}
+
 pub fn four_neighbors() -> (Resident, Resident, Resident, Resident) {
   (resident("Ann", 1), resident("Bo", 2), resident("Cy", 3), resident("Di", 4))
 }
