@@ -11,6 +11,9 @@ import ./game_rules { Change, part_in }
 import ./pair { Pair }
 import ./roles { Role }
 
+part state/roster, state/households, state/games, state/denials
+part state/rules, state/denial_rules, state/proofs
+
 // A form shows the message that follows each `where`.
 pub type UserName = Text
   where not it.is_blank() and it.char_count() <= 100, "Enter a name of up to 100 characters."
@@ -351,435 +354,4 @@ pub State is saved_state.Stored {
 
     proved require if before.is_valid() and checks.have_passed() { after.is_valid() }
   }
-}
-
-// Whether this is the user, one of their wards, or a newcomer whom they're adding as one.
-fn is_own_entry(before: State, after: State, user_id: Str, id: Str) -> Bool {
-  is_new = not before.names.has(id) and not before.players.has(id)
-  before.acts_for(user_id, id) or (is_new and after.guardian_of(id) == user_id)
-}
-
-fn leaves_denials(before: State, after: State, id: Str) -> Bool {
-  listing = before.listing_of(id) else return true
-  has_passed_on(before, after, id, listing)
-}
-
-fn takes_on_denials(before: State, after: State, id: Str) -> Bool {
-  listing = after.listing_of(id) else return true
-  before.listing_of(id) == listing or has_passed_on(before, after, listing, id)
-}
-
-// Whether `to` now has each of the past denials that `from` had, at either end.
-fn has_passed_on(before: State, after: State, from: Str, to: Str) -> Bool {
-  before.past_deniers_of(from).all(denier => after.past_denials.has((to, denier)))
-    and before.past_reporters_to(from).all(reporter => after.past_denials.has((reporter, to)))
-}
-
-// Whether this is a denial that was saved under the listing of one of its players, or of both.
-fn is_taken_on(before: State, after: State, key: (Text, Text)) -> Bool {
-  (reporter, denier) = (after.listing_of(key.0) else key.0, after.listing_of(key.1) else key.1)
-  before.past_denials.has((reporter, key.1))
-    or before.past_denials.has((key.0, denier))
-    or before.past_denials.has((reporter, denier))
-}
-
-// Whether this is a denial of the leaver's, with their listing in place of their id.
-fn is_left_by(before: State, leaver: Str, key: (Text, Text)) -> Bool {
-  listing = before.listing_of(leaver) else return false
-  (key.0 == listing and before.was_denied(leaver, key.1))
-    or (key.1 == listing and before.past_denials.has((key.0, leaver)))
-    or (key.1 == listing
-      and (key.0 == listing or before.guardian_of(leaver) == key.0)
-      and before.was_denied(leaver, leaver))
-}
-
-// `db` is the state before the change, which says whom the user looks after.
-fn change_by(tx: saved_state.Tx, db: State, pair: Pair, before: Game?, after: Game?) -> Change {
-  Change { by: part_in(db, pair, tx.user_id, is_host: tx.role >= Role.host.rank()), before, after }
-}
-
-// Saves a pair's game, or removes it if it's none. The notes on a dispute go when it ends, but a
-// denial is kept.
-pub fn State.set_game(edit self, pair: Pair, game: Game?) {
-  if @games.get(pair)?.stage is some(:disputed(reporter, :not_played)) {
-    @past_denials.put((pair.player(reporter), pair.player(reporter.other())), Denial {})
-  }
-
-  if game is some(saved) { @games.put(pair, saved) } else { @games.remove(pair) }
-  if game?.stage is not some(:disputed(_, _)) {
-    @notes.remove((pair.odd, pair.even))
-    @notes.remove((pair.even, pair.odd))
-  }
-}
-
-// Someone who has an account keeps their name.
-pub fn State.remove_player(edit self, id: Str) {
-  claim others_keep_warnings(old self, self, id)
-  claim every key: (Text, Text) {
-    if @past_denials.has(key) {
-      (old self).past_denials.has(key)
-        or ((old self).guardian_of(id) == key.0 and (old self).was_denied(id, key.1))
-        or is_left_by(old self, id, key)
-    }
-  }
-
-  if @listing_of(id) is some(listing) { @copy_denials(id, listing) }
-  @leave_denials_with_guardian(id)
-  if @players.get(id)?.has_phone == false { @names.remove(id) }
-  @players.remove(id)
-}
-
-pub fn State.set_guardian(edit self, id: Str, guardian_id: Text?) {
-  claim others_keep_warnings(old self, self, id)
-
-  @leave_denials_with_guardian(id)
-  _ = @players.update(id, player => { player.guardian_id = guardian_id })
-}
-
-fn State.leave_denials_with_guardian(edit self, id: Str) {
-  guardian_id = @guardian_of(id) else return
-  deniers = @deniers_of(id)
-  spec was = @past_denials
-  for done, denier in deniers {
-    invariant every key: (Text, Text) {
-      (@past_denials.row(key) is not none)
-        == (was.row(key) is not none or (key.0 == guardian_id and deniers[..done].has(key.1)))
-    }
-
-    @past_denials.put((guardian_id, denier), Denial {})
-  }
-}
-
-// Gives each of these players the denials of everyone who was removed with their name and house.
-pub fn State.take_on_denials(edit self, ids: [Text]) {
-  spec was = self
-  for done, id in ids {
-    invariant every key: (Text, Text) {
-      if was.past_denials.has(key) { @past_denials.has(key) }
-    }
-
-    invariant every heir in ids[..done] {
-      @listing_of(heir) is some(listing) and has_passed_on(was, self, listing, heir)
-    }
-
-    invariant every key: (Text, Text) {
-      if @past_denials.has(key) { was.past_denials.has(key) or is_taken_on(was, self, key) }
-    }
-
-    listing = @listing_of(id) else panic("they're on the roster")
-    if @players.has(listing) { panic("no player's id is a listing") }
-    @copy_denials(listing, id)
-  }
-}
-
-fn State.copy_denials(edit self, from: Str, to: Str) {
-  spec was = @past_denials
-  deniers = @past_deniers_of(from)
-  for done, denier in deniers {
-    invariant every key: (Text, Text) {
-      (@past_denials.row(key) is not none)
-        == (was.row(key) is not none or (key.0 == to and deniers[..done].has(key.1)))
-    }
-
-    @past_denials.put((to, denier), Denial {})
-  }
-
-  spec halfway = @past_denials
-  reporters = @past_reporters_to(from)
-  for done, reporter in reporters {
-    invariant every key: (Text, Text) {
-      (@past_denials.row(key) is not none)
-        == (halfway.row(key) is not none or (key.1 == to and reporters[..done].has(key.0)))
-    }
-
-    @past_denials.put((reporter, to), Denial {})
-  }
-}
-
-// Names an account that's new, or still only invited. A player's name has to be checked first.
-pub fn State.name_newcomer(edit self, id: Str, name: UserName) {
-  require not @players.has(id)
-
-  @names.put(id, name)
-}
-
-// Whether `denier` has denied a report from the reporter's household, even one that's still open.
-pub fn State.has_past_denial(self, reporter: Str, denier: Str) -> Bool {
-  // This ties the claim about the hosts' desk to the rules above.
-  claim result == @household_was_denied(reporter, denier)
-
-  @household_of(@guardian_of(reporter) else reporter).any(id => @was_denied(id, denier))
-}
-
-spec fn State.household_was_denied(self, reporter: Text, denier: Text) -> Bool {
-  head = @players.row(reporter)?.guardian_id else reporter
-  any id: Text {
-    @acts_for(head, id) and (@past_denials.row((id, denier)) is not none or @is_denying(id, denier))
-  }
-}
-
-// The harm that the rules about denials are for: one player's leaving clears nobody else's warning.
-spec fn others_keep_warnings(before: State, after: State, leaver: Text) -> Bool {
-  every id: Text {
-    every denier: Text {
-      if id != leaver and before.household_was_denied(id, denier) {
-        after.household_was_denied(id, denier)
-      }
-    }
-  }
-}
-
-fn State.was_denied(self, reporter: Str, denier: Str) -> Bool {
-  @past_denials.has((reporter, denier)) or @is_denying(reporter, denier)
-}
-
-fn State.deniers_of(self, id: Str) -> List<Text> {
-  claim every other: Text { result.has(other) == @was_denied(id, other) }
-
-  evens = @games.all_with_key(it => it.odd, id).keys().map(pair => copy pair.even)
-  odds = @games.all_with_key(it => it.even, id).keys().map(pair => copy pair.odd)
-  prove every other: Text {
-    if @games.has(Pair { odd: id, even: other }) { evens.has(other) }
-  }
-
-  prove every other: Text {
-    if @games.has(Pair { odd: other, even: id }) { odds.has(other) }
-  }
-
-  @past_deniers_of(id) + (evens + odds).filter(other => @is_denying(id, other))
-}
-
-fn State.past_deniers_of(self, reporter: Str) -> List<Text> {
-  claim every other: Text { result.has(other) == @past_denials.has((reporter, other)) }
-
-  @past_denials.all().under(reporter).keys().map(key => copy key.1)
-}
-
-fn State.past_reporters_to(self, denier: Str) -> List<Text> {
-  claim every other: Text { result.has(other) == @past_denials.has((other, denier)) }
-
-  @past_denials.all_with_key(it => it.denier, denier).keys().map(key => copy key.0)
-}
-
-// A player's house and name, as in "1 kit". It stands in for their id in `past_denials` once
-// they've been removed. No real id has a space in it.
-fn State.listing_of(self, id: Str) -> Text? {
-  "{(try @players.get(id)).house} {name_key(try @names.get(id))}"
-}
-
-// Returns none for someone who isn't on the roster.
-pub fn State.side_of(self, id: Str) -> Side? {
-  @players.get(id).map(player => side_of(player.house))
-}
-
-pub fn State.guardian_of(self, id: Str) -> Text? { @players.get(id)?.guardian_id }
-
-// Whether the user is this player, or looks after them.
-pub fn State.acts_for(self, user_id: Str, id: Str) -> Bool {
-  claim result == (id == user_id or @players.row(id)?.guardian_id == user_id)
-
-  id == user_id or @guardian_of(id) == user_id
-}
-
-pub fn State.wards_of(self, id: Str) -> List<Text> {
-  claim every other: Text {
-    result.has(other) == (@players.row(other)?.guardian_id == id)
-  }
-
-  @players.all_with_key(it => it.guardian, id).keys()
-}
-
-// This user, and then their wards.
-pub fn State.household_of(self, user_id: Str) -> List<Text> {
-  claim every id: Text { result.has(id) == @acts_for(user_id, id) }
-
-  [Text(user_id)] + @wards_of(user_id)
-}
-
-pub fn State.ward_count(self, id: Str) -> Size { @players.count_by(it => it.guardian, id) }
-
-// This is true of anyone who has no guardian.
-fn State.lives_with_guardian(self, id: Str) -> Bool {
-  ward = @players.get(id) else return true
-  guardian_id = ward.guardian_id else return true
-  guardian = @players.get(guardian_id) else return false
-  guardian.house == ward.house and guardian.has_phone and not ward.has_phone
-}
-
-// This counts challenges and unconfirmed games too.
-pub fn State.game_count(self, id: Str) -> Size {
-  @games.count_by(it => it.odd, id) + @games.count_by(it => it.even, id)
-}
-
-// If any player but `id` has this name at this house, returns it as it's spelled on the roster.
-pub fn State.namesake(self, id: Str, name: Str, house: HouseNumber) -> UserName? {
-  claim (result is none)
-    == every other: Text { other == id or not @is_listed_as(other, name, house) }
-
-  key = name_key(name)
-  for (other, player) in @players.all().to_list() {
-    if other == id or player.house != house { continue }
-    if @names.get(other) is some(theirs) and name_key(theirs) == key { return theirs }
-  }
-
-  none
-}
-
-// Names are the same if they differ only in capitals, spaces at either end, or repeated spaces.
-fn name_key(name: Str) -> Text { unicode.name_key(unicode.words(name).join(" ")) }
-
-pub spec fn State.is_listed_as(self, id: Text, name: Str, house: HouseNumber) -> Bool {
-  @players.row(id)?.house == house
-    and @names.row(id) is some(saved)
-    and name_key(saved) == name_key(name)
-}
-
-pub spec fn State.has_own_name(self, id: Text) -> Bool {
-  player = @players.row(id) else return true
-  name = @names.row(id) else return true
-  every other: Text { other == id or not @is_listed_as(other, name, player.house) }
-}
-
-fn State.has_namesake(self, id: Str) -> Bool {
-  @players.get(id) is some(player)
-    and @names.get(id) is some(name)
-    and @namesake(id, name, player.house) is not none
-}
-
-fn State.is_across_street(self, pair: Pair) -> Bool {
-  @side_of(pair.odd) == :odd and @side_of(pair.even) == :even
-}
-
-fn is_disputed(game: Game?) -> Bool { game?.stage is some(:disputed(_, _)) }
-
-fn State.are_in_dispute(self, first: Str, second: Str) -> Bool {
-  is_disputed(@games.get(Pair { odd: first, even: second }))
-    or is_disputed(@games.get(Pair { odd: second, even: first }))
-}
-
-// If this game stands denied, the ids of its reporter and of the player who denies it.
-fn denial_in(pair: Pair, game: Game?) -> (Text, Text)? {
-  match game?.stage {
-    some(:disputed(:odd, :not_played)) => (pair.odd, pair.even)
-    some(:disputed(:even, :not_played)) => (pair.even, pair.odd)
-    else => none
-  }
-}
-
-fn State.is_denying(self, reporter: Str, denier: Str) -> Bool {
-  @games.get(Pair { odd: reporter, even: denier })?.stage == :disputed(:odd, :not_played)
-    or @games.get(Pair { odd: denier, even: reporter })?.stage == :disputed(:even, :not_played)
-}
-
-pub spec fn State.is_valid(self) -> Bool {
-  @games_cross_street() and @notes_have_disputes() and @households_are_whole()
-}
-
-spec fn State.households_are_whole(self) -> Bool {
-  every id: Text {
-    if @players.row(id) is some(ward) and ward.guardian_id is some(guardian_id) {
-      @players.row(guardian_id) is some(guardian)
-        and guardian.house == ward.house
-        and guardian.has_phone
-        and not ward.has_phone
-    }
-  }
-}
-
-spec fn State.notes_have_disputes(self) -> Bool {
-  every key: (Text, Text) {
-    if @notes.row(key) is not none { @are_in_dispute(key.0, key.1) }
-  }
-}
-
-pub spec fn State.games_cross_street(self) -> Bool {
-  every pair: Pair {
-    if @games.row(pair) is not none {
-      @players.row(pair.odd) is some(odd)
-        and odd.house % 2 == 1
-        and @players.row(pair.even) is some(even)
-        and even.house % 2 == 0
-    }
-  }
-}
-
-pub proof fn new_state_is_valid() { claim State {}.is_valid() }
-
-// Whether a call names no ward, or one of the user's.
-pub spec fn State.may_play_as(self, user_id: Text, ward_id: Text?) -> Bool {
-  id = ward_id else return true
-  @players.row(id)?.guardian_id == user_id
-}
-
-pub spec fn State.are_opposite(self, first: Text, second: Text) -> Bool {
-  @players.row(first) is some(one)
-    and @players.row(second) is some(other)
-    and one.house % 2 != other.house % 2
-}
-
-// The saved games that have this player on that side.
-pub spec fn State.rows_of(self, id: Text, side: Side) -> [(Pair, Game)] {
-  @games.entries().filter(((pair, _)) => pair.player(side) == id)
-}
-
-// The game between two people from opposite sides.
-pub spec fn State.game_between(self, first: Text, second: Text) -> Game? {
-  if @side_of(first) == :odd {
-    @games.row(Pair { odd: first, even: second })
-  } else {
-    @games.row(Pair { odd: second, even: first })
-  }
-}
-
-// Which of those two has the point, if either does.
-pub spec fn State.winner_between(self, first: Text, second: Text) -> Text? {
-  some(:won(side, _)) = @game_between(first, second)?.stage else return none
-  if @side_of(first) == side { first } else { second }
-}
-
-// The points that two people have made between them, looking under both orders of their ids.
-spec fn State.points_between(self, first: Text, second: Text) -> Int {
-  points_from(@games.row(Pair { odd: first, even: second }))
-    + points_from(@games.row(Pair { odd: second, even: first }))
-}
-
-spec fn points_from(game: Game?) -> Int {
-  if game?.stage is some(:won(_, _)) { 1 } else { 0 }
-}
-
-pub proof fn two_neighbors_make_at_most_one_point(db: State, first: Text, second: Text) {
-  require db.is_valid()
-  claim db.points_between(first, second) <= 1
-  claim if db.side_of(first) == db.side_of(second) { db.points_between(first, second) == 0 }
-}
-
-// The harm that the two rules about names and houses are for. A player is removed in one change,
-// and in any later one, `heir` comes to be listed with that name and house.
-pub proof fn coming_back_clears_no_denial(
-  present: State,
-  gone: State,
-  later: State,
-  back: State,
-  id: Text,
-  heir: Text,
-  name: Text,
-  house: HouseNumber,
-) {
-  require present.is_listed_as(id, name, house) and leaves_denials(present, gone, id)
-  require every key: (Text, Text) {
-    if gone.past_denials.has(key) { later.past_denials.has(key) }
-  }
-
-  require later.listing_of(heir) != back.listing_of(heir)
-  require back.is_listed_as(heir, name, house) and takes_on_denials(later, back, heir)
-  claim every other: Text {
-    (if present.past_denials.has((id, other)) { back.past_denials.has((heir, other)) })
-      and (if present.past_denials.has((other, id)) { back.past_denials.has((other, heir)) })
-  }
-}
-
-pub proof fn nobody_plays_for_both_sides(db: State, user_id: Text, first: Text, second: Text) {
-  require db.is_valid() and db.acts_for(user_id, first) and db.acts_for(user_id, second)
-  claim db.players.row(first)?.house == db.players.row(second)?.house
-  claim db.side_of(first) == db.side_of(second)
 }

@@ -1,0 +1,48 @@
+// Who is on the roster, and under what name.
+part of state
+
+// Returns none for someone who isn't on the roster.
+pub fn State.side_of(self, id: Str) -> Side? {
+  @players.get(id).map(player => side_of(player.house))
+}
+
+// Names an account that's new, or still only invited. A player's name has to be checked first.
+pub fn State.name_newcomer(edit self, id: Str, name: UserName) {
+  require not @players.has(id)
+
+  @names.put(id, name)
+}
+
+// Someone who has an account keeps their name.
+pub fn State.remove_player(edit self, id: Str) {
+  claim others_keep_warnings(old self, self, id)
+  claim every key: (Text, Text) {
+    if @past_denials.has(key) {
+      (old self).past_denials.has(key)
+        or ((old self).guardian_of(id) == key.0 and (old self).was_denied(id, key.1))
+        or is_left_by(old self, id, key)
+    }
+  }
+
+  if @listing_of(id) is some(listing) { @copy_denials(id, listing) }
+  @leave_denials_with_guardian(id)
+  if @players.get(id)?.has_phone == false { @names.remove(id) }
+  @players.remove(id)
+}
+
+// If any player but `id` has this name at this house, returns it as it's spelled on the roster.
+pub fn State.namesake(self, id: Str, name: Str, house: HouseNumber) -> UserName? {
+  claim (result is none)
+    == every other: Text { other == id or not @is_listed_as(other, name, house) }
+
+  key = name_key(name)
+  for (other, player) in @players.all().to_list() {
+    if other == id or player.house != house { continue }
+    if @names.get(other) is some(theirs) and name_key(theirs) == key { return theirs }
+  }
+
+  none
+}
+
+// Names are the same if they differ only in capitals, spaces at either end, or repeated spaces.
+fn name_key(name: Str) -> Text { unicode.name_key(unicode.words(name).join(" ")) }
