@@ -1,6 +1,54 @@
 // The rules about denials.
 part of state
 
+fn denial_rules(before: State, after: State, edit tx: saved_state.Tx) {
+  State { names, players, games, past_denials, .. } = after
+
+  denials_last = games.all_changes(before.games, (pair, old_game, new_game) => {
+    key = denial_in(pair, old_game) else return true
+    denial_in(pair, new_game) == key or past_denials.has(key)
+  }) and past_denials.all_changes(before.past_denials, (_, _, denial) => denial is not none)
+
+  kept_denials = tx.keeps_rule("a denial is never forgotten", denials_last)
+  proved require kept_denials
+
+  denials_stay = players.all_changes(before.players, (id, old_player, new_player) => {
+    guardian_id = old_player?.guardian_id else return true
+    new_player?.guardian_id == guardian_id
+      or before.deniers_of(id).all(denier => past_denials.has((guardian_id, denier)))
+  })
+
+  kept_denials_stay =
+    tx.keeps_rule("a household keeps the denials of a ward who leaves", denials_stay)
+  proved require kept_denials_stay
+
+  denials_wait = players.all_changes(before.players, (id, _, new_player) => {
+    new_player is not none or leaves_denials(before, after, id)
+  })
+
+  kept_denials_wait =
+    tx.keeps_rule("a removed player's denials stay with their name and house", denials_wait)
+  proved require kept_denials_wait
+
+  denials_return = names.all_changes(
+    before.names,
+    (id, _, _) => takes_on_denials(before, after, id),
+  ) and players.all_changes(before.players, (id, _, _) => takes_on_denials(before, after, id))
+  kept_denials_return =
+    tx.keeps_rule("whoever comes to have a name and house carries its denials", denials_return)
+  proved require kept_denials_return
+
+  real_denials = past_denials.all_changes(before.past_denials, (key, old_denial, _) => {
+    old_denial is not none
+      or before.household_of(key.0).any(id => before.was_denied(id, key.1))
+      or is_taken_on(before, after, key)
+      or before.players.all().keys().any(id => not players.has(id) and is_left_by(before, id, key))
+  })
+
+  kept_real_denials = tx.keeps_rule("nobody makes up a denial", real_denials)
+  proved require kept_real_denials
+}
+
 // If this game stands denied, the ids of its reporter and of the player who denies it.
 fn denial_in(pair: Pair, game: Game?) -> (Text, Text)? {
   match game?.stage {
