@@ -150,7 +150,7 @@ pub fn every_game(db: State, _host: Staff) -> List<(Pair, Game)> { db.games.all(
 
 // Whether the loser has denied a report from the winner's household. Only hosts are told.
 pub fn was_denied_before(db: State, _host: Staff, pair: Pair, winner: Side) -> Bool {
-  db.has_past_denial(pair.player(winner), pair.player(winner.other()))
+  db.household_was_denied(pair.player(winner), pair.player(winner.other()))
 }
 
 pub fn may_rule(db: State, host_id: Str, pair: Pair) -> Bool {

@@ -21,8 +21,8 @@ import ./state { database }
 // Only these two can look inside a note on a dispute.
 claim never uses private_rows.read_as except [access.own_note, access.note_for_host]
 
-// Only a host can look up a past denial, since the one exception takes `Staff`.
-claim never uses state.State.has_past_denial except [access.was_denied_before]
+// Only a host can look up who has denied whom, since the one exception takes `Staff`.
+claim never uses state.State.household_was_denied except [access.was_denied_before]
 
 fn main() {
   system.private_file_modes()  // so that this machine's other users can't read what it saves

@@ -33,8 +33,8 @@ export query matches(host: Staff, db: State) -> List<Match> {
   claim if succeeds {
     every it in result {
       it.was_denied_before == match it.game.stage {
-        :reported(:odd) => db.has_past_denial(it.odd.id, it.even.id)
-        :reported(:even) => db.has_past_denial(it.even.id, it.odd.id)
+        :reported(:odd) => db.household_was_denied(it.odd.id, it.even.id)
+        :reported(:even) => db.household_was_denied(it.even.id, it.odd.id)
         else => false
       }
     }
@@ -84,8 +84,8 @@ export mutation rule(
   spec needs_warning = not is_warned
     and seen.value.stage is :challenged(_) | :reported(_)
     and match verdict {
-      :point_to(:odd) => old db.has_past_denial(odd_id, even_id)
-      :point_to(:even) => old db.has_past_denial(even_id, odd_id)
+      :point_to(:odd) => old db.household_was_denied(odd_id, even_id)
+      :point_to(:even) => old db.household_was_denied(even_id, odd_id)
       :throw_out => false
     }
 
@@ -151,7 +151,7 @@ export mutation confirm_all(host: Staff, edit db: State, edit tx: Tx, asked: Lis
     invariant identical(db.players, was.players)
     invariant every reporter: Text {
       every denier: Text {
-        db.has_past_denial(reporter, denier) == was.has_past_denial(reporter, denier)
+        db.household_was_denied(reporter, denier) == was.household_was_denied(reporter, denier)
       }
     }
 
@@ -188,7 +188,7 @@ spec fn once_confirmed(
   is_left_out = not asked.has(Report { odd_id: pair.odd, even_id: pair.even, game })
     or db.acts_for(host_id, pair.odd)
     or db.acts_for(host_id, pair.even)
-    or db.has_past_denial(pair.player(by), pair.player(by.other()))
+    or db.household_was_denied(pair.player(by), pair.player(by.other()))
   if is_left_out { return game }
   Game { lawn_game: game.lawn_game, stage: :won(by, :host), changed_at: now }
 }
@@ -218,7 +218,7 @@ export mutation record(
     == (old db.are_opposite(winner_id, loser_id)
       and (old db.game_between(winner_id, loser_id))?.stage is none | some(:challenged(_))
       and not old db.is_over
-      and (is_warned or not old db.has_past_denial(winner_id, loser_id))
+      and (is_warned or not old db.household_was_denied(winner_id, loser_id))
       and not old db.acts_for(tx.user_id, winner_id)
       and not old db.acts_for(tx.user_id, loser_id))
   claim if succeeds { db.winner_between(winner_id, loser_id) == winner_id }

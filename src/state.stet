@@ -54,10 +54,18 @@ pub data Note { text: NoteText }
 // One player has answered another's report with "We haven't played". Its key says who they are.
 pub data Denial {}
 
-pub data DenialIndexes { denier: store.Index<Text> }
+// What one end of a past denial is saved under. That's a player's id, or else a *listing*, such as
+// "1 kit", which is the house and name of someone who was removed. No id has a space in it.
+pub type Bearer = distinct Text
 
-pub DenialIndexes is store.Indexes<(Text, Text), Denial> {
-  fn add_keys(edit self, key: (Text, Text), _denial: Denial) { @denier.add(key.1) }
+// The reporter, and then the player who denied it. That's not a Pair, since the two may change
+// sides once their game has gone.
+pub type DenialKey = (Bearer, Bearer)
+
+pub data DenialIndexes { denier: store.Index<Bearer> }
+
+pub DenialIndexes is store.Indexes<DenialKey, Denial> {
+  fn add_keys(edit self, key: DenialKey, _denial: Denial) { @denier.add(key.1) }
 }
 
 pub data GameIndexes { odd: store.Index<Text>, even: store.Index<Text> }
@@ -85,11 +93,8 @@ pub type State {
   // so it stays with the ward.
   pub notes: store.Table<(Text, Text), Private<Note>> = store.Table(),
 
-  // The denials that no game shows any more, by the ids of the reporter and of the player who
-  // denied it. That's not a Pair, since the two may change sides once their game has gone. When a
-  // ward leaves a household, theirs are copied to their guardian's id. When anyone leaves the
-  // roster, theirs are copied to their `listing`, and from there to whoever comes to have it.
-  past_denials: store.Table<(Text, Text), Denial, store.InMemory, DenialIndexes> = store.Table(),
+  // The denials that no game shows any more. state/denials.stet says how they're passed on.
+  past_denials: store.Table<DenialKey, Denial, store.InMemory, DenialIndexes> = store.Table(),
 }
 
 pub State is store.Tables

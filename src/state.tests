@@ -302,14 +302,15 @@ test "a note can only be added to a dispute" {
 }
 
 // Returns the street with a report by this side that stands denied, and that denial's key.
-fn street_with_denial(reporter: Side) -> (State, (Text, Text)) {
-  key: (Text, Text) = (ann_and_bo.player(reporter), ann_and_bo.player(reporter.other()))
+fn street_with_denial(reporter: Side) -> (State, DenialKey) {
+  key = (Bearer(ann_and_bo.player(reporter)), Bearer(ann_and_bo.player(reporter.other())))
   (street_with(game_at(:disputed(reporter, :not_played))), key)
 }
 
 test "a denial is never forgotten" {
   side = each(Side.all)
-  (before, (reporter, denier)) = street_with_denial(side)
+  (before, key) = street_with_denial(side)
+  (reporter, denier) = (Text(key.0), Text(key.1))
   (user_id, role, ending) = each<(Text, Role, Game?)>(
     (reporter, :resident, none),
     (denier, :resident, some(game_at(:disputed(side, :also_won("Cornhole"))))),
@@ -320,12 +321,12 @@ test "a denial is never forgotten" {
   expect is_allowed(before, user_id, role, db => db.set_game(ann_and_bo, ending))
   expect not is_allowed(before, user_id, role, db => {
     db.set_game(ann_and_bo, ending)
-    db.past_denials.remove((reporter, denier))
+    db.past_denials.remove(key)
   })
 
   var later = sample_street()
-  later.past_denials.put((reporter, denier), Denial {})
-  expect not is_allowed(later, user_id, role, db => db.past_denials.remove((reporter, denier)))
+  later.past_denials.put(key, Denial {})
+  expect not is_allowed(later, user_id, role, db => db.past_denials.remove(key))
 }
 
 test "nobody makes up a denial" {
@@ -450,7 +451,7 @@ test "a household keeps the denials of a ward who leaves" {
 }
 
 test "nobody passes a denial to another household, or to the denier's wards" {
-  key = each<(Text, Text)>(("al", "bo"), ("gran", "bo"), ("ann", "max"), ("bo", "ann"))
+  key = each<DenialKey>(("al", "bo"), ("gran", "bo"), ("ann", "max"), ("bo", "ann"))
   before = households_with_denial(each(false, true))
   expect not is_allowed(before, "cy", :host, db => db.past_denials.put(key, Denial {}))
 }
@@ -539,15 +540,15 @@ test "whoever comes to have a name and house carries its denials" {
   (id, takes_against, takes_own) =
     (each("new", "kat", "mover"), each(false, true), each(false, true))
   expect (takes_against and takes_own) == is_allowed(street_without_kit(), "cy", :host, db => {
-    if takes_against { db.past_denials.put((id, "bo"), Denial {}) }
-    if takes_own { db.past_denials.put(("di", id), Denial {}) }
+    if takes_against { db.past_denials.put((Bearer(id), "bo"), Denial {}) }
+    if takes_own { db.past_denials.put(("di", Bearer(id)), Denial {}) }
     if id != "mover" { db.names.put(id, " kit") }
     if id != "kat" { db.players.put(id, Player { house: 1 }) }
   })
 }
 
 test "nobody passes a denial to another name or house, or turns it round" {
-  key = each<(Text, Text)>(("kat", "bo"), ("mover", "bo"), ("di", "kat"), ("bo", "1 kit"))
+  key = each<DenialKey>(("kat", "bo"), ("mover", "bo"), ("di", "kat"), ("bo", "1 kit"))
   expect not is_allowed(
     street_without_kit(),
     "cy",
@@ -555,9 +556,20 @@ test "nobody passes a denial to another name or house, or turns it round" {
     db => db.past_denials.put(key, Denial {}),
   )
 
-  left = each<(Text, Text)>(("1 kat", "bo"), ("3 kit", "bo"), ("1 kit", "di"), ("bo", "1 kit"))
+  left = each<DenialKey>(("1 kat", "bo"), ("3 kit", "bo"), ("1 kit", "di"), ("bo", "1 kit"))
   expect not is_allowed(street_with_kits_denials(), "cy", :host, db => {
     db.remove_player("kit")
     db.past_denials.put(left, Denial {})
+  })
+}
+
+test "only a leaver who carries both ends of a denial leaves both with their name and house" {
+  (has_both_ends, reporter) = (each(false, true), each<Bearer>("1 kit", "ann", "al"))
+  var before = street_of_households()
+  before.names.put("kit", "Kit")
+  if has_both_ends { before.past_denials.put(("kit", "kit"), Denial {}) }
+  expect (has_both_ends and reporter != "al") == is_allowed(before, "cy", :host, db => {
+    db.remove_player("kit")
+    db.past_denials.put((reporter, "1 kit"), Denial {})
   })
 }

@@ -1,117 +1,146 @@
-// The rules about denials.
+// The rules that check denials.stet. One says that no denial is lost, three that each of its copies
+// is made, and the last that nothing else is saved.
 part of state
 
 fn denial_rules(before: State, after: State, edit tx: saved_state.Tx) {
   State { names, players, games, past_denials, .. } = after
 
-  denials_last = games.all_changes(before.games, (pair, old_game, new_game) => {
-    key = denial_in(pair, old_game) else return true
-    denial_in(pair, new_game) == key or past_denials.has(key)
+  none_forgotten = games.all_changes(before.games, (pair, old_game, new_game) => {
+    key = open_denial_in(pair, old_game) else return true
+    open_denial_in(pair, new_game) == key or past_denials.has(key)
   }) and past_denials.all_changes(before.past_denials, (_, _, denial) => denial is not none)
 
-  kept_denials = tx.keeps_rule("a denial is never forgotten", denials_last)
-  proved require kept_denials
+  kept_none_forgotten = tx.keeps_rule("a denial is never forgotten", none_forgotten)
+  proved require kept_none_forgotten
 
-  denials_stay = players.all_changes(before.players, (id, old_player, new_player) => {
+  ward_to_guardian = players.all_changes(before.players, (id, old_player, new_player) => {
     guardian_id = old_player?.guardian_id else return true
     new_player?.guardian_id == guardian_id
-      or before.deniers_of(id).all(denier => past_denials.has((guardian_id, denier)))
+      or before.deniers_of(id).all(denier => past_denials.has((Bearer(guardian_id), denier)))
   })
 
-  kept_denials_stay =
-    tx.keeps_rule("a household keeps the denials of a ward who leaves", denials_stay)
-  proved require kept_denials_stay
+  kept_ward_to_guardian =
+    tx.keeps_rule("a household keeps the denials of a ward who leaves", ward_to_guardian)
+  proved require kept_ward_to_guardian
 
-  denials_wait = players.all_changes(before.players, (id, _, new_player) => {
-    new_player is not none or leaves_denials(before, after, id)
+  leaver_to_listing = players.all_changes(before.players, (id, _, new_player) => {
+    new_player is not none or listing_has_leavers_denials(before, after, id)
   })
 
-  kept_denials_wait =
-    tx.keeps_rule("a removed player's denials stay with their name and house", denials_wait)
-  proved require kept_denials_wait
+  kept_leaver_to_listing =
+    tx.keeps_rule("a removed player's denials stay with their name and house", leaver_to_listing)
+  proved require kept_leaver_to_listing
 
-  denials_return = names.all_changes(
+  listing_to_heir = names.all_changes(
     before.names,
-    (id, _, _) => takes_on_denials(before, after, id),
-  ) and players.all_changes(before.players, (id, _, _) => takes_on_denials(before, after, id))
-  kept_denials_return =
-    tx.keeps_rule("whoever comes to have a name and house carries its denials", denials_return)
-  proved require kept_denials_return
+    (id, _, _) => heir_has_listings_denials(before, after, id),
+  )
+    and players.all_changes(
+      before.players,
+      (id, _, _) => heir_has_listings_denials(before, after, id),
+    )
 
-  real_denials = past_denials.all_changes(before.past_denials, (key, old_denial, _) => {
+  kept_listing_to_heir =
+    tx.keeps_rule("whoever comes to have a name and house carries its denials", listing_to_heir)
+  proved require kept_listing_to_heir
+
+  none_made_up = past_denials.all_changes(before.past_denials, (key, old_denial, _) => {
     old_denial is not none
-      or before.household_of(key.0).any(id => before.was_denied(id, key.1))
-      or is_taken_on(before, after, key)
-      or before.players.all().keys().any(id => not players.has(id) and is_left_by(before, id, key))
+      or comes_from_household(before, key)
+      or comes_from_listing(before, after, key)
+      or before.players.all()
+        .keys()
+        .any(id => not players.has(id) and comes_from_leaver(before, id, key))
   })
 
-  kept_real_denials = tx.keeps_rule("nobody makes up a denial", real_denials)
-  proved require kept_real_denials
+  kept_none_made_up = tx.keeps_rule("nobody makes up a denial", none_made_up)
+  proved require kept_none_made_up
 }
 
-// If this game stands denied, the ids of its reporter and of the player who denies it.
-fn denial_in(pair: Pair, game: Game?) -> (Text, Text)? {
+// ## What has to be saved
+
+fn open_denial_in(pair: Pair, game: Game?) -> DenialKey? {
   match game?.stage {
-    some(:disputed(:odd, :not_played)) => (pair.odd, pair.even)
-    some(:disputed(:even, :not_played)) => (pair.even, pair.odd)
+    some(:disputed(:odd, :not_played)) => (Bearer(pair.odd), Bearer(pair.even))
+    some(:disputed(:even, :not_played)) => (Bearer(pair.even), Bearer(pair.odd))
     else => none
   }
 }
 
-fn leaves_denials(before: State, after: State, id: Str) -> Bool {
-  listing = before.listing_of(id) else return true
-  has_passed_on(before, after, id, listing)
+fn listing_has_leavers_denials(before: State, after: State, leaver: Str) -> Bool {
+  listing = before.listing_of(leaver) else return true
+  has_passed_on(before, after, Bearer(leaver), listing)
 }
 
-fn takes_on_denials(before: State, after: State, id: Str) -> Bool {
-  listing = after.listing_of(id) else return true
-  before.listing_of(id) == listing or has_passed_on(before, after, listing, id)
+// This is true of anyone whose name and house haven't changed.
+fn heir_has_listings_denials(before: State, after: State, heir: Str) -> Bool {
+  listing = after.listing_of(heir) else return true
+  before.listing_of(heir) == listing or has_passed_on(before, after, listing, Bearer(heir))
 }
 
 // Whether `to` now has each of the past denials that `from` had, at either end.
-fn has_passed_on(before: State, after: State, from: Str, to: Str) -> Bool {
+fn has_passed_on(before: State, after: State, from: Bearer, to: Bearer) -> Bool {
   before.past_deniers_of(from).all(denier => after.past_denials.has((to, denier)))
     and before.past_reporters_to(from).all(reporter => after.past_denials.has((reporter, to)))
 }
 
-// Whether this is a denial that was saved under the listing of one of its players, or of both.
-fn is_taken_on(before: State, after: State, key: (Text, Text)) -> Bool {
-  (reporter, denier) = (after.listing_of(key.0) else key.0, after.listing_of(key.1) else key.1)
-  before.past_denials.has((reporter, key.1))
-    or before.past_denials.has((key.0, denier))
-    or before.past_denials.has((reporter, denier))
+// ## Where a new past denial may come from
+
+// Whether its reporter, or one of their wards, had been denied by its denier.
+fn comes_from_household(before: State, key: DenialKey) -> Bool {
+  before.household_of(Str(key.0)).any(id => before.player_was_denied(id, key.1))
 }
 
-// Whether this is a denial of the leaver's, with their listing in place of their id.
-fn is_left_by(before: State, leaver: Str, key: (Text, Text)) -> Bool {
+// Whether it had been saved under the listing of one of its players, or of both.
+fn comes_from_listing(before: State, after: State, key: DenialKey) -> Bool {
+  (reporter, denier) = key
+  reporters_listing = after.listing_of(Str(reporter)) else reporter
+  deniers_listing = after.listing_of(Str(denier)) else denier
+  before.past_denials.has((reporters_listing, denier))
+    or before.past_denials.has((reporter, deniers_listing))
+    or before.past_denials.has((reporters_listing, deniers_listing))
+}
+
+// Whether it's a denial of the leaver's, with their listing in place of their id.
+fn comes_from_leaver(before: State, leaver: Str, key: DenialKey) -> Bool {
+  (reporter, denier) = key
   listing = before.listing_of(leaver) else return false
-  (key.0 == listing and before.was_denied(leaver, key.1))
-    or (key.1 == listing and before.past_denials.has((key.0, leaver)))
-    or (key.1 == listing
-      and (key.0 == listing or before.guardian_of(leaver) == key.0)
-      and before.was_denied(leaver, leaver))
+  if reporter == listing and before.player_was_denied(leaver, denier) { return true }
+  if denier != listing { return false }
+  if before.past_denials.has((reporter, Bearer(leaver))) { return true }
+
+  // Nobody denies their own report, but a player who takes the reporter's listing, and later the
+  // denier's, carries both ends of one denial. Both are then copied when they leave: the denier's
+  // to their listing, and the reporter's to that too, and to their guardian.
+  has_both_ends = before.player_was_denied(leaver, Bearer(leaver))
+  has_both_ends and (reporter == listing or before.guardian_of(leaver) == Str(reporter))
 }
 
-spec fn State.household_was_denied(self, reporter: Text, denier: Text) -> Bool {
+// ## The harm that these rules are for
+
+// What `household_was_denied` has to come to.
+spec fn State.any_member_was_denied(self, reporter: Text, denier: Text) -> Bool {
   head = @players.row(reporter)?.guardian_id else reporter
   any id: Text {
-    @acts_for(head, id) and (@past_denials.row((id, denier)) is not none or @is_denying(id, denier))
+    @acts_for(head, id)
+      and (@past_denials.row((Bearer(id), Bearer(denier))) is not none
+        or @has_open_denial(id, denier))
   }
 }
 
-// The harm that the rules about denials are for: one player's leaving clears nobody else's warning.
+// One player's leaving clears nobody else's warning.
 spec fn others_keep_warnings(before: State, after: State, leaver: Text) -> Bool {
   every id: Text {
     every denier: Text {
-      if id != leaver and before.household_was_denied(id, denier) {
-        after.household_was_denied(id, denier)
+      if id != leaver and before.any_member_was_denied(id, denier) {
+        after.any_member_was_denied(id, denier)
       }
     }
   }
 }
 
-// The harm that the two rules about names and houses are for. A player is removed in one change,
-// and in any later one, `heir` comes to be listed with that name and house.
+// A player is removed in one change, and in any later one, `heir` comes to be listed with that name
+// and house.
 pub proof fn coming_back_clears_no_denial(
   present: State,
   gone: State,
@@ -122,15 +151,19 @@ pub proof fn coming_back_clears_no_denial(
   name: Text,
   house: HouseNumber,
 ) {
-  require present.is_listed_as(id, name, house) and leaves_denials(present, gone, id)
-  require every key: (Text, Text) {
+  require present.is_listed_as(id, name, house) and listing_has_leavers_denials(present, gone, id)
+  require every key: DenialKey {
     if gone.past_denials.has(key) { later.past_denials.has(key) }
   }
 
   require later.listing_of(heir) != back.listing_of(heir)
-  require back.is_listed_as(heir, name, house) and takes_on_denials(later, back, heir)
-  claim every other: Text {
-    (if present.past_denials.has((id, other)) { back.past_denials.has((heir, other)) })
-      and (if present.past_denials.has((other, id)) { back.past_denials.has((other, heir)) })
+  require back.is_listed_as(heir, name, house) and heir_has_listings_denials(later, back, heir)
+  claim every other: Bearer {
+    (if present.past_denials.has((Bearer(id), other)) {
+      back.past_denials.has((Bearer(heir), other))
+    })
+      and (if present.past_denials.has((other, Bearer(id))) {
+        back.past_denials.has((other, Bearer(heir)))
+      })
   }
 }

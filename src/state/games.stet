@@ -4,10 +4,7 @@ part of state
 // Saves a pair's game, or removes it if it's none. The notes on a dispute go when it ends, but a
 // denial is kept.
 pub fn State.set_game(edit self, pair: Pair, game: Game?) {
-  if @games.get(pair)?.stage is some(:disputed(reporter, :not_played)) {
-    @past_denials.put((pair.player(reporter), pair.player(reporter.other())), Denial {})
-  }
-
+  @keep_open_denial(pair)
   if game is some(saved) { @games.put(pair, saved) } else { @games.remove(pair) }
   if game?.stage is not some(:disputed(_, _)) {
     @notes.remove((pair.odd, pair.even))

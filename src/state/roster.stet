@@ -16,15 +16,15 @@ pub fn State.name_newcomer(edit self, id: Str, name: UserName) {
 // Someone who has an account keeps their name.
 pub fn State.remove_player(edit self, id: Str) {
   claim others_keep_warnings(old self, self, id)
-  claim every key: (Text, Text) {
+  claim every key: DenialKey {
     if @past_denials.has(key) {
       (old self).past_denials.has(key)
-        or ((old self).guardian_of(id) == key.0 and (old self).was_denied(id, key.1))
-        or is_left_by(old self, id, key)
+        or ((old self).guardian_of(id) == Str(key.0) and (old self).player_was_denied(id, key.1))
+        or comes_from_leaver(old self, id, key)
     }
   }
 
-  if @listing_of(id) is some(listing) { @copy_denials(id, listing) }
+  @leave_denials_with_listing(id)
   @leave_denials_with_guardian(id)
   if @players.get(id)?.has_phone == false { @names.remove(id) }
   @players.remove(id)
