@@ -28,13 +28,14 @@ export query members(user: User, db: State) -> List<Member> {
 
 export mutation add(edit db: State, edit tx: Tx, name: UserName, look_for: LookFor) {
   Player { house, has_phone, .. } = access.own_player(db, tx.user_id)
-  if not has_phone { panic("whoever is signed in has an account") }
-  id = tx.new_id()
-  players.check_no_namesake(db, id, Details { name, house, look_for })
-  check_has_room(db, tx.user_id)
-  db.names.insert(id, name)
-  db.players.insert(id, Player { house, look_for, has_phone: false, guardian_id: tx.user_id })
-  db.take_on_denials([id])
+
+  // Only a player with an account may be a guardian. Whoever is calling has one, but the proof of
+  // that rule can't know that the roster says so.
+  if not has_phone {
+    panic("the roster lists a signed-in player as having no account")
+  }
+
+  players.add_without_account(edit db, edit tx, Details { name, house, look_for }, tx.user_id)
 }
 
 pub fn check_has_room(db: State, guardian_id: Str) {

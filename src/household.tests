@@ -29,6 +29,7 @@ test "a player adds up to eight others, under names that are free at their house
     for i in 0..7 { _ = add_ward(ann, "Child {i}") }
     expect add_ward(ann, "Lu") fails e
       and e.message == "One player can look after eight others at most."
+    expect add_ward(ann, "Kit") fails e and e.message.starts_with("There's already a Kit")
     ann.client.send(Server.household.remove(kit.id))
     _ = add_ward(ann, "Lu")
   })

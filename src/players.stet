@@ -1,9 +1,10 @@
 // The roster: who is playing, and where they live.
 import calls { Edit }
-import server/backend { User }
+import server/backend { Tx, User }
 import ../share/street { HouseNumber, Side, side_of }
 import ./access
 import ./account { UserName }
+import ./household
 import ./state { Player, State }
 
 pub type LookFor = state.LookFor
@@ -68,16 +69,40 @@ export query roster(user: User, db: State) -> List<Neighbor> {
     .sorted_by(listed => (listed.house, listed.name[..]))
 }
 
-// Refuses details whose name and house are those of any player but `id`.
-pub fn check_no_namesake(db: State, id: Str, details: Details) {
-  if db.namesake(id, details.name, details.house) is some(name) {
+// Saves a player under this name and house, whether they're new or have changed either one. Their
+// wards move with them, and each takes on the denials that were left with their new name and house.
+fn put_on_roster(edit db: State, id: Text, name: UserName, player: Player) {
+  if db.namesake(id, name, player.house) is some(theirs) {
     fail calls.invalid(
-      "There's already a {name} at number {details.house}. If that's the same person, they should "
+      "There's already a {theirs} at number {player.house}. If that's the same person, they should "
         + "carry on under that entry, and can ask a host about it. If it's someone else, add "
         + "something to the name, such as \"Jr\".",
       field: "name",
     )
   }
+
+  old_house = db.players.get(id)?.house
+  if old_house is none and player.guardian_id is some(guardian_id) {
+    household.check_has_room(db, guardian_id)
+  }
+
+  db.names.put(id, name)
+  db.players.put(id, player)
+  if old_house is not none and old_house != player.house {
+    move_wards(edit db, id, player.house)
+    db.take_on_denials(db.household_of(id))
+  } else {
+    db.take_on_denials([id])
+  }
+}
+
+pub fn add_without_account(edit db: State, edit tx: Tx, details: Details, guardian_id: Text?) {
+  Details { name, house, look_for } = details
+  id = tx.new_id()
+
+  // The proofs don't know that a new id is unused, and without that this could replace a player.
+  if db.names.has(id) or db.players.has(id) { panic("a new id is nobody's") }
+  put_on_roster(edit db, id, name, Player { house, look_for, has_phone: false, guardian_id })
 }
 
 export mutation join(user: User, edit db: State, details: Details) {
@@ -90,10 +115,8 @@ export mutation join(user: User, edit db: State, details: Details) {
     fail calls.invalid("You've already joined, from number {player.house}.")
   }
 
-  check_no_namesake(db, user.id, details)
-  db.names.put(user.id, details.name)
-  db.players.insert(user.id, Player { house: details.house, look_for: details.look_for })
-  db.take_on_denials([user.id])
+  Details { name, house, look_for } = details
+  put_on_roster(edit db, user.id, name, Player { house, look_for })
 }
 
 export query details(user: User, db: State, id: Text) -> Details {
@@ -117,16 +140,12 @@ export mutation update(user: User, edit db: State, id: Text, change: Edit<Detail
   }
 
   check_may_cross(db, id, player, edited.house)
-
-  // An earlier release may have saved two namesakes, who can still change their other details.
-  if edited.name != saved.name or edited.house != saved.house { check_no_namesake(db, id, edited) }
-  db.names.put(id, edited.name)
-  db.players.put(id, Player { ..player, house: edited.house, look_for: edited.look_for })
-  if edited.house != saved.house {
-    move_wards(edit db, id, edited.house)
-    db.take_on_denials(db.household_of(id))
-  } else if edited.name != saved.name {
-    db.take_on_denials([id])
+  updated = Player { ..player, house: edited.house, look_for: edited.look_for }
+  if edited.name != saved.name or edited.house != saved.house {
+    put_on_roster(edit db, id, edited.name, updated)
+  } else {
+    // An earlier release may have saved two namesakes, who can still change their other details.
+    db.players.put(id, updated)
   }
 
   edited

@@ -4,21 +4,12 @@ import server/backend { Staff, Tx }
 import ./access
 import ./household
 import ./players { Details }
-import ./state { Player, State }
+import ./state { State }
 
 // Adds someone who has no account, such as a child. Until they have a guardian, hosts confirm their
 // losses for them.
 export mutation add(_: Staff, edit db: State, edit tx: Tx, details: Details) {
-  id = tx.new_id()
-  players.check_no_namesake(db, id, details)
-  db.names.put(id, details.name)
-  db.players.insert(id, Player {
-    house: details.house,
-    look_for: details.look_for,
-    has_phone: false,
-  })
-
-  db.take_on_denials([id])
+  players.add_without_account(edit db, edit tx, details, guardian_id: none)
 }
 
 pub data Care { guardian_id: Text? }
