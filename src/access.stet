@@ -19,7 +19,10 @@ pub fn roster(db: State, user: User) -> List<(Text, Player)> {
   db.players.all().to_list()
 }
 
-pub fn player(db: State, _user: User, id: Str) -> Player? { db.players.get(id) }
+// Returns none if they aren't on the roster, or if the user may not see who is.
+pub fn player(db: State, user: User, id: Str) -> Player? {
+  if may_see_roster(db, user) { db.players.get(id) } else { none }
+}
 
 pub fn existing_player(db: State, id: Str) -> Player {
   db.players.get(id) else fail calls.not_found("That neighbor isn't on the roster.")

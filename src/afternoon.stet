@@ -34,7 +34,6 @@ export query mine(user: User, db: State, ward_id: Text? = none) -> Afternoon {
   claim fails or every id: Text { result.suggestions.count(it => it.neighbor.id == id) <= 1 }
 
   player_id = access.playing_as(db, user.id, ward_id)
-  if not access.may_see_roster(db, user) { return Afternoon {} }
   me = access.player(db, user, player_id) else return Afternoon {}
   opponents = opponents_of(db, user, ward_id, side_of(me.house))
   Afternoon {
