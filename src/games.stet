@@ -52,7 +52,7 @@ export mutation challenge(
     fail calls.invalid("They're taking a break. Try them again later.")
   }
 
-  if not them.has_phone and them.guardian_id is none {
+  if not them.has_account and them.guardian_id is none {
     fail calls.invalid("They have no phone, so challenge them in person.")
   }
 

@@ -27,11 +27,11 @@ export query members(user: User, db: State) -> List<Member> {
 }
 
 export mutation add(edit db: State, edit tx: Tx, name: UserName, look_for: LookFor) {
-  Player { house, has_phone, .. } = access.own_player(db, tx.user_id)
+  Player { house, has_account, .. } = access.own_player(db, tx.user_id)
 
   // Only a player with an account may be a guardian. Whoever is calling has one, but the proof of
   // that rule can't know that the roster says so.
-  if not has_phone {
+  if not has_account {
     panic("the roster lists a signed-in player as having no account")
   }
 

@@ -3,7 +3,7 @@
 import random
 import ./plain_party { Deed, PlainParty, Who }
 
-pub const with_phones: List<Who> = Who.all.filter(who => who.has_phone())
+pub const with_accounts: List<Who> = Who.all.filter(who => who.has_account())
 const grown_ups: List<Who> = Who.all.filter(who => who is not :kit | :max)
 
 pub fn opening_party() -> PlainParty {
@@ -51,7 +51,7 @@ fn kinds_in(turns: [Turn]) -> Set<(Text, Bool)> {
 
 pub fn make_up_afternoon(seed: u32) -> List<(Who, Deed)> {
   make_up(seed, 250, (dice, model) => {
-    me = one_of(edit dice, with_phones)
+    me = one_of(edit dice, with_accounts)
     (me, draw_deed(edit dice, me, model))
   })
 }
@@ -268,9 +268,9 @@ pub fn make_up_comebacks(seed: u32) -> List<(Who, Deed)> {
     (who, other) = (one_of(edit dice, Who.all), one_of(edit dice, Who.all))
     (name, house) = (one_of(edit dice, spellings), 1 + dice.below(2))
     if not model.houses.has(who) {
-      if who.has_phone() { return (who, :join(name, house)) }
+      if who.has_account() { return (who, :join(name, house)) }
       if who is :gran { return (:admin, :add_gran(name, house)) }
-      return (one_of(edit dice, with_phones), :add_ward(who, name))
+      return (one_of(edit dice, with_accounts), :add_ward(who, name))
     }
 
     match dice.below(12) {
@@ -285,7 +285,7 @@ pub fn make_up_comebacks(seed: u32) -> List<(Who, Deed)> {
 
 // With no phone and no guardian, a player can't move, and the admin's attempt is refused.
 fn as_played(model: PlainParty, who: Who, move: Deed) -> (Who, Deed) {
-  if who.has_phone() { return (who, move) }
+  if who.has_account() { return (who, move) }
   (model.guardians.get(who) else :admin, :play_as(who, move))
 }
 

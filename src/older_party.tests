@@ -131,7 +131,7 @@ test "a party from before households keeps its dispute, note and denial, with no
   scenarios.run(serve_quarrels, settings: with_admin, () => {
     (admin, ann) = (signed_in("admin"), returning("ann"))
     everyone = admin.send(Server.players.roster())
-    expect everyone.filter(it => not it.has_phone).map(it => it.name) == ["Gran"]
+    expect everyone.filter(it => not it.has_account).map(it => it.name) == ["Gran"]
     expect everyone.all(it => it.guardian is none)
     [dispute] = admin.send(Server.referee.matches()) else panic("one game was saved")
     expect dispute.game.stage == :disputed(:odd, :not_played)

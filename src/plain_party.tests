@@ -4,7 +4,7 @@
 // Hal is a host who plays, and the admin is one who starts off the roster.
 pub type Who = ann | bo | cy | di | hal | admin | gran | kit | max
 
-pub fn Who.has_phone(self) -> Bool { self is not :gran | :kit | :max }
+pub fn Who.has_account(self) -> Bool { self is not :gran | :kit | :max }
 
 pub fn Who.is_host(self) -> Bool { self is :hal | :admin }
 
@@ -137,7 +137,7 @@ pub fn PlainParty.allows(self, me: Who, deed: Deed) -> Bool {
   match deed {
     :challenge(them, _) => @may_start(me, them)
       and @card(me, them) is none
-      and @head_of(them).has_phone()
+      and @head_of(them).has_account()
       and not @on_break.has(them)
     :say_won(them, _) | :say_lost(them, _) => @may_start(me, them) or @awaits_answer(me, them)
     :concede(them) => @has_claimed(them, me)
@@ -178,9 +178,9 @@ fn PlainParty.may_live_at(self, who: Who, name: Str, house: Int) -> Bool {
 
 fn PlainParty.may_hand_on(self, me: Who, who: Who, to: Who?) -> Bool {
   if @guardians.get(who) == to { return true }
-  if @guardians.get(who) == me or who.has_phone() { return false }
+  if @guardians.get(who) == me or who.has_account() { return false }
   guardian = to else return true
-  guardian.has_phone() and @houses.get(guardian) == @houses.get(who)
+  guardian.has_account() and @houses.get(guardian) == @houses.get(who)
 }
 
 fn PlainParty.may_start(self, first: Who, second: Who) -> Bool {
@@ -296,7 +296,7 @@ fn PlainParty.carry_out(edit self, me: Who, deed: Deed) {
       _ = @guardians.swap_remove(who)
 
       // With no account, they're only known again by that name and house.
-      if who.has_phone() { return }
+      if who.has_account() { return }
       for edit slip in @denials {
         _ = slip.by.swap_remove(:player(who))
         _ = slip.against.swap_remove(:player(who))

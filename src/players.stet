@@ -1,5 +1,6 @@
 // The roster: who is playing, and where they live.
 import calls { Edit }
+import json { Json }
 import server/backend { Tx, User }
 import ../share/street { HouseNumber, Side, side_of }
 import ./access
@@ -17,9 +18,12 @@ pub data Neighbor {
   side: Side,
   look_for: Text,
   is_on_break: Bool,
-  has_phone: Bool,
+  has_account: Bool,
   guardian: Named?,
 }
+
+// That's the name that replies have always had.
+pub Neighbor is Json { has_account as "has_phone" }
 
 pub data Named { id: Text, name: Text }
 
@@ -39,7 +43,7 @@ pub fn Neighbor.new(db: State, id: Str, player: Player) -> Neighbor {
     side: side_of(player.house),
     look_for: player.look_for,
     is_on_break: player.is_on_break,
-    has_phone: player.has_phone,
+    has_account: player.has_account,
     guardian: player.guardian_id.map(guardian_id => Named(db, guardian_id)),
   }
 }
@@ -102,7 +106,7 @@ pub fn add_without_account(edit db: State, edit tx: Tx, details: Details, guardi
 
   // The proofs don't know that a new id is unused, and without that this could replace a player.
   if db.names.has(id) or db.players.has(id) { panic("a new id is nobody's") }
-  put_on_roster(edit db, id, name, Player { house, look_for, has_phone: false, guardian_id })
+  put_on_roster(edit db, id, name, Player { house, look_for, has_account: false, guardian_id })
 }
 
 export mutation join(user: User, edit db: State, details: Details) {

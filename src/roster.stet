@@ -29,12 +29,12 @@ export mutation set_guardian(
   if care.guardian_id == player.guardian_id { return care }
   access.check_may_hand_on(host, tx, player)
   if care.guardian_id is some(guardian_id) {
-    if player.has_phone {
+    if player.has_account {
       fail calls.invalid("They have an account, so they play for themselves.")
     }
 
     guardian = access.existing_player(db, guardian_id)
-    if not guardian.has_phone or guardian.house != player.house {
+    if not guardian.has_account or guardian.house != player.house {
       fail calls.invalid("Choose a player at number {player.house} who has an account.")
     }
 

@@ -6,6 +6,7 @@ import ./helpers/accounts { signed_in }
 import ./helpers/neighbors { resident }
 import ./helpers/playing { beat, score }
 import ./main { play }
+import ./players
 
 with scenarios, test_tabs
 
@@ -18,6 +19,7 @@ test "someone with no phone is added by a host, who confirms their loss" {
     desk.click("Add")
     expect desk.texts(css("tbody tr:nth-child(2) td"))
       == ["Gran", "1204", "Evens", "No phone", "Edit"]
+    expect ann.client.post_call(Server.players.roster()).contains(`"has_phone":false`)
 
     hers = ann.client.open_tab("/")
     hers.click("Play Gran")

@@ -92,7 +92,7 @@ test "a saved party keeps its households, a removed player's denial and a loser'
   play_on(serve_saved_party, () => {
     (admin, bo) = (signed_in("admin"), returning("bo"))
     expect admin.send(Server.players.roster())
-        .filter(it => not it.has_phone)
+        .filter(it => not it.has_account)
         .map(it => it.guardian?.name)
       == [some("Bo")]
     report_game(resident("Kit", 1), bo, :won)

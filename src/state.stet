@@ -28,12 +28,15 @@ pub data Player {
   house: HouseNumber,
   look_for: LookFor = "",  // how a neighbor who has never met them can pick them out
   is_on_break: Bool = false,
-  has_phone: Bool = true,  // If not, someone else has added them, and they have no account.
+  has_account: Bool = true,  // If not, a host or their guardian has added them.
 
   // The player who looks after them, whose ward they are. A guardian and their wards are a
   // household.
   guardian_id: Text? = none,
 }
+
+// That's the name that parties are saved with.
+pub Player is store.Row { has_account as "has_phone" }
 
 pub const max_wards = 8
 

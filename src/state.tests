@@ -375,7 +375,7 @@ test "after the final whistle, not even a host can start a game, and nobody can 
 }
 
 fn ward_at(house: HouseNumber, guardian_id: Text?) -> Player {
-  Player { house, has_phone: false, guardian_id }
+  Player { house, has_account: false, guardian_id }
 }
 
 // Ann looks after Kit, and Bo after Max. Al and Gran live with Ann, and nobody looks after Gran.

@@ -10,7 +10,7 @@ import ./helpers/screens { denied_before, unanswered }
 import ./household
 import ./made_up_party {
   make_up_afternoon, make_up_comebacks, make_up_corrections, make_up_feud, make_up_households,
-  make_up_roster_changes, opening_party, with_phones,
+  make_up_roster_changes, opening_party, with_accounts,
 }
 import ./main { play }
 import ./plain_party { Card, Deed, PlainParty, Who }
@@ -167,7 +167,7 @@ fn expect_same_afternoon(deeds: [(Who, Deed)]) {
     expect_same_score(model)
 
     // Everyone takes turns to look at their phone.
-    viewer = with_phones[turn % with_phones.size]
+    viewer = with_accounts[turn % with_accounts.size]
     expect_same_screens(street.client(viewer), viewer, model)
   })
 }

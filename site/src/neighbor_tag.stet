@@ -28,5 +28,5 @@ pub view WithGuardian(name: Text?) {
 
 // Whether anyone answers for them in the app.
 pub fn is_reachable(neighbor: Neighbor) -> Bool {
-  neighbor.has_phone or neighbor.guardian is not none
+  neighbor.has_account or neighbor.guardian is not none
 }

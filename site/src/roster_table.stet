@@ -117,7 +117,7 @@ view EditDialog(player: Neighbor, everyone: List<Neighbor>, on.close) {
   <dialog.Dialog aria-label="Edit {player.name}" on.close={on.close()}>
     <div class="stack">
       <PlayerSettings player={player}/>
-      if not player.has_phone { <GuardianForm player={player} everyone={everyone}/> }
+      if not player.has_account { <GuardianForm player={player} everyone={everyone}/> }
       <div class="row">
         <button class="ghost danger" on.click={await remove()}>"Remove from the roster"</button>
         <button class="end" on.click={on.close()}>"Close"</button>
@@ -141,7 +141,7 @@ view GuardianForm(player: Neighbor, everyone: List<Neighbor>) {
       "Looked after by"
       <select value={edit @draft.guardian_id}>
         <option value="">"Nobody"</option>
-        for other in everyone if other.has_phone and other.house == player.house {
+        for other in everyone if other.has_account and other.house == player.house {
           <option value={other.id}>{other.name}</option>
         }
       </select>

@@ -28,8 +28,8 @@ spec fn State.households_are_whole(self) -> Bool {
     if @players.row(id) is some(ward) and ward.guardian_id is some(guardian_id) {
       @players.row(guardian_id) is some(guardian)
         and guardian.house == ward.house
-        and guardian.has_phone
-        and not ward.has_phone
+        and guardian.has_account
+        and not ward.has_account
     }
   }
 }

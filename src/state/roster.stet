@@ -26,7 +26,7 @@ pub fn State.remove_player(edit self, id: Str) {
 
   @leave_denials_with_listing(id)
   @leave_denials_with_guardian(id)
-  if @players.get(id)?.has_phone == false { @names.remove(id) }
+  if @players.get(id)?.has_account == false { @names.remove(id) }
   @players.remove(id)
 }
 

@@ -98,7 +98,7 @@ fn State.lives_with_guardian(self, id: Str) -> Bool {
   ward = @players.get(id) else return true
   guardian_id = ward.guardian_id else return true
   guardian = @players.get(guardian_id) else return false
-  guardian.house == ward.house and guardian.has_phone and not ward.has_phone
+  guardian.house == ward.house and guardian.has_account and not ward.has_account
 }
 
 // ## Games
