@@ -47,5 +47,8 @@ pub fn Game.lawn_game_won_by(self, side: Side) -> LawnGame {
   }
 }
 
-// The code of the refusal that a host gets before they give a point that follows a denial.
+// What a host is told before they give a point that follows a denial.
+pub fn denial_warning(denier_name: Str) -> Text { "{denier_name} denied an earlier report" }
+
+// The code of the refusal that tells them so.
 pub const denied_before_code = "denied_before"

@@ -1,7 +1,7 @@
 // What hosts do to other people's games.
 import calls { Seen }
 import server/backend { Staff, Tx }
-import ../share/game { Game, LawnGame, denied_before_code }
+import ../share/game { Game, LawnGame, Stage, denial_warning, denied_before_code }
 import ../share/street { Side, side_of }
 import ./access
 import ./account
@@ -10,8 +10,9 @@ import ./pair { Pair }
 import ./players { Neighbor }
 import ./state { State }
 
-// A game with its two players. `may_rule` is false for those of the host's household, and
-// `warn_for` has each side that a host is warned about before they give it the point.
+// A game with its two players. `may_rule` is false for those of the host's household. `warn_for`
+// has each side that a host is warned about before they give it the point, and `was_denied_before`
+// says that it has the reporter of a waiting report.
 pub data Match {
   odd: Neighbor,
   even: Neighbor,
@@ -41,32 +42,38 @@ export query matches(host: Staff, db: State) -> List<Match> {
   }
 
   access.every_game(db, host)
-    .map(((pair, game)) => Match {
-      odd: players.neighbor(db, pair.odd),
-      even: players.neighbor(db, pair.even),
-      game,
-      may_rule: access.may_rule(db, host.id, pair),
-      is_own_game: access.is_own_game(host.id, pair),
-      was_denied_before: game.stage is :reported(by)
-        and access.was_denied_before(db, host, pair, by),
-      warn_for: sides_to_warn_for(db, host, pair, game),
-      odd_note: access.note_for_host(db, host, pair, :odd),
-      even_note: access.note_for_host(db, host, pair, :even),
-    })
+    .map(((pair, game)) => Match(db, host, pair, game))
     .sorted_by(listed => listed.game.changed_at)
 }
 
-fn sides_to_warn_for(db: State, host: Staff, pair: Pair, game: Game) -> List<Side> {
-  if game.stage is not :challenged(_) | :reported(_) { return [] }
-  Side.all.filter(side => access.was_denied_before(db, host, pair, side))
+fn Match.new(db: State, host: Staff, pair: Pair, game: Game) -> Match {
+  warn_for = Side.all.filter(side => needs_warning(db, host, pair, game.stage, side))
+  Match {
+    odd: players.neighbor(db, pair.odd),
+    even: players.neighbor(db, pair.even),
+    game,
+    may_rule: access.may_rule(db, host.id, pair),
+    is_own_game: access.is_own_game(host.id, pair),
+    was_denied_before: game.stage is :reported(by) and warn_for.has(by),
+    warn_for,
+    odd_note: access.note_for_host(db, host, pair, :odd),
+    even_note: access.note_for_host(db, host, pair, :even),
+  }
+}
+
+// Whether a host is told of an earlier denial before they give `winner` the point. `stage` is none
+// if the two have no game yet. Settling a dispute or correcting a result needs no warning.
+fn needs_warning(db: State, host: Staff, pair: Pair, stage: Stage?, winner: Side) -> Bool {
+  stage is none | some(:challenged(_)) | some(:reported(_))
+    and access.was_denied_before(db, host, pair, winner)
 }
 
 // The page puts this refusal to the host as a question, and calls again with `is_warned`. It can't
 // just go by its own screen, which may have been drawn before the denial.
-fn check_warned(db: State, host: Staff, pair: Pair, winner: Side, is_warned: Bool) {
-  if not is_warned and access.was_denied_before(db, host, pair, winner) {
+fn check_warned(db: State, host: Staff, pair: Pair, stage: Stage?, winner: Side, is_warned: Bool) {
+  if not is_warned and needs_warning(db, host, pair, stage, winner) {
     denier = account.name_of(db, pair.player(winner.other()))
-    fail calls.invalid("{denier} denied an earlier report").with_code(denied_before_code)
+    fail calls.invalid(denial_warning(denier)).with_code(denied_before_code)
   }
 }
 
@@ -81,7 +88,8 @@ export mutation rule(
   verdict: Verdict,
   is_warned: Bool = false,
 ) {
-  spec needs_warning = not is_warned
+  // This spells out the stages again, so that it checks `needs_warning`.
+  spec skips_warning = not is_warned
     and seen.value.stage is :challenged(_) | :reported(_)
     and match verdict {
       :point_to(:odd) => old db.household_was_denied(odd_id, even_id)
@@ -89,13 +97,13 @@ export mutation rule(
       :throw_out => false
     }
 
-  claim if needs_warning { fails }
+  claim if skips_warning { fails }
 
   // A host whose household isn't playing can always settle the game that they've been shown.
   spec saved_as = Pair { odd: odd_id, even: even_id }
   claim if old db.games.row(saved_as) == seen.value
       and not seen.value.is_challenge()
-      and not needs_warning
+      and not skips_warning
       and not old db.acts_for(tx.user_id, odd_id)
       and not old db.acts_for(tx.user_id, even_id) {
     succeeds
@@ -116,10 +124,7 @@ export mutation rule(
   match verdict {
     :point_to(side) => {
       access.check_in_time(db, game)
-      if game.stage is :challenged(_) | :reported(_) {
-        check_warned(db, host, pair, side, is_warned)
-      }
-
+      check_warned(db, host, pair, game.stage, side, is_warned)
       db.set_game(pair, moves.award(game, side, :host, tx.now))
     }
     :throw_out => db.set_game(pair, none)
@@ -237,6 +242,6 @@ export mutation record(
     )
   }
 
-  check_warned(db, host, pair, side, is_warned)
+  check_warned(db, host, pair, current?.stage, side, is_warned)
   db.set_game(pair, Game { lawn_game, stage: :won(side, :host), changed_at: tx.now })
 }

@@ -3,7 +3,7 @@ import calls { CallError }
 import widgets/dialog
 import widgets/relative_time { RelativeTime }
 import widgets/toasts
-import ../../share/game { Game, denied_before_code }
+import ../../share/game { Game, denial_warning, denied_before_code }
 import ../../share/street { Side }
 import ../../src/players { Neighbor }
 import ../../src/referee { Match, Verdict }
@@ -109,9 +109,13 @@ pub view StatusBadge(status: Status) { <span class="badge {status.tone}">{status
 // is passed on.
 pub fn confirm_despite_denial(refusal: CallError) -> Bool {
   if refusal.code != denied_before_code { fail refusal }
+  await confirm_warning(refusal.message, giving: "the point")
+}
+
+fn confirm_warning(warning: Str, giving: Str) -> Bool {
   await dialog.confirm(
-    refusal.message,
-    detail: "Ask them whether this game was played, before you give the point.",
+    warning,
+    detail: "Ask them whether this game was played, before you give {giving}.",
     accept: "Give it anyway",
   )
 }
@@ -120,11 +124,7 @@ pub fn confirm_despite_denial(refusal: CallError) -> Bool {
 fn confirm_point(listed: Match, side: Side, is_warning: Bool) -> Bool {
   (winner, loser) = (player_on(listed, side).name, player_on(listed, side.other()).name)
   if is_warning {
-    return await dialog.confirm(
-      "{loser} denied an earlier report",
-      detail: "Ask them whether this game was played, before you give {winner} the point.",
-      accept: "Give it anyway",
-    )
+    return await confirm_warning(denial_warning(loser), giving: "{winner} the point")
   }
 
   await dialog.confirm(
