@@ -1,36 +1,12 @@
 // One of the player's own games: where it stands, and what they can do about it. Its words and its
 // calls both take the ward from its Opponent, so a button acts for the player that it names.
-import calls { Seen }
+import calls
 import editing { Draft }
-import widgets/dialog
 import widgets/toasts
-import ../../share/game { Game, LawnGame }
-import ../../src/games { Answer, Opponent, Outcome }
+import ../../share/game { Game }
+import ../../src/games { Answer, Opponent }
+import ./game_questions { ask_before_answering, send_report }
 import ./neighbor_tag { NeighborTag, is_reachable }
-
-// An answer that has yet to be accepted, with what was on the screen when it was tapped.
-data Tap { opponent: Opponent, game: Game, choice: Answer, is_over: Bool }
-
-var tapped: Tap? = none
-
-// A card's own question would go with the card, if the report were taken back in the meantime. This
-// one stays until it's answered, and the server then says what has changed.
-task hear_taps {
-  restart on @tapped
-
-  if @tapped is some(tap) { ask_and_answer(tap) }
-}
-
-action ask_and_answer(tap: Tap) {
-  overlap if running
-
-  @tapped = none
-  Tap { opponent, game, choice, is_over } = tap
-  if await confirm_answer(choice, opponent, is_over) {
-    // allow(unchecked-edit): They've just been asked about this, so only a later change matters.
-    await Server.games.answer(opponent.neighbor.id, Seen.of(game), choice, opponent.ward?.id)
-  }
-}
 
 pub view GameCard(opponent: Opponent, game: Game, is_over: Bool) {
   live them = opponent.neighbor
@@ -38,12 +14,15 @@ pub view GameCard(opponent: Opponent, game: Game, is_over: Bool) {
   live decision = calls.deciding_on(game)
   live is_sending = Server.games.answer.pending_for(@them.id) is not none
 
+  // Calling off a challenge takes one tap, so `decision` stops it if the game has changed on the
+  // screen, perhaps unnoticed. Any other answer has a question, which gives them a second look. It
+  // sends the game as it was at the tap, so that only a change after that is refused.
   fn answer(choice: Answer) {
     seen = copy @decision.seen
     if seen.value.is_challenge() {
       await Server.games.answer(@them.id, seen, choice, opponent.ward?.id)
     } else {
-      @tapped = Tap { opponent, game, choice, is_over }
+      ask_before_answering(opponent, game, choice, is_over)
     }
   }
 
@@ -97,54 +76,6 @@ view NoteForm(opponent: Opponent) {
       <button class="end">"Send note"</button>
     </div>
   </form>
-}
-
-pub fn send_report(opponent: Opponent, lawn_game: LawnGame, outcome: Outcome) {
-  (id, ward_id) = (copy opponent.neighbor.id, copy opponent.ward?.id)
-  if outcome is :lost and not await confirm_loss(opponent) { return }
-  await Server.games.report(id, lawn_game, outcome, ward_id)
-}
-
-// A card can move under someone's finger, so each question says whose game it's about.
-fn confirm_answer(choice: Answer, opponent: Opponent, is_over: Bool) -> Bool {
-  (name, me) = (opponent.neighbor.name, opponent.ward?.name else "you")
-  whose = opponent.ward.map(ward => "{ward.name}'s") else "your"
-  dispute = "That puts the game in dispute, and it scores nothing until it's settled."
-  match choice {
-    :concede => await confirm_loss(opponent)
-    :contest =>
-      await dialog.confirm("Did {me} beat {name}?", detail: dispute, accept: "Claim the win")
-    :deny => await dialog.confirm(
-      "Tell {name} that they haven't played {me}?",
-      detail: dispute,
-      accept: "Deny the report",
-    )
-    :withdraw => await dialog.confirm(
-      "Take back {whose} win over {name}?",
-      detail: if is_over {
-        "The final whistle has gone, so this win can't be reported again unless play is resumed."
-      } else {
-        "It can be reported again until the whistle."
-      },
-      accept: "Yes, take it back",
-      is_destructive: true,
-    )
-  }
-}
-
-// A loss scores at once, and only a host can undo it.
-fn confirm_loss(opponent: Opponent) -> Bool {
-  winner = opponent.neighbor
-  (first_game, pair) = match opponent.ward {
-    some(ward) => ("their first game with {ward.name}", "those two")
-    none => ("your first game", "you two")
-  }
-
-  await dialog.confirm(
-    "Did {winner.name} win {first_game}?",
-    detail: "That gives the {winner.side.team} a point, and it's the only one between {pair}.",
-    accept: "Give them the point",
-  )
 }
 
 fn story(opponent: Opponent, game: Game) -> Text {

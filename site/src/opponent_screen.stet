@@ -4,7 +4,8 @@ import ../../share/game { LawnGame }
 import ../../src/games { Opponent }
 import ../../src/household
 import ../../src/scores
-import ./game_card { GameCard, meeting_key, send_report }
+import ./game_card { GameCard, meeting_key }
+import ./game_questions { send_report }
 import ./lawn_game_field { LawnGameField }
 import ./layout { Shell }
 import ./neighbor_tag { NeighborTag, is_reachable }
