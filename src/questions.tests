@@ -56,7 +56,8 @@ test "each answer asks about its own reporter, and is refused if the report has 
     for winner in [copy ann, copy cy] { report_game(winner, bo, :won, at: "Kubb") }
     tab = on_phone(bo)
     tab.click("Yes, Ann won")
-    expect question(tab).starts_with("Did Ann win your first game?")
+    expect question(tab)
+      == "Did Ann win your first game? That gives the Odds a point, and it's the only one between you two."
     cancel(tab)
     expect score() == (0, 0)
     tab.click("Yes, Ann won")

@@ -5,12 +5,14 @@ import editing { Draft }
 import widgets/toasts
 import ../../share/game { Game }
 import ../../src/games { Answer, Opponent }
+import ../../src/players { Neighbor }
 import ./game_questions { ask_before_answering, send_report }
 import ./neighbor_tag { NeighborTag, is_reachable }
+import ./voice { Voice }
 
 pub view GameCard(opponent: Opponent, game: Game, is_over: Bool) {
   live them = opponent.neighbor
-  live whose = opponent.ward.map(ward => "{ward.name}'s") else "Your"
+  live voice = Voice(opponent.ward)
   live decision = calls.deciding_on(game)
   live is_sending = Server.games.answer.pending_for(@them.id) is not none
 
@@ -26,18 +28,18 @@ pub view GameCard(opponent: Opponent, game: Game, is_over: Bool) {
     }
   }
 
-  <article class="card game" aria-label="{@whose} game with {@them.name}">
+  <article class="card game" aria-label="{@voice.whose_capitalized} game with {@them.name}">
     <NeighborTag neighbor={@them}/>
-    <p class="story" role="status">{story(opponent, game)}</p>
+    <p class="story" role="status">{story(@voice, @them, game)}</p>
     if game.stage is :won(_, :host) { <p class="muted">"Confirmed by a host"</p> }
     if game.winner() is none {
       <div class="row choices">
         if game.is_challenge() {
           <button on.click={await send_report(opponent, game.lawn_game, :won)}>
-            "{opponent.ward?.name else "I"} won"
+            "{@voice.speaker} won"
           </button>
           <button on.click={await send_report(opponent, game.lawn_game, :lost)}>
-            "{opponent.ward?.name else "I"} lost"
+            "{@voice.speaker} lost"
           </button>
         }
         for choice in opponent.answers key choice {
@@ -47,7 +49,7 @@ pub view GameCard(opponent: Opponent, game: Game, is_over: Bool) {
             disabled={@is_sending}
             on.click={await answer(choice)}
           >
-            {answer_label(choice, opponent, game)}
+            {answer_label(choice, @voice, @them, game)}
           </button>
         }
       </div>
@@ -78,16 +80,9 @@ view NoteForm(opponent: Opponent) {
   </form>
 }
 
-fn story(opponent: Opponent, game: Game) -> Text {
-  Opponent { neighbor: them, ward, .. } = opponent
+fn story(voice: Voice, them: Neighbor, game: Game) -> Text {
+  Voice { subject, object, .. } = voice
   (name, played) = (them.name, game.lawn_game)
-  (subject, object) = (ward?.name else "You", ward?.name else "you")
-  (pair, say) = if ward is none {
-    ("you two", "you say you")
-  } else {
-    ("they and {object}", "{object} says they")
-  }
-
   match game.stage {
     :challenged(by) if by == them.side => "{name} challenges {object} to {played}!"
     :challenged(_) => "{subject} challenged {name} to {played}. Go and find them!"
@@ -96,22 +91,29 @@ fn story(opponent: Opponent, game: Game) -> Text {
       "{subject} reported a win at {played}. It counts once a host confirms it."
     :reported(_) =>
       "{subject} reported a win at {played}. It counts once {name} or a host confirms it."
-    :disputed(_, :also_won(_)) if ward is none => "You both say you won. A host will settle it."
-    :disputed(_, :also_won(_)) => "{subject} and {name} both say they won. A host will settle it."
-    :disputed(by, :not_played) if by == them.side =>
+    :disputed(_, :also_won(_)) => {
+      both_say = voice.either("You both say you", "{subject} and {name} both say they")
+      "{both_say} won. A host will settle it."
+    }
+    :disputed(by, :not_played) if by == them.side => {
+      say = voice.either("you say you", "{subject} says they")
       "{name} reported a win at {played}, but {say} haven't played. A host will settle it."
-    :disputed(_, :not_played) => "{name} says {pair} haven't played. A host will settle it."
+    }
+    :disputed(_, :not_played) => {
+      pair = voice.either("you two", "they and {object}")
+      "{name} says {pair} haven't played. A host will settle it."
+    }
     :won(by, _) if by == them.side => "{name} beat {object} at {played}. Point to the {by.team}."
     :won(by, _) => "{subject} beat {name} at {played}. Point to the {by.team}!"
   }
 }
 
-fn answer_label(choice: Answer, opponent: Opponent, game: Game) -> Text {
+fn answer_label(choice: Answer, voice: Voice, them: Neighbor, game: Game) -> Text {
   match choice {
-    :concede if game.stage is :reported(_) => "Yes, {opponent.neighbor.name} won"
+    :concede if game.stage is :reported(_) => "Yes, {them.name} won"
     :concede => "Concede"
-    :contest => "No, {opponent.ward?.name else "I"} won"
-    :deny => if opponent.ward is none { "We haven't played" } else { "They haven't played" }
+    :contest => "No, {voice.speaker} won"
+    :deny => voice.either("We haven't played", "They haven't played")
     :withdraw if game.is_challenge() => "Call it off"
     :withdraw => "Take it back"
   }

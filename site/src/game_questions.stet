@@ -4,6 +4,7 @@ import calls { Seen }
 import widgets/dialog
 import ../../share/game { Game, LawnGame }
 import ../../src/games { Answer, Opponent, Outcome }
+import ./voice { Voice }
 
 // An answer that has yet to be accepted, with what was on the screen when it was tapped.
 data Tap { opponent: Opponent, game: Game, choice: Answer, is_over: Bool }
@@ -42,8 +43,8 @@ pub fn send_report(opponent: Opponent, lawn_game: LawnGame, outcome: Outcome) {
 
 // A card can move under someone's finger, so each question says whose game it's about.
 fn confirm_answer(choice: Answer, opponent: Opponent, is_over: Bool) -> Bool {
-  (name, me) = (opponent.neighbor.name, opponent.ward?.name else "you")
-  whose = opponent.ward.map(ward => "{ward.name}'s") else "your"
+  Voice { object: me, whose, .. } = Voice(opponent.ward)
+  name = opponent.neighbor.name
   dispute = "That puts the game in dispute, and it scores nothing until it's settled."
   match choice {
     :concede => await confirm_loss(opponent)
@@ -69,12 +70,9 @@ fn confirm_answer(choice: Answer, opponent: Opponent, is_over: Bool) -> Bool {
 
 // A loss scores at once, and only a host can undo it.
 fn confirm_loss(opponent: Opponent) -> Bool {
-  winner = opponent.neighbor
-  (first_game, pair) = match opponent.ward {
-    some(ward) => ("their first game with {ward.name}", "those two")
-    none => ("your first game", "you two")
-  }
-
+  (voice, winner) = (Voice(opponent.ward), opponent.neighbor)
+  first_game = voice.either("your first game", "their first game with {voice.object}")
+  pair = voice.either("you two", "those two")
   await dialog.confirm(
     "Did {winner.name} win {first_game}?",
     detail: "That gives the {winner.side.team} a point, and it's the only one between {pair}.",

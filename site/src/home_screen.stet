@@ -14,22 +14,25 @@ import ./layout { Shell }
 import ./neighbor_tag { NeighborTag }
 import ./playing_as { PlayingAs, as_ward, link_for }
 import ./tug_of_war { TugOfWar }
+import ./voice { Voice }
 
 view HomeScreen(edit ward: Text?) at "/" in Shell {
   live me = await Server.players.me()
   live board = await Server.scores.board()
   live mine = await Server.afternoon.mine(@ward)
   live members = await Server.household.members()
-  live whose = as_ward(@mine.player).map(it => "{it.name}'s") else "Your"
+  live voice = Voice(as_ward(@mine.player))
 
   <TugOfWar board={@board}/>
   if @mine.player is some(player) {
     <PlayingAs members={@members} ward={as_ward(player)} on.switch={@ward = value}>
-      <Greeting player={player} opponents={@mine.opponents}/>
-      if player.is_on_break { <BreakNotice player={player}/> }
-      <OpenGames whose={@whose} opponents={@mine.opponents} is_over={@board.is_over}/>
-      if not @board.is_over { <Suggestions player={player} mine={@mine}/> }
-      <Results whose={@whose} opponents={@mine.opponents}/>
+      <Greeting voice={@voice} player={player} opponents={@mine.opponents}/>
+      if player.is_on_break { <BreakNotice voice={@voice} player_id={player.id}/> }
+      <OpenGames voice={@voice} opponents={@mine.opponents} is_over={@board.is_over}/>
+      if not @board.is_over {
+        <Suggestions voice={@voice} player={player} mine={@mine}/>
+      }
+      <Results voice={@voice} opponents={@mine.opponents}/>
     </PlayingAs>
     <HouseholdList members={@members}/>
   } else {
@@ -46,27 +49,22 @@ view HomeScreen(edit ward: Text?) at "/" in Shell {
   }
 }
 
-view BreakNotice(player: Neighbor) {
+view BreakNotice(voice: Voice, player_id: Text) {
   <p class="alert row">
-    if player.guardian is none {
-      "You're taking a break, so nobody is being sent your way."
-    } else {
-      "{player.name} is taking a break, so nobody is being sent their way."
-    }
-    <button class="end" on.click={await Server.players.set_on_break(player.id, false)}>
-      if player.guardian is none { "I'm back" } else { "They're back" }
+    {voice.either(
+      "You're taking a break, so nobody is being sent your way.",
+      "{voice.subject} is taking a break, so nobody is being sent their way.",
+    )}
+    <button class="end" on.click={await Server.players.set_on_break(player_id, false)}>
+      {voice.either("I'm back", "They're back")}
     </button>
   </p>
 }
 
-view Greeting(player: Neighbor, opponents: List<Opponent>) {
+view Greeting(voice: Voice, player: Neighbor, opponents: List<Opponent>) {
   live played = opponents.count(opponent => winner(opponent) is not none)
   live wins = opponents.count(opponent => winner(opponent) == player.side)
-  live (is_pulling, has_played) = if player.guardian is none {
-    ("{player.name}, you're pulling", "You've played")
-  } else {
-    ("{player.name} is pulling", "{player.name} has played")
-  }
+  live is_pulling = voice.either("{player.name}, you're pulling", "{player.name} is pulling")
 
   <hgroup class={player.side.name}>
     <h1>
@@ -74,7 +72,9 @@ view Greeting(player: Neighbor, opponents: List<Opponent>) {
     </h1>
     if not opponents.is_empty() {
       everyone = opponents.size.with_noun("neighbor", "neighbors")
-      <p>"{@has_played} {@played} of {everyone} across the street, and won {@wins}."</p>
+      <p>
+        "{voice.subject_has} played {@played} of {everyone} across the street, and won {@wins}."
+      </p>
     }
   </hgroup>
 }
@@ -82,12 +82,12 @@ view Greeting(player: Neighbor, opponents: List<Opponent>) {
 fn winner(opponent: Opponent) -> Side? { (try opponent.game).winner() }
 
 // The oldest come first, so that a new one doesn't move a button from under someone's thumb.
-view OpenGames(whose: Str, opponents: List<Opponent>, is_over: Bool) {
+view OpenGames(voice: Voice, opponents: List<Opponent>, is_over: Bool) {
   live open = games_in(opponents).filter(((_, game)) => game.winner() is none)
 
   if not @open.is_empty() {
     <section>
-      <h2>"{whose} open games"</h2>
+      <h2>"{voice.whose_capitalized} open games"</h2>
       <div class="cards">
         for (opponent, game) in @open key meeting_key(opponent) {
           <GameCard opponent={opponent} game={game} is_over={is_over}/>
@@ -104,23 +104,24 @@ fn games_in(opponents: [Opponent]) -> List<(Opponent, Game)> {
     .sorted_by(((_, game)) => game.changed_at)
 }
 
-view Suggestions(player: Neighbor, mine: Afternoon) {
+view Suggestions(voice: Voice, player: Neighbor, mine: Afternoon) {
   <section>
     <header>
       <h2>"Who to play next"</h2>
-      <a href={link_for(as_ward(player)?.id, "/street")}>"Played someone else?"</a>
+      <a href={link_for(voice.ward_id, "/street")}>"Played someone else?"</a>
     </header>
     if mine.opponents.is_empty() {
       <p class="empty">
         "Nobody has joined the {player.side.other().team} yet. Go and knock on a door!"
       </p>
     } else if mine.suggestions.is_empty() {
-      has_met = if player.guardian is none { "You've met" } else { "{player.name} has met" }
-      <p class="empty">"{has_met} everyone who's out to play. Look again when more arrive."</p>
+      <p class="empty">
+        "{voice.subject_has} met everyone who's out to play. Look again when more arrive."
+      </p>
     } else {
       <ul class="cards">
         for suggestion in mine.suggestions key suggestion.neighbor.id {
-          <SuggestionCard suggestion={suggestion} ward_id={as_ward(player)?.id}/>
+          <SuggestionCard suggestion={suggestion} ward_id={voice.ward_id}/>
         }
       </ul>
     }
@@ -150,20 +151,20 @@ view SuggestionCard(suggestion: Suggestion, ward_id: Text?) {
   </li>
 }
 
-view Results(whose: Str, opponents: List<Opponent>) {
+view Results(voice: Voice, opponents: List<Opponent>) {
   live finished = games_in(opponents).filter(((_, game)) => game.winner() is not none).reversed()
 
   if not @finished.is_empty() {
     <section>
-      <h2>"{whose} results"</h2>
+      <h2>"{voice.whose_capitalized} results"</h2>
       <ul class="list results">
         for (opponent, game) in @finished key opponent.neighbor.id {
           <li>
             <NeighborTag neighbor={opponent.neighbor} detail={game.lawn_game}/>
             if game.winner() == opponent.neighbor.side {
-              <span class="badge">"{opponent.ward?.name else "You"} lost"</span>
+              <span class="badge">"{voice.subject} lost"</span>
             } else {
-              <span class="badge success">"{opponent.ward?.name else "You"} won"</span>
+              <span class="badge success">"{voice.subject} won"</span>
             }
           </li>
         }

@@ -10,12 +10,13 @@ import ./lawn_game_field { LawnGameField }
 import ./layout { Shell }
 import ./neighbor_tag { NeighborTag, is_reachable }
 import ./playing_as { PlayingAs, link_for }
+import ./voice { Voice }
 
 view OpponentScreen(id: Text, edit ward: Text?) at "/street/{id}" in Shell {
   live opponent = await Server.games.opponent(id, @ward)
   live members = await Server.household.members()
   live board = await Server.scores.board()
-  live heading = "{@opponent.ward?.name else "You"} against {@opponent.neighbor.name}"
+  live heading = "{Voice(@opponent.ward).subject} against {@opponent.neighbor.name}"
 
   <title>{@heading}</title>
   <PlayingAs members={@members} ward={@opponent.ward} on.switch={@ward = value}>
@@ -39,6 +40,7 @@ type Step = challenge | won | lost
 
 view NewGameForm(opponent: Opponent) {
   live them = opponent.neighbor
+  live voice = Voice(opponent.ward)
 
   fn start(lawn_game: LawnGame, step: Step) {
     match step {
@@ -71,8 +73,8 @@ view NewGameForm(opponent: Opponent) {
     </div>
     <p class="muted">"Already played? Only your first game together counts."</p>
     <div class="row choices">
-      <button name="step" value="won">"{opponent.ward?.name else "I"} won"</button>
-      <button name="step" value="lost">"{opponent.ward?.name else "I"} lost"</button>
+      <button name="step" value="won">"{@voice.speaker} won"</button>
+      <button name="step" value="lost">"{@voice.speaker} lost"</button>
     </div>
   </form>
 }

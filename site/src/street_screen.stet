@@ -9,6 +9,7 @@ import ./join_side { JoinFirst }
 import ./layout { Shell }
 import ./neighbor_tag { HousePlate, WithGuardian }
 import ./playing_as { PlayingAs, as_ward, link_for }
+import ./voice { Voice }
 
 view StreetScreen(edit ward: Text?, edit search: Text = "") at "/street" in Shell {
   live me = await Server.players.me()
@@ -113,7 +114,7 @@ view OpponentLink(opponent: Opponent) {
 
 // Returns a badge's words and its class.
 fn standing(opponent: Opponent) -> (Text, Literal) {
-  who = opponent.ward?.name else "You"
+  who = Voice(opponent.ward).subject
   their_side = opponent.neighbor.side
   match opponent.game?.stage {
     none if opponent.neighbor.is_on_break => ("On a break", "")
