@@ -1,6 +1,7 @@
-// Proves what people can't learn, such as other households' open games. Each function here runs
-// some queries, changes the secret, and runs them again. Nothing calls them. Add each new query
-// that a resident can use to `strangers_see_nobody`, and to one of the others.
+// Proves what people can't learn, such as other households' open games. Each `pub fn` here compares
+// the replies to some queries, with and without a change to the secret. Nothing calls them. Add
+// each new query that a resident can use to `Query`, which `strangers_see_nobody` covers, and to
+// one of the others.
 import server/backend { Staff, User }
 import server/private_rows { Private }
 import ../share/game { Game }
@@ -21,6 +22,38 @@ type Reply<T, E> = sent(T) | refused(E)
 
 fn reply<T, E>(query: fn() -> T fails E) -> Reply<T, E> {
   :sent(query() catch refusal { return :refused(refusal) })
+}
+
+// Each query about the party that a resident can use, apart from the scoreboard.
+pub type Query =
+  | details(id: Text)
+  | dispute_count
+  | me
+  | members
+  | mine(ward_id: Text?)
+  | opponent(id: Text, ward_id: Text?)
+  | roster
+  | standings
+  | waiting_count
+
+// Whether the user gets the same reply to this query in two parties.
+fn same_reply(first: State, second: State, user: User, query: Query) -> ProofOnly<Bool> {
+  match query {
+    :details(id) => agree(first, second, db => players.details(user, db, id))
+    :dispute_count => agree(first, second, db => afternoon.dispute_count(user, db))
+    :me => agree(first, second, db => players.me(user, db))
+    :members => agree(first, second, db => household.members(user, db))
+    :mine(ward_id) => agree(first, second, db => afternoon.mine(user, db, ward_id))
+    :opponent(id, ward_id) => agree(first, second, db => games.opponent(user, db, id, ward_id))
+    :roster => agree(first, second, db => players.roster(user, db))
+    :standings => agree(first, second, db => standings.all(user, db))
+    :waiting_count => agree(first, second, db => afternoon.waiting_count(user, db))
+  }
+}
+
+fn agree<T, E>(first: State, second: State, ask: fn(State) -> T fails E) -> ProofOnly<Bool> {
+  (here, there) = (reply(() => ask(first)), reply(() => ask(second)))
+  proof_only(identical(here, there))
 }
 
 // These two don't use access.stet or `acts_for`, so that a mistake there can't change what's
@@ -49,13 +82,8 @@ fn change_secretly(edit db: State, user: User, pair: Pair, other: Game?) -> Bool
 
 // Someone who isn't a host or on the roster gets the same replies in any two parties where that's
 // so, as long as they have the same name in both.
-pub fn strangers_see_nobody(
-  db: State,
-  other: State,
-  user: User,
-  ward_id: Text?,
-  id: Text,
-) -> ProofOnly<Bool> fails nothing {
+pub fn strangers_see_nobody(db: State, other: State, user: User, query: Query) -> ProofOnly<Bool>
+    fails nothing {
   proved require db.is_valid() and other.is_valid()
   claim result
 
@@ -66,63 +94,27 @@ pub fn strangers_see_nobody(
     return proof_only(true)
   }
 
-  here = (
-    reply(() => afternoon.dispute_count(user, db)),
-    reply(() => afternoon.mine(user, db, ward_id)),
-    reply(() => afternoon.waiting_count(user, db)),
-    reply(() => games.opponent(user, db, id, ward_id)),
-    reply(() => household.members(user, db)),
-    reply(() => players.details(user, db, id)),
-    reply(() => players.me(user, db)),
-    reply(() => players.roster(user, db)),
-    reply(() => standings.all(user, db)),
-  )
-
-  there = (
-    reply(() => afternoon.dispute_count(user, other)),
-    reply(() => afternoon.mine(user, other, ward_id)),
-    reply(() => afternoon.waiting_count(user, other)),
-    reply(() => games.opponent(user, other, id, ward_id)),
-    reply(() => household.members(user, other)),
-    reply(() => players.details(user, other, id)),
-    reply(() => players.me(user, other)),
-    reply(() => players.roster(user, other)),
-    reply(() => standings.all(user, other)),
-  )
-
-  proof_only(identical(here, there))
+  proof { cases query }  // They're too much for one search.
+  same_reply(db, other, user, query)
 }
 
 // These don't even show whether two other people have an open game.
 pub fn lookups_hide_open_games(
   edit db: State,
   user: User,
-  ward_id: Text?,
-  id: Text,
+  query: Query,
   pair: Pair,
   other: Game?,
 ) -> ProofOnly<Bool> fails nothing {
   claim result
 
+  if query is not :details(_) | :dispute_count | :me | :opponent(_, _) | :roster {
+    return proof_only(true)
+  }
+
   was = copy db
   if not change_secretly(edit db, user, pair, other) { return proof_only(true) }
-  before = (
-    reply(() => games.opponent(user, was, id, ward_id)),
-    reply(() => players.details(user, was, id)),
-    reply(() => players.me(user, was)),
-    reply(() => players.roster(user, was)),
-    reply(() => afternoon.dispute_count(user, was)),
-  )
-
-  after = (
-    reply(() => games.opponent(user, db, id, ward_id)),
-    reply(() => players.details(user, db, id)),
-    reply(() => players.me(user, db)),
-    reply(() => players.roster(user, db)),
-    reply(() => afternoon.dispute_count(user, db)),
-  )
-
-  proof_only(identical(before, after))
+  same_reply(was, db, user, query)
 }
 
 // Nor do the standings.
@@ -134,16 +126,14 @@ pub fn standings_hide_open_games(
 ) -> ProofOnly<Bool> fails nothing {
   claim result
 
-  before = reply(() => standings.all(user, db))
-  spec was = db
+  was = copy db
   if not change_secretly(edit db, user, pair, other) { return proof_only(true) }
   prove identical(
     db.games.entries().filter(((_, game)) => game.winner() is not none),
     was.games.entries().filter(((_, game)) => game.winner() is not none),
   )
   prove identical(access.results(db, user), access.results(was, user))
-  after = reply(() => standings.all(user, db))
-  proof_only(identical(before, after))
+  same_reply(was, db, user, :standings)
 }
 
 // Nor do the counts of what's waiting for the user's household.
@@ -155,9 +145,7 @@ pub fn waiting_count_hides_open_games(
 ) -> ProofOnly<Bool> fails nothing {
   claim result
 
-  before =
-    (reply(() => afternoon.waiting_count(user, db)), reply(() => household.members(user, db)))
-  spec was = db
+  was = copy db
   if not change_secretly(edit db, user, pair, other) { return proof_only(true) }
   prove every id: Text {
     if db.acts_for(user.id, id) { identical(db.rows_of(id, :odd), was.rows_of(id, :odd)) }
@@ -173,8 +161,54 @@ pub fn waiting_count_hides_open_games(
   prove ids.sum(id => saved_waiting_count(db, id)) == ids.sum(id => saved_waiting_count(was, id))
   prove afternoon.waiting_count(user, db) == afternoon.waiting_count(user, was)
   prove identical(household.members(user, db), household.members(user, was))
-  after = (reply(() => afternoon.waiting_count(user, db)), reply(() => household.members(user, db)))
-  proof_only(identical(before, after))
+  total = same_reply(was, db, user, :waiting_count)
+  by_member = same_reply(was, db, user, :members)
+  proof_only(total and by_member)
+}
+
+// The steps that the next two share. `afternoon.mine` is made of these three parts.
+proof fn same_afternoon(db: State, was: State, user: User, ward_id: Text?) {
+  spec my_id = ward_id else user.id
+  spec may_play = db.may_play_as(user.id, ward_id) and access.may_see_roster(db, user)
+
+  require identical(db.players, was.players) and identical(db.names, was.names)
+  require every id: Text {
+    if db.game_count(id) returns now and was.game_count(id) returns earlier { now == earlier }
+  }
+
+  require every pair: Pair {
+    if may_play and (pair.odd == my_id or pair.even == my_id) {
+      identical(db.games.row(pair), was.games.row(pair))
+    }
+  }
+
+  require every id: Text {
+    identical(access.own_note(db, user, my_id, id), access.own_note(was, user, my_id, id))
+  }
+
+  claim every id: Text {
+    if may_play and db.are_opposite(my_id, id) {
+      identical(Opponent(db, user, ward_id, id), Opponent(was, user, ward_id, id))
+    }
+  }
+
+  claim identical(players.roster(user, db), players.roster(user, was))
+  claim every side: Side {
+    if may_play and db.side_of(my_id) == side {
+      identical(
+        afternoon.opponents_of(db, user, ward_id, side),
+        afternoon.opponents_of(was, user, ward_id, side),
+      )
+    }
+  }
+
+  claim if may_play and db.players.row(my_id) is some(me) {
+    opponents = afternoon.opponents_of(db, user, ward_id, side_of(me.house))
+    identical(
+      afternoon.suggest(db, my_id, me.house, opponents),
+      afternoon.suggest(was, my_id, me.house, opponents),
+    )
+  }
 }
 
 // Suggestions say how many games each neighbor has begun, so here the game is there both times.
@@ -189,38 +223,11 @@ pub fn suggestions_hide_how_games_stand(
   claim result
 
   if not db.games.has(pair) { return proof_only(true) }
-  before = reply(() => afternoon.mine(user, db, ward_id))
-  spec was = db
+  was = copy db
   if not change_secretly(edit db, user, pair, other) { return proof_only(true) }
-  spec my_id = ward_id else user.id
-  spec may_play = db.may_play_as(user.id, ward_id) and access.may_see_roster(db, user)
   prove every id: Text { db.game_count(id) == was.game_count(id) }
-  prove every id: Text {
-    if may_play and db.are_opposite(my_id, id) {
-      identical(Opponent(db, user, ward_id, id), Opponent(was, user, ward_id, id))
-    }
-  }
-
-  prove identical(players.roster(user, db), players.roster(user, was))
-  prove every side: Side {
-    if may_play and db.side_of(my_id) == side {
-      identical(
-        afternoon.opponents_of(db, user, ward_id, side),
-        afternoon.opponents_of(was, user, ward_id, side),
-      )
-    }
-  }
-
-  prove if may_play and db.players.row(my_id) is some(me) {
-    opponents = afternoon.opponents_of(db, user, ward_id, side_of(me.house))
-    identical(
-      afternoon.suggest(db, my_id, me.house, opponents),
-      afternoon.suggest(was, my_id, me.house, opponents),
-    )
-  }
-
-  after = reply(() => afternoon.mine(user, db, ward_id))
-  proof_only(identical(before, after))
+  proof same_afternoon(db, was, user, ward_id)
+  same_reply(was, db, user, :mine(ward_id))
 }
 
 // What one player tells the hosts makes no difference to another household's own screens.
@@ -235,47 +242,12 @@ pub fn players_see_only_own_notes(
   claim result
 
   if is_in_household(db, user.id, key.0) { return proof_only(true) }
-  before = (
-    reply(() => games.opponent(user, db, id, ward_id)),
-    reply(() => afternoon.mine(user, db, ward_id)),
-  )
-  spec was = db
+  was = copy db
   db.notes.put(key, note)
-  spec my_id = ward_id else user.id
-  spec may_play = db.may_play_as(user.id, ward_id) and access.may_see_roster(db, user)
-  prove every other: Text {
-    identical(access.own_note(db, user, my_id, other), access.own_note(was, user, my_id, other))
-  }
-
-  prove every other: Text {
-    if may_play and db.are_opposite(my_id, other) {
-      identical(Opponent(db, user, ward_id, other), Opponent(was, user, ward_id, other))
-    }
-  }
-
-  prove identical(players.roster(user, db), players.roster(user, was))
-  prove every side: Side {
-    if may_play and db.side_of(my_id) == side {
-      identical(
-        afternoon.opponents_of(db, user, ward_id, side),
-        afternoon.opponents_of(was, user, ward_id, side),
-      )
-    }
-  }
-
-  prove if may_play and db.players.row(my_id) is some(me) {
-    opponents = afternoon.opponents_of(db, user, ward_id, side_of(me.house))
-    identical(
-      afternoon.suggest(db, my_id, me.house, opponents),
-      afternoon.suggest(was, my_id, me.house, opponents),
-    )
-  }
-
-  after = (
-    reply(() => games.opponent(user, db, id, ward_id)),
-    reply(() => afternoon.mine(user, db, ward_id)),
-  )
-  proof_only(identical(before, after))
+  proof same_afternoon(db, was, user, ward_id)
+  one_game = same_reply(was, db, user, :opponent(id, ward_id))
+  every_game = same_reply(was, db, user, :mine(ward_id))
+  proof_only(one_game and every_game)
 }
 
 // Nor does it to the desk of a host who is their opponent, or looks after their opponent.
@@ -289,8 +261,7 @@ pub fn desk_hides_opponents_note(
   claim result
 
   if not is_in_household(db, host.id, opponent_id) { return proof_only(true) }
-  before = reply(() => referee.matches(host, db))
-  spec was = db
+  was = copy db
   db.notes.put((author_id, opponent_id), note)
   prove every pair: Pair {
     every side: Side {
@@ -301,6 +272,5 @@ pub fn desk_hides_opponents_note(
     }
   }
 
-  after = reply(() => referee.matches(host, db))
-  proof_only(identical(before, after))
+  agree(was, db, it => referee.matches(host, it))
 }
