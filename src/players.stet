@@ -76,6 +76,8 @@ export query roster(user: User, db: State) -> List<Neighbor> {
 // Saves a player under this name and house, whether they're new or have changed either one. Their
 // wards move with them, and each takes on the denials that were left with their new name and house.
 fn put_on_roster(edit db: State, id: Text, name: UserName, player: Player) {
+  saved = db.players.get(id)
+  if saved is some(listed) { check_may_cross(db, id, listed, player.house) }
   if db.namesake(id, name, player.house) is some(theirs) {
     fail calls.invalid(
       "There's already a {theirs} at number {player.house}. If that's the same person, they should "
@@ -85,15 +87,19 @@ fn put_on_roster(edit db: State, id: Text, name: UserName, player: Player) {
     )
   }
 
-  old_house = db.players.get(id)?.house
-  if old_house is none and player.guardian_id is some(guardian_id) {
+  if saved is none and player.guardian_id is some(guardian_id) {
     household.check_has_room(db, guardian_id)
   }
 
   db.names.put(id, name)
   db.players.put(id, player)
-  if old_house is not none and old_house != player.house {
+  prove if (old db).games_cross_street() { db.games_cross_street() }
+  if saved is some(listed) and listed.house != player.house {
     move_wards(edit db, id, player.house)
+    prove every other: Text {
+      db.acts_for(id, other) or db.players.row(other) == (old db).players.row(other)
+    }
+
     db.take_on_denials(db.household_of(id))
   } else {
     db.take_on_denials([id])
@@ -143,7 +149,6 @@ export mutation update(user: User, edit db: State, id: Text, change: Edit<Detail
     )
   }
 
-  check_may_cross(db, id, player, edited.house)
   updated = Player { ..player, house: edited.house, look_for: edited.look_for }
   if edited.name != saved.name or edited.house != saved.house {
     put_on_roster(edit db, id, edited.name, updated)
@@ -166,6 +171,23 @@ fn check_may_cross(db: State, id: Str, player: Player, house: HouseNumber) {
 
 // A refusal undoes the whole mutation, so either all of a household moves or none of it does.
 fn move_wards(edit db: State, guardian_id: Str, house: HouseNumber) {
+  claim fails or every id: Text {
+    db.players.row(id) == (old db).players.row(id)
+      .map(it => if it.guardian_id == guardian_id { Player { ..it, house } } else { it })
+  }
+
+  claim fails or every id: Text {
+    db.side_of(id) == old db.side_of(id)
+      or (db.games.count_by(it => it.odd, id) == 0 and db.games.count_by(it => it.even, id) == 0)
+  }
+
+  claim fails or every id: Text {
+    if old db.guardian_of(id) == guardian_id { db.has_own_name(id) }
+  }
+
+  claim if succeeds and (old db).has_own_name(guardian_id) { db.has_own_name(guardian_id) }
+  claim if succeeds and (old db).games_cross_street() { db.games_cross_street() }
+
   wards = db.wards_of(guardian_id)
   spec was = db.players
   for done, id in wards {

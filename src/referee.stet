@@ -42,23 +42,25 @@ export query matches(host: Staff, db: State) -> List<Match> {
   }
 
   access.every_game(db, host)
-    .map(((pair, game)) => Match(db, host, pair, game))
+    .map(((pair, game)) => {
+      warn_for = sides_to_warn_for(db, host, pair, game.stage)
+      Match {
+        odd: players.neighbor(db, pair.odd),
+        even: players.neighbor(db, pair.even),
+        game,
+        may_rule: access.may_rule(db, host.id, pair),
+        is_own_game: access.is_own_game(host.id, pair),
+        was_denied_before: game.stage is :reported(by) and warn_for.has(by),
+        warn_for,
+        odd_note: access.note_for_host(db, host, pair, :odd),
+        even_note: access.note_for_host(db, host, pair, :even),
+      }
+    })
     .sorted_by(listed => listed.game.changed_at)
 }
 
-fn Match.new(db: State, host: Staff, pair: Pair, game: Game) -> Match {
-  warn_for = Side.all.filter(side => needs_warning(db, host, pair, game.stage, side))
-  Match {
-    odd: players.neighbor(db, pair.odd),
-    even: players.neighbor(db, pair.even),
-    game,
-    may_rule: access.may_rule(db, host.id, pair),
-    is_own_game: access.is_own_game(host.id, pair),
-    was_denied_before: game.stage is :reported(by) and warn_for.has(by),
-    warn_for,
-    odd_note: access.note_for_host(db, host, pair, :odd),
-    even_note: access.note_for_host(db, host, pair, :even),
-  }
+fn sides_to_warn_for(db: State, host: Staff, pair: Pair, stage: Stage) -> List<Side> {
+  Side.all.filter(side => needs_warning(db, host, pair, stage, side))
 }
 
 // Whether a host is told of an earlier denial before they give `winner` the point. `stage` is none

@@ -92,6 +92,20 @@ fn State.leave_denials_with_listing(edit self, id: Str) {
 
 // Gives each of these players the denials of everyone who was removed with their name and house.
 pub fn State.take_on_denials(edit self, ids: [Text]) {
+  claim every key: DenialKey {
+    if (old self).past_denials.has(key) { @past_denials.has(key) }
+  }
+
+  claim every key: DenialKey {
+    if @past_denials.has(key) {
+      (old self).past_denials.has(key) or comes_from_listing(old self, self, key)
+    }
+  }
+
+  claim every heir in ids {
+    @listing_of(heir) is some(listing) and has_passed_on(old self, self, listing, Bearer(heir))
+  }
+
   spec was = self
   for done, id in ids {
     invariant every key: DenialKey {
