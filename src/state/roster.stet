@@ -15,6 +15,7 @@ pub fn State.name_newcomer(edit self, id: Str, name: UserName) {
 
 // Someone who has an account keeps their name.
 pub fn State.remove_player(edit self, id: Str) {
+  claim if (old self).games_cross_street() and @game_count(id) == 0 { @games_cross_street() }
   claim others_keep_warnings(old self, self, id)
   claim listing_has_leavers_denials(old self, self, id)
   claim every key: DenialKey {
