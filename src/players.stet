@@ -93,13 +93,8 @@ fn put_on_roster(edit db: State, id: Text, name: UserName, player: Player) {
 
   db.names.put(id, name)
   db.players.put(id, player)
-  prove if (old db).games_cross_street() { db.games_cross_street() }
   if saved is some(listed) and listed.house != player.house {
     move_wards(edit db, id, player.house)
-    prove every other: Text {
-      db.acts_for(id, other) or db.players.row(other) == (old db).players.row(other)
-    }
-
     db.take_on_denials(db.household_of(id))
   } else {
     db.take_on_denials([id])

@@ -45,12 +45,7 @@ fn denial_rules(before: State, after: State, edit tx: saved_state.Tx) {
   proved require kept_listing_to_heir
 
   none_made_up = past_denials.all_changes(before.past_denials, (key, old_denial, _) => {
-    old_denial is not none
-      or comes_from_household(before, key)
-      or comes_from_listing(before, after, key)
-      or before.players.all()
-        .keys()
-        .any(id => not players.has(id) and comes_from_leaver(before, id, key))
+    old_denial is not none or has_source(before, after, key)
   })
 
   kept_none_made_up = tx.keeps_rule("nobody makes up a denial", none_made_up)
@@ -85,6 +80,14 @@ fn has_passed_on(before: State, after: State, from: Bearer, to: Bearer) -> Bool 
 }
 
 // ## Where a new past denial may come from
+
+fn has_source(before: State, after: State, key: DenialKey) -> Bool {
+  comes_from_household(before, key)
+    or comes_from_listing(before, after, key)
+    or before.players.all()
+      .keys()
+      .any(id => not after.players.has(id) and comes_from_leaver(before, id, key))
+}
 
 // Whether its reporter, or one of their wards, had been denied by its denier.
 fn comes_from_household(before: State, key: DenialKey) -> Bool {

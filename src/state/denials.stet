@@ -125,11 +125,27 @@ pub fn State.take_on_denials(edit self, ids: [Text]) {
     listing = @listing_of(id) else panic("they're on the roster")
     if @players.has(Str(listing)) { panic("no player's id is a listing") }
     @copy_denials(listing, Bearer(id))
+    prove every other: Bearer {
+      if was.past_denials.has((listing, other)) { @past_denials.has((Bearer(id), other)) }
+    }
+
+    prove every other: Bearer {
+      if was.past_denials.has((other, listing)) { @past_denials.has((other, Bearer(id))) }
+    }
   }
 }
 
 // Gives `to` each past denial that `from` has, at the same end.
 fn State.copy_denials(edit self, from: Bearer, to: Bearer) {
+  spec had = old @past_denials
+  claim every key: DenialKey {
+    @past_denials.has(key)
+      == (had.has(key)
+        or (key.0 == to and had.has((from, key.1)))
+        or (key.1 == to and had.has((key.0, from)))
+        or (key == (to, to) and had.has((from, from))))
+  }
+
   spec was = @past_denials
   deniers = @past_deniers_of(from)
   for done, denier in deniers {

@@ -6,7 +6,7 @@ pub fn State.side_of(self, id: Str) -> Side? {
   @players.get(id).map(player => side_of(player.house))
 }
 
-// Names an account that's new, or still only invited. A player's name has to be checked first.
+// Names an account that's new, or still only invited. players.stet saves a player's name.
 pub fn State.name_newcomer(edit self, id: Str, name: UserName) {
   require not @players.has(id)
 
@@ -23,6 +23,13 @@ pub fn State.remove_player(edit self, id: Str) {
       (old self).past_denials.has(key)
         or ((old self).guardian_of(id) == Str(key.0) and (old self).player_was_denied(id, key.1))
         or comes_from_leaver(old self, id, key)
+    }
+  }
+
+  // That follows, but the proof of the rule needs it in the rule's own words.
+  claim every key: DenialKey {
+    if @past_denials.has(key) {
+      (old self).past_denials.has(key) or has_source(old self, self, key)
     }
   }
 
