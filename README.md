@@ -1,85 +1,72 @@
 # Odds Against Evens
 
-A block party contest between the two sides of a street. Your house number picks your team. You challenge someone from across the street to any lawn game, and the loser confirms the result. Each pair of neighbors can score only once, so the way to win is to meet more people.
+This is a web app for a block party, at which the two sides of a street play each other. Your house number picks your team. You play someone from across the street at any lawn game, and the loser confirms the result. Each pair of neighbors can score only once, so the way to win is to meet more people.
 
-- **Players** get the score as a live tug of war, three suggested opponents, a map of the street, and the standings.
-- **A household** plays from one phone. A player adds up to eight others from their house, and switches between them with a tap.
-- **Hosts** settle disputes, confirm the waiting reports in one go, correct or record results, add neighbors who have no phone, choose who looks after them, and blow the final whistle.
-- **A television** can show /big-screen, which needs no account.
+Players see the score as a tug of war, and are suggested opponents whom they haven't met. A player can add up to eight others from their house, such as children, and play as them from one phone. A host settles disputes, adds neighbors who have no phone, and blows the final whistle. A television can show the score at /big-screen, which needs no account.
 
-NOTES.md has the rules, and the questions that are still open.
+## Try a party
+You need Stet. Start the server from this folder, and leave it running:
 
-## Running it
-It's written in Stet, and needs Node 22.15 or later for its tests and for `--watch`. The tests of its layout need Chromium too.
+    ADMIN_EMAIL=host@example.com ADMIN_PASSWORD=practice-party DATA=tmp/practice stet run
 
-    ADMIN_EMAIL=you@example.com ADMIN_PASSWORD=… stet run --watch    # serves http://127.0.0.1:8081
-    stet test
-    stet prove
+Then open http://127.0.0.1:8080, and be each of three people in turn. To change places, open your account at the top right, and press **Sign out**.
 
-The admin is the first host, and names others under Host, Party, People. A host who plays should have a second one named, since nobody rules on their own household's games. Admins can demote or disable each other. The server also starts with no settings, but then nobody can settle a dispute. People join with a code that's mailed to them, which `stet run` prints. **Anyone who makes an account and gives a house number then sees the roster,** with the children's names, houses and descriptions, and appears on it too. Nothing checks that they live there. To make joining invitation-only, edit share/joining.stet. A data folder holds one contest, so use a new one for the next party. The server takes requests of up to 2 MB, so Confirm all is refused if more than about 10,000 reports are waiting, or fewer if their lawn games have long names.
+1. **Ann joins.** Press **Create an account**, enter `ann@example.com`, the name `Ann` and the password `practice-party`, and press **Join**. No mail is sent while you practice, so the server prints her code, under "Your code to join". Enter that, and press **Join** again. Give the house number `1`, press **Join the Odds**, and sign out.
+2. **Bo joins** in the same way, as `bo@example.com`. He gives the house number `2`, and presses **Join the Evens**.
+3. **Bo reports a win.** Ann is suggested to him, so press **Play** on her card, then **Kubb**, and then **I won**. That scores nothing yet. Sign out.
+4. **Ann confirms it.** Sign in as her, and press **Yes, Bo won** and then **Give them the point**. The rope moves, and says "Evens lead by 1". Sign out.
+5. **The host ends the party.** Sign in as `host@example.com`, with the password `practice-party`. Go to **Host** and then **Party**, and press **Blow the whistle** and then **End it**. **Scores** now says "Evens win by 1!"
 
-Two players can't have the same name at the same house, but the app can't know who is who. Under another name or house number, one person can still be entered twice, and a host has to notice. Until then each entry can score against the same neighbor.
+Stop the server with Ctrl-C. To start over, delete tmp/practice.
 
-A denial, which is the answer "We haven't played", follows a player who is removed to whoever next has their name and house. Another name or house is another person, so someone who comes back as "Kit B", or who was renamed just before their removal, starts with none, though their old household keeps those against them. Removals from before the release that added this aren't known.
+## Host a real party
+Put the app online, as the last section says, with your own address and password for the admin. Without one, nobody can settle a dispute. A data folder holds one party, so use a new one each time. The admin is the first host, and names others under Host, Party, People.
 
-Start reading at share/game.stet and src/moves.stet, which say how a game goes. src/state.stet has the saved data and its rules, and src/access.stet says who may see and do what. The other files in src/ export what the screens in site/src/ call. In the code, a player who looks after others is their *guardian*, and they are that player's *wards*.
+Disputes, and wins that their losers haven't answered, wait under Host, To settle. **Confirm all** gives the unanswered ones to their reporters in one go. You can also record a game that two people tell you about, and correct any result under All games. The final whistle calls off the open challenges and stops new games, until you resume play. Games that were already reported can still be answered and settled, and the winner is only declared once they all are.
 
-## What's proved, and what's tested
-The proofs are about the server's own code, apart from one about the page's questions. They take Stet's word for the store, for signing in, and for who is calling. They don't cover a call that panics, or how the page shows a reply.
+A host has to know these limits:
+- **Anyone who makes an account and gives a house number sees the roster,** with the children's names, houses and descriptions. Nothing checks that they live there. Even without joining, they can learn that a name is taken at a house. To make joining invitation-only, edit share/joining.stet.
+- **If you play, name a second host.** Nobody rules on their own household's games, so one of those can hold up the result until a player gives way.
+- **The app can't know who is who.** Two players can't have the same name at the same house, but under another name or number, or with a second account, one person can score twice against a neighbor. Players can be made up, too, so look over the roster before you press Confirm all.
+- **You're warned of a win whose loser has answered "We haven't played" to that household.** The warning follows a removed player's name and house, so someone who comes back as "Kit B", or was renamed just before their removal, starts with none. In a party that an earlier release saved, some older denials may not be known.
+- **Hosts are trusted.** They can rule on their own side's games, blow the whistle and disable an opponent, and admins can demote or disable each other. A host could even remove their own child, add them again with nobody to look after them, and then rule on their games.
+- **Suggestions show how many games each neighbor has begun.** On a quiet street, that can give away who has one open.
+- **Delete the data folder and its backups afterward.** They can still hold the text of a deleted note, and the name and house of a removed player.
+- **Confirm all is refused above about 10,000 waiting reports,** or fewer if their lawn games have long names, since the server takes requests of up to 2 MB.
 
-**The proofs are about entries on the roster, and not people.** A ward who is removed and then added again, or who makes an account, is a new entry, and only their denials carry over. A host can also remove their own ward, add them again with no guardian, and then rule on their games.
+## What's proved, and what's only tested
+A proof covers every input, and a test covers only those that it tries. These proofs are about entries on the roster, and not people. They take Stet's word for the store, for signing in and for who is calling, and they don't cover a call that crashes.
 
-**Proved for every mutation,** including any that's added later, and also checked on every change (src/state.stet):
-- **Any two neighbors have at most one confirmed game between them, and two from the same side have none.** A game is between an odd house and an even one, and neither player changes sides or leaves the roster while it's there.
-- **Nobody looks after a player at another house, so nobody plays for both sides.** No change gives anyone a ninth ward. The roster lists each guardian as having an account, and each ward as having none. That someone who adds a ward is listed as having an account is checked on every call.
-- Only a host changes who looks after a player, and never the host who does so now.
-- **Nobody confirms a win for themselves or for anyone they look after.** Only the loser, their guardian, or a host whose household isn't in the game confirms one. Only such a host changes a confirmed result.
-- Nobody but its two players, their guardians and the hosts can touch a game. Nobody reports or disputes in the name of anyone but themselves and their wards.
-- Nobody can swap a reported game, or either claim in a dispute, for a different lawn game. However often a result is corrected, it's at the lawn game that its winner claimed, or else at the one that was reported. A player can't erase their opponent's claim to a win. If a game is taken back or thrown out, the two can start again, even if it had been denied.
-- A saved denial is never deleted, however its dispute ends. When a ward leaves, their household keeps the denials against them. A removed player's denials are kept under their name and house, and whoever comes to have those carries them, both the ones against that player and the ones they made. No denial is saved unless it was made, or is passed on in one of these ways. That another name or house gets none of them is only tested.
-- No change gives two players the same name at the same house. Which spellings count as one name is only tested. That a sign-up or an invitation doesn't name someone who's already a player is checked on every call.
-- While the final whistle stands, no new game is started. Only a host blows it, resumes play or names the party.
-- Only you, your guardian and the hosts change your details.
-- Only its player or their guardian writes a note, or removes it while its dispute is open. A note is deleted when its dispute ends, though its text can stay on the disk.
+**The three rules of the brief are proved** for every change that the server can make, including any that's added later, and are also checked before each one is saved.
+1. Two neighbors produce at most one point between them, even if both report at once or they try another game.
+2. Games within one side never count.
+3. Only the loser or a host can confirm a win. Whoever looks after the loser counts as the loser, and nobody confirms a win for their own household.
 
-**Proved of the calls that the page makes:**
-- Each side's score is the number of saved games that it has won and had confirmed, and the unsettled games are counted correctly too.
-- Suggestions are neighbors from across the street who aren't on a break, and have no game or challenge with you. There are three different ones, unless fewer are left.
-- Before the whistle, a first report between two players from opposite sides is always taken, and so is a record of it by a host whose household isn't playing. The loser can always confirm or dispute a report that's still as they saw it, and such a host can always rule on one. A guardian can do the same for a ward. The one exception is the warning that comes next.
-- If the loser has denied a report from the winner's household, a host has to accept a warning before giving the point on a challenge, a waiting report or Record a game. That the page shows the warning is only tested.
-- **Confirm all only confirms the reports that the page sends it, and only those that haven't changed since.** It confirms each of those as a host's ruling, for its reporter and at the same lawn game, unless the host's household played or it follows a denial. It changes no other game. One call gives a side at most a point for each of its reports that was sent, and says correctly how many it confirmed.
-- Once a game has been reported, the only report that's taken is the other player's reply, and a host can't record another. That covers a rematch at the same lawn game.
-- The hosts' desk marks a waiting report if its loser has denied one from the reporter's household, and marks no other game. Removing a player, or changing their guardian, clears the mark on nobody else's report.
-- The challenges and reports that are waiting for your answer are counted correctly, for each member of your household and in total. That no member is listed twice is only tested.
-- Someone who isn't on the roster can always join, unless a player has their name and house.
-- "I won" is saved as that player's claim. "No, I won" and "We haven't played" each put the game in dispute, but it's only tested that the right one is saved, and so that a denial is. An answer or a ruling is refused if the game isn't as it was shown.
-- "I lost" and conceding give the point to the opponent, and no other report or answer scores. A host's ruling or record gives it to the player that they named.
+**These are proved and checked in the same way** (src/state/):
+- A reported game can be taken back or thrown out, but never swapped for a different lawn game, and no player erases their opponent's claim to a win. Only a host changes a confirmed result, and no new game starts after the whistle.
+- Only its two players, whoever looks after them and the hosts can touch a game. Only you, whoever looks after you and the hosts can change your details.
+- Everyone in a household has one house, so nobody plays for both sides. No change gives two players one name at one house. These rest on two checks that are made on every call: that whoever adds a player has an account, and that a sign-up or an invitation doesn't rename a player.
+- A saved denial is never forgotten. A household keeps those against a player who leaves it, and a removed player's pass to whoever comes to have their name and house.
 
-**Proved of the page,** for every button, including any that's added later (site/src/app.stet):
-- It only sends an answer to a report or a dispute, "Take it back", "I lost", a ruling or Confirm all after someone has accepted a question. What that question says, and that it's about the same game, are only tested. Record a game is a form, and has no question unless there was a denial.
+**These are proved of the calls that the page makes today:**
+- Each side's score is the number of confirmed games that it has won.
+- You're suggested three different neighbors from across the street who aren't on a break and have no game with you, unless fewer are left.
+- Before the whistle, a first report between opposite sides is always taken. Its loser can always confirm or dispute it, if it's still as they saw it.
+- Before a host gives the point on a challenge, a waiting report or Record a game, the server insists on a warning if the loser has denied that household.
+- Confirm all changes only the reports that it's sent, and only if they haven't changed, don't follow a denial, and aren't the host's household's.
+- The page doesn't send an answer to a report, a loss, "Take it back", a ruling or Confirm all until someone has accepted a question.
 
-**Proved to stay hidden,** in refusals as well as replies (src/privacy.stet):
-- An account that's neither on the roster nor a host's gets the same replies whoever is playing, and whatever they've played, apart from the scoreboard. If it tries to join, it's still told when its name is taken at that house.
-- The roster, a player's details, your game with an opponent, the counts of what's waiting and the standings don't show a resident whether two players outside their household have an open game. That holds whoever they ask to play as. Suggestions show how many games each neighbor has begun, which can give away who has one open, but not what's being played, who claims the win, or whether it's in dispute.
-- The scoreboard holds only the party's name, the score, the number of unsettled games and whether it's over.
-- Your household's games and suggestions show nothing of anyone else's notes. If you're a host, your desk shows nothing of the notes of your household's opponents. The compiler checks that only two functions can read a note.
+**These are proved of the queries that src/privacy.stet names,** though not of how long they take:
+- An account that's neither on the roster nor a host's learns nothing about who is playing.
+- A resident isn't shown how an open game between two people outside their household stands, or what's being played. Only the suggestions can show that there is one.
+- Your household's games show nobody else's notes on a dispute, and a host's desk doesn't show their household's opponents'.
 
-Those cover the queries that they name, and not a new one, a mutation's reply, or how long a call takes. The compiler also checks that a past denial is only looked up for a host.
+**Everything else is only tested.** That includes what the screens and their questions say, that a button acts for the player that it names, and that the page sends Confirm all the reports that it counted. It includes that "We haven't played" is saved as a denial, the standings, which spellings count as one name, who can make someone a host, and that no other reply gives away a name, a note or a denial. The tests also compare the server with a plain model over random afternoons, break each rule on purpose, and try people acting at once, lost replies, crashes and older parties' data.
 
-**Proved of one function each.** What's passed to them is only tested:
-- The rope's flag is on the leaders' side of the line, and on the line in a tie.
-- Given how many games each neighbor has begun, nobody is passed over as a suggestion for someone who has had more.
+## Working on it
+Run `stet test` and `stet prove`. The tests need Node 22.15 or later, and those of the layout need Chromium. With Node, `stet run --watch` rebuilds as you edit, and serves http://127.0.0.1:8081.
 
-**Only tested:**
-- Which other deeds are allowed, the rest of the suggestions' order, the standings, and the rest of the hosts' desk. src/whole_party.tests compares these with a plain model over random afternoons, feuds, corrections, households, comebacks and changes to the roster. That includes when a ward can be added, removed or handed on, and when a household can move.
-- That a report, an answer, a ruling or a record changes no other game, and that the whistle calls off only the challenges.
-- That the page sends Confirm all just the reports that its question counted, and that a second press or a lost reply adds nothing to those. A report that's made again is told from the first by its time, to the millisecond.
-- That a button acts for the player whom its screen names, and that disabling an account puts its household on a break.
-- Who can make someone a host, invite them or disable them. It's only proved that the rank of a resident is below a host's.
-- That the rules refuse what they should. src/state.tests breaks each one, and tries every change to a game's stage.
-- That no route, even by refusing, shows a resident more of others' open games than those counts do, shows a name to a visitor or to an account that hasn't joined, or gives away a note, a denial, a loser's claim or an email address. src/access.tests plays a scene for each, with and without the secret.
-- That a party that was saved with two players of one name and house still opens, and both can carry on. So does one from before households, with its disputes, notes, denials and results.
-- The screens, including with the longest text allowed, the wording of refusals, out-of-date forms, people acting at once, lost replies and crashes.
+NOTES.md has the rules in full, and AGENTS.md says where things are in the code.
 
 ## Ready-made parts
 The page uses Stet's look, data tables, tabs, dialogs, toasts, combobox and icons. Three parts were left out in places where they might have fitted:

@@ -1,7 +1,7 @@
-import test_tabs { css, open_tab }
+import test_tabs { BrowserTab, css, open_tab }
 import server/scenarios
 import ./games
-import ./helpers/accounts { signed_in }
+import ./helpers/accounts { join_by_form, sign_in_by_form, signed_in }
 import ./helpers/neighbors { resident }
 import ./helpers/playing { answer_game, beat, report_game, score }
 import ./helpers/screens { facing, shown_score, soon_shows }
@@ -71,5 +71,35 @@ test "a host names the party, and a resident can't do that or blow the whistle" 
       and e.kind is :forbidden
     expect ann.send(each(Server.party.blow_whistle(), Server.party.resume())) fails e
       and e.kind is :forbidden
+  })
+}
+
+fn sign_out(tab: BrowserTab) {
+  tab.click("Your account")
+  tab.click("Sign out")
+}
+
+test "the party in README.md goes as it says, in one browser" {
+  play(() => {
+    tab = open_tab("/")
+    for (name, house, team) in [("Ann", "1", "Odds"), ("Bo", "2", "Evens")] {
+      join_by_form(tab, name)
+      tab.type("House number", house)
+      tab.click("Join the {team}")
+      if name == "Ann" { sign_out(tab) }
+    }
+
+    for label in ["Play Ann", "Kubb", "I won"] { tab.click(label) }
+    expect score() == (0, 0)
+    sign_out(tab)
+
+    sign_in_by_form(tab, "ann", "a-password")
+    for label in ["Yes, Bo won", "Give them the point"] { tab.click(label) }
+    expect tab.is_visible("Evens lead by 1")
+    sign_out(tab)
+
+    sign_in_by_form(tab, "admin", "a-password")
+    for label in ["Host", "Party", "Blow the whistle", "End it", "Scores"] { tab.click(label) }
+    expect tab.is_visible("Evens win by 1!")
   })
 }
