@@ -166,6 +166,8 @@ fn check_may_cross(db: State, id: Str, player: Player, house: HouseNumber) {
 
 // A refusal undoes the whole mutation, so either all of a household moves or none of it does.
 fn move_wards(edit db: State, guardian_id: Str, house: HouseNumber) {
+  // These are what the store's rules need to know. The loop's invariants say so of the wards so
+  // far.
   claim fails or every id: Text {
     db.players.row(id) == (old db).players.row(id)
       .map(it => if it.guardian_id == guardian_id { Player { ..it, house } } else { it })

@@ -94,7 +94,7 @@ pub fn strangers_see_nobody(db: State, other: State, user: User, query: Query) -
     return proof_only(true)
   }
 
-  proof { cases query }  // They're too much for one search.
+  proof { cases query }  // Together, the queries are too much for one search.
   same_reply(db, other, user, query)
 }
 
@@ -148,11 +148,9 @@ pub fn waiting_count_hides_open_games(
   was = copy db
   if not change_secretly(edit db, user, pair, other) { return proof_only(true) }
   prove every id: Text {
-    if db.acts_for(user.id, id) { identical(db.rows_of(id, :odd), was.rows_of(id, :odd)) }
-  }
-
-  prove every id: Text {
-    if db.acts_for(user.id, id) { identical(db.rows_of(id, :even), was.rows_of(id, :even)) }
+    every side: Side {
+      if db.acts_for(user.id, id) { identical(db.rows_of(id, side), was.rows_of(id, side)) }
+    }
   }
 
   spec ids = db.household_of(user.id)
@@ -166,7 +164,8 @@ pub fn waiting_count_hides_open_games(
   proof_only(total and by_member)
 }
 
-// The steps that the next two share. `afternoon.mine` is made of these three parts.
+// The steps that the next two share. They follow `afternoon.mine` from its opponents to its
+// suggestions, in two parties that agree on all that it reads.
 proof fn same_afternoon(db: State, was: State, user: User, ward_id: Text?) {
   spec my_id = ward_id else user.id
   spec may_play = db.may_play_as(user.id, ward_id) and access.may_see_roster(db, user)

@@ -1,5 +1,5 @@
-// What the server saves, and the rules that it follows. Rows are held in memory, and each change is
-// synced to a log on disk before the reply is sent.
+// What the server saves. Rows are held in memory, and each change is synced to a log on disk before
+// the reply is sent. The parts in state/ look rows up, change them, and have the rules.
 import unicode
 import server/members
 import server/private_rows { Private }

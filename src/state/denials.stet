@@ -92,6 +92,7 @@ fn State.leave_denials_with_listing(edit self, id: Str) {
 
 // Gives each of these players the denials of everyone who was removed with their name and house.
 pub fn State.take_on_denials(edit self, ids: [Text]) {
+  // The loop's invariants repeat these, since a caller's proof can only use a claim.
   claim every key: DenialKey {
     if (old self).past_denials.has(key) { @past_denials.has(key) }
   }
